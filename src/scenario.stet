@@ -1,0 +1,71 @@
+// What the administrator knows about the job and the servers, in plain numbers. The upper limits
+// here are what keeps a whole night's totals inside 64 bits.
+import ./units { SecondOfDay, seconds_per_day }
+
+pub const max_table_rows = 1_000_000_000_000_000_000
+pub const max_batch_rows = 1_000_000_000
+pub const max_log_bytes = 100_000_000_000
+
+pub type TableRows = Int where 1 <= it <= max_table_rows
+pub type BatchRows = Int where 1 <= it <= max_batch_rows
+pub type BatchMicros = Int where 1000 <= it <= seconds_per_day * 1_000_000
+
+// The log of one batch, or of one second.
+pub type LogBytes = Int where 0 <= it <= max_log_bytes
+pub type LogSpace = Int where it >= 1
+pub type Percent = Int where 0 <= it <= 100
+pub type Seconds = Int where 0 <= it <= seconds_per_day
+pub type PositiveSeconds = Int where 1 <= it <= seconds_per_day
+
+// A moment of the night, in seconds since the window opened.
+pub type Second = Int where 0 <= it <= 2 * seconds_per_day + 1
+
+pub data Window { opens: SecondOfDay, length: PositiveSeconds, rollback: Seconds }
+  where rollback < length
+
+// When an unfinished job has to be abandoned.
+pub fn Window.deadline(self) -> PositiveSeconds {
+  // A rollback that starts at the deadline ends just as the window closes.
+  claim result + @rollback == @length
+
+  @length - @rollback
+}
+
+pub data Batch { rows: BatchRows, micros: BatchMicros, log: LogBytes }
+
+// The log that normal traffic writes each second, from this time of day until the next entry's.
+pub data Traffic { from: SecondOfDay, log_per_second: LogBytes }
+
+// How a server slows down at random. `gap` is the average time between slowdowns.
+pub data Slowdowns { gap: PositiveSeconds, longest: PositiveSeconds, speed: Percent }
+
+pub data Replica { applies_per_second: LogBytes, slowdowns: Slowdowns }
+
+pub data Scenario {
+  table_rows: TableRows,
+  window: Window,
+  measured: List<Batch>,   // from the smallest to the largest
+  traffic: List<Traffic>,  // in order of the time of day
+  log_space: LogSpace,
+  max_lag: PositiveSeconds,
+  primary_slowdowns: Slowdowns,
+  replicas: List<Replica>,
+} where measured.size > 0 and traffic.size > 0 and replicas.size > 0
+
+// When a rehearsal ends. That may be after the window closes, since the last batch can put a
+// replica too far behind until `max_lag` after the deadline.
+pub fn Scenario.horizon(self) -> Second { max(@window.length, @window.deadline() + @max_lag + 1) }
+
+// The log that normal traffic writes in the second that starts at this moment.
+pub fn Scenario.traffic_at(self, second: Second) -> LogBytes {
+  time_of_day = (@window.opens + second) % seconds_per_day
+  started = @traffic.partition_point(entry => entry.from <= time_of_day)
+
+  // Before the day's first entry, the last one of the day before still holds.
+  @traffic[(if started == 0 { @traffic.size } else { started }) - 1].log_per_second
+}
+
+// The log that it applies in one second.
+pub fn Replica.speed(self, is_slow: Bool) -> LogBytes {
+  if is_slow { @applies_per_second * @slowdowns.speed / 100 } else { @applies_per_second }
+}

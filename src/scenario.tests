@@ -1,0 +1,30 @@
+import ./samples
+
+test "the deadline leaves the rollback time" {
+  expect Window { opens: 0, length: 7 * 3600, rollback: 45 * 60 }.deadline() == 22_500
+  expect Window { opens: 0, length: 60, rollback: 0 }.deadline() == 60
+}
+
+test "a rehearsal lasts until the last batch could be too old" {
+  expect samples.small().horizon() == 120
+  expect Scenario { ..samples.small(), max_lag: 60 }.horizon() == 161
+}
+
+test "traffic follows the clock across midnight" {
+  scenario = Scenario {
+    ..samples.small(),
+    traffic: [
+      Traffic { from: 3600, log_per_second: 1 },
+      Traffic { from: 5 * 3600, log_per_second: 2 },
+      Traffic { from: 23 * 3600 + 30, log_per_second: 3 },
+    ],
+  }
+
+  moments: List<Second> = [0, 29, 30, 3600, 7199, 7200, 6 * 3600, 24 * 3600 + 30]
+  expect moments.map(second => Int(scenario.traffic_at(second))) == [2, 2, 3, 3, 3, 1, 2, 3]
+}
+
+test "a slowed replica keeps its share of its speed" {
+  replica = Replica { applies_per_second: 211, slowdowns: samples.halving }
+  expect replica.speed(false) == 211 and replica.speed(true) == 105
+}
