@@ -1,0 +1,81 @@
+// The settings that are worth rehearsing for a scenario.
+import ./scenario { Batch, BatchRows, Percent, PositiveSeconds, Scenario }
+import ./units { seconds_per_day }
+
+pub type SleepMs = Int where 0 <= it <= seconds_per_day * 1000
+
+// The job repeats one cycle: wait while any replica is more than `pause_above` behind, sleep, and
+// then rewrite a batch and commit it.
+pub data Plan { batch: Batch, sleep_ms: SleepMs, pause_above: PositiveSeconds }
+
+// Cycles are counted in fixed point, since a second may hold many of them or a part of one.
+pub const cycle_bits = 32
+pub const one_cycle = 1 << cycle_bits
+
+// Cycles in a second. A batch takes at least a millisecond.
+pub type Pace = Int where 0 <= it <= 1000 * one_cycle
+
+// The job's pace while the primary runs at this share of its usual speed. A slow primary stretches
+// the batch, and not the sleep. Rounding up lets a cycle of exactly 3 seconds end in the third.
+pub fn Plan.pace(self, speed: Percent) -> Pace {
+  (one_cycle * 1_000_000 * speed).ceil_div(@batch.micros * 100 + @sleep_ms * 1000 * speed)
+}
+
+// Each sleep is chosen so that a job that's never slowed or paused would take one of these
+// percentages of the time before the deadline. 0 stands for no sleep at all.
+const stretches: List<Percent> = [0, 20, 35, 50, 60, 70, 80, 85, 90, 95]
+
+const pause_thresholds: List<PositiveSeconds> = [1, 5, 15, 30, 60, 120, 300, 900, 1800, 3600]
+
+// The value at `rows` on the line from `below` to `above`, rounded up.
+fn interpolate(below: Batch, above: Batch, rows: BatchRows, cost: fn(Batch) -> Int) -> Int {
+  total = i128(cost(below)) * (above.rows - rows) + i128(cost(above)) * (rows - below.rows)
+  span = above.rows - below.rows
+  Int((total + span - 1) / span)
+}
+
+// The measured sizes, and the round ones between them. Nothing is guessed outside their range.
+fn batches(measured: [Batch]) -> List<Batch> {
+  var all: List<Batch> = [measured[0]]
+  for index in 1..measured.size {
+    below = measured[index - 1]
+    above = measured[index]
+    for rows in round_sizes.filter(size => below.rows < size < above.rows) {
+      all.push(Batch {
+        rows,
+        micros: interpolate(below, above, rows, batch => batch.micros),
+        log: interpolate(below, above, rows, batch => batch.log),
+      })
+    }
+
+    all.push(above)
+  }
+
+  all
+}
+
+// 1, 2, 5, 10, 20, 50 and so on.
+const round_sizes: List<BatchRows> = List.filled_by(28, i => [1, 2, 5][i % 3] * 10.pow(i / 3))
+
+fn sleeps(scenario: Scenario, batch: Batch) -> List<SleepMs> {
+  cycles = scenario.table_rows.ceil_div(batch.rows)
+  var all = List<SleepMs>()
+  for stretch in stretches {
+    cycle_micros = scenario.window.deadline() * 10_000 * stretch / cycles
+    all.push_unique(max(cycle_micros - batch.micros, 0) / 1000)
+  }
+
+  all
+}
+
+pub fn candidates(scenario: Scenario) -> List<Plan> {
+  thresholds = pause_thresholds.filter(threshold => threshold <= scenario.max_lag)
+  var plans = List<Plan>()
+  for batch in batches(scenario.measured) {
+    for sleep_ms in sleeps(scenario, batch) {
+      for pause_above in thresholds { plans.push(Plan { batch, sleep_ms, pause_above }) }
+    }
+  }
+
+  plans
+}
