@@ -1,0 +1,51 @@
+// The random slowdowns of each night. Every plan is rehearsed on the same nights, so that no plan
+// looks better only because it was luckier.
+import random
+import ./scenario { Scenario, Second, Slowdowns }
+
+pub type Server = primary | replica(Size)
+
+// From this moment on, the server is slow, or is back to its usual speed.
+pub data Change { at: Second, server: Server, is_slow: Bool }
+
+// Every server starts at its usual speed.
+pub data Night { changes: List<Change> }
+  where every i in 1..changes.size { changes[i - 1].at <= changes[i].at }
+
+// A slowdown is as likely to start in one second as in any other, and lasts from one second to the
+// longest, with each length as likely.
+fn server_changes(
+  server: Server,
+  slowdowns: Slowdowns,
+  horizon: Second,
+  edit rng: random.Rng,
+) -> List<Change> {
+  var changes = List<Change>(), at = 0
+  loop {
+    gap = -F64(slowdowns.gap) * (1.0 - rng.float()).ln()
+    at += gap.round().to_int() else panic("a gap is a few times the average at most")
+    if at >= horizon { return changes }
+    changes.push(Change { at, server, is_slow: true })
+
+    at += rng.between(1, slowdowns.longest)
+    if at >= horizon { return changes }
+    changes.push(Change { at, server, is_slow: false })
+  }
+}
+
+fn draw_one(scenario: Scenario, take rng: random.Rng) -> Night {
+  horizon = scenario.horizon()
+  var changes = server_changes(:primary, scenario.primary_slowdowns, horizon, edit rng)
+  for index, replica in scenario.replicas {
+    changes.append(server_changes(:replica(index), replica.slowdowns, horizon, edit rng))
+  }
+
+  // The sort is stable, so a slowdown that starts as another ends still comes second.
+  changes.sort_by_int(change => change.at)
+  Night { changes }
+}
+
+// Asking for more nights with the same seed keeps the earlier ones.
+pub fn draw(scenario: Scenario, seed: Int, count: Size) -> List<Night> {
+  List.filled_by(count, index => draw_one(scenario, random.stream(seed, index)))
+}

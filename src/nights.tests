@@ -1,0 +1,38 @@
+import ./samples
+import ./scenario { Replica, Window }
+
+test "a seed repeats its nights, and another seed or night differs" {
+  nights = draw(samples.small(), 7, 3)
+  expect draw(samples.small(), 7, 2) == nights[..2]
+  expect nights[0] != nights[1] and draw(samples.small(), 8, 3) != nights
+}
+
+test "each server's slowdowns end in turn, and none is too long" (seed: Int) {
+  // With so short a gap, many slowdowns start just as the last one ends.
+  busy = Slowdowns { gap: 1, longest: 4, speed: 0 }
+  scenario = Scenario { ..samples.small(), primary_slowdowns: busy }
+  night = draw(scenario, seed, 1)[0]
+  for (server, longest) in [(Server.primary, 4), (:replica(0), 10)] {
+    changes = night.changes.filter(change => change.server == server)
+    for index, change in changes {
+      expect change.is_slow == (index % 2 == 0) and change.at < scenario.horizon()
+      if not change.is_slow { expect 1 <= change.at - changes[index - 1].at <= longest }
+    }
+  }
+}
+
+test "each server slows down about as often as was asked" {
+  // A gap and a slowdown take 100 seconds on average on the primary, and 400 on the replica.
+  scenario = Scenario {
+    ..samples.small(),
+    window: Window { opens: 0, length: 40_000, rollback: 100 },
+    primary_slowdowns: Slowdowns { gap: 70, longest: 59, speed: 50 },
+    replicas: [
+      Replica { applies_per_second: 1, slowdowns: Slowdowns { gap: 390, longest: 19, speed: 50 } },
+    ],
+  }
+
+  starts = draw(scenario, 1, 20).flat_map(night => night.changes.filter(change => change.is_slow))
+  expect 7750 <= starts.count(change => change.server is :primary) <= 8250
+  expect 1850 <= starts.count(change => change.server is :replica(0)) <= 2150
+}
