@@ -1,4 +1,5 @@
 // Scenarios that the tests share.
+import random
 import ./scenario { Batch, Replica, Scenario, Slowdowns, Traffic, Window }
 
 pub const halving = Slowdowns { gap: 30, longest: 10, speed: 50 }
@@ -15,5 +16,39 @@ pub fn small() -> Scenario {
     max_lag: 15,
     primary_slowdowns: halving,
     replicas: [Replica { applies_per_second: 210, slowdowns: halving }],
+  }
+}
+
+fn any_slowdowns(edit rng: random.Rng) -> Slowdowns {
+  Slowdowns {
+    gap: rng.between(1, 60),
+    longest: rng.between(1, 20),
+    speed: [0, 30, 50, 99, 100][rng.below(5)],
+  }
+}
+
+// A night of a minute or two, in which the job, the traffic and the replicas are of about the same
+// speed. So some plans finish, some are late, some pause and some fill the disk.
+pub fn contested(seed: Int) -> Scenario {
+  var rng = random.new(seed)
+  length = rng.between(20, 90)
+  opens = 86_400 - rng.between(1, 40)
+  rows = rng.between(1, 20)
+  micros = [1000, 70_000, 250_000, 1_000_000, 1_700_000, 3_000_000][rng.below(6)]
+  Scenario {
+    table_rows: rng.between(1, length * rows * 1_000_000 / micros),
+    window: Window { opens, length, rollback: rng.below(length / 3) },
+    measured: [Batch { rows, micros, log: rng.between(1, micros / 1000) }],
+    traffic: [
+      Traffic { from: rng.below(30), log_per_second: rng.below(400) },
+      Traffic { from: 86_390, log_per_second: rng.below(2) * 200 },
+    ],
+    log_space: rng.between(500, 12_000),
+    max_lag: rng.between(1, 30),
+    primary_slowdowns: any_slowdowns(edit rng),
+    replicas: List.filled_by(rng.between(1, 3), _ => Replica {
+      applies_per_second: rng.between(300, 1500),
+      slowdowns: any_slowdowns(edit rng),
+    }),
   }
 }

@@ -1,0 +1,56 @@
+import ./nights as weather
+import ./plans as settings
+import ./samples
+import ./scenario { Batch, Replica, Slowdowns, Traffic, Window }
+
+// Up to two full groups and a part of a third.
+type NightCount = Int where 0 <= it <= 35
+
+test "the lanes match the plain run" (seed: Int, count: NightCount, choice: u8) {
+  scenario = samples.contested(seed)
+  plans = settings.candidates(scenario)
+  plan = plans[choice % plans.size]
+  nights = weather.draw(scenario, seed, count)
+  expect rehearse(scenario, plan, nights) == plain.rehearse(scenario, plan, nights)
+}
+
+test "they match on nights that finish, run late, lag and fill the disk" {
+  var finished = 0, late = 0, behind = 0, filled = 0
+  for seed in 0..30 {
+    scenario = samples.contested(seed)
+    plans = settings.candidates(scenario)
+    plan = plans[seed * 7 % plans.size]
+    nights = weather.draw(scenario, seed, 17)
+    rehearsal = rehearse(scenario, plan, nights)
+    expect rehearsal == plain.rehearse(scenario, plan, nights)
+    for outcome in rehearsal.outcomes {
+      if outcome.finished_at is none { late += 1 } else { finished += 1 }
+      behind += Int(outcome.was_too_far_behind)
+      filled += Int(outcome.peak_log >= scenario.log_space)
+    }
+  }
+
+  expect [finished, late, behind, filled].all(count => count >= 50)
+}
+
+test "nothing wraps with every number at its limit" {
+  set_time_limit(120s)
+  most = 100_000_000_000
+  rare = Slowdowns { gap: 86_400, longest: 1, speed: 100 }
+  scenario = Scenario {
+    table_rows: 1_000_000_000_000_000_000,
+    window: Window { opens: 86_399, length: 86_400, rollback: 0 },
+    measured: [Batch { rows: 1_000_000_000, micros: 1000, log: most }],
+    traffic: [Traffic { from: 0, log_per_second: most }],
+    log_space: Int.max_value(),
+    max_lag: 86_400,
+    primary_slowdowns: rare,
+    replicas: [Replica { applies_per_second: 1, slowdowns: rare }],
+  }
+
+  plan = Plan { batch: scenario.measured[0], sleep_ms: 0, pause_above: 86_400 }
+  rehearsal = rehearse(scenario, plan, [Night { changes: [] }])
+  expect rehearsal.peak_lag == 172_801
+  expect rehearsal.outcomes[0].peak_log == (86_400_000 + 172_801) * most - 172_800
+  expect rehearsal.outcomes[0].progress.finished == 86_400_000_000_000_000
+}
