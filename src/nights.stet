@@ -33,7 +33,8 @@ fn server_changes(
   }
 }
 
-fn draw_one(scenario: Scenario, take rng: random.Rng) -> Night {
+fn draw_one(scenario: Scenario, seed: Int, number: Int) -> Night {
+  var rng = random.stream(seed, number)
   horizon = scenario.horizon()
   var changes = server_changes(:primary, scenario.primary_slowdowns, horizon, edit rng)
   for index, replica in scenario.replicas {
@@ -47,5 +48,5 @@ fn draw_one(scenario: Scenario, take rng: random.Rng) -> Night {
 
 // Asking for more nights with the same seed keeps the earlier ones.
 pub fn draw(scenario: Scenario, seed: Int, count: Size) -> List<Night> {
-  List.filled_by(count, index => draw_one(scenario, random.stream(seed, index)))
+  List.filled_by(count, number => draw_one(scenario, seed, number))
 }
