@@ -1,0 +1,133 @@
+// Rehearses every plan, and chooses the one to recommend.
+import parallel
+import ./lanes
+import ./nights { Night }
+import ./outcome { Outcome, Rehearsal, Rows }
+import ./plans { Plan }
+import ./scenario { Scenario, Second }
+
+// The percentage of nights that have to go well.
+pub type Confidence = Int where 1 <= it <= 100
+
+// How one plan did over all the nights.
+pub data Verdict {
+  plan: Plan,
+  nights: Size,
+  good: Size,  // nights that finished with no replica too far behind
+  late: Size,
+  too_far_behind: Size,
+  filled: Size,
+  fewest_rows: Rows,
+  latest_finish: Second?,  // none if any night was late
+  peak_lag: Second,
+  peak_log: Int,
+}
+
+pub data Search { verdicts: List<Verdict>, recommended: Verdict? }
+
+fn judge(scenario: Scenario, plan: Plan, rehearsal: Rehearsal) -> Verdict {
+  claim result.plan == plan and result.nights == rehearsal.outcomes.size
+  claim result.good == rehearsal.outcomes.count(outcome => went_well(outcome))
+  claim (result.filled == 0) == never_fills(rehearsal.outcomes, scenario.log_space)
+
+  outcomes = rehearsal.outcomes[..]
+  var fewest_rows: Rows = scenario.table_rows, latest_finish: Second = 0, peak_log = 0
+  for outcome in outcomes {
+    fewest_rows = min(fewest_rows, outcome.progress.finished)
+    peak_log = max(peak_log, outcome.peak_log)
+    if outcome.finished_at is some(at) { latest_finish = max(latest_finish, at) }
+  }
+
+  late = outcomes.count(outcome => outcome.progress.remaining > 0)
+  Verdict {
+    plan,
+    nights: outcomes.size,
+    good: outcomes.count(outcome => went_well(outcome)),
+    late,
+    too_far_behind: outcomes.count(outcome => outcome.was_too_far_behind),
+    filled: outcomes.count(outcome => outcome.peak_log >= scenario.log_space),
+    fewest_rows,
+    latest_finish: if late == 0 { latest_finish } else { none },
+    peak_lag: rehearsal.peak_lag,
+    peak_log,
+  }
+}
+
+fn went_well(outcome: Outcome) -> Bool {
+  claim result == (outcome.progress.remaining <= 0 and not outcome.was_too_far_behind)
+
+  outcome.progress.remaining == 0 and not outcome.was_too_far_behind
+}
+
+pub fn Verdict.qualifies(self, confidence: Confidence) -> Bool {
+  @filled == 0 and @good * 100 >= confidence * @nights
+}
+
+// The shares of the time, the lag limit and the log space that the worst nights used, largest
+// first. For a late plan, the time is what its slowest night would have needed at the same pace.
+fn Verdict.strains(self, scenario: Scenario) -> List<F64> {
+  time = match @latest_finish {
+    some(at) => F64(at) / F64(scenario.window.deadline())
+    none => F64(scenario.table_rows) / F64(@fewest_rows)
+  }
+
+  lag = F64(@peak_lag) / F64(scenario.max_lag)
+  log = F64(@peak_log) / F64(scenario.log_space)
+  [time, lag, log].sorted_by(strain => -strain)
+}
+
+// Lower is better. Among plans that went well as often, the best has the most room under the limit
+// that it comes closest to, since the real night won't be quite like the measurements.
+pub fn Verdict.rank(self, scenario: Scenario) -> (Int, Int, List<F64>) {
+  (@filled, -@good, @strains(scenario))
+}
+
+fn recommend(scenario: Scenario, verdicts: [Verdict], confidence: Confidence) -> Verdict? {
+  claim if result is some(best) { verdicts.has(best) and best.qualifies(confidence) }
+  claim if result is none {
+    every verdict in verdicts { not verdict.qualifies(confidence) }
+  }
+
+  verdicts
+    .filter(verdict => verdict.qualifies(confidence))
+    .min_by(verdict => verdict.rank(scenario))
+}
+
+spec fn never_fills(outcomes: [Outcome], log_space: Int) -> Bool {
+  every outcome in outcomes { outcome.peak_log < log_space }
+}
+
+spec fn goes_well_enough(outcomes: [Outcome], confidence: Int) -> Bool {
+  good = outcomes.count(outcome => went_well(outcome))
+  100 * good >= confidence * outcomes.size
+}
+
+pub fn search(
+  scenario: Scenario,
+  plans: [Plan],
+  nights: [Night],
+  confidence: Confidence,
+) -> Search {
+  claim if result.recommended is some(best) {
+    outcomes = lanes.rehearse(scenario, best.plan, nights).outcomes
+    never_fills(outcomes, scenario.log_space) and goes_well_enough(outcomes, confidence)
+  }
+
+  claim if result.recommended is none {
+    every plan in plans {
+      outcomes = lanes.rehearse(scenario, plan, nights).outcomes
+      not (never_fills(outcomes, scenario.log_space) and goes_well_enough(outcomes, confidence))
+    }
+  }
+
+  verdicts =
+    parallel.map(plans, plan => judge(scenario, plan, lanes.rehearse(scenario, plan, nights)))
+  recommended = recommend(scenario, verdicts, confidence)
+  prove every verdict in verdicts {
+    outcomes = lanes.rehearse(scenario, verdict.plan, nights).outcomes
+    verdict.qualifies(confidence)
+      == (never_fills(outcomes, scenario.log_space) and goes_well_enough(outcomes, confidence))
+  }
+
+  Search { verdicts, recommended }
+}
