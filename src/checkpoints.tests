@@ -1,0 +1,50 @@
+import ./nights as weather
+import ./nights { Change }
+import ./plans as settings
+import ./samples
+
+const flat_out = Plan { batch: samples.small().measured[0], sleep_ms: 0, pause_above: 15 }
+
+test "checkpoints come at each interval, and once at the deadline" {
+  window = samples.small().window
+  expect moments(window, 40) == [40, 80, 100]
+  expect moments(window, 50) == [50, 100]
+  expect moments(window, 3600) == [100]
+}
+
+test "checkpoints give the median night, the slowest, and what the fastest could make up" {
+  // The job does 20 rows a second, or 10 while the primary is slow.
+  nights = [
+    Night { changes: [] },
+    Night { changes: [Change { at: 0, server: :primary, is_slow: true }] },
+    Night { changes: [Change { at: 20, server: :primary, is_slow: true }] },
+  ]
+
+  expect schedule(samples.small(), flat_out, nights, 30) == [
+    Checkpoint { at: 30, expected: 500, slowest: 300, abandon_below: 0 },
+    Checkpoint { at: 60, expected: 800, slowest: 600, abandon_below: 200 },
+    Checkpoint { at: 90, expected: 1000, slowest: 900, abandon_below: 800 },
+    Checkpoint { at: 100, expected: 1000, slowest: 1000, abandon_below: 1000 },
+  ]
+}
+
+test "a real night that finishes passes every checkpoint, and a late one is stopped" (
+  seed: Int,
+  choice: u8,
+) {
+  scenario = samples.contested(seed)
+  plans = settings.candidates(scenario)
+  plan = plans[choice % plans.size]
+  nights = weather.draw(scenario, seed, 5)
+  checkpoints = schedule(scenario, plan, nights, 7)
+  for night in nights {
+    var run = Run.new(scenario, plan, night), is_abandoned = false
+    for each in checkpoints {
+      run.advance_to(each.at)
+      expect run.progress.finished >= each.slowest
+      if run.progress.finished < each.abandon_below { is_abandoned = true }
+    }
+
+    expect is_abandoned == (run.progress.remaining > 0)
+  }
+}
