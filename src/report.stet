@@ -1,0 +1,98 @@
+// The text that the administrator takes into the night.
+import unicode
+import ./checkpoints { Checkpoint }
+import ./scenario { Scenario, Second }
+import ./search { Confidence, Verdict }
+import ./units { bytes_text, clock_text, seconds_text }
+
+fn clock_at(scenario: Scenario, second: Second) -> Text {
+  clock_text(scenario.window.opens + second)
+}
+
+fn latest_finish(scenario: Scenario, verdict: Verdict) -> Text {
+  if verdict.latest_finish is some(at) { clock_at(scenario, at) } else { "late" }
+}
+
+fn right_aligned(rows: [List<Text>]) -> Text {
+  unicode.format_table(rows, List.filled(rows[0].size, unicode.Align.right))
+}
+
+pub fn recommendation(scenario: Scenario, best: Verdict) -> Text {
+  plan = best.plan
+  sleep = if plan.sleep_ms == 0 { "none" } else { "{plan.sleep_ms}ms before each batch" }
+  finish = if best.late == 0 {
+    latest_finish(scenario, best)
+  } else {
+    "late on {best.late.with_noun("night", "nights")}"
+  }
+
+  """
+    Recommended settings
+      Batch size  {plan.batch.rows.with_commas()} rows
+      Sleep       {sleep}
+      Pause       while any replica is more than {seconds_text(plan.pause_above)} behind
+
+    They went well on {best.good.with_commas()} of {best.nights.with_commas()} nights. At worst:
+      Finish      {finish}, for a deadline of {clock_at(scenario, scenario.window.deadline())}
+      Lag         {seconds_text(best.peak_lag)}, for a limit of {seconds_text(scenario.max_lag)}
+      Log         {bytes_text(best.peak_log)}, in a space of {bytes_text(scenario.log_space)}
+
+    """
+}
+
+pub fn refusal(confidence: Confidence) -> Text {
+  """
+    No plan is recommended. Each one filled the log disk on some night, or finished in time
+    with no replica too far behind on fewer than {confidence}% of nights.
+
+    """
+}
+
+pub fn timetable(scenario: Scenario, checkpoints: [Checkpoint]) -> Text {
+  var rows: List<List<Text>> = [["Time", "Elapsed", "Expected", "Slowest night", "Abandon below"]]
+  for checkpoint in checkpoints {
+    rows.push([
+      clock_at(scenario, checkpoint.at),
+      seconds_text(checkpoint.at),
+      checkpoint.expected.with_commas(),
+      checkpoint.slowest.with_commas(),
+      if checkpoint.abandon_below == 0 { "-" } else { checkpoint.abandon_below.with_commas() },
+    ])
+  }
+
+  window = scenario.window
+  deadline = "{clock_at(scenario, window.deadline())}, {seconds_text(window.deadline())} in"
+  closes = clock_at(scenario, window.length)
+  """
+    Checkpoints, in rows finished since {clock_at(scenario, 0)}
+    {right_aligned(rows)}
+    Abandon the job at {deadline}, if it hasn't finished.
+    That leaves {seconds_text(window.rollback)} to roll back before the window closes at {closes}.
+
+    """
+}
+
+// Shows what each batch size can do at best, and so which limit stands in its way.
+pub fn comparison(scenario: Scenario, verdicts: [Verdict]) -> Text {
+  var rows: List<List<Text>> = [
+    ["Batch", "Sleep", "Pause", "Good", "Late", "Behind", "Disk full", "Finish", "Lag", "Log"],
+  ]
+
+  for alike in verdicts.chunks_by(verdict => verdict.plan.batch.rows) {
+    best = alike.min_by(verdict => verdict.rank(scenario)) else panic("a chunk is never empty")
+    rows.push([
+      best.plan.batch.rows.with_commas(),
+      "{best.plan.sleep_ms}ms",
+      seconds_text(best.plan.pause_above),
+      best.good.with_commas(),
+      best.late.with_commas(),
+      best.too_far_behind.with_commas(),
+      best.filled.with_commas(),
+      latest_finish(scenario, best),
+      seconds_text(best.peak_lag),
+      bytes_text(best.peak_log),
+    ])
+  }
+
+  "Each batch size at its best: counts of nights, and then the worst figures\n{right_aligned(rows)}"
+}
