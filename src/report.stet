@@ -17,6 +17,11 @@ fn right_aligned(rows: [List<Text>]) -> Text {
   unicode.format_table(rows, List.filled(rows[0].size, unicode.Align.right))
 }
 
+pub fn heading(plans: Size, nights: Size, seed: Int) -> Text {
+  trials = "{plans.with_noun("plan", "plans")} on {nights.with_noun("night", "nights")}"
+  "Rehearsed {trials}, from seed {seed}.\n"
+}
+
 pub fn recommendation(scenario: Scenario, best: Verdict) -> Text {
   plan = best.plan
   sleep = if plan.sleep_ms == 0 { "none" } else { "{plan.sleep_ms}ms before each batch" }

@@ -1,0 +1,57 @@
+// The whole job, from a scenario to its report.
+import parallel
+import ./checkpoints
+import ./lanes
+import ./nights as weather
+import ./nights { Night }
+import ./outcome { Rehearsal }
+import ./plain
+import ./plans { Plan }
+import ./report
+import ./scenario { PositiveSeconds, Scenario }
+import ./search { Confidence }
+
+pub type NightCount = Int where 1 <= it <= Int(u32.max_value())
+
+pub data Request {
+  nights: NightCount,
+  seed: Int,
+  confidence: Confidence,
+  interval: PositiveSeconds,
+}
+
+pub data Answer { text: Text, has_plan: Bool }
+
+// The lanes are only tested against the plain run, so a plan's nights are all run again before
+// anyone relies on it.
+fn confirm(scenario: Scenario, plan: Plan, nights: [Night]) {
+  replays =
+    parallel.filled_by(nights.size, at => plain.rehearse(scenario, plan, nights[at..at + 1]))
+  replayed = Rehearsal {
+    outcomes: replays.flat_map(replay => replay.outcomes),
+    peak_lag: replays.map(replay => replay.peak_lag).max() else panic("there's always a night"),
+  }
+
+  if replayed != lanes.rehearse(scenario, plan, nights) {
+    panic("the lanes and the plain run disagree")
+  }
+}
+
+pub fn answer(scenario: Scenario, request: Request) -> Answer {
+  nights = weather.draw(scenario, request.seed, request.nights)
+  candidates = plans.candidates(scenario)
+  found = search.search(scenario, candidates, nights, request.confidence)
+
+  var sections: List<Text> = [report.heading(candidates.size, nights.size, request.seed)]
+  if found.recommended is some(best) {
+    confirm(scenario, best.plan, nights)
+    schedule = checkpoints.schedule(scenario, best.plan, nights, request.interval)
+    sections.push(report.recommendation(scenario, best))
+    sections.push(report.timetable(scenario, schedule))
+  } else {
+    sections.push(report.refusal(request.confidence))
+  }
+
+  sections.push(report.comparison(scenario, found.verdicts))
+  Answer { text: sections.join("\n"), has_plan: found.recommended is not none }
+}

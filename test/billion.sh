@@ -1,0 +1,32 @@
+#!/bin/sh
+# Plans a billion rows with the built program, $PROGRAM, on the processor's real vector
+# instructions. It runs in an empty folder.
+set -eu
+
+example="$(dirname "$0")/../examples/billion.json"
+
+expect_exit() {
+  expected_code=$1
+  shift
+  code=0
+  "$@" > out 2> err || code=$?
+  if [ "$code" != "$expected_code" ]; then
+    echo "$*: expected exit code $expected_code, but got $code: $(cat err)"
+    exit 1
+  fi
+}
+
+expect_text() {
+  grep -qF -- "$1" out || { echo "expected '$1', but got: $(cat out)"; exit 1; }
+}
+
+# A run that recommends a plan has also compared its lanes with the plain run, on every night.
+expect_exit 0 "$PROGRAM" "$example"
+expect_text 'They went well on 500 of 500 nights.'
+expect_text '05:15    6h15m  1,000,000,000  1,000,000,000  1,000,000,000'
+expect_text 'That leaves 45m to roll back before the window closes at 06:00.'
+
+# Normal traffic alone fills this disk when the third replica slows down.
+sed 's/"12GB"/"100MB"/' "$example" > small-disk.json
+expect_exit 1 "$PROGRAM" small-disk.json --nights 32 --confidence 1
+expect_text 'No plan is recommended.'
