@@ -6,6 +6,7 @@
 // The wrapping operators never wrap, and only spare the loop its guards. The largest total is the
 // log of 1,000 batches a second for a day and of two days' traffic, at 100GB each: under 2^63.
 import hint
+import cpu/simd512
 import ./nights { Night }
 import ./outcome { Outcome, Progress, Rehearsal }
 import ./plain
@@ -49,15 +50,17 @@ inline fn Lanes.replicate(edit self, edit followers: [Follower], traffic: Int) {
   for k in 0..width {
     @written[k] = @written[k] +% traffic
     @peak_log[k] = max(@peak_log[k], @written[k] -% @applied[k])
-    @applied[k] = @written[k]
   }
 
+  var applied = copy @written
   for edit follower in followers {
     for k in 0..width {
       follower.applied[k] = min(follower.applied[k] +% follower.speed[k], @written[k])
-      @applied[k] = min(@applied[k], follower.applied[k])
+      applied[k] = min(applied[k], follower.applied[k])
     }
   }
+
+  @applied = applied
 }
 
 inline fn any_is_below(row: Row, limits: Row) -> Bool {
@@ -88,29 +91,30 @@ simd fn Rehearser.advance(
 ) {
   require to < @history.size, to <= @traffic.size
 
+  simd512.enable()
   is_working = from < @scenario.window.deadline() and any_is_below(zeros, state.batches_left)
   (pause_above, batch_log, max_lag) = (@plan.pause_above, @plan.batch.log, @scenario.max_lag)
   traffic = @traffic[..to]
   edit history = @history[..to + 1]
 
   // A local copy can stay in registers.
-  var lanes = state, peak_lag = @peak_lag
+  var lanes = copy state, peak_lag = @peak_lag
   for second in from..to {
     if is_working { lanes.work(history[max(second - pause_above, 0)], batch_log) }
     lanes.replicate(edit followers, traffic[second])
     now = second + 1
     history[now] = lanes.written
 
+    // Lag only matters if it's over the limit or sets a record, and one test rules out both.
+    if not any_is_below(lanes.applied, history[max(now - min(peak_lag, max_lag), 0)]) { continue }
+    hint.cold_path()
     must_have = history[max(now - max_lag, 0)]
     for k in 0..width {
       lanes.overdue[k] = max(lanes.overdue[k], must_have[k] -% lanes.applied[k])
     }
 
     // Lag grows by at most a second each second, so a new record is one more than the old.
-    if any_is_below(lanes.applied, history[max(now - peak_lag, 0)]) {
-      hint.cold_path()
-      peak_lag += 1
-    }
+    if any_is_below(lanes.applied, history[max(now - peak_lag, 0)]) { peak_lag += 1 }
   }
 
   state = lanes
