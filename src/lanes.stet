@@ -175,6 +175,7 @@ fn Rehearser.outcome(self, lanes: Lanes, k: Size) -> Outcome {
 }
 
 pub fn rehearse(scenario: Scenario, plan: Plan, nights: [Night]) -> Rehearsal {
+  require nights.all(night => night.fits(scenario))
   tested claim same as plain.rehearse
   claim result.outcomes.size == nights.size
   claim every outcome in result.outcomes {

@@ -12,6 +12,14 @@ pub data Change { at: Second, server: Server, is_slow: Bool }
 pub data Night { changes: List<Change> }
   where every i in 1..changes.size { changes[i - 1].at <= changes[i].at }
 
+// Whether every replica that it names is one of the scenario's.
+pub fn Night.fits(self, scenario: Scenario) -> Bool {
+  @changes.all(change => match change.server {
+    :primary => true
+    :replica(index) => index < scenario.replicas.size
+  })
+}
+
 // A slowdown is as likely to start in one second as in any other, and lasts from one second to the
 // longest, with each length as likely.
 fn server_changes(

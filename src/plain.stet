@@ -102,6 +102,7 @@ pub fn Run.advance_to(edit self, moment: Second) {
 }
 
 pub fn rehearse(scenario: Scenario, plan: Plan, nights: [Night]) -> Rehearsal {
+  require nights.all(night => night.fits(scenario))
   claim every outcome in result.outcomes {
     outcome.progress.finished + outcome.progress.remaining == scenario.table_rows
   }
