@@ -5,7 +5,6 @@
 //
 // The wrapping operators never wrap, and only spare the loop its guards. The largest total is the
 // log of 1,000 batches a second for a day and of two days' traffic, at 100GB each: under 2^63.
-import hint
 import cpu/simd512
 import ./nights { Night }
 import ./outcome { Outcome, Progress, Rehearsal }
@@ -107,7 +106,6 @@ simd fn Rehearser.advance(
 
     // Lag only matters if it's over the limit or sets a record, and one test rules out both.
     if not any_is_below(lanes.applied, history[max(now - min(peak_lag, max_lag), 0)]) { continue }
-    hint.cold_path()
     must_have = history[max(now - max_lag, 0)]
     for k in 0..width {
       lanes.overdue[k] = max(lanes.overdue[k], must_have[k] -% lanes.applied[k])
