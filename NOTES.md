@@ -17,3 +17,22 @@
 5. A recommended plan finished by that deadline, with no replica too far behind, on as many nights
    as I asked for. If there is such a plan, I'm given one.
 6. No checkpoint tells me to abandon a night that, in rehearsal, went on to finish.
+
+## Other rules
+- A night is simulated a second at a time. The job starts as the window opens, with every replica
+  caught up, and sees the lag once a second.
+- A cycle's rows and log count when its batch commits. A pause lets the cycle that's under way end.
+  One that's under way at the deadline is lost, and one that commits exactly then counts.
+- The table's last batch may be short, but it takes the time and the log of a whole one.
+- A second's log takes up space before any of it is applied. A disk with no byte left is full.
+- Lag exactly at the limit is allowed.
+- A night is watched until the window closes or the lag limit has passed since the deadline,
+  whichever is later. Lag or a full disk counts against a plan even if traffic alone caused it.
+- A slowdown makes the primary's batches take longer, or a replica apply less. Traffic never slows.
+  Servers slow down independently, and every plan meets the same nights.
+- Plans that tie on everything go to the smaller batch, then the shorter sleep, then the lower
+  pause threshold.
+- "Expected" is the median night, or the lower of the middle two.
+- Clock times assume that the clocks don't change that night. The window's length and the
+  "Elapsed" column are right either way.
+- An unknown name in the file is refused, as is a batch size or a traffic time that's listed twice.
