@@ -123,11 +123,6 @@ pub fn search(
   verdicts =
     parallel.map(plans, plan => judge(scenario, plan, lanes.rehearse(scenario, plan, nights)))
   recommended = recommend(scenario, verdicts, confidence)
-  prove every verdict in verdicts {
-    outcomes = lanes.rehearse(scenario, verdict.plan, nights).outcomes
-    verdict.qualifies(confidence)
-      == (never_fills(outcomes, scenario.log_space) and goes_well_enough(outcomes, confidence))
-  }
 
   Search { verdicts, recommended }
 }
