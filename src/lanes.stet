@@ -12,7 +12,7 @@ import ./plain
 import ./plans { Plan, cycle_bits, one_cycle }
 import ./scenario { Scenario, Second }
 
-const width = 16
+pub const width = 16
 
 type Row = [Int; width]
 

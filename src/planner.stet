@@ -52,6 +52,6 @@ pub fn answer(scenario: Scenario, request: Request) -> Answer {
     sections.push(report.refusal(request.confidence))
   }
 
-  sections.push(report.comparison(scenario, found.verdicts))
+  sections.push(report.comparison(scenario, found.finalists))
   Answer { text: sections.join("\n"), has_plan: found.recommended is not none }
 }

@@ -78,13 +78,12 @@ pub fn timetable(scenario: Scenario, checkpoints: [Checkpoint]) -> Text {
 }
 
 // Shows what each batch size can do at best, and so which limit stands in its way.
-pub fn comparison(scenario: Scenario, verdicts: [Verdict]) -> Text {
+pub fn comparison(scenario: Scenario, finalists: [Verdict]) -> Text {
   var rows: List<List<Text>> = [
     ["Batch", "Sleep", "Pause", "Good", "Late", "Behind", "Disk full", "Finish", "Lag", "Log"],
   ]
 
-  for alike in verdicts.chunks_by(verdict => verdict.plan.batch.rows) {
-    best = alike.min_by(verdict => verdict.rank(scenario)) else panic("a chunk is never empty")
+  for best in finalists {
     rows.push([
       best.plan.batch.rows.with_commas(),
       "{best.plan.sleep_ms}ms",

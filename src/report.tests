@@ -51,7 +51,6 @@ test "the timetable ends with the deadline and the rollback time" {
 test "the comparison has one line for each batch size" {
   larger = Plan { ..verdict.plan, batch: Batch { ..verdict.plan.batch, rows: 5000 } }
   verdicts = [
-    Verdict { ..verdict, good: 1000, filled: 1 },
     verdict,
     Verdict { ..verdict, plan: larger, good: 998, late: 0, filled: 4, latest_finish: 90 },
   ]

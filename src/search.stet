@@ -1,4 +1,4 @@
-// Rehearses every plan, and chooses the one to recommend.
+// Finds the best plan for each batch size, and chooses the one to recommend.
 import parallel
 import ./lanes
 import ./nights { Night }
@@ -23,7 +23,10 @@ pub data Verdict {
   peak_log: Int,
 }
 
-pub data Search { verdicts: List<Verdict>, recommended: Verdict? }
+pub data Search {
+  finalists: List<Verdict>,  // the best plan for each batch size
+  recommended: Verdict?,
+}
 
 fn judge(scenario: Scenario, plan: Plan, rehearsal: Rehearsal) -> Verdict {
   claim result.plan == plan and result.nights == rehearsal.outcomes.size
@@ -53,6 +56,23 @@ fn judge(scenario: Scenario, plan: Plan, rehearsal: Rehearsal) -> Verdict {
   }
 }
 
+// Adds the same plan's verdict on other nights.
+fn Verdict.add(edit self, other: Verdict) {
+  @nights += other.nights
+  @good += other.good
+  @late += other.late
+  @too_far_behind += other.too_far_behind
+  @filled += other.filled
+  @fewest_rows = min(@fewest_rows, other.fewest_rows)
+  @latest_finish = match (@latest_finish, other.latest_finish) {
+    (some(ours), some(theirs)) => max(ours, theirs)
+    else => none
+  }
+
+  @peak_lag = max(@peak_lag, other.peak_lag)
+  @peak_log = max(@peak_log, other.peak_log)
+}
+
 fn went_well(outcome: Outcome) -> Bool {
   claim result == (outcome.progress.remaining <= 0 and not outcome.was_too_far_behind)
 
@@ -76,11 +96,13 @@ fn Verdict.strains(self, scenario: Scenario) -> List<F64> {
   [time, lag, log].sorted_by(strain => -strain)
 }
 
+type Rank = (Int, Int, List<F64>)
+
 // Lower is better. Among plans that went well as often, the best has the most room under the limit
 // that it comes closest to, since the real night won't be quite like the measurements.
-pub fn Verdict.rank(self, scenario: Scenario) -> (Int, Int, List<F64>) {
-  (@filled, -@good, @strains(scenario))
-}
+//
+// No part of a rank falls as nights are added, and `best_of` depends on that.
+fn Verdict.rank(self, scenario: Scenario) -> Rank { (@filled, @nights - @good, @strains(scenario)) }
 
 fn recommend(scenario: Scenario, verdicts: [Verdict], confidence: Confidence) -> Verdict? {
   claim if result is some(best) { verdicts.has(best) and best.qualifies(confidence) }
@@ -102,7 +124,8 @@ spec fn goes_well_enough(outcomes: [Outcome], confidence: Int) -> Bool {
   100 * good >= confidence * outcomes.size
 }
 
-pub fn search(
+// Rehearses every plan on every night. This defines what `search` has to find.
+pub fn plain_search(
   scenario: Scenario,
   plans: [Plan],
   nights: [Night],
@@ -122,7 +145,51 @@ pub fn search(
 
   verdicts =
     parallel.map(plans, plan => judge(scenario, plan, lanes.rehearse(scenario, plan, nights)))
-  recommended = recommend(scenario, verdicts, confidence)
+  finalists = verdicts.chunks_by(verdict => verdict.plan.batch.rows).map(alike => {
+    alike.min_by(verdict => verdict.rank(scenario)) else panic("a chunk is never empty")
+  })
 
-  Search { verdicts, recommended }
+  Search { finalists, recommended: recommend(scenario, verdicts, confidence) }
+}
+
+// A plan, with its verdict on the first few nights.
+type Contender { verdict: Verdict, rank: Rank }
+
+fn Contender.new(scenario: Scenario, verdict: Verdict) -> Contender {
+  Contender { verdict, rank: verdict.rank(scenario) }
+}
+
+// Gives more nights only to the plan that ranks best so far. More nights can't improve the others,
+// so one that's still ahead after its last night is the best.
+fn best_of(scenario: Scenario, plans: [Plan], nights: [Night]) -> Verdict {
+  untried = Rehearsal { outcomes: [], peak_lag: 0 }
+  var contenders = plans.map(plan => Contender(scenario, judge(scenario, plan, untried)))
+  loop {
+    leader = contenders.find_min_by(contender => contender.rank) else panic("there's always a plan")
+    var verdict = copy contenders[leader].verdict
+    if verdict.nights == nights.size { return verdict }
+
+    plan = verdict.plan
+    next = nights[verdict.nights..].first_items(max(verdict.nights, lanes.width))
+    parts = parallel.map(
+      next.chunks(4 * lanes.width).list(),
+      part => judge(scenario, plan, lanes.rehearse(scenario, plan, part)),
+    )
+
+    for part in parts { verdict.add(part) }
+    contenders[leader] = Contender(scenario, verdict)
+  }
+}
+
+pub fn search(
+  scenario: Scenario,
+  plans: [Plan],
+  nights: [Night],
+  confidence: Confidence,
+) -> Search {
+  tested claim same as plain_search
+
+  sizes = plans.chunks_by(plan => plan.batch.rows).list()
+  finalists = parallel.map(sizes, alike => best_of(scenario, alike, nights))
+  Search { finalists, recommended: recommend(scenario, finalists, confidence) }
 }

@@ -4,7 +4,7 @@ import ./outcome { Progress }
 import ./plain
 import ./plans as settings
 import ./samples
-import ./scenario { Replica, Slowdowns }
+import ./scenario { Batch, Replica, Slowdowns }
 
 const flat_out = Plan { batch: samples.small().measured[0], sleep_ms: 0, pause_above: 15 }
 const calm = Night { changes: [] }
@@ -106,4 +106,45 @@ test "by the plain run, a plan is recommended just when one is safe" (seed: Int)
     some(best) => expect safe.has(best.plan)
     none => expect safe.is_empty()
   }
+}
+
+test "a plan that fills the disk ranks below one that goes well less often" {
+  scenario = samples.small()
+  expect Verdict { ..sound, good: 97 }.rank(scenario)
+    < Verdict { ..sound, filled: 1 }.rank(scenario)
+}
+
+type Count = Int where 1 <= it <= 70
+
+test "dropping plans early finds what rehearsing them all does" (seed: Int, count: Count) {
+  set_time_limit(120s)
+  scenario = samples.contested(seed)
+  small = scenario.measured[0]
+  large = Batch { rows: 2 * small.rows, micros: 2 * small.micros, log: 2 * small.log + 1 }
+  plans = settings.candidates(scenario).last_items(4)
+    + settings.candidates(Scenario { ..scenario, measured: [large] }).first_items(4)
+  nights = weather.draw(scenario, seed, count)
+  expect search(scenario, plans, nights, 75) == plain_search(scenario, plans, nights, 75)
+}
+
+test "a plan that leads until the last night can still lose" {
+  // Only the quicker plan writes enough during the stall to fill the disk.
+  gentle = Plan { ..flat_out, sleep_ms: 400 }
+  stall = Night {
+    changes: [
+      Change { at: 10, server: :replica(0), is_slow: true },
+      Change { at: 20, server: :replica(0), is_slow: false },
+    ],
+  }
+
+  slowdowns = Slowdowns { ..samples.halving, speed: 0 }
+  scenario = Scenario {
+    ..samples.small(),
+    log_space: 2310,
+    replicas: [Replica { applies_per_second: 9000, slowdowns }],
+  }
+
+  nights = List.filled(40, calm)
+  expect best_of(scenario, [gentle, flat_out], nights).plan == flat_out
+  expect best_of(scenario, [gentle, flat_out], nights + [stall]).plan == gentle
 }
