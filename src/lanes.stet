@@ -1,174 +1,113 @@
 // The fast rehearsal. Each SIMD lane runs one night, and gives exactly the plain run's answer.
-//
-// The lanes that run together share a plan. So asking whether a replica is more than n seconds
-// behind reads one row of the log's history, where lanes with different plans would need a gather.
-//
-// The wrapping operators never wrap, and only spare the loop its guards. The largest total is the
-// log of 1,000 batches a second for a day and of two days' traffic, at 100GB each: under 2^63.
-import cpu/simd512
+import ./groups { Cursor, Group, Lane, width }
+import ./kernel { Gait, Lanes, Row, Rules, zeros }
 import ./nights { Night }
 import ./outcome { Outcome, Progress, Rehearsal }
 import ./plain
-import ./plans { Plan, cycle_bits, one_cycle }
+import ./plans { Plan }
 import ./scenario { Scenario, Second }
 
-pub const width = 16
+// The most seconds that the kernel runs at a time, and so the most that lag can grow unseen.
+const longest_stretch = 200
 
-type Row = [Int; width]
-
-const zeros: Row = [0; width]
-
-type Follower { applied: Row = zeros, speed: Row }
-
-type Lanes {
-  pace: Row,
-  phase: Row = zeros,
-  batches_left: Row,
-  seconds_worked: Row = zeros,
-  written: Row = zeros,
-  applied: Row = zeros,  // by every replica
-  peak_log: Row = zeros,
-  overdue: Row = zeros,  // the most log that was older than the lag limit, and not yet applied
-}
-
-// Turns each lane's cycles for a second. `must_have` is what the pause rule wants applied by now.
-inline fn Lanes.work(edit self, must_have: Row, batch_log: Int) {
-  for k in 0..width {
-    must_pause = @applied[k] < must_have[k]
-    phase = @phase[k] +% @pace[k]
-    allowed = min(if must_pause { min(@phase[k], 1) } else { @batches_left[k] }, @batches_left[k])
-    batches = min(phase >> cycle_bits, allowed)
-    @phase[k] = if must_pause & (batches == allowed) { 0 } else { phase & (one_cycle - 1) }
-    @seconds_worked[k] = @seconds_worked[k] +% min(@batches_left[k], 1)
-    @batches_left[k] = @batches_left[k] -% batches
-    @written[k] = @written[k] +% batches *% batch_log
-  }
-}
-
-inline fn Lanes.replicate(edit self, edit followers: [Follower], traffic: Int) {
-  for k in 0..width {
-    @written[k] = @written[k] +% traffic
-    @peak_log[k] = max(@peak_log[k], @written[k] -% @applied[k])
-  }
-
-  var applied = copy @written
-  for edit follower in followers {
-    for k in 0..width {
-      follower.applied[k] = min(follower.applied[k] +% follower.speed[k], @written[k])
-      applied[k] = min(applied[k], follower.applied[k])
-    }
-  }
-
-  @applied = applied
-}
-
-inline fn any_is_below(row: Row, limits: Row) -> Bool {
-  var found: u32 = 0
-  for k in 0..width {
-    found |= if row[k] < limits[k] { u32(1) << k } else { 0 }
-  }
-
-  found != 0
-}
-
-// What one plan's groups of nights have in common.
-type Rehearser {
+// One plan's way through one group of nights.
+type Trial {
   scenario: read Scenario,
   plan: Plan,
-  traffic: List<Int>,  // for each second
-  history: List<Row>,  // all the log so far, at each second of the current group's nights
-  peak_lag: Size = 0,
+  group: read Group,
+  rules: Rules,
+  lanes: Lanes,
+  job_log: Int,  // all that the job has to write
+  log_left: Row,
 }
 
-// Runs seconds in which no server changes its speed.
-simd fn Rehearser.advance(
-  edit self,
-  edit state: Lanes,
-  edit followers: [Follower],
-  from: Second,
-  to: Second,
-) {
-  require to < @history.size, to <= @traffic.size
-
-  simd512.enable()
-  is_working = from < @scenario.window.deadline() and any_is_below(zeros, state.batches_left)
-  (pause_above, batch_log, max_lag) = (@plan.pause_above, @plan.batch.log, @scenario.max_lag)
-  traffic = @traffic[..to]
-  edit history = @history[..to + 1]
-
-  // A local copy can stay in registers.
-  var lanes = copy state, peak_lag = @peak_lag
-  for second in from..to {
-    if is_working { lanes.work(history[max(second - pause_above, 0)], batch_log) }
-    lanes.replicate(edit followers, traffic[second])
-    now = second + 1
-    history[now] = lanes.written
-
-    // Lag only matters if it's over the limit or sets a record, and one test rules out both.
-    if not any_is_below(lanes.applied, history[max(now - min(peak_lag, max_lag), 0)]) { continue }
-    must_have = history[max(now - max_lag, 0)]
-    for k in 0..width {
-      lanes.overdue[k] = max(lanes.overdue[k], must_have[k] -% lanes.applied[k])
-    }
-
-    // Lag grows by at most a second each second, so a new record is one more than the old.
-    if any_is_below(lanes.applied, history[max(now - peak_lag, 0)]) { peak_lag += 1 }
+fn Trial.new(scenario: Scenario, plan: Plan, group: Group, known_lag: Second) -> Trial {
+  batch_log = plan.batch.log
+  var speeds: List<[Int; 2]> = [[0, 0], [0, 1]]
+  for replica in scenario.replicas { speeds.push([replica.speed(false), replica.speed(true)]) }
+  rules = Rules {
+    batch_log,
+    usual: Gait(plan.pace(100), batch_log),
+    slowed: Gait(plan.pace(scenario.primary_slowdowns.speed), batch_log),
+    pause_above: plan.pause_above,
+    max_lag: scenario.max_lag,
+    speeds,
   }
 
-  state = lanes
-  @peak_lag = peak_lag
-}
-
-// Runs up to `width` nights side by side. Spare lanes repeat the last night, so they can't set a
-// record for lag.
-fn Rehearser.run_group(edit self, nights: [Night]) -> Lanes {
-  scenario = @scenario
-  (deadline, horizon) = (scenario.window.deadline(), scenario.horizon())
-  (usual_pace, slow_pace) = (@plan.pace(100), @plan.pace(scenario.primary_slowdowns.speed))
-  var lanes = Lanes { pace: [usual_pace; width], batches_left: [@batch_count(); width] }
-  var followers =
-    scenario.replicas.map(replica => Follower { speed: [Int(replica.speed(false)); width] })
-
-  var next_change = zeros, due_at = zeros, now: Second = 0
-  while now < horizon {
-    var until = if now < deadline { Int(deadline) } else { Int(horizon) }
-    for k in 0..width {
-      while due_at[k] <= now {
-        changes = nights[min(k, nights.size - 1)].changes[..]
-        change = changes.get(next_change[k]) else {
-          due_at[k] = horizon
-          break
-        }
-
-        due_at[k] = change.at
-        if change.at > now { break }
-        next_change[k] += 1
-        match change.server {
-          :primary => lanes.pace[k] = if change.is_slow { slow_pace } else { usual_pace }
-          :replica(at) => followers[at].speed[k] = scenario.replicas[at].speed(change.is_slow)
-        }
-      }
-
-      until = min(until, due_at[k])
-    }
-
-    @advance(edit lanes, edit followers, now, until)
-    now = until
+  lanes = Lanes {
+    cursor: Cursor(),
+    speeds: rules.speeds.map(speed => [speed[0]; width]),
+    applied: List.filled(scenario.replicas.size, zeros),
+    history: [zeros],
+    peak_lag: known_lag,
   }
 
-  lanes
+  // No night does more than 1,000 batches a second, so this many are as good as any more.
+  batches =
+    min(scenario.table_rows.ceil_div(plan.batch.rows), 1000 * scenario.window.deadline() + 1)
+  job_log = batches * batch_log
+  Trial { scenario, plan, group, rules, lanes, job_log, log_left: [job_log; width] }
 }
 
-fn Rehearser.batch_count(self) -> Int { @scenario.table_rows.ceil_div(@plan.batch.rows) }
+// Makes the history long enough for another stretch. The seconds that it had dropped become zeros,
+// which is as good, since every replica has applied them.
+fn Trial.extend_history(edit self) {
+  needed = max(@rules.pause_above, @lanes.peak_lag + longest_stretch) + 1
+  size = @lanes.history.size
+  if size >= needed { return }
 
-fn Rehearser.outcome(self, lanes: Lanes, k: Size) -> Outcome {
+  var longer = List.filled(1 << (needed - 1).bit_width(), zeros)
+  for second in @lanes.now + 1 - size..=@lanes.now {
+    longer[second.floor_mod(longer.size)] = @lanes.history[second.floor_mod(size)]
+  }
+
+  @lanes.history = longer
+}
+
+fn Trial.run_stretch(edit self, limit: Second) {
+  (now, deadline) = (@lanes.now, @scenario.window.deadline())
+  traffic = @scenario.traffic_at(now)
+  to = min(min(limit, now + longest_stretch), @scenario.traffic_lasts_until(now))
+  @extend_history()
+  @lanes.allowance = if now < deadline { @log_left } else { zeros }
+  @lanes.advance(@rules, @group, traffic, to)
+  if now < deadline { @log_left = @lanes.allowance }
+}
+
+fn Trial.run(edit self) {
+  for limit in [Int(@scenario.window.deadline()), @scenario.horizon()] {
+    while @lanes.now < limit { @run_stretch(limit) }
+  }
+}
+
+fn Trial.outcome(self, lane: Lane) -> Outcome {
   var progress = Progress.new(@scenario.table_rows)
-  progress.rewrite((@batch_count() - lanes.batches_left[k]) * @plan.batch.rows)
+  progress.rewrite((@job_log - @log_left[lane]) / @rules.batch_log * @plan.batch.rows)
   Outcome {
     progress,
-    finished_at: if progress.remaining == 0 { lanes.seconds_worked[k] } else { none },
-    peak_log: lanes.peak_log[k],
-    was_too_far_behind: lanes.overdue[k] > 0,
+    finished_at: if progress.remaining == 0 { @lanes.worked_until[lane] } else { none },
+    peak_log: @lanes.peak_log[lane],
+    was_too_far_behind: @lanes.overdue[lane] != 0,
+  }
+}
+
+// The result's `peak_lag` is at least `known_lag`. It's quicker not to look for records below that.
+pub fn rehearse_group(
+  scenario: Scenario,
+  plan: Plan,
+  group: Group,
+  known_lag: Second,
+) -> Rehearsal {
+  claim result.outcomes.size == group.size
+  claim every outcome in result.outcomes {
+    outcome.progress.finished + outcome.progress.remaining == scenario.table_rows
+  }
+
+  var trial = Trial(scenario, plan, group, known_lag)
+  trial.run()
+  Rehearsal {
+    outcomes: List.filled_by(group.size, lane => trial.outcome(lane)),
+    peak_lag: trial.lanes.peak_lag,
   }
 }
 
@@ -180,19 +119,12 @@ pub fn rehearse(scenario: Scenario, plan: Plan, nights: [Night]) -> Rehearsal {
     outcome.progress.finished + outcome.progress.remaining == scenario.table_rows
   }
 
-  horizon = scenario.horizon()
-  var rehearser = Rehearser {
-    scenario,
-    plan,
-    traffic: List.filled_by(horizon, second => Int(scenario.traffic_at(second))),
-    history: List.filled(horizon + 1, zeros),
+  var outcomes = List<Outcome>(), peak_lag: Second = 0
+  for some_nights in nights.chunks(width) {
+    rehearsal = rehearse_group(scenario, plan, Group.of(scenario, some_nights), peak_lag)
+    outcomes.extend(rehearsal.outcomes)
+    peak_lag = rehearsal.peak_lag
   }
 
-  var outcomes = List<Outcome>()
-  for group in nights.chunks(width) {
-    lanes = rehearser.run_group(group)
-    for k in 0..group.size { outcomes.push(rehearser.outcome(lanes, k)) }
-  }
-
-  Rehearsal { outcomes, peak_lag: rehearser.peak_lag }
+  Rehearsal { outcomes, peak_lag }
 }

@@ -54,3 +54,36 @@ test "nothing wraps with every number at its limit" {
   expect rehearsal.outcomes[0].peak_log == (86_400_000 + 172_801) * most - 172_800
   expect rehearsal.outcomes[0].progress.finished == 86_400_000_000_000_000
 }
+
+test "they match with any number of replicas" {
+  count = each(4, 5, 6, 7, 70)
+  replicas = List.filled_by(count, index => Replica {
+    applies_per_second: 180 + 7 * ((index + 1) % count),
+    slowdowns: samples.halving,
+  })
+
+  scenario = Scenario { ..samples.small(), replicas }
+  plan = Plan { batch: scenario.measured[0], sleep_ms: 0, pause_above: 5 }
+  nights = weather.draw(scenario, 1, 2)
+  expect rehearse(scenario, plan, nights) == plain.rehearse(scenario, plan, nights)
+}
+
+test "they match as the lag outgrows its history, and then falls again" {
+  scenario = Scenario {
+    ..samples.small(),
+    table_rows: 20_000,
+    window: Window { opens: 0, length: 2500, rollback: 0 },
+    max_lag: each(15, 600),
+    replicas: [
+      Replica {
+        applies_per_second: 400,
+        slowdowns: Slowdowns { gap: 300, longest: 900, speed: 0 },
+      },
+    ],
+  }
+
+  plan = Plan { batch: scenario.measured[0], sleep_ms: 0, pause_above: each(5, 300) }
+  nights = weather.draw(scenario, 1, 3)
+  rehearsal = rehearse(scenario, plan, nights)
+  expect rehearsal == plain.rehearse(scenario, plan, nights) and rehearsal.peak_lag > 512
+}

@@ -10,8 +10,9 @@ pub type TableRows = Int where 1 <= it <= max_table_rows
 pub type BatchRows = Int where 1 <= it <= max_batch_rows
 pub type BatchMicros = Int where 1000 <= it <= seconds_per_day * 1_000_000
 
-// The log of one batch, or of one second.
+// The log of one second, and of one batch.
 pub type LogBytes = Int where 0 <= it <= max_log_bytes
+pub type BatchLog = Int where 1 <= it <= max_log_bytes
 pub type LogSpace = Int where it >= 1
 pub type Percent = Int where 0 <= it <= 100
 pub type Seconds = Int where 0 <= it <= seconds_per_day
@@ -31,7 +32,7 @@ pub fn Window.deadline(self) -> PositiveSeconds {
   @length - @rollback
 }
 
-pub data Batch { rows: BatchRows, micros: BatchMicros, log: LogBytes }
+pub data Batch { rows: BatchRows, micros: BatchMicros, log: BatchLog }
 
 // The log that normal traffic writes each second, from this time of day until the next entry's.
 pub data Traffic { from: SecondOfDay, log_per_second: LogBytes }
@@ -44,13 +45,15 @@ pub data Replica { applies_per_second: LogBytes, slowdowns: Slowdowns }
 pub data Scenario {
   table_rows: TableRows,
   window: Window,
-  measured: List<Batch>,   // from the smallest to the largest
-  traffic: List<Traffic>,  // in order of the time of day
+  measured: List<Batch>,  // from the smallest to the largest
+  traffic: List<Traffic>,
   log_space: LogSpace,
   max_lag: PositiveSeconds,
   primary_slowdowns: Slowdowns,
   replicas: List<Replica>,
-} where measured.size > 0 and traffic.size > 0 and replicas.size > 0
+}
+  where measured.size > 0 and traffic.size > 0 and replicas.size > 0,
+    every i in 1..traffic.size { traffic[i - 1].from < traffic[i].from }
 
 // When a rehearsal ends. That may be after the window closes, since the last batch can put a
 // replica too far behind until `max_lag` after the deadline.
@@ -63,6 +66,14 @@ pub fn Scenario.traffic_at(self, second: Second) -> LogBytes {
 
   // Before the day's first entry, the last one of the day before still holds.
   @traffic[(if started == 0 { @traffic.size } else { started }) - 1].log_per_second
+}
+
+// When the next traffic entry after this moment takes over.
+pub fn Scenario.traffic_lasts_until(self, second: Second) -> Size {
+  time_of_day = (@window.opens + second) % seconds_per_day
+  started = @traffic.partition_point(entry => entry.from <= time_of_day)
+  next: Int = @traffic.get(started)?.from else (@traffic[0].from + seconds_per_day)
+  second + next - time_of_day
 }
 
 // The log that it applies in one second.

@@ -22,6 +22,8 @@ test "traffic follows the clock across midnight" {
 
   moments: List<Second> = [0, 29, 30, 3600, 7199, 7200, 6 * 3600, 24 * 3600 + 30]
   expect moments.map(second => Int(scenario.traffic_at(second))) == [2, 2, 3, 3, 3, 1, 2, 3]
+  expect moments.map(second => Int(scenario.traffic_lasts_until(second)))
+    == [30, 30, 7200, 7200, 7200, 6 * 3600, 24 * 3600 + 30, 26 * 3600]
 }
 
 test "a slowed replica keeps its share of its speed" {

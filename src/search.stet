@@ -1,5 +1,6 @@
 // Finds the best plan for each batch size, and chooses the one to recommend.
 import parallel
+import ./groups { Group, width }
 import ./lanes
 import ./nights { Night }
 import ./outcome { Outcome, Rehearsal, Rows }
@@ -152,32 +153,32 @@ pub fn plain_search(
   Search { finalists, recommended: recommend(scenario, verdicts, confidence) }
 }
 
-// A plan, with its verdict on the first few nights.
-type Contender { verdict: Verdict, rank: Rank }
+// A plan, with its verdict on the first few groups of nights.
+type Contender { verdict: Verdict, rank: Rank, groups_done: Size }
 
-fn Contender.new(scenario: Scenario, verdict: Verdict) -> Contender {
-  Contender { verdict, rank: verdict.rank(scenario) }
+fn Contender.new(scenario: Scenario, verdict: Verdict, groups_done: Size) -> Contender {
+  Contender { verdict, rank: verdict.rank(scenario), groups_done }
 }
 
 // Gives more nights only to the plan that ranks best so far. More nights can't improve the others,
 // so one that's still ahead after its last night is the best.
-fn best_of(scenario: Scenario, plans: [Plan], nights: [Night]) -> Verdict {
+fn best_of(scenario: Scenario, plans: [Plan], groups: [Group]) -> Verdict {
   untried = Rehearsal { outcomes: [], peak_lag: 0 }
-  var contenders = plans.map(plan => Contender(scenario, judge(scenario, plan, untried)))
+  var contenders = plans.map(plan => Contender(scenario, judge(scenario, plan, untried), 0))
   loop {
-    leader = contenders.find_min_by(contender => contender.rank) else panic("there's always a plan")
-    var verdict = copy contenders[leader].verdict
-    if verdict.nights == nights.size { return verdict }
+    at = contenders.find_min_by(contender => contender.rank) else panic("there's always a plan")
+    leader = contenders[at]
+    if leader.groups_done == groups.size { return leader.verdict }
 
-    plan = verdict.plan
-    next = nights[verdict.nights..].first_items(max(verdict.nights, lanes.width))
-    parts = parallel.map(
-      next.chunks(4 * lanes.width).list(),
-      part => judge(scenario, plan, lanes.rehearse(scenario, plan, part)),
-    )
+    plan = leader.verdict.plan
+    next = groups[leader.groups_done..].first_items(max(leader.groups_done, 1))
+    parts = parallel.map(next, group => {
+      judge(scenario, plan, lanes.rehearse_group(scenario, plan, group, leader.verdict.peak_lag))
+    })
 
+    var verdict = copy leader.verdict
     for part in parts { verdict.add(part) }
-    contenders[leader] = Contender(scenario, verdict)
+    contenders[at] = Contender(scenario, verdict, leader.groups_done + next.size)
   }
 }
 
@@ -189,7 +190,8 @@ pub fn search(
 ) -> Search {
   tested claim same as plain_search
 
+  groups = parallel.map(nights.chunks(width).list(), some_nights => Group.of(scenario, some_nights))
   sizes = plans.chunks_by(plan => plan.batch.rows).list()
-  finalists = parallel.map(sizes, alike => best_of(scenario, alike, nights))
+  finalists = parallel.map(sizes, alike => best_of(scenario, alike, groups))
   Search { finalists, recommended: recommend(scenario, finalists, confidence) }
 }

@@ -145,6 +145,6 @@ test "a plan that leads until the last night can still lose" {
   }
 
   nights = List.filled(40, calm)
-  expect best_of(scenario, [gentle, flat_out], nights).plan == flat_out
-  expect best_of(scenario, [gentle, flat_out], nights + [stall]).plan == gentle
+  expect search(scenario, [gentle, flat_out], nights, 1).finalists[0].plan == flat_out
+  expect search(scenario, [gentle, flat_out], nights + [stall], 1).finalists[0].plan == gentle
 }

@@ -1,0 +1,39 @@
+import ./samples
+
+// The changes that a group's timeline gives one lane.
+fn changes_in(group: Group, lane: Lane, horizon: Second) -> List<Change> {
+  var cursor = Cursor(), changes = List<Change>()
+  while cursor.due < horizon {
+    at = cursor.due
+    event = group.next_event(edit cursor)
+    if event.lane != lane or event.server == nobody { continue }
+    changes.push(Change {
+      at,
+      server: if event.server == primary {
+        :primary
+      } else {
+        :replica(event.server - first_replica)
+      },
+      is_slow: event.is_slow,
+    })
+  }
+
+  changes
+}
+
+test "each lane gets its own night back, over long waits and with any number of replicas" {
+  scenario = samples.small()
+  first = Night {
+    changes: [
+      Change { at: 0, server: :replica(60), is_slow: true },
+      Change { at: 31, server: :replica(61), is_slow: false },
+      Change { at: 31, server: :replica(61), is_slow: true },
+      Change { at: 119, server: :primary, is_slow: true },
+    ],
+  }
+
+  second = Night { changes: [Change { at: 31, server: :replica(100_000), is_slow: true }] }
+  group = Group.of(scenario, [first, second])
+  expect changes_in(group, 0, scenario.horizon()) == first.changes
+  expect changes_in(group, each(1, 15), scenario.horizon()) == second.changes
+}
