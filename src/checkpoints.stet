@@ -1,8 +1,8 @@
 // How far along the job should be through the night, and when to abandon it.
 import parallel
-import ./nights { Night }
+import ./groups { Group }
+import ./lanes
 import ./outcome { Rows }
-import ./plain { Run }
 import ./plans { Plan }
 import ./scenario { PositiveSeconds, Scenario, TableRows, Window, max_table_rows }
 
@@ -52,7 +52,8 @@ fn abandon_below(table_rows: TableRows, reaches: [Reach]) -> Rows {
 fn checkpoint(at: PositiveSeconds, table_rows: TableRows, reaches: [Reach]) -> Checkpoint {
   require reaches.size > 0
 
-  rows = reaches.map(reach => min(reach.by_then, table_rows)).sorted()
+  var rows = reaches.map(reach => min(reach.by_then, table_rows))
+  rows.sort_by_int(count => count)
   Checkpoint {
     at,
     expected: rows[(rows.size - 1) / 2],
@@ -61,26 +62,13 @@ fn checkpoint(at: PositiveSeconds, table_rows: TableRows, reaches: [Reach]) -> C
   }
 }
 
-// A night that finishes early hides how much more it could have done, so these runs are given a
-// table that no night can finish. Up to the real table's size, they go just as the real ones do.
-fn rows_at(times: [PositiveSeconds], scenario: Scenario, plan: Plan, night: Night) -> List<Rows> {
-  endless = Scenario { ..scenario, table_rows: max_table_rows }
-  var run = Run.new(endless, plan, night), rows = List<Rows>()
-  for at in times {
-    run.advance_to(at)
-    rows.push(run.progress.finished)
-  }
-
-  rows
-}
-
 pub fn schedule(
   scenario: Scenario,
   plan: Plan,
-  nights: [Night],
+  groups: [Group],
   interval: PositiveSeconds,
 ) -> List<Checkpoint> {
-  require nights.size > 0
+  require groups.size > 0
 
   // The last checkpoint is the deadline, and none of them cuts into the rollback time.
   claim result.size > 0
@@ -88,9 +76,22 @@ pub fn schedule(
   claim every each in result { each.at + scenario.window.rollback <= scenario.window.length }
 
   times = moments(scenario.window, interval)
-  runs = parallel.map(nights, night => rows_at(times, scenario, plan, night))
+
+  // A night that finishes early hides how much more it could have done, so these runs are given a
+  // table that no night can finish. Up to the real table's size, they go just as the real ones do.
+  endless = Scenario { ..scenario, table_rows: max_table_rows }
+  runs = parallel.map(groups, group => lanes.tallies_at(times, endless, plan, group))
   List.filled_by(times.size, index => {
-    reaches = runs.map(rows => Reach { by_then: rows[index], by_deadline: rows[times.size - 1] })
+    var reaches = List<Reach>()
+    for at, tallies in runs {
+      for lane in 0..groups[at].size {
+        reaches.push(Reach {
+          by_then: Int(tallies[index][lane]) * plan.batch.rows,
+          by_deadline: Int(tallies[times.size - 1][lane]) * plan.batch.rows,
+        })
+      }
+    }
+
     checkpoint(times[index], scenario.table_rows, reaches)
   })
 }

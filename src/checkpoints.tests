@@ -1,5 +1,6 @@
 import ./nights as weather
-import ./nights { Change }
+import ./nights { Change, Night }
+import ./plain { Run }
 import ./plans as settings
 import ./samples
 
@@ -20,7 +21,7 @@ test "checkpoints give the median night, the slowest, and what the fastest could
     Night { changes: [Change { at: 20, server: :primary, is_slow: true }] },
   ]
 
-  expect schedule(samples.small(), flat_out, nights, 30) == [
+  expect schedule(samples.small(), flat_out, groups.of_nights(samples.small(), nights), 30) == [
     Checkpoint { at: 30, expected: 500, slowest: 300, abandon_below: 0 },
     Checkpoint { at: 60, expected: 800, slowest: 600, abandon_below: 200 },
     Checkpoint { at: 90, expected: 1000, slowest: 900, abandon_below: 800 },
@@ -36,7 +37,7 @@ test "a real night that finishes passes every checkpoint, and a late one is stop
   plans = settings.candidates(scenario)
   plan = plans[choice % plans.size]
   nights = weather.draw(scenario, seed, 5)
-  checkpoints = schedule(scenario, plan, nights, 7)
+  checkpoints = schedule(scenario, plan, groups.of_nights(scenario, nights), 7)
   for night in nights {
     var run = Run.new(scenario, plan, night), is_abandoned = false
     for each in checkpoints {
@@ -47,4 +48,39 @@ test "a real night that finishes passes every checkpoint, and a late one is stop
 
     expect is_abandoned == (run.progress.remaining > 0)
   }
+}
+
+// The checkpoints by the plain run, one night at a time.
+fn plain_schedule(
+  scenario: Scenario,
+  plan: Plan,
+  nights: [Night],
+  interval: PositiveSeconds,
+) -> List<Checkpoint> {
+  times = moments(scenario.window, interval)
+  endless = Scenario { ..scenario, table_rows: max_table_rows }
+  runs = nights.map(night => {
+    var run = Run.new(endless, plan, night), rows = List<Rows>()
+    for at in times {
+      run.advance_to(at)
+      rows.push(run.progress.finished)
+    }
+
+    rows
+  })
+
+  List.filled_by(times.size, index => {
+    reaches = runs.map(rows => Reach { by_then: rows[index], by_deadline: rows[times.size - 1] })
+    checkpoint(times[index], scenario.table_rows, reaches)
+  })
+}
+
+test "the lanes give the plain run's checkpoints" (seed: Int, choice: u8) {
+  scenario = samples.contested(seed)
+  plans = settings.candidates(scenario)
+  plan = plans[choice % plans.size]
+  nights = weather.draw(scenario, seed, 18)
+  interval = 1 + choice % 20
+  expect schedule(scenario, plan, groups.of_nights(scenario, nights), interval)
+    == plain_schedule(scenario, plan, nights, interval)
 }

@@ -1,5 +1,6 @@
 // Sixteen nights, one for each SIMD lane, with their changes merged into one compact timeline.
 // A group is built once, and every plan is rehearsed on it.
+import parallel
 import ./nights { Change, Night }
 import ./scenario { Scenario, Second }
 
@@ -87,4 +88,8 @@ pub fn Group.of(scenario: Scenario, nights: [Night]) -> Group {
   }
 
   group
+}
+
+pub fn of_nights(scenario: Scenario, nights: [Night]) -> List<Group> {
+  parallel.map(nights.chunks(width).list(), some_nights => Group.of(scenario, some_nights))
 }

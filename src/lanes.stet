@@ -5,7 +5,7 @@ import ./nights { Night }
 import ./outcome { Outcome, Progress, Rehearsal }
 import ./plain
 import ./plans { Plan }
-import ./scenario { Scenario, Second }
+import ./scenario { PositiveSeconds, Scenario, Second }
 
 // The most seconds that the kernel runs at a time, and so the most that lag can grow unseen.
 const longest_stretch = 200
@@ -74,15 +74,15 @@ fn Trial.run_stretch(edit self, limit: Second) {
   if now < deadline { @log_left = @lanes.allowance }
 }
 
-fn Trial.run(edit self) {
-  for limit in [Int(@scenario.window.deadline()), @scenario.horizon()] {
-    while @lanes.now < limit { @run_stretch(limit) }
-  }
+fn Trial.advance_to(edit self, moment: Second) {
+  while @lanes.now < moment { @run_stretch(moment) }
 }
+
+fn Trial.batches_done(self, lane: Lane) -> Int { (@job_log - @log_left[lane]) / @rules.batch_log }
 
 fn Trial.outcome(self, lane: Lane) -> Outcome {
   var progress = Progress.new(@scenario.table_rows)
-  progress.rewrite((@job_log - @log_left[lane]) / @rules.batch_log * @plan.batch.rows)
+  progress.rewrite(@batches_done(lane) * @plan.batch.rows)
   Outcome {
     progress,
     finished_at: if progress.remaining == 0 { @lanes.worked_until[lane] } else { none },
@@ -104,11 +104,34 @@ pub fn rehearse_group(
   }
 
   var trial = Trial(scenario, plan, group, known_lag)
-  trial.run()
+  trial.advance_to(scenario.window.deadline())
+  trial.advance_to(scenario.horizon())
   Rehearsal {
     outcomes: List.filled_by(group.size, lane => trial.outcome(lane)),
     peak_lag: trial.lanes.peak_lag,
   }
+}
+
+// The batches that each lane has committed, which is at most 1,000 a second for a day.
+pub type Tally = [u32; width]
+
+// Gives a tally at each of these times, which are in order, and none of which is past the deadline.
+pub fn tallies_at(
+  times: [PositiveSeconds],
+  scenario: Scenario,
+  plan: Plan,
+  group: Group,
+) -> List<Tally> {
+  var trial = Trial(scenario, plan, group, 0), tallies = List<Tally>()
+  tallies.reserve(times.size)
+  for at in times {
+    trial.advance_to(at)
+    var tally: Tally = [0; width]
+    for lane in 0..width { tally[lane] = u32(trial.batches_done(lane)) }
+    tallies.push(tally)
+  }
+
+  tallies
 }
 
 pub fn rehearse(scenario: Scenario, plan: Plan, nights: [Night]) -> Rehearsal {

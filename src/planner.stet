@@ -1,6 +1,7 @@
 // The whole job, from a scenario to its report.
 import parallel
 import ./checkpoints
+import ./groups
 import ./lanes
 import ./nights as weather
 import ./nights { Night }
@@ -45,7 +46,12 @@ pub fn answer(scenario: Scenario, request: Request) -> Answer {
   var sections: List<Text> = [report.heading(candidates.size, nights.size, request.seed)]
   if found.recommended is some(best) {
     confirm(scenario, best.plan, nights)
-    schedule = checkpoints.schedule(scenario, best.plan, nights, request.interval)
+    schedule = checkpoints.schedule(
+      scenario,
+      best.plan,
+      groups.of_nights(scenario, nights),
+      request.interval,
+    )
     sections.push(report.recommendation(scenario, best))
     sections.push(report.timetable(scenario, schedule))
   } else {

@@ -1,6 +1,6 @@
 // Finds the best plan for each batch size, and chooses the one to recommend.
 import parallel
-import ./groups { Group, width }
+import ./groups { Group, of_nights }
 import ./lanes
 import ./nights { Night }
 import ./outcome { Outcome, Rehearsal, Rows }
@@ -190,7 +190,7 @@ pub fn search(
 ) -> Search {
   tested claim same as plain_search
 
-  groups = parallel.map(nights.chunks(width).list(), some_nights => Group.of(scenario, some_nights))
+  groups = of_nights(scenario, nights)
   sizes = plans.chunks_by(plan => plan.batch.rows).list()
   finalists = parallel.map(sizes, alike => best_of(scenario, alike, groups))
   Search { finalists, recommended: recommend(scenario, finalists, confidence) }
