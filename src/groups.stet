@@ -1,7 +1,7 @@
 // Sixteen nights, one for each SIMD lane, with their changes merged into one compact timeline.
 // A group is built once, and every plan is rehearsed on it.
 import parallel
-import ./nights { Change, Night }
+import ./nights { Change, Night, each_slowdown }
 import ./scenario { Scenario, Second }
 
 pub const width = 16
@@ -56,40 +56,63 @@ fn Group.push(edit self, event: Event, wait: Size) {
   }
 }
 
-data Timed { at: Second, event: Event }
+// A lane's change, in as few bytes as will sort quickly.
+data Entry { at: u32, lane: u8, is_slow: Bool, server: Size }
 
-fn timed(lane: Lane, change: Change) -> Timed {
+fn Entry.new(lane: Lane, change: Change) -> Entry {
   server = match change.server {
     :primary => primary
     :replica(index) => first_replica + index
   }
 
-  Timed { at: change.at, event: Event { lane, server, is_slow: change.is_slow } }
+  Entry { at: u32(change.at), lane: u8(lane), is_slow: change.is_slow, server }
 }
 
-// Spare lanes repeat the last night, so they can't set a record for lag.
-pub fn Group.of(scenario: Scenario, nights: [Night]) -> Group {
-  require 1 <= nights.size <= width
-  claim result.size == nights.size
+// `fill` adds one night's changes to a lane, with each server's in order. Spare lanes repeat the
+// last night, so they can't set a record for lag.
+fn merge(size: Size, horizon: Second, fill: fn(Size, Lane, edit List<Entry>)) -> Group {
+  require 1 <= size <= width
+  claim result.size == size
 
-  horizon = scenario.horizon()
-  var all: List<Timed> = [Timed { at: 0, event: Event { lane: 0, server: nobody, is_slow: false } }]
-  for lane in 0..width {
-    for change in nights[min(lane, nights.size - 1)].changes {
-      if change.at < horizon { all.push(timed(lane, change)) }
-    }
-  }
+  var entries: List<Entry> = [Entry { at: 0, lane: 0, is_slow: false, server: nobody }]
+  for lane in 0..width { fill(min(lane, size - 1), lane, edit entries) }
 
   // The sort is stable, so a slowdown that starts as another ends still comes second.
-  all.sort_by_int(each => each.at)
-  var group = Group { size: nights.size, codes: [], far_servers: [] }
-  for index, each in all {
-    group.push(each.event, (all.get(index + 1)?.at else horizon) - each.at)
+  entries.sort_by_int(entry => entry.at)
+  var group = Group { size, codes: [], far_servers: [] }
+  for index, entry in entries {
+    if entry.at >= horizon { break }
+    until = if index + 1 < entries.size {
+      min(Int(entries[index + 1].at), horizon)
+    } else {
+      horizon
+    }
+
+    group.push(
+      Event { lane: entry.lane, server: entry.server, is_slow: entry.is_slow },
+      until - entry.at,
+    )
   }
 
   group
 }
 
 pub fn of_nights(scenario: Scenario, nights: [Night]) -> List<Group> {
-  parallel.map(nights.chunks(width).list(), some_nights => Group.of(scenario, some_nights))
+  nights.chunks(width)
+    .map(part => merge(part.size, scenario.horizon(), (night, lane, edit entries) => {
+      for change in part[night].changes { entries.push(Entry(lane, change)) }
+    }))
+}
+
+// The groups of the nights with these numbers. It never holds the nights in any larger form.
+pub fn draw(scenario: Scenario, seed: Int, numbers: [u32]) -> List<Group> {
+  parallel.map(
+    numbers.chunks(width).list(),
+    part => merge(part.size, scenario.horizon(), (night, lane, edit entries) => {
+      each_slowdown(scenario, seed, part[night], (server, from, to) => {
+        entries.push(Entry(lane, Change { at: from, server, is_slow: true }))
+        entries.push(Entry(lane, Change { at: to, server, is_slow: false }))
+      })
+    }),
+  )
 }

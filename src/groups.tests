@@ -1,3 +1,4 @@
+import ./nights as weather
 import ./samples
 
 // The changes that a group's timeline gives one lane.
@@ -33,7 +34,14 @@ test "each lane gets its own night back, over long waits and with any number of 
   }
 
   second = Night { changes: [Change { at: 31, server: :replica(100_000), is_slow: true }] }
-  group = Group.of(scenario, [first, second])
+  group = of_nights(scenario, [first, second])[0]
   expect changes_in(group, 0, scenario.horizon()) == first.changes
   expect changes_in(group, each(1, 15), scenario.horizon()) == second.changes
+}
+
+test "groups that are drawn directly are those of the same nights" (seed: Int) {
+  scenario = samples.contested(seed)
+  numbers = List.filled_by(18, at => u32(100 - 3 * at))
+  nights = numbers.map(number => weather.draw_one(scenario, seed, number))
+  expect draw(scenario, seed, numbers) == of_nights(scenario, nights)
 }

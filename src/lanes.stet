@@ -1,5 +1,5 @@
 // The fast rehearsal. Each SIMD lane runs one night, and gives exactly the plain run's answer.
-import ./groups { Cursor, Group, Lane, width }
+import ./groups { Cursor, Group, Lane, of_nights, width }
 import ./kernel { Gait, Lanes, Row, Rules, zeros }
 import ./nights { Night }
 import ./outcome { Outcome, Progress, Rehearsal }
@@ -143,8 +143,8 @@ pub fn rehearse(scenario: Scenario, plan: Plan, nights: [Night]) -> Rehearsal {
   }
 
   var outcomes = List<Outcome>(), peak_lag: Second = 0
-  for some_nights in nights.chunks(width) {
-    rehearsal = rehearse_group(scenario, plan, Group.of(scenario, some_nights), peak_lag)
+  for group in of_nights(scenario, nights) {
+    rehearsal = rehearse_group(scenario, plan, group, peak_lag)
     outcomes.extend(rehearsal.outcomes)
     peak_lag = rehearsal.peak_lag
   }

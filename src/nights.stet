@@ -22,32 +22,53 @@ pub fn Night.fits(self, scenario: Scenario) -> Bool {
 
 // A slowdown is as likely to start in one second as in any other, and lasts from one second to the
 // longest, with each length as likely.
-fn server_changes(
-  server: Server,
+inline fn draw_slowdowns(
   slowdowns: Slowdowns,
   horizon: Second,
   edit rng: random.Rng,
-) -> List<Change> {
-  var changes = List<Change>(), at = 0
-  loop {
+  visit: fn(Second, Second),
+) {
+  var at = 0
+  while at < horizon {
     gap = -F64(slowdowns.gap) * (1.0 - rng.float()).ln()
-    at += gap.round().to_int() else panic("a gap is a few times the average at most")
-    if at >= horizon { return changes }
-    changes.push(Change { at, server, is_slow: true })
-
-    at += rng.between(1, slowdowns.longest)
-    if at >= horizon { return changes }
-    changes.push(Change { at, server, is_slow: false })
+    from = at + (gap.round().to_int() else panic("a gap is a few times the average at most"))
+    if from >= horizon { return }
+    at = from + rng.between(1, slowdowns.longest)
+    visit(from, min(at, horizon))
   }
 }
 
-fn draw_one(scenario: Scenario, seed: Int, number: Int) -> Night {
+// Visits one night's slowdowns a server at a time, each with its start and its end or the horizon.
+pub fn each_slowdown(
+  scenario: Scenario,
+  seed: Int,
+  number: Int,
+  visit: fn(Server, Second, Second),
+) {
   var rng = random.stream(seed, number)
   horizon = scenario.horizon()
-  var changes = server_changes(:primary, scenario.primary_slowdowns, horizon, edit rng)
+  draw_slowdowns(
+    scenario.primary_slowdowns,
+    horizon,
+    edit rng,
+    (from, to) => visit(:primary, from, to),
+  )
   for index, replica in scenario.replicas {
-    changes.append(server_changes(:replica(index), replica.slowdowns, horizon, edit rng))
+    draw_slowdowns(
+      replica.slowdowns,
+      horizon,
+      edit rng,
+      (from, to) => visit(:replica(index), from, to),
+    )
   }
+}
+
+pub fn draw_one(scenario: Scenario, seed: Int, number: Int) -> Night {
+  var changes = List<Change>()
+  each_slowdown(scenario, seed, number, (server, from, to) => {
+    changes.push(Change { at: from, server, is_slow: true })
+    if to < scenario.horizon() { changes.push(Change { at: to, server, is_slow: false }) }
+  })
 
   // The sort is stable, so a slowdown that starts as another ends still comes second.
   changes.sort_by_int(change => change.at)

@@ -2,6 +2,7 @@
 import parallel
 import ./checkpoints
 import ./groups
+import ./hardness { hardest_first }
 import ./lanes
 import ./nights as weather
 import ./nights { Night }
@@ -39,19 +40,15 @@ fn confirm(scenario: Scenario, plan: Plan, nights: [Night]) {
 }
 
 pub fn answer(scenario: Scenario, request: Request) -> Answer {
-  nights = weather.draw(scenario, request.seed, request.nights)
+  numbers = hardest_first(scenario, request.seed, request.nights)
+  nights = groups.draw(scenario, request.seed, numbers)
   candidates = plans.candidates(scenario)
-  found = search.search(scenario, candidates, nights, request.confidence)
+  found = search.race(scenario, candidates, nights, request.confidence)
 
-  var sections: List<Text> = [report.heading(candidates.size, nights.size, request.seed)]
+  var sections: List<Text> = [report.heading(candidates.size, request.nights, request.seed)]
   if found.recommended is some(best) {
-    confirm(scenario, best.plan, nights)
-    schedule = checkpoints.schedule(
-      scenario,
-      best.plan,
-      groups.of_nights(scenario, nights),
-      request.interval,
-    )
+    confirm(scenario, best.plan, weather.draw(scenario, request.seed, request.nights))
+    schedule = checkpoints.schedule(scenario, best.plan, nights, request.interval)
     sections.push(report.recommendation(scenario, best))
     sections.push(report.timetable(scenario, schedule))
   } else {

@@ -182,6 +182,13 @@ fn best_of(scenario: Scenario, plans: [Plan], groups: [Group]) -> Verdict {
   }
 }
 
+pub fn race(scenario: Scenario, plans: [Plan], groups: [Group], confidence: Confidence) -> Search {
+  sizes = plans.chunks_by(plan => plan.batch.rows).list()
+  finalists = parallel.map(sizes, alike => best_of(scenario, alike, groups))
+  Search { finalists, recommended: recommend(scenario, finalists, confidence) }
+}
+
+// Says what `race` finds, in terms of the nights that its groups stand for.
 pub fn search(
   scenario: Scenario,
   plans: [Plan],
@@ -190,8 +197,5 @@ pub fn search(
 ) -> Search {
   tested claim same as plain_search
 
-  groups = of_nights(scenario, nights)
-  sizes = plans.chunks_by(plan => plan.batch.rows).list()
-  finalists = parallel.map(sizes, alike => best_of(scenario, alike, groups))
-  Search { finalists, recommended: recommend(scenario, finalists, confidence) }
+  race(scenario, plans, of_nights(scenario, nights), confidence)
 }

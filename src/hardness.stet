@@ -1,0 +1,73 @@
+// Guesses which nights will be the hardest, from their slowdowns alone. Rehearsing those first
+// rules poor plans out early. A wrong guess costs time, and never changes an answer.
+import parallel
+import ./nights { each_slowdown }
+import ./scenario { Scenario }
+
+// A night's place among those that the seed gives.
+pub type NightNumber = u32
+
+// Each is in seconds of the slowest replica's, or the primary's, usual work.
+data Hardness {
+  primary_loss: F32 = 0.0,
+  replica_loss: F32 = 0.0,
+  backlog: F32 = 0.0,  // the most that any replica builds up under a steady load
+}
+
+// That load, as a share of the slowest replica's usual speed.
+const load = 0.75
+
+fn hardness(scenario: Scenario, seed: Int, number: NightNumber) -> Hardness {
+  slowest = scenario.replicas.min_by(replica => replica.applies_per_second)
+    else panic("there's always a replica")
+  unit = 1.0 / F64(max(slowest.applies_per_second, 1))
+  var primary_seconds = 0, replica_loss = 0.0, worst_backlog = 0.0
+  var backlog = 0.0, last_index = -1, last_end = 0
+  each_slowdown(scenario, seed, number, (server, from, to) => {
+    :replica(index) = server else {
+      primary_seconds += to - from
+      return
+    }
+
+    replica = scenario.replicas[index]
+    (usual, slow) = (F64(replica.speed(false)) * unit, F64(replica.speed(true)) * unit)
+    drained = if index == last_index { (usual - load) * F64(from - last_end) } else { backlog }
+    backlog = max(backlog - drained, 0.0) + max(load - slow, 0.0) * F64(to - from)
+    (last_index, last_end) = (index, to)
+    worst_backlog = max(worst_backlog, backlog)
+    replica_loss += max(1.0 - slow, 0.0) * F64(to - from)
+  })
+
+  Hardness {
+    primary_loss: F32(primary_seconds * (100 - scenario.primary_slowdowns.speed)) / 100.0,
+    replica_loss: F32(replica_loss),
+    backlog: F32(worst_backlog),
+  }
+}
+
+// The bits of a float that isn't negative are in the order of its size.
+fn ranking(all: [Hardness], measure: fn(Hardness) -> F32) -> List<NightNumber> {
+  var numbers = List.filled_by(all.size, number => u32(number))
+  numbers.sort_by_int(number => -Int(measure(all[number]).bits()))
+  numbers
+}
+
+// Which measure matters depends on the plan, so they take turns to pick the next night.
+pub fn hardest_first(scenario: Scenario, seed: Int, count: Size) -> List<NightNumber> {
+  all = parallel.filled_by(count, number => hardness(scenario, seed, u32(number)))
+  rankings = parallel.filled_by(4, kind => ranking(all, night => match kind {
+    0 => night.primary_loss + night.replica_loss
+    1 => night.backlog
+    2 => night.replica_loss
+    else => night.primary_loss
+  }))
+
+  var order = List<NightNumber>(), is_taken = List.filled(count, false)
+  for place in 0..count {
+    for numbers in rankings {
+      if not replace(edit is_taken[numbers[place]], true) { order.push(numbers[place]) }
+    }
+  }
+
+  order
+}

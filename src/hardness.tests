@@ -1,0 +1,22 @@
+import ./nights as weather
+import ./plain
+import ./plans { Plan }
+import ./samples
+import ./scenario { Window }
+
+test "every night is listed once" (seed: Int, count: u8) {
+  order = hardest_first(samples.contested(seed), seed, count)
+  expect order.sorted() == List.filled_by(count, number => u32(number))
+}
+
+test "the first few nights include the one that finishes last" {
+  scenario = samples.small()
+  plan = Plan { batch: scenario.measured[0], sleep_ms: 400, pause_above: 15 }
+  outcomes = plain.rehearse(
+    Scenario { ..scenario, window: Window { opens: 0, length: 120, rollback: 0 } },
+    plan,
+    weather.draw(scenario, 1, 60),
+  ).outcomes
+  finishes = outcomes.map(outcome => outcome.finished_at else 121)
+  expect hardest_first(scenario, 1, 60)[..8].map(number => finishes[number]).max() == finishes.max()
+}
