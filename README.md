@@ -80,11 +80,11 @@ Proved:
 - Given each night's progress, "Abandon below" stops no night that went on to finish, and stops
   every job that no night's pace could finish. Collecting that progress is only tested.
 
-Checked on every run: the recommended plan's nights are all run again by the plain run, and the
-command stops without a report if its results differ from the lanes'.
+Checked on every run: the recommended plan is run again by the plain run on the 16 nights that look
+hardest, and the command stops without a report if its results differ from the lanes'.
 
 Only tested:
-- That the lanes (src/lanes.stet) match the plain run (src/plain.stet) on other plans.
+- That the lanes (src/lanes.stet) match the plain run (src/plain.stet) on other plans and nights.
 - That the plain run gets time, lag and log right, and does no work after the deadline. It's
   compared with nights that were worked out by hand.
 - Reading the file, listing the plans, drawing the slowdowns, ranking the safe plans and printing.

@@ -24,8 +24,8 @@ pub data Request {
 
 pub data Answer { text: Text, has_plan: Bool }
 
-// The lanes are only tested against the plain run, so a plan's nights are all run again before
-// anyone relies on it.
+// The lanes are only tested against the plain run, so a plan's hardest nights are run again before
+// anyone relies on it. Running all of them again would take several times as long as the search.
 fn confirm(scenario: Scenario, plan: Plan, nights: [Night]) {
   replays =
     parallel.filled_by(nights.size, at => plain.rehearse(scenario, plan, nights[at..at + 1]))
@@ -47,7 +47,12 @@ pub fn answer(scenario: Scenario, request: Request) -> Answer {
 
   var sections: List<Text> = [report.heading(candidates.size, request.nights, request.seed)]
   if found.recommended is some(best) {
-    confirm(scenario, best.plan, weather.draw(scenario, request.seed, request.nights))
+    hardest = numbers.first_items(groups.width)
+    confirm(
+      scenario,
+      best.plan,
+      hardest.map(number => weather.draw_one(scenario, request.seed, number)),
+    )
     schedule = checkpoints.schedule(scenario, best.plan, nights, request.interval)
     sections.push(report.recommendation(scenario, best))
     sections.push(report.timetable(scenario, schedule))

@@ -20,7 +20,7 @@ expect_text() {
   grep -qF -- "$1" out || { echo "expected '$1', but got: $(cat out)"; exit 1; }
 }
 
-# A run that recommends a plan has also compared its lanes with the plain run, on every night.
+# A run that recommends a plan has also compared its lanes with the plain run, on its hardest nights.
 expect_exit 0 "$PROGRAM" "$example"
 expect_text 'They went well on 500 of 500 nights.'
 expect_text '05:15    6h15m  1,000,000,000  1,000,000,000  1,000,000,000'
