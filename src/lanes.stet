@@ -1,52 +1,89 @@
 // The fast rehearsal. Each SIMD lane runs one night, and gives exactly the plain run's answer.
-import ./groups { Cursor, Group, Lane, of_nights, width }
-import ./kernel { Gait, Lanes, Row, Rules, zeros }
+import ./groups { Group, Lane, of_nights, width }
+import ./kernel { Lanes, Row, Rules, at_rest, gait, zeros }
 import ./nights { Night }
 import ./outcome { Outcome, Progress, Rehearsal }
 import ./plain
-import ./plans { Plan }
+import ./plans { Plan, one_cycle }
 import ./scenario { PositiveSeconds, Scenario, Second }
+import ./word { Word }
 
 // The most seconds that the kernel runs at a time, and so the most that lag can grow unseen.
 const longest_stretch = 200
 
-// One plan's way through one group of nights.
-type Trial {
+// With room for fewer seconds than this, narrow words would spend their time making more.
+const shortest_stretch = 8
+
+// The log that's waiting, or that a few seconds write, is too much for the size of word.
+type TooLarge {}
+
+// The most bytes that every amount of log is a multiple of. Counting in these keeps numbers small.
+fn common_unit(scenario: Scenario, plan: Plan) -> Int {
+  var unit: Int = plan.batch.log
+  for entry in scenario.traffic { unit = unit.gcd(entry.log_per_second) }
+  for replica in scenario.replicas {
+    unit = unit.gcd(replica.speed(false)).gcd(replica.speed(true))
+  }
+
+  unit
+}
+
+// One plan's way through one group of nights. Its amounts of log are in `unit`s.
+type Trial<W: Word> {
   scenario: read Scenario,
   plan: Plan,
   group: read Group,
-  rules: Rules,
-  lanes: Lanes,
+  unit: Int,
+  rules: Rules<W>,
+  lanes: Lanes<W>,
   job_log: Int,  // all that the job has to write
-  log_left: Row,
+  log_left: Row<Int>,
+  job_rate: Int,  // in n seconds, the job writes at most n times this, and one batch more
+  ceiling: Int,   // the most that may be written, with room for that batch and a replica's speed
 }
 
-fn Trial.new(scenario: Scenario, plan: Plan, group: Group, known_lag: Second) -> Trial {
-  batch_log = plan.batch.log
-  var speeds: List<[Int; 2]> = [[0, 0], [0, 1]]
-  for replica in scenario.replicas { speeds.push([replica.speed(false), replica.speed(true)]) }
+fn start<W: Word>(scenario: Scenario, plan: Plan, group: Group, known_lag: Second) -> Trial<W> {
+  unit = common_unit(scenario, plan)
+  batch_log = plan.batch.log / unit
+  job_rate = plan.pace(100).mul_div(batch_log, one_cycle, :up) else panic("it's 100TB at most")
+  var ceiling = W.most - batch_log
+  for replica in scenario.replicas {
+    ceiling = min(ceiling, W.most - batch_log - replica.speed(false) / unit)
+  }
+
+  if job_rate > ceiling { fail TooLarge {} }
+
+  var speeds: List<[W; 2]> = [[0, 0], [0, W.from_int(1)]]
+  for replica in scenario.replicas {
+    speeds.push([W.from_int(replica.speed(false) / unit), W.from_int(replica.speed(true) / unit)])
+  }
+
   rules = Rules {
-    batch_log,
-    usual: Gait(plan.pace(100), batch_log),
-    slowed: Gait(plan.pace(scenario.primary_slowdowns.speed), batch_log),
+    batch_log: W.from_int(batch_log),
+    usual: gait<W>(plan.pace(100), batch_log),
+    slowed: gait<W>(plan.pace(scenario.primary_slowdowns.speed), batch_log),
     pause_above: plan.pause_above,
     max_lag: scenario.max_lag,
     speeds,
-  }
-
-  lanes = Lanes {
-    cursor: Cursor(),
-    speeds: rules.speeds.map(speed => [speed[0]; width]),
-    applied: List.filled(scenario.replicas.size, zeros),
-    history: [zeros],
-    peak_lag: known_lag,
   }
 
   // No night does more than 1,000 batches a second, so this many are as good as any more.
   batches =
     min(scenario.table_rows.ceil_div(plan.batch.rows), 1000 * scenario.window.deadline() + 1)
   job_log = batches * batch_log
-  Trial { scenario, plan, group, rules, lanes, job_log, log_left: [job_log; width] }
+  lanes = at_rest(rules, known_lag)
+  Trial {
+    scenario,
+    plan,
+    group,
+    unit,
+    rules,
+    lanes,
+    job_log,
+    log_left: [job_log; width],
+    job_rate,
+    ceiling,
+  }
 }
 
 // Makes the history long enough for another stretch. The seconds that it had dropped become zeros,
@@ -56,7 +93,7 @@ fn Trial.extend_history(edit self) {
   size = @lanes.history.size
   if size >= needed { return }
 
-  var longer = List.filled(1 << (needed - 1).bit_width(), zeros)
+  var longer = List.filled(1 << (needed - 1).bit_width(), zeros<W>())
   for second in @lanes.now + 1 - size..=@lanes.now {
     longer[second.floor_mod(longer.size)] = @lanes.history[second.floor_mod(size)]
   }
@@ -64,30 +101,81 @@ fn Trial.extend_history(edit self) {
   @lanes.history = longer
 }
 
+fn Trial.room(self) -> Int {
+  var most = 0
+  for total in @lanes.written { most = max(most, total.as_int()) }
+  @ceiling - most
+}
+
+// How many of the next seconds are sure to fit in a word. An Int has room for a whole night: the
+// log of 1,000 batches a second for a day and of two days' traffic, at 100GB each, is under 2^63.
+fn Trial.seconds_that_fit(edit self, wanted: Size, traffic: Int) -> Size {
+  rate = @job_rate + traffic
+  if wanted * rate <= @room() { return wanted }
+
+  @lanes.rebase()
+  seconds = @room() / rate
+  if seconds < min(wanted, shortest_stretch) { fail TooLarge {} }
+  min(seconds, wanted)
+}
+
 fn Trial.run_stretch(edit self, limit: Second) {
-  (now, deadline) = (@lanes.now, @scenario.window.deadline())
-  traffic = @scenario.traffic_at(now)
-  to = min(min(limit, now + longest_stretch), @scenario.traffic_lasts_until(now))
+  now = @lanes.now
+  traffic = @scenario.traffic_at(now) / @unit
+  until = min(min(limit, now + longest_stretch), @scenario.traffic_lasts_until(now))
+  seconds = @seconds_that_fit(until - now, traffic)
   @extend_history()
-  @lanes.allowance = if now < deadline { @log_left } else { zeros }
-  @lanes.advance(@rules, @group, traffic, to)
-  if now < deadline { @log_left = @lanes.allowance }
+
+  most_allowed = if now < @scenario.window.deadline() { W.most } else { 0 }
+  for k in 0..width {
+    @lanes.allowance[k] = W.from_int(min(@log_left[k], most_allowed))
+  }
+
+  before = copy @lanes.written
+  @lanes.advance(@rules, @group, W.from_int(traffic), now + seconds)
+  for k in 0..width {
+    @log_left[k] -= @lanes.written[k].as_int() - before[k].as_int() - seconds * traffic
+  }
 }
 
 fn Trial.advance_to(edit self, moment: Second) {
   while @lanes.now < moment { @run_stretch(moment) }
 }
 
-fn Trial.batches_done(self, lane: Lane) -> Int { (@job_log - @log_left[lane]) / @rules.batch_log }
+fn Trial.batches_done(self, lane: Lane) -> Int {
+  (@job_log - @log_left[lane]) / @rules.batch_log.as_int()
+}
 
 fn Trial.outcome(self, lane: Lane) -> Outcome {
   var progress = Progress.new(@scenario.table_rows)
   progress.rewrite(@batches_done(lane) * @plan.batch.rows)
   Outcome {
     progress,
-    finished_at: if progress.remaining == 0 { @lanes.worked_until[lane] } else { none },
-    peak_log: @lanes.peak_log[lane],
+    finished_at: if progress.remaining == 0 { @lanes.worked_until[lane].as_int() } else { none },
+    peak_log: @lanes.peak_log[lane].as_int() * @unit,
     was_too_far_behind: @lanes.overdue[lane] != 0,
+  }
+}
+
+fn rehearse_in<W: Word>(
+  scenario: Scenario,
+  plan: Plan,
+  group: Group,
+  known_lag: Second,
+) -> Rehearsal {
+  claim if succeeds { result.outcomes.size == group.size }
+  claim if succeeds {
+    every outcome in result.outcomes {
+      outcome.progress.finished + outcome.progress.remaining == scenario.table_rows
+    }
+  }
+
+  var trial = start<W>(scenario, plan, group, known_lag)
+  trial.advance_to(scenario.window.deadline())
+  trial.advance_to(scenario.horizon())
+  Rehearsal {
+    outcomes: List.filled_by(group.size, lane => trial.outcome(lane)),
+    peak_lag: trial.lanes.peak_lag,
   }
 }
 
@@ -103,26 +191,21 @@ pub fn rehearse_group(
     outcome.progress.finished + outcome.progress.remaining == scenario.table_rows
   }
 
-  var trial = Trial(scenario, plan, group, known_lag)
-  trial.advance_to(scenario.window.deadline())
-  trial.advance_to(scenario.horizon())
-  Rehearsal {
-    outcomes: List.filled_by(group.size, lane => trial.outcome(lane)),
-    peak_lag: trial.lanes.peak_lag,
+  rehearse_in<u32>(scenario, plan, group, known_lag) catch _ {
+    rehearse_in<Int>(scenario, plan, group, known_lag) catch _ { panic("an Int holds any night") }
   }
 }
 
 // The batches that each lane has committed, which is at most 1,000 a second for a day.
 pub type Tally = [u32; width]
 
-// Gives a tally at each of these times, which are in order, and none of which is past the deadline.
-pub fn tallies_at(
+fn tallies_in<W: Word>(
   times: [PositiveSeconds],
   scenario: Scenario,
   plan: Plan,
   group: Group,
 ) -> List<Tally> {
-  var trial = Trial(scenario, plan, group, 0), tallies = List<Tally>()
+  var trial = start<W>(scenario, plan, group, 0), tallies = List<Tally>()
   tallies.reserve(times.size)
   for at in times {
     trial.advance_to(at)
@@ -132,6 +215,18 @@ pub fn tallies_at(
   }
 
   tallies
+}
+
+// Gives a tally at each of these times, which are in order, and none of which is past the deadline.
+pub fn tallies_at(
+  times: [PositiveSeconds],
+  scenario: Scenario,
+  plan: Plan,
+  group: Group,
+) -> List<Tally> {
+  tallies_in<u32>(times, scenario, plan, group) catch _ {
+    tallies_in<Int>(times, scenario, plan, group) catch _ { panic("an Int holds any night") }
+  }
 }
 
 pub fn rehearse(scenario: Scenario, plan: Plan, nights: [Night]) -> Rehearsal {

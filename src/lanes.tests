@@ -87,3 +87,34 @@ test "they match as the lag outgrows its history, and then falls again" {
   rehearsal = rehearse(scenario, plan, nights)
   expect rehearsal == plain.rehearse(scenario, plan, nights) and rehearsal.peak_lag > 512
 }
+
+type Magnitude = Int where 12 <= it <= 25
+
+test "they match when the log comes near the end of a narrow word, or passes it" (
+  seed: Int,
+  bits: Magnitude,
+  choice: u8,
+) {
+  scenario = samples.magnified(samples.contested(seed), (1 << bits) + choice)
+  plans = settings.candidates(scenario)
+  plan = plans[choice % plans.size]
+  nights = weather.draw(scenario, seed, 3)
+  expect rehearse(scenario, plan, nights) == plain.rehearse(scenario, plan, nights)
+}
+
+test "narrow words last through any amount of log, until too much of it is waiting" {
+  // Each second writes 105MB, and the replica can apply just that.
+  scenario =
+    samples.magnified(Scenario { ..samples.small(), table_rows: 2000, max_lag: 90 }, 500_000)
+  stopped = Scenario {
+    ..scenario,
+    replicas: [Replica { applies_per_second: 1, slowdowns: samples.halving }],
+  }
+
+  plan = Plan { batch: scenario.measured[0], sleep_ms: 0, pause_above: 60 }
+  nights = weather.draw(scenario, 1, 2)
+  group = of_nights(scenario, nights)[0]
+  expect rehearse_in<u32>(scenario, plan, group, 0) == plain.rehearse(scenario, plan, nights)
+  expect rehearse_in<u32>(stopped, plan, group, 0) fails TooLarge {}
+  expect rehearse(stopped, plan, nights) == plain.rehearse(stopped, plan, nights)
+}

@@ -52,3 +52,20 @@ pub fn contested(seed: Int) -> Scenario {
     }),
   }
 }
+
+// The same night with its amounts of log multiplied, and then nudged so that they share no factor.
+pub fn magnified(scenario: Scenario, factor: Int) -> Scenario {
+  Scenario {
+    ..scenario,
+    measured: scenario.measured.map(batch => Batch { ..batch, log: batch.log * factor + 1 }),
+    traffic: scenario.traffic.map(entry => Traffic {
+      ..entry,
+      log_per_second: entry.log_per_second * factor,
+    }),
+    log_space: scenario.log_space * factor,
+    replicas: scenario.replicas.map(replica => Replica {
+      ..replica,
+      applies_per_second: replica.applies_per_second * factor,
+    }),
+  }
+}
