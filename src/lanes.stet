@@ -1,6 +1,6 @@
 // The fast rehearsal. Each SIMD lane runs one night, and gives exactly the plain run's answer.
 import ./groups { Group, Lane, of_nights, width }
-import ./kernel { Lanes, Row, Rules, at_rest, gait, zeros }
+import ./kernel { Lanes, Row, Rules, Stretch, at_rest, gait, zeros }
 import ./nights { Night }
 import ./outcome { Outcome, Progress, Rehearsal }
 import ./plain
@@ -42,7 +42,8 @@ type Trial<W: Word> {
   ceiling: Int,   // the most that may be written, with room for that batch and a replica's speed
 }
 
-fn start<W: Word>(scenario: Scenario, plan: Plan, group: Group, known_lag: Second) -> Trial<W> {
+// With no `known_lag`, the trial doesn't measure lag at all.
+fn start<W: Word>(scenario: Scenario, plan: Plan, group: Group, known_lag: Second?) -> Trial<W> {
   unit = common_unit(scenario, plan)
   batch_log = plan.batch.log / unit
   job_rate = plan.pace(100).mul_div(batch_log, one_cycle, :up) else panic("it's 100TB at most")
@@ -64,6 +65,7 @@ fn start<W: Word>(scenario: Scenario, plan: Plan, group: Group, known_lag: Secon
     slowed: gait<W>(plan.pace(scenario.primary_slowdowns.speed), batch_log),
     pause_above: plan.pause_above,
     max_lag: scenario.max_lag,
+    watches_lag: known_lag is not none,
     speeds,
   }
 
@@ -71,7 +73,7 @@ fn start<W: Word>(scenario: Scenario, plan: Plan, group: Group, known_lag: Secon
   batches =
     min(scenario.table_rows.ceil_div(plan.batch.rows), 1000 * scenario.window.deadline() + 1)
   job_log = batches * batch_log
-  lanes = at_rest(rules, known_lag)
+  lanes = at_rest(rules, known_lag else 0)
   Trial {
     scenario,
     plan,
@@ -127,12 +129,20 @@ fn Trial.run_stretch(edit self, limit: Second) {
   @extend_history()
 
   most_allowed = if now < @scenario.window.deadline() { W.most } else { 0 }
+  var least_allowed = most_allowed
   for k in 0..width {
     @lanes.allowance[k] = W.from_int(min(@log_left[k], most_allowed))
+    least_allowed = min(least_allowed, @log_left[k])
   }
 
+  may_stop = least_allowed <= seconds * @job_rate + @rules.batch_log.as_int()
   before = copy @lanes.written
-  @lanes.advance(@rules, @group, W.from_int(traffic), now + seconds)
+  @lanes.advance(@rules, @group, Stretch {
+    to: now + seconds,
+    traffic: W.from_int(traffic),
+    may_stop,
+  })
+
   for k in 0..width {
     @log_left[k] -= @lanes.written[k].as_int() - before[k].as_int() - seconds * traffic
   }
@@ -205,7 +215,7 @@ fn tallies_in<W: Word>(
   plan: Plan,
   group: Group,
 ) -> List<Tally> {
-  var trial = start<W>(scenario, plan, group, 0), tallies = List<Tally>()
+  var trial = start<W>(scenario, plan, group, none), tallies = List<Tally>()
   tallies.reserve(times.size)
   for at in times {
     trial.advance_to(at)

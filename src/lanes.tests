@@ -118,3 +118,15 @@ test "narrow words last through any amount of log, until too much of it is waiti
   expect rehearse_in<u32>(stopped, plan, group, 0) fails TooLarge {}
   expect rehearse(stopped, plan, nights) == plain.rehearse(stopped, plan, nights)
 }
+
+test "they match on long nights, where most seconds skip the tests for lag and the job's end" (
+  seed: Int,
+  choice: u8,
+) {
+  set_time_limit(120s)
+  scenario = samples.magnified(samples.leisurely(seed), 1 << (choice % 20))
+  plans = settings.candidates(scenario)
+  plan = plans[choice % plans.size]
+  nights = weather.draw(scenario, seed, 2)
+  expect rehearse(scenario, plan, nights) == plain.rehearse(scenario, plan, nights)
+}

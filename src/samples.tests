@@ -69,3 +69,28 @@ pub fn magnified(scenario: Scenario, factor: Int) -> Scenario {
     }),
   }
 }
+
+// A night of ten to twenty minutes with rarer slowdowns, so that it has long uneventful stretches,
+// and a job that often leaves most of the window to normal traffic.
+pub fn leisurely(seed: Int) -> Scenario {
+  var rng = random.new(seed)
+  scenario = contested(seed)
+  rarer = Slowdowns {
+    gap: rng.between(50, 900),
+    longest: rng.between(1, 90),
+    speed: rng.below(101),
+  }
+
+  Scenario {
+    ..scenario,
+    table_rows: scenario.table_rows * 10,
+    window: Window { ..scenario.window, length: rng.between(600, 1200) },
+    traffic: [
+      scenario.traffic[0],
+      Traffic { from: rng.between(30, 1200), log_per_second: rng.below(500) },
+    ],
+    max_lag: rng.between(1, 150),
+    primary_slowdowns: Slowdowns { ..rarer, speed: scenario.primary_slowdowns.speed },
+    replicas: scenario.replicas.map(replica => Replica { ..replica, slowdowns: rarer }),
+  }
+}
