@@ -1,5 +1,6 @@
 // The fast rehearsal. Each SIMD lane runs one night, and gives exactly the plain run's answer.
-import ./groups { Group, Lane, of_nights, width }
+import ./coasting { outlook }
+import ./groups { Group, Lane, first_replica, of_nights, width }
 import ./kernel { Lanes, Row, Rules, Stretch, at_rest, gait, zeros }
 import ./nights { Night }
 import ./outcome { Outcome, Progress, Rehearsal }
@@ -16,6 +17,10 @@ const shortest_stretch = 8
 
 // The log that's waiting, or that a few seconds write, is too much for the size of word.
 type TooLarge {}
+
+// Peaks that are known from other nights. A rehearsal may report these in place of any lower ones,
+// which is quicker than finding out what those are.
+pub data Known { lag: Second, log: Int }
 
 // The most bytes that every amount of log is a multiple of. Counting in these keeps numbers small.
 fn common_unit(scenario: Scenario, plan: Plan) -> Int {
@@ -42,8 +47,8 @@ type Trial<W: Word> {
   ceiling: Int,   // the most that may be written, with room for that batch and a replica's speed
 }
 
-// With no `known_lag`, the trial doesn't measure lag at all.
-fn start<W: Word>(scenario: Scenario, plan: Plan, group: Group, known_lag: Second?) -> Trial<W> {
+// With nothing `known`, the trial doesn't measure lag at all.
+fn start<W: Word>(scenario: Scenario, plan: Plan, group: Group, known: Known?) -> Trial<W> {
   unit = common_unit(scenario, plan)
   batch_log = plan.batch.log / unit
   job_rate = plan.pace(100).mul_div(batch_log, one_cycle, :up) else panic("it's 100TB at most")
@@ -65,7 +70,7 @@ fn start<W: Word>(scenario: Scenario, plan: Plan, group: Group, known_lag: Secon
     slowed: gait<W>(plan.pace(scenario.primary_slowdowns.speed), batch_log),
     pause_above: plan.pause_above,
     max_lag: scenario.max_lag,
-    watches_lag: known_lag is not none,
+    watches_lag: known is not none,
     speeds,
   }
 
@@ -73,7 +78,7 @@ fn start<W: Word>(scenario: Scenario, plan: Plan, group: Group, known_lag: Secon
   batches =
     min(scenario.table_rows.ceil_div(plan.batch.rows), 1000 * scenario.window.deadline() + 1)
   job_log = batches * batch_log
-  lanes = at_rest(rules, known_lag else 0)
+  lanes = at_rest(rules, known?.lag else 0)
   Trial {
     scenario,
     plan,
@@ -152,27 +157,55 @@ fn Trial.advance_to(edit self, moment: Second) {
   while @lanes.now < moment { @run_stretch(moment) }
 }
 
+fn Trial.peak_log(self, lane: Lane, known: Known) -> Int {
+  max(@lanes.peak_log[lane].as_int() * @unit, known.log)
+}
+
+fn Trial.is_quiet(self) -> Bool {
+  (@lanes.now >= @scenario.window.deadline() or @log_left.all(left => left == 0))
+    and @lanes.applied_everywhere() == @lanes.written
+}
+
+// Whether the rest of a quiet night is sure to raise no peak, and to pass no lag limit.
+fn Trial.can_coast(self, known: Known) -> Bool {
+  ahead = outlook(@scenario, @group, @lanes.cursor, @lanes.now, (replica, lane) => {
+    @lanes.speeds[first_replica + replica][lane].as_int() * @unit
+  })
+
+  harmless = ahead.traffic * min(@lanes.peak_lag, @rules.max_lag)
+  for lane, backlog in ahead.backlog {
+    if backlog > harmless or backlog + ahead.traffic > @peak_log(lane, known) { return false }
+  }
+
+  true
+}
+
+// Runs the night for as long as its outcome can change.
+fn Trial.finish(edit self, known: Known) {
+  (deadline, horizon) = (@scenario.window.deadline(), @scenario.horizon())
+  while @lanes.now < horizon and not @is_quiet() {
+    @run_stretch(if @lanes.now < deadline { deadline } else { horizon })
+  }
+
+  if not @can_coast(known) { @advance_to(horizon) }
+}
+
 fn Trial.batches_done(self, lane: Lane) -> Int {
   (@job_log - @log_left[lane]) / @rules.batch_log.as_int()
 }
 
-fn Trial.outcome(self, lane: Lane) -> Outcome {
+fn Trial.outcome(self, lane: Lane, known: Known) -> Outcome {
   var progress = Progress.new(@scenario.table_rows)
   progress.rewrite(@batches_done(lane) * @plan.batch.rows)
   Outcome {
     progress,
     finished_at: if progress.remaining == 0 { @lanes.worked_until[lane].as_int() } else { none },
-    peak_log: @lanes.peak_log[lane].as_int() * @unit,
+    peak_log: @peak_log(lane, known),
     was_too_far_behind: @lanes.overdue[lane] != 0,
   }
 }
 
-fn rehearse_in<W: Word>(
-  scenario: Scenario,
-  plan: Plan,
-  group: Group,
-  known_lag: Second,
-) -> Rehearsal {
+fn rehearse_in<W: Word>(scenario: Scenario, plan: Plan, group: Group, known: Known) -> Rehearsal {
   claim if succeeds { result.outcomes.size == group.size }
   claim if succeeds {
     every outcome in result.outcomes {
@@ -180,29 +213,22 @@ fn rehearse_in<W: Word>(
     }
   }
 
-  var trial = start<W>(scenario, plan, group, known_lag)
-  trial.advance_to(scenario.window.deadline())
-  trial.advance_to(scenario.horizon())
+  var trial = start<W>(scenario, plan, group, known)
+  trial.finish(known)
   Rehearsal {
-    outcomes: List.filled_by(group.size, lane => trial.outcome(lane)),
+    outcomes: List.filled_by(group.size, lane => trial.outcome(lane, known)),
     peak_lag: trial.lanes.peak_lag,
   }
 }
 
-// The result's `peak_lag` is at least `known_lag`. It's quicker not to look for records below that.
-pub fn rehearse_group(
-  scenario: Scenario,
-  plan: Plan,
-  group: Group,
-  known_lag: Second,
-) -> Rehearsal {
+pub fn rehearse_group(scenario: Scenario, plan: Plan, group: Group, known: Known) -> Rehearsal {
   claim result.outcomes.size == group.size
   claim every outcome in result.outcomes {
     outcome.progress.finished + outcome.progress.remaining == scenario.table_rows
   }
 
-  rehearse_in<u32>(scenario, plan, group, known_lag) catch _ {
-    rehearse_in<Int>(scenario, plan, group, known_lag) catch _ { panic("an Int holds any night") }
+  rehearse_in<u32>(scenario, plan, group, known) catch _ {
+    rehearse_in<Int>(scenario, plan, group, known) catch _ { panic("an Int holds any night") }
   }
 }
 
@@ -249,7 +275,7 @@ pub fn rehearse(scenario: Scenario, plan: Plan, nights: [Night]) -> Rehearsal {
 
   var outcomes = List<Outcome>(), peak_lag: Second = 0
   for group in of_nights(scenario, nights) {
-    rehearsal = rehearse_group(scenario, plan, group, peak_lag)
+    rehearsal = rehearse_group(scenario, plan, group, Known { lag: peak_lag, log: 0 })
     outcomes.extend(rehearsal.outcomes)
     peak_lag = rehearsal.peak_lag
   }

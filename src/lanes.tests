@@ -1,4 +1,5 @@
 import ./nights as weather
+import ./nights { Change }
 import ./plans as settings
 import ./samples
 import ./scenario { Batch, Replica, Slowdowns, Traffic, Window }
@@ -114,8 +115,9 @@ test "narrow words last through any amount of log, until too much of it is waiti
   plan = Plan { batch: scenario.measured[0], sleep_ms: 0, pause_above: 60 }
   nights = weather.draw(scenario, 1, 2)
   group = of_nights(scenario, nights)[0]
-  expect rehearse_in<u32>(scenario, plan, group, 0) == plain.rehearse(scenario, plan, nights)
-  expect rehearse_in<u32>(stopped, plan, group, 0) fails TooLarge {}
+  expect rehearse_in<u32>(scenario, plan, group, Known { lag: 0, log: 0 })
+    == plain.rehearse(scenario, plan, nights)
+  expect rehearse_in<u32>(stopped, plan, group, Known { lag: 0, log: 0 }) fails TooLarge {}
   expect rehearse(stopped, plan, nights) == plain.rehearse(stopped, plan, nights)
 }
 
@@ -129,4 +131,29 @@ test "they match on long nights, where most seconds skip the tests for lag and t
   plan = plans[choice % plans.size]
   nights = weather.draw(scenario, seed, 2)
   expect rehearse(scenario, plan, nights) == plain.rehearse(scenario, plan, nights)
+}
+
+test "traffic alone can still raise a peak, or pass the lag limit, long after the job" {
+  // The job is over by second 50. Then a stall leaves its length in lag, and 10 bytes a second.
+  stalling = Slowdowns { ..samples.halving, speed: 0 }
+  scenario = Scenario {
+    ..samples.small(),
+    window: Window { opens: 0, length: 900, rollback: 0 },
+    replicas: [Replica { applies_per_second: 9000, slowdowns: stalling }],
+  }
+
+  seconds = each(15, 16, 20, 21)
+  known = Known { lag: each(14, 15, 30), log: 0 }
+  night = Night {
+    changes: [
+      Change { at: 800, server: :replica(0), is_slow: true },
+      Change { at: 800 + seconds, server: :replica(0), is_slow: false },
+    ],
+  }
+
+  plan = Plan { batch: scenario.measured[0], sleep_ms: 0, pause_above: 15 }
+  rehearsal = rehearse_group(scenario, plan, of_nights(scenario, [night])[0], known)
+  expect rehearsal.peak_lag == max(seconds, known.lag)
+  expect rehearsal.outcomes[0].peak_log == max(210, 10 * (seconds + 1))
+  expect rehearsal.outcomes[0].was_too_far_behind == (seconds > 15)
 }

@@ -1,7 +1,7 @@
 // Finds the best plan for each batch size, and chooses the one to recommend.
 import parallel
 import ./groups { Group, of_nights }
-import ./lanes
+import ./lanes { Known }
 import ./nights { Night }
 import ./outcome { Outcome, Rehearsal, Rows }
 import ./plans { Plan }
@@ -172,8 +172,15 @@ fn best_of(scenario: Scenario, plans: [Plan], groups: [Group]) -> Verdict {
 
     plan = leader.verdict.plan
     next = groups[leader.groups_done..].first_items(max(leader.groups_done, 1))
+
+    // A known peak mustn't make another night look as if it had filled the disk.
+    known = Known {
+      lag: leader.verdict.peak_lag,
+      log: min(leader.verdict.peak_log, scenario.log_space - 1),
+    }
+
     parts = parallel.map(next, group => {
-      judge(scenario, plan, lanes.rehearse_group(scenario, plan, group, leader.verdict.peak_lag))
+      judge(scenario, plan, lanes.rehearse_group(scenario, plan, group, known))
     })
 
     var verdict = copy leader.verdict
