@@ -9,8 +9,9 @@ import ./plans { Plan, one_cycle }
 import ./scenario { PositiveSeconds, Scenario, Second }
 import ./word { Word }
 
-// The most seconds that the kernel runs at a time, and so the most that lag can grow unseen.
-const longest_stretch = 200
+// The kernel runs as many seconds at a time as the history has room for the lag to grow by. It runs
+// only this many while a lane may be about to finish.
+const careful_stretch = 100
 
 // With room for fewer seconds than this, narrow words would spend their time making more.
 const shortest_stretch = 8
@@ -96,7 +97,7 @@ fn start<W: Word>(scenario: Scenario, plan: Plan, group: Group, known: Known?) -
 // Makes the history long enough for another stretch. The seconds that it had dropped become zeros,
 // which is as good, since every replica has applied them.
 fn Trial.extend_history(edit self) {
-  needed = max(@rules.pause_above, @lanes.peak_lag + longest_stretch) + 1
+  needed = max(@rules.pause_above, @lanes.peak_lag + 2 * careful_stretch) + 1
   size = @lanes.history.size
   if size >= needed { return }
 
@@ -126,21 +127,27 @@ fn Trial.seconds_that_fit(edit self, wanted: Size, traffic: Int) -> Size {
   min(seconds, wanted)
 }
 
+// Sets each lane's allowance, and returns a number of seconds in which no lane can use it up.
+fn Trial.allow(edit self) -> Int {
+  most = if @lanes.now < @scenario.window.deadline() { W.most } else { 0 }
+  var least = most
+  for k in 0..width {
+    @lanes.allowance[k] = W.from_int(min(@log_left[k], most))
+    least = min(least, @log_left[k])
+  }
+
+  max(least - @rules.batch_log.as_int() - 1, 0) / @job_rate
+}
+
 fn Trial.run_stretch(edit self, limit: Second) {
   now = @lanes.now
   traffic = @scenario.traffic_at(now) / @unit
-  until = min(min(limit, now + longest_stretch), @scenario.traffic_lasts_until(now))
-  seconds = @seconds_that_fit(until - now, traffic)
   @extend_history()
-
-  most_allowed = if now < @scenario.window.deadline() { W.most } else { 0 }
-  var least_allowed = most_allowed
-  for k in 0..width {
-    @lanes.allowance[k] = W.from_int(min(@log_left[k], most_allowed))
-    least_allowed = min(least_allowed, @log_left[k])
-  }
-
-  may_stop = least_allowed <= seconds * @job_rate + @rules.batch_log.as_int()
+  safe = @allow()
+  longest = min(@lanes.history.size - 1 - @lanes.peak_lag, max(safe, careful_stretch))
+  until = min(min(limit, now + longest), @scenario.traffic_lasts_until(now))
+  seconds = @seconds_that_fit(until - now, traffic)
+  may_stop = seconds > safe
   before = copy @lanes.written
   @lanes.advance(@rules, @group, Stretch {
     to: now + seconds,

@@ -4,7 +4,7 @@ import ./groups { Group, of_nights }
 import ./lanes { Known }
 import ./nights { Night }
 import ./outcome { Outcome, Rehearsal, Rows }
-import ./plans { Plan }
+import ./plans { Plan, one_cycle }
 import ./scenario { Scenario, Second }
 
 // The percentage of nights that have to go well.
@@ -132,6 +132,7 @@ pub fn plain_search(
   nights: [Night],
   confidence: Confidence,
 ) -> Search {
+  require nights.size > 0
   claim if result.recommended is some(best) {
     outcomes = lanes.rehearse(scenario, best.plan, nights).outcomes
     never_fills(outcomes, scenario.log_space) and goes_well_enough(outcomes, confidence)
@@ -160,11 +161,21 @@ fn Contender.new(scenario: Scenario, verdict: Verdict, groups_done: Size) -> Con
   Contender { verdict, rank: verdict.rank(scenario), groups_done }
 }
 
+// A verdict on no nights. It has the finish of a job that's never slowed or paused, which no night
+// can beat, so a plan that sleeps too long is out before its first.
+fn untried(scenario: Scenario, plan: Plan) -> Verdict {
+  cycles = i128(scenario.table_rows.ceil_div(plan.batch.rows)) * one_cycle
+  soonest = min(cycles / plan.pace(100), i128(scenario.window.deadline()))
+  Verdict {
+    ..judge(scenario, plan, Rehearsal { outcomes: [], peak_lag: 0 }),
+    latest_finish: Int(soonest),
+  }
+}
+
 // Gives more nights only to the plan that ranks best so far. More nights can't improve the others,
 // so one that's still ahead after its last night is the best.
 fn best_of(scenario: Scenario, plans: [Plan], groups: [Group]) -> Verdict {
-  untried = Rehearsal { outcomes: [], peak_lag: 0 }
-  var contenders = plans.map(plan => Contender(scenario, judge(scenario, plan, untried), 0))
+  var contenders = plans.map(plan => Contender(scenario, untried(scenario, plan), 0))
   loop {
     at = contenders.find_min_by(contender => contender.rank) else panic("there's always a plan")
     leader = contenders[at]
@@ -202,6 +213,7 @@ pub fn search(
   nights: [Night],
   confidence: Confidence,
 ) -> Search {
+  require nights.size > 0
   tested claim same as plain_search
 
   race(scenario, plans, of_nights(scenario, nights), confidence)

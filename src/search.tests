@@ -148,3 +148,10 @@ test "a plan that leads until the last night can still lose" {
   expect search(scenario, [gentle, flat_out], nights, 1).finalists[0].plan == flat_out
   expect search(scenario, [gentle, flat_out], nights + [stall], 1).finalists[0].plan == gentle
 }
+
+test "no night finishes sooner than an untried plan is taken to" {
+  plan = Plan { ..flat_out, sleep_ms: each(0, 170, 500) }
+  soonest = untried(samples.small(), plan).latest_finish else panic("it isn't late yet")
+  finish = plain.rehearse(samples.small(), plan, [calm]).outcomes[0].finished_at
+  expect finish is some(at) and 0 <= at - soonest <= 1
+}
