@@ -56,8 +56,9 @@ fn Group.push(edit self, event: Event, wait: Size) {
   }
 }
 
-// A lane's change, in as few bytes as will sort quickly.
-data Entry { at: u32, lane: u8, is_slow: Bool, server: Size }
+// A lane's change, in one word so that it sorts quickly: from the top, its server, 1 bit for its
+// speed, 4 for its lane and 18 for its second.
+type Entry { bits: Int }
 
 fn Entry.new(lane: Lane, change: Change) -> Entry {
   server = match change.server {
@@ -65,7 +66,13 @@ fn Entry.new(lane: Lane, change: Change) -> Entry {
     :replica(index) => first_replica + index
   }
 
-  Entry { at: u32(change.at), lane: u8(lane), is_slow: change.is_slow, server }
+  Entry { bits: (server << 23) | (Int(change.is_slow) << 22) | (lane << 18) | change.at }
+}
+
+fn Entry.at(self) -> Size { @bits & ((1 << 18) - 1) }
+
+fn Entry.event(self) -> Event {
+  Event { lane: (@bits >> 18) & 15, server: @bits >> 23, is_slow: (@bits >> 22) & 1 == 1 }
 }
 
 // `fill` adds one night's changes to a lane, with each server's in order. Spare lanes repeat the
@@ -74,26 +81,19 @@ fn merge(size: Size, horizon: Second, fill: fn(Size, Lane, edit List<Entry>)) ->
   require 1 <= size <= width
   claim result.size == size
 
-  var entries: List<Entry> = [Entry { at: 0, lane: 0, is_slow: false, server: nobody }]
+  var entries: List<Entry> = [Entry { bits: nobody << 23 }]
   for lane in 0..width { fill(min(lane, size - 1), lane, edit entries) }
 
   // The sort is stable, so a slowdown that starts as another ends still comes second.
-  entries.sort_by_int(entry => entry.at)
+  entries.sort_by_int(entry => entry.at())
+  entries.truncate(entries.partition_point(entry => entry.at() < horizon))
   var group = Group { size, codes: [], far_servers: [] }
   for index, entry in entries {
-    if entry.at >= horizon { break }
-    until = if index + 1 < entries.size {
-      min(Int(entries[index + 1].at), horizon)
-    } else {
-      horizon
-    }
-
-    group.push(
-      Event { lane: entry.lane, server: entry.server, is_slow: entry.is_slow },
-      until - entry.at,
-    )
+    until = if index + 1 < entries.size { entries[index + 1].at() } else { horizon }
+    group.push(entry.event(), until - entry.at())
   }
 
+  group.codes.shrink_to_fit()
   group
 }
 
