@@ -97,11 +97,17 @@ fn merge(size: Size, horizon: Second, fill: fn(Size, Lane, edit List<Entry>)) ->
   group
 }
 
+pub fn Group.of(scenario: Scenario, nights: [Night]) -> Group {
+  require 1 <= nights.size <= width
+  claim result.size == nights.size
+
+  merge(nights.size, scenario.horizon(), (night, lane, edit entries) => {
+    for change in nights[night].changes { entries.push(Entry(lane, change)) }
+  })
+}
+
 pub fn of_nights(scenario: Scenario, nights: [Night]) -> List<Group> {
-  nights.chunks(width)
-    .map(part => merge(part.size, scenario.horizon(), (night, lane, edit entries) => {
-      for change in part[night].changes { entries.push(Entry(lane, change)) }
-    }))
+  nights.chunks(width).map(part => Group.of(scenario, part))
 }
 
 // The groups of the nights with these numbers. It never holds the nights in any larger form.

@@ -1,6 +1,6 @@
 // The fast rehearsal. Each SIMD lane runs one night, and gives exactly the plain run's answer.
 import ./coasting { outlook }
-import ./groups { Group, Lane, first_replica, of_nights, width }
+import ./groups { Group, Lane, first_replica, width }
 import ./kernel { Lanes, Row, Rules, Stretch, at_rest, gait, zeros }
 import ./nights { Night }
 import ./outcome { Outcome, Progress, Rehearsal }
@@ -281,7 +281,8 @@ pub fn rehearse(scenario: Scenario, plan: Plan, nights: [Night]) -> Rehearsal {
   }
 
   var outcomes = List<Outcome>(), peak_lag: Second = 0
-  for group in of_nights(scenario, nights) {
+  for part in nights.chunks(width) {
+    group = Group.of(scenario, part)
     rehearsal = rehearse_group(scenario, plan, group, Known { lag: peak_lag, log: 0 })
     outcomes.extend(rehearsal.outcomes)
     peak_lag = rehearsal.peak_lag

@@ -114,7 +114,7 @@ test "narrow words last through any amount of log, until too much of it is waiti
 
   plan = Plan { batch: scenario.measured[0], sleep_ms: 0, pause_above: 60 }
   nights = weather.draw(scenario, 1, 2)
-  group = of_nights(scenario, nights)[0]
+  group = Group.of(scenario, nights)
   expect rehearse_in<u32>(scenario, plan, group, Known { lag: 0, log: 0 })
     == plain.rehearse(scenario, plan, nights)
   expect rehearse_in<u32>(stopped, plan, group, Known { lag: 0, log: 0 }) fails TooLarge {}
@@ -152,7 +152,7 @@ test "traffic alone can still raise a peak, or pass the lag limit, long after th
   }
 
   plan = Plan { batch: scenario.measured[0], sleep_ms: 0, pause_above: 15 }
-  rehearsal = rehearse_group(scenario, plan, of_nights(scenario, [night])[0], known)
+  rehearsal = rehearse_group(scenario, plan, Group.of(scenario, [night]), known)
   expect rehearsal.peak_lag == max(seconds, known.lag)
   expect rehearsal.outcomes[0].peak_log == max(210, 10 * (seconds + 1))
   expect rehearsal.outcomes[0].was_too_far_behind == (seconds > 15)
