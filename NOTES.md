@@ -11,7 +11,7 @@
 
 ## Rules that must always hold
 1. Rows finished plus rows remaining always equal my table's size.
-2. The fast rehearsal gives the same answers as a plain run of one night at a time.
+2. The fast rehearsal gives the same answers as a plain run of every plan, one night at a time.
 3. I'm never recommended a plan that filled the log disk in any trial.
 4. The deadline for abandoning the job always leaves my stated rollback time.
 5. A recommended plan finished by that deadline, with no replica too far behind, on as many nights
@@ -30,6 +30,8 @@
   whichever is later. Lag or a full disk counts against a plan even if traffic alone caused it.
 - A slowdown makes the primary's batches take longer, or a replica apply less. Traffic never slows.
   Servers slow down independently, and every plan meets the same nights.
+- The report's first line counts every plan that was considered. One that can no longer be its
+  batch size's best isn't rehearsed on the remaining nights.
 - Plans that tie on everything go to the smaller batch, then the shorter sleep, then the lower
   pause threshold.
 - "Expected" is the median night, or the lower of the middle two.

@@ -7,8 +7,8 @@ leaving replicas too far behind, and prints checkpoints that say when to abandon
     stet build -o tmp/backfill
     tmp/backfill examples/billion.json
 
-That rehearses a billion rows under 245 plans, on 500 nights each, in about two seconds on four
-cores with AVX-512. Here is part of what it prints:
+That finds the best of 245 plans for a billion rows, on 500 nights, in about 0.04s on four cores
+with AVX-512. Here is part of what it prints:
 
     Recommended settings
       Batch size  20,000 rows
@@ -69,12 +69,28 @@ A night *goes well* if the job finishes by the deadline and no replica passes th
 is *safe* if it never fills the log disk and enough nights go well. Of the safe plans, it takes the
 one with the most good nights, and then the most room under its tightest limit of time, lag or log.
 
+## How it's fast
+[examples/hourly.json](examples/hourly.json) has 371 plans and five replicas. With `--nights 5000
+--every 15m` it takes 0.10s to 0.16s and 6MB on those four cores, or twice as long with only AVX2.
+
+- **Most plans are out after a few nights.** More nights can only make a plan's rank worse, so only
+  the one that leads its batch size is given more (src/search.stet). The nights that look hardest
+  go first (src/hardness.stet). Every plan in the report has been through every night.
+- **One vector holds 16 nights.** Log is counted in 32 bits while the backlog fits, and otherwise
+  in 64 (src/lanes.stet, src/kernel.stet).
+- **A night ends early** once normal traffic can't change its outcome (src/coasting.stet).
+
+None of this changes the report. It gains least when many plans fail on about as many nights, or a
+replica falls hours behind.
+
 ## What's proved and what's tested
 Proved:
 - Rows finished plus rows remaining equal the table's size on every night, both in the SIMD lanes
   and in the plain run.
-- The chosen plan is safe by the lanes' results for all of its nights, so its log never reached the
-  size of the disk. If any plan that was tried is safe, one is chosen.
+- The chosen plan is safe by its own counts of nights, and so no full disk was counted against it.
+  If the best plan of any batch size is safe, one is chosen.
+- A plain search, which rehearses every plan on every night, chooses a plan that's safe by the
+  lanes' results for all of those nights, if there is one. The command doesn't run that search.
 - The deadline plus the rollback time is the window's length. The last checkpoint is that deadline,
   and none is later.
 - Given each night's progress, "Abandon below" stops no night that went on to finish, and stops
@@ -84,6 +100,8 @@ Checked on every run: the recommended plan is run again by the plain run on the 
 hardest, and the command stops without a report if its results differ from the lanes'.
 
 Only tested:
+- That the command's search finds what the plain search does. That includes adding up a plan's
+  counts over every night, and never dropping a plan that would have won.
 - That the lanes (src/lanes.stet) match the plain run (src/plain.stet) on other plans and nights.
 - That the plain run gets time, lag and log right, and does no work after the deadline. It's
   compared with nights that were worked out by hand.
