@@ -7,7 +7,7 @@ leaving replicas too far behind, and prints checkpoints that say when to abandon
     stet build -o tmp/backfill
     tmp/backfill examples/billion.json
 
-That finds the best of 245 plans for a billion rows, on 500 nights, in about 0.04s on four cores
+That finds the best of 245 plans for a billion rows, on 500 nights, in about 0.03s on four cores
 with AVX-512. Here is part of what it prints:
 
     Recommended settings

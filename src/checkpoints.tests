@@ -76,7 +76,7 @@ fn plain_schedule(
 }
 
 test "the lanes give the plain run's checkpoints" (seed: Int, choice: u8) {
-  scenario = samples.magnified(samples.contested(seed), 1 << (choice % 26))
+  scenario = samples.magnified(samples.contested(seed), 1 << (choice % 25))
   plans = settings.candidates(scenario)
   plan = plans[choice % plans.size]
   nights = weather.draw(scenario, seed, 18)

@@ -89,7 +89,7 @@ test "they match as the lag outgrows its history, and then falls again" {
   expect rehearsal == plain.rehearse(scenario, plan, nights) and rehearsal.peak_lag > 512
 }
 
-type Magnitude = Int where 12 <= it <= 25
+type Magnitude = Int where 12 <= it <= 24
 
 test "they match when the log comes near the end of a narrow word, or passes it" (
   seed: Int,

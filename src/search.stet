@@ -132,7 +132,7 @@ pub fn plain_search(
   nights: [Night],
   confidence: Confidence,
 ) -> Search {
-  require nights.size > 0
+  require nights.size > 0, nights.all(night => night.fits(scenario))
   claim if result.recommended is some(best) {
     outcomes = lanes.rehearse(scenario, best.plan, nights).outcomes
     never_fills(outcomes, scenario.log_space) and goes_well_enough(outcomes, confidence)
@@ -213,7 +213,7 @@ pub fn search(
   nights: [Night],
   confidence: Confidence,
 ) -> Search {
-  require nights.size > 0
+  require nights.size > 0, nights.all(night => night.fits(scenario))
   tested claim same as plain_search
 
   race(scenario, plans, of_nights(scenario, nights), confidence)
