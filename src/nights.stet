@@ -20,6 +20,13 @@ pub fn Night.fits(self, scenario: Scenario) -> Bool {
   })
 }
 
+// Whether a server is slow in the second that starts at `t`: its latest change so far decides.
+pub spec fn is_slow(changes: [Change], server: Server, t: Int) -> Bool {
+  last = changes.last() else return false
+  if last.server == server and last.at <= t { return last.is_slow }
+  is_slow(changes[..changes.size - 1], server, t)
+}
+
 // A slowdown is as likely to start in one second as in any other, and lasts from one second to the
 // longest, with each length as likely.
 inline fn draw_slowdowns(

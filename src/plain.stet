@@ -1,8 +1,11 @@
 // The plain run: one night, one second at a time. It defines what a rehearsal means.
-import ./nights { Night }
+import ./model { Case, is_rehearsal }
+import ./nights { Change, Night, Server, is_slow }
 import ./outcome { Outcome, Progress, Rehearsal }
 import ./plans { Plan, one_cycle }
-import ./scenario { Scenario, Second }
+import ./scenario { Scenario, Second, max_second }
+
+part proofs/plain
 
 type Follower { applied: Int = 0, is_slow: Bool = false }
 
@@ -25,6 +28,9 @@ pub type Run {
   claim @progress.finished + @progress.remaining == @scenario.table_rows
 
 pub fn Run.new(scenario: Scenario, plan: Plan, night: Night) -> Run {
+  claim result.case() == Case { scenario, plan, night } and result.now == 0 and result.is_true()
+
+  proof Case { scenario, plan, night }.starts(0)
   Run {
     scenario,
     plan,
@@ -35,7 +41,19 @@ pub fn Run.new(scenario: Scenario, plan: Plan, night: Night) -> Run {
 }
 
 fn Run.apply_changes(edit self) {
+  proved require @has_weather()
+  claim @has_weather() and @case() == old @case()
+  claim @followers.size == old @followers.size
+  claim every r in 0..@followers.size { @followers[r].applied == (old @followers)[r].applied }
+  claim @is_primary_slow == is_slow(@night.changes, :primary, @now)
+  claim every r in 0..@followers.size {
+    @followers[r].is_slow == is_slow(@night.changes, :replica(r), @now)
+  }
+
   while @night.changes.get(@next_change) is some(change) and change.at <= @now {
+    invariant @has_weather() and @followers.size == old @followers.size
+    invariant every r in 0..@followers.size { @followers[r].applied == (old @followers)[r].applied }
+
     match change.server {
       :primary => @is_primary_slow = change.is_slow
       :replica(index) => @followers[index].is_slow = change.is_slow
@@ -43,11 +61,23 @@ fn Run.apply_changes(edit self) {
 
     @next_change += 1
   }
+
+  proof weather_is_settled(@night, @next_change, @now)
 }
 
 // Returns the number of cycles that end in this second. A pause doesn't interrupt a cycle, but it
 // keeps the next one from starting.
 fn Run.turn_cycles(edit self) -> Int {
+  spec case = old @case()
+  spec t = old @now
+  proved require @phase == case.turned(t) % one_cycle and @lag == case.lag(t)
+  proved require @is_primary_slow == is_slow(@night.changes, :primary, t)
+  claim @phase == case.turned(t + 1) % one_cycle
+  claim result == case.turned(t + 1) / one_cycle - case.turned(t) / one_cycle
+
+  proof case.lag_is_over(t, @plan.pause_above)
+  proof unfold case.turned(t + 1)
+  proof unfold case.pace(t)
   must_pause = @lag > @plan.pause_above
   if must_pause and @phase == 0 { return 0 }
 
@@ -64,28 +94,55 @@ fn Run.turn_cycles(edit self) -> Int {
 
 // Returns the log that the job writes in this second. A short last batch costs as much as any.
 fn Run.work(edit self) -> Int {
+  spec case = old @case()
+  spec t = old @now
+  proved require @has_job(t) and @lag == case.lag(t)
+  proved require @is_primary_slow == is_slow(@night.changes, :primary, t)
+  claim @has_job(t + 1) and result == case.job_log(t + 1) - case.job_log(t)
+
+  proof job_goes_on(case, t)
   if @progress.remaining == 0 or @now >= @scenario.window.deadline() { return 0 }
 
   batches = min(@turn_cycles(), @progress.remaining.ceil_div(@plan.batch.rows))
+  prove batches == case.batches(t + 1) - case.batches(t)
   @progress.rewrite(batches * @plan.batch.rows)
   if @progress.remaining == 0 { @finished_at = @now + 1 }
   batches * @plan.batch.log
 }
 
 fn Run.applied_everywhere(self) -> Int {
+  claim every follower in @followers { result <= follower.applied }
+  claim any follower in @followers { result == follower.applied }
+
   @followers.min_by(follower => follower.applied)?.applied else panic("there's always a replica")
 }
 
 fn Run.tick(edit self) {
+  spec case = old @case()
+  spec t = old @now
+  proved require @is_true()
+  claim @is_true() and @case() == case and @now == t + 1
+
   @apply_changes()
   job_log = @work()
   total = @written[@now] + job_log + @scenario.traffic_at(@now)
   @written.push(total)
   @now += 1
+  prove total == case.written(t + 1)
+
+  proof case.applied_is_least(t)
+  proof case.applied_is_least(t + 1)
 
   // A second's log takes up space before any of it is applied.
   @peak_log = max(@peak_log, total - @applied_everywhere())
+  prove @peak_log == case.peak_log(t + 1)
   for index, replica in @scenario.replicas {
+    invariant @followers.size == case.replicas() and @has_weather()
+    invariant every r in 0..@followers.size {
+      @followers[r].applied == case.applied_by(r, if r < index { t + 1 } else { t })
+        and @followers[r].is_slow == is_slow(@night.changes, :replica(r), t)
+    }
+
     edit follower = @followers[index]
     follower.applied = min(follower.applied + replica.speed(follower.is_slow), total)
   }
@@ -93,12 +150,30 @@ fn Run.tick(edit self) {
   // The lag is the age of the oldest change that some replica lacks.
   applied = @applied_everywhere()
   @lag += 1
-  while @lag > 0 and @written[@now - @lag + 1] <= applied { @lag -= 1 }
+  prove applied == case.applied(t + 1)
+  proof case.lag_grows_slowly(t)
+  while @lag > 0 and @written[@now - @lag + 1] <= applied {
+    invariant case.lag(@now) <= @lag <= @now
+
+    proof case.lag_is_over(@now, @lag - 1)
+    @lag -= 1
+  }
+
+  proof if @lag > 0 { case.lag_is_over(@now, @lag - 1) }
+  prove @lag == case.lag(@now)
   @peak_lag = max(@peak_lag, @lag)
 }
 
 pub fn Run.advance_to(edit self, moment: Second) {
-  while @now < moment { @tick() }
+  proved require @is_true()
+  claim @is_true() and @case() == old @case() and @now == max(old @now, moment)
+  claim @progress.finished == @case().rows(@now)
+
+  while @now < moment {
+    invariant @is_true() and @case() == old @case() and old @now <= @now <= max(old @now, moment)
+
+    @tick()
+  }
 }
 
 pub fn rehearse(scenario: Scenario, plan: Plan, nights: [Night]) -> Rehearsal {
@@ -107,8 +182,12 @@ pub fn rehearse(scenario: Scenario, plan: Plan, nights: [Night]) -> Rehearsal {
     outcome.progress.finished + outcome.progress.remaining == scenario.table_rows
   }
 
+  claim is_rehearsal(result, scenario, plan, nights, 0, 0)
+
   var outcomes = List<Outcome>(), peak_lag: Second = 0
-  for night in nights {
+  for done, night in nights {
+    invariant is_rehearsal(Rehearsal { outcomes, peak_lag }, scenario, plan, nights[..done], 0, 0)
+
     var run = Run.new(scenario, plan, night)
     run.advance_to(scenario.horizon())
     peak_lag = max(peak_lag, run.peak_lag)

@@ -1,5 +1,4 @@
 // Every number here was worked out by hand.
-import ./nights { Change, Server }
 import ./samples
 import ./scenario { Batch, Replica, Slowdowns, Traffic, Window }
 

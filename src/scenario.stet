@@ -19,7 +19,8 @@ pub type Seconds = Int where 0 <= it <= seconds_per_day
 pub type PositiveSeconds = Int where 1 <= it <= seconds_per_day
 
 // A moment of the night, in seconds since the window opened.
-pub type Second = Int where 0 <= it <= 2 * seconds_per_day + 1
+pub const max_second = 2 * seconds_per_day + 1
+pub type Second = Int where 0 <= it <= max_second
 
 pub data Window { opens: SecondOfDay, length: PositiveSeconds, rollback: Seconds }
   where rollback < length

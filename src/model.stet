@@ -1,0 +1,270 @@
+// What a night means, as formulas. Nothing here runs. The plain run and the lanes are each proved
+// to give these answers.
+import ./nights { Night, Server, is_slow }
+import ./outcome { Outcome, Rehearsal }
+import ./plans { Plan, one_cycle }
+import ./scenario { Scenario, max_second }
+
+part proofs/model
+
+// The number of bytes in which log is counted. Only the lanes count in more than one.
+pub type Unit = Int where it >= 1
+
+// One night under one plan. In the methods below, `t` is a number of seconds since the window
+// opened, and a speed at `t` is that of the second which starts then.
+pub spec data Case { scenario: Scenario, plan: Plan, night: Night, unit: Unit = 1 }
+
+pub spec fn Case.replicas(self) -> Int { @scenario.replicas.size }
+
+pub spec fn Case.deadline(self) -> Int { @scenario.window.length - @scenario.window.rollback }
+
+pub spec fn Case.batches_needed(self) -> Int {
+  opaque
+
+  claim result >= 1
+
+  @scenario.table_rows.ceil_div(@plan.batch.rows)
+}
+
+pub spec fn Case.batch_log(self) -> Int {
+  opaque
+
+  claim result >= 0
+
+  @plan.batch.log / @unit
+}
+
+pub spec fn Case.traffic(self, t: Int) -> Int {
+  opaque
+
+  claim result >= 0
+
+  if 0 <= t <= max_second { @scenario.traffic_at(t) / @unit } else { 0 }
+}
+
+pub spec fn Case.speed(self, replica: Int, t: Int) -> Int {
+  opaque
+
+  claim result >= 0
+
+  if replica < 0 or replica >= @replicas() { return 0 }
+  @scenario.replicas[replica].speed(is_slow(@night.changes, :replica(replica), t)) / @unit
+}
+
+pub spec fn Case.pace(self, t: Int) -> Int {
+  opaque
+
+  claim 0 <= result <= 1000 * one_cycle
+
+  @plan.pace(
+    if is_slow(@night.changes, :primary, t) { @scenario.primary_slowdowns.speed } else { 100 }
+  )
+}
+
+// The cycles that a job with no end would have turned, in fixed point. A pause lets the cycle
+// that's under way end.
+pub spec fn Case.turned(self, t: Int) -> Int {
+  opaque
+
+  decreases (max(t, 0), 0, 0)
+  claim result >= 0
+
+  if t <= 0 { return 0 }
+  before = @turned(t - 1)
+  unpaused = before + @pace(t - 1)
+  must_pause = @applied(t - 1) < @written(t - 1 - @plan.pause_above)
+  if must_pause { min(unpaused, before.ceil_div(one_cycle) * one_cycle) } else { unpaused }
+}
+
+// The batches that have been committed.
+pub spec fn Case.batches(self, t: Int) -> Int {
+  opaque
+
+  decreases (max(t, 0), 1, 0)
+  claim 0 <= result <= @batches_needed()
+
+  min(@turned(min(t, @deadline())) / one_cycle, @batches_needed())
+}
+
+pub spec fn Case.traffic_log(self, t: Int) -> Int {
+  opaque
+
+  claim result >= 0
+
+  if t <= 0 { 0 } else { @traffic_log(t - 1) + @traffic(t - 1) }
+}
+
+pub spec fn Case.job_log(self, t: Int) -> Int {
+  opaque
+
+  decreases (max(t, 0), 2, 0)
+  claim result >= 0
+
+  @batches(t) * @batch_log()
+}
+
+pub spec fn Case.written(self, t: Int) -> Int {
+  opaque
+
+  decreases (max(t, 0), 3, 0)
+  claim result >= 0
+
+  @job_log(t) + @traffic_log(t)
+}
+
+pub spec fn Case.applied_by(self, replica: Int, t: Int) -> Int {
+  opaque
+
+  decreases (max(t, 0), 4, 0)
+  claim 0 <= result <= @written(t)
+
+  if t <= 0 {
+    0
+  } else {
+    min(@applied_by(replica, t - 1) + @speed(replica, t - 1), @written(t))
+  }
+}
+
+// The log that all of the first `count` replicas have applied.
+pub spec fn Case.applied_by_first(self, count: Int, t: Int) -> Int {
+  opaque
+
+  decreases (max(t, 0), 5, max(count, 0))
+  claim 0 <= result <= @written(t)
+
+  if count <= 0 { return @written(t) }
+  min(@applied_by_first(count - 1, t), @applied_by(count - 1, t))
+}
+
+// The log that every replica has applied.
+pub spec fn Case.applied(self, t: Int) -> Int {
+  opaque
+
+  decreases (max(t, 0), 6, 0)
+  claim 0 <= result <= @written(t)
+
+  @applied_by_first(@replicas(), t)
+}
+
+// The latest moment, up to `latest`, whose log every replica has applied by `t`.
+pub spec fn Case.caught_up_to(self, t: Int, latest: Int) -> Int {
+  opaque
+  if latest <= 0 or @written(latest) <= @applied(t) { latest } else { @caught_up_to(t, latest - 1) }
+}
+
+// The age of the oldest change that some replica lacks.
+pub spec fn Case.lag(self, t: Int) -> Int {
+  opaque
+  t - @caught_up_to(t, t)
+}
+
+pub spec fn Case.peak_lag(self, t: Int) -> Int {
+  opaque
+
+  claim result >= 0
+
+  if t <= 0 { 0 } else { max(@peak_lag(t - 1), @lag(t)) }
+}
+
+// A second's log takes up space before any of it is applied.
+pub spec fn Case.peak_log(self, t: Int) -> Int {
+  opaque
+
+  claim result >= 0
+
+  if t <= 0 { 0 } else { max(@peak_log(t - 1), @written(t) - @applied(t - 1)) }
+}
+
+pub spec fn Case.rows(self, t: Int) -> Int {
+  min(@batches(t) * @plan.batch.rows, @scenario.table_rows)
+}
+
+pub spec fn Case.is_done(self, t: Int) -> Bool { @batches(t) == @batches_needed() }
+
+// The end of the last second, up to `t`, that began with rows still to rewrite.
+pub spec fn Case.busy_until(self, t: Int) -> Int {
+  opaque
+  if t <= 0 { 0 } else if @is_done(t - 1) { @busy_until(t - 1) } else { t }
+}
+
+// The moment until which a night is watched.
+pub spec fn Case.end(self) -> Int { @scenario.horizon() }
+
+pub spec fn Case.is_too_far_behind(self) -> Bool { @peak_lag(@end()) > @scenario.max_lag }
+
+// Whether an outcome is this night's, with its peak of log raised to `known_log` if it was lower.
+pub spec fn Case.ends_in(self, outcome: Outcome, known_log: Int) -> Bool {
+  outcome.progress.finished == @rows(@end())
+    and outcome.progress.remaining == @scenario.table_rows - @rows(@end())
+    and (outcome.finished_at is not none) == @is_done(@end())
+    and (if outcome.finished_at is some(at) { at == @busy_until(@end()) })
+    and outcome.peak_log == max(@peak_log(@end()), known_log)
+    and outcome.was_too_far_behind == @is_too_far_behind()
+}
+
+// Whether these are the nights' outcomes and their peak of lag, with no peak below a known one.
+pub spec fn is_rehearsal(
+  rehearsal: Rehearsal,
+  scenario: Scenario,
+  plan: Plan,
+  nights: [Night],
+  known_lag: Int,
+  known_log: Int,
+) -> Bool {
+  rehearsal.outcomes.size == nights.size
+    and (every i in 0..nights.size {
+      Case { scenario, plan, night: nights[i] }.ends_in(rehearsal.outcomes[i], known_log)
+    })
+    and rehearsal.peak_lag == max(worst_lag(scenario, plan, nights), known_lag)
+}
+
+pub spec fn worst_lag(scenario: Scenario, plan: Plan, nights: [Night]) -> Int {
+  claim result >= 0
+
+  night = nights.last() else return 0
+  case = Case { scenario, plan, night }
+  max(worst_lag(scenario, plan, nights[..nights.size - 1]), case.peak_lag(case.end()))
+}
+
+// No row is rewritten after the deadline, and the job writes no log then. A night that's said to
+// finish has rewritten every row in time to leave the rollback free.
+pub proof fn Case.stops_at_deadline(self, t: Int) {
+  require t >= @deadline()
+  claim @rows(t) == @rows(@deadline()) and @job_log(t) == @job_log(@deadline())
+  claim if @is_done(t) {
+    @rows(@busy_until(t)) == @scenario.table_rows
+      and @rows(@busy_until(t) - 1) < @scenario.table_rows
+      and @busy_until(t) + @scenario.window.rollback <= @scenario.window.length
+  }
+
+  @finishes_once(t)
+  @done_means_every_row(@busy_until(t))
+  @done_means_every_row(@busy_until(t) - 1)
+}
+
+// The peak is the most log that was ever written and not yet applied by some replica.
+pub proof fn Case.peak_log_is_true(self, end: Int) {
+  require end >= 1
+  decreases end
+  claim every t in 1..=end {
+    every replica in 0..@replicas() { @written(t) - @applied_by(replica, t - 1) <= @peak_log(end) }
+  }
+
+  claim any t in 1..=end {
+    any replica in 0..@replicas() { @written(t) - @applied_by(replica, t - 1) == @peak_log(end) }
+  }
+
+  @starts(0)
+  @applied_is_least(end - 1)
+  if end > 1 { @peak_log_is_true(end - 1) }
+}
+
+// The peak of lag passes a limit just when some replica ever lacked log that was that old.
+pub proof fn Case.peak_lag_is_true(self, end: Int, limit: Int) {
+  require end >= 0, limit >= 0
+  decreases end
+  claim (@peak_lag(end) > limit) == any t in 0..=end { @applied(t) < @written(t - limit) }
+
+  @lag_is_over(end, limit)
+  if end > 0 { @peak_lag_is_true(end - 1, limit) }
+}
