@@ -1,8 +1,10 @@
 // Sixteen nights, one for each SIMD lane, with their changes merged into one compact timeline.
 // A group is built once, and every plan is rehearsed on it.
 import parallel
-import ./nights { Change, Night, each_slowdown }
+import ./nights { Change, Night, Server, draw_one, is_slow }
 import ./scenario { Scenario, Second }
+
+part proofs/groups
 
 pub const width = 16
 
@@ -20,47 +22,90 @@ pub data Event { lane: Lane, server: Size, is_slow: Bool }
 const far = 63
 pub const longest_wait = 31
 
-pub type Group {
-  pub readonly size: Size,  // the number of nights
-  codes: List<u16>,
-  far_servers: List<Size>,
+type Timeline {
+  codes: List<u16> = [],
+  far_servers: List<Size> = [],
+  steps: ProofOnly<List<Step>> = proof_only([]),  // what the codes stand for
 }
+  claim encodes(@codes, @far_servers, @steps)
+
+pub type Group {
+  pub readonly size: Size,
+  pub readonly nights: ProofOnly<List<Night>>,
+  timeline: Timeline,
+}
+  claim 1 <= @size <= width and @size == @nights.size
+
+  // In each lane, every server is slow just when it is on that lane's night.
+  claim has_weather(@timeline.steps, @nights)
 
 // A place in a group's timeline. There's always another event before the horizon.
 pub type Cursor { pub readonly due: Int = 0, next: Size = 0, next_far: Size = 0 }
 
-pub fn Cursor.new() -> Cursor { Cursor {} }
+pub fn Cursor.new() -> Cursor {
+  claim result.is_start()
+
+  Cursor {}
+}
 
 // Returns the event that's due, and moves past it.
 pub inline fn Group.next_event(self, edit cursor: Cursor) -> Event {
-  code = Int(@codes[cursor.next])
+  claim if @has_place(old cursor) { @moves_past(old cursor, cursor, result) }
+
+  code = Int(@timeline.codes[cursor.next])
+  proof reads_step(@timeline, cursor.next)
   cursor.next += 1
   cursor.due += code & longest_wait
   var server: Size = code >> 10
   if server == far {
-    server = @far_servers[cursor.next_far]
+    server = @timeline.far_servers[cursor.next_far]
     cursor.next_far += 1
   }
 
   Event { lane: (code >> 5) & 15, server, is_slow: (code >> 9) & 1 == 1 }
 }
 
-fn Group.push(edit self, event: Event, wait: Size) {
+type Wait = Int where 0 <= it <= longest_wait
+
+fn encode(event: Event, wait: Wait) -> u16 {
+  claim is_code(result, event, wait)
+
+  u16((min(event.server, far) << 10) | (Int(event.is_slow) << 9) | (event.lane << 5) | wait)
+}
+
+fn Timeline.push_code(edit self, event: Event, wait: Wait) {
+  spec before = old @steps
+  claim @steps == before + [step_after(before, event, wait)]
+
   if event.server >= far { @far_servers.push(event.server) }
-  fields = (min(event.server, far) << 10) | (Int(event.is_slow) << 9) | (event.lane << 5)
+  @codes.push(encode(event, wait))
+  @steps = proof_only(@steps + [step_after(@steps, event, wait)])
+}
+
+fn Timeline.push(edit self, event: Event, wait: Size) {
+  spec before = old @steps
+  claim adds(before, @steps, event) and end_of(@steps) == end_of(before) + wait
+
   var left = wait - min(wait, longest_wait)
-  @codes.push(u16(fields | (wait - left)))
+  @push_code(event, wait - left)
   while left > 0 {
-    @codes.push(u16((nobody << 10) | min(left, longest_wait)))
+    invariant adds(before, @steps, event) and end_of(@steps) + left == end_of(before) + wait
+    invariant left >= 0
+
+    @push_code(Event { lane: 0, server: nobody, is_slow: false }, min(left, longest_wait))
     left -= min(left, longest_wait)
   }
 }
 
 // A lane's change, in one word so that it sorts quickly: from the top, its server, 1 bit for its
 // speed, 4 for its lane and 18 for its second.
-type Entry { bits: Int }
+type Entry { bits: Int } where bits >= 0
 
 fn Entry.new(lane: Lane, change: Change) -> Entry {
+  claim result.at() == change.at and result.event().lane == lane
+  claim result.event().server == number_of(change.server)
+  claim result.event().is_slow == change.is_slow
+
   server = match change.server {
     :primary => primary
     :replica(index) => first_replica + index
@@ -75,50 +120,113 @@ fn Entry.event(self) -> Event {
   Event { lane: (@bits >> 18) & 15, server: @bits >> 23, is_slow: (@bits >> 22) & 1 == 1 }
 }
 
-// `fill` adds one night's changes to a lane, with each server's in order. Spare lanes repeat the
-// last night, so they can't set a record for lag.
-fn merge(size: Size, horizon: Second, fill: fn(Size, Lane, edit List<Entry>)) -> Group {
-  require 1 <= size <= width
-  claim result.size == size
+fn add_lane(edit entries: List<Entry>, lane: Lane, night: Night) {
+  spec before = old entries
+  proved require has_lanes_below(before, lane)
+  claim has_lanes_below(entries, lane + 1) and entries[0] == before[0]
+  claim adds_lane(before, entries, lane, night.changes)
+
+  for done, change in night.changes {
+    invariant entries.size == before.size + done and entries[..before.size] == before
+    invariant every i in 0..done {
+      entries[before.size + i].at() == night.changes[i].at
+        and entries[before.size + i].event().lane == lane
+        and entries[before.size + i].event().server != nobody
+    }
+
+    invariant adds_lane(before, entries, lane, night.changes[..done])
+
+    entries.push(Entry(lane, change))
+  }
+}
+
+// Every lane's changes in the order of time, after an entry that starts the clock. Spare lanes
+// repeat the last night, so they can't set a record for lag.
+fn merge(nights: [Night]) -> List<Entry> {
+  require 1 <= nights.size <= width
+  claim result.size > 0 and result[0].at() == 0 and result.sorted((a, b) => a.at() < b.at())
+  claim lists_weather(result, nights, width)
 
   var entries: List<Entry> = [Entry { bits: nobody << 23 }]
-  for lane in 0..width { fill(min(lane, size - 1), lane, edit entries) }
+  for lane in 0..width {
+    invariant has_lanes_below(entries, lane) and entries[0].at() == 0
+    invariant lists_weather(entries, nights, lane)
 
-  // The sort is stable, so a slowdown that starts as another ends still comes second.
-  entries.sort_by_int(entry => entry.at())
-  entries.truncate(entries.partition_point(entry => entry.at() < horizon))
-  var group = Group { size, codes: [], far_servers: [] }
-  for index, entry in entries {
-    until = if index + 1 < entries.size { entries[index + 1].at() } else { horizon }
-    group.push(entry.event(), until - entry.at())
+    add_lane(edit entries, lane, nights[min(lane, nights.size - 1)])
   }
 
-  group.codes.shrink_to_fit()
-  group
+  // The sort is stable, so a slowdown that starts as another ends still comes second.
+  spec unsorted = entries
+  entries.sort_by_int(entry => entry.at())
+  proof sorting_keeps_weather(entries, unsorted, nights)
+  entries
 }
 
 pub fn Group.of(scenario: Scenario, nights: [Night]) -> Group {
   require 1 <= nights.size <= width
-  claim result.size == nights.size
+  claim result.nights == nights
 
-  merge(nights.size, scenario.horizon(), (night, lane, edit entries) => {
-    for change in nights[night].changes { entries.push(Entry(lane, change)) }
-  })
+  horizon = scenario.horizon()
+  entries = merge(nights)
+  count = entries.partition_point(entry => entry.at() < horizon)
+  var timeline = Timeline {}
+  for index in 0..count {
+    invariant end_of(timeline.steps) == if index < count { entries[index].at() } else { horizon }
+    invariant follows(timeline.steps, entries[..index])
+
+    until = if index + 1 < count { entries[index + 1].at() } else { horizon }
+    timeline.push(entries[index].event(), until - entries[index].at())
+  }
+
+  proof late_entries_dont_count(timeline.steps, entries, count, nights)
+  timeline.codes.shrink_to_fit()
+  Group { size: nights.size, nights: proof_only(nights), timeline }
+}
+
+// The nights of these groups, in order.
+pub spec fn nights_of(groups: [Group]) -> [Night] {
+  last = groups.last() else return []
+  nights_of(groups[..groups.size - 1]) + last.nights
 }
 
 pub fn of_nights(scenario: Scenario, nights: [Night]) -> List<Group> {
-  nights.chunks(width).map(part => Group.of(scenario, part))
+  claim nights_of(result) == nights
+
+  groups = List.filled_by(nights.size.ceil_div(width), at => {
+    Group.of(scenario, nights[at * width..min(at * width + width, nights.size)])
+  })
+
+  proof groups_cover(groups, nights)
+  groups
 }
 
-// The groups of the nights with these numbers. It never holds the nights in any larger form.
+// The night that a seed gives this number.
+pub spec fn drawn(scenario: Scenario, seed: Int, number: u32) -> Night {
+  opaque
+
+  try_to_draw(scenario, seed, number) else Night { changes: [] }
+}
+
+// To a proof this is none if the call doesn't return, which gives `drawn` a value in any case.
+fn try_to_draw(scenario: Scenario, seed: Int, number: u32) -> Night? {
+  draw_one(scenario, seed, number)
+}
+
+fn draw_group(scenario: Scenario, seed: Int, numbers: [u32]) -> Group {
+  require 1 <= numbers.size <= width
+  claim result.nights == numbers.map(number => drawn(scenario, seed, number))
+
+  Group.of(scenario, numbers.map(number => draw_one(scenario, seed, number)))
+}
+
+// The groups of the nights with these numbers. It holds only a few nights in any larger form.
 pub fn draw(scenario: Scenario, seed: Int, numbers: [u32]) -> List<Group> {
-  parallel.map(
-    numbers.chunks(width).list(),
-    part => merge(part.size, scenario.horizon(), (night, lane, edit entries) => {
-      each_slowdown(scenario, seed, part[night], (server, from, to) => {
-        entries.push(Entry(lane, Change { at: from, server, is_slow: true }))
-        entries.push(Entry(lane, Change { at: to, server, is_slow: false }))
-      })
-    }),
-  )
+  claim nights_of(result) == numbers.map(number => drawn(scenario, seed, number))
+
+  groups = parallel.filled_by(numbers.size.ceil_div(width), at => {
+    draw_group(scenario, seed, numbers[at * width..min(at * width + width, numbers.size)])
+  })
+
+  proof groups_cover(groups, numbers.map(number => drawn(scenario, seed, number)))
+  groups
 }

@@ -39,9 +39,13 @@ test "each lane gets its own night back, over long waits and with any number of 
   expect changes_in(group, each(1, 15), scenario.horizon()) == second.changes
 }
 
+fn contents(groups: [Group]) -> List<(Size, List<u16>, List<Size>)> {
+  groups.map(group => (group.size, group.timeline.codes, group.timeline.far_servers))
+}
+
 test "groups that are drawn directly are those of the same nights" (seed: Int) {
   scenario = samples.contested(seed)
   numbers = List.filled_by(18, at => u32(100 - 3 * at))
   nights = numbers.map(number => weather.draw_one(scenario, seed, number))
-  expect draw(scenario, seed, numbers) == of_nights(scenario, nights)
+  expect contents(draw(scenario, seed, numbers)) == contents(of_nights(scenario, nights))
 }
