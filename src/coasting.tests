@@ -21,7 +21,9 @@ test "the outlook takes the heaviest traffic that's still to come" {
     changes: changes.map(((at, is_slow)) => Change { at, server: :replica(0), is_slow }),
   })
 
-  ahead = outlook(scenario, of_nights(scenario, nights)[0], Cursor(), 10, (_, _) => 210)
+  plan = Plan { batch: scenario.measured[0], sleep_ms: 0, pause_above: 1 }
+  group = of_nights(scenario, nights)[0]
+  ahead = outlook(scenario, group, Cursor(), 10, [210; width], proof_only(plan))
   expect ahead.traffic == 200
   expect ahead.backlog[..3] == [10 * 95 - 10 * 10 + 10 * 95, 5 * 95, 0]
 }

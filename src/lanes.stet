@@ -1,13 +1,17 @@
 // The fast rehearsal. Each SIMD lane runs one night, and gives exactly the plain run's answer.
-import ./coasting { outlook }
-import ./groups { Group, Lane, first_replica, width }
-import ./kernel { Lanes, Row, Rules, Stretch, at_rest, gait, zeros }
+import ./coasting { coasts, is_quiet_at, lane_of, may_coast, outlook }
+import ./groups { Group, Lane, first_replica, primary, width }
+import ./kernel { Lanes, Row, Rules, Setting, Stretch, at_rest, gait }
+import ./model { Case, Unit, is_common_unit, is_rehearsal, night_lag, slower_is_no_faster }
+import ./model { worst_lag, worst_lag_joins }
 import ./nights { Night }
 import ./outcome { Outcome, Progress, Rehearsal }
 import ./plain
 import ./plans { Plan, one_cycle }
-import ./scenario { PositiveSeconds, Scenario, Second }
+import ./scenario { LogBytes, PositiveSeconds, Scenario, Second, max_second }
 import ./word { Word }
+
+part proofs/lanes
 
 // The kernel runs as many seconds at a time as the history has room for the lag to grow by. It runs
 // only this many while a lane may be about to finish.
@@ -24,14 +28,44 @@ type TooLarge {}
 pub data Known { lag: Second, log: Int }
 
 // The most bytes that every amount of log is a multiple of. Counting in these keeps numbers small.
-fn common_unit(scenario: Scenario, plan: Plan) -> Int {
-  var unit: Int = plan.batch.log
-  for entry in scenario.traffic { unit = unit.gcd(entry.log_per_second) }
-  for replica in scenario.replicas {
-    unit = unit.gcd(replica.speed(false)).gcd(replica.speed(true))
+fn common_unit(scenario: Scenario, plan: Plan) -> Unit {
+  claim is_common_unit(result, scenario, plan)
+
+  var unit: Unit = plan.batch.log
+  for done, entry in scenario.traffic {
+    invariant plan.batch.log % unit == 0
+    invariant every i in 0..done { scenario.traffic[i].log_per_second % unit == 0 }
+
+    unit = common_factor(unit, entry.log_per_second)
+  }
+
+  for done, replica in scenario.replicas {
+    invariant plan.batch.log % unit == 0
+    invariant every entry in scenario.traffic { entry.log_per_second % unit == 0 }
+    invariant every i in 0..done {
+      scenario.replicas[i].speed(false) % unit == 0 and scenario.replicas[i].speed(true) % unit == 0
+    }
+
+    unit = common_factor(common_factor(unit, replica.speed(false)), replica.speed(true))
   }
 
   unit
+}
+
+fn common_factor(unit: Unit, amount: LogBytes) -> Unit {
+  claim amount % result == 0
+  claim every other: LogBytes {
+    if other % unit == 0 { other % result == 0 }
+  }
+
+  factor = unit.gcd(amount)
+  prove every other: LogBytes {
+    if other % unit == 0 { other % factor == 0 }
+  } by {
+    divides_on(other, unit, factor)
+  }
+
+  factor
 }
 
 // One plan's way through one group of nights. Its amounts of log are in `unit`s.
@@ -48,22 +82,50 @@ type Trial<W: Word> {
   ceiling: Int,   // the most that may be written, with room for that batch and a replica's speed
 }
 
-// With nothing `known`, the trial doesn't measure lag at all.
-fn start<W: Word>(scenario: Scenario, plan: Plan, group: Group, known: Known?) -> Trial<W> {
-  unit = common_unit(scenario, plan)
-  batch_log = plan.batch.log / unit
-  job_rate = plan.pace(100).mul_div(batch_log, one_cycle, :up) else panic("it's 100TB at most")
-  var ceiling = W.most - batch_log
-  for replica in scenario.replicas {
-    ceiling = min(ceiling, W.most - batch_log - replica.speed(false) / unit)
-  }
+// The most that any replica applies in a second.
+fn top_speed(scenario: Scenario, unit: Unit) -> Int {
+  claim result >= 0 and every replica in scenario.replicas { replica.speed(false) / unit <= result }
 
-  if job_rate > ceiling { fail TooLarge {} }
+  var top = 0
+  for replica in scenario.replicas { top = max(top, replica.speed(false) / unit) }
+  top
+}
+
+fn server_speeds<W: Word>(scenario: Scenario, unit: Unit) -> List<[W; 2]> {
+  claim result.size == first_replica + scenario.replicas.size
+  claim result[primary][0] == 0 and result[primary][1] != 0
+  claim every r in 0..scenario.replicas.size {
+    speed = result[first_replica + r]
+    speed[0].as_int() == scenario.replicas[r].speed(false) / unit
+      and speed[1].as_int() == scenario.replicas[r].speed(true) / unit
+      and speed[1].as_int() <= speed[0].as_int()
+  }
 
   var speeds: List<[W; 2]> = [[0, 0], [0, W.from_int(1)]]
   for replica in scenario.replicas {
+    prove replica.speed(true) <= replica.speed(false)
     speeds.push([W.from_int(replica.speed(false) / unit), W.from_int(replica.speed(true) / unit)])
   }
+
+  speeds
+}
+
+// With nothing `known`, the trial doesn't measure lag at all.
+fn start<W: Word>(scenario: Scenario, plan: Plan, group: Group, known: Known?) -> Trial<W> {
+  claim if succeeds {
+    result.is_true()
+      and result.is_of(scenario, plan, group)
+      and result.lanes.now == 0
+      and result.rules.watches_lag == (known is not none)
+      and result.lanes.setting.known_lag == (known?.lag else 0)
+  }
+
+  unit = common_unit(scenario, plan)
+  batch_log = plan.batch.log / unit
+  job_rate = plan.pace(100).mul_div(batch_log, one_cycle, :up) else panic("it's 100TB at most")
+  headroom = top_speed(scenario, unit)
+  ceiling = W.most - batch_log - headroom
+  if job_rate > ceiling { fail TooLarge {} }
 
   rules = Rules {
     batch_log: W.from_int(batch_log),
@@ -72,14 +134,23 @@ fn start<W: Word>(scenario: Scenario, plan: Plan, group: Group, known: Known?) -
     pause_above: plan.pause_above,
     max_lag: scenario.max_lag,
     watches_lag: known is not none,
-    speeds,
+    speeds: server_speeds<W>(scenario, unit),
   }
 
   // No night does more than 1,000 batches a second, so this many are as good as any more.
   batches =
     min(scenario.table_rows.ceil_div(plan.batch.rows), 1000 * scenario.window.deadline() + 1)
   job_log = batches * batch_log
-  lanes = at_rest(rules, known?.lag else 0)
+  known_lag = known?.lag else 0
+  spec setting = Setting { scenario, plan, group, unit, known_lag, headroom }
+  proof slower_is_no_faster(plan, scenario.primary_slowdowns.speed)
+  prove batch_log >= 1 and job_rate * one_cycle >= plan.pace(100) * batch_log and job_rate >= 1
+  prove is_sized<W>(setting, job_log, job_rate, ceiling)
+  proof one_second_fits<W>(setting, job_log, job_rate, ceiling)
+  prove rules.has_speeds(setting)
+  prove rules.suit(setting)
+  prove every k in 0..width { setting.lane(k).job_log(0) == 0 } by { setting.lane(k).starts(0) }
+  lanes = at_rest(rules, known_lag, proof_only(setting))
   Trial {
     scenario,
     plan,
@@ -94,22 +165,18 @@ fn start<W: Word>(scenario: Scenario, plan: Plan, group: Group, known: Known?) -
   }
 }
 
-// Makes the history long enough for another stretch. The seconds that it had dropped become zeros,
-// which is as good, since every replica has applied them.
+// Makes the history long enough for another stretch.
 fn Trial.extend_history(edit self) {
+  proved require @is_true()
+  claim @is_true() and @lanes.history.size >= history_needed(@rules.pause_above, @lanes.peak_lag)
+
   needed = max(@rules.pause_above, @lanes.peak_lag + 2 * careful_stretch) + 1
-  size = @lanes.history.size
-  if size >= needed { return }
-
-  var longer = List.filled(1 << (needed - 1).bit_width(), zeros<W>())
-  for second in @lanes.now + 1 - size..=@lanes.now {
-    longer[second.floor_mod(longer.size)] = @lanes.history[second.floor_mod(size)]
-  }
-
-  @lanes.history = longer
+  if @lanes.history.size < needed { @lanes.lengthen_history(needed) }
 }
 
 fn Trial.room(self) -> Int {
+  claim @has_room_for(result)
+
   var most = 0
   for total in @lanes.written { most = max(most, total.as_int()) }
   @ceiling - most
@@ -118,70 +185,156 @@ fn Trial.room(self) -> Int {
 // How many of the next seconds are sure to fit in a word. An Int has room for a whole night: the
 // log of 1,000 batches a second for a day and of two days' traffic, at 100GB each, is under 2^63.
 fn Trial.seconds_that_fit(edit self, wanted: Size, traffic: Int) -> Size {
+  proved require @is_true() and wanted >= 1 and traffic >= 0
+  claim @is_true() and @lanes.history.size == old @lanes.history.size
+  claim if succeeds {
+    1 <= result <= wanted and @has_room_for(result * (@job_rate + traffic))
+  }
+
   rate = @job_rate + traffic
   if wanted * rate <= @room() { return wanted }
 
   @lanes.rebase()
   seconds = @room() / rate
   if seconds < min(wanted, shortest_stretch) { fail TooLarge {} }
+  proof scaling_keeps_order(min(seconds, wanted), seconds, rate)
   min(seconds, wanted)
 }
 
 // Sets each lane's allowance, and returns a number of seconds in which no lane can use it up.
 fn Trial.allow(edit self) -> Int {
+  proved require @is_true()
+  claim @is_true() and @has_allowances(result)
+
+  prove every k in 0..width { @log_left[k] >= 0 } by { @reads_lane(k) }
   most = if @lanes.now < @scenario.window.deadline() { W.most } else { 0 }
   var least = most
   for k in 0..width {
+    invariant least <= most and every j in 0..k {
+      least <= @log_left[j] and @lanes.allowance[j].as_int() == min(@log_left[j], most)
+    }
+
     @lanes.allowance[k] = W.from_int(min(@log_left[k], most))
     least = min(least, @log_left[k])
   }
 
-  max(least - @rules.batch_log.as_int() - 1, 0) / @job_rate
+  safe = max(least - @rules.batch_log.as_int() - 1, 0) / @job_rate
+  prove safe == 0 or safe * @job_rate + @rules.batch_log.as_int() < least
+  safe
 }
 
+// Runs some seconds toward `limit`. A stretch never crosses the deadline.
 fn Trial.run_stretch(edit self, limit: Second) {
-  now = @lanes.now
+  proved require @is_true() and @lanes.now < limit
+  claim if succeeds { @is_true() and old @lanes.now < @lanes.now <= limit }
+
+  (now, deadline) = (@lanes.now, @scenario.window.deadline())
   traffic = @scenario.traffic_at(now) / @unit
   @extend_history()
   safe = @allow()
   longest = min(@lanes.history.size - 1 - @lanes.peak_lag, max(safe, careful_stretch))
-  until = min(min(limit, now + longest), @scenario.traffic_lasts_until(now))
+  end = if now < deadline { min(limit, deadline) } else { limit }
+  until = min(min(end, now + longest), @scenario.traffic_lasts_until(now))
   seconds = @seconds_that_fit(until - now, traffic)
-  may_stop = seconds > safe
+  stretch = Stretch { to: now + seconds, traffic: W.from_int(traffic), may_stop: seconds > safe }
+  proof @prepares(stretch, safe)
   before = copy @lanes.written
-  @lanes.advance(@rules, @group, Stretch {
-    to: now + seconds,
-    traffic: W.from_int(traffic),
-    may_stop,
-  })
+  @lanes.advance(@rules, @group, stretch)
+  @log_left = less_spent(@log_left, before, @lanes.written, seconds * traffic)
+}
 
-  for k in 0..width {
-    @log_left[k] -= @lanes.written[k].as_int() - before[k].as_int() - seconds * traffic
+// Takes off the log that the job wrote, which is all that was written apart from the traffic's.
+inline fn less_spent<W: Word>(
+  left: Row<Int>,
+  before: Row<W>,
+  after: Row<W>,
+  traffic: Int,
+) -> Row<Int> {
+  claim every k in 0..width {
+    result[k] == left[k] - (after[k].as_int() - before[k].as_int() - traffic)
   }
+
+  var rest = copy left
+  for k in 0..width { rest[k] -= after[k].as_int() - before[k].as_int() - traffic }
+  rest
 }
 
 fn Trial.advance_to(edit self, moment: Second) {
-  while @lanes.now < moment { @run_stretch(moment) }
+  proved require @is_true()
+  claim if succeeds { @is_true() and @lanes.now == max(old @lanes.now, moment) }
+
+  while @lanes.now < moment {
+    invariant @is_true() and old @lanes.now <= @lanes.now <= max(old @lanes.now, moment)
+
+    @run_stretch(moment)
+  }
 }
 
 fn Trial.peak_log(self, lane: Lane, known: Known) -> Int {
+  proved require @is_true()
+  claim result == max(@in_bytes(lane).peak_log(@lanes.now), known.log)
+
+  proof @reads_lane(lane)
   max(@lanes.peak_log[lane].as_int() * @unit, known.log)
 }
 
 fn Trial.is_quiet(self) -> Bool {
-  (@lanes.now >= @scenario.window.deadline() or @log_left.all(left => left == 0))
-    and @lanes.applied_everywhere() == @lanes.written
+  proved require @is_true()
+  claim if result { @is_all_quiet() }
+
+  is_over = @lanes.now >= @scenario.window.deadline() or @log_left.all(left => left == 0)
+  is_quiet = is_over and @lanes.applied_everywhere() == @lanes.written
+  prove if is_quiet {
+    every k in 0..width { @lane(k).applied(@lanes.now) == @lane(k).written(@lanes.now) }
+  }
+
+  prove every k in 0..width {
+    if is_quiet { is_quiet_at(@in_bytes(k), @lanes.now) }
+  } by {
+    @reads_lane(k)
+  }
+
+  is_quiet
+}
+
+// Each replica's speed in each lane, in bytes.
+fn Trial.replica_speeds(self) -> List<Int> {
+  proved require @is_true()
+  claim result.size == @scenario.replicas.size * width and every at in 0..result.size {
+    is_slow = @group.is_slow_before(@lanes.cursor, at % width, first_replica + at / width)
+    result[at] == @scenario.replicas[at / width].speed(is_slow)
+  }
+
+  prove @rules.has_speeds(@lanes.setting) and is_common_unit(@unit, @scenario, @plan)
+  prove every r in 0..@scenario.replicas.size {
+    every k in 0..width {
+      @lanes.speeds[first_replica + r][k].as_int() * @unit
+        == @scenario.replicas[r].speed(@group.is_slow_before(@lanes.cursor, k, first_replica + r))
+    }
+  }
+
+  List.filled_by(@scenario.replicas.size * width, at => {
+    @lanes.speeds[first_replica + at / width][at % width].as_int() * @unit
+  })
 }
 
 // Whether the rest of a quiet night is sure to raise no peak, and to pass no lag limit.
 fn Trial.can_coast(self, known: Known) -> Bool {
-  ahead = outlook(@scenario, @group, @lanes.cursor, @lanes.now, (replica, lane) => {
-    @lanes.speeds[first_replica + replica][lane].as_int() * @unit
-  })
+  proved require @is_true() and @is_all_quiet() and @lanes.now <= @scenario.horizon()
+  claim if result { @is_settled(known.log) }
 
-  harmless = ahead.traffic * min(@lanes.peak_lag, @rules.max_lag)
-  for lane, backlog in ahead.backlog {
-    if backlog > harmless or backlog + ahead.traffic > @peak_log(lane, known) { return false }
+  ahead =
+    outlook(@scenario, @group, @lanes.cursor, @lanes.now, @replica_speeds(), proof_only(@plan))
+  lag = min(@lanes.peak_lag, @rules.max_lag)
+  for lane in 0..width {
+    invariant every k in 0..lane {
+      case = @in_bytes(k)
+      coasts(case, @lanes.now, lag, max(case.peak_log(@lanes.now), known.log))
+    }
+
+    (backlog, peak) = (ahead.backlog[lane], @peak_log(lane, known))
+    if backlog > ahead.traffic * lag or backlog + ahead.traffic > peak { return false }
+    proof may_coast(@in_bytes(lane), @lanes.now, ahead.traffic, backlog, lag, peak)
   }
 
   true
@@ -189,19 +342,36 @@ fn Trial.can_coast(self, known: Known) -> Bool {
 
 // Runs the night for as long as its outcome can change.
 fn Trial.finish(edit self, known: Known) {
-  (deadline, horizon) = (@scenario.window.deadline(), @scenario.horizon())
-  while @lanes.now < horizon and not @is_quiet() {
-    @run_stretch(if @lanes.now < deadline { deadline } else { horizon })
-  }
+  proved require @is_true() and @lanes.now == 0
+  claim if succeeds { @is_true() and @is_settled(known.log) }
 
-  if not @can_coast(known) { @advance_to(horizon) }
+  horizon = @scenario.horizon()
+  while @lanes.now < horizon {
+    invariant @is_true() and @lanes.now <= horizon
+
+    if @is_quiet() {
+      if @can_coast(known) { return }
+      @advance_to(horizon)
+    } else {
+      @run_stretch(horizon)
+    }
+  }
 }
 
 fn Trial.batches_done(self, lane: Lane) -> Int {
+  proved require @is_true()
+  claim result == @in_bytes(lane).batches(@lanes.now)
+
+  proof @reads_lane(lane)
   (@job_log - @log_left[lane]) / @rules.batch_log.as_int()
 }
 
 fn Trial.outcome(self, lane: Lane, known: Known) -> Outcome {
+  proved require @is_true() and @rules.watches_lag and @is_settled(known.log)
+  claim @in_bytes(lane).ends_in(result, known.log)
+
+  proof @reads_lane(lane)
+  proof @in_bytes(lane).done_means_every_row(@lanes.now)
   var progress = Progress.new(@scenario.table_rows)
   progress.rewrite(@batches_done(lane) * @plan.batch.rows)
   Outcome {
@@ -213,22 +383,27 @@ fn Trial.outcome(self, lane: Lane, known: Known) -> Outcome {
 }
 
 fn rehearse_in<W: Word>(scenario: Scenario, plan: Plan, group: Group, known: Known) -> Rehearsal {
-  claim if succeeds { result.outcomes.size == group.size }
   claim if succeeds {
-    every outcome in result.outcomes {
-      outcome.progress.finished + outcome.progress.remaining == scenario.table_rows
-    }
+    is_rehearsal(result, scenario, plan, group.nights, known.lag, known.log)
   }
 
   var trial = start<W>(scenario, plan, group, known)
   trial.finish(known)
-  Rehearsal {
-    outcomes: List.filled_by(group.size, lane => trial.outcome(lane, known)),
-    peak_lag: trial.lanes.peak_lag,
+  proof trial.has_worst_lag(known.log)
+  var outcomes = List<Outcome>()
+  for lane in 0..group.size {
+    invariant outcomes.size == lane and every i in 0..lane {
+      Case { scenario, plan, night: group.nights[i] }.ends_in(outcomes[i], known.log)
+    }
+
+    outcomes.push(trial.outcome(lane, known))
   }
+
+  Rehearsal { outcomes, peak_lag: trial.lanes.peak_lag }
 }
 
 pub fn rehearse_group(scenario: Scenario, plan: Plan, group: Group, known: Known) -> Rehearsal {
+  claim is_rehearsal(result, scenario, plan, group.nights, known.lag, known.log)
   claim result.outcomes.size == group.size
   claim every outcome in result.outcomes {
     outcome.progress.finished + outcome.progress.remaining == scenario.table_rows
@@ -242,31 +417,56 @@ pub fn rehearse_group(scenario: Scenario, plan: Plan, group: Group, known: Known
 // The batches that each lane has committed, which is at most 1,000 a second for a day.
 pub type Tally = [u32; width]
 
+pub spec fn is_tally(tally: Tally, scenario: Scenario, plan: Plan, group: Group, at: Int) -> Bool {
+  every lane in 0..width {
+    tally[lane] == lane_of(scenario, plan, group, lane).batches(at)
+  }
+}
+
 fn tallies_in<W: Word>(
   times: [PositiveSeconds],
   scenario: Scenario,
   plan: Plan,
   group: Group,
 ) -> List<Tally> {
+  proved require every i in 1..times.size { times[i - 1] <= times[i] }
+  claim if succeeds {
+    result.size == times.size
+      and every i in 0..times.size { is_tally(result[i], scenario, plan, group, times[i]) }
+  }
+
   var trial = start<W>(scenario, plan, group, none), tallies = List<Tally>()
   tallies.reserve(times.size)
-  for at in times {
+  for done, at in times {
+    invariant trial.is_true() and trial.lanes.now == if done == 0 { 0 } else { times[done - 1] }
+    invariant tallies.size == done
+    invariant every i in 0..done { is_tally(tallies[i], scenario, plan, group, times[i]) }
+
     trial.advance_to(at)
     var tally: Tally = [0; width]
-    for lane in 0..width { tally[lane] = u32(trial.batches_done(lane)) }
+    for lane in 0..width {
+      invariant every k in 0..lane { tally[k] == lane_of(scenario, plan, group, k).batches(at) }
+
+      tally[lane] = u32(trial.batches_done(lane))
+    }
+
     tallies.push(tally)
   }
 
   tallies
 }
 
-// Gives a tally at each of these times, which are in order, and none of which is past the deadline.
+// Gives a tally at each of these times.
 pub fn tallies_at(
   times: [PositiveSeconds],
   scenario: Scenario,
   plan: Plan,
   group: Group,
 ) -> List<Tally> {
+  claim result.size == times.size
+  claim every i in 0..times.size { is_tally(result[i], scenario, plan, group, times[i]) }
+  require every i in 1..times.size { times[i - 1] <= times[i] }
+
   tallies_in<u32>(times, scenario, plan, group) catch _ {
     tallies_in<Int>(times, scenario, plan, group) catch _ { panic("an Int holds any night") }
   }
@@ -274,19 +474,43 @@ pub fn tallies_at(
 
 pub fn rehearse(scenario: Scenario, plan: Plan, nights: [Night]) -> Rehearsal {
   require nights.all(night => night.fits(scenario))
-  tested claim same as plain.rehearse
+  claim is_rehearsal(result, scenario, plan, nights, 0, 0)
   claim result.outcomes.size == nights.size
   claim every outcome in result.outcomes {
     outcome.progress.finished + outcome.progress.remaining == scenario.table_rows
   }
 
   var outcomes = List<Outcome>(), peak_lag: Second = 0
-  for part in nights.chunks(width) {
+  while outcomes.size < nights.size {
+    invariant outcomes.size <= nights.size
+    invariant is_rehearsal(
+      Rehearsal { outcomes, peak_lag },
+      scenario,
+      plan,
+      nights[..outcomes.size],
+      0,
+      0,
+    )
+
+    part = nights[outcomes.size..].first_items(width)
     group = Group.of(scenario, part)
     rehearsal = rehearse_group(scenario, plan, group, Known { lag: peak_lag, log: 0 })
+    proof worst_lag_joins(scenario, plan, nights[..outcomes.size], part)
+    prove nights[..outcomes.size] + part == nights[..outcomes.size + part.size]
     outcomes.extend(rehearsal.outcomes)
     peak_lag = rehearsal.peak_lag
   }
 
   Rehearsal { outcomes, peak_lag }
+}
+
+// On any nights, the lanes give the plain run's rows, finish, log and lag.
+pub proof fn matches_plain_run(scenario: Scenario, plan: Plan, nights: [Night]) {
+  require nights.all(night => night.fits(scenario))
+  claim if rehearse(scenario, plan, nights) returns fast
+      and plain.rehearse(scenario, plan, nights) returns slow {
+    fast == slow
+  }
+
+  rehearsals_agree(scenario, plan, nights)
 }

@@ -7,6 +7,16 @@ import ./scenario { Batch, Replica, Slowdowns, Traffic, Window }
 // Up to two full groups and a part of a third.
 type NightCount = Int where 0 <= it <= 35
 
+// `matches_plain_run` proves that the answers are equal. This tests, on any scenario, that the
+// lanes give one. It isn't on `rehearse`, since tests would then work out the model, which is very
+// slow.
+pub fn rehearse_any(scenario: Scenario, plan: Plan, nights: [Night]) -> Rehearsal {
+  require nights.all(night => night.fits(scenario))
+  tested claim same as plain.rehearse
+
+  rehearse(scenario, plan, nights)
+}
+
 test "the lanes match the plain run" (seed: Int, count: NightCount, choice: u8) {
   scenario = samples.contested(seed)
   plans = settings.candidates(scenario)

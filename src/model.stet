@@ -3,7 +3,7 @@
 import ./nights { Night, Server, is_slow }
 import ./outcome { Outcome, Rehearsal }
 import ./plans { Plan, one_cycle }
-import ./scenario { Scenario, max_second }
+import ./scenario { Percent, Scenario, max_second }
 
 part proofs/model
 
@@ -61,6 +61,13 @@ pub spec fn Case.pace(self, t: Int) -> Int {
   )
 }
 
+// Whether some replica lacks log that's older than the plan allows.
+pub spec fn Case.must_pause(self, t: Int) -> Bool {
+  decreases (max(t, 0), 7, 0)
+
+  @applied(t) < @written(t - @plan.pause_above)
+}
+
 // The cycles that a job with no end would have turned, in fixed point. A pause lets the cycle
 // that's under way end.
 pub spec fn Case.turned(self, t: Int) -> Int {
@@ -72,8 +79,7 @@ pub spec fn Case.turned(self, t: Int) -> Int {
   if t <= 0 { return 0 }
   before = @turned(t - 1)
   unpaused = before + @pace(t - 1)
-  must_pause = @applied(t - 1) < @written(t - 1 - @plan.pause_above)
-  if must_pause { min(unpaused, before.ceil_div(one_cycle) * one_cycle) } else { unpaused }
+  if @must_pause(t - 1) { min(unpaused, before.ceil_div(one_cycle) * one_cycle) } else { unpaused }
 }
 
 // The batches that have been committed.
@@ -218,12 +224,16 @@ pub spec fn is_rehearsal(
     and rehearsal.peak_lag == max(worst_lag(scenario, plan, nights), known_lag)
 }
 
+pub spec fn night_lag(scenario: Scenario, plan: Plan, night: Night) -> Int {
+  Case { scenario, plan, night }.peak_lag(scenario.horizon())
+}
+
 pub spec fn worst_lag(scenario: Scenario, plan: Plan, nights: [Night]) -> Int {
-  claim result >= 0
+  claim result >= 0 and every night in nights { night_lag(scenario, plan, night) <= result }
+  claim result == 0 or any night in nights { night_lag(scenario, plan, night) == result }
 
   night = nights.last() else return 0
-  case = Case { scenario, plan, night }
-  max(worst_lag(scenario, plan, nights[..nights.size - 1]), case.peak_lag(case.end()))
+  max(worst_lag(scenario, plan, nights[..nights.size - 1]), night_lag(scenario, plan, night))
 }
 
 // No row is rewritten after the deadline, and the job writes no log then. A night that's said to

@@ -71,6 +71,13 @@ pub fn Scenario.traffic_at(self, second: Second) -> LogBytes {
 
 // When the next traffic entry after this moment takes over.
 pub fn Scenario.traffic_lasts_until(self, second: Second) -> Size {
+  claim result > second
+  claim every t in second..min(result, max_second + 1) { @traffic_at(t) == @traffic_at(second) }
+
+  prove every j in 0..@traffic.size {
+    every i in 0..j { @traffic[i].from < @traffic[j].from }
+  }
+
   time_of_day = (@window.opens + second) % seconds_per_day
   started = @traffic.partition_point(entry => entry.from <= time_of_day)
   next: Int = @traffic.get(started)?.from else (@traffic[0].from + seconds_per_day)

@@ -1,8 +1,24 @@
 // Facts about the model, for the proofs of the code.
 part of model
 
+pub spec fn Case.is_at_rest(self) -> Bool {
+  @phase(0) == 0
+    and @written(0) == 0
+    and @job_log(0) == 0
+    and @peak_log(0) == 0
+    and @peak_lag(0) == 0
+    and not @is_done(0)
+}
+
+pub spec fn Case.phase(self, t: Int) -> Int {
+  opaque
+
+  @turned(t) % one_cycle
+}
+
 pub proof fn Case.starts(self, t: Int) {
   require t <= 0
+  claim @is_at_rest()
   claim @turned(t) == 0 and @batches(t) == 0 and @job_log(t) == 0 and @written(t) == 0
   claim @applied(t) == 0 and @peak_log(t) == 0 and @peak_lag(t) == 0
 }
@@ -108,4 +124,268 @@ pub proof fn Case.finishes_once(self, t: Int) {
 
   @starts(0)
   if t > 0 { @finishes_once(t - 1) }
+}
+
+// The log of all the job's batches.
+pub spec fn Case.whole_job(self) -> Int {
+  opaque
+
+  @batches_needed() * @batch_log()
+}
+
+// The log of the cycles that end in a second, if the job had no end.
+pub spec fn Case.cycle_log(self, t: Int) -> Int {
+  opaque
+
+  (@turned(t + 1) / one_cycle - @turned(t) / one_cycle) * @batch_log()
+}
+
+pub proof fn Case.writes_a_second(self, t: Int) {
+  require t >= 0, @batch_log() >= 1
+
+  job = @job_log(t + 1) - @job_log(t)
+  claim @written(t + 1) == @written(t) + job + @traffic(t)
+  claim @cycle_log(t) >= 0
+  claim job == if t < @deadline() { min(@cycle_log(t), @whole_job() - @job_log(t)) } else { 0 }
+
+  @turns_forward(t, t + 1)
+  unfold @cycle_log(t)
+  unfold @whole_job()
+  unfold @job_log(t)
+  unfold @job_log(t + 1)
+  scaling_keeps_order(@turned(t) / one_cycle, @turned(t + 1) / one_cycle, @batch_log())
+  scaling_keeps_order(@turned(t) / one_cycle, @batches_needed(), @batch_log())
+  scaling_keeps_order(@turned(t + 1) / one_cycle, @batches_needed(), @batch_log())
+}
+
+pub proof fn Case.done_means_all_log(self, t: Int) {
+  require @batch_log() >= 1
+  claim @job_log(t) <= @whole_job() and @is_done(t) == (@job_log(t) == @whole_job())
+
+  scaling_keeps_order(@batches(t), @batches_needed(), @batch_log())
+}
+
+// ---- How fast the job can go
+
+pub proof fn slower_is_no_faster(plan: Plan, speed: Percent) {
+  claim plan.pace(speed) <= plan.pace(100) and plan.pace(100) >= 1
+
+  usual = plan.pace(100)
+  (work, sleep) = (plan.batch.micros * 100, plan.sleep_ms * 1000)
+  prove usual * (work + sleep * 100) >= one_cycle * 1_000_000 * 100
+  scaling_keeps_order(one_cycle * 1_000_000 * 100, usual * (work + sleep * 100), speed)
+  scaling_keeps_order(speed, 100, usual * work)
+  prove usual * (work + sleep * speed) >= one_cycle * 1_000_000 * speed
+}
+
+pub proof fn Case.turns_at_most(self, from: Int, to: Int) {
+  require 0 <= from <= to
+  decreases to - from
+  claim @turned(to) - @turned(from) <= (to - from) * @plan.pace(100)
+
+  if from < to {
+    @turns_at_most(from, to - 1)
+    slower_is_no_faster(@plan, @scenario.primary_slowdowns.speed)
+    prove @pace(to - 1) <= @plan.pace(100)
+    prove @turned(to) <= @turned(to - 1) + @pace(to - 1)
+  }
+}
+
+pub proof fn Case.commits_at_most(self, t: Int) {
+  claim @batches(t) <= 1000 * @deadline()
+
+  until = min(t, @deadline())
+  @starts(min(until, 0))
+  if until > 0 {
+    @turns_at_most(0, until)
+    scaling_keeps_order(@plan.pace(100), 1000 * one_cycle, until)
+  }
+}
+
+// In n seconds, the job's cycles write at most n times its rate, and one batch more.
+pub proof fn Case.cycles_write_at_most(self, rate: Int, from: Int, to: Int) {
+  require 0 <= from <= to, rate * one_cycle >= @plan.pace(100) * @batch_log()
+
+  ended = @turned(to) / one_cycle - @turned(from) / one_cycle
+  claim ended * @batch_log() <= (to - from) * rate + @batch_log()
+
+  @turns_at_most(from, to)
+  prove (ended - 1) * one_cycle <= (to - from) * @plan.pace(100)
+  scaling_keeps_order((ended - 1) * one_cycle, (to - from) * @plan.pace(100), @batch_log())
+  scaling_keeps_order(@plan.pace(100) * @batch_log(), rate * one_cycle, to - from)
+}
+
+pub proof fn Case.job_writes_at_most(self, rate: Int, from: Int, to: Int) {
+  require 0 <= from <= to, rate >= 0, rate * one_cycle >= @plan.pace(100) * @batch_log()
+  claim @job_log(to) - @job_log(from) <= (to - from) * rate + @batch_log()
+
+  (first, last) = (min(from, @deadline()), min(to, @deadline()))
+  @cycles_write_at_most(rate, first, last)
+  @turns_forward(first, last)
+  ended = @turned(last) / one_cycle - @turned(first) / one_cycle
+  prove @batches(to) - @batches(from) <= ended
+  scaling_keeps_order(@batches(to) - @batches(from), ended, @batch_log())
+  scaling_keeps_order(last - first, to - from, rate)
+  unfold @job_log(to)
+  unfold @job_log(from)
+}
+
+pub proof fn Case.steady_traffic(self, traffic: Int, from: Int, to: Int) {
+  require 0 <= from <= to, every t in from..to { @traffic(t) == traffic }
+  decreases to - from
+  claim @traffic_log(to) - @traffic_log(from) == (to - from) * traffic
+
+  if from < to { @steady_traffic(traffic, from, to - 1) }
+}
+
+pub proof fn Case.job_is_over(self, from: Int, to: Int) {
+  require 0 <= from <= to, from >= @deadline() or @is_done(from)
+  decreases to - from
+  claim @batches(to) == @batches(from) and @job_log(to) == @job_log(from)
+  claim if @is_done(from) { @busy_until(to) == @busy_until(from) }
+
+  @writes_forward(from, to)
+  if from < to { @job_is_over(from, to - 1) }
+}
+
+// ---- Counting in a larger unit changes nothing
+
+// Every amount of log is a multiple of the unit.
+pub spec fn is_common_unit(unit: Int, scenario: Scenario, plan: Plan) -> Bool {
+  unit >= 1
+    and plan.batch.log % unit == 0
+    and (every entry in scenario.traffic { entry.log_per_second % unit == 0 })
+    and every replica in scenario.replicas {
+      replica.speed(false) % unit == 0 and replica.speed(true) % unit == 0
+    }
+}
+
+pub spec fn Case.in_bytes(self) -> Case { Case { scenario: @scenario, plan: @plan, night: @night } }
+
+pub spec fn Case.is_exact(self) -> Bool {
+  opaque
+
+  is_common_unit(@unit, @scenario, @plan)
+}
+
+pub proof fn Case.inputs_scale(self, replica: Int, t: Int) {
+  require @is_exact()
+
+  bytes = @in_bytes()
+  claim bytes.batch_log() == @batch_log() * @unit and @batch_log() >= 1
+  claim bytes.traffic(t) == @traffic(t) * @unit
+  claim bytes.speed(replica, t) == @speed(replica, t) * @unit
+  claim bytes.pace(t) == @pace(t) and bytes.batches_needed() == @batches_needed()
+
+  unfold @is_exact()
+  if 0 <= t <= max_second { prove @scenario.traffic_at(t) % @unit == 0 }
+}
+
+spec fn Case.writing_scales(self, t: Int) -> Bool {
+  bytes = @in_bytes()
+  bytes.turned(t) == @turned(t)
+    and bytes.batches(t) == @batches(t)
+    and bytes.traffic_log(t) == @traffic_log(t) * @unit
+    and bytes.written(t) == @written(t) * @unit
+}
+
+spec fn Case.replicas_scale(self, t: Int) -> Bool {
+  every replica in 0..@replicas() {
+    @in_bytes().applied_by(replica, t) == @applied_by(replica, t) * @unit
+  }
+}
+
+proof fn Case.least_scales(self, count: Int, t: Int) {
+  require 0 <= count <= @replicas(), @writing_scales(t), @replicas_scale(t)
+  decreases count
+  claim @in_bytes().applied_by_first(count, t) == @applied_by_first(count, t) * @unit
+
+  if count > 0 {
+    @least_scales(count - 1, t)
+    scaling_keeps_order(@applied_by_first(count - 1, t), @applied_by(count - 1, t), @unit)
+  }
+}
+
+proof fn Case.state_scales(self, t: Int) {
+  require @is_exact()
+  decreases max(t, 0)
+
+  bytes = @in_bytes()
+  claim @writing_scales(t) and @replicas_scale(t) and bytes.applied(t) == @applied(t) * @unit
+
+  if t <= 0 {
+    @starts(t)
+    bytes.starts(t)
+  } else {
+    @state_scales(t - 1)
+    @state_scales(t - 1 - @plan.pause_above)
+    @inputs_scale(0, t - 1)
+    scaling_keeps_order(@applied(t - 1), @written(t - 1 - @plan.pause_above), @unit)
+    prove bytes.must_pause(t - 1) == @must_pause(t - 1)
+    prove bytes.turned(t) == @turned(t)
+    if t > @deadline() { @state_scales(@deadline()) }
+    prove bytes.batches(t) == @batches(t)
+    prove bytes.traffic_log(t) == @traffic_log(t) * @unit
+    prove bytes.job_log(t) == @job_log(t) * @unit
+    prove bytes.written(t) == @written(t) * @unit
+    prove every replica in 0..@replicas() {
+      bytes.applied_by(replica, t) == @applied_by(replica, t) * @unit
+    } by {
+      @inputs_scale(replica, t - 1)
+      scaling_keeps_order(@applied_by(replica, t - 1) + @speed(replica, t - 1), @written(t), @unit)
+    }
+
+    @least_scales(@replicas(), t)
+  }
+}
+
+proof fn Case.lag_scales(self, t: Int) {
+  require @is_exact(), t >= 0
+  claim @in_bytes().lag(t) == @lag(t)
+
+  bytes = @in_bytes()
+  @lag_is_over(t, 0)
+  bytes.lag_is_over(t, 0)
+  lower = min(@lag(t), bytes.lag(t))
+  @lag_is_over(t, lower)
+  bytes.lag_is_over(t, lower)
+  @state_scales(t)
+  @state_scales(t - lower)
+  scaling_keeps_order(@applied(t), @written(t - lower), @unit)
+}
+
+// The same night, counted in bytes, has the same figures at `t`.
+pub spec fn Case.scales(self, t: Int) -> Bool {
+  bytes = @in_bytes()
+  bytes.batches(t) == @batches(t)
+    and bytes.is_done(t) == @is_done(t)
+    and bytes.busy_until(t) == @busy_until(t)
+    and bytes.written(t) == @written(t) * @unit
+    and bytes.applied(t) == @applied(t) * @unit
+    and bytes.peak_log(t) == @peak_log(t) * @unit
+    and bytes.peak_lag(t) == @peak_lag(t)
+}
+
+pub proof fn Case.figures_scale(self, t: Int) {
+  require @is_exact(), t >= 0
+  decreases t
+  claim @scales(t)
+
+  @state_scales(t)
+  @inputs_scale(0, t)
+  if t > 0 {
+    @figures_scale(t - 1)
+    @lag_scales(t)
+    scaling_keeps_order(@peak_log(t - 1), @written(t) - @applied(t - 1), @unit)
+  }
+}
+
+pub proof fn worst_lag_joins(scenario: Scenario, plan: Plan, first: [Night], rest: [Night]) {
+  decreases rest.size
+  claim worst_lag(scenario, plan, first + rest)
+    == max(worst_lag(scenario, plan, first), worst_lag(scenario, plan, rest))
+
+  if rest.size > 0 {
+    worst_lag_joins(scenario, plan, first, rest[..rest.size - 1])
+  }
 }
