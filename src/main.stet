@@ -5,7 +5,7 @@ import io
 import system
 import ./input { PositiveTime }
 import ./planner { NightCount, Request }
-import ./search { Confidence }
+import ./verdicts { Confidence }
 import ./units { Span }
 
 // Rehearses a large database rewrite, and recommends a batch size and a throttle.

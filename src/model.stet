@@ -198,6 +198,21 @@ pub spec fn Case.end(self) -> Int { @scenario.horizon() }
 
 pub spec fn Case.is_too_far_behind(self) -> Bool { @peak_lag(@end()) > @scenario.max_lag }
 
+pub spec fn Case.rows_left(self) -> Int { @scenario.table_rows - @rows(@end()) }
+
+pub spec fn Case.is_late(self) -> Bool { @rows_left() > 0 }
+
+pub spec fn Case.goes_well(self) -> Bool { not @is_late() and not @is_too_far_behind() }
+
+// When the job finished, or 0 if it didn't.
+pub spec fn Case.finish(self) -> Int {
+  if @is_done(@end()) { @busy_until(@end()) } else { 0 }
+}
+
+pub spec fn Case.most_log(self) -> Int { @peak_log(@end()) }
+
+pub spec fn Case.fills_disk(self) -> Bool { @most_log() >= @scenario.log_space }
+
 // Whether an outcome is this night's, with its peak of log raised to `known_log` if it was lower.
 pub spec fn Case.ends_in(self, outcome: Outcome, known_log: Int) -> Bool {
   outcome.progress.finished == @rows(@end())
@@ -229,11 +244,16 @@ pub spec fn night_lag(scenario: Scenario, plan: Plan, night: Night) -> Int {
 }
 
 pub spec fn worst_lag(scenario: Scenario, plan: Plan, nights: [Night]) -> Int {
-  claim result >= 0 and every night in nights { night_lag(scenario, plan, night) <= result }
-  claim result == 0 or any night in nights { night_lag(scenario, plan, night) == result }
+  highest(nights, night => night_lag(scenario, plan, night))
+}
 
-  night = nights.last() else return 0
-  max(worst_lag(scenario, plan, nights[..nights.size - 1]), night_lag(scenario, plan, night))
+// The largest measure of any item, and at least 0.
+pub spec fn highest<T: Exact>(items: [T], measure: fn(T) -> Int) -> Int {
+  claim result >= 0 and every item in items { measure(item) <= result }
+  claim result == 0 or any item in items { measure(item) == result }
+
+  last = items.last() else return 0
+  max(highest(items[..items.size - 1], measure), measure(last))
 }
 
 // No row is rewritten after the deadline, and the job writes no log then. A night that's said to

@@ -11,7 +11,8 @@ import ./plain
 import ./plans { Plan }
 import ./report
 import ./scenario { PositiveSeconds, Scenario }
-import ./search { Confidence }
+import ./verdicts { Confidence }
+import ./search
 
 pub type NightCount = Int where 1 <= it <= Int(u32.max_value())
 

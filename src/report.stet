@@ -2,7 +2,7 @@
 import unicode
 import ./checkpoints { Checkpoint }
 import ./scenario { Scenario, Second }
-import ./search { Confidence, Verdict }
+import ./verdicts { Confidence, Verdict }
 import ./units { bytes_text, clock_text, seconds_text }
 
 fn clock_at(scenario: Scenario, second: Second) -> Text {

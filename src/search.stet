@@ -1,99 +1,64 @@
 // Finds the best plan for each batch size, and chooses the one to recommend.
 import parallel
-import ./groups { Group, of_nights }
+import ./groups { Group, nights_of }
 import ./lanes { Known }
 import ./nights { Night }
-import ./outcome { Outcome, Rehearsal, Rows }
-import ./plans { Plan, one_cycle }
-import ./scenario { Scenario, Second }
+import ./outcome { Outcome }
+import ./plans { Plan }
+import ./scenario { Scenario }
+import ./verdicts { Confidence, Floors, Record, Verdict, floors_of, judge, more_nights_only_hurt }
+import ./verdicts { never_fills, untried, went_well }
 
-// The percentage of nights that have to go well.
-pub type Confidence = Int where 1 <= it <= 100
-
-// How one plan did over all the nights.
-pub data Verdict {
-  plan: Plan,
-  nights: Size,
-  good: Size,  // nights that finished with no replica too far behind
-  late: Size,
-  too_far_behind: Size,
-  filled: Size,
-  fewest_rows: Rows,
-  latest_finish: Second?,  // none if any night was late
-  peak_lag: Second,
-  peak_log: Int,
-}
+part proofs/search
 
 pub data Search {
   finalists: List<Verdict>,  // the best plan for each batch size
   recommended: Verdict?,
 }
 
-fn judge(scenario: Scenario, plan: Plan, rehearsal: Rehearsal) -> Verdict {
-  claim result.plan == plan and result.nights == rehearsal.outcomes.size
-  claim result.good == rehearsal.outcomes.count(outcome => went_well(outcome))
-  claim (result.filled == 0) == never_fills(rehearsal.outcomes, scenario.log_space)
-
-  outcomes = rehearsal.outcomes[..]
-  var fewest_rows: Rows = scenario.table_rows, latest_finish: Second = 0, peak_log = 0
-  for outcome in outcomes {
-    fewest_rows = min(fewest_rows, outcome.progress.finished)
-    peak_log = max(peak_log, outcome.peak_log)
-    if outcome.finished_at is some(at) { latest_finish = max(latest_finish, at) }
-  }
-
-  late = outcomes.count(outcome => outcome.progress.remaining > 0)
-  Verdict {
-    plan,
-    nights: outcomes.size,
-    good: outcomes.count(outcome => went_well(outcome)),
-    late,
-    too_far_behind: outcomes.count(outcome => outcome.was_too_far_behind),
-    filled: outcomes.count(outcome => outcome.peak_log >= scenario.log_space),
-    fewest_rows,
-    latest_finish: if late == 0 { latest_finish } else { none },
-    peak_lag: rehearsal.peak_lag,
-    peak_log,
-  }
+// Each finalist has its plan's figures on all the nights, and no plan of its batch size did better.
+pub spec fn Search.has_finalists(self, scenario: Scenario, plans: [Plan], nights: [Night]) -> Bool {
+  (every finalist in @finalists {
+    plans.has(finalist.plan) and finalist.sums_up(scenario, nights, Floors {})
+  })
+    and every plan in plans {
+      any finalist in @finalists {
+        finalist.plan.batch.rows == plan.batch.rows
+          and finalist.beats(Record { scenario, plan, nights })
+      }
+    }
 }
 
-// Adds the same plan's verdict on other nights.
-fn Verdict.add(edit self, other: Verdict) {
-  @nights += other.nights
-  @good += other.good
-  @late += other.late
-  @too_far_behind += other.too_far_behind
-  @filled += other.filled
-  @fewest_rows = min(@fewest_rows, other.fewest_rows)
-  @latest_finish = match (@latest_finish, other.latest_finish) {
-    (some(ours), some(theirs)) => max(ours, theirs)
-    else => none
-  }
-
-  @peak_lag = max(@peak_lag, other.peak_lag)
-  @peak_log = max(@peak_log, other.peak_log)
-}
-
-fn went_well(outcome: Outcome) -> Bool {
-  claim result == (outcome.progress.remaining <= 0 and not outcome.was_too_far_behind)
-
-  outcome.progress.remaining == 0 and not outcome.was_too_far_behind
-}
-
-pub fn Verdict.qualifies(self, confidence: Confidence) -> Bool {
-  @filled == 0 and @good * 100 >= confidence * @nights
+// A recommended plan is safe, and has its true figures. If any plan is safe, one is recommended
+// that went well on at least as many nights.
+pub spec fn Search.has_recommendation(
+  self,
+  scenario: Scenario,
+  plans: [Plan],
+  nights: [Night],
+  confidence: Int,
+) -> Bool {
+  (if @recommended is some(best) {
+    plans.has(best.plan)
+      and best.sums_up(scenario, nights, Floors {})
+      and Record { scenario, plan: best.plan, nights }.is_safe(confidence)
+  })
+    and every plan in plans {
+      record = Record { scenario, plan, nights }
+      if record.is_safe(confidence) { @recommended is some(best) and best.good >= record.good() }
+    }
 }
 
 // The shares of the time, the lag limit and the log space that the worst nights used, largest
 // first. For a late plan, the time is what its slowest night would have needed at the same pace.
-fn Verdict.strains(self, scenario: Scenario) -> List<F64> {
-  time = match @latest_finish {
+fn strains(verdict: Verdict, scenario: Scenario) -> List<F64> {
+  time = match verdict.latest_finish {
     some(at) => F64(at) / F64(scenario.window.deadline())
-    none => F64(scenario.table_rows) / F64(@fewest_rows)
+    none => F64(scenario.table_rows) / F64(verdict.fewest_rows)
   }
 
-  lag = F64(@peak_lag) / F64(scenario.max_lag)
-  log = F64(@peak_log) / F64(scenario.log_space)
+  lag = F64(verdict.peak_lag) / F64(scenario.max_lag)
+  log = F64(verdict.peak_log) / F64(scenario.log_space)
   [time, lag, log].sorted_by(strain => -strain)
 }
 
@@ -103,21 +68,43 @@ type Rank = (Int, Int, List<F64>)
 // that it comes closest to, since the real night won't be quite like the measurements.
 //
 // No part of a rank falls as nights are added, and `best_of` depends on that.
-fn Verdict.rank(self, scenario: Scenario) -> Rank { (@filled, @nights - @good, @strains(scenario)) }
+fn rank(verdict: Verdict, scenario: Scenario) -> Rank {
+  claim is_rank_of(result, verdict)
 
-fn recommend(scenario: Scenario, verdicts: [Verdict], confidence: Confidence) -> Verdict? {
-  claim if result is some(best) { verdicts.has(best) and best.qualifies(confidence) }
-  claim if result is none {
-    every verdict in verdicts { not verdict.qualifies(confidence) }
-  }
-
-  verdicts
-    .filter(verdict => verdict.qualifies(confidence))
-    .min_by(verdict => verdict.rank(scenario))
+  (verdict.filled, verdict.nights - verdict.good, strains(verdict, scenario))
 }
 
-spec fn never_fills(outcomes: [Outcome], log_space: Int) -> Bool {
-  every outcome in outcomes { outcome.peak_log < log_space }
+// The place of the first of the best ranks.
+fn first_best(ranks: [Rank]) -> Size {
+  require ranks.size > 0
+  claim result < ranks.size and every other in ranks { is_no_worse(ranks[result], other) }
+
+  var best: Size = 0
+  for at in 1..ranks.size {
+    invariant best < at and every i in 0..at { is_no_worse(ranks[best], ranks[i]) }
+
+    if ranks[at] < ranks[best] { best = at }
+  }
+
+  best
+}
+
+// One of the verdicts that qualify, with the fewest bad nights, if there are any.
+spec fn is_choice(choice: Verdict?, verdicts: [Verdict], confidence: Confidence) -> Bool {
+  (if choice is some(best) { verdicts.has(best) and best.qualifies(confidence) })
+    and every verdict in verdicts {
+      if verdict.qualifies(confidence) {
+        choice is some(best) and best.nights - best.good <= verdict.nights - verdict.good
+      }
+    }
+}
+
+fn recommend(scenario: Scenario, verdicts: [Verdict], confidence: Confidence) -> Verdict? {
+  claim is_choice(result, verdicts, confidence)
+
+  safe = verdicts.filter(verdict => verdict.qualifies(confidence))
+  if safe.is_empty() { return none }
+  safe[first_best(safe.map(verdict => rank(verdict, scenario)))]
 }
 
 spec fn goes_well_enough(outcomes: [Outcome], confidence: Int) -> Bool {
@@ -125,7 +112,7 @@ spec fn goes_well_enough(outcomes: [Outcome], confidence: Int) -> Bool {
   100 * good >= confidence * outcomes.size
 }
 
-// Rehearses every plan on every night. This defines what `search` has to find.
+// Rehearses every plan on every night. This defines what `race` has to find.
 pub fn plain_search(
   scenario: Scenario,
   plans: [Plan],
@@ -148,73 +135,107 @@ pub fn plain_search(
   verdicts =
     parallel.map(plans, plan => judge(scenario, plan, lanes.rehearse(scenario, plan, nights)))
   finalists = verdicts.chunks_by(verdict => verdict.plan.batch.rows).map(alike => {
-    alike.min_by(verdict => verdict.rank(scenario)) else panic("a chunk is never empty")
+    alike.min_by(verdict => rank(verdict, scenario)) else panic("a chunk is never empty")
   })
 
   Search { finalists, recommended: recommend(scenario, verdicts, confidence) }
 }
 
 // A plan, with its verdict on the first few groups of nights.
-type Contender { verdict: Verdict, rank: Rank, groups_done: Size }
+type Contender { verdict: Verdict, groups_done: Size }
 
-fn Contender.new(scenario: Scenario, verdict: Verdict, groups_done: Size) -> Contender {
-  Contender { verdict, rank: verdict.rank(scenario), groups_done }
+fn rehearse_part(scenario: Scenario, plan: Plan, group: Group, known: Known) -> Verdict {
+  // A known peak mustn't make another night look as if it had filled the disk.
+  require known.log < scenario.log_space
+  claim result.plan == plan
+  claim result.sums_up(scenario, group.nights, Floors { lag: known.lag, log: known.log })
+
+  rehearsal = lanes.rehearse_group(scenario, plan, group, known)
+  verdict = judge(scenario, plan, rehearsal)
+  proof verdict.is_the_models(scenario, rehearsal, group.nights, known.lag, known.log)
+  verdict
 }
 
-// A verdict on no nights. It has the finish of a job that's never slowed or paused, which no night
-// can beat, so a plan that sleeps too long is out before its first.
-fn untried(scenario: Scenario, plan: Plan) -> Verdict {
-  cycles = i128(scenario.table_rows.ceil_div(plan.batch.rows)) * one_cycle
-  soonest = min(cycles / plan.pace(100), i128(scenario.window.deadline()))
-  Verdict {
-    ..judge(scenario, plan, Rehearsal { outcomes: [], peak_lag: 0 }),
-    latest_finish: Int(soonest),
+// Rehearses it on as many groups again as it has had.
+fn Contender.go_on(edit self, scenario: Scenario, groups: [Group]) {
+  spec floors = floors_of(scenario, old @verdict.plan)
+  proved require @is_true(scenario, @verdict.plan, groups)
+  claim @is_true(scenario, old @verdict.plan, groups)
+
+  plan = @verdict.plan
+  done = @groups_done
+  next = groups[done..].first_items(max(done, 1))
+  known = Known { lag: @verdict.peak_lag, log: min(@verdict.peak_log, scenario.log_space - 1) }
+  parts = parallel.map(next, group => rehearse_part(scenario, plan, group, known))
+  for at, part in parts {
+    invariant @verdict.plan == plan and known.lag <= @verdict.peak_lag
+    invariant known.log <= @verdict.peak_log
+    invariant @verdict.sums_up(scenario, nights_of(groups[..done + at]), floors)
+
+    spec before = @verdict
+    spec (earlier, later) = (nights_of(groups[..done + at]), groups[done + at].nights)
+    @verdict.add(part)
+    prove nights_of(groups[..done + at + 1]) == earlier + later
+    proof @verdict.joins(before, part, scenario, earlier, later, floors, Floors {
+      lag: known.lag,
+      log: known.log,
+    })
   }
+
+  @groups_done = done + next.size
 }
 
 // Gives more nights only to the plan that ranks best so far. More nights can't improve the others,
 // so one that's still ahead after its last night is the best.
 fn best_of(scenario: Scenario, plans: [Plan], groups: [Group]) -> Verdict {
-  var contenders = plans.map(plan => Contender(scenario, untried(scenario, plan), 0))
+  spec nights = nights_of(groups)
+  require plans.size > 0, groups.size > 0
+  claim plans.has(result.plan) and result.sums_up(scenario, nights, Floors {})
+  claim every plan in plans { result.beats(Record { scenario, plan, nights }) }
+
+  var contenders = plans.map(plan => Contender { verdict: untried(scenario, plan), groups_done: 0 })
+  var ranks = contenders.map(contender => rank(contender.verdict, scenario))
   loop {
-    at = contenders.find_min_by(contender => contender.rank) else panic("there's always a plan")
-    leader = contenders[at]
-    if leader.groups_done == groups.size { return leader.verdict }
-
-    plan = leader.verdict.plan
-    next = groups[leader.groups_done..].first_items(max(leader.groups_done, 1))
-
-    // A known peak mustn't make another night look as if it had filled the disk.
-    known = Known {
-      lag: leader.verdict.peak_lag,
-      log: min(leader.verdict.peak_log, scenario.log_space - 1),
+    invariant contenders.size == plans.size and ranks.size == plans.size
+    invariant every i in 0..plans.size {
+      contenders[i].is_true(scenario, plans[i], groups)
+        and is_rank_of(ranks[i], contenders[i].verdict)
     }
 
-    parts = parallel.map(next, group => {
-      judge(scenario, plan, lanes.rehearse_group(scenario, plan, group, known))
-    })
+    at = first_best(ranks)
+    if contenders[at].groups_done == groups.size {
+      prove every i in 0..plans.size {
+        contenders[at].verdict.beats(Record { scenario, plan: plans[i], nights })
+      } by {
+        leader_beats(contenders[at], contenders[i], scenario, groups)
+      }
 
-    var verdict = copy leader.verdict
-    for part in parts { verdict.add(part) }
-    contenders[at] = Contender(scenario, verdict, leader.groups_done + next.size)
+      proof contenders[at].verdict.forgets_floor(scenario, nights)
+      return contenders[at].verdict
+    }
+
+    contenders[at].go_on(scenario, groups)
+    ranks[at] = rank(contenders[at].verdict, scenario)
   }
 }
 
 pub fn race(scenario: Scenario, plans: [Plan], groups: [Group], confidence: Confidence) -> Search {
+  spec nights = nights_of(groups)
+  require groups.size > 0
+  claim result.has_finalists(scenario, plans, nights)
+  claim result.has_recommendation(scenario, plans, nights, confidence)
+
   sizes = plans.chunks_by(plan => plan.batch.rows).list()
   finalists = parallel.map(sizes, alike => best_of(scenario, alike, groups))
-  Search { finalists, recommended: recommend(scenario, finalists, confidence) }
-}
+  found = Search { finalists, recommended: recommend(scenario, finalists, confidence) }
+  proof sizes_cover(plans)
+  prove every at in 0..sizes.size {
+    every plan in sizes[at] {
+      found.finalists[at].plan.batch.rows == plan.batch.rows
+        and found.finalists[at].beats(Record { scenario, plan, nights })
+    }
+  }
 
-// Says what `race` finds, in terms of the nights that its groups stand for.
-pub fn search(
-  scenario: Scenario,
-  plans: [Plan],
-  nights: [Night],
-  confidence: Confidence,
-) -> Search {
-  require nights.size > 0, nights.all(night => night.fits(scenario))
-  tested claim same as plain_search
-
-  race(scenario, plans, of_nights(scenario, nights), confidence)
+  proof found.follows_from_finalists(scenario, plans, nights, confidence)
+  found
 }

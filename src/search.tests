@@ -1,6 +1,6 @@
+import ./groups { of_nights }
 import ./nights as weather
 import ./nights { Change }
-import ./outcome { Progress }
 import ./plain
 import ./plans as settings
 import ./samples
@@ -23,35 +23,18 @@ const sound = Verdict {
   peak_log: 10_000,
 }
 
-fn ended(rows: Rows, finished_at: Second?, peak_log: Int, was_too_far_behind: Bool) -> Outcome {
-  var progress = Progress.new(1000)
-  progress.rewrite(rows)
-  Outcome { progress, finished_at, peak_log, was_too_far_behind }
-}
+// What `race` finds on these nights. Its claims leave out how it ranks plans that went well as
+// often.
+pub fn search(
+  scenario: Scenario,
+  plans: [Plan],
+  nights: [Night],
+  confidence: Confidence,
+) -> Search {
+  require nights.size > 0, nights.all(night => night.fits(scenario))
+  tested claim same as plain_search
 
-test "a verdict counts each kind of trouble, and keeps the worst of each measure" {
-  outcomes = [
-    ended(1000, 70, 99_999, false),
-    ended(1000, 60, 100_000, true),
-    ended(900, none, 5, true),
-    ended(950, none, 5, false),
-  ]
-
-  expect judge(samples.small(), flat_out, Rehearsal { outcomes, peak_lag: 20 }) == Verdict {
-    plan: flat_out,
-    nights: 4,
-    good: 1,
-    late: 2,
-    too_far_behind: 2,
-    filled: 1,
-    fewest_rows: 900,
-    latest_finish: none,
-    peak_lag: 20,
-    peak_log: 100_000,
-  }
-
-  finished = Rehearsal { outcomes: outcomes[..2], peak_lag: 20 }
-  expect judge(samples.small(), flat_out, finished).latest_finish == 70
+  race(scenario, plans, of_nights(scenario, nights), confidence)
 }
 
 test "the best plan goes well most often, and then has the most room" {
@@ -110,8 +93,8 @@ test "by the plain run, a plan is recommended just when one is safe" (seed: Int)
 
 test "a plan that fills the disk ranks below one that goes well less often" {
   scenario = samples.small()
-  expect Verdict { ..sound, good: 97 }.rank(scenario)
-    < Verdict { ..sound, filled: 1 }.rank(scenario)
+  expect rank(Verdict { ..sound, good: 97 }, scenario)
+    < rank(Verdict { ..sound, filled: 1 }, scenario)
 }
 
 type Count = Int where 1 <= it <= 70
@@ -147,11 +130,4 @@ test "a plan that leads until the last night can still lose" {
   nights = List.filled(40, calm)
   expect search(scenario, [gentle, flat_out], nights, 1).finalists[0].plan == flat_out
   expect search(scenario, [gentle, flat_out], nights + [stall], 1).finalists[0].plan == gentle
-}
-
-test "no night finishes sooner than an untried plan is taken to" {
-  plan = Plan { ..flat_out, sleep_ms: each(0, 170, 500) }
-  soonest = untried(samples.small(), plan).latest_finish else panic("it isn't late yet")
-  finish = plain.rehearse(samples.small(), plan, [calm]).outcomes[0].finished_at
-  expect finish is some(at) and 0 <= at - soonest <= 1
 }

@@ -380,12 +380,16 @@ pub proof fn Case.figures_scale(self, t: Int) {
   }
 }
 
-pub proof fn worst_lag_joins(scenario: Scenario, plan: Plan, first: [Night], rest: [Night]) {
+pub proof fn highest_joins<T: Exact>(first: [T], rest: [T], measure: fn(T) -> Int) {
   decreases rest.size
+  claim highest(first + rest, measure) == max(highest(first, measure), highest(rest, measure))
+
+  if rest.size > 0 { highest_joins(first, rest[..rest.size - 1], measure) }
+}
+
+pub proof fn worst_lag_joins(scenario: Scenario, plan: Plan, first: [Night], rest: [Night]) {
   claim worst_lag(scenario, plan, first + rest)
     == max(worst_lag(scenario, plan, first), worst_lag(scenario, plan, rest))
 
-  if rest.size > 0 {
-    worst_lag_joins(scenario, plan, first, rest[..rest.size - 1])
-  }
+  highest_joins(first, rest, night => night_lag(scenario, plan, night))
 }
