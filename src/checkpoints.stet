@@ -1,16 +1,62 @@
 // How far along the job should be through the night, and when to abandon it.
 import parallel
-import ./groups { Group }
-import ./lanes
+import ./groups { Group, nights_of }
+import ./lanes { Tally, is_tally }
+import ./model { Case }
 import ./outcome { Rows }
 import ./plans { Plan }
 import ./scenario { PositiveSeconds, Scenario, TableRows, Window, max_table_rows }
+import ./verdicts { Record }
+
+part proofs/checkpoints
 
 pub data Checkpoint {
   at: PositiveSeconds,
   expected: Rows,  // on the median night
   slowest: Rows,   // on the night that had done the least by then
   abandon_below: Rows,
+}
+
+// A night that finishes early hides how much more it could have done. So its pace is taken from the
+// same night with a table that's too large to finish.
+spec fn endless(case: Case) -> Case {
+  Case { ..case, scenario: Scenario { ..case.scenario, table_rows: max_table_rows } }
+}
+
+spec fn reach_by(case: Case, t: Int) -> Int { endless(case).batches(t) * case.plan.batch.rows }
+
+spec fn still_to_come(case: Case, t: Int) -> Int {
+  reach_by(case, case.deadline()) - reach_by(case, t)
+}
+
+spec fn is_lowest(rows: Int, all: [Int]) -> Bool {
+  all.has(rows) and every each in all { rows <= each }
+}
+
+// The middle one, or the lower of the middle two.
+spec fn is_median(rows: Int, all: [Int]) -> Bool {
+  all.count(each => each < rows) <= (all.size - 1) / 2 < all.count(each => each <= rows)
+}
+
+// It abandons no night that goes on to finish.
+pub spec fn Checkpoint.spares(self, case: Case) -> Bool {
+  case.is_late() or case.rows(@at) >= @abandon_below
+}
+
+// Its figures are the model's for these nights. A job that it abandons couldn't have finished at
+// any night's pace, and any other could have.
+pub spec fn Checkpoint.is_true(self, cases: [Case]) -> Bool {
+  rows = cases.map(case => case.rows(@at))
+  is_lowest(@slowest, rows)
+    and is_median(@expected, rows)
+    and (every case in cases { @spares(case) })
+    and (every case in cases {
+      @abandon_below == 0
+        or @abandon_below - 1 + still_to_come(case, @at) < case.scenario.table_rows
+    })
+    and any case in cases {
+      @abandon_below + still_to_come(case, @at) >= case.scenario.table_rows
+    }
 }
 
 // One night's rows at a checkpoint and at the deadline, had the table been too large to finish.
@@ -51,9 +97,11 @@ fn abandon_below(table_rows: TableRows, reaches: [Reach]) -> Rows {
 
 fn checkpoint(at: PositiveSeconds, table_rows: TableRows, reaches: [Reach]) -> Checkpoint {
   require reaches.size > 0
+  claim result.at == at and result.fits(table_rows, reaches)
 
   var rows = reaches.map(reach => min(reach.by_then, table_rows))
   rows.sort_by_int(count => count)
+  proof middle_is_median(rows)
   Checkpoint {
     at,
     expected: rows[(rows.size - 1) / 2],
@@ -62,36 +110,86 @@ fn checkpoint(at: PositiveSeconds, table_rows: TableRows, reaches: [Reach]) -> C
   }
 }
 
+// Each night's reach, from its group's tallies at the time with this index, and at the last.
+fn reaches_at(
+  index: Size,
+  runs: [List<Tally>],
+  groups: [Group],
+  plan: Plan,
+  scenario: ProofOnly<Scenario>,
+  times: ProofOnly<List<PositiveSeconds>>,
+) -> List<Reach> {
+  spec long = Scenario { ..scenario, table_rows: max_table_rows }
+  proved require index < times.size and times[times.size - 1] == scenario.window.deadline()
+  proved require runs.size == groups.size and every g in 0..runs.size {
+    runs[g].size == times.size
+      and every i in 0..times.size { is_tally(runs[g][i], long, plan, groups[g], times[i]) }
+  }
+
+  claim are_reaches(
+    result,
+    Record { scenario, plan, nights: nights_of(groups) }.cases(),
+    times[index],
+  )
+
+  var reaches = List<Reach>()
+  for g, tallies in runs {
+    spec earlier = nights_of(groups[..g])
+
+    invariant are_reaches(reaches, Record { scenario, plan, nights: earlier }.cases(), times[index])
+
+    (then, last) = (tallies[index], tallies[tallies.size - 1])
+    for lane in 0..groups[g].size {
+      spec nights = earlier + groups[g].nights[..lane]
+
+      invariant are_reaches(reaches, Record { scenario, plan, nights }.cases(), times[index])
+
+      spec case = Case { scenario, plan, night: groups[g].nights[lane] }
+      prove then[lane] == endless(case).batches(times[index])
+      prove last[lane] == endless(case).batches(case.deadline())
+      reaches.push(Reach {
+        by_then: Int(then[lane]) * plan.batch.rows,
+        by_deadline: Int(last[lane]) * plan.batch.rows,
+      })
+    }
+  }
+
+  reaches
+}
+
 pub fn schedule(
   scenario: Scenario,
   plan: Plan,
   groups: [Group],
   interval: PositiveSeconds,
 ) -> List<Checkpoint> {
+  spec cases = Record { scenario, plan, nights: nights_of(groups) }.cases()
   require groups.size > 0
 
   // The last checkpoint is the deadline, and none of them cuts into the rollback time.
   claim result.size > 0
     and result[result.size - 1].at + scenario.window.rollback == scenario.window.length
   claim every each in result { each.at + scenario.window.rollback <= scenario.window.length }
+  claim every each in result { each.is_true(cases) }
+
+  // At the deadline, any job that hasn't finished is abandoned.
+  claim result[result.size - 1].abandon_below == scenario.table_rows
 
   times = moments(scenario.window, interval)
-
-  // A night that finishes early hides how much more it could have done, so these runs are given a
-  // table that no night can finish. Up to the real table's size, they go just as the real ones do.
-  endless = Scenario { ..scenario, table_rows: max_table_rows }
-  runs = parallel.map(groups, group => lanes.tallies_at(times, endless, plan, group))
-  List.filled_by(times.size, index => {
-    var reaches = List<Reach>()
-    for at, tallies in runs {
-      for lane in 0..groups[at].size {
-        reaches.push(Reach {
-          by_then: Int(tallies[index][lane]) * plan.batch.rows,
-          by_deadline: Int(tallies[times.size - 1][lane]) * plan.batch.rows,
-        })
-      }
+  long = Scenario { ..scenario, table_rows: max_table_rows }
+  runs = parallel.map(groups, group => lanes.tallies_at(times, long, plan, group))
+  var checkpoints = List<Checkpoint>()
+  for index, at in times {
+    invariant checkpoints.size == index
+    invariant every i in 0..index {
+      checkpoints[i].at == times[i] and checkpoints[i].is_true(cases)
     }
 
-    checkpoint(times[index], scenario.table_rows, reaches)
-  })
+    reaches = reaches_at(index, runs, groups, plan, proof_only(scenario), proof_only(times))
+    each = checkpoint(at, scenario.table_rows, reaches)
+    proof each.is_the_models(scenario, reaches, cases)
+    checkpoints.push(each)
+  }
+
+  checkpoints
 }

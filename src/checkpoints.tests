@@ -58,9 +58,9 @@ fn plain_schedule(
   interval: PositiveSeconds,
 ) -> List<Checkpoint> {
   times = moments(scenario.window, interval)
-  endless = Scenario { ..scenario, table_rows: max_table_rows }
+  long = Scenario { ..scenario, table_rows: max_table_rows }
   runs = nights.map(night => {
-    var run = Run.new(endless, plan, night), rows = List<Rows>()
+    var run = Run.new(long, plan, night), rows = List<Rows>()
     for at in times {
       run.advance_to(at)
       rows.push(run.progress.finished)

@@ -1,0 +1,136 @@
+// Why a run with an endless table says how far the real one has got.
+part of checkpoints
+
+// The two have the same speeds and traffic.
+proof fn same_inputs(case: Case, replica: Int, t: Int) {
+  long = endless(case)
+  claim long.pace(t) == case.pace(t) and long.traffic(t) == case.traffic(t)
+  claim long.speed(replica, t) == case.speed(replica, t) and long.batch_log() == case.batch_log()
+  claim long.batches_needed() >= case.batches_needed()
+
+  scaling_keeps_order(long.batches_needed(), case.batches_needed() - 1, case.plan.batch.rows)
+}
+
+spec fn has_same_replicas(case: Case, t: Int) -> Bool {
+  endless(case).written(t) == case.written(t) and every replica in 0..case.replicas() {
+    endless(case).applied_by(replica, t) == case.applied_by(replica, t)
+  }
+}
+
+proof fn same_least(case: Case, count: Int, t: Int) {
+  require 0 <= count <= case.replicas(), has_same_replicas(case, t)
+  decreases count
+  claim endless(case).applied_by_first(count, t) == case.applied_by_first(count, t)
+
+  if count > 0 { same_least(case, count - 1, t) }
+}
+
+// Up to the real table's size, the endless run goes just as the real one does.
+proof fn goes_alike(case: Case, t: Int) {
+  decreases max(t, 0)
+
+  long = endless(case)
+  claim case.batches(t) == min(long.batches(t), case.batches_needed())
+  claim long.traffic_log(t) == case.traffic_log(t)
+  claim if not case.is_done(t) {
+    long.turned(t) == case.turned(t)
+      and long.applied(t) == case.applied(t)
+      and has_same_replicas(case, t)
+  }
+
+  if t <= 0 {
+    case.starts(t)
+    long.starts(t)
+  } else {
+    goes_alike(case, t - 1)
+    same_inputs(case, 0, t - 1)
+    case.writes_forward(t - 1, t)
+    long.writes_forward(t - 1, t)
+    if not case.is_done(t - 1) {
+      goes_alike(case, t - 1 - case.plan.pause_above)
+      case.writes_forward(t - 1 - case.plan.pause_above, t - 1)
+      prove long.must_pause(t - 1) == case.must_pause(t - 1)
+      prove long.turned(t) == case.turned(t)
+      if t > case.deadline() {
+        case.job_is_over(t - 1, t)
+        long.job_is_over(t - 1, t)
+      }
+
+      prove case.batches(t) == min(long.batches(t), case.batches_needed())
+    }
+
+    if not case.is_done(t) {
+      prove long.job_log(t) == case.job_log(t)
+      prove long.written(t) == case.written(t)
+      prove every replica in 0..case.replicas() {
+        long.applied_by(replica, t) == case.applied_by(replica, t)
+      } by {
+        same_inputs(case, replica, t - 1)
+      }
+
+      same_least(case, case.replicas(), t)
+    }
+  }
+}
+
+proof fn reach_gives_rows(case: Case, t: Int) {
+  claim case.rows(t) == min(reach_by(case, t), case.scenario.table_rows)
+
+  goes_alike(case, t)
+  case.done_means_every_row(t)
+  scaling_keeps_order(endless(case).batches(t), case.batches_needed(), case.plan.batch.rows)
+}
+
+spec fn are_reaches(reaches: [Reach], cases: [Case], at: Int) -> Bool {
+  reaches.size == cases.size and every i in 0..cases.size {
+    reaches[i].by_then == reach_by(cases[i], at)
+      and reaches[i].by_deadline == reach_by(cases[i], cases[i].deadline())
+  }
+}
+
+// What `checkpoint` works out, in terms of the reaches alone.
+spec fn Checkpoint.fits(self, table_rows: Int, reaches: [Reach]) -> Bool {
+  rows = reaches.map(reach => min(reach.by_then, table_rows))
+  is_lowest(@slowest, rows)
+    and is_median(@expected, rows)
+    and (every reach in reaches {
+      if reach.by_deadline >= table_rows { min(reach.by_then, table_rows) >= @abandon_below }
+    })
+    and (every reach in reaches {
+      @abandon_below == 0 or @abandon_below - 1 + (reach.by_deadline - reach.by_then) < table_rows
+    })
+    and any reach in reaches {
+      @abandon_below + (reach.by_deadline - reach.by_then) >= table_rows
+    }
+}
+
+proof fn middle_is_median(sorted: [Int]) {
+  require sorted.size > 0, sorted.sorted((a, b) => a < b)
+
+  middle = (sorted.size - 1) / 2
+  claim is_median(sorted[middle], sorted)
+
+  prove sorted[middle..].count(rows => rows < sorted[middle]) == 0
+  prove sorted[..middle + 1].count(rows => rows <= sorted[middle]) == middle + 1
+  count_join(sorted[..middle], sorted[middle..], rows => rows < sorted[middle])
+  count_join(sorted[..middle + 1], sorted[middle + 1..], rows => rows <= sorted[middle])
+}
+
+proof fn Checkpoint.is_the_models(self, scenario: Scenario, reaches: [Reach], cases: [Case]) {
+  require @fits(scenario.table_rows, reaches), are_reaches(reaches, cases, @at)
+  require every case in cases { case.scenario == scenario }
+  claim @is_true(cases)
+
+  prove every i in 0..cases.size {
+    cases[i].rows(@at) == min(reaches[i].by_then, scenario.table_rows)
+      and cases[i].is_late() == (reaches[i].by_deadline < scenario.table_rows)
+      and still_to_come(cases[i], @at) == reaches[i].by_deadline - reaches[i].by_then
+  } by {
+    reach_gives_rows(cases[i], @at)
+    reach_gives_rows(cases[i], cases[i].deadline())
+    cases[i].stops_at_deadline(cases[i].end())
+  }
+
+  prove cases.map(case => case.rows(@at))
+    == reaches.map(reach => min(reach.by_then, scenario.table_rows))
+}
