@@ -201,14 +201,15 @@ pub fn of_nights(scenario: Scenario, nights: [Night]) -> List<Group> {
 }
 
 // The night that a seed gives this number.
-pub spec fn drawn(scenario: Scenario, seed: Int, number: u32) -> Night {
+pub spec fn drawn(scenario: Scenario, seed: Int, number: Int) -> Night {
   opaque
 
+  if number < 0 or number > u32.max_value() { return Night { changes: [] } }
   try_to_draw(scenario, seed, number) else Night { changes: [] }
 }
 
 // To a proof this is none if the call doesn't return, which gives `drawn` a value in any case.
-fn try_to_draw(scenario: Scenario, seed: Int, number: u32) -> Night? {
+fn try_to_draw(scenario: Scenario, seed: Int, number: Int) -> Night? {
   draw_one(scenario, seed, number)
 }
 

@@ -47,13 +47,24 @@ fn hardness(scenario: Scenario, seed: Int, number: NightNumber) -> Hardness {
 
 // The bits of a float that isn't negative are in the order of its size.
 fn ranking(all: [Hardness], measure: fn(Hardness) -> F32) -> List<NightNumber> {
+  claim result.size == all.size
+  claim every number in 0..all.size {
+    any listed in result { listed == number }
+  }
+
   var numbers = List.filled_by(all.size, number => u32(number))
+  spec unsorted = numbers
   numbers.sort_by_int(number => -Int(measure(all[number]).bits()))
+  prove every number in 0..all.size { unsorted[number] == number and numbers.has(unsorted[number]) }
   numbers
 }
 
 // Which measure matters depends on the plan, so they take turns to pick the next night.
 pub fn hardest_first(scenario: Scenario, seed: Int, count: Size) -> List<NightNumber> {
+  // Every night is listed once.
+  claim result.size == count
+    and is_permutation(result.map(number => Int(number)), range_list(0, count))
+
   all = parallel.filled_by(count, number => hardness(scenario, seed, u32(number)))
   rankings = parallel.filled_by(4, kind => ranking(all, night => match kind {
     0 => night.primary_loss + night.replica_loss
@@ -62,12 +73,59 @@ pub fn hardest_first(scenario: Scenario, seed: Int, count: Size) -> List<NightNu
     else => night.primary_loss
   }))
 
+  take_turns(rankings, count)
+}
+
+fn take_turns(rankings: [List<NightNumber>], count: Size) -> List<NightNumber> {
+  proved require rankings.size > 0 and rankings[0].size == count
+  proved require every number in 0..count {
+    any listed in rankings[0] { listed == number }
+  }
+
+  claim is_permutation(result.map(number => Int(number)), range_list(0, count))
+
   var order = List<NightNumber>(), is_taken = List.filled(count, false)
   for place in 0..count {
-    for numbers in rankings {
+    invariant lists_taken(order, is_taken) and is_taken.size == count
+    invariant every earlier in 0..place { is_taken.get(rankings[0][earlier]) == true }
+
+    for turn, numbers in rankings {
+      invariant lists_taken(order, is_taken) and is_taken.size == count
+      invariant every earlier in 0..place + min(turn, 1) {
+        is_taken.get(rankings[0][earlier]) == true
+      }
+
       if not replace(edit is_taken[numbers[place]], true) { order.push(numbers[place]) }
     }
   }
 
+  prove every number in 0..count { is_taken[number] }
+  proof has_each_once(order.map(number => Int(number)), count)
   order
+}
+
+spec fn lists_taken(order: [NightNumber], is_taken: [Bool]) -> Bool {
+  (every number in order { number < is_taken.size }) and every number in 0..is_taken.size {
+    order.map(each => Int(each)).count_of(number) == Int(is_taken[number])
+  }
+}
+
+proof fn range_has_each_once(count: Int, number: Int) {
+  require 0 <= count
+  decreases count
+  claim range_list(0, count).count_of(number) == Int(0 <= number < count)
+
+  if count > 0 { range_has_each_once(count - 1, number) }
+}
+
+proof fn has_each_once(numbers: [Int], count: Int) {
+  require 0 <= count, every number in numbers { 0 <= number < count }
+  require every number in 0..count { numbers.count_of(number) == 1 }
+  claim is_permutation(numbers, range_list(0, count))
+
+  prove every number in numbers + range_list(0, count) {
+    numbers.count_of(number) == range_list(0, count).count_of(number)
+  } by {
+    range_has_each_once(count, number)
+  }
 }

@@ -24,6 +24,26 @@ fn report_error(exit_code: u8, message: Str) -> u8 {
 }
 
 fn main() -> u8 {
+  // What's printed is the answer for the scenario and the options that were read.
+  claim before planner.answer(scenario, request) {
+    (last input.parse returned parsed and parsed == scenario)
+      and any cli.read<Options>(_, _, _, _, _) returned options {
+        request.nights == options.nights
+          and request.seed == options.seed
+          and request.confidence == options.confidence
+          and request.interval == options.every.length.seconds()
+      }
+  }
+
+  claim before io.write_stdout(bytes) {
+    last planner.answer returned answer and bytes == answer.text
+  }
+
+  // Unless the output was lost, the exit code says whether that answer has a plan.
+  claim every planner.answer returned answer {
+    result == 3 or result == if answer.has_plan { 0 } else { 1 }
+  }
+
   options = cli.read<Options>("backfill") catch e { return cli.report(e) }
   scenario = input.parse(io.reader_or_stdin(options.scenario.path()).read_all()) catch e {
     return report_error(2, "{e}")

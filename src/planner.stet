@@ -1,9 +1,10 @@
 // The whole job, from a scenario to its report.
 import parallel
-import ./checkpoints
-import ./groups
+import ./checkpoints { Checkpoint }
+import ./groups { drawn, nights_of }
 import ./hardness { hardest_first }
 import ./lanes
+import ./model { Case, highest, night_lag }
 import ./nights as weather
 import ./nights { Night }
 import ./outcome { Rehearsal }
@@ -11,8 +12,10 @@ import ./plain
 import ./plans { Plan }
 import ./report
 import ./scenario { PositiveSeconds, Scenario }
-import ./verdicts { Confidence }
-import ./search
+import ./verdicts { Confidence, Floors, Record, Verdict }
+import ./search { Search }
+
+part proofs/planner
 
 pub type NightCount = Int where 1 <= it <= Int(u32.max_value())
 
@@ -25,8 +28,16 @@ pub data Request {
 
 pub data Answer { text: Text, has_plan: Bool }
 
-// The lanes are only tested against the plain run, so a plan's hardest nights are run again before
-// anyone relies on it. Running all of them again would take several times as long as the search.
+// All that the report says. There are no checkpoints unless a plan is recommended.
+pub data Findings { plans: Size, search: Search, schedule: List<Checkpoint> }
+
+// The nights that a request stands for: those that its seed gives the numbers from 0.
+pub spec fn Request.trials(self, scenario: Scenario) -> [Night] {
+  range_list(0, @nights).map(number => drawn(scenario, @seed, number))
+}
+
+// The proofs take the compiler and the processor on trust. So a plan's hardest nights are also run
+// both ways, on the vector instructions that this machine has, before anyone relies on it.
 fn confirm(scenario: Scenario, plan: Plan, nights: [Night]) {
   replays =
     parallel.filled_by(nights.size, at => plain.rehearse(scenario, plan, nights[at..at + 1]))
@@ -40,13 +51,44 @@ fn confirm(scenario: Scenario, plan: Plan, nights: [Night]) {
   }
 }
 
-pub fn answer(scenario: Scenario, request: Request) -> Answer {
+pub fn decide(scenario: Scenario, request: Request) -> Findings {
+  spec trials = request.trials(scenario)
+  spec candidates = plans.candidates(scenario)
+
+  // On no night does the recommended plan fill the disk, or a checkpoint abandon a job that
+  // finishes.
+  claim if result.search.recommended is some(best) {
+    every number in 0..request.nights {
+      case = Case { scenario, plan: best.plan, night: drawn(scenario, request.seed, number) }
+      not case.fills_disk() and every checkpoint in result.schedule { checkpoint.spares(case) }
+    }
+  }
+
+  // The last checkpoint abandons any job that hasn't finished, and leaves the rollback time.
+  claim if result.search.recommended is not none {
+    result.schedule.last() is some(last)
+      and last.abandon_below == scenario.table_rows
+      and last.at + scenario.window.rollback == scenario.window.length
+      and every checkpoint in result.schedule { checkpoint.at <= last.at }
+  }
+
+  // Every figure is the model's, with each night counted once, and a safe plan is found if any is.
+  claim result.plans == candidates.size
+  claim result.search.has_finalists(scenario, candidates, trials)
+  claim result.search.has_recommendation(scenario, candidates, trials, request.confidence)
+  claim if result.search.recommended is some(best) {
+    cases = Record { scenario, plan: best.plan, nights: trials }.cases()
+    every checkpoint in result.schedule { checkpoint.is_true(cases) }
+  }
+
   numbers = hardest_first(scenario, request.seed, request.nights)
   nights = groups.draw(scenario, request.seed, numbers)
-  candidates = plans.candidates(scenario)
-  found = search.race(scenario, candidates, nights, request.confidence)
+  all = plans.candidates(scenario)
+  found = search.race(scenario, all, nights, request.confidence)
+  proof has_every_trial(scenario, request, numbers)
+  proof search_in_any_order(found, scenario, all, nights_of(nights), trials, request.confidence)
 
-  var sections: List<Text> = [report.heading(candidates.size, request.nights, request.seed)]
+  var schedule = List<Checkpoint>()
   if found.recommended is some(best) {
     hardest = numbers.first_items(groups.width)
     confirm(
@@ -54,13 +96,39 @@ pub fn answer(scenario: Scenario, request: Request) -> Answer {
       best.plan,
       hardest.map(number => weather.draw_one(scenario, request.seed, number)),
     )
+
     schedule = checkpoints.schedule(scenario, best.plan, nights, request.interval)
-    sections.push(report.recommendation(scenario, best))
-    sections.push(report.timetable(scenario, schedule))
-  } else {
-    sections.push(report.refusal(request.confidence))
+    proof schedule_in_any_order(schedule, scenario, best.plan, nights_of(nights), trials)
+    proof does_no_harm(schedule, scenario, best.plan, request)
   }
 
-  sections.push(report.comparison(scenario, found.finalists))
-  Answer { text: sections.join("\n"), has_plan: found.recommended is not none }
+  Findings { plans: all.size, search: found, schedule }
+}
+
+fn Findings.text(self, scenario: Scenario, request: Request) -> Text {
+  heading = report.heading(@plans, request.nights, request.seed)
+  advice = match @search.recommended {
+    some(best) => "{report.recommendation(scenario, best)}\n{report.timetable(scenario, @schedule)}"
+    none => report.refusal(request.confidence)
+  }
+
+  "{heading}\n{advice}\n{report.comparison(scenario, @search.finalists)}"
+}
+
+pub fn answer(scenario: Scenario, request: Request) -> Answer {
+  spec findings = decide(scenario, request)
+  spec heading = report.heading(findings.plans, request.nights, request.seed)
+  spec comparison = report.comparison(scenario, findings.search.finalists)
+
+  // The report is of what was decided, and has nothing else.
+  claim result.has_plan == (findings.search.recommended is not none)
+  claim match findings.search.recommended {
+    some(best) => result.text
+      == "{heading}\n{report.recommendation(scenario, best)}\n"
+        + "{report.timetable(scenario, findings.schedule)}\n{comparison}"
+    none => result.text == "{heading}\n{report.refusal(request.confidence)}\n{comparison}"
+  }
+
+  decided = decide(scenario, request)
+  Answer { text: decided.text(scenario, request), has_plan: decided.search.recommended is not none }
 }

@@ -134,3 +134,14 @@ proof fn Checkpoint.is_the_models(self, scenario: Scenario, reaches: [Reach], ca
   prove cases.map(case => case.rows(@at))
     == reaches.map(reach => min(reach.by_then, scenario.table_rows))
 }
+
+pub proof fn Checkpoint.is_true_in_any_order(self, cases: [Case], others: [Case]) {
+  require is_permutation(cases, others), @is_true(cases)
+  claim @is_true(others)
+
+  permutation_map(cases, others, case => case.rows(@at))
+  (rows, other_rows) = (cases.map(case => case.rows(@at)), others.map(case => case.rows(@at)))
+  permutation_has_same_items(cases, others)
+  prove is_lowest(@slowest, other_rows)
+  prove is_median(@expected, other_rows)
+}

@@ -1,0 +1,124 @@
+// Why it makes no difference that the hardest nights go first.
+part of planner
+
+proof fn has_every_trial(scenario: Scenario, request: Request, numbers: [u32]) {
+  require is_permutation(numbers.map(number => Int(number)), range_list(0, request.nights))
+
+  nights = numbers.map(number => drawn(scenario, request.seed, number))
+  claim is_permutation(nights, request.trials(scenario))
+
+  wide = numbers.map(number => Int(number))
+  permutation_map(
+    wide,
+    range_list(0, request.nights),
+    number => drawn(scenario, request.seed, number),
+  )
+  prove nights == wide.map(number => drawn(scenario, request.seed, number))
+}
+
+proof fn highest_in_any_order<T: Exact>(items: [T], others: [T], measure: fn(T) -> Int) {
+  require is_permutation(items, others)
+  claim highest(items, measure) == highest(others, measure)
+
+  permutation_has_same_items(items, others)
+}
+
+proof fn record_in_any_order(scenario: Scenario, plan: Plan, nights: [Night], others: [Night]) {
+  require is_permutation(nights, others)
+
+  (a, b) = (Record { scenario, plan, nights }, Record { scenario, plan, nights: others })
+  claim is_permutation(a.cases(), b.cases()) and nights.size == others.size
+  claim a.good() == b.good() and a.filled() == b.filled()
+
+  permutation_map(nights, others, night => Case { scenario, plan, night })
+}
+
+proof fn verdict_in_any_order(
+  verdict: Verdict,
+  scenario: Scenario,
+  nights: [Night],
+  others: [Night],
+) {
+  require is_permutation(nights, others), verdict.sums_up(scenario, nights, Floors {})
+  claim verdict.sums_up(scenario, others, Floors {})
+
+  plan = verdict.plan
+  record_in_any_order(scenario, plan, nights, others)
+  a = Record { scenario, plan, nights }.cases()
+  b = Record { scenario, plan, nights: others }.cases()
+  highest_in_any_order(a, b, case => case.rows_left())
+  highest_in_any_order(a, b, case => case.finish())
+  highest_in_any_order(a, b, case => case.most_log())
+  highest_in_any_order(nights, others, night => night_lag(scenario, plan, night))
+}
+
+spec fn counts_alike(a: Record, b: Record, confidence: Int) -> Bool {
+  a.good() == b.good()
+    and a.filled() == b.filled()
+    and a.is_safe(confidence) == b.is_safe(confidence)
+}
+
+proof fn search_in_any_order(
+  found: Search,
+  scenario: Scenario,
+  plans: [Plan],
+  nights: [Night],
+  others: [Night],
+  confidence: Int,
+) {
+  require is_permutation(nights, others), found.has_finalists(scenario, plans, nights)
+  require found.has_recommendation(scenario, plans, nights, confidence)
+  claim found.has_finalists(scenario, plans, others)
+  claim found.has_recommendation(scenario, plans, others, confidence)
+
+  prove every plan in plans {
+    counts_alike(
+      Record { scenario, plan, nights },
+      Record { scenario, plan, nights: others },
+      confidence,
+    )
+  } by {
+    record_in_any_order(scenario, plan, nights, others)
+    Record { scenario, plan, nights }.safe_by_counts(confidence)
+    Record { scenario, plan, nights: others }.safe_by_counts(confidence)
+  }
+
+  prove every finalist in found.finalists { finalist.sums_up(scenario, others, Floors {}) } by {
+    verdict_in_any_order(finalist, scenario, nights, others)
+  }
+
+  if found.recommended is some(best) { verdict_in_any_order(best, scenario, nights, others) }
+}
+
+proof fn schedule_in_any_order(
+  schedule: [Checkpoint],
+  scenario: Scenario,
+  plan: Plan,
+  nights: [Night],
+  others: [Night],
+) {
+  a = Record { scenario, plan, nights }.cases()
+  b = Record { scenario, plan, nights: others }.cases()
+
+  require is_permutation(nights, others), every checkpoint in schedule { checkpoint.is_true(a) }
+
+  claim every checkpoint in schedule { checkpoint.is_true(b) } by {
+    record_in_any_order(scenario, plan, nights, others)
+    checkpoint.is_true_in_any_order(a, b)
+  }
+}
+
+proof fn does_no_harm(schedule: [Checkpoint], scenario: Scenario, plan: Plan, request: Request) {
+  record = Record { scenario, plan, nights: request.trials(scenario) }
+
+  require record.is_safe(request.confidence)
+  require every checkpoint in schedule { checkpoint.is_true(record.cases()) }
+
+  claim every number in 0..request.nights {
+    case = Case { scenario, plan, night: drawn(scenario, request.seed, number) }
+    not case.fills_disk() and every checkpoint in schedule { checkpoint.spares(case) }
+  } by {
+    prove record.nights[number] == drawn(scenario, request.seed, number)
+    prove record.cases()[number] == Case { scenario, plan, night: record.nights[number] }
+  }
+}
