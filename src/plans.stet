@@ -18,6 +18,10 @@ pub type Pace = Int where 0 <= it <= 1000 * one_cycle
 // The job's pace while the primary runs at this share of its usual speed. A slow primary stretches
 // the batch, and not the sleep. Rounding up lets a cycle of exactly 3 seconds end in the third.
 pub fn Plan.pace(self, speed: Percent) -> Pace {
+  // A cycle's time in microseconds, and a second's cycles, are both multiplied by `speed` here.
+  spec cycle_time = 100 * @batch.micros + speed * 1000 * @sleep_ms
+  claim (result - 1) * cycle_time < speed * 1_000_000 * one_cycle <= result * cycle_time
+
   (one_cycle * 1_000_000 * speed).ceil_div(@batch.micros * 100 + @sleep_ms * 1000 * speed)
 }
 
@@ -36,8 +40,12 @@ fn interpolate(below: Batch, above: Batch, rows: BatchRows, cost: fn(Batch) -> I
 
 // The measured sizes, and the round ones between them. Nothing is guessed outside their range.
 fn batches(measured: [Batch]) -> List<Batch> {
+  claim every batch in measured { result.has(batch) }
+
   var all: List<Batch> = [measured[0]]
   for index in 1..measured.size {
+    invariant every i in 0..index { all.has(measured[i]) }
+
     below = measured[index - 1]
     above = measured[index]
     for rows in round_sizes.filter(size => below.rows < size < above.rows) {
@@ -58,6 +66,8 @@ fn batches(measured: [Batch]) -> List<Batch> {
 const round_sizes: List<BatchRows> = List.filled_by(28, i => [1, 2, 5][i % 3] * 10.pow(i / 3))
 
 fn sleeps(scenario: Scenario, batch: Batch) -> List<SleepMs> {
+  claim result.has(0)
+
   cycles = scenario.table_rows.ceil_div(batch.rows)
   var all = List<SleepMs>()
   for stretch in stretches {
@@ -68,13 +78,36 @@ fn sleeps(scenario: Scenario, batch: Batch) -> List<SleepMs> {
   all
 }
 
+fn throttles(batch: Batch, sleep_times: [SleepMs], thresholds: [PositiveSeconds]) -> List<Plan> {
+  claim every plan in result { thresholds.has(plan.pause_above) }
+  claim every sleep_ms in sleep_times {
+    every pause_above in thresholds { result.has(Plan { batch, sleep_ms, pause_above }) }
+  }
+
+  sleep_times.flat_map(sleep_ms => thresholds.map(pause_above => Plan {
+    batch,
+    sleep_ms,
+    pause_above,
+  }))
+}
+
 pub fn candidates(scenario: Scenario) -> List<Plan> {
+  // There's always a plan to rehearse, and none waits for more lag than the limit before it pauses.
+  claim result.size > 0 and every plan in result { plan.pause_above <= scenario.max_lag }
+
+  // Every measured batch is tried with no sleep at all.
+  claim every batch in scenario.measured { result.has(Plan { batch, sleep_ms: 0, pause_above: 1 }) }
+
   thresholds = pause_thresholds.filter(threshold => threshold <= scenario.max_lag)
   var plans = List<Plan>()
-  for batch in batches(scenario.measured) {
-    for sleep_ms in sleeps(scenario, batch) {
-      for pause_above in thresholds { plans.push(Plan { batch, sleep_ms, pause_above }) }
+  sizes = batches(scenario.measured)
+  for done, batch in sizes {
+    invariant every plan in plans { plan.pause_above <= scenario.max_lag }
+    invariant every i in 0..done {
+      plans.has(Plan { batch: sizes[i], sleep_ms: 0, pause_above: 1 })
     }
+
+    plans.append(throttles(batch, sleeps(scenario, batch), thresholds))
   }
 
   plans

@@ -58,10 +58,34 @@ pub data Scenario {
 
 // When a rehearsal ends. That may be after the window closes, since the last batch can put a
 // replica too far behind until `max_lag` after the deadline.
-pub fn Scenario.horizon(self) -> Second { max(@window.length, @window.deadline() + @max_lag + 1) }
+pub fn Scenario.horizon(self) -> Second {
+  // The whole window is watched, and so is the first moment at which the last batch is too old.
+  claim result >= @window.length and result - (@window.length - @window.rollback) > @max_lag
+
+  max(@window.length, @window.deadline() + @max_lag + 1)
+}
+
+// The seconds since an entry's time of day last came round, at this many seconds after a midnight.
+spec fn age(entry: Traffic, seconds: Int) -> Int {
+  (seconds - entry.from).floor_mod(seconds_per_day)
+}
+
+proof fn Scenario.traffic_is_in_order(self) {
+  claim every j in 0..@traffic.size {
+    every i in 0..j { @traffic[i].from < @traffic[j].from }
+  }
+}
 
 // The log that normal traffic writes in the second that starts at this moment.
 pub fn Scenario.traffic_at(self, second: Second) -> LogBytes {
+  // It's that of the entry which took over most recently, by the clock.
+  claim any entry in @traffic {
+    result == entry.log_per_second and every other in @traffic {
+      age(entry, @window.opens + second) <= age(other, @window.opens + second)
+    }
+  }
+
+  proof @traffic_is_in_order()
   time_of_day = (@window.opens + second) % seconds_per_day
   started = @traffic.partition_point(entry => entry.from <= time_of_day)
 
@@ -74,10 +98,7 @@ pub fn Scenario.traffic_lasts_until(self, second: Second) -> Size {
   claim result > second
   claim every t in second..min(result, max_second + 1) { @traffic_at(t) == @traffic_at(second) }
 
-  prove every j in 0..@traffic.size {
-    every i in 0..j { @traffic[i].from < @traffic[j].from }
-  }
-
+  proof @traffic_is_in_order()
   time_of_day = (@window.opens + second) % seconds_per_day
   started = @traffic.partition_point(entry => entry.from <= time_of_day)
   next: Int = @traffic.get(started)?.from else (@traffic[0].from + seconds_per_day)
@@ -86,5 +107,9 @@ pub fn Scenario.traffic_lasts_until(self, second: Second) -> Size {
 
 // The log that it applies in one second.
 pub fn Replica.speed(self, is_slow: Bool) -> LogBytes {
+  // It's never credited with more than its share of the measured speed, or with a byte less.
+  spec percent = if is_slow { @slowdowns.speed } else { 100 }
+  claim 100 * result <= percent * @applies_per_second < 100 * (result + 1)
+
   if is_slow { @applies_per_second * @slowdowns.speed / 100 } else { @applies_per_second }
 }
