@@ -1,0 +1,95 @@
+import ./samples
+import ./scenario { Batch, Replica, Slowdowns, Traffic, Window }
+
+// Up to four full groups and a part of a fifth, so that a leader is given more nights three times.
+type Count = Int where 1 <= it <= 70
+
+// A contested night with a second batch size, and so few sleeps and thresholds that all of its
+// plans can be rehearsed on every night.
+fn with_two_sizes(seed: Int) -> Scenario {
+  scenario = samples.contested(seed)
+  small = scenario.measured[0]
+  large = Batch { rows: small.rows + 1, micros: small.micros + 1000, log: 2 * small.log + 1 }
+  Scenario { ..scenario, measured: [small, large], max_lag: min(scenario.max_lag, 9) }
+}
+
+// The claims leave out how plans that went well as often are ranked, so this covers that.
+test "the command's search finds what rehearsing every plan on every night does" (
+  seed: Int,
+  nights: Count,
+  confidence: Confidence,
+) {
+  set_time_limit(120s)
+  scenario = with_two_sizes(seed)
+  all = weather.draw(scenario, seed, nights)
+  expect decide(scenario, Request { nights, seed, confidence, interval: 7 }).search
+    == search.plain_search(scenario, plans.candidates(scenario), all, confidence)
+}
+
+test "the recommended plan's figures are the plain run's, over every night" {
+  set_time_limit(120s)
+  var recommended = 0, with_bad_nights = 0
+  for seed in 0..20 {
+    scenario = samples.contested(seed)
+    best = decide(scenario, Request {
+      nights: 40,
+      seed,
+      confidence: 50,
+      interval: 7,
+    }).search.recommended else continue
+
+    replay = plain.rehearse(scenario, best.plan, weather.draw(scenario, seed, 40))
+    expect best == verdicts.judge(scenario, best.plan, replay)
+    recommended += 1
+    with_bad_nights += Int(best.good < best.nights)
+  }
+
+  expect recommended >= 5 and with_bad_nights >= 3
+}
+
+type Level = least | middling | most
+
+fn Level.pick(self, least: Int, middling: Int, most: Int) -> Int {
+  match self {
+    :least => least
+    :middling => middling
+    :most => most
+  }
+}
+
+// The claims are about runs that end, so this looks for one that panics instead. The window is
+// short to keep it quick, and test/limits.sh has the longest.
+test "there's a report with each number at either end of its range" (
+  levels: [Level; 10],
+  seed: Int,
+) {
+  set_time_limit(120s)
+  most_log = 100_000_000_000
+  slowdowns = Slowdowns {
+    gap: levels[0].pick(1, 30, 86_400),
+    longest: levels[1].pick(1, 30, 86_400),
+    speed: levels[2].pick(0, 50, 100),
+  }
+
+  batch = Batch {
+    rows: levels[3].pick(1, 1000, 1_000_000_000),
+    micros: levels[4].pick(1000, 700_000, 86_400_000_000),
+    log: levels[5].pick(1, 4_000_001, most_log),
+  }
+
+  scenario = Scenario {
+    table_rows: levels[6].pick(1, 100_000, 1_000_000_000_000_000_000),
+    window: Window { opens: 86_399, length: 130, rollback: 10 },
+    measured: [batch],
+    traffic: [Traffic { from: 0, log_per_second: levels[7].pick(0, 30_000_000, most_log) }],
+    log_space: levels[8].pick(1, 5_000_000_000, Int.max_value()),
+    max_lag: 4,
+    primary_slowdowns: slowdowns,
+    replicas: [
+      Replica { applies_per_second: levels[9].pick(1, 4_000_000_000, most_log), slowdowns },
+    ],
+  }
+
+  answered = answer(scenario, Request { nights: 2, seed, confidence: 50, interval: 60 })
+  expect answered.text.contains("Recommended settings") == answered.has_plan
+}

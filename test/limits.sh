@@ -1,0 +1,23 @@
+#!/bin/sh
+# Plans a day-long job of 1,000 batches a second with the built program, $PROGRAM, with its amounts
+# of log at each end of their range. Every figure here was worked out by hand.
+set -eu
+
+limits="$(dirname "$0")/limits.json"
+
+expect_text() {
+  grep -qF -- "$1" out || { echo "expected '$1', but got: $(cat out)"; exit 1; }
+}
+
+# The replica applies next to nothing. So the job writes 100TB a second until it pauses an hour in,
+# and traffic adds 100GB a second for two days.
+code=0
+"$PROGRAM" "$limits" --nights 17 > out || code=$?
+[ "$code" = 1 ] || { echo "expected exit code 1, but got $code"; exit 1; }
+expect_text '0ms     1h     0    17      17          0    late  48h1s  377.4PB'
+
+# With a byte to a batch and a replica that keeps up, it takes 80,000 seconds.
+sed 's/"100GB"/"1B"/; s/"applies_per_second": "1"/"applies_per_second": "100GB"/' "$limits" \
+  | "$PROGRAM" - --nights 17 --every 12h > out
+expect_text 'Finish      22:13:19, for a deadline of 23:59:59'
+expect_text '12h  43,200,000,000,000,000  43,200,000,000,000,000  36,800,000,000,000,000'
