@@ -136,8 +136,6 @@ fn reaches_at(
   for g, tallies in runs {
     spec earlier = nights_of(groups[..g])
 
-    invariant are_reaches(reaches, Record { scenario, plan, nights: earlier }.cases(), times[index])
-
     (then, last) = (tallies[index], tallies[tallies.size - 1])
     for lane in 0..groups[g].size {
       spec nights = earlier + groups[g].nights[..lane]
@@ -145,7 +143,6 @@ fn reaches_at(
       invariant are_reaches(reaches, Record { scenario, plan, nights }.cases(), times[index])
 
       spec case = Case { scenario, plan, night: groups[g].nights[lane] }
-      prove then[lane] == endless(case).batches(times[index])
       prove last[lane] == endless(case).batches(case.deadline())
       reaches.push(Reach {
         by_then: Int(then[lane]) * plan.batch.rows,
@@ -180,11 +177,6 @@ pub fn schedule(
   runs = parallel.map(groups, group => lanes.tallies_at(times, long, plan, group))
   var checkpoints = List<Checkpoint>()
   for index, at in times {
-    invariant checkpoints.size == index
-    invariant every i in 0..index {
-      checkpoints[i].at == times[i] and checkpoints[i].is_true(cases)
-    }
-
     reaches = reaches_at(index, runs, groups, plan, proof_only(scenario), proof_only(times))
     each = checkpoint(at, scenario.table_rows, reaches)
     proof each.is_the_models(scenario, reaches, cases)

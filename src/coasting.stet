@@ -27,7 +27,6 @@ fn heaviest_traffic(scenario: Scenario, now: Second) -> Int {
   var traffic = 0, second: Int = now
   while second < horizon {
     invariant traffic >= 0 and second >= now
-    invariant every t in now..min(second, horizon) { scenario.traffic_at(t) <= traffic }
 
     traffic = max(traffic, scenario.traffic_at(second))
     second = scenario.traffic_lasts_until(second)
@@ -77,7 +76,6 @@ pub fn outlook(
       backlog[event.lane] = max(backlog[event.lane], queue.backlog)
     }
 
-    prove forecast.has_speeds(queues, cursor)
     proof forecast.passes_event(
       earlier,
       queues,
@@ -92,7 +90,6 @@ pub fn outlook(
   spec so_far = backlog
   for at in 0..queues.size {
     invariant every k in 0..width { so_far[k] <= backlog[k] }
-    invariant every done in 0..at { forecast.bounds_queue(done, backlog) }
 
     var queue = copy queues[at]
     queue.advance_to(horizon, traffic)

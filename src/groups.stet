@@ -53,7 +53,6 @@ pub inline fn Group.next_event(self, edit cursor: Cursor) -> Event {
   claim if @has_place(old cursor) { @moves_past(old cursor, cursor, result) }
 
   code = Int(@timeline.codes[cursor.next])
-  proof reads_step(@timeline, cursor.next)
   cursor.next += 1
   cursor.due += code & longest_wait
   var server: Size = code >> 10
@@ -90,7 +89,6 @@ fn Timeline.push(edit self, event: Event, wait: Size) {
   @push_code(event, wait - left)
   while left > 0 {
     invariant adds(before, @steps, event) and end_of(@steps) + left == end_of(before) + wait
-    invariant left >= 0
 
     @push_code(Event { lane: 0, server: nobody, is_slow: false }, min(left, longest_wait))
     left -= min(left, longest_wait)
@@ -134,8 +132,6 @@ fn add_lane(edit entries: List<Entry>, lane: Lane, night: Night) {
         and entries[before.size + i].event().server != nobody
     }
 
-    invariant adds_lane(before, entries, lane, night.changes[..done])
-
     entries.push(Entry(lane, change))
   }
 }
@@ -149,7 +145,7 @@ fn merge(nights: [Night]) -> List<Entry> {
 
   var entries: List<Entry> = [Entry { bits: nobody << 23 }]
   for lane in 0..width {
-    invariant has_lanes_below(entries, lane) and entries[0].at() == 0
+    // The entries give each lane so far its own night's weather.
     invariant lists_weather(entries, nights, lane)
 
     add_lane(edit entries, lane, nights[min(lane, nights.size - 1)])

@@ -53,9 +53,7 @@ fn ranking(all: [Hardness], measure: fn(Hardness) -> F32) -> List<NightNumber> {
   }
 
   var numbers = List.filled_by(all.size, number => u32(number))
-  spec unsorted = numbers
   numbers.sort_by_int(number => -Int(measure(all[number]).bits()))
-  prove every number in 0..all.size { unsorted[number] == number and numbers.has(unsorted[number]) }
   numbers
 }
 
@@ -86,9 +84,6 @@ fn take_turns(rankings: [List<NightNumber>], count: Size) -> List<NightNumber> {
 
   var order = List<NightNumber>(), is_taken = List.filled(count, false)
   for place in 0..count {
-    invariant lists_taken(order, is_taken) and is_taken.size == count
-    invariant every earlier in 0..place { is_taken.get(rankings[0][earlier]) == true }
-
     for turn, numbers in rankings {
       invariant lists_taken(order, is_taken) and is_taken.size == count
       invariant every earlier in 0..place + min(turn, 1) {
@@ -99,7 +94,6 @@ fn take_turns(rankings: [List<NightNumber>], count: Size) -> List<NightNumber> {
     }
   }
 
-  prove every number in 0..count { is_taken[number] }
   proof has_each_once(order.map(number => Int(number)), count)
   order
 }

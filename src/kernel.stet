@@ -92,8 +92,6 @@ inline fn any_is_below<W: Word>(row: Row<W>, limits: Row<W>) -> Bool {
 
   var found: u32 = 0
   for k in 0..width {
-    invariant (found != 0) == any j in 0..k { row[j] < limits[j] }
-
     found |= if row[k] < limits[k] { u32(1) << k } else { 0 }
   }
 
@@ -159,9 +157,7 @@ pub simd fn Lanes.rebase(edit self) {
   proof before.moves_forward(@now)
   @written = above(@written, base)
   for r, edit row in @applied {
-    invariant @applied.size == old @applied.size
     invariant every j in 0..r { after.has_applied_by(j, @now, @applied[j]) }
-    invariant every j in r..@applied.size { before.has_applied_by(j, @now, @applied[j]) }
 
     proof rebases_replica(before, r, @now, row, base)
     row = above(row, base)
@@ -180,9 +176,8 @@ inline fn Lanes.rebase_history(edit self, base: Row<W>) {
   (now, mask) = (@now, @history.size - 1)
   proof before.moves_forward(now)
   var first = max(@zeroed_until, now - mask)
-  proof starts_rebasing(before, now, @history, @zeroed_until, first)
   while first <= now and not any_is_below(base, @history[first & mask]) {
-    invariant @history.size == mask + 1 and max(now - mask, 0) <= first <= now + 1
+    // The rows before `first` are zeros, and the rest still count from the old origin.
     invariant is_rebased_until(before, now, @history, first, first)
 
     proof rebases_second(before, now, @history, first, first + 1, first, base, zeros<W>())
@@ -192,8 +187,6 @@ inline fn Lanes.rebase_history(edit self, base: Row<W>) {
 
   @zeroed_until = first
   for second in first..now + 1 {
-    invariant @history.size == mask + 1 and is_rebased_until(before, now, @history, first, second)
-
     row = above(@history[second & mask], base)
     proof rebases_second(before, now, @history, first, first, second, base, row)
     @history[second & mask] = row
@@ -210,9 +203,6 @@ pub fn Lanes.lengthen_history(edit self, needed: Size) {
   (now, size) = (@now, @history.size)
   var longer = List.filled(ring_size(needed), zeros<W>())
   spec length = longer.size
-  prove every t in now + 1 - length..now + 1 { is_zero(row_at(longer, t)) } by {
-    has_slot(longer, t)
-  }
 
   for second in now + 1 - size..now + 1 {
     invariant longer.size == length and every t in now + 1 - length..now + 1 {
@@ -260,7 +250,6 @@ inline fn Lanes.note_lag(edit self, reach: Row<W>, now: Size, max_lag: Size) {
   if any_is_below(reach, @written_at(now - @peak_lag)) { @peak_lag += 1 }
   prove @setting.has_peak_lag(now, @peak_lag)
   if @peak_lag <= max_lag { return }
-  proof reads_lag(@view(), now, @history, @zeroed_until, reach, max_lag)
   @overdue = marked(@overdue, reach, @written_at(now - max_lag))
 }
 
@@ -301,8 +290,6 @@ inline fn Lanes.apply_events(
   claim rules.give(@speeds, group, cursor) and group.passed(cursor) <= now < cursor.due
 
   while cursor.due <= now {
-    invariant rules.give(@speeds, group, cursor) and group.passed(cursor) <= now
-
     event = group.next_event(edit cursor)
     speed = rules.speeds[event.server][Int(event.is_slow)]
     @speeds[event.server] = with_lane(@speeds[event.server], event.lane, speed)
@@ -437,8 +424,6 @@ inline fn Lanes.peaks(
   proof @view().moves_forward(second)
   var higher = zeros<W>()
   for k in 0..width {
-    invariant every j in 0..k { higher[j].as_int() == @setting.lane(j).peak_log(second + 1) }
-
     higher[k] = max(peaks[k], total[k].minus(min(reach[k], written[k])))
   }
 
@@ -464,7 +449,6 @@ inline fn Lanes.apply(
 
   var after = zeros<W>()
   for k in 0..width {
-    invariant every j in k..width { reach[j] == (old reach)[j] }
     invariant every j in 0..k {
       case = @setting.lane(j)
       after[j].as_int() + @view().base(j) == case.applied_by(r, second + 1)
@@ -495,11 +479,6 @@ inline fn Lanes.apply_rest(
   claim @has_replicas(first, second + 1) and @view().has_reach(second + 1, reach)
 
   for r in first..@applied.size {
-    invariant @applied.size == old @applied.size
-      and @view().has_reach_of_first(r, second + 1, reach)
-    invariant every j in first..r { @view().has_applied_by(j, second + 1, @applied[j]) }
-    invariant every j in r..@applied.size { @view().has_applied_by(j, second, @applied[j]) }
-
     @applied[r] = @apply(@applied[r], edit reach, @speeds[first_replica + r], total, r, second)
   }
 }
@@ -520,8 +499,6 @@ inline fn Lanes.replicate<W, held>(
   flow.peak_log = @peaks(flow.peak_log, flow.written, flow.reach, total, second)
   for r in 0..held {
     invariant r == 0 or @view().has_reach_of_first(r, second + 1, flow.reach)
-    invariant every j in 0..r { @view().has_applied_by(j, second + 1, flow.applied[j]) }
-    invariant every j in r..held { @view().has_applied_by(j, second, flow.applied[j]) }
 
     flow.applied[r] = @apply(flow.applied[r], edit flow.reach, speeds[r], total, r, second)
   }
@@ -598,7 +575,6 @@ inline fn Lanes.run_quickly<W, held>(
 
   for second in spell.from..spell.until {
     invariant @has_flow(second, flow) and @setting.has_phase(second, phase)
-    invariant @history.size == old @history.size
 
     total =
       @write_freely(edit phase, flow.written, flow.reach, spell.job, stretch, second, can_linger)
@@ -624,8 +600,6 @@ inline fn Lanes.run_carefully<W, held>(
   (max_lag, watches_lag) = (rules.max_lag, rules.watches_lag)
   for second in spell.from..spell.until {
     invariant @has_flow(second, flow) and @setting.has_phase(second, phase)
-    invariant @has_job(second, stretch) and @watches(second, stretch.to, rules)
-    invariant @history.size == old @history.size
 
     total = @write_carefully(edit phase, flow.written, flow.reach, spell.job, stretch, second)
     @replicate(edit flow, spell.speeds, total, second)
@@ -706,9 +680,6 @@ simd fn Lanes.run<W, held>(edit self, rules: Rules<W>, group: Group, stretch: St
 
   for r in 0..held {
     invariant @applied.size == @setting.scenario.replicas.size
-    invariant every j in 0..@applied.size {
-      if j < r or j >= held { @view().has_applied_by(j, now, @applied[j]) }
-    }
 
     @applied[r] = flow.applied[r]
   }

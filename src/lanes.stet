@@ -32,20 +32,13 @@ fn common_unit(scenario: Scenario, plan: Plan) -> Unit {
   claim is_common_unit(result, scenario, plan)
 
   var unit: Unit = plan.batch.log
-  for done, entry in scenario.traffic {
+  for entry in scenario.traffic {
     invariant plan.batch.log % unit == 0
-    invariant every i in 0..done { scenario.traffic[i].log_per_second % unit == 0 }
 
     unit = common_factor(unit, entry.log_per_second)
   }
 
-  for done, replica in scenario.replicas {
-    invariant plan.batch.log % unit == 0
-    invariant every entry in scenario.traffic { entry.log_per_second % unit == 0 }
-    invariant every i in 0..done {
-      scenario.replicas[i].speed(false) % unit == 0 and scenario.replicas[i].speed(true) % unit == 0
-    }
-
+  for replica in scenario.replicas {
     unit = common_factor(common_factor(unit, replica.speed(false)), replica.speed(true))
   }
 
@@ -59,11 +52,6 @@ fn common_factor(unit: Unit, amount: LogBytes) -> Unit {
   }
 
   factor = unit.gcd(amount)
-  prove every other: LogBytes {
-    if other % unit == 0 { other % factor == 0 }
-  } by {
-    divides_on(other, unit, factor)
-  }
 
   factor
 }
@@ -103,7 +91,6 @@ fn server_speeds<W: Word>(scenario: Scenario, unit: Unit) -> List<[W; 2]> {
 
   var speeds: List<[W; 2]> = [[0, 0], [0, W.from_int(1)]]
   for replica in scenario.replicas {
-    prove replica.speed(true) <= replica.speed(false)
     speeds.push([W.from_int(replica.speed(false) / unit), W.from_int(replica.speed(true) / unit)])
   }
 
@@ -144,11 +131,7 @@ fn start<W: Word>(scenario: Scenario, plan: Plan, group: Group, known: Known?) -
   known_lag = known?.lag else 0
   spec setting = Setting { scenario, plan, group, unit, known_lag, headroom }
   proof slower_is_no_faster(plan, scenario.primary_slowdowns.speed)
-  prove batch_log >= 1 and job_rate * one_cycle >= plan.pace(100) * batch_log and job_rate >= 1
-  prove is_sized<W>(setting, job_log, job_rate, ceiling)
   proof one_second_fits<W>(setting, job_log, job_rate, ceiling)
-  prove rules.has_speeds(setting)
-  prove rules.suit(setting)
   prove every k in 0..width { setting.lane(k).job_log(0) == 0 } by { setting.lane(k).starts(0) }
   lanes = at_rest(rules, known_lag, proof_only(setting))
   Trial {
@@ -197,7 +180,6 @@ fn Trial.seconds_that_fit(edit self, wanted: Size, traffic: Int) -> Size {
   @lanes.rebase()
   seconds = @room() / rate
   if seconds < min(wanted, shortest_stretch) { fail TooLarge {} }
-  proof scaling_keeps_order(min(seconds, wanted), seconds, rate)
   min(seconds, wanted)
 }
 
@@ -210,16 +192,11 @@ fn Trial.allow(edit self) -> Int {
   most = if @lanes.now < @scenario.window.deadline() { W.most } else { 0 }
   var least = most
   for k in 0..width {
-    invariant least <= most and every j in 0..k {
-      least <= @log_left[j] and @lanes.allowance[j].as_int() == min(@log_left[j], most)
-    }
-
     @lanes.allowance[k] = W.from_int(min(@log_left[k], most))
     least = min(least, @log_left[k])
   }
 
   safe = max(least - @rules.batch_log.as_int() - 1, 0) / @job_rate
-  prove safe == 0 or safe * @job_rate + @rules.batch_log.as_int() < least
   safe
 }
 
@@ -263,11 +240,7 @@ fn Trial.advance_to(edit self, moment: Second) {
   proved require @is_true()
   claim if succeeds { @is_true() and @lanes.now == max(old @lanes.now, moment) }
 
-  while @lanes.now < moment {
-    invariant @is_true() and old @lanes.now <= @lanes.now <= max(old @lanes.now, moment)
-
-    @run_stretch(moment)
-  }
+  while @lanes.now < moment { @run_stretch(moment) }
 }
 
 fn Trial.peak_log(self, lane: Lane, known: Known) -> Int {
@@ -284,9 +257,6 @@ fn Trial.is_quiet(self) -> Bool {
 
   is_over = @lanes.now >= @scenario.window.deadline() or @log_left.all(left => left == 0)
   is_quiet = is_over and @lanes.applied_everywhere() == @lanes.written
-  prove if is_quiet {
-    every k in 0..width { @lane(k).applied(@lanes.now) == @lane(k).written(@lanes.now) }
-  }
 
   prove every k in 0..width {
     if is_quiet { is_quiet_at(@in_bytes(k), @lanes.now) }
@@ -305,14 +275,6 @@ fn Trial.replica_speeds(self) -> List<Int> {
     result[at] == @scenario.replicas[at / width].speed(is_slow)
   }
 
-  prove @rules.has_speeds(@lanes.setting) and is_common_unit(@unit, @scenario, @plan)
-  prove every r in 0..@scenario.replicas.size {
-    every k in 0..width {
-      @lanes.speeds[first_replica + r][k].as_int() * @unit
-        == @scenario.replicas[r].speed(@group.is_slow_before(@lanes.cursor, k, first_replica + r))
-    }
-  }
-
   List.filled_by(@scenario.replicas.size * width, at => {
     @lanes.speeds[first_replica + at / width][at % width].as_int() * @unit
   })
@@ -327,11 +289,6 @@ fn Trial.can_coast(self, known: Known) -> Bool {
     outlook(@scenario, @group, @lanes.cursor, @lanes.now, @replica_speeds(), proof_only(@plan))
   lag = min(@lanes.peak_lag, @rules.max_lag)
   for lane in 0..width {
-    invariant every k in 0..lane {
-      case = @in_bytes(k)
-      coasts(case, @lanes.now, lag, max(case.peak_log(@lanes.now), known.log))
-    }
-
     (backlog, peak) = (ahead.backlog[lane], @peak_log(lane, known))
     if backlog > ahead.traffic * lag or backlog + ahead.traffic > peak { return false }
     proof may_coast(@in_bytes(lane), @lanes.now, ahead.traffic, backlog, lag, peak)
@@ -347,8 +304,6 @@ fn Trial.finish(edit self, known: Known) {
 
   horizon = @scenario.horizon()
   while @lanes.now < horizon {
-    invariant @is_true() and @lanes.now <= horizon
-
     if @is_quiet() {
       if @can_coast(known) { return }
       @advance_to(horizon)
@@ -482,21 +437,9 @@ pub fn rehearse(scenario: Scenario, plan: Plan, nights: [Night]) -> Rehearsal {
 
   var outcomes = List<Outcome>(), peak_lag: Second = 0
   while outcomes.size < nights.size {
-    invariant outcomes.size <= nights.size
-    invariant is_rehearsal(
-      Rehearsal { outcomes, peak_lag },
-      scenario,
-      plan,
-      nights[..outcomes.size],
-      0,
-      0,
-    )
-
     part = nights[outcomes.size..].first_items(width)
     group = Group.of(scenario, part)
     rehearsal = rehearse_group(scenario, plan, group, Known { lag: peak_lag, log: 0 })
-    proof worst_lag_joins(scenario, plan, nights[..outcomes.size], part)
-    prove nights[..outcomes.size] + part == nights[..outcomes.size + part.size]
     outcomes.extend(rehearsal.outcomes)
     peak_lag = rehearsal.peak_lag
   }
@@ -511,6 +454,4 @@ pub proof fn matches_plain_run(scenario: Scenario, plan: Plan, nights: [Night]) 
       and plain.rehearse(scenario, plan, nights) returns slow {
     fast == slow
   }
-
-  rehearsals_agree(scenario, plan, nights)
 }

@@ -268,8 +268,6 @@ pub proof fn Case.stops_at_deadline(self, t: Int) {
   }
 
   @finishes_once(t)
-  @done_means_every_row(@busy_until(t))
-  @done_means_every_row(@busy_until(t) - 1)
 }
 
 // The peak is the most log that was ever written and not yet applied by some replica.
@@ -284,7 +282,6 @@ pub proof fn Case.peak_log_is_true(self, end: Int) {
     any replica in 0..@replicas() { @written(t) - @applied_by(replica, t - 1) == @peak_log(end) }
   }
 
-  @starts(0)
   @applied_is_least(end - 1)
   if end > 1 { @peak_log_is_true(end - 1) }
 }

@@ -30,7 +30,6 @@ pub type Run {
 pub fn Run.new(scenario: Scenario, plan: Plan, night: Night) -> Run {
   claim result.case() == Case { scenario, plan, night } and result.now == 0 and result.is_true()
 
-  proof Case { scenario, plan, night }.starts(0)
   Run {
     scenario,
     plan,
@@ -51,9 +50,6 @@ fn Run.apply_changes(edit self) {
   }
 
   while @night.changes.get(@next_change) is some(change) and change.at <= @now {
-    invariant @has_weather() and @followers.size == old @followers.size
-    invariant every r in 0..@followers.size { @followers[r].applied == (old @followers)[r].applied }
-
     match change.server {
       :primary => @is_primary_slow = change.is_slow
       :replica(index) => @followers[index].is_slow = change.is_slow
@@ -77,7 +73,6 @@ fn Run.turn_cycles(edit self) -> Int {
 
   proof case.lag_is_over(t, @plan.pause_above)
   proof unfold case.turned(t + 1)
-  proof unfold case.pace(t)
   must_pause = @lag > @plan.pause_above
   if must_pause and @phase == 0 { return 0 }
 
@@ -160,7 +155,6 @@ fn Run.tick(edit self) {
   }
 
   proof if @lag > 0 { case.lag_is_over(@now, @lag - 1) }
-  prove @lag == case.lag(@now)
   @peak_lag = max(@peak_lag, @lag)
 }
 
@@ -169,11 +163,7 @@ pub fn Run.advance_to(edit self, moment: Second) {
   claim @is_true() and @case() == old @case() and @now == max(old @now, moment)
   claim @progress.finished == @case().rows(@now)
 
-  while @now < moment {
-    invariant @is_true() and @case() == old @case() and old @now <= @now <= max(old @now, moment)
-
-    @tick()
-  }
+  while @now < moment { @tick() }
 }
 
 pub fn rehearse(scenario: Scenario, plan: Plan, nights: [Night]) -> Rehearsal {

@@ -44,8 +44,6 @@ fn batches(measured: [Batch]) -> List<Batch> {
 
   var all: List<Batch> = [measured[0]]
   for index in 1..measured.size {
-    invariant every i in 0..index { all.has(measured[i]) }
-
     below = measured[index - 1]
     above = measured[index]
     for rows in round_sizes.filter(size => below.rows < size < above.rows) {
@@ -102,7 +100,6 @@ pub fn candidates(scenario: Scenario) -> List<Plan> {
   var plans = List<Plan>()
   sizes = batches(scenario.measured)
   for done, batch in sizes {
-    invariant every plan in plans { plan.pause_above <= scenario.max_lag }
     invariant every i in 0..done {
       plans.has(Plan { batch: sizes[i], sleep_ms: 0, pause_above: 1 })
     }

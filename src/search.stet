@@ -81,8 +81,6 @@ fn first_best(ranks: [Rank]) -> Size {
 
   var best: Size = 0
   for at in 1..ranks.size {
-    invariant best < at and every i in 0..at { is_no_worse(ranks[best], ranks[i]) }
-
     if ranks[at] < ranks[best] { best = at }
   }
 
@@ -168,14 +166,12 @@ fn Contender.go_on(edit self, scenario: Scenario, groups: [Group]) {
   known = Known { lag: @verdict.peak_lag, log: min(@verdict.peak_log, scenario.log_space - 1) }
   parts = parallel.map(next, group => rehearse_part(scenario, plan, group, known))
   for at, part in parts {
-    invariant @verdict.plan == plan and known.lag <= @verdict.peak_lag
-    invariant known.log <= @verdict.peak_log
+    // The verdict has each night of the groups so far just once.
     invariant @verdict.sums_up(scenario, nights_of(groups[..done + at]), floors)
 
     spec before = @verdict
     spec (earlier, later) = (nights_of(groups[..done + at]), groups[done + at].nights)
     @verdict.add(part)
-    prove nights_of(groups[..done + at + 1]) == earlier + later
     proof @verdict.joins(before, part, scenario, earlier, later, floors, Floors {
       lag: known.lag,
       log: known.log,

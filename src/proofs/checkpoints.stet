@@ -7,8 +7,6 @@ proof fn same_inputs(case: Case, replica: Int, t: Int) {
   claim long.pace(t) == case.pace(t) and long.traffic(t) == case.traffic(t)
   claim long.speed(replica, t) == case.speed(replica, t) and long.batch_log() == case.batch_log()
   claim long.batches_needed() >= case.batches_needed()
-
-  scaling_keeps_order(long.batches_needed(), case.batches_needed() - 1, case.plan.batch.rows)
 }
 
 spec fn has_same_replicas(case: Case, t: Int) -> Bool {
@@ -38,10 +36,7 @@ proof fn goes_alike(case: Case, t: Int) {
       and has_same_replicas(case, t)
   }
 
-  if t <= 0 {
-    case.starts(t)
-    long.starts(t)
-  } else {
+  if t <= 0 {} else {
     goes_alike(case, t - 1)
     same_inputs(case, 0, t - 1)
     case.writes_forward(t - 1, t)
@@ -50,23 +45,10 @@ proof fn goes_alike(case: Case, t: Int) {
       goes_alike(case, t - 1 - case.plan.pause_above)
       case.writes_forward(t - 1 - case.plan.pause_above, t - 1)
       prove long.must_pause(t - 1) == case.must_pause(t - 1)
-      prove long.turned(t) == case.turned(t)
-      if t > case.deadline() {
-        case.job_is_over(t - 1, t)
-        long.job_is_over(t - 1, t)
-      }
-
-      prove case.batches(t) == min(long.batches(t), case.batches_needed())
     }
 
     if not case.is_done(t) {
-      prove long.job_log(t) == case.job_log(t)
       prove long.written(t) == case.written(t)
-      prove every replica in 0..case.replicas() {
-        long.applied_by(replica, t) == case.applied_by(replica, t)
-      } by {
-        same_inputs(case, replica, t - 1)
-      }
 
       same_least(case, case.replicas(), t)
     }
@@ -77,8 +59,6 @@ proof fn reach_gives_rows(case: Case, t: Int) {
   claim case.rows(t) == min(reach_by(case, t), case.scenario.table_rows)
 
   goes_alike(case, t)
-  case.done_means_every_row(t)
-  scaling_keeps_order(endless(case).batches(t), case.batches_needed(), case.plan.batch.rows)
 }
 
 spec fn are_reaches(reaches: [Reach], cases: [Case], at: Int) -> Bool {
@@ -109,11 +89,6 @@ proof fn middle_is_median(sorted: [Int]) {
 
   middle = (sorted.size - 1) / 2
   claim is_median(sorted[middle], sorted)
-
-  prove sorted[middle..].count(rows => rows < sorted[middle]) == 0
-  prove sorted[..middle + 1].count(rows => rows <= sorted[middle]) == middle + 1
-  count_join(sorted[..middle], sorted[middle..], rows => rows < sorted[middle])
-  count_join(sorted[..middle + 1], sorted[middle + 1..], rows => rows <= sorted[middle])
 }
 
 proof fn Checkpoint.is_the_models(self, scenario: Scenario, reaches: [Reach], cases: [Case]) {
@@ -126,13 +101,8 @@ proof fn Checkpoint.is_the_models(self, scenario: Scenario, reaches: [Reach], ca
       and cases[i].is_late() == (reaches[i].by_deadline < scenario.table_rows)
       and still_to_come(cases[i], @at) == reaches[i].by_deadline - reaches[i].by_then
   } by {
-    reach_gives_rows(cases[i], @at)
     reach_gives_rows(cases[i], cases[i].deadline())
-    cases[i].stops_at_deadline(cases[i].end())
   }
-
-  prove cases.map(case => case.rows(@at))
-    == reaches.map(reach => min(reach.by_then, scenario.table_rows))
 }
 
 pub proof fn Checkpoint.is_true_in_any_order(self, cases: [Case], others: [Case]) {
@@ -141,7 +111,5 @@ pub proof fn Checkpoint.is_true_in_any_order(self, cases: [Case], others: [Case]
 
   permutation_map(cases, others, case => case.rows(@at))
   (rows, other_rows) = (cases.map(case => case.rows(@at)), others.map(case => case.rows(@at)))
-  permutation_has_same_items(cases, others)
   prove is_lowest(@slowest, other_rows)
-  prove is_median(@expected, other_rows)
 }

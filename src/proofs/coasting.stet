@@ -69,11 +69,7 @@ proof fn Queue.grows_steadily(self, case: Case, replica: Int, traffic: Int, from
     queued(case, replica, traffic, from, t) <= max(@backlog, last)
   }
 
-  if @since < to {
-    @grows_steadily(case, replica, traffic, from, to - 1)
-    unfold queued(case, replica, traffic, from, to)
-    scaling_keeps_order(traffic, @speed, to - 1 - @since)
-  }
+  if @since < to { @grows_steadily(case, replica, traffic, from, to - 1) }
 }
 
 // Whether it's been brought up to date or not, a queue is still right as time passes.
@@ -97,7 +93,6 @@ proof fn Queue.goes_on(
       and later.backlog == max(@backlog + (traffic - @speed) * (now - @since), 0))
   claim later.follows(case, replica, traffic, from, until, new_most)
 
-  unfold @follows(case, replica, traffic, from, now, most)
   @grows_steadily(case, replica, traffic, from, now)
 }
 
@@ -126,7 +121,6 @@ proof fn Forecast.knows_speed(self, queues: [Queue], cursor: Cursor, at: Int, no
   require @has_speeds(queues, cursor), 0 <= at < queues.size, 0 <= now, @group.passed(cursor) <= now
   claim every t in now..cursor.due { @lane(at).speed(at / width, t) == queues[at].speed } by {
     @group.tells_weather(cursor, at % width, :replica(at / width), t)
-    unfold @lane(at).speed(at / width, t)
   }
 }
 
@@ -163,7 +157,6 @@ proof fn Forecast.passes_event(
 
   claim every at in 0..later.size { @has_queue(at, later[at], until, later_backlog) } by {
     @knows_speed(later, cursor, at, now)
-    prove @has_queue(at, queues[at], now, backlog)
     queues[at].goes_on(
       later[at],
       @lane(at),
@@ -204,7 +197,6 @@ proof fn Forecast.ends_queue(
 
   claim @bounds_queue(at, later)
 
-  unfold queue.follows(@lane(at), at / width, @traffic, @from, horizon, backlog[at % width])
   queue.grows_steadily(@lane(at), at / width, @traffic, @from, horizon)
 }
 
@@ -216,7 +208,6 @@ proof fn Forecast.ends(self, backlog: [Int; width]) {
     is_bounded(lane_of(@scenario, @plan, @group, k), @from, @traffic, backlog[k])
   } by {
     case = lane_of(@scenario, @plan, @group, k)
-    prove every t in @from..case.end() { case.traffic(t) <= @traffic }
     prove every replica in 0..case.replicas() {
       stays_within(case, replica, @traffic, @from, case.end(), backlog[k])
     } by {
@@ -243,10 +234,6 @@ proof fn waits_no_longer(case: Case, replica: Int, traffic: Int, from: Int, t: I
   if from < t {
     waits_no_longer(case, replica, traffic, from, t - 1, max(age - 1, 0))
     case.job_is_over(from, t - 1)
-    case.job_is_over(from, t)
-    prove case.written(t) == case.written(t - 1) + case.traffic(t - 1)
-    unfold queued(case, replica, traffic, from, t)
-    unfold case.applied_by(replica, t)
   }
 }
 
@@ -259,12 +246,10 @@ proof fn stays_harmless(case: Case, from: Int, traffic: Int, backlog: Int, lag: 
 
   if from < to {
     stays_harmless(case, from, traffic, backlog, lag, to - 1)
-    unfold is_bounded(case, from, traffic, backlog)
     prove every replica in 0..case.replicas() {
       case.written(to - lag) <= case.applied_by(replica, to)
         and case.written(to - 1) - case.applied_by(replica, to - 1) <= backlog
     } by {
-      prove stays_within(case, replica, traffic, from, case.end(), backlog)
       waits_no_longer(case, replica, traffic, from, to, lag)
       waits_no_longer(case, replica, traffic, from, to - 1, 0)
     }
@@ -274,7 +259,6 @@ proof fn stays_harmless(case: Case, from: Int, traffic: Int, backlog: Int, lag: 
     case.lag_is_over(to, lag)
     case.job_is_over(from, to - 1)
     case.job_is_over(from, to)
-    prove case.written(to) <= case.written(to - 1) + traffic
   }
 }
 

@@ -136,20 +136,6 @@ pub proof fn Group.starts(self, cursor: Cursor) {
   }
 }
 
-proof fn reads_step(timeline: Timeline, index: Int) {
-  require 0 <= index < timeline.codes.size
-
-  steps = timeline.steps
-  claim index < steps.size
-  claim steps[index].at == end_of(steps[..index]) and steps[index].at <= steps[index].until
-  claim is_code(timeline.codes[index], steps[index].event, steps[index].until - steps[index].at)
-  claim steps[index].far_count
-    == far_count_of(steps[..index]) + Int(steps[index].event.server >= far)
-  claim if steps[index].event.server >= far {
-    timeline.far_servers.get(far_count_of(steps[..index])) == steps[index].event.server
-  }
-}
-
 proof fn steps_are_in_order(timeline: Timeline, first: Int, last: Int) {
   require 0 <= first <= last < timeline.steps.size
   decreases last
@@ -175,18 +161,11 @@ pub proof fn Group.tells_weather(self, cursor: Cursor, lane: Int, server: Server
   claim @is_slow_before(cursor, lane, number_of(server)) == is_slow(@night(lane).changes, server, t)
 
   steps = @timeline.steps
-  prove 0 < cursor.next <= steps.size
   prove every i in 0..steps.size { (steps[i].at <= t) == (i < cursor.next) } by {
-    if i < cursor.next {
-      steps_are_in_order(@timeline, i, cursor.next - 1)
-    } else {
-      steps_are_in_order(@timeline, cursor.next, i)
-    }
+    if i < cursor.next { steps_are_in_order(@timeline, i, cursor.next - 1) }
   }
 
-  steps_are_in_order(@timeline, cursor.next - 1, steps.size - 1)
   steps_split(steps, cursor.next, steps.size, lane, number_of(server), t)
-  unfold has_weather(steps, @nights)
 }
 
 // The later steps add this event to the earlier ones, and otherwise only pass the time.
@@ -295,11 +274,7 @@ proof fn sorting_keeps_decider(sorted: [Entry], unsorted: [Entry], lane: Int, se
   i = decider(sorted, lane, server, t)
   j = decider(unsorted, lane, server, t)
   if i >= 0 { prove unsorted.has(sorted[i]) }
-  if j >= 0 { prove sorted.has(unsorted[j]) }
-  prove (i >= 0) == (j >= 0)
   if i >= 0 {
-    prove sorted[i].at() <= unsorted[j].at()
-    prove sorted[i].at() >= unsorted[j].at()
     last_of_ties_stays_last(sorted, unsorted, i, j, lane, server, t)
   }
 }

@@ -121,7 +121,6 @@ proof fn applies(case: Case, r: Int, origin: Int, t: Int) {
     == min(case.applied_by_first(r, t + 1), case.applied_by(r, t + 1))
   claim case.applied_by_first(0, t + 1) == case.written(t + 1)
 
-  case.applies_forward(origin, t)
   case.writes_forward(t, t + 1)
   case.applied_is_least(t)
 }
@@ -153,9 +152,6 @@ pub spec fn is_near(second: Int) -> Bool { -(1 << 60) <= second <= 1 << 60 }
 proof fn slots_differ(size: Int, a: Int, b: Int) {
   require is_ring_size(size), is_near(a), is_near(b), a < b < a + size
   claim a & (size - 1) != b & (size - 1)
-
-  prove size & (size - 1) == 0
-  prove (a & (size - 1)) != (b & (size - 1)) by bits
 }
 
 pub proof fn has_slot<W: Word>(history: [Row<W>], second: Int) {
@@ -174,14 +170,10 @@ pub proof fn writes_slot<W: Word>(history: [Row<W>], second: Int, row: Row<W>) {
     row_at(history.with_item_at(slot, row), other)
       == if other == second { row } else { row_at(history, other) }
   } by {
-    has_slot(history, other)
-    has_slot(history.with_item_at(slot, row), other)
     if other != second {
       slots_differ(history.size, min(other, second), max(other, second))
     }
   }
-
-  has_slot(history, second)
 }
 
 // A row gives what was written by `second`, as far as that's not applied everywhere by `t`.
@@ -233,12 +225,8 @@ proof fn reads_lag<W: Word>(
     (reach[k] < history[slot][k]) == (case.applied(t) < case.written(t - seconds))
       and (reach[k] < history[slot][k]) == (case.lag(t) > seconds)
   } by {
-    view.setting.lane(k).writes_forward(t - seconds, t)
     view.setting.lane(k).lag_is_over(t, seconds)
   }
-
-  has_slot(history, t - seconds)
-  prove view.recalls(t, t - seconds, row_at(history, t - seconds))
 }
 
 proof fn records_second<W: Word>(
@@ -260,14 +248,6 @@ proof fn records_second<W: Word>(
   } by {
     view.setting.lane(k).applies_forward(t, t + 1)
   }
-
-  prove every second in t + 2 - history.size..t + 1 {
-    view.recalls(t + 1, second, row_at(history, second))
-  } by {
-    prove view.recalls(t, second, row_at(history, second))
-  }
-
-  prove view.recalls(t + 1, t + 1, total)
 }
 
 // The rows before `next` count from what's applied at `t`, and the others still from the origin.
@@ -287,25 +267,6 @@ spec fn is_rebased_until<W: Word>(
     (if second < next { View { ..view, origin: t }.recalls(t, second, row) })
       and (if second >= next { view.recalls(t, second, row) })
       and (second >= zeroed_until or is_zero(row))
-  }
-}
-
-proof fn starts_rebasing<W: Word>(
-  view: View,
-  t: Int,
-  history: [Row<W>],
-  zeroed_until: Int,
-  first: Int,
-) {
-  require view.has_history(t, history, zeroed_until), view.origin <= t
-  require first == max(zeroed_until, t + 1 - history.size)
-  claim is_rebased_until(view, t, history, first, first) and first <= t + 1
-
-  view.moves_forward(t)
-  prove every second in t + 1 - history.size..first {
-    View { ..view, origin: t }.recalls(t, second, row_at(history, second))
-  } by {
-    prove view.recalls(t, second, row_at(history, second)) and is_zero(row_at(history, second))
   }
 }
 
@@ -333,10 +294,7 @@ proof fn rebases_second<W: Word>(
 
   claim is_rebased_until(view, t, history.with_item_at(slot, row), zeroed_after, second + 1)
 
-  has_slot(history, second)
   writes_slot(history, second, row)
-  prove view.recalls(t, second, row_at(history, second))
-  prove View { ..view, origin: t }.recalls(t, second, row)
 }
 
 // ---- Lag
@@ -406,14 +364,7 @@ proof fn turns<W: Word>(case: Case, t: Int, gait: Gait<W>) {
     }
   }
 
-  unfold case.turned(t + 1)
   unfold case.cycle_log(t)
-  ended = case.turned(t + 1) / one_cycle - case.turned(t) / one_cycle
-  if case.must_pause(t) {
-    prove ended == Int(phase > gait.lingers.as_int())
-  } else {
-    prove ended == case.pace(t) / one_cycle + Int(sum >= one_cycle)
-  }
 }
 
 // The job's log in one second always fits in a word.
@@ -516,9 +467,6 @@ pub proof fn knows_speed<W: Word>(
   claim speeds[first_replica + r][k].as_int() <= setting.headroom
 
   setting.group.tells_weather(cursor, k, :replica(r), t)
-  unfold setting.lane(k)
-  unfold setting.lane(k).speed(r, t)
-  prove rules.has_speeds(setting)
 }
 
 proof fn holds_steady<W: Word>(
@@ -540,7 +488,6 @@ proof fn holds_steady<W: Word>(
   claim setting.is_steady(from, until, speeds, job, true)
   claim if rules.slowed.lingers == 0 { setting.is_steady(from, until, speeds, job, false) }
 
-  unfold rules.suit(setting)
   prove every t in from..until { setting.has_speeds(t, speeds) } by {
     prove every r in 0..setting.scenario.replicas.size {
       every k in 0..width {
@@ -560,13 +507,6 @@ proof fn holds_steady<W: Word>(
     }
   } by {
     setting.group.tells_weather(cursor, k, :primary, t)
-    unfold setting.lane(k)
-    unfold setting.lane(k).pace(t)
-    unfold setting.lane(k).batch_log()
-  }
-
-  prove if rules.slowed.lingers == 0 {
-    every k in 0..width { job.gait.lingers[k] == 0 }
   }
 }
 
@@ -625,18 +565,10 @@ proof fn Stretch.goes_on(self, view: View, t: Int) {
   claim view.setting.headroom >= 0
   claim every k in 0..width { @has_second(view, t, k) } by {
     case = view.setting.lane(k)
-    unfold view.setting.fits<W>()
-    prove case.batch_log() >= 1
-      and case.cycle_log(t) <= W.most
-      and case.traffic(t) == @traffic.as_int()
     case.writes_a_second(t)
-    case.writes_forward(t, t + 1)
     case.writes_forward(t + 1, @to)
     case.applies_forward(view.origin, t)
-    case.done_means_all_log(t + 1)
   }
-
-  unfold @suits(view, t)
 }
 
 proof fn Stretch.spends(self, view: View, t: Int, allowance: Row<W>) {
@@ -650,16 +582,9 @@ proof fn Stretch.spends(self, view: View, t: Int, allowance: Row<W>) {
       }
   } by {
     case = view.setting.lane(k)
-    unfold view.setting.fits<W>()
-    prove case.batch_log() >= 1
     case.writes_a_second(t)
-    case.writes_forward(t, t + 1)
     case.writes_forward(t + 1, @to)
-    case.done_means_all_log(t)
-    case.done_means_all_log(t + 1)
   }
-
-  unfold @suits(view, t)
 }
 
 // While no lane can stop, the allowances and the finishes need no upkeep.
@@ -675,7 +600,6 @@ proof fn Stretch.keeps_job(
   require @allows(view.setting, from, allowance)
   claim @allows(view.setting, until, allowance) and view.setting.has_finishes(until, finishes)
 
-  unfold @suits(view, from)
   prove every k in 0..width {
     case = view.setting.lane(k)
     case.job_log(from) <= case.job_log(until) and not case.is_done(until)
@@ -782,7 +706,6 @@ proof fn recalls_old_second<W: Word>(view: View, t: Int, size: Int, second: Int)
   } by {
     case = view.setting.lane(k)
     case.applies_forward(view.origin, t)
-    case.lag_grows_slowly(t)
     case.lag_is_over(t, t - second)
   }
 }

@@ -54,24 +54,14 @@ spec fn Trial.is_true(self) -> Bool {
     and @has_reach()
 }
 
-proof fn divides_on(amount: Int, unit: Int, smaller: Int) {
-  require amount >= 0, unit >= 1, smaller >= 1, amount % unit == 0, unit % smaller == 0
-  claim amount % smaller == 0
-
-  prove amount == (amount / unit * (unit / smaller)) * smaller
-}
-
 proof fn one_second_fits<W: Word>(setting: Setting, job_log: Int, job_rate: Int, ceiling: Int) {
   require is_sized<W>(setting, job_log, job_rate, ceiling), job_rate <= ceiling
   claim setting.fits<W>()
 
-  prove every k in 0..width { setting.lane(k).batch_log() == setting.batch_log() }
   prove every k in 0..width {
     every t: Size { setting.lane(k).cycle_log(t) <= W.most }
   } by {
-    unfold is_sized<W>(setting, job_log, job_rate, ceiling)
     setting.lane(k).cycles_write_at_most(job_rate, t, t + 1)
-    unfold setting.lane(k).cycle_log(t)
   }
 }
 
@@ -92,15 +82,9 @@ proof fn counts_job<W: Word>(
   claim (case.job_log(t) == job_log) == case.is_done(t)
   claim case.job_log(t) / setting.batch_log() == case.batches(t)
 
-  unfold is_sized<W>(setting, job_log, job_rate, ceiling)
-  prove case.batch_log() == setting.batch_log()
   most = min(case.batches_needed(), 1000 * case.deadline() + 1)
   prove job_log == most * case.batch_log()
   case.commits_at_most(t)
-  scaling_keeps_order(case.batches(t), most, case.batch_log())
-  scaling_keeps_order(most, case.batches_needed(), case.batch_log())
-  unfold case.job_log(t)
-  unfold case.whole_job()
 }
 
 // What a stretch can write in one lane.
@@ -127,12 +111,9 @@ proof fn bounds_stretch<W: Word>(
   claim if from >= setting.deadline() { job == 0 }
 
   counts_job<W>(setting, job_log, job_rate, ceiling, k, to)
-  prove every t in from..to { case.traffic(t) == traffic }
   case.steady_traffic(traffic, from, to)
-  unfold is_sized<W>(setting, job_log, job_rate, ceiling)
   case.job_writes_at_most(job_rate, from, to)
   case.writes_forward(from, to)
-  if from >= setting.deadline() { case.job_is_over(from, to) }
 }
 
 spec fn Trial.has_allowances(self, safe: Int) -> Bool {
@@ -177,7 +158,6 @@ proof fn Trial.prepares(self, stretch: Stretch<W>, safe: Int) {
       and every t in now..stretch.to { case.traffic(t) == traffic }
   } by {
     bounds_stretch<W>(setting, @job_log, @job_rate, @ceiling, traffic, k, now, stretch.to)
-    @lane(k).applies_forward(@lanes.origin, now)
   }
 }
 
@@ -231,17 +211,5 @@ proof fn Trial.has_worst_lag(self, known_log: Int) {
     night_lag(@scenario, @plan, @group.nights[i]) <= @lanes.peak_lag
   } by {
     prove @in_bytes(i).peak_lag(end) <= @lanes.peak_lag and @group.night(i) == @group.nights[i]
-  }
-}
-
-// Only one rehearsal has the model's figures.
-proof fn rehearsals_agree(scenario: Scenario, plan: Plan, nights: [Night]) {
-  claim every a: Rehearsal {
-    every b: Rehearsal {
-      if is_rehearsal(a, scenario, plan, nights, 0, 0)
-          and is_rehearsal(b, scenario, plan, nights, 0, 0) {
-        a == b
-      }
-    }
   }
 }

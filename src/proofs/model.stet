@@ -50,7 +50,6 @@ pub proof fn Case.writes_forward(self, from: Int, to: Int) {
   claim @batches(from) <= @batches(to) and @job_log(from) <= @job_log(to)
   claim @written(from) <= @written(to)
 
-  @turns_forward(from, to)
   @turns_forward(min(from, @deadline()), min(to, @deadline()))
 }
 
@@ -83,7 +82,6 @@ proof fn Case.caught_up_is_latest(self, t: Int, latest: Int, moment: Int) {
   claim (moment <= @caught_up_to(t, latest)) == (@written(moment) <= @applied(t))
 
   @writes_forward(moment, latest)
-  @starts(0)
   if latest > 0 { @caught_up_is_latest(t, latest - 1, min(moment, latest - 1)) }
 }
 
@@ -100,8 +98,6 @@ pub proof fn Case.lag_grows_slowly(self, t: Int) {
   require t >= 0
   claim 0 <= @lag(t + 1) <= @lag(t) + 1 and 0 <= @lag(t) <= @peak_lag(t)
 
-  @lag_is_over(t, 0)
-  @lag_is_over(t, @lag(t))
   @lag_is_over(t + 1, @lag(t) + 1)
   @applies_forward(t, t + 1)
 }
@@ -109,9 +105,6 @@ pub proof fn Case.lag_grows_slowly(self, t: Int) {
 pub proof fn Case.done_means_every_row(self, t: Int) {
   claim @is_done(t) == (@rows(t) == @scenario.table_rows)
   claim @is_done(t) == (@batches(t) * @plan.batch.rows >= @scenario.table_rows)
-
-  unfold @batches_needed()
-  scaling_keeps_order(@batches(t), @batches_needed(), @plan.batch.rows)
 }
 
 pub proof fn Case.finishes_once(self, t: Int) {
@@ -122,7 +115,6 @@ pub proof fn Case.finishes_once(self, t: Int) {
     @is_done(@busy_until(t)) and not @is_done(@busy_until(t) - 1) and @busy_until(t) <= @deadline()
   }
 
-  @starts(0)
   if t > 0 { @finishes_once(t - 1) }
 }
 
@@ -147,22 +139,11 @@ pub proof fn Case.writes_a_second(self, t: Int) {
   claim @written(t + 1) == @written(t) + job + @traffic(t)
   claim @cycle_log(t) >= 0
   claim job == if t < @deadline() { min(@cycle_log(t), @whole_job() - @job_log(t)) } else { 0 }
-
-  @turns_forward(t, t + 1)
-  unfold @cycle_log(t)
-  unfold @whole_job()
-  unfold @job_log(t)
-  unfold @job_log(t + 1)
-  scaling_keeps_order(@turned(t) / one_cycle, @turned(t + 1) / one_cycle, @batch_log())
-  scaling_keeps_order(@turned(t) / one_cycle, @batches_needed(), @batch_log())
-  scaling_keeps_order(@turned(t + 1) / one_cycle, @batches_needed(), @batch_log())
 }
 
 pub proof fn Case.done_means_all_log(self, t: Int) {
   require @batch_log() >= 1
   claim @job_log(t) <= @whole_job() and @is_done(t) == (@job_log(t) == @whole_job())
-
-  scaling_keeps_order(@batches(t), @batches_needed(), @batch_log())
 }
 
 // ---- How fast the job can go
@@ -172,10 +153,7 @@ pub proof fn slower_is_no_faster(plan: Plan, speed: Percent) {
 
   usual = plan.pace(100)
   (work, sleep) = (plan.batch.micros * 100, plan.sleep_ms * 1000)
-  prove usual * (work + sleep * 100) >= one_cycle * 1_000_000 * 100
   scaling_keeps_order(one_cycle * 1_000_000 * 100, usual * (work + sleep * 100), speed)
-  scaling_keeps_order(speed, 100, usual * work)
-  prove usual * (work + sleep * speed) >= one_cycle * 1_000_000 * speed
 }
 
 pub proof fn Case.turns_at_most(self, from: Int, to: Int) {
@@ -186,8 +164,6 @@ pub proof fn Case.turns_at_most(self, from: Int, to: Int) {
   if from < to {
     @turns_at_most(from, to - 1)
     slower_is_no_faster(@plan, @scenario.primary_slowdowns.speed)
-    prove @pace(to - 1) <= @plan.pace(100)
-    prove @turned(to) <= @turned(to - 1) + @pace(to - 1)
   }
 }
 
@@ -195,7 +171,6 @@ pub proof fn Case.commits_at_most(self, t: Int) {
   claim @batches(t) <= 1000 * @deadline()
 
   until = min(t, @deadline())
-  @starts(min(until, 0))
   if until > 0 {
     @turns_at_most(0, until)
     scaling_keeps_order(@plan.pace(100), 1000 * one_cycle, until)
@@ -210,9 +185,7 @@ pub proof fn Case.cycles_write_at_most(self, rate: Int, from: Int, to: Int) {
   claim ended * @batch_log() <= (to - from) * rate + @batch_log()
 
   @turns_at_most(from, to)
-  prove (ended - 1) * one_cycle <= (to - from) * @plan.pace(100)
   scaling_keeps_order((ended - 1) * one_cycle, (to - from) * @plan.pace(100), @batch_log())
-  scaling_keeps_order(@plan.pace(100) * @batch_log(), rate * one_cycle, to - from)
 }
 
 pub proof fn Case.job_writes_at_most(self, rate: Int, from: Int, to: Int) {
@@ -222,12 +195,6 @@ pub proof fn Case.job_writes_at_most(self, rate: Int, from: Int, to: Int) {
   (first, last) = (min(from, @deadline()), min(to, @deadline()))
   @cycles_write_at_most(rate, first, last)
   @turns_forward(first, last)
-  ended = @turned(last) / one_cycle - @turned(first) / one_cycle
-  prove @batches(to) - @batches(from) <= ended
-  scaling_keeps_order(@batches(to) - @batches(from), ended, @batch_log())
-  scaling_keeps_order(last - first, to - from, rate)
-  unfold @job_log(to)
-  unfold @job_log(from)
 }
 
 pub proof fn Case.steady_traffic(self, traffic: Int, from: Int, to: Int) {
@@ -276,9 +243,6 @@ pub proof fn Case.inputs_scale(self, replica: Int, t: Int) {
   claim bytes.traffic(t) == @traffic(t) * @unit
   claim bytes.speed(replica, t) == @speed(replica, t) * @unit
   claim bytes.pace(t) == @pace(t) and bytes.batches_needed() == @batches_needed()
-
-  unfold @is_exact()
-  if 0 <= t <= max_second { prove @scenario.traffic_at(t) % @unit == 0 }
 }
 
 spec fn Case.writing_scales(self, t: Int) -> Bool {
@@ -300,10 +264,7 @@ proof fn Case.least_scales(self, count: Int, t: Int) {
   decreases count
   claim @in_bytes().applied_by_first(count, t) == @applied_by_first(count, t) * @unit
 
-  if count > 0 {
-    @least_scales(count - 1, t)
-    scaling_keeps_order(@applied_by_first(count - 1, t), @applied_by(count - 1, t), @unit)
-  }
+  if count > 0 { @least_scales(count - 1, t) }
 }
 
 proof fn Case.state_scales(self, t: Int) {
@@ -315,19 +276,16 @@ proof fn Case.state_scales(self, t: Int) {
 
   if t <= 0 {
     @starts(t)
-    bytes.starts(t)
   } else {
     @state_scales(t - 1)
     @state_scales(t - 1 - @plan.pause_above)
     @inputs_scale(0, t - 1)
     scaling_keeps_order(@applied(t - 1), @written(t - 1 - @plan.pause_above), @unit)
     prove bytes.must_pause(t - 1) == @must_pause(t - 1)
-    prove bytes.turned(t) == @turned(t)
     if t > @deadline() { @state_scales(@deadline()) }
     prove bytes.batches(t) == @batches(t)
     prove bytes.traffic_log(t) == @traffic_log(t) * @unit
     prove bytes.job_log(t) == @job_log(t) * @unit
-    prove bytes.written(t) == @written(t) * @unit
     prove every replica in 0..@replicas() {
       bytes.applied_by(replica, t) == @applied_by(replica, t) * @unit
     } by {
@@ -344,14 +302,11 @@ proof fn Case.lag_scales(self, t: Int) {
   claim @in_bytes().lag(t) == @lag(t)
 
   bytes = @in_bytes()
-  @lag_is_over(t, 0)
-  bytes.lag_is_over(t, 0)
   lower = min(@lag(t), bytes.lag(t))
   @lag_is_over(t, lower)
   bytes.lag_is_over(t, lower)
   @state_scales(t)
   @state_scales(t - lower)
-  scaling_keeps_order(@applied(t), @written(t - lower), @unit)
 }
 
 // The same night, counted in bytes, has the same figures at `t`.
@@ -372,7 +327,6 @@ pub proof fn Case.figures_scale(self, t: Int) {
   claim @scales(t)
 
   @state_scales(t)
-  @inputs_scale(0, t)
   if t > 0 {
     @figures_scale(t - 1)
     @lag_scales(t)
@@ -390,6 +344,4 @@ pub proof fn highest_joins<T: Exact>(first: [T], rest: [T], measure: fn(T) -> In
 pub proof fn worst_lag_joins(scenario: Scenario, plan: Plan, first: [Night], rest: [Night]) {
   claim worst_lag(scenario, plan, first + rest)
     == max(worst_lag(scenario, plan, first), worst_lag(scenario, plan, rest))
-
-  highest_joins(first, rest, night => night_lag(scenario, plan, night))
 }

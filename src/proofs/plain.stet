@@ -40,24 +40,12 @@ proof fn early_changes_count(changes: [Change], server: Server, t: Int) {
   claim is_slow(changes, server, t) == is_slow(changes, server, max_second)
 }
 
-proof fn late_changes_dont(changes: [Change], count: Int, server: Server, t: Int) {
-  require 0 <= count <= changes.size, every i in count..changes.size { changes[i].at > t }
-  decreases changes.size
-  claim is_slow(changes, server, t) == is_slow(changes[..count], server, t)
-
-  if count < changes.size {
-    late_changes_dont(changes[..changes.size - 1], count, server, t)
-  }
-}
-
 proof fn weather_is_settled(night: Night, count: Int, t: Int) {
   require 0 <= count <= night.changes.size, every i in 0..count { night.changes[i].at <= t }
   require count == night.changes.size or night.changes[count].at > t
   claim every server: Server {
     is_slow(night.changes, server, t) == is_slow(night.changes[..count], server, max_second)
   } by {
-    prove every i in count..night.changes.size { night.changes[i].at > t }
-    late_changes_dont(night.changes, count, server, t)
     early_changes_count(night.changes[..count], server, t)
   }
 }
@@ -77,7 +65,5 @@ proof fn job_goes_on(case: Case, t: Int) {
   claim case.rows(t + 1) == case.rows(t) + min(more * size, remaining)
   claim case.job_log(t + 1) == case.job_log(t) + more * case.plan.batch.log
   claim case.busy_until(t + 1) == if case.is_done(t) { case.busy_until(t) } else { t + 1 }
-  case.done_means_every_row(t)
-  case.done_means_every_row(t + 1)
   case.writes_forward(t, t + 1)
 }

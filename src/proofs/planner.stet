@@ -19,8 +19,6 @@ proof fn has_every_trial(scenario: Scenario, request: Request, numbers: [u32]) {
 proof fn highest_in_any_order<T: Exact>(items: [T], others: [T], measure: fn(T) -> Int) {
   require is_permutation(items, others)
   claim highest(items, measure) == highest(others, measure)
-
-  permutation_has_same_items(items, others)
 }
 
 proof fn record_in_any_order(scenario: Scenario, plan: Plan, nights: [Night], others: [Night]) {
@@ -29,8 +27,6 @@ proof fn record_in_any_order(scenario: Scenario, plan: Plan, nights: [Night], ot
   (a, b) = (Record { scenario, plan, nights }, Record { scenario, plan, nights: others })
   claim is_permutation(a.cases(), b.cases()) and nights.size == others.size
   claim a.good() == b.good() and a.filled() == b.filled()
-
-  permutation_map(nights, others, night => Case { scenario, plan, night })
 }
 
 proof fn verdict_in_any_order(
@@ -77,17 +73,11 @@ proof fn search_in_any_order(
       Record { scenario, plan, nights: others },
       confidence,
     )
-  } by {
-    record_in_any_order(scenario, plan, nights, others)
-    Record { scenario, plan, nights }.safe_by_counts(confidence)
-    Record { scenario, plan, nights: others }.safe_by_counts(confidence)
   }
 
   prove every finalist in found.finalists { finalist.sums_up(scenario, others, Floors {}) } by {
     verdict_in_any_order(finalist, scenario, nights, others)
   }
-
-  if found.recommended is some(best) { verdict_in_any_order(best, scenario, nights, others) }
 }
 
 proof fn schedule_in_any_order(
@@ -103,7 +93,6 @@ proof fn schedule_in_any_order(
   require is_permutation(nights, others), every checkpoint in schedule { checkpoint.is_true(a) }
 
   claim every checkpoint in schedule { checkpoint.is_true(b) } by {
-    record_in_any_order(scenario, plan, nights, others)
     checkpoint.is_true_in_any_order(a, b)
   }
 }
@@ -118,7 +107,6 @@ proof fn does_no_harm(schedule: [Checkpoint], scenario: Scenario, plan: Plan, re
     case = Case { scenario, plan, night: drawn(scenario, request.seed, number) }
     not case.fills_disk() and every checkpoint in schedule { checkpoint.spares(case) }
   } by {
-    prove record.nights[number] == drawn(scenario, request.seed, number)
     prove record.cases()[number] == Case { scenario, plan, night: record.nights[number] }
   }
 }

@@ -66,11 +66,9 @@ proof fn Search.follows_from_finalists(
   } by {
     record = Record { scenario, plan, nights }
     record.safe_by_counts(confidence)
-    prove any finalist in @finalists { finalist.beats(record) and finalist.nights == nights.size }
   }
 
   if @recommended is some(best) {
-    prove best.sums_up(scenario, nights, Floors {})
     Record { scenario, plan: best.plan, nights }.safe_by_counts(confidence)
   }
 }

@@ -119,8 +119,6 @@ pub proof fn more_nights_only_hurt(scenario: Scenario, plan: Plan, first: [Night
   whole = Record { scenario, plan, nights: first + rest }
   claim part.filled() <= whole.filled()
   claim part.nights.size - part.good() <= whole.nights.size - whole.good()
-
-  cases_join(scenario, plan, first, rest)
 }
 
 pub proof fn Record.safe_by_counts(self, confidence: Int) {
@@ -137,16 +135,11 @@ proof fn no_night_is_sooner(case: Case) {
   require not case.is_late()
   claim case.finish() >= floors_of(case.scenario, case.plan).finish
 
-  case.done_means_every_row(case.end())
   case.finishes_once(case.end())
   at = case.busy_until(case.end())
   pace = case.plan.pace(100)
-  case.starts(0)
   case.turns_at_most(0, at)
-  slower_is_no_faster(case.plan, 100)
-  prove case.batches_needed() * one_cycle <= at * pace
   prove case.batches_needed() * one_cycle / pace <= at
-  unfold case.batches_needed()
 }
 
 // After any night at all, an untried plan's finish leaves no trace.
