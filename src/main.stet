@@ -5,8 +5,8 @@ import io
 import system
 import ./input { PositiveTime }
 import ./planner { NightCount, Request }
-import ./verdicts { Confidence }
 import ./units { Span }
+import ./verdicts { Confidence }
 
 // Rehearses a large database rewrite, and recommends a batch size and a throttle.
 data Options {

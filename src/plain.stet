@@ -1,4 +1,4 @@
-// The plain run: one night, one second at a time. It defines what a rehearsal means.
+// The plain run: one night, one second at a time. It's src/model.stet in a form that runs.
 import ./model { Case, is_rehearsal }
 import ./nights { Change, Night, Server, is_slow }
 import ./outcome { Outcome, Progress, Rehearsal }

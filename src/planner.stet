@@ -12,8 +12,8 @@ import ./plain
 import ./plans { Plan }
 import ./report
 import ./scenario { PositiveSeconds, Scenario }
-import ./verdicts { Confidence, Floors, Record, Verdict }
 import ./search { Search }
+import ./verdicts { Confidence, Floors, Record, Verdict }
 
 part proofs/planner
 

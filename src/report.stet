@@ -2,8 +2,8 @@
 import unicode
 import ./checkpoints { Checkpoint }
 import ./scenario { Scenario, Second }
-import ./verdicts { Confidence, Verdict }
 import ./units { bytes_text, clock_text, seconds_text }
+import ./verdicts { Confidence, Verdict }
 
 fn clock_at(scenario: Scenario, second: Second) -> Text {
   clock_text(scenario.window.opens + second)
