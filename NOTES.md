@@ -15,8 +15,11 @@
 3. I'm never recommended a plan that filled the log disk in any trial.
 4. The deadline for abandoning the job always leaves my stated rollback time.
 5. A recommended plan finished by that deadline, with no replica too far behind, on as many nights
-   as I asked for. If there is such a plan, I'm given one.
+   as I asked for. If any plan that was considered is like that, and never filled the disk, I'm
+   given one.
 6. No checkpoint tells me to abandon a night that, in rehearsal, went on to finish.
+7. The figures beside a plan are that plan's, over every night that I asked for, each counted once.
+8. The log that I'm shown is the most that was ever waiting, and no work is done after the deadline.
 
 ## Other rules
 - A night is simulated a second at a time. The job starts as the window opens, with every replica

@@ -84,27 +84,51 @@ None of this changes the report. It gains least when many plans fail on about as
 replica falls hours behind.
 
 ## What's proved and what's tested
-Proved:
-- Rows finished plus rows remaining equal the table's size on every night, both in the SIMD lanes
-  and in the plain run.
-- The chosen plan is safe by its own counts of nights, and so no full disk was counted against it.
-  If the best plan of any batch size is safe, one is chosen.
-- A plain search, which rehearses every plan on every night, chooses a plan that's safe by the
-  lanes' results for all of those nights, if there is one. The command doesn't run that search.
-- The deadline plus the rollback time is the window's length. The last checkpoint is that deadline,
-  and none is later.
-- Given each night's progress, "Abandon below" stops no night that went on to finish, and stops
-  every job that no night's pace could finish. Collecting that progress is only tested.
+[src/model.stet](src/model.stet) says in formulas what a night means: the rows, the log and the lag
+at each second. "On a night" below means by those formulas. The main claims are on `decide` in
+[src/planner.stet](src/planner.stet), and the reasoning is in src/proofs/.
 
-Checked on every run: the recommended plan is run again by the plain run on the 16 nights that look
-hardest, and the command stops without a report if its results differ from the lanes'.
+Proved of the command itself, for every scenario and every option:
+- The recommended plan fills the log disk on none of the nights, and goes well on as many as you
+  asked for.
+- If any of the plans that it lists is safe, one is recommended, and no safe plan goes well more
+  often. The list always has every measured batch size.
+- Each of the seed's nights counts once, whatever order they're rehearsed in.
+- The counts and the worst finish, lag and log that go into the report are those of the plan that
+  they're given for, over all of the nights. No plan fills the disk less often than its batch size's
+  line in the table, or as often with more good nights.
+- "Expected" and "Slowest night" are the median and the least of the nights' rows.
+- "Abandon below" stops no night that went on to finish, and stops every job that no night's pace
+  could finish.
+- The last checkpoint leaves exactly the rollback time, none is later, and it abandons any job that
+  hasn't finished.
+- What's printed is the report of those findings. Unless it's lost, the exit code says whether it
+  recommends a plan.
+
+Proved of a rehearsal:
+- The SIMD lanes and the plain run (src/plain.stet) give the same rows finished, rows remaining,
+  finish, lag and log, which are the model's. That covers the 32-bit sums, the skipped tests, the
+  peaks that are known from other nights, and ending a night early.
+- Rows finished plus rows remaining equal the table's size.
+- No row is rewritten after the deadline, and the job writes no log then.
+- The peak of log is the most that was ever written and not yet applied by the slowest replica. A
+  night is too far behind just when a replica lacked log that was older than the limit.
+
+The proofs are about runs that reach their report. They don't rule out a panic or running out of
+memory, and they take the compiler and the processor on trust.
+
+Checked on every run that recommends a plan: it's run again on the 16 nights that look hardest, by
+the lanes and by the plain run, and the command stops without a report if they differ. That's a
+check on the build and the machine, since the proofs cover every night.
 
 Only tested:
-- That the command's search finds what the plain search does. That includes adding up a plan's
-  counts over every night, and never dropping a plan that would have won.
-- That the lanes (src/lanes.stet) match the plain run (src/plain.stet) on other plans and nights.
-- That the plain run gets time, lag and log right, and does no work after the deadline. It's
-  compared with nights that were worked out by hand.
-- Reading the file, listing the plans, drawing the slowdowns, ranking the safe plans and printing.
+- That there is a report, even with numbers at the ends of their ranges.
+- That the model is a fair account of a night. The plain run is compared with nights that were
+  worked out by hand.
+- Which plan wins among those that went well as often. The command's search is compared with one
+  that rehearses every plan on every night.
+- Reading the file, choosing the sleeps, thresholds and in-between sizes to list, and drawing the
+  slowdowns from the seed.
+- The report's wording: that each figure has the right label, and is rounded as it should be.
 
 A rehearsal is only as good as its measurements. [NOTES.md](NOTES.md) says what it assumes.
