@@ -112,6 +112,25 @@ fn Run.applied_everywhere(self) -> Int {
   @followers.min_by(follower => follower.applied)?.applied else panic("there's always a replica")
 }
 
+// The age of the oldest change that isn't `applied`, which is known to be at most `most`.
+fn lag_within(most: Second, written: [Int], applied: Int, case: ProofOnly<Case>) -> Second {
+  spec end = written.size - 1
+  proved require end >= 0 and every t in 0..written.size { written[t] == case.written(t) }
+  proved require applied == case.applied(end) and case.lag(end) <= most <= end
+  claim result == case.lag(end)
+
+  var lag = most
+  while lag > 0 and written[written.size - lag] <= applied {
+    invariant case.lag(end) <= lag <= end
+
+    proof case.lag_is_over(end, lag - 1)
+    lag -= 1
+  }
+
+  proof case.lag_is_over(end, max(lag - 1, 0))
+  lag
+}
+
 fn Run.tick(edit self) {
   spec case = old @case()
   spec t = old @now
@@ -142,19 +161,10 @@ fn Run.tick(edit self) {
     follower.applied = min(follower.applied + replica.speed(follower.is_slow), total)
   }
 
-  // The lag is the age of the oldest change that some replica lacks.
-  applied = @applied_everywhere()
-  @lag += 1
-  prove applied == case.applied(t + 1)
+  prove @applied_everywhere() == case.applied(t + 1)
   proof case.lag_grows_slowly(t)
-  while @lag > 0 and @written[@now - @lag + 1] <= applied {
-    invariant case.lag(@now) <= @lag <= @now
-
-    proof case.lag_is_over(@now, @lag - 1)
-    @lag -= 1
-  }
-
-  proof if @lag > 0 { case.lag_is_over(@now, @lag - 1) }
+  proof case.lag_is_over(t, 0)
+  @lag = lag_within(@lag + 1, @written, @applied_everywhere(), proof_only(case))
   @peak_lag = max(@peak_lag, @lag)
 }
 
