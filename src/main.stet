@@ -39,7 +39,10 @@ fn main() -> u8 {
     last planner.answer returned answer and bytes == answer.text
   }
 
-  // Unless the output was lost, the exit code says whether that answer has a plan.
+  claim never uses Stdout except [io.write_stdout, cli.read, cli.report]
+
+  // Unless the output was lost, that answer was printed, and the exit code says if it has a plan.
+  claim result == 3 or planner.answer never called or io.write_stdout returned _
   claim every planner.answer returned answer {
     result == 3 or result == if answer.has_plan { 0 } else { 1 }
   }
