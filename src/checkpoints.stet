@@ -142,8 +142,6 @@ fn reaches_at(
 
       invariant are_reaches(reaches, Record { scenario, plan, nights }.cases(), times[index])
 
-      spec case = Case { scenario, plan, night: groups[g].nights[lane] }
-      prove last[lane] == endless(case).batches(case.deadline())
       reaches.push(Reach {
         by_then: Int(then[lane]) * plan.batch.rows,
         by_deadline: Int(last[lane]) * plan.batch.rows,

@@ -171,10 +171,7 @@ pub proof fn Case.commits_at_most(self, t: Int) {
   claim @batches(t) <= 1000 * @deadline()
 
   until = min(t, @deadline())
-  if until > 0 {
-    @turns_at_most(0, until)
-    scaling_keeps_order(@plan.pace(100), 1000 * one_cycle, until)
-  }
+  if until > 0 { @turns_at_most(0, until) }
 }
 
 // In n seconds, the job's cycles write at most n times its rate, and one batch more.
@@ -194,7 +191,6 @@ pub proof fn Case.job_writes_at_most(self, rate: Int, from: Int, to: Int) {
 
   (first, last) = (min(from, @deadline()), min(to, @deadline()))
   @cycles_write_at_most(rate, first, last)
-  @turns_forward(first, last)
 }
 
 pub proof fn Case.steady_traffic(self, traffic: Int, from: Int, to: Int) {
@@ -330,7 +326,6 @@ pub proof fn Case.figures_scale(self, t: Int) {
   if t > 0 {
     @figures_scale(t - 1)
     @lag_scales(t)
-    scaling_keeps_order(@peak_log(t - 1), @written(t) - @applied(t - 1), @unit)
   }
 }
 

@@ -35,18 +35,11 @@ pub spec fn Run.is_true(self) -> Bool {
     and @peak_log == case.peak_log(@now)
 }
 
-proof fn early_changes_count(changes: [Change], server: Server, t: Int) {
-  require every change in changes { change.at <= t }
-  claim is_slow(changes, server, t) == is_slow(changes, server, max_second)
-}
-
 proof fn weather_is_settled(night: Night, count: Int, t: Int) {
   require 0 <= count <= night.changes.size, every i in 0..count { night.changes[i].at <= t }
   require count == night.changes.size or night.changes[count].at > t
   claim every server: Server {
     is_slow(night.changes, server, t) == is_slow(night.changes[..count], server, max_second)
-  } by {
-    early_changes_count(night.changes[..count], server, t)
   }
 }
 
