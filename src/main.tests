@@ -56,6 +56,21 @@ test "a longer rollback or a smaller disk leaves no plan" with scenarios {
   })
 }
 
+test "a job that only finishes if it uses all of the lag limit is given a plan" with scenarios {
+  // The job needs every second, so it can't pause. It leaves the replica 750 bytes behind, which
+  // is under 4 seconds of log.
+  input = steady
+    .replace(`"rollback": "1m"`, `"rollback": "70s"`)
+    .replace(`"applies_per_second": "1kB"`, `"applies_per_second": "195"`)
+  with_tool(() => {
+    ran = run_command("- --nights 2", input: input)
+    expect ran.exit_code == 0
+    expect ran.stdout.contains("Pause       while any replica is more than 4s behind")
+    expect ran.stdout.contains("Finish      23:59:50, for a deadline of 23:59:50")
+    expect ran.stdout.contains("Lag         4s, for a limit of 4s")
+  })
+}
+
 test "the seed chooses the nights, and the confidence how many may go badly" with scenarios {
   // Now a server stalls for up to 5 seconds, which is sometimes more than the lag limit.
   input = steady.replace(": 100 }", ": 0 }").replace(`"log_space": "1kB"`, `"log_space": "1MB"`)
