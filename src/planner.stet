@@ -72,6 +72,14 @@ pub fn decide(scenario: Scenario, request: Request) -> Findings {
       and every checkpoint in result.schedule { checkpoint.at <= last.at }
   }
 
+  // Nobody is turned away who could just run a measured batch flat out, up to the lag limit.
+  claim every batch in scenario.measured {
+    plan = Plan { batch, sleep_ms: 0, pause_above: scenario.max_lag }
+    if Record { scenario, plan, nights: trials }.is_safe(request.confidence) {
+      result.search.recommended is not none
+    }
+  }
+
   // Every figure is the model's, with each night counted once, and a safe plan is found if any is.
   claim result.plans == candidates.size
   claim result.search.has_finalists(scenario, candidates, trials)

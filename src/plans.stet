@@ -96,6 +96,15 @@ pub fn candidates(scenario: Scenario) -> List<Plan> {
   // Every measured batch is tried with no sleep at all.
   claim every batch in scenario.measured { result.has(Plan { batch, sleep_ms: 0, pause_above: 1 }) }
 
+  // Whatever lag within the limit it has to be allowed, it's tried with that much or a little more.
+  claim every batch in scenario.measured {
+    every lag in 1..=scenario.max_lag {
+      any plan in result {
+        plan.batch == batch and plan.sleep_ms == 0 and lag <= plan.pause_above <= 3 * lag
+      }
+    }
+  }
+
   thresholds = pause_thresholds.filter(threshold => threshold <= scenario.max_lag)
   var plans = List<Plan>()
   sizes = batches(scenario.measured)
