@@ -63,7 +63,7 @@ rows, a batch at most a billion, and a batch or a second at most 100GB of log.
 ## How it chooses
 It tries the measured batch sizes and the round ones between them, whose costs it interpolates. Each
 gets up to ten sleeps, which spread the job over up to 95% of the time before the deadline, and pause
-thresholds from 1s to 1h that are within the lag limit.
+thresholds from 1s up to the lag limit itself. Settings between those aren't tried.
 
 A night *goes well* if the job finishes by the deadline and no replica passes the lag limit. A plan
 is *safe* if it never fills the log disk and enough nights go well. Of the safe plans, it takes the
@@ -92,7 +92,9 @@ Proved of the command itself, for every scenario and every option:
 - The recommended plan fills the log disk on none of the nights, and goes well on as many as you
   asked for.
 - If any of the plans that it lists is safe, one is recommended, and no safe plan goes well more
-  often. The list always has every measured batch size.
+  often. The list has every measured batch size with no sleep, at a threshold within a factor of
+  three of any that you could choose. So you get a plan if a measured size is safe when it's run
+  flat out, pausing only beyond the lag limit.
 - Each of the seed's nights counts once, whatever order they're rehearsed in.
 - The counts and the worst finish, lag and log that go into the report are those of the plan that
   they're given for, over all of the nights. No plan fills the disk less often than its batch size's

@@ -11,7 +11,7 @@ fn with_tool(scene: fn()) {
 
 test "a plan that works is printed with its checkpoints" with scenarios {
   stdout = """
-    Rehearsed 4 plans on 2 nights, from seed 1.
+    Rehearsed 8 plans on 2 nights, from seed 1.
 
     Recommended settings
       Batch size  10 rows

@@ -29,7 +29,22 @@ pub fn Plan.pace(self, speed: Percent) -> Pace {
 // percentages of the time before the deadline. 0 stands for no sleep at all.
 const stretches: List<Percent> = [0, 20, 35, 50, 60, 70, 80, 85, 90, 95]
 
-const pause_thresholds: List<PositiveSeconds> = [1, 5, 15, 30, 60, 120, 300, 900, 1800, 3600]
+const round_thresholds: List<PositiveSeconds> = [
+  1,
+  5,
+  15,
+  30,
+  60,
+  120,
+  300,
+  900,
+  1800,
+  3600,
+  2 * 3600,
+  4 * 3600,
+  8 * 3600,
+  16 * 3600,
+]
 
 // The value at `rows` on the line from `below` to `above`, rounded up.
 fn interpolate(below: Batch, above: Batch, rows: BatchRows, cost: fn(Batch) -> Int) -> Int {
@@ -76,6 +91,19 @@ fn sleeps(scenario: Scenario, batch: Batch) -> List<SleepMs> {
   all
 }
 
+// The round ones below the lag limit, and the limit itself, which never pauses a night that goes
+// well.
+fn pause_thresholds(max_lag: PositiveSeconds) -> List<PositiveSeconds> {
+  claim every threshold in result { threshold <= max_lag }
+  claim every lag in 1..=max_lag {
+    any threshold in result { lag <= threshold <= 3 * lag }
+  }
+
+  claim result.has(1)
+
+  round_thresholds.filter(threshold => threshold < max_lag) + [max_lag]
+}
+
 fn throttles(batch: Batch, sleep_times: [SleepMs], thresholds: [PositiveSeconds]) -> List<Plan> {
   claim every plan in result { thresholds.has(plan.pause_above) }
   claim every sleep_ms in sleep_times {
@@ -105,12 +133,14 @@ pub fn candidates(scenario: Scenario) -> List<Plan> {
     }
   }
 
-  thresholds = pause_thresholds.filter(threshold => threshold <= scenario.max_lag)
+  thresholds = pause_thresholds(scenario.max_lag)
   var plans = List<Plan>()
   sizes = batches(scenario.measured)
   for done, batch in sizes {
     invariant every i in 0..done {
-      plans.has(Plan { batch: sizes[i], sleep_ms: 0, pause_above: 1 })
+      every pause_above in thresholds {
+        plans.has(Plan { batch: sizes[i], sleep_ms: 0, pause_above })
+      }
     }
 
     plans.append(throttles(batch, sleeps(scenario, batch), thresholds))

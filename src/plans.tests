@@ -39,6 +39,13 @@ test "sleeps spread the job over the time before the deadline" {
   expect sleeps(scenario, scenario.measured[0]) == [0, 100, 200, 300, 350, 400, 450]
 }
 
+test pause_thresholds {
+  1   => [1]
+  4   => [1, 4]
+  5   => [1, 5]
+  600 => [1, 5, 15, 30, 60, 120, 300, 600]
+}
+
 test "every sleep is tried with every pause rule that's within the lag limit" {
   plans = candidates(samples.small())
   expect plans.size == 7 * 3

@@ -30,3 +30,8 @@ expect_text 'That leaves 45m to roll back before the window closes at 06:00.'
 sed 's/"12GB"/"100MB"/' "$example" > small-disk.json
 expect_exit 1 "$PROGRAM" small-disk.json --nights 32 --confidence 1
 expect_text 'No plan is recommended.'
+
+# This replica has to fall hours behind, which the lag limit allows.
+sed 's/"5m"/"8h"/; s/"12GB"/"1TB"/; s/"32MB"/"18MB"/' "$example" > slow-replica.json
+expect_exit 0 "$PROGRAM" slow-replica.json --nights 32
+expect_text 'They went well on 32 of 32 nights.'

@@ -9,12 +9,20 @@ expect_text() {
   grep -qF -- "$1" out || { echo "expected '$1', but got: $(cat out)"; exit 1; }
 }
 
-# The replica applies next to nothing. So the job writes 100TB a second until it pauses an hour in,
-# and traffic adds 100GB a second for two days.
-code=0
-"$PROGRAM" "$limits" --nights 17 > out || code=$?
-[ "$code" = 1 ] || { echo "expected exit code 1, but got $code"; exit 1; }
-expect_text '0ms     1h     0    17      17          0    late  48h1s  377.4PB'
+expect_refusal() {
+  code=0
+  "$PROGRAM" - --nights 17 > out || code=$?
+  [ "$code" = 1 ] || { echo "expected exit code 1, but got $code"; exit 1; }
+}
+
+# The replica applies next to nothing. So the job writes 100TB a second for 80,000 seconds, and
+# traffic adds 100GB a second for two days.
+expect_refusal < "$limits"
+expect_text '0ms    24h     0     0      17          0  22:13:19  48h1s  8.0EB'
+
+# With a lag limit of an hour, the job pauses an hour in, and traffic goes on for 25 hours.
+sed 's/"max_lag": "24h"/"max_lag": "1h"/' "$limits" | expect_refusal
+expect_text '0ms     1h     0    17      17          0    late  25h1s  369.1PB'
 
 # With a byte to a batch and a replica that keeps up, it takes 80,000 seconds.
 sed 's/"100GB"/"1B"/; s/"applies_per_second": "1"/"applies_per_second": "100GB"/' "$limits" \
