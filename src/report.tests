@@ -30,6 +30,12 @@ test "a recommendation owns up to its bad nights" {
     """
 }
 
+test "one row and one night are singular" {
+  plan = Plan { ..verdict.plan, batch: Batch { ..verdict.plan.batch, rows: 1 } }
+  text = recommendation(samples.small(), Verdict { ..verdict, plan, nights: 1, good: 1 })
+  expect text.contains("Batch size  1 row\n") and text.contains("on 1 of 1 night.")
+}
+
 test "the timetable ends with the deadline and the rollback time" {
   checkpoints = [
     Checkpoint { at: 60, expected: 800, slowest: 600, abandon_below: 0 },
