@@ -24,6 +24,7 @@ pub fn heading(plans: Size, nights: Size, seed: Int) -> Text {
 
 pub fn recommendation(scenario: Scenario, best: Verdict) -> Text {
   plan = best.plan
+  nights = best.nights.with_noun("night", "nights")
   sleep = if plan.sleep_ms == 0 { "none" } else { "{plan.sleep_ms}ms before each batch" }
   finish = if best.late == 0 {
     latest_finish(scenario, best)
@@ -33,11 +34,11 @@ pub fn recommendation(scenario: Scenario, best: Verdict) -> Text {
 
   """
     Recommended settings
-      Batch size  {plan.batch.rows.with_commas()} rows
+      Batch size  {plan.batch.rows.with_noun("row", "rows")}
       Sleep       {sleep}
       Pause       while any replica is more than {seconds_text(plan.pause_above)} behind
 
-    They went well on {best.good.with_commas()} of {best.nights.with_commas()} nights. At worst:
+    They went well on {best.good.with_commas()} of {nights}. At worst:
       Finish      {finish}, for a deadline of {clock_at(scenario, scenario.window.deadline())}
       Lag         {seconds_text(best.peak_lag)}, for a limit of {seconds_text(scenario.max_lag)}
       Log         {bytes_text(best.peak_log)}, in a space of {bytes_text(scenario.log_space)}
