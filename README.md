@@ -91,6 +91,8 @@ at each second. "On a night" below means by those formulas. The main claims are 
 Proved of the command itself, for every scenario and every option:
 - The recommended plan fills the log disk on none of the nights, and goes well on as many as you
   asked for.
+- Its batch size is one that you measured, with your costs, or lies between two of yours and is
+  given no less time and log than the line between them.
 - If any of the plans that it lists is safe, one is recommended, and no safe plan goes well more
   often. The list has every measured batch size with no sleep, at a threshold within a factor of
   three of any that you could choose. So you get a plan if a measured size is safe when it's run

@@ -64,6 +64,11 @@ pub fn decide(scenario: Scenario, request: Request) -> Findings {
     }
   }
 
+  // Nor does it only seem safe because its batches were taken to be cheaper than they are.
+  claim if result.search.recommended is some(best) {
+    plans.is_backed_by(best.plan.batch, scenario.measured)
+  }
+
   // The last checkpoint abandons any job that hasn't finished, and leaves the rollback time.
   claim if result.search.recommended is not none {
     result.schedule.last() is some(last)

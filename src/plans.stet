@@ -53,9 +53,25 @@ fn interpolate(below: Batch, above: Batch, rows: BatchRows, cost: fn(Batch) -> I
   Int((total + span - 1) / span)
 }
 
+// Whether a batch's size is between two others', and it costs no less than the line between them.
+spec fn is_between(batch: Batch, below: Batch, above: Batch) -> Bool {
+  (gone, left) = (batch.rows - below.rows, above.rows - batch.rows)
+  gone > 0
+    and left > 0
+    and (batch.micros - below.micros) * left >= (above.micros - batch.micros) * gone
+    and (batch.log - below.log) * left >= (above.log - batch.log) * gone
+}
+
+// Whether a batch was measured, or takes its costs from the measurements on each side of it.
+pub spec fn is_backed_by(batch: Batch, measured: [Batch]) -> Bool {
+  measured.has(batch)
+    or any i in 1..measured.size { is_between(batch, measured[i - 1], measured[i]) }
+}
+
 // The measured sizes, and the round ones between them. Nothing is guessed outside their range.
 fn batches(measured: [Batch]) -> List<Batch> {
   claim every batch in measured { result.has(batch) }
+  claim every batch in result { is_backed_by(batch, measured) }
 
   var all: List<Batch> = [measured[0]]
   for index in 1..measured.size {
@@ -105,7 +121,7 @@ fn pause_thresholds(max_lag: PositiveSeconds) -> List<PositiveSeconds> {
 }
 
 fn throttles(batch: Batch, sleep_times: [SleepMs], thresholds: [PositiveSeconds]) -> List<Plan> {
-  claim every plan in result { thresholds.has(plan.pause_above) }
+  claim every plan in result { plan.batch == batch and thresholds.has(plan.pause_above) }
   claim every sleep_ms in sleep_times {
     every pause_above in thresholds { result.has(Plan { batch, sleep_ms, pause_above }) }
   }
@@ -120,6 +136,9 @@ fn throttles(batch: Batch, sleep_times: [SleepMs], thresholds: [PositiveSeconds]
 pub fn candidates(scenario: Scenario) -> List<Plan> {
   // There's always a plan to rehearse, and none waits for more lag than the limit before it pauses.
   claim result.size > 0 and every plan in result { plan.pause_above <= scenario.max_lag }
+
+  // No plan is rehearsed as if its batches were cheaper than the measurements say.
+  claim every plan in result { is_backed_by(plan.batch, scenario.measured) }
 
   // Every measured batch is tried with no sleep at all.
   claim every batch in scenario.measured { result.has(Plan { batch, sleep_ms: 0, pause_above: 1 }) }
