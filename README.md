@@ -106,8 +106,8 @@ Proved of the command itself, for every scenario and every option:
   could finish.
 - The last checkpoint leaves exactly the rollback time, none is later, and it abandons any job that
   hasn't finished.
-- What's printed is the report of those findings. Unless it's lost, the exit code says whether it
-  recommends a plan.
+- What's printed is the report of those findings. The exit code says whether it recommends a plan,
+  and is 3 only if the report was lost. A scenario that can't be read exits with 2.
 
 Proved of a rehearsal:
 - The SIMD lanes and the plain run (src/plain.stet) give the same rows finished, rows remaining,

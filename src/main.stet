@@ -41,10 +41,13 @@ fn main() -> u8 {
 
   claim never uses Stdout except [io.write_stdout, cli.read, cli.report]
 
-  // Unless the output was lost, that answer was printed, and the exit code says if it has a plan.
-  claim result == 3 or planner.answer never called or io.write_stdout returned _
+  // A scenario that could be read gets an answer. Any other exits with 2.
+  claim after input.parse(_) returned _ { planner.answer called and io.write_stdout called }
+  claim not (cli.read returned _) or planner.answer called or result == 2
+
+  // The exit code says whether the answer has a plan, and is 3 just when it couldn't be printed.
   claim every planner.answer returned answer {
-    result == 3 or result == if answer.has_plan { 0 } else { 1 }
+    result == if not (io.write_stdout returned _) { 3 } else if answer.has_plan { 0 } else { 1 }
   }
 
   options = cli.read<Options>("backfill") catch e { return cli.report(e) }
