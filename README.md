@@ -104,8 +104,8 @@ Proved of the command itself, for every scenario and every option:
 - "Expected" and "Slowest night" are the median and the least of the nights' rows.
 - "Abandon below" stops no night that went on to finish, and stops every job that no night's pace
   could finish.
-- The last checkpoint leaves exactly the rollback time, none is later, and it abandons any job that
-  hasn't finished.
+- Checkpoints come as often as you asked. The last leaves exactly the rollback time, none is later,
+  and it abandons any job that hasn't finished.
 - What's printed is the report of those findings. The exit code says whether it recommends a plan,
   and is 3 only if the report was lost. A scenario that can't be read exits with 2.
 

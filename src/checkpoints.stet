@@ -62,7 +62,14 @@ pub spec fn Checkpoint.is_true(self, cases: [Case]) -> Bool {
 // One night's rows at a checkpoint and at the deadline, had the table been too large to finish.
 data Reach { by_then: Rows, by_deadline: Rows } where by_then <= by_deadline
 
+// Whether these times come one interval apart from the start, until the deadline cuts one short.
+pub spec fn keeps_interval(times: [Int], interval: Int, deadline: Int) -> Bool {
+  (times.size - 1) * interval < deadline
+    and every i in 0..times.size { times[i] == min((i + 1) * interval, deadline) }
+}
+
 fn moments(window: Window, interval: PositiveSeconds) -> List<PositiveSeconds> {
+  claim keeps_interval(result.map(at => Int(at)), interval, window.deadline())
   claim result.size > 0 and result[result.size - 1] + window.rollback == window.length
   claim every at in result { at + window.rollback <= window.length }
 
@@ -166,6 +173,7 @@ pub fn schedule(
     and result[result.size - 1].at + scenario.window.rollback == scenario.window.length
   claim every each in result { each.at + scenario.window.rollback <= scenario.window.length }
   claim every each in result { each.is_true(cases) }
+  claim keeps_interval(result.map(each => Int(each.at)), interval, scenario.window.deadline())
 
   // At the deadline, any job that hasn't finished is abandoned.
   claim result[result.size - 1].abandon_below == scenario.table_rows

@@ -77,6 +77,12 @@ pub fn decide(scenario: Scenario, request: Request) -> Findings {
       and every checkpoint in result.schedule { checkpoint.at <= last.at }
   }
 
+  // The checkpoints come as often as was asked.
+  claim if result.search.recommended is not none {
+    times = result.schedule.map(checkpoint => Int(checkpoint.at))
+    checkpoints.keeps_interval(times, request.interval, scenario.window.deadline())
+  }
+
   // Nobody is turned away who could just run a measured batch flat out, up to the lag limit.
   claim every batch in scenario.measured {
     plan = Plan { batch, sleep_ms: 0, pause_above: scenario.max_lag }
