@@ -128,7 +128,7 @@ check on the build and the machine, since the proofs cover every night.
 Only tested:
 - That there is a report, even with numbers at the ends of their ranges.
 - That the model is a fair account of a night. The plain run is compared with nights that were
-  worked out by hand.
+  worked out by hand, and with a job that's acted out a batch at a time on a steady primary.
 - Which plan wins among those that went well as often. The command's search is compared with one
   that rehearses every plan on every night.
 - Reading the file, choosing the sleeps, thresholds and in-between sizes to list, and drawing the

@@ -1,4 +1,6 @@
-// Every number here was worked out by hand.
+// The plain run against nights worked out by hand, and then against a job that's acted out.
+import ./nights as weather
+import ./plans as settings
 import ./samples
 import ./scenario { Batch, Replica, Slowdowns, Traffic, Window }
 
@@ -97,4 +99,80 @@ test "lag that the last batch causes after the window closes still counts" {
   plan = Plan { ..flat_out, batch: Batch { rows: 10, micros: 10_000_000, log: 21_000 } }
   expect outcome_of(scenario, plan, calm)
     is Outcome { finished_at: some(10), was_too_far_behind: true, .. }
+}
+
+// Log that a replica has yet to apply, from the second that starts at `at`.
+type Waiting { at: Int, bytes: Int }
+
+fn apply_oldest(edit queue: Deque<Waiting>, bytes: Int) {
+  var left = bytes
+  while left > 0 and queue.pop_front() is some(oldest) {
+    if oldest.bytes > left {
+      queue.push_front(Waiting { ..oldest, bytes: oldest.bytes - left })
+    }
+
+    left -= oldest.bytes
+  }
+}
+
+// A night as README.md and NOTES.md tell it, without the model's paces and running totals. Each
+// cycle ends at its own microsecond, and each replica has a queue. The primary keeps one speed.
+fn acted_out(scenario: Scenario, plan: Plan, night: Night, cycle_micros: Int) -> Rehearsal {
+  var progress = Progress.new(scenario.table_rows), finished_at: Second? = none
+  var queues = scenario.replicas.map(_ => Deque<Waiting>())
+  var is_slowed = scenario.replicas.map(_ => false)
+  var commit_at: Int? = none, lag = 0, peak_lag = 0, peak_log = 0
+  for now in 0..scenario.horizon() {
+    for change in night.changes {
+      if change.at == now and change.server is :replica(r) { is_slowed[r] = change.is_slow }
+    }
+
+    var log: Int = scenario.traffic_at(now)
+    may_start = lag <= plan.pause_above
+    if commit_at is none and may_start { commit_at = now * 1_000_000 + cycle_micros }
+    end = min(now + 1, scenario.window.deadline()) * 1_000_000
+    while progress.remaining > 0 and commit_at is some(at) and at <= end {
+      progress.rewrite(plan.batch.rows)
+      log += plan.batch.log
+      if progress.remaining == 0 { finished_at = now + 1 }
+      commit_at = if may_start { at + cycle_micros } else { none }
+    }
+
+    lag = 0
+    for r, edit queue in queues {
+      if log > 0 { queue.push_back(Waiting { at: now, bytes: log }) }
+      peak_log = max(peak_log, queue.map(waiting => waiting.bytes).sum())
+      apply_oldest(edit queue, scenario.replicas[r].speed(is_slowed[r]))
+      if queue.first() is some(oldest) { lag = max(lag, now + 1 - oldest.at) }
+    }
+
+    peak_lag = max(peak_lag, lag)
+  }
+
+  was_too_far_behind = peak_lag > scenario.max_lag
+  Rehearsal {
+    outcomes: [Outcome { progress, finished_at, peak_log, was_too_far_behind }],
+    peak_lag,
+  }
+}
+
+test "the plain run is what comes of acting the job out" (
+  seed: Int,
+  choice: u8,
+  is_primary_slow: Bool,
+) {
+  scenario = Scenario { ..samples.contested(seed), primary_slowdowns: samples.halving }
+  plans = settings.candidates(scenario)
+  listed = plans[choice % plans.size]
+
+  // With these odd microseconds, no cycle ends exactly on a second. NOTES.md lets one that does go
+  // either way.
+  plan = Plan { ..listed, batch: Batch { ..listed.batch, micros: listed.batch.micros + 137 } }
+  cycle_micros = plan.batch.micros * (1 + Int(is_primary_slow)) + plan.sleep_ms * 1000
+  night = Night {
+    changes: [Change { at: 0, server: :primary, is_slow: is_primary_slow }]
+      + weather.draw_one(scenario, seed, 0).changes.filter(change => change.server is not :primary),
+  }
+
+  expect rehearse(scenario, plan, [night]) == acted_out(scenario, plan, night, cycle_micros)
 }
