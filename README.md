@@ -37,10 +37,11 @@ fewer than "Abandon below", no rehearsed night's pace from then on would meet th
 |-|-|-|
 | `--nights N` | 500 | Nights to rehearse. Time and memory grow in step with it. |
 | `--confidence N` | 99 | The percentage of nights that must go well |
-| `--every TIME` | 30m | The time between checkpoints |
+| `--every TIME` | 30m | The time between checkpoints. Each takes 4 bytes for every night. |
 | `--seed N` | 1 | Chooses the slowdowns. The same seed gives the same report. |
 
-It exits with 0 if it recommends a plan, 1 if none is safe, 2 for bad input and 3 if output was lost.
+It exits with 0 if it recommends a plan, 1 if none that it tried is safe, 2 for bad input and 3 if
+output was lost. A panic exits with 101, and running out of memory with 102.
 
 ## The scenario
 Copy [examples/billion.json](examples/billion.json), and name your file, or `-` for standard input.
@@ -57,17 +58,22 @@ Copy [examples/billion.json](examples/billion.json), and name your file, or `-` 
 | `primary_slowdowns` | Optional. Like `slowdowns`, it has the average `gap` between them, the `longest` one, and the `speed_percent` that's left. Both default to 1h, 2m and 50. |
 
 Times are at most 24h, and whole seconds, except that a batch's may be as short as 1ms. MB is a
-power of 1,000 and MiB a power of 1,024. So that totals fit in 64 bits, a table has at most 10^18
-rows, a batch at most a billion, and a batch or a second at most 100GB of log.
+power of 1,000 and MiB a power of 1,024. Sizes are always in bytes, even if they're written Mb. So
+that totals fit in 64 bits, a table has at most 10^18 rows, a batch at most a billion, and a batch
+or a second at most 100GB of log.
 
 ## How it chooses
 It tries the measured batch sizes and the round ones between them, whose costs it interpolates. Each
-gets up to ten sleeps, which spread the job over up to 95% of the time before the deadline, and pause
-thresholds from 1s up to the lag limit itself. Settings between those aren't tried.
+gets up to ten sleeps, which spread the job over up to 95% of the time before the deadline, and
+pause thresholds from 1s up to the lag limit itself. Settings between those aren't tried.
 
 A night *goes well* if the job finishes by the deadline and no replica passes the lag limit. A plan
 is *safe* if it never fills the log disk and enough nights go well. Of the safe plans, it takes the
 one with the most good nights, and then the most room under its tightest limit of time, lag or log.
+
+A night is watched until the window closes, or the lag limit has passed since the deadline if that's
+later. A replica may still be behind then. If heavy traffic follows, add the same time to the
+window's `length` and its `rollback`, which watches for longer and keeps the deadline.
 
 ## How it's fast
 [examples/hourly.json](examples/hourly.json) has 371 plans and five replicas. With `--nights 5000
@@ -85,8 +91,9 @@ replica falls hours behind.
 
 ## What's proved and what's tested
 [src/model.stet](src/model.stet) says in formulas what a night means: the rows, the log and the lag
-at each second. "On a night" below means by those formulas. The main claims are on `decide` in
-[src/planner.stet](src/planner.stet), and the reasoning is in src/proofs/.
+at each second. "On a night" below means by those formulas, for as long as the night is watched.
+The main claims are on `decide` in [src/planner.stet](src/planner.stet), and the reasoning is in
+src/proofs/.
 
 Proved of the command itself, for every scenario and every option:
 - The recommended plan fills the log disk on none of the nights, and goes well on as many as you
@@ -131,8 +138,8 @@ Only tested:
   worked out by hand, and with a job that's acted out a batch at a time on a steady primary.
 - Which plan wins among those that went well as often. The command's search is compared with one
   that rehearses every plan on every night.
-- Reading the file, choosing the sleeps, thresholds and in-between sizes to list, and drawing the
-  slowdowns from the seed.
+- Reading the file, choosing the sleeps and in-between sizes to list, and drawing the slowdowns from
+  the seed.
 - The report's wording: that each figure has the right label, and is rounded as it should be.
 
 A rehearsal is only as good as its measurements. [NOTES.md](NOTES.md) says what it assumes.
