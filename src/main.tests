@@ -101,6 +101,21 @@ test "bad input and bad options exit with 2" with scenarios {
   })
 }
 
+test "a size that ends in a small b is refused, since it may mean bits" with scenarios {
+  with_tool(() => {
+    for (name, size, field) in [
+      ("applies_per_second", "80Mb", "replicas[0].applies_per_second"),
+      ("log_space", "12gb", "log_space"),
+    ] {
+      input = steady.replace("\"{name}\": \"1kB\"", "\"{name}\": \"{size}\"")
+      expect run_command("- --nights 1", input: input) == CommandResult {
+        exit_code: 2,
+        stderr: "backfill: \"{field}\": sizes are in bytes, written with a capital B\n",
+      }
+    }
+  })
+}
+
 test "output that nobody reads exits with 3" with scenarios {
   with_tool(() => {
     process = start_command("steady.json --nights 1")
