@@ -67,3 +67,42 @@ test "a misspelled name or an empty list is refused" {
       == "\"{list}\": must not be empty"
   }
 }
+
+table Multiple | bytes: Int {
+  one          | 1
+  k            | 1000
+  ki           | 1024
+  m            | 1_000_000
+  mi           | 1 << 20
+  g            | 1_000_000_000
+  gi           | 1 << 30
+}
+
+type Count = Int where 1 <= it <= 90
+
+test "every size in the file means the bytes that it says, or is refused by name" (
+  count: Count,
+  multiple: Multiple,
+  is_capital: Bool,
+  has_space: Bool,
+) {
+  prefix = if multiple is :one { "" } else { multiple.name }
+  unit = if is_capital {
+    prefix.first_bytes(1).upper_ascii() + prefix[min(prefix.size, 1)..]
+  } else {
+    prefix
+  }
+
+  size = "{count}{if has_space { " " } else { "" }}{unit}"
+  for (given, field) in [
+    ("4.1MB", "batches[1].log"),
+    ("9MB", "traffic[1].log_per_second"),
+    ("12GB", "log_space"),
+    ("32MB", "replicas[2].applies_per_second"),
+  ] {
+    expect parse(example.replace(given, "{size}B"))
+      == parse(example.replace(given, "{count * multiple.bytes}"))
+    expect complaint(given, "{size}b")
+      == "\"{field}\": sizes are in bytes, written with a capital B"
+  }
+}
