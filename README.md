@@ -58,9 +58,9 @@ Copy [examples/billion.json](examples/billion.json), and name your file, or `-` 
 | `primary_slowdowns` | Optional. Like `slowdowns`, it has the average `gap` between them, the `longest` one, and the `speed_percent` that's left. Both default to 1h, 2m and 50. |
 
 Times are at most 24h, and whole seconds, except that a batch's may be as short as 1ms. MB is a
-power of 1,000 and MiB a power of 1,024. Sizes are always in bytes, even if they're written Mb. So
-that totals fit in 64 bits, a table has at most 10^18 rows, a batch at most a billion, and a batch
-or a second at most 100GB of log.
+power of 1,000 and MiB a power of 1,024. Sizes are in bytes, so one that ends in a small b, such as
+80Mb, is refused. So that totals fit in 64 bits, a table has at most 10^18 rows, a batch at most a
+billion, and a batch or a second at most 100GB of log.
 
 ## How it chooses
 It tries the measured batch sizes and the round ones between them, whose costs it interpolates. Each

@@ -55,6 +55,8 @@ test complaint {
   `"03:45"`, `"03:00:00"`   => `"traffic": must not repeat a time`
   `"12GB"`, `"0"`           => `"log_space": must be more than 0`
   `"12GB"`, `"lots"`        => `"log_space": must be a size, such as "40MB" or "1.5GiB"`
+  `"12GB"`, `"0.5b"`        => `"log_space": sizes are in bytes, written with a capital B`
+  `"460kB"`, `"900Gb"`      => `"batches[0].log": sizes are in bytes, written with a capital B`
   `"60MB"`, `"0"`           => `"replicas[0].applies_per_second": must be from 1B to 100GB`
   `: 25 }`, `: 101 }`       => `"replicas[2].slowdowns.speed_percent": must be 0 to 100`
   `"max_lag": "5m",`, ""    => `"max_lag": is needed`

@@ -21,15 +21,17 @@ pub Span is FromText {
 // An amount of log, written as in "4096", "40MB" or "1.5GiB".
 pub data Amount { bytes: Int }
 
-pub Amount is Shown {
-  fn text(self) -> Text { "{@bytes}" }
+// A small b may mean bits, and `parse_size` would take it for bytes.
+pub type SizeText = Text where not it.ends_with("b"), "sizes are in bytes, written with a capital B"
+
+pub fn Amount.read(text: SizeText) -> Amount? {
+  Amount { bytes: try settings.SizeBase.decimal.parse_size(text) }
 }
 
-pub Amount is FromText {
-  misfit = "must be a size, such as \"40MB\" or \"1.5GiB\""
-  fn read(text: Str) -> Amount? {
-    Amount { bytes: try settings.SizeBase.decimal.parse_size(text) }
-  }
+pub Amount is StandIn {
+  rejection = "must be a size, such as \"40MB\" or \"1.5GiB\""
+  fn stand_in(self) -> SizeText { "{@bytes}" }
+  fn from_stand_in(take text: SizeText) -> Amount? { Amount.read(text) }
 }
 
 // The time on the clock, this many seconds after some midnight.
