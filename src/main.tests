@@ -116,6 +116,17 @@ test "a size that ends in a small b is refused, since it may mean bits" with sce
   })
 }
 
+test "more than a million nights is a bad option, as the help says" with scenarios {
+  with_tool(() => {
+    help = run_command("--help").stdout
+    expect help.lines().any(line => line.contains("--nights") and line.contains("1,000,000"))
+    for nights in [1_000_001, 4_294_967_295] {
+      ran = run_command("steady.json --nights {nights}")
+      expect ran.exit_code == 2 and ran.stdout == "" and ran.stderr.contains("--nights")
+    }
+  })
+}
+
 test "output that nobody reads exits with 3" with scenarios {
   with_tool(() => {
     process = start_command("steady.json --nights 1")
