@@ -35,6 +35,9 @@ fn main() -> u8 {
       }
   }
 
+  // Every night takes memory, so no more are rehearsed than the help allows.
+  claim before planner.answer(_, request) { request.nights <= 1_000_000 }
+
   claim before io.write_stdout(bytes) {
     last planner.answer returned answer and bytes == answer.text
   }

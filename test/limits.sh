@@ -29,3 +29,7 @@ sed 's/"100GB"/"1B"/; s/"applies_per_second": "1"/"applies_per_second": "100GB"/
   | "$PROGRAM" - --nights 17 --every 12h > out
 expect_text 'Finish      22:13:19, for a deadline of 23:59:59'
 expect_text '12h  43,200,000,000,000,000  43,200,000,000,000,000  36,800,000,000,000,000'
+
+# The most nights that may be asked for.
+"$PROGRAM" "$(dirname "$0")/steady.json" --nights 1000000 > out
+expect_text 'They went well on 1,000,000 of 1,000,000 nights.'
