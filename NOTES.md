@@ -17,8 +17,6 @@
   That's right on average while cycles are much shorter than slowdowns. But a full stall stops a
   sleep too, so a job that mostly sleeps is rehearsed as slower than it is. Timing the sleep and the
   batch apart would be exact, and would make the lanes do more in every second.
-- **Should `--nights` have a limit?** It has none below 2^32, and a night of the first example takes
-  about 300 bytes, so a hundred million of them can use up the machine's memory.
 
 ## Rules that must always hold
 1. Rows finished plus rows remaining always equal my table's size.

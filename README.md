@@ -35,7 +35,7 @@ fewer than "Abandon below", no rehearsed night's pace from then on would meet th
 
 | Option | Default | Meaning |
 |-|-|-|
-| `--nights N` | 500 | Nights to rehearse. Time and memory grow in step with it. |
+| `--nights N` | 500 | Nights to rehearse, at most 1,000,000. Time and memory grow in step with it. |
 | `--confidence N` | 99 | The percentage of nights that must go well |
 | `--every TIME` | 30m | The time between checkpoints. Each takes 4 bytes for every night. |
 | `--seed N` | 1 | Chooses the slowdowns. The same seed gives the same report. |

@@ -11,7 +11,7 @@ import ./verdicts { Confidence }
 // Rehearses a large database rewrite, and recommends a batch size and a throttle.
 data Options {
   scenario: cli.FileOrDash,                    // a JSON file that describes the job and the servers
-  nights: NightCount = 500,                    // rehearse each plan on N nights, at least 1
+  nights: NightCount = 500,                    // rehearse each plan on N nights, 1 to 1,000,000
   confidence: Confidence = 99,                 // the percentage of nights that must go well
   every: PositiveTime = Span { length: 30m },  // the time between checkpoints
   seed: Int = 1,                               // chooses the random slowdowns

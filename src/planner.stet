@@ -17,7 +17,7 @@ import ./verdicts { Confidence, Floors, Record, Verdict }
 
 part proofs/planner
 
-pub type NightCount = Int where 1 <= it <= Int(u32.max_value())
+pub type NightCount = Int where 1 <= it <= 1_000_000, "must be 1 to 1,000,000"
 
 pub data Request {
   nights: NightCount,
