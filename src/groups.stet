@@ -1,7 +1,7 @@
 // Sixteen nights, one for each SIMD lane, with their changes merged into one compact timeline.
 // A group is built once, and every plan is rehearsed on it.
 import parallel
-import ./nights { Change, Night, Server, draw_one, is_slow }
+import ./nights { Change, Night, Server, draw_one, drawn, is_slow }
 import ./scenario { Scenario, Second }
 
 part proofs/groups
@@ -196,24 +196,11 @@ pub fn of_nights(scenario: Scenario, nights: [Night]) -> List<Group> {
   groups
 }
 
-// The night that a seed gives this number.
-pub spec fn drawn(scenario: Scenario, seed: Int, number: Int) -> Night {
-  opaque
-
-  if number < 0 or number > u32.max_value() { return Night { changes: [] } }
-  try_to_draw(scenario, seed, number) else Night { changes: [] }
-}
-
-// To a proof this is none if the call doesn't return, which gives `drawn` a value in any case.
-fn try_to_draw(scenario: Scenario, seed: Int, number: Int) -> Night? {
-  draw_one(scenario, seed, number)
-}
-
 fn draw_group(scenario: Scenario, seed: Int, numbers: [u32]) -> Group {
   require 1 <= numbers.size <= width
   claim result.nights == numbers.map(number => drawn(scenario, seed, number))
 
-  Group.of(scenario, numbers.map(number => draw_one(scenario, seed, number)))
+  Group.of(scenario, numbers.map(number => draw_one(scenario, seed, number, scenario.horizon())))
 }
 
 // The groups of the nights with these numbers. It holds only a few nights in any larger form.

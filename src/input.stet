@@ -3,7 +3,7 @@ import json { Json }
 import time
 import ./scenario { Batch, BatchRows, LogBytes, Percent, Replica, Scenario, Slowdowns, TableRows }
 import ./scenario { Traffic, Window, max_log_bytes }
-import ./units { Amount, SecondOfDay, Span }
+import ./units { Amount, SecondOfDay, Span, seconds_per_day }
 
 fn is_whole_seconds(span: Span) -> Bool { span.length.micros() % 1_000_000 == 0 }
 
@@ -93,5 +93,6 @@ pub fn parse(source: [u8]) -> Scenario {
       applies_per_second: entry.applies_per_second.bytes,
       slowdowns: slowdowns(entry.slowdowns),
     }),
+    longest_watch: seconds_per_day,
   }
 }

@@ -32,6 +32,7 @@ test "the example is read into plain numbers" {
         slowdowns: Slowdowns { gap: 3600, longest: 240, speed: 25 },
       },
     ],
+    longest_watch: 86_400,
   }
 }
 

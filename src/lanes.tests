@@ -57,6 +57,7 @@ test "nothing wraps with every number at its limit" {
     max_lag: 86_400,
     primary_slowdowns: rare,
     replicas: [Replica { applies_per_second: 1, slowdowns: rare }],
+    longest_watch: 86_400,
   }
 
   plan = Plan { batch: scenario.measured[0], sleep_ms: 0, pause_above: 86_400 }

@@ -1,7 +1,7 @@
 // The random slowdowns of each night. Every plan is rehearsed on the same nights, so that no plan
 // looks better only because it was luckier.
 import random
-import ./scenario { Scenario, Second, Slowdowns }
+import ./scenario { Scenario, Second, Slowdowns, max_second }
 
 pub type Server = primary | replica(Size)
 
@@ -27,25 +27,48 @@ pub spec fn is_slow(changes: [Change], server: Server, t: Int) -> Bool {
   is_slow(changes[..changes.size - 1], server, t)
 }
 
-// A slowdown is as likely to start in one second as in any other, and lasts from one second to the
-// longest, with each length as likely.
-inline fn draw_slowdowns(
-  slowdowns: Slowdowns,
-  horizon: Second,
-  edit rng: random.Rng,
-  visit: fn(Second, Second),
-) {
-  var at = 0
-  while at < horizon {
-    gap = -F64(slowdowns.gap) * (1.0 - rng.float()).ln()
-    from = at + (gap.round().to_int() else panic("a gap is a few times the average at most"))
-    if from >= horizon { return }
-    at = from + rng.between(1, slowdowns.longest)
-    visit(from, min(at, horizon))
+// Whether two nights have the same slowdowns before `until`.
+pub spec fn Night.agrees(self, other: Night, until: Int) -> Bool {
+  every server: Server {
+    every t in 0..until {
+      is_slow(@changes, server, t) == is_slow(other.changes, server, t)
+    }
   }
 }
 
-// Visits one night's slowdowns a server at a time, each with its start and its end or the horizon.
+// A time in which a server keeps one speed.
+data Period { from: Size = 0, is_slow: Bool = false }
+
+// Visits each period that starts before `until`, with its end, and leaves `next` at the one after.
+// A slowdown is as likely to start in one second as in any other, and lasts from one second to the
+// longest, with each length as likely.
+inline fn draw_periods(
+  slowdowns: Slowdowns,
+  edit next: Period,
+  until: Second,
+  edit rng: random.Rng,
+  visit: fn(Second, Size, Bool),
+) {
+  while next.from < until {
+    length = if next.is_slow {
+      rng.between(1, slowdowns.longest)
+    } else {
+      gap = -F64(slowdowns.gap) * (1.0 - rng.float()).ln()
+      gap.round().to_int() else panic("a gap is a few times the average at most")
+    }
+
+    visit(next.from, next.from + length, next.is_slow)
+    next = Period { from: next.from + length, is_slow: not next.is_slow }
+  }
+}
+
+// The primary comes first, and then the replicas.
+fn server_at(scenario: Scenario, place: Size) -> (Server, Slowdowns) {
+  if place == 0 { return (:primary, scenario.primary_slowdowns) }
+  (:replica(place - 1), scenario.replicas[place - 1].slowdowns)
+}
+
+// Visits one night's slowdowns up to the horizon, a server at a time, each with its start and end.
 pub fn each_slowdown(
   scenario: Scenario,
   seed: Int,
@@ -54,32 +77,89 @@ pub fn each_slowdown(
 ) {
   var rng = random.stream(seed, number)
   horizon = scenario.horizon()
-  draw_slowdowns(
-    scenario.primary_slowdowns,
-    horizon,
-    edit rng,
-    (from, to) => visit(:primary, from, to),
-  )
-  for index, replica in scenario.replicas {
-    draw_slowdowns(
-      replica.slowdowns,
-      horizon,
-      edit rng,
-      (from, to) => visit(:replica(index), from, to),
-    )
+  for place in 0..=scenario.replicas.size {
+    (server, slowdowns) = server_at(scenario, place)
+    var next = Period {}
+    draw_periods(slowdowns, edit next, horizon, edit rng, (from, to, is_slow) => {
+      if is_slow { visit(server, from, min(to, horizon)) }
+    })
   }
 }
 
-pub fn draw_one(scenario: Scenario, seed: Int, number: Int) -> Night {
-  var changes = List<Change>()
-  each_slowdown(scenario, seed, number, (server, from, to) => {
-    changes.push(Change { at: from, server, is_slow: true })
-    if to < scenario.horizon() { changes.push(Change { at: to, server, is_slow: false }) }
-  })
+// Few nights are watched beyond the horizon, so what follows it is drawn in stages, as it's needed.
+// The servers take turns with one generator, so moving a stage's end would change a seed's nights.
+pub fn next_stage(scenario: Scenario, until: Second) -> Second {
+  claim result > until or until >= scenario.longest_watch
+
+  min(2 * until + 1, scenario.longest_watch)
+}
+
+// A night that has been drawn as far as `until`.
+type Draft { night: Night, until: Second, rng: random.Rng, upcoming: List<Period> }
+  claim every next in @upcoming { next.from >= @until }
+
+fn Draft.new(scenario: Scenario, seed: Int, number: Int) -> Draft {
+  Draft {
+    night: Night { changes: [] },
+    until: 0,
+    rng: random.stream(seed, number),
+    upcoming: List.filled(1 + scenario.replicas.size, Period {}),
+  }.extended(scenario, scenario.horizon())
+}
+
+fn Draft.extended(take self, scenario: Scenario, until: Second) -> Draft {
+  claim result.until == until and result.night.agrees(@night, @until)
+
+  var rng = copy @rng, upcoming = take @upcoming, later = List<Change>()
+  for place, edit next in upcoming {
+    (server, slowdowns) = server_at(scenario, place)
+    draw_periods(slowdowns, edit next, until, edit rng, (at, _, is_slow) => {
+      if is_slow or at > 0 { later.push(Change { at, server, is_slow }) }
+    })
+  }
 
   // The sort is stable, so a slowdown that starts as another ends still comes second.
-  changes.sort_by_int(change => change.at)
-  Night { changes }
+  later.sort_by_int(change => change.at)
+  Draft { night: Night { changes: @night.changes + later }, until, rng, upcoming }
+}
+
+// The night that a seed gives this number.
+pub spec fn drawn(scenario: Scenario, seed: Int, number: Int) -> Night {
+  opaque
+
+  if number < 0 or number > u32.max_value() { return Night { changes: [] } }
+  try_to_start(scenario, seed, number)?.completed(scenario) else Night { changes: [] }
+}
+
+spec fn Draft.completed(self, scenario: Scenario) -> Night {
+  opaque
+
+  decreases max_second - @until
+
+  if @until >= scenario.longest_watch { return @night }
+  longer = try_next_stage(self, scenario) else return @night
+  longer.completed(scenario)
+}
+
+// To a proof these are none if the call doesn't return, which gives `drawn` a value in any case.
+fn try_to_start(scenario: Scenario, seed: Int, number: Int) -> Draft? {
+  Draft.new(scenario, seed, number)
+}
+
+fn try_next_stage(draft: Draft, scenario: Scenario) -> Draft? {
+  draft.extended(scenario, next_stage(scenario, draft.until))
+}
+
+// Draws as much of a night as it takes to get it right before `until`.
+pub fn draw_one(scenario: Scenario, seed: Int, number: Int, until: Second = max_second) -> Night {
+  claim if 0 <= number <= u32.max_value() { result.agrees(drawn(scenario, seed, number), until) }
+
+  var draft = Draft.new(scenario, seed, number)
+  while draft.until < min(until, scenario.longest_watch) {
+    draft = draft.extended(scenario, next_stage(scenario, draft.until))
+  }
+
+  draft.night
 }
 
 // Asking for more nights with the same seed keeps the earlier ones.

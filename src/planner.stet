@@ -1,12 +1,12 @@
 // The whole job, from a scenario to its report.
 import parallel
 import ./checkpoints { Checkpoint }
-import ./groups { drawn, nights_of }
+import ./groups { nights_of }
 import ./hardness { hardest_first }
 import ./lanes
 import ./model { Case, highest, night_lag }
 import ./nights as weather
-import ./nights { Night }
+import ./nights { Night, drawn }
 import ./outcome { Rehearsal }
 import ./plain
 import ./plans { Plan }
@@ -113,7 +113,7 @@ pub fn decide(scenario: Scenario, request: Request) -> Findings {
     confirm(
       scenario,
       best.plan,
-      hardest.map(number => weather.draw_one(scenario, request.seed, number)),
+      hardest.map(number => weather.draw_one(scenario, request.seed, number, scenario.horizon())),
     )
 
     schedule = checkpoints.schedule(scenario, best.plan, nights, request.interval)

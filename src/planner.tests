@@ -88,6 +88,7 @@ test "there's a report with each number at either end of its range" (
     replicas: [
       Replica { applies_per_second: levels[9].pick(1, 4_000_000_000, most_log), slowdowns },
     ],
+    longest_watch: 300,
   }
 
   answered = answer(scenario, Request { nights: 2, seed, confidence: 50, interval: 60 })

@@ -1,4 +1,5 @@
-// Scenarios that the tests share.
+// Scenarios that the tests share. To keep them quick, a backlog is waited for a few minutes, and
+// not for a day.
 import random
 import ./scenario { Batch, Replica, Scenario, Slowdowns, Traffic, Window }
 
@@ -16,6 +17,7 @@ pub fn small() -> Scenario {
     max_lag: 15,
     primary_slowdowns: halving,
     replicas: [Replica { applies_per_second: 210, slowdowns: halving }],
+    longest_watch: 600,
   }
 }
 
@@ -50,6 +52,7 @@ pub fn contested(seed: Int) -> Scenario {
       applies_per_second: rng.between(300, 1500),
       slowdowns: any_slowdowns(edit rng),
     }),
+    longest_watch: rng.between(20, 400),
   }
 }
 
@@ -92,5 +95,6 @@ pub fn leisurely(seed: Int) -> Scenario {
     max_lag: rng.between(1, 150),
     primary_slowdowns: Slowdowns { ..rarer, speed: scenario.primary_slowdowns.speed },
     replicas: scenario.replicas.map(replica => Replica { ..replica, slowdowns: rarer }),
+    longest_watch: rng.between(600, 2500),
   }
 }

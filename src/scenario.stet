@@ -52,6 +52,7 @@ pub data Scenario {
   max_lag: PositiveSeconds,
   primary_slowdowns: Slowdowns,
   replicas: List<Replica>,
+  longest_watch: Seconds,  // no backlog is waited for beyond this moment
 }
   where measured.size > 0 and traffic.size > 0 and replicas.size > 0,
     every i in 1..traffic.size { traffic[i - 1].from < traffic[i].from }
