@@ -1,5 +1,6 @@
 // Sixteen nights, one for each SIMD lane, with their changes merged into one compact timeline.
-// A group is built once, and every plan is rehearsed on it.
+// A group is built once, up to the horizon, and every plan is rehearsed on it. A plan that has to
+// be watched for longer makes a longer one.
 import parallel
 import ./nights { Change, Night, Server, draw_one, drawn, is_slow }
 import ./scenario { Scenario, Second }
@@ -29,17 +30,40 @@ type Timeline {
 }
   claim encodes(@codes, @far_servers, @steps)
 
+// Where a group's nights come from.
+type Source = given(List<Night>) | seeded(scenario: Frozen<Scenario>, seed: Int, numbers: List<u32>)
+
+spec fn Source.nights(self) -> [Night] {
+  match self {
+    :given(nights) => nights
+    :seeded(scenario, seed, numbers) => numbers.map(number => drawn(scenario.value, seed, number))
+  }
+}
+
+fn Source.nights_until(self, until: Second) -> List<Night> {
+  claim result.size == @nights().size
+  claim every i in 0..result.size { result[i].agrees(@nights()[i], until) }
+
+  match self {
+    :given(nights) => nights
+    :seeded(scenario, seed, numbers) =>
+      numbers.map(number => draw_one(scenario.value, seed, number, until))
+  }
+}
+
 pub type Group {
   pub readonly size: Size,
   pub readonly nights: ProofOnly<List<Night>>,
+  pub readonly until: Second,  // where the timeline ends
   timeline: Timeline,
+  source: Source,
 }
-  claim 1 <= @size <= width and @size == @nights.size
+  claim 1 <= @size <= width and @size == @nights.size and @nights == @source.nights()
 
   // In each lane, every server is slow just when it is on that lane's night.
   claim has_weather(@timeline.steps, @nights)
 
-// A place in a group's timeline. There's always another event before the horizon.
+// A place in a group's timeline. There's always another event before it ends.
 pub type Cursor { pub readonly due: Int = 0, next: Size = 0, next_far: Size = 0 }
 
 pub fn Cursor.new() -> Cursor {
@@ -158,25 +182,38 @@ fn merge(nights: [Night]) -> List<Entry> {
   entries
 }
 
-pub fn Group.of(scenario: Scenario, nights: [Night]) -> Group {
-  require 1 <= nights.size <= width
-  claim result.nights == nights
+fn Group.build(take source: Source, until: Second) -> Group {
+  claim result.nights == source.nights() and result.until == until
 
-  horizon = scenario.horizon()
+  nights = source.nights_until(until)
   entries = merge(nights)
-  count = entries.partition_point(entry => entry.at() < horizon)
+  count = entries.partition_point(entry => entry.at() < until)
   var timeline = Timeline {}
   for index in 0..count {
-    invariant end_of(timeline.steps) == if index < count { entries[index].at() } else { horizon }
+    invariant end_of(timeline.steps) == if index < count { entries[index].at() } else { until }
     invariant follows(timeline.steps, entries[..index])
 
-    until = if index + 1 < count { entries[index + 1].at() } else { horizon }
-    timeline.push(entries[index].event(), until - entries[index].at())
+    next = if index + 1 < count { entries[index + 1].at() } else { until }
+    timeline.push(entries[index].event(), next - entries[index].at())
   }
 
   proof late_entries_dont_count(timeline.steps, entries, count, nights)
   timeline.codes.shrink_to_fit()
-  Group { size: nights.size, nights: proof_only(nights), timeline }
+  Group { size: nights.size, nights: proof_only(source.nights()), until, timeline, source }
+}
+
+pub fn Group.of(scenario: Scenario, nights: [Night]) -> Group {
+  require 1 <= nights.size <= width
+  claim result.nights == nights
+
+  Group.build(:given(nights), scenario.horizon())
+}
+
+// The same nights, with a timeline that ends at another moment.
+pub fn Group.lasting(self, until: Second) -> Group {
+  claim result.nights == @nights and result.until == until
+
+  Group.build(@source, until)
 }
 
 // The nights of these groups, in order.
@@ -196,19 +233,20 @@ pub fn of_nights(scenario: Scenario, nights: [Night]) -> List<Group> {
   groups
 }
 
-fn draw_group(scenario: Scenario, seed: Int, numbers: [u32]) -> Group {
+fn draw_group(scenario: Frozen<Scenario>, seed: Int, numbers: [u32]) -> Group {
   require 1 <= numbers.size <= width
-  claim result.nights == numbers.map(number => drawn(scenario, seed, number))
+  claim result.nights == numbers.map(number => drawn(scenario.value, seed, number))
 
-  Group.of(scenario, numbers.map(number => draw_one(scenario, seed, number, scenario.horizon())))
+  Group.build(:seeded(scenario, seed, numbers), scenario.horizon())
 }
 
 // The groups of the nights with these numbers. It holds only a few nights in any larger form.
 pub fn draw(scenario: Scenario, seed: Int, numbers: [u32]) -> List<Group> {
   claim nights_of(result) == numbers.map(number => drawn(scenario, seed, number))
 
+  kept = Frozen.of(scenario)
   groups = parallel.filled_by(numbers.size.ceil_div(width), at => {
-    draw_group(scenario, seed, numbers[at * width..min(at * width + width, numbers.size)])
+    draw_group(kept, seed, numbers[at * width..min(at * width + width, numbers.size)])
   })
 
   proof groups_cover(groups, numbers.map(number => drawn(scenario, seed, number)))

@@ -49,3 +49,15 @@ test "groups that are drawn directly are those of the same nights" (seed: Int) {
   nights = numbers.map(number => weather.draw_one(scenario, seed, number))
   expect contents(draw(scenario, seed, numbers)) == contents(of_nights(scenario, nights))
 }
+
+test "a longer group has the rest of the same nights" (seed: Int, more: u8) {
+  scenario = samples.contested(seed)
+  until = scenario.horizon() + more
+  nights = weather.draw(scenario, seed, 3)
+  for group in [draw(scenario, seed, [0, 1, 2])[0], Group.of(scenario, nights)] {
+    for lane, night in nights {
+      expect changes_in(group.lasting(until), lane, until)
+        == night.changes.filter(change => change.at < until)
+    }
+  }
+}
