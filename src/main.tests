@@ -85,6 +85,176 @@ test "the seed chooses the nights, and the confidence how many may go badly" wit
   })
 }
 
+const morning: Str = embed "../test/morning.json"
+
+test "no plan is recommended if its backlog and the morning's rush fill the disk" with scenarios {
+  stdout = """
+    Rehearsed 70 plans on 1 night, from seed 1.
+
+    No plan is recommended. Each one filled the log disk on some night, or finished in time
+    with no replica too far behind on fewer than 99% of nights.
+
+    Each batch size at its best: counts of nights, and then the worst figures
+     Batch  Sleep  Pause  Good  Late  Behind  Disk full  Finish     Lag     Log
+    10,000   45ms    30m     0     1       0          0    late  57m48s  69.4GB
+
+    """
+
+  with_tool(() => {
+    expect run_command("- --nights 1 --every 2h", input: morning)
+      == CommandResult { exit_code: 1, stdout }
+  })
+}
+
+// A minute's window from 05:59, in which the job writes 210 bytes a second and the slower replica
+// applies 160. Each entry of `traffic` is a time of day and the bytes a second from then on.
+fn at_dawn(rows: Int, log_space: Str, max_lag: Str, traffic: [(Str, Int)]) -> Text {
+  never_slower = `{ "gap": "1h", "longest": "1m", "speed_percent": 100 }`
+  entries = traffic.map(((from, log)) => "\{ \"from\": \"{from}\", \"log_per_second\": \"{log}\" }")
+  """
+    \{
+      "table_rows": {rows},
+      "window": \{ "opens": "05:59", "length": "1m", "rollback": "10s" },
+      "batches": [\{ "rows": 10, "time": "1s", "log": "210" }],
+      "traffic": [{entries.join(", ")}],
+      "log_space": "{log_space}",
+      "max_lag": "{max_lag}",
+      "primary_slowdowns": {never_slower},
+      "replicas": [
+        \{ "applies_per_second": "1kB", "slowdowns": {never_slower} },
+        \{ "applies_per_second": "160", "slowdowns": {never_slower} }
+      ]
+    }
+    """
+}
+
+test "traffic counts until the backlog has cleared, and no later" with scenarios {
+  input = at_dawn(400, "5kB", "30s", [
+    ("00:00", 10),
+    ("05:59:40", 150),
+    ("06:01", 260),
+    ("06:01:20", 10),
+    ("06:05", 900),
+    ("06:10", 10),
+  ])
+  stdout = """
+    Rehearsed 16 plans on 3 nights, from seed 1.
+
+    Recommended settings
+      Batch size  10 rows
+      Sleep       none
+      Pause       while any replica is more than 15s behind
+
+    They went well on 3 of 3 nights. At worst:
+      Finish      05:59:40, for a deadline of 05:59:50
+      Lag         23s, for a limit of 30s
+      Log         3.8kB, in a space of 5.0kB
+
+    Checkpoints, in rows finished since 05:59
+        Time  Elapsed  Expected  Slowest night  Abandon below
+    05:59:50      50s       400            400            400
+
+    Abandon the job at 05:59:50, 50s in, if it hasn't finished.
+    That leaves 10s to roll back before the window closes at 06:00.
+
+    Each batch size at its best: counts of nights, and then the worst figures
+    Batch  Sleep  Pause  Good  Late  Behind  Disk full    Finish  Lag    Log
+       10    0ms    15s     3     0       0          0  05:59:40  23s  3.8kB
+
+    """
+
+  with_tool(() => {
+    expect run_command("- --nights 3", input: input) == CommandResult { stdout }
+  })
+}
+
+test "a replica can fall too far behind while the backlog is clearing" with scenarios {
+  input =
+    at_dawn(400, "1MB", "30s", [("00:00", 10), ("05:59:40", 150), ("06:01", 260), ("06:01:42", 10)])
+  stdout = """
+    Rehearsed 16 plans on 17 nights, from seed 1.
+
+    No plan is recommended. Each one filled the log disk on some night, or finished in time
+    with no replica too far behind on fewer than 99% of nights.
+
+    Each batch size at its best: counts of nights, and then the worst figures
+    Batch  Sleep  Pause  Good  Late  Behind  Disk full  Finish  Lag    Log
+       10    0ms     5s     0    17      17          0    late  34s  5.6kB
+
+    """
+
+  with_tool(() => {
+    expect run_command("- --nights 17", input: input) == CommandResult { exit_code: 1, stdout }
+  })
+}
+
+test "a backlog that has cleared once isn't waited for again" with scenarios {
+  input = at_dawn(400, "5kB", "30s", [("00:00", 10), ("06:00:15", 260), ("06:30", 10)])
+  stdout = """
+    Rehearsed 16 plans on 2 nights, from seed 1.
+
+    Recommended settings
+      Batch size  10 rows
+      Sleep       none
+      Pause       while any replica is more than 15s behind
+
+    They went well on 2 of 2 nights. At worst:
+      Finish      05:59:40, for a deadline of 05:59:50
+      Lag         15s, for a limit of 30s
+      Log         2.6kB, in a space of 5.0kB
+
+    Checkpoints, in rows finished since 05:59
+        Time  Elapsed  Expected  Slowest night  Abandon below
+    05:59:50      50s       400            400            400
+
+    Abandon the job at 05:59:50, 50s in, if it hasn't finished.
+    That leaves 10s to roll back before the window closes at 06:00.
+
+    Each batch size at its best: counts of nights, and then the worst figures
+    Batch  Sleep  Pause  Good  Late  Behind  Disk full    Finish  Lag    Log
+       10    0ms    15s     2     0       0          0  05:59:40  15s  2.6kB
+
+    """
+
+  with_tool(() => {
+    expect run_command("- --nights 2", input: input) == CommandResult { stdout }
+  })
+}
+
+test "a backlog that never clears is watched until 24 hours after the window opened"
+    with scenarios {
+  input = at_dawn(10, "1MB", "15m", [("00:00", 161)])
+  stdout = """
+    Rehearsed 80 plans on 1 night, from seed 1.
+
+    Recommended settings
+      Batch size  10 rows
+      Sleep       none
+      Pause       while any replica is more than 1s behind
+
+    They went well on 1 of 1 night. At worst:
+      Finish      05:59:01, for a deadline of 05:59:50
+      Lag         8m58s, for a limit of 15m
+      Log         86.8kB, in a space of 1.0MB
+
+    Checkpoints, in rows finished since 05:59
+        Time  Elapsed  Expected  Slowest night  Abandon below
+    05:59:50      50s        10             10             10
+
+    Abandon the job at 05:59:50, 50s in, if it hasn't finished.
+    That leaves 10s to roll back before the window closes at 06:00.
+
+    Each batch size at its best: counts of nights, and then the worst figures
+    Batch  Sleep  Pause  Good  Late  Behind  Disk full    Finish    Lag     Log
+       10    0ms     1s     1     0       0          0  05:59:01  8m58s  86.8kB
+
+    """
+
+  with_tool(() => {
+    expect run_command("- --nights 1", input: input) == CommandResult { stdout }
+  })
+}
+
 test "bad input and bad options exit with 2" with scenarios {
   with_tool(() => {
     expect run_command("x")
