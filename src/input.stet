@@ -65,6 +65,9 @@ fn slowdowns(given: SlowdownsEntry?) -> Slowdowns {
 
 // An unknown name is refused, so that a misspelled "slowdowns" can't pass for the usual ones.
 pub fn parse(source: [u8]) -> Scenario {
+  // A backlog is waited for until 24 hours after the window opened.
+  claim if succeeds { result.longest_watch == 24 * 60 * 60 }
+
   file = json.decode_strict<File>(source)
   measured = file.batches.map(entry => Batch {
     rows: entry.rows,

@@ -193,6 +193,23 @@ pub spec fn Case.busy_until(self, t: Int) -> Int {
   if t <= 0 { 0 } else if @is_done(t - 1) { @busy_until(t - 1) } else { t }
 }
 
+pub spec fn Case.has_stopped(self, t: Int) -> Bool { t >= @deadline() or @is_done(t) }
+
+// The job has stopped, and no log is waiting for any replica.
+pub spec fn Case.is_clear(self, t: Int) -> Bool { @has_stopped(t) and @applied(t) == @written(t) }
+
+// The disk has room in every second of the window, and in each later one until the backlog has
+// cleared. This doesn't go by `end`, so that it can't be met by ending a night too soon.
+pub spec fn Case.spares_disk(self) -> Bool {
+  every t in 0..max(@scenario.window.length, @scenario.longest_watch) {
+    if t < @scenario.window.length or every earlier in 0..=t { not @is_clear(earlier) } {
+      every replica in 0..@replicas() {
+        @written(t + 1) - @applied_by(replica, t) < @scenario.log_space
+      }
+    }
+  }
+}
+
 // The moment until which a night is watched.
 pub spec fn Case.end(self) -> Int { @scenario.horizon() }
 

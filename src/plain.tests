@@ -122,7 +122,8 @@ fn acted_out(scenario: Scenario, plan: Plan, night: Night, cycle_micros: Int) ->
   var queues = scenario.replicas.map(_ => Deque<Waiting>())
   var is_slowed = scenario.replicas.map(_ => false)
   var commit_at: Int? = none, lag = 0, peak_lag = 0, peak_log = 0
-  for now in 0..scenario.horizon() {
+  var now = 0, has_cleared = false
+  while now < scenario.horizon() or (not has_cleared and now < scenario.longest_watch) {
     for change in night.changes {
       if change.at == now and change.server is :replica(r) { is_slowed[r] = change.is_slow }
     }
@@ -147,6 +148,9 @@ fn acted_out(scenario: Scenario, plan: Plan, night: Night, cycle_micros: Int) ->
     }
 
     peak_lag = max(peak_lag, lag)
+    now += 1
+    has_stopped = progress.remaining == 0 or now >= scenario.window.deadline()
+    if has_stopped and queues.all(queue => queue.is_empty()) { has_cleared = true }
   }
 
   was_too_far_behind = peak_lag > scenario.max_lag

@@ -64,6 +64,13 @@ pub fn decide(scenario: Scenario, request: Request) -> Findings {
     }
   }
 
+  // The disk has room in the window, and afterwards for as long as the backlog is still clearing.
+  claim if result.search.recommended is some(best) {
+    every number in 0..request.nights {
+      Case { scenario, plan: best.plan, night: drawn(scenario, request.seed, number) }.spares_disk()
+    }
+  }
+
   // Nor does it only seem safe because its batches were taken to be cheaper than they are.
   claim if result.search.recommended is some(best) {
     plans.is_backed_by(best.plan.batch, scenario.measured)
