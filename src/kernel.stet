@@ -44,6 +44,10 @@ pub data Rules<W: Word> {
   speeds: List<[W; 2]>,  // each server's, usually and when it's slow. The primary's are 0 and 1.
 }
 
+// The peaks that count. A lane runs on after its watch has ended if another's hasn't, and then it
+// adds nothing to these.
+pub data Peaks<W: Word> { log: Row<W>, overdue: Row<W>, lag: Size }
+
 pub data Lanes<W: Word> {
   now: Size = 0,
   cursor: Cursor,
@@ -57,6 +61,8 @@ pub data Lanes<W: Word> {
   peak_log: Row<W>,
   overdue: Row<W>,  // 1 if any log was ever older than the lag limit, and not yet applied
   peak_lag: Size,
+  cleared_at: Row<W>,  // when the backlog cleared, if that was before now, and otherwise 0
+  counted: Peaks<W>,
   zeroed_until: Size = 0,  // the history is all zeros before this second
   setting: ProofOnly<Setting>,
   origin: ProofOnly<Int>,  // each lane's log is counted from what it had applied by this second
@@ -82,6 +88,8 @@ pub fn at_rest<W: Word>(rules: Rules<W>, known_lag: Size, setting: ProofOnly<Set
     peak_log: nothing,
     overdue: nothing,
     peak_lag: known_lag,
+    cleared_at: nothing,
+    counted: Peaks { log: nothing, overdue: nothing, lag: known_lag },
     setting,
     origin: proof_only(0),
   }
@@ -263,6 +271,40 @@ inline fn marked<W: Word>(marks: Row<W>, row: Row<W>, limits: Row<W>) -> Row<W> 
   }
 
   all
+}
+
+// Notes the lanes that are clear as a second starts. A job that has stopped has no allowance.
+inline fn Lanes.note_clearing(edit self, written: Row<W>, reach: Row<W>, second: Size) {
+  var cleared_at = copy @cleared_at
+  moment = W.from_int(second)
+  for k in 0..width {
+    is_clear = (@allowance[k] == 0) & (reach[k] >= written[k])
+    cleared_at[k] = if is_clear & (cleared_at[k] == 0) { moment } else { cleared_at[k] }
+  }
+
+  @cleared_at = cleared_at
+}
+
+// Takes `row` in the lanes whose backlog hasn't cleared, and `others` in the rest.
+inline fn Lanes.where_uncleared(self, row: Row<W>, others: Row<W>) -> Row<W> {
+  claim every k in 0..width {
+    result[k] == if @cleared_at[k] == 0 { row[k] } else { others[k] }
+  }
+
+  var chosen = zeros<W>()
+  for k in 0..width {
+    chosen[k] = if @cleared_at[k] == 0 { row[k] } else { others[k] }
+  }
+
+  chosen
+}
+
+// Counts the second of overtime that ends at `now`, in the lanes that are still watched.
+inline fn Lanes.count_overtime(edit self, peak_log: Row<W>, reach: Row<W>, now: Size) {
+  @counted.log = @where_uncleared(peak_log, @counted.log)
+  @counted.overdue = @where_uncleared(@overdue, @counted.overdue)
+  record = @written_at(now - @counted.lag)
+  if any_is_below(@where_uncleared(reach, record), record) { @counted.lag += 1 }
 }
 
 inline fn with_lane<W: Word>(row: Row<W>, lane: Int, value: W) -> Row<W> {
@@ -513,7 +555,8 @@ inline fn Lanes.replicate<W, held>(
 pub data Stretch<W: Word> {
   to: Size,
   traffic: W,
-  may_stop: Bool,  // whether any lane could use up its allowance
+  may_stop: Bool,     // whether any lane could use up its allowance
+  is_overtime: Bool,  // whether they come after the horizon
 }
 
 // Returns the log that's written by the end of a second in which no lane's job can stop.
@@ -601,9 +644,13 @@ inline fn Lanes.run_carefully<W, held>(
   for second in spell.from..spell.until {
     invariant @has_flow(second, flow) and @setting.has_phase(second, phase)
 
+    if watches_lag { @note_clearing(flow.written, flow.reach, second) }
     total = @write_carefully(edit phase, flow.written, flow.reach, spell.job, stretch, second)
     @replicate(edit flow, spell.speeds, total, second)
-    if watches_lag { @note_lag(flow.reach, second + 1, max_lag) }
+    if watches_lag {
+      @note_lag(flow.reach, second + 1, max_lag)
+      if stretch.is_overtime { @count_overtime(flow.peak_log, flow.reach, second + 1) }
+    }
   }
 }
 
@@ -686,6 +733,9 @@ simd fn Lanes.run<W, held>(edit self, rules: Rules<W>, group: Group, stretch: St
 
   (@now, @cursor, @phase) = (now, cursor, phase)
   (@written, @peak_log) = (flow.written, flow.peak_log)
+  if not stretch.is_overtime {
+    @counted = Peaks { log: @peak_log, overdue: @overdue, lag: @peak_lag }
+  }
 }
 
 inline fn first_rows<W: Word, held>(rows: [Row<W>], from: Size) -> [Row<W>; held] {

@@ -4,7 +4,7 @@ import ./groups { Group, Lane, first_replica, primary, width }
 import ./kernel { Lanes, Row, Rules, Setting, Stretch, at_rest, gait }
 import ./model { Case, Unit, is_common_unit, is_rehearsal, night_lag, slower_is_no_faster }
 import ./model { worst_lag, worst_lag_joins }
-import ./nights { Night }
+import ./nights { Night, next_stage }
 import ./outcome { Outcome, Progress, Rehearsal }
 import ./plain
 import ./plans { Plan, one_cycle }
@@ -200,20 +200,26 @@ fn Trial.allow(edit self) -> Int {
   safe
 }
 
-// Runs some seconds toward `limit`. A stretch never crosses the deadline.
+// Runs some seconds toward `limit`. A stretch never crosses the deadline or the horizon.
 fn Trial.run_stretch(edit self, limit: Second) {
   proved require @is_true() and @lanes.now < limit
   claim if succeeds { @is_true() and old @lanes.now < @lanes.now <= limit }
 
-  (now, deadline) = (@lanes.now, @scenario.window.deadline())
+  (now, deadline, horizon) = (@lanes.now, @scenario.window.deadline(), @scenario.horizon())
   traffic = @scenario.traffic_at(now) / @unit
   @extend_history()
   safe = @allow()
   longest = min(@lanes.history.size - 1 - @lanes.peak_lag, max(safe, careful_stretch))
-  end = if now < deadline { min(limit, deadline) } else { limit }
+  end = min(limit, if now < deadline { deadline } else if now < horizon { horizon } else { limit })
   until = min(min(end, now + longest), @scenario.traffic_lasts_until(now))
   seconds = @seconds_that_fit(until - now, traffic)
-  stretch = Stretch { to: now + seconds, traffic: W.from_int(traffic), may_stop: seconds > safe }
+  stretch = Stretch {
+    to: now + seconds,
+    traffic: W.from_int(traffic),
+    may_stop: seconds > safe,
+    is_overtime: now >= horizon,
+  }
+
   proof @prepares(stretch, safe)
   before = copy @lanes.written
   @lanes.advance(@rules, @group, stretch)
@@ -248,7 +254,7 @@ fn Trial.peak_log(self, lane: Lane, known: Known) -> Int {
   claim result == max(@in_bytes(lane).peak_log(@lanes.now), known.log)
 
   proof @reads_lane(lane)
-  max(@lanes.peak_log[lane].as_int() * @unit, known.log)
+  max(@lanes.counted.log[lane].as_int() * @unit, known.log)
 }
 
 fn Trial.is_quiet(self) -> Bool {
@@ -297,20 +303,28 @@ fn Trial.can_coast(self, known: Known) -> Bool {
   true
 }
 
-// Runs the night for as long as its outcome can change.
-fn Trial.finish(edit self, known: Known) {
-  proved require @is_true() and @lanes.now == 0
-  claim if succeeds { @is_true() and @is_settled(known.log) }
+// Runs the nights for as long as their outcomes can change. Returns false if the group's timeline
+// ends before then.
+fn Trial.finish(edit self, known: Known) -> Bool {
+  proved require @is_true() and @rules.watches_lag and @lanes.now == 0
+  claim if succeeds and result { @is_true() and @is_settled(known.log) }
 
   horizon = @scenario.horizon()
   while @lanes.now < horizon {
     if @is_quiet() {
-      if @can_coast(known) { return }
+      if @can_coast(known) { return true }
       @advance_to(horizon)
     } else {
       @run_stretch(horizon)
     }
   }
+
+  while @lanes.now < @scenario.longest_watch and @lanes.cleared_at.any(at => at == 0) {
+    if @lanes.now >= @group.until { return false }
+    @run_stretch(min(@scenario.longest_watch, @group.until))
+  }
+
+  true
 }
 
 fn Trial.batches_done(self, lane: Lane) -> Int {
@@ -329,21 +343,24 @@ fn Trial.outcome(self, lane: Lane, known: Known) -> Outcome {
   proof @in_bytes(lane).done_means_every_row(@lanes.now)
   var progress = Progress.new(@scenario.table_rows)
   progress.rewrite(@batches_done(lane) * @plan.batch.rows)
+  cleared_at = @lanes.cleared_at[lane].as_int()
   Outcome {
     progress,
     finished_at: if progress.remaining == 0 { @lanes.worked_until[lane].as_int() } else { none },
     peak_log: @peak_log(lane, known),
-    was_too_far_behind: @lanes.overdue[lane] != 0,
+    was_too_far_behind: @lanes.counted.overdue[lane] != 0,
+    watched_until: max(@scenario.horizon(), if cleared_at == 0 { @lanes.now } else { cleared_at }),
   }
 }
 
-fn rehearse_in<W: Word>(scenario: Scenario, plan: Plan, group: Group, known: Known) -> Rehearsal {
-  claim if succeeds {
-    is_rehearsal(result, scenario, plan, group.nights, known.lag, known.log)
+// Returns none if a night has to be watched for longer than the group's timeline lasts.
+fn rehearse_in<W: Word>(scenario: Scenario, plan: Plan, group: Group, known: Known) -> Rehearsal? {
+  claim if succeeds and result is some(rehearsal) {
+    is_rehearsal(rehearsal, scenario, plan, group.nights, known.lag, known.log)
   }
 
   var trial = start<W>(scenario, plan, group, known)
-  trial.finish(known)
+  if not trial.finish(known) { return none }
   proof trial.has_worst_lag(known.log)
   var outcomes = List<Outcome>()
   for lane in 0..group.size {
@@ -354,7 +371,7 @@ fn rehearse_in<W: Word>(scenario: Scenario, plan: Plan, group: Group, known: Kno
     outcomes.push(trial.outcome(lane, known))
   }
 
-  Rehearsal { outcomes, peak_lag: trial.lanes.peak_lag }
+  Rehearsal { outcomes, peak_lag: trial.lanes.counted.lag }
 }
 
 pub fn rehearse_group(scenario: Scenario, plan: Plan, group: Group, known: Known) -> Rehearsal {
@@ -364,9 +381,12 @@ pub fn rehearse_group(scenario: Scenario, plan: Plan, group: Group, known: Known
     outcome.progress.finished + outcome.progress.remaining == scenario.table_rows
   }
 
-  rehearse_in<u32>(scenario, plan, group, known) catch _ {
+  rehearsal = rehearse_in<u32>(scenario, plan, group, known) catch _ {
     rehearse_in<Int>(scenario, plan, group, known) catch _ { panic("an Int holds any night") }
   }
+
+  rehearsal
+    else rehearse_group(scenario, plan, group.lasting(next_stage(scenario, group.until)), known)
 }
 
 // The batches that each lane has committed, which is at most 1,000 a second for a day.

@@ -1,3 +1,4 @@
+import ./groups
 import ./nights as weather
 import ./nights { Change }
 import ./plans as settings
@@ -25,8 +26,8 @@ test "the lanes match the plain run" (seed: Int, count: NightCount, choice: u8) 
   expect rehearse(scenario, plan, nights) == plain.rehearse(scenario, plan, nights)
 }
 
-test "they match on nights that finish, run late, lag and fill the disk" {
-  var finished = 0, late = 0, behind = 0, filled = 0
+test "they match on nights that finish, run late, lag, fill the disk and go into overtime" {
+  var finished = 0, late = 0, behind = 0, filled = 0, cleared_later = 0, never_cleared = 0
   for seed in 0..30 {
     scenario = samples.contested(seed)
     plans = settings.candidates(scenario)
@@ -38,10 +39,18 @@ test "they match on nights that finish, run late, lag and fill the disk" {
       if outcome.finished_at is none { late += 1 } else { finished += 1 }
       behind += Int(outcome.was_too_far_behind)
       filled += Int(outcome.peak_log >= scenario.log_space)
+      if outcome.watched_until > scenario.horizon() {
+        if outcome.watched_until < scenario.longest_watch {
+          cleared_later += 1
+        } else {
+          never_cleared += 1
+        }
+      }
     }
   }
 
   expect [finished, late, behind, filled].all(count => count >= 50)
+  expect cleared_later >= 10 and never_cleared >= 10
 }
 
 test "nothing wraps with every number at its limit" {
@@ -167,4 +176,63 @@ test "traffic alone can still raise a peak, or pass the lag limit, long after th
   expect rehearsal.peak_lag == max(seconds, known.lag)
   expect rehearsal.outcomes[0].peak_log == max(210, 10 * (seconds + 1))
   expect rehearsal.outcomes[0].was_too_far_behind == (seconds > 15)
+}
+
+fn stalls(spans: [(Second, Second)]) -> Night {
+  Night {
+    changes: spans.flat_map(((from, to)) => [
+      Change { at: from, server: :replica(0), is_slow: true },
+      Change { at: to, server: :replica(0), is_slow: false },
+    ]),
+  }
+}
+
+test "nothing counts against a night after its own watch, while another's goes on" {
+  // The job stops at second 50, and the horizon is at 120. The replica catches up in one second.
+  scenario = Scenario {
+    ..samples.small(),
+    max_lag: 19,
+    replicas: [
+      Replica { applies_per_second: 9000, slowdowns: Slowdowns { ..samples.halving, speed: 0 } },
+    ],
+  }
+
+  // The first clears in its last second of work, and the others at 126 and 301. Each is then
+  // stalled for longer than it was before, or than any night is while it's watched.
+  nights = [stalls([(50, 600)]), stalls([(49, 125), (126, 600)]), stalls([(49, 300), (301, 600)])]
+  plan = Plan { batch: scenario.measured[0], sleep_ms: 0, pause_above: 15 }
+  rehearsal = rehearse(scenario, plan, nights)
+  expect rehearsal == plain.rehearse(scenario, plan, nights) and rehearsal.peak_lag == 251
+  expect rehearsal.outcomes.map(outcome => Int(outcome.watched_until)) == [120, 126, 301]
+  expect rehearsal.outcomes.map(outcome => outcome.peak_log) == [700, 970, 2720]
+}
+
+// The replica has little to spare after the job, so each night clears at a time of its own.
+fn lingering(seed: Int, spare: Int) -> Scenario {
+  scenario = samples.contested(seed)
+  speed = scenario.replicas[0].applies_per_second
+  slowdowns = Slowdowns { gap: 60, longest: 20, speed: 80 }
+  Scenario {
+    ..scenario,
+    measured: [Batch { ..scenario.measured[0], log: scenario.measured[0].log * 2 }],
+    traffic: [Traffic { from: 0, log_per_second: speed * (100 - spare) / 100 }],
+    replicas: [Replica { applies_per_second: speed, slowdowns }],
+    longest_watch: 1500,
+  }
+}
+
+type Spare = Int where 1 <= it <= 12
+
+test "they match when the nights of a group end at different times" (
+  seed: Int,
+  spare: Spare,
+  choice: u8,
+) {
+  set_time_limit(120s)
+  scenario = samples.magnified(lingering(seed, spare), 1 << (choice % 24))
+  plans = settings.candidates(scenario)
+  plan = plans[choice % plans.size]
+  drawn = groups.draw(scenario, seed, [0, 1, 2, 3, 4])[0]
+  expect rehearse_group(scenario, plan, drawn, Known { lag: 0, log: 0 })
+    == plain.rehearse(scenario, plan, weather.draw(scenario, seed, 5))
 }

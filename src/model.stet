@@ -210,8 +210,21 @@ pub spec fn Case.spares_disk(self) -> Bool {
   }
 }
 
+// The moment at which the backlog first cleared, or `t` if it hadn't before then.
+pub spec fn Case.clearing_until(self, t: Int) -> Int {
+  opaque
+
+  claim 0 <= result <= max(t, 0)
+
+  if t <= 0 { return 0 }
+  earlier = @clearing_until(t - 1)
+  if @is_clear(earlier) { earlier } else { t }
+}
+
 // The moment until which a night is watched.
-pub spec fn Case.end(self) -> Int { @scenario.horizon() }
+pub spec fn Case.end(self) -> Int {
+  max(@scenario.horizon(), @clearing_until(@scenario.longest_watch))
+}
 
 pub spec fn Case.is_too_far_behind(self) -> Bool { @peak_lag(@end()) > @scenario.max_lag }
 
@@ -238,6 +251,7 @@ pub spec fn Case.ends_in(self, outcome: Outcome, known_log: Int) -> Bool {
     and (if outcome.finished_at is some(at) { at == @busy_until(@end()) })
     and outcome.peak_log == max(@peak_log(@end()), known_log)
     and outcome.was_too_far_behind == @is_too_far_behind()
+    and outcome.watched_until == @end()
 }
 
 // Whether these are the nights' outcomes and their peak of lag, with no peak below a known one.
@@ -257,7 +271,8 @@ pub spec fn is_rehearsal(
 }
 
 pub spec fn night_lag(scenario: Scenario, plan: Plan, night: Night) -> Int {
-  Case { scenario, plan, night }.peak_lag(scenario.horizon())
+  case = Case { scenario, plan, night }
+  case.peak_lag(case.end())
 }
 
 pub spec fn worst_lag(scenario: Scenario, plan: Plan, nights: [Night]) -> Int {

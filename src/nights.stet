@@ -91,7 +91,7 @@ pub fn each_slowdown(
 pub fn next_stage(scenario: Scenario, until: Second) -> Second {
   claim result > until or until >= scenario.longest_watch
 
-  min(2 * until + 1, scenario.longest_watch)
+  min(4 * until + 1, scenario.longest_watch)
 }
 
 // A night that has been drawn as far as `until`.

@@ -77,5 +77,5 @@ test "drawing less of a night gives the start of it, and nothing is drawn before
   whole = draw_one(scenario, seed, 0).changes
   part = draw_one(scenario, seed, 0, until).changes
   expect part == whole[..part.size] and whole[part.size..].all(change => change.at >= until)
-  expect part.all(change => change.at < max(scenario.horizon(), 2 * Int(until)))
+  expect part.all(change => change.at < max(scenario.horizon(), 4 * Int(until)))
 }

@@ -27,6 +27,7 @@ pub data Outcome {
   finished_at: Second?,
   peak_log: Int,  // the most log that was waiting for the slowest replica
   was_too_far_behind: Bool,
+  watched_until: Second,
 }
 
 // Many nights under one plan. `peak_lag` is the furthest that any replica fell behind in them.

@@ -24,6 +24,7 @@ pub type Run {
   peak_lag: Second = 0,
   peak_log: Int = 0,
   finished_at: Second? = none,
+  has_cleared: Bool = false,  // whether the backlog has, at any time since the job stopped
 }
   claim @progress.finished + @progress.remaining == @scenario.table_rows
 
@@ -160,6 +161,9 @@ fn Run.tick(edit self) {
   proof case.lag_is_over(t, 0)
   @lag = lag_within(@lag + 1, @written, @applied_everywhere(), proof_only(case))
   @peak_lag = max(@peak_lag, @lag)
+
+  has_stopped = @progress.remaining == 0 or @now >= @scenario.window.deadline()
+  if has_stopped and @applied_everywhere() == total { @has_cleared = true }
 }
 
 pub fn Run.advance_to(edit self, moment: Second) {
@@ -168,6 +172,14 @@ pub fn Run.advance_to(edit self, moment: Second) {
   claim @progress.finished == @case().rows(@now)
 
   while @now < moment { @tick() }
+}
+
+fn Run.finish(edit self) {
+  proved require @is_true() and @now == 0
+  claim @is_true() and @case() == old @case() and @now == @case().end()
+
+  @advance_to(@scenario.horizon())
+  while not @has_cleared and @now < @scenario.longest_watch { @tick() }
 }
 
 pub fn rehearse(scenario: Scenario, plan: Plan, nights: [Night]) -> Rehearsal {
@@ -183,13 +195,14 @@ pub fn rehearse(scenario: Scenario, plan: Plan, nights: [Night]) -> Rehearsal {
     invariant is_rehearsal(Rehearsal { outcomes, peak_lag }, scenario, plan, nights[..done], 0, 0)
 
     var run = Run.new(scenario, plan, night)
-    run.advance_to(scenario.horizon())
+    run.finish()
     peak_lag = max(peak_lag, run.peak_lag)
     outcomes.push(Outcome {
       progress: run.progress,
       finished_at: run.finished_at,
       peak_log: run.peak_log,
       was_too_far_behind: run.peak_lag > scenario.max_lag,
+      watched_until: run.now,
     })
   }
 

@@ -101,6 +101,36 @@ test "lag that the last batch causes after the window closes still counts" {
     is Outcome { finished_at: some(10), was_too_far_behind: true, .. }
 }
 
+test "a backlog clears in the first second that leaves none, from the one in which the job stops" {
+  // The job stops at second 50. From the next on, traffic is more than the replica can ever apply.
+  opens = samples.small().window.opens
+  scenario = Scenario {
+    ..samples.small(),
+    traffic: [
+      Traffic { from: opens, log_per_second: 10 },
+      Traffic { from: opens + 50, log_per_second: 211 },
+    ],
+  }
+
+  expect outcome_of(scenario, flat_out, calm).watched_until == 120
+  expect outcome_of(scenario, flat_out, slowed(:replica(0), 49, 50)).watched_until == 600
+}
+
+test "a job that doesn't finish stops at the deadline" {
+  // It's never behind before the deadline, at second 100. A stall from then on leaves 10 bytes a
+  // second waiting, and one that starts a second sooner has to be waited for.
+  scenario = Scenario {
+    ..samples.small(),
+    table_rows: 9000,
+    replicas: [Replica { applies_per_second: 9000, slowdowns: stalling }],
+  }
+
+  expect outcome_of(scenario, flat_out, slowed(:replica(0), 100, 200))
+    is Outcome { watched_until: 120, peak_log: 210, .. }
+  expect outcome_of(scenario, flat_out, slowed(:replica(0), 99, 200))
+    is Outcome { watched_until: 201, peak_log: 1220, .. }
+}
+
 // Log that a replica has yet to apply, from the second that starts at `at`.
 type Waiting { at: Int, bytes: Int }
 
@@ -155,7 +185,7 @@ fn acted_out(scenario: Scenario, plan: Plan, night: Night, cycle_micros: Int) ->
 
   was_too_far_behind = peak_lag > scenario.max_lag
   Rehearsal {
-    outcomes: [Outcome { progress, finished_at, peak_log, was_too_far_behind }],
+    outcomes: [Outcome { progress, finished_at, peak_log, was_too_far_behind, watched_until: now }],
     peak_lag,
   }
 }

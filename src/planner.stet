@@ -1,9 +1,9 @@
 // The whole job, from a scenario to its report.
 import parallel
 import ./checkpoints { Checkpoint }
-import ./groups { nights_of }
+import ./groups { Group, nights_of }
 import ./hardness { hardest_first }
-import ./lanes
+import ./lanes { Known }
 import ./model { Case, highest, night_lag }
 import ./nights as weather
 import ./nights { Night, drawn }
@@ -38,17 +38,19 @@ pub spec fn Request.trials(self, scenario: Scenario) -> [Night] {
 
 // The proofs take the compiler and the processor on trust. So a plan's hardest nights are also run
 // both ways, on the vector instructions that this machine has, before anyone relies on it.
-fn confirm(scenario: Scenario, plan: Plan, nights: [Night]) {
-  replays =
-    parallel.filled_by(nights.size, at => plain.rehearse(scenario, plan, nights[at..at + 1]))
+fn confirm(scenario: Scenario, plan: Plan, group: Group, seed: Int, numbers: [u32]) {
+  rehearsal = lanes.rehearse_group(scenario, plan, group, Known { lag: 0, log: 0 })
+  replays = parallel.filled_by(group.size, at => {
+    night = weather.draw_one(scenario, seed, numbers[at], rehearsal.outcomes[at].watched_until)
+    plain.rehearse(scenario, plan, [night])
+  })
+
   replayed = Rehearsal {
     outcomes: replays.flat_map(replay => replay.outcomes),
     peak_lag: replays.map(replay => replay.peak_lag).max() else panic("there's always a night"),
   }
 
-  if replayed != lanes.rehearse(scenario, plan, nights) {
-    panic("the lanes and the plain run disagree")
-  }
+  if replayed != rehearsal { panic("the lanes and the plain run disagree") }
 }
 
 pub fn decide(scenario: Scenario, request: Request) -> Findings {
@@ -116,13 +118,7 @@ pub fn decide(scenario: Scenario, request: Request) -> Findings {
 
   var schedule = List<Checkpoint>()
   if found.recommended is some(best) {
-    hardest = numbers.first_items(groups.width)
-    confirm(
-      scenario,
-      best.plan,
-      hardest.map(number => weather.draw_one(scenario, request.seed, number, scenario.horizon())),
-    )
-
+    confirm(scenario, best.plan, nights[0], request.seed, numbers)
     schedule = checkpoints.schedule(scenario, best.plan, nights, request.interval)
     proof schedule_in_any_order(schedule, scenario, best.plan, nights_of(nights), trials)
     proof does_no_harm(schedule, scenario, best.plan, request)

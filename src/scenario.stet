@@ -57,8 +57,9 @@ pub data Scenario {
   where measured.size > 0 and traffic.size > 0 and replicas.size > 0,
     every i in 1..traffic.size { traffic[i - 1].from < traffic[i].from }
 
-// When a rehearsal ends. That may be after the window closes, since the last batch can put a
-// replica too far behind until `max_lag` after the deadline.
+// Every night is watched until this moment, and one whose backlog hasn't cleared goes on into
+// overtime. It may be after the window closes, since the last batch can put a replica too far
+// behind until `max_lag` after the deadline.
 pub fn Scenario.horizon(self) -> Second {
   // The whole window is watched, and so is the first moment at which the last batch is too old.
   claim result >= @window.length and result - (@window.length - @window.rollback) > @max_lag

@@ -8,7 +8,7 @@ const calm = Night { changes: [] }
 fn ended(rows: Rows, finished_at: Second?, peak_log: Int, was_too_far_behind: Bool) -> Outcome {
   var progress = Progress.new(1000)
   progress.rewrite(rows)
-  Outcome { progress, finished_at, peak_log, was_too_far_behind }
+  Outcome { progress, finished_at, peak_log, was_too_far_behind, watched_until: 120 }
 }
 
 test "a verdict counts each kind of trouble, and keeps the worst of each measure" {

@@ -31,6 +31,12 @@ sed 's/"12GB"/"100MB"/' "$example" > small-disk.json
 expect_exit 1 "$PROGRAM" small-disk.json --nights 32 --confidence 1
 expect_text 'No plan is recommended.'
 
+# With real slowdowns and room for the morning's log, these nights go on for hours after the window.
+sed 's/"80GB"/"1TB"/; s/"max_lag": "1h"/"max_lag": "2h"/; s/"speed_percent": 100/"speed_percent": 50/' \
+  "$(dirname "$0")/morning.json" > roomy-morning.json
+expect_exit 0 "$PROGRAM" roomy-morning.json
+expect_text 'They went well on 500 of 500 nights.'
+
 # This replica has to fall hours behind, which the lag limit allows.
 sed 's/"5m"/"8h"/; s/"12GB"/"1TB"/; s/"32MB"/"18MB"/' "$example" > slow-replica.json
 expect_exit 0 "$PROGRAM" slow-replica.json --nights 32
