@@ -145,7 +145,7 @@ fn reaches_at(
 
     (then, last) = (tallies[index], tallies[tallies.size - 1])
     for lane in 0..groups[g].size {
-      spec nights = earlier + groups[g].nights[..lane]
+      spec nights = earlier + groups[g].nights()[..lane]
 
       invariant are_reaches(reaches, Record { scenario, plan, nights }.cases(), times[index])
 

@@ -34,6 +34,8 @@ type Timeline {
 type Source = given(List<Night>) | seeded(scenario: Frozen<Scenario>, seed: Int, numbers: List<u32>)
 
 spec fn Source.nights(self) -> [Night] {
+  opaque
+
   match self {
     :given(nights) => nights
     :seeded(scenario, seed, numbers) => numbers.map(number => drawn(scenario.value, seed, number))
@@ -53,15 +55,16 @@ fn Source.nights_until(self, until: Second) -> List<Night> {
 
 pub type Group {
   pub readonly size: Size,
-  pub readonly nights: ProofOnly<List<Night>>,
   pub readonly until: Second,  // where the timeline ends
   timeline: Timeline,
   source: Source,
 }
-  claim 1 <= @size <= width and @size == @nights.size and @nights == @source.nights()
+  claim 1 <= @size <= width and @size == @source.nights().size
 
   // In each lane, every server is slow just when it is on that lane's night.
-  claim has_weather(@timeline.steps, @nights)
+  claim has_weather(@timeline.steps, @source.nights())
+
+pub spec fn Group.nights(self) -> [Night] { @source.nights() }
 
 // A place in a group's timeline. There's always another event before it ends.
 pub type Cursor { pub readonly due: Int = 0, next: Size = 0, next_far: Size = 0 }
@@ -183,7 +186,7 @@ fn merge(nights: [Night]) -> List<Entry> {
 }
 
 fn Group.build(take source: Source, until: Second) -> Group {
-  claim result.nights == source.nights() and result.until == until
+  claim result.nights() == source.nights() and result.until == until
 
   nights = source.nights_until(until)
   entries = merge(nights)
@@ -198,20 +201,21 @@ fn Group.build(take source: Source, until: Second) -> Group {
   }
 
   proof late_entries_dont_count(timeline.steps, entries, count, nights)
+  proof weather_is_alike(timeline.steps, nights, source.nights())
   timeline.codes.shrink_to_fit()
-  Group { size: nights.size, nights: proof_only(source.nights()), until, timeline, source }
+  Group { size: nights.size, until, timeline, source }
 }
 
 pub fn Group.of(scenario: Scenario, nights: [Night]) -> Group {
   require 1 <= nights.size <= width
-  claim result.nights == nights
+  claim result.nights() == nights
 
   Group.build(:given(nights), scenario.horizon())
 }
 
 // The same nights, with a timeline that ends at another moment.
 pub fn Group.lasting(self, until: Second) -> Group {
-  claim result.nights == @nights and result.until == until
+  claim result.nights() == @nights() and result.until == until
 
   Group.build(@source, until)
 }
@@ -219,7 +223,7 @@ pub fn Group.lasting(self, until: Second) -> Group {
 // The nights of these groups, in order.
 pub spec fn nights_of(groups: [Group]) -> [Night] {
   last = groups.last() else return []
-  nights_of(groups[..groups.size - 1]) + last.nights
+  nights_of(groups[..groups.size - 1]) + last.nights()
 }
 
 pub fn of_nights(scenario: Scenario, nights: [Night]) -> List<Group> {
@@ -235,7 +239,7 @@ pub fn of_nights(scenario: Scenario, nights: [Night]) -> List<Group> {
 
 fn draw_group(scenario: Frozen<Scenario>, seed: Int, numbers: [u32]) -> Group {
   require 1 <= numbers.size <= width
-  claim result.nights == numbers.map(number => drawn(scenario.value, seed, number))
+  claim result.nights() == numbers.map(number => drawn(scenario.value, seed, number))
 
   Group.build(:seeded(scenario, seed, numbers), scenario.horizon())
 }

@@ -76,6 +76,7 @@ pub fn at_rest<W: Word>(rules: Rules<W>, known_lag: Size, setting: ProofOnly<Set
   proof setting.group.starts(Cursor())
   prove every k in 0..width { setting.lane(k).is_at_rest() } by { setting.lane(k).starts(0) }
   nothing = zeros<W>()
+  proof setting.counts_all(0, Peaks { log: nothing, overdue: nothing, lag: known_lag })
   Lanes {
     cursor: Cursor(),
     speeds: rules.speeds.map(speed => [speed[0]; width]),
@@ -275,9 +276,23 @@ inline fn marked<W: Word>(marks: Row<W>, row: Row<W>, limits: Row<W>) -> Row<W> 
 
 // Notes the lanes that are clear as a second starts. A job that has stopped has no allowance.
 inline fn Lanes.note_clearing(edit self, written: Row<W>, reach: Row<W>, second: Size) {
+  proved require @view().has_written(second, written) and @view().has_reach(second, reach)
+  proved require @setting.has_clearings(second, @cleared_at)
+  proved require every k in 0..width {
+    (@allowance[k] == 0) == @setting.lane(k).has_stopped(second)
+  }
+
+  claim @setting.has_clearings(second + 1, @cleared_at)
+
   var cleared_at = copy @cleared_at
   moment = W.from_int(second)
   for k in 0..width {
+    invariant every j in k..width { cleared_at[j] == @cleared_at[j] }
+    invariant every j in 0..k {
+      is_clearing(@setting.lane(j), second + 1, cleared_at[j].as_int())
+    }
+
+    proof @setting.lane(k).clears_in_a_second(second)
     is_clear = (@allowance[k] == 0) & (reach[k] >= written[k])
     cleared_at[k] = if is_clear & (cleared_at[k] == 0) { moment } else { cleared_at[k] }
   }
@@ -301,6 +316,15 @@ inline fn Lanes.where_uncleared(self, row: Row<W>, others: Row<W>) -> Row<W> {
 
 // Counts the second of overtime that ends at `now`, in the lanes that are still watched.
 inline fn Lanes.count_overtime(edit self, peak_log: Row<W>, reach: Row<W>, now: Size) {
+  proved require now > @setting.scenario.horizon() and @setting.has_counted(now - 1, @counted)
+  proved require @setting.has_peak_log(now, peak_log) and @setting.has_clearings(now, @cleared_at)
+  proved require @has_history(now) and @view().has_reach(now, reach) and @has_lag(now)
+  proved require @counted.lag <= @peak_lag < @history.size
+  claim @setting.has_counted(now, @counted) and @counted.lag <= @peak_lag
+
+  proof @setting.watch_goes_on(now - 1, @cleared_at)
+  proof @setting.lag_goes_on(now - 1)
+  proof reads_lag(@view(), now, @history, @zeroed_until, reach, @counted.lag)
   @counted.log = @where_uncleared(peak_log, @counted.log)
   @counted.overdue = @where_uncleared(@overdue, @counted.overdue)
   record = @written_at(now - @counted.lag)
@@ -635,15 +659,17 @@ inline fn Lanes.run_carefully<W, held>(
 ) {
   proved require @can_run(spell, stretch, true) and rules.max_lag == @setting.scenario.max_lag
   proved require @has_flow(spell.from, flow) and @setting.has_phase(spell.from, phase)
-  proved require @has_job(spell.from, stretch) and @watches(spell.from, stretch.to, rules)
+  proved require @has_job(spell.from, stretch) and @watches(spell.from, stretch, rules)
   claim @has_flow(spell.until, flow) and @setting.has_phase(spell.until, phase)
-  claim @has_job(spell.until, stretch) and @watches(spell.until, stretch.to, rules)
+  claim @has_job(spell.until, stretch) and @watches(spell.until, stretch, rules)
   claim @history.size == old @history.size
 
   (max_lag, watches_lag) = (rules.max_lag, rules.watches_lag)
   for second in spell.from..spell.until {
     invariant @has_flow(second, flow) and @setting.has_phase(second, phase)
 
+    proof stretch.starts_later(@view(), spell.from, second)
+    proof stretch.tells_stopping(@view(), second, @allowance)
     if watches_lag { @note_clearing(flow.written, flow.reach, second) }
     total = @write_carefully(edit phase, flow.written, flow.reach, spell.job, stretch, second)
     @replicate(edit flow, spell.speeds, total, second)
@@ -696,7 +722,7 @@ simd fn Lanes.run<W, held>(edit self, rules: Rules<W>, group: Group, stretch: St
   while now < stretch.to {
     invariant @now <= now <= stretch.to and @history.size == old @history.size
     invariant @has_flow(now, flow) and @setting.has_phase(now, phase)
-    invariant @has_job(now, stretch) and @watches(now, stretch.to, rules)
+    invariant @has_job(now, stretch) and @watches(now, stretch, rules)
     invariant rules.give(@speeds, group, cursor) and group.passed(cursor) <= now <= cursor.due
 
     @apply_events(rules, group, edit cursor, now)
@@ -715,6 +741,7 @@ simd fn Lanes.run<W, held>(edit self, rules: Rules<W>, group: Group, stretch: St
       @run_carefully(edit flow, edit phase, spell, stretch, rules)
     } else {
       proof stretch.keeps_job(@view(), now, spell.until, @allowance, @worked_until)
+      proof stretch.keeps_clearings(@view(), now, spell.until, @cleared_at)
       if rules.slowed.lingers != 0 {
         @run_quickly(edit flow, edit phase, spell, stretch, true)
       } else {
@@ -735,6 +762,7 @@ simd fn Lanes.run<W, held>(edit self, rules: Rules<W>, group: Group, stretch: St
   (@written, @peak_log) = (flow.written, flow.peak_log)
   if not stretch.is_overtime {
     @counted = Peaks { log: @peak_log, overdue: @overdue, lag: @peak_lag }
+    proof if rules.watches_lag { @setting.counts_all(now, @counted) }
   }
 }
 

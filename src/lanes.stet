@@ -1,7 +1,7 @@
 // The fast rehearsal. Each SIMD lane runs one night, and gives exactly the plain run's answer.
 import ./coasting { coasts, is_quiet_at, lane_of, may_coast, outlook }
 import ./groups { Group, Lane, first_replica, primary, width }
-import ./kernel { Lanes, Row, Rules, Setting, Stretch, at_rest, gait }
+import ./kernel { Lanes, Row, Rules, Setting, Stretch, at_rest, gait, is_clearing }
 import ./model { Case, Unit, is_common_unit, is_rehearsal, night_lag, slower_is_no_faster }
 import ./model { worst_lag, worst_lag_joins }
 import ./nights { Night, next_stage }
@@ -250,10 +250,11 @@ fn Trial.advance_to(edit self, moment: Second) {
 }
 
 fn Trial.peak_log(self, lane: Lane, known: Known) -> Int {
-  proved require @is_true()
-  claim result == max(@in_bytes(lane).peak_log(@lanes.now), known.log)
+  spec case = @in_bytes(lane)
+  proved require @is_true() and @rules.watches_lag
+  claim result == max(case.peak_log(case.watched_until(@lanes.now)), known.log)
 
-  proof @reads_lane(lane)
+  proof @reads_watch(lane)
   max(@lanes.counted.log[lane].as_int() * @unit, known.log)
 }
 
@@ -289,11 +290,12 @@ fn Trial.replica_speeds(self) -> List<Int> {
 // Whether the rest of a quiet night is sure to raise no peak, and to pass no lag limit.
 fn Trial.can_coast(self, known: Known) -> Bool {
   proved require @is_true() and @is_all_quiet() and @lanes.now <= @scenario.horizon()
+  proved require @rules.watches_lag
   claim if result { @is_settled(known.log) }
 
   ahead =
     outlook(@scenario, @group, @lanes.cursor, @lanes.now, @replica_speeds(), proof_only(@plan))
-  lag = min(@lanes.peak_lag, @rules.max_lag)
+  lag = min(@lanes.counted.lag, @rules.max_lag)
   for lane in 0..width {
     (backlog, peak) = (ahead.backlog[lane], @peak_log(lane, known))
     if backlog > ahead.traffic * lag or backlog + ahead.traffic > peak { return false }
@@ -324,6 +326,7 @@ fn Trial.finish(edit self, known: Known) -> Bool {
     @run_stretch(min(@scenario.longest_watch, @group.until))
   }
 
+  proof @ends_watch(known.log)
   true
 }
 
@@ -340,6 +343,7 @@ fn Trial.outcome(self, lane: Lane, known: Known) -> Outcome {
   claim @in_bytes(lane).ends_in(result, known.log)
 
   proof @reads_lane(lane)
+  proof @reads_watch(lane)
   proof @in_bytes(lane).done_means_every_row(@lanes.now)
   var progress = Progress.new(@scenario.table_rows)
   progress.rewrite(@batches_done(lane) * @plan.batch.rows)
@@ -356,7 +360,7 @@ fn Trial.outcome(self, lane: Lane, known: Known) -> Outcome {
 // Returns none if a night has to be watched for longer than the group's timeline lasts.
 fn rehearse_in<W: Word>(scenario: Scenario, plan: Plan, group: Group, known: Known) -> Rehearsal? {
   claim if succeeds and result is some(rehearsal) {
-    is_rehearsal(rehearsal, scenario, plan, group.nights, known.lag, known.log)
+    is_rehearsal(rehearsal, scenario, plan, group.nights(), known.lag, known.log)
   }
 
   var trial = start<W>(scenario, plan, group, known)
@@ -365,7 +369,7 @@ fn rehearse_in<W: Word>(scenario: Scenario, plan: Plan, group: Group, known: Kno
   var outcomes = List<Outcome>()
   for lane in 0..group.size {
     invariant outcomes.size == lane and every i in 0..lane {
-      Case { scenario, plan, night: group.nights[i] }.ends_in(outcomes[i], known.log)
+      Case { scenario, plan, night: group.nights()[i] }.ends_in(outcomes[i], known.log)
     }
 
     outcomes.push(trial.outcome(lane, known))
@@ -375,7 +379,7 @@ fn rehearse_in<W: Word>(scenario: Scenario, plan: Plan, group: Group, known: Kno
 }
 
 pub fn rehearse_group(scenario: Scenario, plan: Plan, group: Group, known: Known) -> Rehearsal {
-  claim is_rehearsal(result, scenario, plan, group.nights, known.lag, known.log)
+  claim is_rehearsal(result, scenario, plan, group.nights(), known.lag, known.log)
   claim result.outcomes.size == group.size
   claim every outcome in result.outcomes {
     outcome.progress.finished + outcome.progress.remaining == scenario.table_rows

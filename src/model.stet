@@ -302,6 +302,19 @@ pub proof fn Case.stops_at_deadline(self, t: Int) {
   @finishes_once(t)
 }
 
+// A second after the horizon is watched just if the backlog had never cleared when it began, and
+// the longest watch hadn't run out.
+pub proof fn Case.end_is_true(self, t: Int) {
+  require t >= @scenario.horizon()
+  claim (t < @end())
+    == (t < @scenario.longest_watch and every earlier in 0..=t { not @is_clear(earlier) })
+
+  @clears_once(@scenario.longest_watch, @scenario.longest_watch)
+  prove every earlier in 0..@clearing_until(@scenario.longest_watch) { not @is_clear(earlier) } by {
+    @clears_once(earlier, @scenario.longest_watch)
+  }
+}
+
 // The peak is the most log that was ever written and not yet applied by some replica.
 pub proof fn Case.peak_log_is_true(self, end: Int) {
   require end >= 1

@@ -3,6 +3,8 @@
 import random
 import ./scenario { Scenario, Second, Slowdowns, max_second }
 
+part proofs/nights
+
 pub type Server = primary | replica(Size)
 
 // From this moment on, the server is slow, or is back to its usual speed.
@@ -50,7 +52,9 @@ inline fn draw_periods(
   visit: fn(Second, Size, Bool),
 ) {
   while next.from < until {
-    length = if next.is_slow {
+    invariant next.from >= (old next).from
+
+    length: Size = if next.is_slow {
       rng.between(1, slowdowns.longest)
     } else {
       gap = -F64(slowdowns.gap) * (1.0 - rng.float()).ln()
@@ -108,19 +112,31 @@ fn Draft.new(scenario: Scenario, seed: Int, number: Int) -> Draft {
 }
 
 fn Draft.extended(take self, scenario: Scenario, until: Second) -> Draft {
-  claim result.until == until and result.night.agrees(@night, @until)
+  spec from = old @until
+  require until >= @until
+  claim result.until == until and result.night.agrees(old @night, from)
 
-  var rng = copy @rng, upcoming = take @upcoming, later = List<Change>()
+  var changes = take @night.changes, upcoming = take @upcoming, rng = copy @rng
+  var later = List<Change>()
   for place, edit next in upcoming {
+    invariant every change in later { change.at >= from }
+    invariant every i in 0..upcoming.size {
+      upcoming[i].from >= if i < place { until } else { from }
+    }
+
     (server, slowdowns) = server_at(scenario, place)
     draw_periods(slowdowns, edit next, until, edit rng, (at, _, is_slow) => {
+      invariant every change in later { change.at >= from }
+
       if is_slow or at > 0 { later.push(Change { at, server, is_slow }) }
     })
   }
 
   // The sort is stable, so a slowdown that starts as another ends still comes second.
   later.sort_by_int(change => change.at)
-  Draft { night: Night { changes: @night.changes + later }, until, rng, upcoming }
+  proof later_changes_dont_count(changes, later, from)
+  changes.append(later)
+  Draft { night: Night { changes }, until, rng, upcoming }
 }
 
 // The night that a seed gives this number.
@@ -135,6 +151,7 @@ spec fn Draft.completed(self, scenario: Scenario) -> Night {
   opaque
 
   decreases max_second - @until
+  claim @night.agrees(result, @until)
 
   if @until >= scenario.longest_watch { return @night }
   longer = try_next_stage(self, scenario) else return @night
@@ -156,6 +173,10 @@ pub fn draw_one(scenario: Scenario, seed: Int, number: Int, until: Second = max_
 
   var draft = Draft.new(scenario, seed, number)
   while draft.until < min(until, scenario.longest_watch) {
+    invariant if 0 <= number <= u32.max_value() {
+      draft.completed(scenario) == drawn(scenario, seed, number)
+    }
+
     draft = draft.extended(scenario, next_stage(scenario, draft.until))
   }
 

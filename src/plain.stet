@@ -162,6 +162,7 @@ fn Run.tick(edit self) {
   @lag = lag_within(@lag + 1, @written, @applied_everywhere(), proof_only(case))
   @peak_lag = max(@peak_lag, @lag)
 
+  proof case.done_means_every_row(t + 1)
   has_stopped = @progress.remaining == 0 or @now >= @scenario.window.deadline()
   if has_stopped and @applied_everywhere() == total { @has_cleared = true }
 }
@@ -179,7 +180,16 @@ fn Run.finish(edit self) {
   claim @is_true() and @case() == old @case() and @now == @case().end()
 
   @advance_to(@scenario.horizon())
-  while not @has_cleared and @now < @scenario.longest_watch { @tick() }
+  while not @has_cleared and @now < @scenario.longest_watch {
+    invariant @is_true() and @case() == old @case() and @scenario.horizon() <= @now <= @case().end()
+
+    proof @case().clears_once(@now, @scenario.longest_watch)
+    proof @case().clears_once(@now, @now)
+    proof @case().clears_once(@now + 1, @scenario.longest_watch)
+    @tick()
+  }
+
+  proof @case().clears_once(min(@now, @scenario.longest_watch), @scenario.longest_watch)
 }
 
 pub fn rehearse(scenario: Scenario, plan: Plan, nights: [Night]) -> Rehearsal {

@@ -146,11 +146,11 @@ fn rehearse_part(scenario: Scenario, plan: Plan, group: Group, known: Known) -> 
   // A known peak mustn't make another night look as if it had filled the disk.
   require known.log < scenario.log_space
   claim result.plan == plan
-  claim result.sums_up(scenario, group.nights, Floors { lag: known.lag, log: known.log })
+  claim result.sums_up(scenario, group.nights(), Floors { lag: known.lag, log: known.log })
 
   rehearsal = lanes.rehearse_group(scenario, plan, group, known)
   verdict = judge(scenario, plan, rehearsal)
-  proof verdict.is_the_models(scenario, rehearsal, group.nights, known.lag, known.log)
+  proof verdict.is_the_models(scenario, rehearsal, group.nights(), known.lag, known.log)
   verdict
 }
 
@@ -170,7 +170,7 @@ fn Contender.go_on(edit self, scenario: Scenario, groups: [Group]) {
     invariant @verdict.sums_up(scenario, nights_of(groups[..done + at]), floors)
 
     spec before = @verdict
-    spec (earlier, later) = (nights_of(groups[..done + at]), groups[done + at].nights)
+    spec (earlier, later) = (nights_of(groups[..done + at]), groups[done + at].nights())
     @verdict.add(part)
     proof @verdict.joins(before, part, scenario, earlier, later, floors, Floors {
       lag: known.lag,

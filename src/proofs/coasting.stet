@@ -21,9 +21,9 @@ pub spec fn is_bounded(case: Case, from: Int, traffic: Int, backlog: Int) -> Boo
   opaque
 
   traffic >= 0
-    and (every t in from..case.end() { case.traffic(t) <= traffic })
+    and (every t in from..case.scenario.horizon() { case.traffic(t) <= traffic })
     and every replica in 0..case.replicas() {
-      stays_within(case, replica, traffic, from, case.end(), backlog)
+      stays_within(case, replica, traffic, from, case.scenario.horizon(), backlog)
     }
 }
 
@@ -209,17 +209,14 @@ proof fn Forecast.ends(self, backlog: [Int; width]) {
   } by {
     case = lane_of(@scenario, @plan, @group, k)
     prove every replica in 0..case.replicas() {
-      stays_within(case, replica, @traffic, @from, case.end(), backlog[k])
+      stays_within(case, replica, @traffic, @from, case.scenario.horizon(), backlog[k])
     } by {
       prove @bounds_queue(replica * width + k, backlog)
     }
   }
 }
 
-// The job is over, and every replica has caught up.
-pub spec fn is_quiet_at(case: Case, t: Int) -> Bool {
-  t >= 0 and (t >= case.deadline() or case.is_done(t)) and case.applied(t) == case.written(t)
-}
+pub spec fn is_quiet_at(case: Case, t: Int) -> Bool { t >= 0 and case.is_clear(t) }
 
 // Lighter traffic leaves no more log waiting, and none that's older.
 proof fn waits_no_longer(case: Case, replica: Int, traffic: Int, from: Int, t: Int, age: Int) {
@@ -239,7 +236,7 @@ proof fn waits_no_longer(case: Case, replica: Int, traffic: Int, from: Int, t: I
 
 proof fn stays_harmless(case: Case, from: Int, traffic: Int, backlog: Int, lag: Int, to: Int) {
   require is_quiet_at(case, from), is_bounded(case, from, traffic, backlog)
-  require lag >= 0, backlog <= traffic * lag, from <= to <= case.end()
+  require lag >= 0, backlog <= traffic * lag, from <= to <= case.scenario.horizon()
   decreases to - from
   claim case.peak_lag(from) <= case.peak_lag(to) <= max(case.peak_lag(from), lag)
   claim case.peak_log(from) <= case.peak_log(to) <= max(case.peak_log(from), backlog + traffic)
@@ -272,10 +269,13 @@ pub spec fn coasts(case: Case, from: Int, lag: Int, log: Int) -> Bool {
 }
 
 pub proof fn may_coast(case: Case, from: Int, traffic: Int, backlog: Int, lag: Int, log: Int) {
-  require is_quiet_at(case, from), is_bounded(case, from, traffic, backlog), from <= case.end()
+  require is_quiet_at(case, from),
+    is_bounded(case, from, traffic, backlog),
+    from <= case.scenario.horizon()
   require lag >= 0, backlog <= traffic * lag, backlog + traffic <= log
-  claim coasts(case, from, lag, log)
+  claim coasts(case, from, lag, log) and case.end() == case.scenario.horizon()
 
+  case.clears_once(from, max(from, case.scenario.longest_watch))
   stays_harmless(case, from, traffic, backlog, lag, case.end())
   case.job_is_over(from, case.end())
 }

@@ -8,7 +8,7 @@ pub spec fn number_of(server: Server) -> Int {
   }
 }
 
-pub spec fn Group.night(self, lane: Int) -> Night { night_in(@nights, lane) }
+pub spec fn Group.night(self, lane: Int) -> Night { night_in(@nights(), lane) }
 
 pub spec fn night_in(nights: [Night], lane: Int) -> Night {
   nights.get(min(lane, nights.size - 1)) else Night { changes: [] }
@@ -337,10 +337,20 @@ proof fn late_entries_dont_count(steps: [Step], entries: [Entry], count: Int, ni
   }
 }
 
+proof fn weather_is_alike(steps: [Step], nights: [Night], others: [Night]) {
+  require has_weather(steps, nights), nights.size == others.size, nights.size > 0
+  require every i in 0..nights.size { nights[i].agrees(others[i], end_of(steps)) }
+  claim has_weather(steps, others)
+
+  prove every lane in 0..width {
+    night_in(nights, lane).agrees(night_in(others, lane), end_of(steps))
+  }
+}
+
 proof fn groups_cover(groups: [Group], nights: [Night]) {
   require groups.size == nights.size.ceil_div(width)
   require every at in 0..groups.size {
-    groups[at].nights == nights[at * width..min(at * width + width, nights.size)]
+    groups[at].nights() == nights[at * width..min(at * width + width, nights.size)]
   }
 
   decreases groups.size

@@ -323,10 +323,81 @@ proof fn lag_stays_low(case: Case, from: Int, to: Int, limit: Int) {
   }
 }
 
-// If lag is watched, it's noted up to `t`, and the history has room for any that `to` could bring.
-pub spec fn Lanes.watches(self, t: Int, to: Int, rules: Rules<W>) -> Bool {
+// If lag is watched, it's noted up to `t`, and the history has room for any that the stretch could
+// bring.
+pub spec fn Lanes.watches(self, t: Int, stretch: Stretch<W>, rules: Rules<W>) -> Bool {
   (rules.watches_lag or @peak_lag == @setting.known_lag)
-    and if rules.watches_lag { @has_lag(t) and @peak_lag + to - t < @history.size }
+    and if rules.watches_lag {
+      @has_lag(t)
+        and @peak_lag + stretch.to - t < @history.size
+        and @setting.has_clearings(t, @cleared_at)
+        and if stretch.is_overtime {
+          @setting.has_counted(t, @counted) and @counted.lag <= @peak_lag
+        }
+    }
+}
+
+// ---- The end of each lane's watch
+
+pub spec fn Setting.has_clearings<W: Word>(self, t: Int, row: Row<W>) -> Bool {
+  every k in 0..width { is_clearing(@lane(k), t, row[k].as_int()) }
+}
+
+// Whether `at` is when the backlog cleared, or is 0 because it hadn't before `t`.
+pub spec fn is_clearing(case: Case, t: Int, at: Int) -> Bool {
+  if at == 0 { case.clearing_until(t) == t } else { case.clearing_until(t) == at and at < t }
+}
+
+pub spec fn Setting.counted_lag(self, k: Int, t: Int) -> Int {
+  @lane(k).peak_lag(@lane(k).watched_until(t))
+}
+
+pub spec fn Setting.has_counted<W: Word>(self, t: Int, peaks: Peaks<W>) -> Bool {
+  opaque
+
+  peaks.lag >= @known_lag
+    and (every k in 0..width {
+      peaks.log[k].as_int() == @lane(k).peak_log(@lane(k).watched_until(t))
+        and (peaks.overdue[k] != 0) == (@counted_lag(k, t) > @scenario.max_lag)
+        and @counted_lag(k, t) <= peaks.lag
+    })
+    and (peaks.lag == @known_lag or any k in 0..width { @counted_lag(k, t) == peaks.lag })
+}
+
+// Up to the horizon, everything counts.
+proof fn Setting.counts_all<W: Word>(self, t: Int, peaks: Peaks<W>) {
+  require 0 <= t <= @scenario.horizon(), @has_peak_log(t, peaks.log)
+  require @has_peak_lag(t, peaks.lag), @has_overdue(t, peaks.overdue)
+  claim @has_counted(t, peaks)
+
+  prove every k in 0..width { @lane(k).watched_until(t) == t }
+}
+
+// A second of overtime is watched in the lanes that hadn't cleared when it began.
+proof fn Setting.watch_goes_on<W: Word>(self, t: Int, cleared_at: Row<W>) {
+  require t >= @scenario.horizon(), @has_clearings(t + 1, cleared_at)
+  claim every k in 0..width {
+    case = @lane(k)
+    if cleared_at[k] == 0 {
+      case.watched_until(t) == t and case.watched_until(t + 1) == t + 1
+    } else {
+      case.watched_until(t + 1) == case.watched_until(t)
+    }
+  } by {
+    @lane(k).clears_once(t, t + 1)
+  }
+}
+
+proof fn Stretch.tells_stopping(self, view: View, t: Int, allowance: Row<W>) {
+  setting = view.setting
+
+  require @suits(view, t), t < @to, @allows(setting, t, allowance)
+
+  claim every k in 0..width { (allowance[k] == 0) == setting.lane(k).has_stopped(t) } by {
+    case = setting.lane(k)
+    case.done_means_all_log(t)
+    case.writes_forward(t, @to)
+  }
 }
 
 // ---- Speeds and the job
@@ -512,14 +583,20 @@ proof fn holds_steady<W: Word>(
 
 // ---- Stretches
 
+pub spec fn Stretch.keeps_side(self, horizon: Int, t: Int) -> Bool {
+  if @is_overtime { horizon <= t and @may_stop } else { @to <= horizon }
+}
+
 // From `t` on, the stretch has the right traffic, fits in a word, and says if the job may stop.
 pub spec fn Stretch.suits(self, view: View, t: Int) -> Bool {
   opaque
 
   claim if result { 0 <= view.origin <= t <= @to and @to <= max_second }
+  claim if result { @keeps_side(view.setting.scenario.horizon(), t) }
 
   0 <= view.origin <= t <= @to
     and @to <= max_second
+    and @keeps_side(view.setting.scenario.horizon(), t)
     and view.has_room<W>(@to)
     and view.setting.fits<W>()
     and (@to <= view.setting.deadline() or (@may_stop and t >= view.setting.deadline()))
@@ -530,13 +607,15 @@ pub spec fn Stretch.suits(self, view: View, t: Int) -> Bool {
     }
 }
 
-// An allowance covers what the job has yet to write in the stretch, and stops it where it ends.
+// An allowance covers what the job has yet to write in the stretch, and runs out just as it stops.
 pub spec fn Stretch.allows(self, setting: Setting, t: Int, allowance: Row<W>) -> Bool {
   every k in 0..width {
     case = setting.lane(k)
     left = if @to <= setting.deadline() { case.whole_job() - case.job_log(t) } else { 0 }
     allowance[k].as_int() >= case.job_log(@to) - case.job_log(t)
       and (not @may_stop or allowance[k].as_int() <= left)
+      and (allowance[k].as_int() > case.job_log(@to) - case.job_log(t)
+        or (@may_stop and allowance[k].as_int() == left))
   }
 }
 
@@ -609,6 +688,24 @@ proof fn Stretch.keeps_job(
   }
 }
 
+// Nor can any lane's backlog clear.
+proof fn Stretch.keeps_clearings(self, view: View, from: Int, until: Int, cleared_at: Row<W>) {
+  require @suits(view, from), from <= until <= @to, not @may_stop
+  claim if view.setting.has_clearings(from, cleared_at) {
+    view.setting.has_clearings(until, cleared_at)
+  }
+
+  prove every k in 0..width {
+    case = view.setting.lane(k)
+    case.clearing_until(from) == from and case.clearing_until(until) == until
+  } by {
+    case = view.setting.lane(k)
+    case.writes_forward(until, @to)
+    case.is_still_working(until)
+    case.clears_once(from, until)
+  }
+}
+
 // ---- The whole state
 
 spec fn Lanes.has_replicas(self, first: Int, t: Int) -> Bool {
@@ -673,6 +770,12 @@ spec fn Lanes.can_run<W, held>(
     and spell.job.pause_above < @history.size
 }
 
+pub spec fn Lanes.has_watch(self) -> Bool {
+  @setting.has_clearings(@now, @cleared_at)
+    and @setting.has_counted(@now, @counted)
+    and @counted.lag <= @peak_lag
+}
+
 // Between stretches, everything in the lanes is as the model has it.
 pub spec fn Lanes.is_true(self, rules: Rules<W>) -> Bool {
   rules.suit(@setting)
@@ -681,7 +784,11 @@ pub spec fn Lanes.is_true(self, rules: Rules<W>) -> Bool {
     and @setting.has_phase(@now, @phase)
     and @setting.has_peak_log(@now, @peak_log)
     and @setting.has_finishes(@now, @worked_until)
-    and (if rules.watches_lag { @has_lag(@now) } else { @peak_lag == @setting.known_lag })
+    and (if rules.watches_lag {
+      @has_lag(@now) and @has_watch()
+    } else {
+      @peak_lag == @setting.known_lag
+    })
     and rules.give(@speeds, @setting.group, @cursor)
     and @setting.group.passed(@cursor) <= @now <= @cursor.due
 }
@@ -693,7 +800,7 @@ pub spec fn Lanes.is_ready(self, rules: Rules<W>, group: Group, stretch: Stretch
     and stretch.suits(@view(), @now)
     and stretch.allows(@setting, @now, @allowance)
     and rules.pause_above < @history.size
-    and @watches(@now, stretch.to, rules)
+    and @watches(@now, stretch, rules)
 }
 
 // A row of zeros will do for a second that every replica has applied.

@@ -104,13 +104,15 @@ proof fn bounds_stretch<W: Word>(
   case = setting.lane(k)
   job = case.job_log(to) - case.job_log(from)
   claim every t in from..to { case.traffic(t) == traffic }
-  claim 0 <= job <= (to - from) * job_rate + setting.batch_log()
+  claim 0 <= job < (to - from) * job_rate + setting.batch_log()
   claim case.written(to) == case.written(from) + job + (to - from) * traffic
   claim case.job_log(to) <= job_log <= case.whole_job()
   claim (case.job_log(to) == job_log) == case.is_done(to)
+  claim if case.is_done(to) { job_log == case.whole_job() }
   claim if from >= setting.deadline() { job == 0 }
 
   counts_job<W>(setting, job_log, job_rate, ceiling, k, to)
+  case.done_means_all_log(to)
   case.steady_traffic(traffic, from, to)
   case.job_writes_at_most(job_rate, from, to)
   case.writes_forward(from, to)
@@ -136,6 +138,8 @@ proof fn Trial.prepares(self, stretch: Stretch<W>, safe: Int) {
   require @is_true(), @has_allowances(safe), @has_room_for(seconds * (@job_rate + traffic))
   require now < stretch.to <= max_second, stretch.may_stop == (seconds > safe)
   require now >= setting.deadline() or stretch.to <= setting.deadline()
+  require stretch.is_overtime == (now >= setting.scenario.horizon())
+  require stretch.is_overtime or stretch.to <= setting.scenario.horizon()
   require every t in now..stretch.to { setting.scenario.traffic_at(t) / setting.unit == traffic }
 
   claim stretch.suits(@lanes.view(), now) and stretch.allows(setting, now, @lanes.allowance)
@@ -153,6 +157,9 @@ proof fn Trial.prepares(self, stretch: Stretch<W>, safe: Int) {
     case.written(stretch.to) - @lanes.view().base(k) + setting.headroom <= W.most
       and case.written(stretch.to) - case.written(now) == job + seconds * traffic
       and job <= @lanes.allowance[k].as_int()
+      and job < W.most
+      and (stretch.may_stop or job < @log_left[k])
+      and (job < @log_left[k] or @log_left[k] == case.whole_job() - case.job_log(now))
       and @log_left[k] <= case.whole_job() - case.job_log(now)
       and (stretch.may_stop or not case.is_done(stretch.to))
       and every t in now..stretch.to { case.traffic(t) == traffic }
@@ -169,7 +176,6 @@ proof fn Trial.reads_lane(self, k: Int) {
   (case, now) = (@in_bytes(k), @lanes.now)
   claim (@job_log - @log_left[k]) / @lanes.setting.batch_log() == case.batches(now)
   claim (@log_left[k] == 0) == case.is_done(now) and @log_left[k] >= 0
-  claim @lanes.peak_log[k].as_int() * @unit == case.peak_log(now)
   claim @lane(k).in_bytes() == case and @lane(k).scales(now) and @lane(k).is_exact()
 
   counts_job<W>(@lanes.setting, @job_log, @job_rate, @ceiling, k, now)
@@ -177,39 +183,84 @@ proof fn Trial.reads_lane(self, k: Int) {
   unfold @lanes.setting.lane(k)
 }
 
+proof fn Trial.reads_watch(self, k: Int) {
+  require @is_true(), @rules.watches_lag, 0 <= k < width
+
+  case = @in_bytes(k)
+  seen = case.watched_until(@lanes.now)
+  claim is_clearing(case, @lanes.now, @lanes.cleared_at[k].as_int())
+  claim @lanes.counted.log[k].as_int() * @unit == case.peak_log(seen)
+  claim @lanes.setting.counted_lag(k, @lanes.now) == case.peak_lag(seen)
+  claim case.peak_lag(seen) <= @lanes.counted.lag
+  claim (@lanes.counted.overdue[k] != 0) == (case.peak_lag(seen) > @scenario.max_lag)
+
+  @reads_lane(k)
+  prove @lane(k).watched_until(@lanes.now) == seen
+  @lane(k).figures_scale(seen)
+}
+
 spec fn Trial.is_all_quiet(self) -> Bool {
   every k in 0..width { is_quiet_at(@in_bytes(k), @lanes.now) }
 }
 
-// Nothing in the rest of the night would change what's reported.
+// Nothing after `now` would change what's reported, if it has this much lag and log anyway.
+spec fn is_settled_at(case: Case, now: Int, lag: Int, known_log: Int) -> Bool {
+  (seen, end) = (case.watched_until(now), case.end())
+  end == max(case.scenario.horizon(), case.clearing_until(now))
+    and case.batches(end) == case.batches(now)
+    and (not case.is_done(now) or case.busy_until(end) == case.busy_until(now))
+    and case.peak_lag(seen) <= case.peak_lag(end) <= max(case.peak_lag(seen), lag)
+    and max(case.peak_log(end), known_log) == max(case.peak_log(seen), known_log)
+}
+
 spec fn Trial.is_settled(self, known_log: Int) -> Bool {
   every k in 0..width {
+    is_settled_at(@in_bytes(k), @lanes.now, min(@lanes.counted.lag, @scenario.max_lag), known_log)
+  }
+}
+
+// A night is over once its backlog has cleared, or has been waited for as long as any is.
+proof fn Trial.ends_watch(self, known_log: Int) {
+  (now, horizon) = (@lanes.now, @scenario.horizon())
+
+  require @is_true(), @rules.watches_lag, horizon <= now <= max(horizon, @scenario.longest_watch)
+  require now >= @scenario.longest_watch or every k in 0..width { @lanes.cleared_at[k] != 0 }
+
+  claim every k in 0..width {
+    is_settled_at(@in_bytes(k), now, min(@lanes.counted.lag, @scenario.max_lag), known_log)
+  } by {
     case = @in_bytes(k)
-    lag = min(@lanes.peak_lag, @scenario.max_lag)
-    coasts(case, @lanes.now, lag, max(case.peak_log(@lanes.now), known_log))
+    @reads_watch(k)
+    case.clears_once(min(now, @scenario.longest_watch), max(now, @scenario.longest_watch))
+    case.clears_once(now, now)
+    prove case.end() == case.watched_until(now)
+    case.job_is_over(case.end(), now)
   }
 }
 
 proof fn Trial.has_worst_lag(self, known_log: Int) {
   require @is_true(), @rules.watches_lag, @is_settled(known_log)
 
-  worst = worst_lag(@scenario, @plan, @group.nights)
-  claim @lanes.peak_lag == max(worst, @lanes.setting.known_lag)
+  worst = worst_lag(@scenario, @plan, @group.nights())
+  claim @lanes.counted.lag == max(worst, @lanes.setting.known_lag)
 
-  end = @scenario.horizon()
   prove every k in 0..width {
-    @lane(k).peak_lag(@lanes.now) <= @in_bytes(k).peak_lag(end) <= @lanes.peak_lag
+    case = @in_bytes(k)
+    @lanes.setting.counted_lag(k, @lanes.now) <= case.peak_lag(case.end()) <= @lanes.counted.lag
   } by {
-    @reads_lane(k)
+    @reads_watch(k)
   }
 
-  prove every k in 0..width { @in_bytes(k).peak_lag(end) <= worst } by {
-    prove @group.night(k) == @group.nights[min(k, @group.size - 1)]
+  prove every k in 0..width { @in_bytes(k).peak_lag(@in_bytes(k).end()) <= worst } by {
+    prove @group.night(k) == @group.nights()[min(k, @group.size - 1)]
   }
 
   prove every i in 0..@group.size {
-    night_lag(@scenario, @plan, @group.nights[i]) <= @lanes.peak_lag
+    night_lag(@scenario, @plan, @group.nights()[i]) <= @lanes.counted.lag
   } by {
-    prove @in_bytes(i).peak_lag(end) <= @lanes.peak_lag and @group.night(i) == @group.nights[i]
+    case = @in_bytes(i)
+    prove case.peak_lag(case.end()) <= @lanes.counted.lag and @group.night(i) == @group.nights()[i]
   }
+
+  unfold @lanes.setting.has_counted(@lanes.now, @lanes.counted)
 }

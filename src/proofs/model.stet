@@ -174,20 +174,21 @@ pub proof fn Case.commits_at_most(self, t: Int) {
   if until > 0 { @turns_at_most(0, until) }
 }
 
-// In n seconds, the job's cycles write at most n times its rate, and one batch more.
+// In n seconds, the job's cycles write less than n times its rate, and one batch more.
 pub proof fn Case.cycles_write_at_most(self, rate: Int, from: Int, to: Int) {
-  require 0 <= from <= to, rate * one_cycle >= @plan.pace(100) * @batch_log()
+  require 0 <= from <= to, rate * one_cycle >= @plan.pace(100) * @batch_log(), @batch_log() >= 1
 
   ended = @turned(to) / one_cycle - @turned(from) / one_cycle
-  claim ended * @batch_log() <= (to - from) * rate + @batch_log()
+  claim ended * @batch_log() < (to - from) * rate + @batch_log()
 
   @turns_at_most(from, to)
-  scaling_keeps_order((ended - 1) * one_cycle, (to - from) * @plan.pace(100), @batch_log())
+  scaling_keeps_order((ended - 1) * one_cycle + 1, (to - from) * @plan.pace(100), @batch_log())
 }
 
 pub proof fn Case.job_writes_at_most(self, rate: Int, from: Int, to: Int) {
   require 0 <= from <= to, rate >= 0, rate * one_cycle >= @plan.pace(100) * @batch_log()
-  claim @job_log(to) - @job_log(from) <= (to - from) * rate + @batch_log()
+  require @batch_log() >= 1
+  claim @job_log(to) - @job_log(from) < (to - from) * rate + @batch_log()
 
   (first, last) = (min(from, @deadline()), min(to, @deadline()))
   @cycles_write_at_most(rate, first, last)
@@ -209,6 +210,61 @@ pub proof fn Case.job_is_over(self, from: Int, to: Int) {
 
   @writes_forward(from, to)
   if from < to { @job_is_over(from, to - 1) }
+}
+
+// ---- When a night ends
+
+pub spec fn Case.has_cleared(self, t: Int) -> Bool { @is_clear(@clearing_until(t)) }
+
+// The part of the time up to `t` that's watched, if `t` isn't past the longest watch.
+pub spec fn Case.watched_until(self, t: Int) -> Int {
+  max(min(t, @scenario.horizon()), @clearing_until(t))
+}
+
+pub proof fn Case.clears_once(self, from: Int, to: Int) {
+  require 0 <= from <= to
+  decreases to
+  claim @clearing_until(from) == min(@clearing_until(to), from)
+  claim @clearing_until(to) == to or @has_cleared(to)
+  claim if @has_cleared(from) { @clearing_until(to) == @clearing_until(from) }
+  claim if @is_clear(from) { @clearing_until(to) <= from }
+  claim if from < @clearing_until(to) { not @is_clear(from) }
+
+  if from < to { @clears_once(from, to - 1) } else if to > 0 { @clears_once(to - 1, to - 1) }
+}
+
+// The backlog can't clear before the job stops.
+pub proof fn Case.is_still_working(self, t: Int) {
+  require t >= 0, t <= @deadline(), not @is_done(t)
+  claim @clearing_until(t) == t
+
+  @clears_once(t, t)
+  @writes_forward(@clearing_until(t), t)
+}
+
+pub proof fn Case.clears_in_a_second(self, t: Int) {
+  require t >= 0
+  claim if @clearing_until(t) < t or @is_clear(t) {
+    @clearing_until(t + 1) == @clearing_until(t) and @clearing_until(t) >= 1
+  } else {
+    @clearing_until(t + 1) == t + 1
+  }
+
+  @clears_once(t, t)
+  @starts(0)
+}
+
+pub proof fn Case.watch_spares_disk(self) {
+  require not @fills_disk()
+  claim @spares_disk()
+
+  @peak_log_is_true(@end())
+  @clears_once(@scenario.longest_watch, @scenario.longest_watch)
+  prove every t in 0..max(@scenario.window.length, @scenario.longest_watch) {
+    if t < @scenario.window.length or every earlier in 0..=t { not @is_clear(earlier) } {
+      t + 1 <= @end()
+    }
+  }
 }
 
 // ---- Counting in a larger unit changes nothing
@@ -315,6 +371,7 @@ pub spec fn Case.scales(self, t: Int) -> Bool {
     and bytes.applied(t) == @applied(t) * @unit
     and bytes.peak_log(t) == @peak_log(t) * @unit
     and bytes.peak_lag(t) == @peak_lag(t)
+    and bytes.clearing_until(t) == @clearing_until(t)
 }
 
 pub proof fn Case.figures_scale(self, t: Int) {
@@ -326,6 +383,9 @@ pub proof fn Case.figures_scale(self, t: Int) {
   if t > 0 {
     @figures_scale(t - 1)
     @lag_scales(t)
+    @state_scales(@clearing_until(t - 1))
+    @inputs_scale(0, t)
+    prove @in_bytes().is_clear(@clearing_until(t - 1)) == @is_clear(@clearing_until(t - 1))
   }
 }
 

@@ -33,6 +33,7 @@ pub spec fn Run.is_true(self) -> Bool {
     and @lag == case.lag(@now)
     and @peak_lag == case.peak_lag(@now)
     and @peak_log == case.peak_log(@now)
+    and @has_cleared == case.has_cleared(@now)
 }
 
 proof fn weather_is_settled(night: Night, count: Int, t: Int) {

@@ -105,8 +105,11 @@ proof fn does_no_harm(schedule: [Checkpoint], scenario: Scenario, plan: Plan, re
 
   claim every number in 0..request.nights {
     case = Case { scenario, plan, night: drawn(scenario, request.seed, number) }
-    not case.fills_disk() and every checkpoint in schedule { checkpoint.spares(case) }
+    not case.fills_disk()
+      and case.spares_disk()
+      and every checkpoint in schedule { checkpoint.spares(case) }
   } by {
     prove record.cases()[number] == Case { scenario, plan, night: record.nights[number] }
+    Case { scenario, plan, night: record.nights[number] }.watch_spares_disk()
   }
 }
