@@ -74,7 +74,7 @@ pub fn at_rest<W: Word>(rules: Rules<W>, known_lag: Size, setting: ProofOnly<Set
   claim result.peak_lag == known_lag and result.history.size == 1
 
   proof setting.group.starts(Cursor())
-  prove every k in 0..width { setting.lane(k).is_at_rest() } by { setting.lane(k).starts(0) }
+  prove every k in 0..width { setting.lane(k).is_at_rest() }
   nothing = zeros<W>()
   proof setting.counts_all(0, Peaks { log: nothing, overdue: nothing, lag: known_lag })
   Lanes {
@@ -287,11 +287,6 @@ inline fn Lanes.note_clearing(edit self, written: Row<W>, reach: Row<W>, second:
   var cleared_at = copy @cleared_at
   moment = W.from_int(second)
   for k in 0..width {
-    invariant every j in k..width { cleared_at[j] == @cleared_at[j] }
-    invariant every j in 0..k {
-      is_clearing(@setting.lane(j), second + 1, cleared_at[j].as_int())
-    }
-
     proof @setting.lane(k).clears_in_a_second(second)
     is_clear = (@allowance[k] == 0) & (reach[k] >= written[k])
     cleared_at[k] = if is_clear & (cleared_at[k] == 0) { moment } else { cleared_at[k] }
@@ -668,7 +663,6 @@ inline fn Lanes.run_carefully<W, held>(
   for second in spell.from..spell.until {
     invariant @has_flow(second, flow) and @setting.has_phase(second, phase)
 
-    proof stretch.starts_later(@view(), spell.from, second)
     proof stretch.tells_stopping(@view(), second, @allowance)
     if watches_lag { @note_clearing(flow.written, flow.reach, second) }
     total = @write_carefully(edit phase, flow.written, flow.reach, spell.job, stretch, second)

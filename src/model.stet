@@ -309,10 +309,7 @@ pub proof fn Case.end_is_true(self, t: Int) {
   claim (t < @end())
     == (t < @scenario.longest_watch and every earlier in 0..=t { not @is_clear(earlier) })
 
-  @clears_once(@scenario.longest_watch, @scenario.longest_watch)
-  prove every earlier in 0..@clearing_until(@scenario.longest_watch) { not @is_clear(earlier) } by {
-    @clears_once(earlier, @scenario.longest_watch)
-  }
+  prove every earlier in 0..@clearing_until(@scenario.longest_watch) { not @is_clear(earlier) }
 }
 
 // The peak is the most log that was ever written and not yet applied by some replica.

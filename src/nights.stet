@@ -119,15 +119,11 @@ fn Draft.extended(take self, scenario: Scenario, until: Second) -> Draft {
   var changes = take @night.changes, upcoming = take @upcoming, rng = copy @rng
   var later = List<Change>()
   for place, edit next in upcoming {
+    // Nothing is added to the part of the night that was drawn before.
     invariant every change in later { change.at >= from }
-    invariant every i in 0..upcoming.size {
-      upcoming[i].from >= if i < place { until } else { from }
-    }
 
     (server, slowdowns) = server_at(scenario, place)
     draw_periods(slowdowns, edit next, until, edit rng, (at, _, is_slow) => {
-      invariant every change in later { change.at >= from }
-
       if is_slow or at > 0 { later.push(Change { at, server, is_slow }) }
     })
   }

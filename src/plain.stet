@@ -181,11 +181,7 @@ fn Run.finish(edit self) {
 
   @advance_to(@scenario.horizon())
   while not @has_cleared and @now < @scenario.longest_watch {
-    invariant @is_true() and @case() == old @case() and @scenario.horizon() <= @now <= @case().end()
-
     proof @case().clears_once(@now, @scenario.longest_watch)
-    proof @case().clears_once(@now, @now)
-    proof @case().clears_once(@now + 1, @scenario.longest_watch)
     @tick()
   }
 

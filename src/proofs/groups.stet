@@ -341,10 +341,6 @@ proof fn weather_is_alike(steps: [Step], nights: [Night], others: [Night]) {
   require has_weather(steps, nights), nights.size == others.size, nights.size > 0
   require every i in 0..nights.size { nights[i].agrees(others[i], end_of(steps)) }
   claim has_weather(steps, others)
-
-  prove every lane in 0..width {
-    night_in(nights, lane).agrees(night_in(others, lane), end_of(steps))
-  }
 }
 
 proof fn groups_cover(groups: [Group], nights: [Night]) {

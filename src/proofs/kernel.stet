@@ -369,8 +369,6 @@ proof fn Setting.counts_all<W: Word>(self, t: Int, peaks: Peaks<W>) {
   require 0 <= t <= @scenario.horizon(), @has_peak_log(t, peaks.log)
   require @has_peak_lag(t, peaks.lag), @has_overdue(t, peaks.overdue)
   claim @has_counted(t, peaks)
-
-  prove every k in 0..width { @lane(k).watched_until(t) == t }
 }
 
 // A second of overtime is watched in the lanes that hadn't cleared when it began.
@@ -383,8 +381,6 @@ proof fn Setting.watch_goes_on<W: Word>(self, t: Int, cleared_at: Row<W>) {
     } else {
       case.watched_until(t + 1) == case.watched_until(t)
     }
-  } by {
-    @lane(k).clears_once(t, t + 1)
   }
 }
 
@@ -395,7 +391,6 @@ proof fn Stretch.tells_stopping(self, view: View, t: Int, allowance: Row<W>) {
 
   claim every k in 0..width { (allowance[k] == 0) == setting.lane(k).has_stopped(t) } by {
     case = setting.lane(k)
-    case.done_means_all_log(t)
     case.writes_forward(t, @to)
   }
 }

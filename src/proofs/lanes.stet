@@ -82,8 +82,6 @@ proof fn counts_job<W: Word>(
   claim (case.job_log(t) == job_log) == case.is_done(t)
   claim case.job_log(t) / setting.batch_log() == case.batches(t)
 
-  most = min(case.batches_needed(), 1000 * case.deadline() + 1)
-  prove job_log == most * case.batch_log()
   case.commits_at_most(t)
 }
 
@@ -112,7 +110,6 @@ proof fn bounds_stretch<W: Word>(
   claim if from >= setting.deadline() { job == 0 }
 
   counts_job<W>(setting, job_log, job_rate, ceiling, k, to)
-  case.done_means_all_log(to)
   case.steady_traffic(traffic, from, to)
   case.job_writes_at_most(job_rate, from, to)
   case.writes_forward(from, to)
@@ -180,7 +177,6 @@ proof fn Trial.reads_lane(self, k: Int) {
 
   counts_job<W>(@lanes.setting, @job_log, @job_rate, @ceiling, k, now)
   @lane(k).figures_scale(now)
-  unfold @lanes.setting.lane(k)
 }
 
 proof fn Trial.reads_watch(self, k: Int) {
@@ -232,8 +228,6 @@ proof fn Trial.ends_watch(self, known_log: Int) {
     case = @in_bytes(k)
     @reads_watch(k)
     case.clears_once(min(now, @scenario.longest_watch), max(now, @scenario.longest_watch))
-    case.clears_once(now, now)
-    prove case.end() == case.watched_until(now)
     case.job_is_over(case.end(), now)
   }
 }
@@ -251,15 +245,10 @@ proof fn Trial.has_worst_lag(self, known_log: Int) {
     @reads_watch(k)
   }
 
-  prove every k in 0..width { @in_bytes(k).peak_lag(@in_bytes(k).end()) <= worst } by {
-    prove @group.night(k) == @group.nights()[min(k, @group.size - 1)]
-  }
+  prove every k in 0..width { @in_bytes(k).peak_lag(@in_bytes(k).end()) <= worst }
 
   prove every i in 0..@group.size {
     night_lag(@scenario, @plan, @group.nights()[i]) <= @lanes.counted.lag
-  } by {
-    case = @in_bytes(i)
-    prove case.peak_lag(case.end()) <= @lanes.counted.lag and @group.night(i) == @group.nights()[i]
   }
 
   unfold @lanes.setting.has_counted(@lanes.now, @lanes.counted)

@@ -237,9 +237,6 @@ pub proof fn Case.clears_once(self, from: Int, to: Int) {
 pub proof fn Case.is_still_working(self, t: Int) {
   require t >= 0, t <= @deadline(), not @is_done(t)
   claim @clearing_until(t) == t
-
-  @clears_once(t, t)
-  @writes_forward(@clearing_until(t), t)
 }
 
 pub proof fn Case.clears_in_a_second(self, t: Int) {
@@ -249,9 +246,6 @@ pub proof fn Case.clears_in_a_second(self, t: Int) {
   } else {
     @clearing_until(t + 1) == t + 1
   }
-
-  @clears_once(t, t)
-  @starts(0)
 }
 
 pub proof fn Case.watch_spares_disk(self) {
@@ -259,12 +253,6 @@ pub proof fn Case.watch_spares_disk(self) {
   claim @spares_disk()
 
   @peak_log_is_true(@end())
-  @clears_once(@scenario.longest_watch, @scenario.longest_watch)
-  prove every t in 0..max(@scenario.window.length, @scenario.longest_watch) {
-    if t < @scenario.window.length or every earlier in 0..=t { not @is_clear(earlier) } {
-      t + 1 <= @end()
-    }
-  }
 }
 
 // ---- Counting in a larger unit changes nothing
@@ -383,7 +371,6 @@ pub proof fn Case.figures_scale(self, t: Int) {
   if t > 0 {
     @figures_scale(t - 1)
     @lag_scales(t)
-    @state_scales(@clearing_until(t - 1))
     @inputs_scale(0, t)
     prove @in_bytes().is_clear(@clearing_until(t - 1)) == @is_clear(@clearing_until(t - 1))
   }
