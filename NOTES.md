@@ -1,27 +1,14 @@
 # Notes
 
 ## Open questions
-- **When does a night end?** Here it's when the window closes, or the lag limit has passed since the
-  deadline, whichever is later, even if a replica is still behind. So a recommended plan can leave
-  2GB waiting at 06:00, and a burst of traffic that adds 1.8GB then fills a 3GB disk. Watching until
-  every replica has caught up would refuse that plan, but would also judge plans by the day's
-  traffic.
-- **Does a rollback write log?** SPEC.md gives it only a time. So that time is kept free, however
-  many rows were finished, and the rollback itself isn't rehearsed. An undo that writes as much log
-  as the job did needs a rehearsal of its own.
-- **What frees log space?** Here the log is kept until the slowest replica has applied it, and no
-  longer. Space that a server holds for archiving or checkpoints has to be left out of the input.
-- **How often may a plan be late, or leave a replica too far behind?** SPEC.md only rules out a full
-  disk in every trial. Here 99% of nights have to go well, unless she asks for another share.
-- **Does a slow primary hold up the job's sleep?** Here a slowdown sets the pace of the whole cycle.
-  That's right on average while cycles are much shorter than slowdowns. But a full stall stops a
-  sleep too, so a job that mostly sleeps is rehearsed as slower than it is. Timing the sleep and the
-  batch apart would be exact, and would make the lanes do more in every second.
+None.
 
 ## Rules that must always hold
 1. Rows finished plus rows remaining always equal my table's size.
-2. The fast rehearsal gives the same answers as a plain run of every plan, one night at a time.
-3. I'm never recommended a plan that filled the log disk in any trial.
+2. The fast rehearsal gives the same answers as a plain run of every plan, one night at a time,
+   however long each night is watched.
+3. I'm never recommended a plan that filled the log disk in any trial, whether in the window or
+   while its backlog was still clearing afterwards.
 4. The deadline for abandoning the job always leaves my stated rollback time.
 5. A recommended plan finished by that deadline, with no replica too far behind, on as many nights
    as I asked for. If any plan that was considered is like that, and never filled the disk, I'm
@@ -41,12 +28,26 @@
 - The table's last batch may be short, but it takes the time and the log of a whole one.
 - A second's log takes up space before any of it is applied, and a replica can apply it in that same
   second. A disk with no byte left is full.
+- Log is freed once the slowest replica has applied it. Space that a server holds for archiving or
+  checkpoints has to be left out of the input.
+- The rollback is a stated time, however many rows were finished, and isn't rehearsed.
+- By default, 99% of nights must go well.
+- The job stops when it finishes, or at the deadline if it hasn't. Its backlog has cleared at the
+  end of the first second, from then on, that leaves no log waiting for any replica. The second in
+  which it stops counts, and a backlog that has cleared once isn't waited for again.
+- Each plan on each night has its own watch. Once that has ended, later traffic doesn't count
+  against it, however long another night is watched.
+- Time spent waiting for a backlog is rehearsed like the rest: traffic follows the clock, slowdowns
+  under way run their length, and new ones begin as usual. Its lag and log count in every figure.
+  How long a night is watched doesn't change its slowdowns.
 - Lag exactly at the limit is allowed.
 - Lag or a full disk counts against a plan even if traffic alone caused it.
 - A slowdown makes the primary's batches take longer, or a replica apply less. Traffic never slows.
   Servers start at their usual speed and slow down independently. Every plan meets the same nights.
-- The report's first line counts every plan that was considered. One that can no longer be its
-  batch size's best isn't rehearsed on the remaining nights.
+- A slow primary sets the pace of the whole cycle, sleep included. So a stall stops a sleep too.
+- Only the settings on README.md's grid are tried, so a safe one between two of them can be missed.
+- The report's first line counts every plan that was considered as "Rehearsed". One that can no
+  longer be its batch size's best isn't rehearsed on the remaining nights.
 - Plans that tie on everything go to the smaller batch, then the shorter sleep, then the lower
   pause threshold.
 - "Expected" is the median night, or the lower of the middle two.

@@ -71,9 +71,10 @@ A night *goes well* if the job finishes by the deadline and no replica passes th
 is *safe* if it never fills the log disk and enough nights go well. Of the safe plans, it takes the
 one with the most good nights, and then the most room under its tightest limit of time, lag or log.
 
-A night is watched until the window closes, or the lag limit has passed since the deadline if that's
-later. A replica may still be behind then. If heavy traffic follows, add the same time to the
-window's `length` and its `rollback`, which watches for longer and keeps the deadline.
+Every night is watched until the window closes, or the lag limit has passed since the deadline if
+that's later. If the replicas haven't all caught up at some moment since the job stopped, the night
+is watched on until they have, but not beyond 24 hours after the window opened. Lag and log in that
+time count like any other, even where the morning's traffic caused them.
 
 ## How it's fast
 [examples/hourly.json](examples/hourly.json) has 371 plans and five replicas. With `--nights 5000
@@ -85,9 +86,12 @@ window's `length` and its `rollback`, which watches for longer and keeps the dea
 - **One vector holds 16 nights.** Log is counted in 32 bits while the backlog fits, and otherwise
   in 64 (src/lanes.stet, src/kernel.stet).
 - **A night ends early** once normal traffic can't change its outcome (src/coasting.stet).
+- **The rest of the day is drawn only if it's needed.** Nights whose backlog outlasts their
+  slowdowns are drawn further, and run again (src/nights.stet, src/groups.stet).
 
 None of this changes the report. It gains least when many plans fail on about as many nights, or a
-replica falls hours behind.
+replica falls hours behind. A backlog that never clears means a whole day for every night, which
+takes seconds, or longer if slowdowns come every few seconds.
 
 ## What's proved and what's tested
 [src/model.stet](src/model.stet) says in formulas what a night means: the rows, the log and the lag
@@ -97,7 +101,8 @@ src/proofs/.
 
 Proved of the command itself, for every scenario and every option:
 - The recommended plan fills the log disk on none of the nights, and goes well on as many as you
-  asked for.
+  asked for. The disk has room in every second of the window, and in every later one until the
+  backlog has cleared or the 24 hours are up.
 - Its batch size is one that you measured, with your costs, or lies between two of yours and is
   given no less time and log than the line between them.
 - If any of the plans that it lists is safe, one is recommended, and no safe plan goes well more
@@ -119,7 +124,8 @@ Proved of the command itself, for every scenario and every option:
 Proved of a rehearsal:
 - The SIMD lanes and the plain run (src/plain.stet) give the same rows finished, rows remaining,
   finish, lag and log, which are the model's. That covers the 32-bit sums, the skipped tests, the
-  peaks that are known from other nights, and ending a night early.
+  peaks that are known from other nights, ending a night early, and drawing it in stages.
+- Both watch each night for just as long as "How it chooses" says, whatever other nights need.
 - Rows finished plus rows remaining equal the table's size.
 - No row is rewritten after the deadline, and the job writes no log then.
 - The peak of log is the most that was ever written and not yet applied by the slowest replica. A
@@ -139,7 +145,7 @@ Only tested:
 - Which plan wins among those that went well as often. The command's search is compared with one
   that rehearses every plan on every night.
 - Reading the file, choosing the sleeps and in-between sizes to list, and drawing the slowdowns from
-  the seed.
+  the seed, in the window and after it.
 - The report's wording: that each figure has the right label, and is rounded as it should be.
 
 A rehearsal is only as good as its measurements. [NOTES.md](NOTES.md) says what it assumes.
