@@ -4,22 +4,34 @@
 None.
 
 ## Rules that must always hold
-1. Rows finished plus rows remaining always equal my table's size.
+1. Rows finished plus rows remaining always equal my table's size, also when I ask during the night.
 2. The fast rehearsal gives the same answers as a plain run of every plan, one night at a time,
    however long each night is watched.
-3. I'm never recommended a plan that filled the log disk in any trial, whether in the window or
-   while its backlog was still clearing afterwards.
-4. The deadline for abandoning the job always leaves my stated rollback time.
+3. I'm never told to keep, or to change to, settings that filled the log disk in any trial, whether
+   in the window or while the backlog was still clearing afterwards. Log that was already waiting
+   when I asked counts.
+4. The deadline for abandoning the job always leaves my stated rollback time. Asking again never
+   moves it.
 5. A recommended plan finished by that deadline, with no replica too far behind, on as many nights
    as I asked for. If any plan that was considered is like that, and never filled the disk, I'm
    given one. That includes any measured batch size, run flat out up to my lag limit.
 6. No checkpoint tells me to abandon a night that, in rehearsal, went on to finish.
 7. The figures beside a plan are that plan's, over every night that I asked for, each counted once.
 8. The log that I'm shown is the most that was ever waiting, and no work is done after the deadline.
+9. I'm told to abandon the job now only if no plan, mine included, finished on any night.
 
 ## Other rules
-- A night is simulated a second at a time. The job starts as the window opens, with every replica
-  caught up, and sees the lag once a second.
+- A night is simulated a second at a time. The job starts as the window opens, or at `--at`, with no
+  cycle under way, and sees the lag once a second. Every replica starts caught up, unless I give a lag.
+- The rest of a night has the plans, the choice and the seed's slowdowns of a window that opens at
+  `--at` and closes when mine does. So no slowdown is under way at `--at`.
+- The log that's waiting was written evenly: the first k seconds of the lag hold k/lag of it, rounded
+  up to a byte. The job sees that lag in its first second, and both count in every figure.
+- `--at` is the first time that the clock shows it, from the opening on. It may have whole seconds.
+- Checkpoints keep their usual times, without those at or before `--at`. Their rows and elapsed times
+  count from the real opening, and "Abandon below" is "-" unless it's more than `--done`.
+- My own settings meet the same nights as every plan, and are safe by the same rule. They aren't in
+  the count of plans or the last table. Their pause may be above my lag limit.
 - A cycle's rows and log count when its batch commits. A pause lets the cycle that's under way end.
   One that's under way at the deadline is lost, and one that commits exactly then counts.
 - The job's pace is rounded up to 2^-32 of a cycle a second, so a cycle can end early: by
