@@ -389,8 +389,7 @@ pub fn rehearse_group(scenario: Scenario, plan: Plan, group: Group, known: Known
     rehearse_in<Int>(scenario, plan, group, known) catch _ { panic("an Int holds any night") }
   }
 
-  rehearsal
-    else rehearse_group(scenario, plan, group.lasting(next_stage(scenario, group.until)), known)
+  rehearsal else rehearse_group(scenario, plan, group.lasting(next_stage(group.until)), known)
 }
 
 // The batches that each lane has committed, which is at most 1,000 a second for a day.

@@ -2,6 +2,7 @@
 // looks better only because it was luckier.
 import random
 import ./scenario { Scenario, Second, Slowdowns, max_second }
+import ./units { seconds_per_day }
 
 part proofs/nights
 
@@ -92,10 +93,11 @@ pub fn each_slowdown(
 
 // Few nights are watched beyond the horizon, so what follows it is drawn in stages, as it's needed.
 // The servers take turns with one generator, so moving a stage's end would change a seed's nights.
-pub fn next_stage(scenario: Scenario, until: Second) -> Second {
-  claim result > until or until >= scenario.longest_watch
+// That's why the last stage ends at a day, even if the watch is shorter.
+pub fn next_stage(until: Second) -> Second {
+  claim result > until or until >= seconds_per_day
 
-  min(4 * until + 1, scenario.longest_watch)
+  min(4 * until + 1, seconds_per_day)
 }
 
 // A night that has been drawn as far as `until`.
@@ -160,7 +162,7 @@ fn try_to_start(scenario: Scenario, seed: Int, number: Int) -> Draft? {
 }
 
 fn try_next_stage(draft: Draft, scenario: Scenario) -> Draft? {
-  draft.extended(scenario, next_stage(scenario, draft.until))
+  draft.extended(scenario, next_stage(draft.until))
 }
 
 // Draws as much of a night as it takes to get it right before `until`.
@@ -173,7 +175,7 @@ pub fn draw_one(scenario: Scenario, seed: Int, number: Int, until: Second = max_
       draft.completed(scenario) == drawn(scenario, seed, number)
     }
 
-    draft = draft.extended(scenario, next_stage(scenario, draft.until))
+    draft = draft.extended(scenario, next_stage(draft.until))
   }
 
   draft.night

@@ -10,7 +10,7 @@ test "a seed repeats its nights, and another seed or night differs" {
 test "each server's slowdowns end in turn, and none is too long" (seed: Int) {
   // With so short a gap, many slowdowns start just as the last one ends.
   busy = Slowdowns { gap: 1, longest: 4, speed: 0 }
-  scenario = Scenario { ..samples.small(), primary_slowdowns: busy }
+  scenario = Scenario { ..samples.small(), primary_slowdowns: busy, longest_watch: next_stage(481) }
   night = draw(scenario, seed, 1)[0]
   for (server, longest) in [(Server.primary, 4), (:replica(0), 10)] {
     changes = night.changes.filter(change => change.server == server)
@@ -48,7 +48,10 @@ test "a night goes on past the horizon just as it began" {
     longest_watch: 40_000,
   }
 
-  starts = draw(scenario, 1, 20).flat_map(night => night.changes.filter(change => change.is_slow))
+  starts = draw(scenario, 1, 20).flat_map(night => {
+    night.changes.filter(change => change.is_slow and change.at < 40_000)
+  })
+
   expect 7750 <= starts.count(change => change.server is :primary) <= 8250
   expect 1850 <= starts.count(change => change.server is :replica(0)) <= 2150
 }
@@ -78,4 +81,13 @@ test "drawing less of a night gives the start of it, and nothing is drawn before
   part = draw_one(scenario, seed, 0, until).changes
   expect part == whole[..part.size] and whole[part.size..].all(change => change.at >= until)
   expect part.all(change => change.at < max(scenario.horizon(), 4 * Int(until)))
+}
+
+test "a shorter watch leaves a night's slowdowns as they were" (seed: Int, watch: u8) {
+  long = Scenario { ..samples.contested(seed), longest_watch: 600 }
+  changes = [long, Scenario { ..long, longest_watch: watch }].map(scenario => {
+    draw_one(scenario, seed, 0).changes.filter(change => change.at < watch)
+  })
+
+  expect changes[0] == changes[1]
 }
