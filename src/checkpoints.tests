@@ -75,8 +75,9 @@ fn plain_schedule(
   })
 }
 
-test "the lanes give the plain run's checkpoints" (seed: Int, choice: u8) {
-  scenario = samples.magnified(samples.contested(seed), 1 << (choice % 25))
+test "the lanes give the plain run's checkpoints" (seed: Int, choice: u8, is_behind: Bool) {
+  caught_up = samples.magnified(samples.contested(seed), 1 << (choice % 25))
+  scenario = if is_behind { samples.behind(caught_up, seed) } else { caught_up }
   plans = settings.candidates(scenario)
   plan = plans[choice % plans.size]
   nights = weather.draw(scenario, seed, 18)

@@ -8,7 +8,7 @@ import cpu/simd512
 import ./groups { Cursor, Group, first_replica, night_in, primary, width }
 import ./model { Case, Unit }
 import ./plans { Pace, Plan, cycle_bits, one_cycle }
-import ./scenario { Scenario, max_second }
+import ./scenario { Backlog, Scenario, max_second }
 import ./word { Word }
 
 part proofs/kernel
@@ -63,34 +63,53 @@ pub data Lanes<W: Word> {
   peak_lag: Size,
   cleared_at: Row<W>,  // when the backlog cleared, if that was before now, and otherwise 0
   counted: Peaks<W>,
-  zeroed_until: Size = 0,  // the history is all zeros before this second
+  zeroed_until: Int,  // the history is all zeros before this second
   setting: ProofOnly<Setting>,
   origin: ProofOnly<Int>,  // each lane's log is counted from what it had applied by this second
 }
 
-pub fn at_rest<W: Word>(rules: Rules<W>, known_lag: Size, setting: ProofOnly<Setting>) -> Lanes<W> {
-  proved require rules.suit(setting) and known_lag == setting.known_lag
+// A history of at least `needed` seconds, which ends as the window opens.
+fn opening_history<W: Word>(backlog: Backlog, needed: Size) -> List<Row<W>> {
+  size = ring_size(needed)
+  List.filled_by(size, slot => {
+    [W.from_int(backlog.written_by(if slot == 0 { 0 } else { slot - size })); width]
+  })
+}
+
+// The lanes as the window opens, with a history of at least `needed` seconds.
+pub fn at_rest<W: Word>(
+  rules: Rules<W>,
+  backlog: Backlog,
+  peak_lag: Size,
+  needed: Size,
+  setting: ProofOnly<Setting>,
+) -> Lanes<W> {
+  proved require rules.suit(setting) and backlog == setting.scenario.backlog
+  proved require peak_lag == max(setting.known_lag, if rules.watches_lag { backlog.lag } else { 0 })
   claim result.is_true(rules) and result.setting == setting and result.now == 0
-  claim result.peak_lag == known_lag and result.history.size == 1
+  claim result.peak_lag == peak_lag and result.history.size >= needed
 
   proof setting.group.starts(Cursor())
   prove every k in 0..width { setting.lane(k).is_at_rest() }
   nothing = zeros<W>()
-  proof setting.counts_all(0, Peaks { log: nothing, overdue: nothing, lag: known_lag })
+  overdue = [W.from_int(Int(backlog.lag > rules.max_lag)); width]
+  counted = Peaks { log: nothing, overdue, lag: peak_lag }
+  proof if rules.watches_lag { setting.counts_all(0, counted) }
   Lanes {
     cursor: Cursor(),
     speeds: rules.speeds.map(speed => [speed[0]; width]),
     applied: List.filled(rules.speeds.size - first_replica, nothing),
-    history: [nothing],
-    written: nothing,
+    history: opening_history<W>(backlog, needed),
+    written: [W.from_int(backlog.bytes); width],
     phase: nothing,
     allowance: nothing,
     worked_until: nothing,
     peak_log: nothing,
-    overdue: nothing,
-    peak_lag: known_lag,
+    overdue,
+    peak_lag,
     cleared_at: nothing,
-    counted: Peaks { log: nothing, overdue: nothing, lag: known_lag },
+    counted,
+    zeroed_until: -backlog.lag,
     setting,
     origin: proof_only(0),
   }
@@ -206,7 +225,7 @@ inline fn Lanes.rebase_history(edit self, base: Row<W>) {
 // applied them.
 pub fn Lanes.lengthen_history(edit self, needed: Size) {
   proved require @has_history(@now) and 0 <= @origin <= @now and @history.size < needed
-  proved require @now == 0 or (@has_lag(@now) and @peak_lag < @history.size)
+  proved require @has_lag(@now) and @peak_lag < @history.size
   claim @has_history(@now) and @history.size >= needed
 
   (now, size) = (@now, @history.size)

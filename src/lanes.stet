@@ -8,7 +8,7 @@ import ./nights { Night, next_stage }
 import ./outcome { Outcome, Progress, Rehearsal }
 import ./plain
 import ./plans { Plan, one_cycle }
-import ./scenario { LogBytes, PositiveSeconds, Scenario, Second, max_second }
+import ./scenario { Lag, LogBytes, PositiveSeconds, Scenario, Second, max_second }
 import ./word { Word }
 
 part proofs/lanes
@@ -25,11 +25,14 @@ type TooLarge {}
 
 // Peaks that are known from other nights. A rehearsal may report these in place of any lower ones,
 // which is quicker than finding out what those are.
-pub data Known { lag: Second, log: Int }
+pub data Known { lag: Lag, log: Int }
 
 // The most bytes that every amount of log is a multiple of. Counting in these keeps numbers small.
 fn common_unit(scenario: Scenario, plan: Plan) -> Unit {
   claim is_common_unit(result, scenario, plan)
+
+  // Each second's part of a backlog is rounded to a byte.
+  if scenario.backlog.bytes > 0 { return 1 }
 
   var unit: Unit = plan.batch.log
   for entry in scenario.traffic {
@@ -97,6 +100,11 @@ fn server_speeds<W: Word>(scenario: Scenario, unit: Unit) -> List<[W; 2]> {
   speeds
 }
 
+// The seconds of history that a stretch needs.
+fn history_needed(pause_above: Size, peak_lag: Size) -> Size {
+  max(pause_above, peak_lag + 2 * careful_stretch) + 1
+}
+
 // With nothing `known`, the trial doesn't measure lag at all.
 fn start<W: Word>(scenario: Scenario, plan: Plan, group: Group, known: Known?) -> Trial<W> {
   claim if succeeds {
@@ -112,7 +120,7 @@ fn start<W: Word>(scenario: Scenario, plan: Plan, group: Group, known: Known?) -
   job_rate = plan.pace(100).mul_div(batch_log, one_cycle, :up) else panic("it's 100TB at most")
   headroom = top_speed(scenario, unit)
   ceiling = W.most - batch_log - headroom
-  if job_rate > ceiling { fail TooLarge {} }
+  if max(job_rate, scenario.backlog.bytes) > ceiling { fail TooLarge {} }
 
   rules = Rules {
     batch_log: W.from_int(batch_log),
@@ -133,7 +141,9 @@ fn start<W: Word>(scenario: Scenario, plan: Plan, group: Group, known: Known?) -
   proof slower_is_no_faster(plan, scenario.primary_slowdowns.speed)
   proof one_second_fits<W>(setting, job_log, job_rate, ceiling)
   prove every k in 0..width { setting.lane(k).job_log(0) == 0 } by { setting.lane(k).starts(0) }
-  lanes = at_rest(rules, known_lag, proof_only(setting))
+  peak_lag = if rules.watches_lag { max(known_lag, scenario.backlog.lag) } else { 0 }
+  needed = history_needed(plan.pause_above, peak_lag)
+  lanes = at_rest(rules, scenario.backlog, peak_lag, needed, proof_only(setting))
   Trial {
     scenario,
     plan,
@@ -151,9 +161,9 @@ fn start<W: Word>(scenario: Scenario, plan: Plan, group: Group, known: Known?) -
 // Makes the history long enough for another stretch.
 fn Trial.extend_history(edit self) {
   proved require @is_true()
-  claim @is_true() and @lanes.history.size >= history_needed(@rules.pause_above, @lanes.peak_lag)
+  claim @is_true() and is_long_enough(@lanes.history.size, @rules.pause_above, @lanes.peak_lag)
 
-  needed = max(@rules.pause_above, @lanes.peak_lag + 2 * careful_stretch) + 1
+  needed = history_needed(@rules.pause_above, @lanes.peak_lag)
   if @lanes.history.size < needed { @lanes.lengthen_history(needed) }
 }
 
@@ -166,7 +176,8 @@ fn Trial.room(self) -> Int {
 }
 
 // How many of the next seconds are sure to fit in a word. An Int has room for a whole night: the
-// log of 1,000 batches a second for a day and of two days' traffic, at 100GB each, is under 2^63.
+// log of 1,000 batches a second for a day and of three days' traffic, with the backlog's, at 100GB
+// each, is under 2^63.
 fn Trial.seconds_that_fit(edit self, wanted: Size, traffic: Int) -> Size {
   proved require @is_true() and wanted >= 1 and traffic >= 0
   claim @is_true() and @lanes.history.size == old @lanes.history.size
@@ -458,7 +469,7 @@ pub fn rehearse(scenario: Scenario, plan: Plan, nights: [Night]) -> Rehearsal {
     outcome.progress.finished + outcome.progress.remaining == scenario.table_rows
   }
 
-  var outcomes = List<Outcome>(), peak_lag: Second = 0
+  var outcomes = List<Outcome>(), peak_lag: Lag = 0
   while outcomes.size < nights.size {
     part = nights[outcomes.size..].first_items(width)
     group = Group.of(scenario, part)

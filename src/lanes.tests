@@ -3,7 +3,7 @@ import ./nights as weather
 import ./nights { Change }
 import ./plans as settings
 import ./samples
-import ./scenario { Batch, Replica, Slowdowns, Traffic, Window }
+import ./scenario { Backlog, Batch, Replica, Slowdowns, Traffic, Window }
 
 // Up to two full groups and a part of a third.
 type NightCount = Int where 0 <= it <= 35
@@ -74,6 +74,12 @@ test "nothing wraps with every number at its limit" {
   expect rehearsal.peak_lag == 172_801
   expect rehearsal.outcomes[0].peak_log == (86_400_000 + 172_801) * most - 172_800
   expect rehearsal.outcomes[0].progress.finished == 86_400_000_000_000_000
+
+  // A day behind already, the job has one second before it pauses for good.
+  behind = Scenario { ..scenario, backlog: Backlog { lag: 86_400, bytes: 86_400 * most } }
+  worst = rehearse(behind, plan, [Night { changes: [] }])
+  expect worst.peak_lag == 86_400 + 172_801
+  expect worst.outcomes[0].peak_log == (86_400 + 1000 + 172_801) * most - 172_800
 }
 
 test "they match with any number of replicas" {
@@ -235,4 +241,26 @@ test "they match when the nights of a group end at different times" (
   drawn = groups.draw(scenario, seed, [0, 1, 2, 3, 4])[0]
   expect rehearse_group(scenario, plan, drawn, Known { lag: 0, log: 0 })
     == plain.rehearse(scenario, plan, weather.draw(scenario, seed, 5))
+}
+
+test "they match when the replicas start behind, in either size of word" (
+  seed: Int,
+  choice: u8,
+  is_long: Bool,
+) {
+  set_time_limit(120s)
+  night = if is_long { samples.leisurely(seed) } else { samples.contested(seed) }
+  scenario = samples.behind(samples.magnified(night, 1 << (choice % 24)), seed)
+  plans = settings.candidates(scenario)
+  plan = plans[choice % plans.size]
+  nights = weather.draw(scenario, seed, 2)
+  expect rehearse(scenario, plan, nights) == plain.rehearse(scenario, plan, nights)
+}
+
+test "they match when a backlog isn't a multiple of the other amounts, or is very old" {
+  backlog = Backlog { lag: each(7, 15, 16, 55, 56, 3000), bytes: each(1, 1050, 9001) }
+  scenario = Scenario { ..samples.small(), backlog }
+  plan = Plan { batch: scenario.measured[0], sleep_ms: 0, pause_above: each(5, 2999) }
+  nights = weather.draw(scenario, 1, 2)
+  expect rehearse(scenario, plan, nights) == plain.rehearse(scenario, plan, nights)
 }

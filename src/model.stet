@@ -92,12 +92,14 @@ pub spec fn Case.batches(self, t: Int) -> Int {
   min(@turned(min(t, @deadline())) / one_cycle, @batches_needed())
 }
 
+// All the log that isn't the job's, starting with the backlog. With one of those, the unit is a
+// byte.
 pub spec fn Case.traffic_log(self, t: Int) -> Int {
   opaque
 
   claim result >= 0
 
-  if t <= 0 { 0 } else { @traffic_log(t - 1) + @traffic(t - 1) }
+  if t <= 0 { @scenario.backlog.share(t) } else { @traffic_log(t - 1) + @traffic(t - 1) }
 }
 
 pub spec fn Case.job_log(self, t: Int) -> Int {
@@ -155,7 +157,11 @@ pub spec fn Case.applied(self, t: Int) -> Int {
 // The latest moment, up to `latest`, whose log every replica has applied by `t`.
 pub spec fn Case.caught_up_to(self, t: Int, latest: Int) -> Int {
   opaque
-  if latest <= 0 or @written(latest) <= @applied(t) { latest } else { @caught_up_to(t, latest - 1) }
+
+  decreases max(latest + @scenario.backlog.lag, 0)
+
+  if latest <= -@scenario.backlog.lag or @written(latest) <= @applied(t) { return latest }
+  @caught_up_to(t, latest - 1)
 }
 
 // The age of the oldest change that some replica lacks.
@@ -169,7 +175,7 @@ pub spec fn Case.peak_lag(self, t: Int) -> Int {
 
   claim result >= 0
 
-  if t <= 0 { 0 } else { max(@peak_lag(t - 1), @lag(t)) }
+  if t <= 0 { @scenario.backlog.lag } else { max(@peak_lag(t - 1), @lag(t)) }
 }
 
 // A second's log takes up space before any of it is applied.

@@ -1,5 +1,5 @@
 // What comes of rehearsing a plan. The plain run and the lanes both answer in these terms.
-import ./scenario { Second, TableRows }
+import ./scenario { Lag, Second, TableRows }
 
 pub type Rows = Int where it >= 0
 
@@ -31,4 +31,4 @@ pub data Outcome {
 }
 
 // Many nights under one plan. `peak_lag` is the furthest that any replica fell behind in them.
-pub data Rehearsal { outcomes: List<Outcome>, peak_lag: Second }
+pub data Rehearsal { outcomes: List<Outcome>, peak_lag: Lag }

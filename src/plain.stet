@@ -3,7 +3,7 @@ import ./model { Case, is_rehearsal }
 import ./nights { Change, Night, Server, is_slow }
 import ./outcome { Outcome, Progress, Rehearsal }
 import ./plans { Plan, one_cycle }
-import ./scenario { Scenario, Second, max_second }
+import ./scenario { Lag, Scenario, Second, max_second }
 
 part proofs/plain
 
@@ -18,10 +18,10 @@ pub type Run {
   next_change: Size = 0,
   is_primary_slow: Bool = false,
   followers: List<Follower>,
-  phase: Int = 0,            // how much of the current cycle is done, which is 0 between cycles
-  written: List<Int> = [0],  // all the log so far, at each second up to now
-  lag: Second = 0,
-  peak_lag: Second = 0,
+  phase: Int = 0,      // how much of the current cycle is done, which is 0 between cycles
+  written: List<Int>,  // all the log so far, at each second from the backlog's start up to now
+  lag: Lag,
+  peak_lag: Lag,
   peak_log: Int = 0,
   finished_at: Second? = none,
   has_cleared: Bool = false,  // whether the backlog has, at any time since the job stopped
@@ -31,12 +31,16 @@ pub type Run {
 pub fn Run.new(scenario: Scenario, plan: Plan, night: Night) -> Run {
   claim result.case() == Case { scenario, plan, night } and result.now == 0 and result.is_true()
 
+  backlog = scenario.backlog
   Run {
     scenario,
     plan,
     night,
     progress: Progress.new(scenario.table_rows),
     followers: List.filled(scenario.replicas.size, Follower {}),
+    written: List.filled_by(backlog.lag + 1, at => backlog.written_by(at - backlog.lag)),
+    lag: backlog.lag,
+    peak_lag: backlog.lag,
   }
 }
 
@@ -114,10 +118,10 @@ fn Run.applied_everywhere(self) -> Int {
 }
 
 // The age of the oldest change that isn't `applied`, which is known to be at most `most`.
-fn lag_within(most: Second, written: [Int], applied: Int, case: ProofOnly<Case>) -> Second {
-  spec end = written.size - 1
-  proved require end >= 0 and every t in 0..written.size { written[t] == case.written(t) }
-  proved require applied == case.applied(end) and case.lag(end) <= most <= end
+fn lag_within(most: Lag, written: [Int], applied: Int, case: ProofOnly<Case>) -> Lag {
+  spec end = written.size - 1 - case.scenario.backlog.lag
+  proved require end >= 0 and has_written(case, written)
+  proved require applied == case.applied(end) and case.lag(end) <= most < written.size
   claim result == case.lag(end)
 
   var lag = most
@@ -135,7 +139,7 @@ fn Run.tick(edit self) {
 
   @apply_changes()
   job_log = @work()
-  total = @written[@now] + job_log + @scenario.traffic_at(@now)
+  total = @written[@written.size - 1] + job_log + @scenario.traffic_at(@now)
   @written.push(total)
   @now += 1
   prove total == case.written(t + 1)
@@ -196,7 +200,7 @@ pub fn rehearse(scenario: Scenario, plan: Plan, nights: [Night]) -> Rehearsal {
 
   claim is_rehearsal(result, scenario, plan, nights, 0, 0)
 
-  var outcomes = List<Outcome>(), peak_lag: Second = 0
+  var outcomes = List<Outcome>(), peak_lag: Lag = 0
   for done, night in nights {
     invariant is_rehearsal(Rehearsal { outcomes, peak_lag }, scenario, plan, nights[..done], 0, 0)
 

@@ -2,7 +2,7 @@
 import ./nights as weather
 import ./plans as settings
 import ./samples
-import ./scenario { Batch, Replica, Slowdowns, Traffic, Window }
+import ./scenario { Backlog, Batch, Replica, Slowdowns, Traffic, Window }
 
 const flat_out = Plan { batch: samples.small().measured[0], sleep_ms: 0, pause_above: 15 }
 const calm = Night { changes: [] }
@@ -131,6 +131,22 @@ test "a job that doesn't finish stops at the deadline" {
     is Outcome { watched_until: 201, peak_log: 1220, .. }
 }
 
+test "log that was already waiting pauses the job at once, and counts in the peaks" {
+  // The replica applies a second of it each second, so it stays 16s behind until second 17.
+  scenario = Scenario { ..samples.small(), backlog: Backlog { lag: 16, bytes: 16 * 210 } }
+  rehearsal = rehearse(scenario, flat_out, [calm])
+  expect rehearsal.peak_lag == 16
+  expect rehearsal.outcomes[0] is Outcome { peak_log: 3370, was_too_far_behind: true, .. }
+  expect rows_by_second(scenario, flat_out, calm, 18).last_items(2) == [0, 20]
+  expect rows_by_second(scenario, Plan { ..flat_out, pause_above: 16 }, calm, 1) == [20]
+}
+
+test "the lag that's given counts, even if it's gone in a second" {
+  scenario = Scenario { ..samples.small(), backlog: Backlog { lag: 900, bytes: 1 } }
+  expect rehearse(scenario, flat_out, [calm]).peak_lag == 900
+  expect rows_by_second(scenario, flat_out, calm, 2) == [0, 20]
+}
+
 // Log that a replica has yet to apply, from the second that starts at `at`.
 type Waiting { at: Int, bytes: Int }
 
@@ -145,13 +161,28 @@ fn apply_oldest(edit queue: Deque<Waiting>, bytes: Int) {
   }
 }
 
+// The first k seconds of the lag hold k/lag of the log, rounded up to a byte.
+fn already_waiting(backlog: Backlog) -> Deque<Waiting> {
+  var queue = Deque<Waiting>(), so_far = 0
+  for k in 1..=backlog.lag {
+    held = (k * backlog.bytes).ceil_div(backlog.lag)
+    if held > so_far {
+      queue.push_back(Waiting { at: k - 1 - backlog.lag, bytes: held - so_far })
+    }
+
+    so_far = held
+  }
+
+  queue
+}
+
 // A night as README.md and NOTES.md tell it, without the model's paces and running totals. Each
 // cycle ends at its own microsecond, and each replica has a queue. The primary keeps one speed.
 fn acted_out(scenario: Scenario, plan: Plan, night: Night, cycle_micros: Int) -> Rehearsal {
   var progress = Progress.new(scenario.table_rows), finished_at: Second? = none
-  var queues = scenario.replicas.map(_ => Deque<Waiting>())
+  var queues = scenario.replicas.map(_ => already_waiting(scenario.backlog))
   var is_slowed = scenario.replicas.map(_ => false)
-  var commit_at: Int? = none, lag = 0, peak_lag = 0, peak_log = 0
+  var commit_at: Int? = none, lag: Int = scenario.backlog.lag, peak_lag = lag, peak_log = 0
   var now = 0, has_cleared = false
   while now < scenario.horizon() or (not has_cleared and now < scenario.longest_watch) {
     for change in night.changes {
@@ -194,8 +225,10 @@ test "the plain run is what comes of acting the job out" (
   seed: Int,
   choice: u8,
   is_primary_slow: Bool,
+  is_behind: Bool,
 ) {
-  scenario = Scenario { ..samples.contested(seed), primary_slowdowns: samples.halving }
+  caught_up = Scenario { ..samples.contested(seed), primary_slowdowns: samples.halving }
+  scenario = if is_behind { samples.behind(caught_up, seed) } else { caught_up }
   plans = settings.candidates(scenario)
   listed = plans[choice % plans.size]
 

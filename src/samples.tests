@@ -1,7 +1,7 @@
 // Scenarios that the tests share. To keep them quick, a backlog is waited for a few minutes, and
 // not for a day.
 import random
-import ./scenario { Batch, Replica, Scenario, Slowdowns, Traffic, Window }
+import ./scenario { Backlog, Batch, Replica, Scenario, Slowdowns, Traffic, Window }
 
 pub const halving = Slowdowns { gap: 30, longest: 10, speed: 50 }
 
@@ -97,4 +97,13 @@ pub fn leisurely(seed: Int) -> Scenario {
     replicas: scenario.replicas.map(replica => Replica { ..replica, slowdowns: rarer }),
     longest_watch: rng.between(600, 2500),
   }
+}
+
+// The same night with replicas that start behind, by up to twice the lag limit. The log that's
+// waiting may be less than a byte for each second, or as much as a replica applies in that time.
+pub fn behind(scenario: Scenario, seed: Int) -> Scenario {
+  var rng = random.stream(seed, 1)
+  lag = rng.between(1, 2 * scenario.max_lag)
+  rate = [1, scenario.replicas[0].applies_per_second][min(rng.below(4), 1)]
+  Scenario { ..scenario, backlog: Backlog { lag, bytes: rng.between(1, lag * rate) } }
 }

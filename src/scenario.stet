@@ -22,6 +22,9 @@ pub type PositiveSeconds = Int where 1 <= it <= seconds_per_day
 pub const max_second = 2 * seconds_per_day + 1
 pub type Second = Int where 0 <= it <= max_second
 
+// How far behind a replica is. It may be a day behind already as the window opens.
+pub type Lag = Int where 0 <= it <= max_second + seconds_per_day
+
 pub data Window { opens: SecondOfDay, length: PositiveSeconds, rollback: Seconds }
   where rollback < length
 
@@ -43,6 +46,30 @@ pub data Slowdowns { gap: PositiveSeconds, longest: PositiveSeconds, speed: Perc
 
 pub data Replica { applies_per_second: LogBytes, slowdowns: Slowdowns }
 
+// The log that no replica has applied as the window opens. It was written evenly, over `lag`.
+pub data Backlog { lag: Seconds = 0, bytes: Int = 0 }
+  where min(lag, 1) <= bytes <= lag * max_log_bytes
+
+// The part of it that had been written by `t`, which is negative before the window opens.
+pub fn Backlog.written_by(self, t: Int) -> Int {
+  // The first k seconds of the lag hold k/lag of it, rounded up to a byte.
+  claim if -@lag < t <= 0 { (result - 1) * @lag < (@lag + t) * @bytes <= result * @lag }
+  claim result == @share(t)
+
+  if t <= -@lag { return 0 }
+  if t >= 0 { return @bytes }
+  @bytes.mul_div(@lag + t, @lag, :up) else panic("it's less than the whole")
+}
+
+pub spec fn Backlog.share(self, t: Int) -> Int {
+  opaque
+
+  claim 0 <= result <= @bytes and (result == 0) == (t <= -@lag or @lag == 0)
+  claim t < 0 or result == @bytes
+
+  if t <= -@lag { 0 } else if t >= 0 { @bytes } else { ((@lag + t) * @bytes).ceil_div(@lag) }
+}
+
 pub data Scenario {
   table_rows: TableRows,
   window: Window,
@@ -53,6 +80,7 @@ pub data Scenario {
   primary_slowdowns: Slowdowns,
   replicas: List<Replica>,
   longest_watch: Seconds,  // no backlog is waited for beyond this moment
+  backlog: Backlog = Backlog {},
 }
   where measured.size > 0 and traffic.size > 0 and replicas.size > 0,
     every i in 1..traffic.size { traffic[i - 1].from < traffic[i].from }

@@ -30,3 +30,11 @@ test "a slowed replica keeps its share of its speed" {
   replica = Replica { applies_per_second: 211, slowdowns: samples.halving }
   expect replica.speed(false) == 211 and replica.speed(true) == 105
 }
+
+test "a backlog was written evenly, with each total rounded up to a byte" {
+  backlog = Backlog { lag: 3, bytes: 10 }
+  expect [-4, -3, -2, -1, 0].map(t => backlog.written_by(t)) == [0, 0, 4, 7, 10]
+  expect Backlog { lag: 86_400, bytes: 1 }.written_by(-86_399) == 1
+  expect Backlog { lag: 86_400, bytes: 86_400 * max_log_bytes }.written_by(-1)
+    == 86_399 * max_log_bytes
+}

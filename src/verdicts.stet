@@ -4,7 +4,7 @@ import ./model { worst_lag_joins }
 import ./nights { Night }
 import ./outcome { Outcome, Rehearsal, Rows }
 import ./plans { Plan, one_cycle }
-import ./scenario { Scenario, Second }
+import ./scenario { Lag, Scenario, Second }
 
 part proofs/verdicts
 
@@ -20,7 +20,7 @@ pub data Verdict {
   filled: Size,
   fewest_rows: Rows,
   latest_finish: Second?,  // none if any night was late
-  peak_lag: Second,
+  peak_lag: Lag,
   peak_log: Int,
 }
 

@@ -801,7 +801,7 @@ pub spec fn Lanes.is_ready(self, rules: Rules<W>, group: Group, stretch: Stretch
 // A row of zeros will do for a second that every replica has applied.
 proof fn recalls_old_second<W: Word>(view: View, t: Int, size: Int, second: Int) {
   require 0 <= view.origin <= t, 0 <= size, second <= t - size
-  require t == 0 or every k in 0..width { view.setting.lane(k).peak_lag(t) <= size }
+  require every k in 0..width { view.setting.lane(k).peak_lag(t) <= size }
   claim every k in 0..width {
     case = view.setting.lane(k)
     view.base(k) <= case.applied(t) and case.written(second) <= case.applied(t)

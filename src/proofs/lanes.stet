@@ -34,13 +34,12 @@ spec fn has_log_left(setting: Setting, t: Int, job_log: Int, log_left: Row<Int>)
 // The history reaches back to any log that's waiting, or else won't have to grow.
 spec fn Trial.has_reach(self) -> Bool {
   size = @lanes.history.size
-  @lanes.now == 0
-    or (@lanes.peak_lag < size
-      and (@rules.watches_lag or size >= history_needed(@rules.pause_above, @lanes.peak_lag)))
+  @lanes.peak_lag < size
+    and (@rules.watches_lag or is_long_enough(size, @rules.pause_above, @lanes.peak_lag))
 }
 
-spec fn history_needed(pause_above: Int, peak_lag: Int) -> Int {
-  max(pause_above, peak_lag + 2 * careful_stretch) + 1
+spec fn is_long_enough(size: Int, pause_above: Int, peak_lag: Int) -> Bool {
+  size > max(pause_above, peak_lag + 2 * careful_stretch)
 }
 
 spec fn Trial.is_true(self) -> Bool {

@@ -3,10 +3,11 @@ part of model
 
 pub spec fn Case.is_at_rest(self) -> Bool {
   @phase(0) == 0
-    and @written(0) == 0
+    and @written(0) == @scenario.backlog.bytes
     and @job_log(0) == 0
     and @peak_log(0) == 0
-    and @peak_lag(0) == 0
+    and @lag(0) == @scenario.backlog.lag
+    and @peak_lag(0) == @scenario.backlog.lag
     and not @is_done(0)
 }
 
@@ -19,8 +20,8 @@ pub spec fn Case.phase(self, t: Int) -> Int {
 pub proof fn Case.starts(self, t: Int) {
   require t <= 0
   claim @is_at_rest()
-  claim @turned(t) == 0 and @batches(t) == 0 and @job_log(t) == 0 and @written(t) == 0
-  claim @applied(t) == 0 and @peak_log(t) == 0 and @peak_lag(t) == 0
+  claim @turned(t) == 0 and @batches(t) == 0 and @job_log(t) == 0
+  claim @written(t) == @scenario.backlog.share(t) and @applied(t) == 0 and @peak_log(t) == 0
 }
 
 proof fn Case.first_are_least(self, count: Int, t: Int) {
@@ -260,6 +261,7 @@ pub proof fn Case.watch_spares_disk(self) {
 // Every amount of log is a multiple of the unit.
 pub spec fn is_common_unit(unit: Int, scenario: Scenario, plan: Plan) -> Bool {
   unit >= 1
+    and (unit == 1 or scenario.backlog.bytes == 0)
     and plan.batch.log % unit == 0
     and (every entry in scenario.traffic { entry.log_per_second % unit == 0 })
     and every replica in scenario.replicas {

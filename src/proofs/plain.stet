@@ -21,6 +21,10 @@ spec fn Run.has_job(self, t: Int) -> Bool {
     and if @finished_at is some(at) { at == case.busy_until(t) }
 }
 
+spec fn has_written(case: Case, written: [Int]) -> Bool {
+  every at in 0..written.size { written[at] == case.written(at - case.scenario.backlog.lag) }
+}
+
 // Everything in the run is as the model has it.
 pub spec fn Run.is_true(self) -> Bool {
   case = @case()
@@ -28,8 +32,8 @@ pub spec fn Run.is_true(self) -> Bool {
     and @has_job(@now)
     and @followers.size == case.replicas()
     and (every r in 0..@followers.size { @followers[r].applied == case.applied_by(r, @now) })
-    and @written.size == @now + 1
-    and (every t in 0..@written.size { @written[t] == case.written(t) })
+    and @written.size == @scenario.backlog.lag + @now + 1
+    and has_written(case, @written)
     and @lag == case.lag(@now)
     and @peak_lag == case.peak_lag(@now)
     and @peak_log == case.peak_log(@now)
