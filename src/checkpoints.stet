@@ -5,7 +5,7 @@ import ./lanes { Tally, is_tally }
 import ./model { Case }
 import ./outcome { Rows }
 import ./plans { Plan }
-import ./scenario { PositiveSeconds, Scenario, TableRows, Window, max_table_rows }
+import ./scenario { PositiveSeconds, Scenario, Seconds, TableRows, Window, max_table_rows }
 import ./verdicts { Record }
 
 part proofs/checkpoints
@@ -62,19 +62,30 @@ pub spec fn Checkpoint.is_true(self, cases: [Case]) -> Bool {
 // One night's rows at a checkpoint and at the deadline, had the table been too large to finish.
 data Reach { by_then: Rows, by_deadline: Rows } where by_then <= by_deadline
 
-// Whether these times come one interval apart from the start, until the deadline cuts one short.
-pub spec fn keeps_interval(times: [Int], interval: Int, deadline: Int) -> Bool {
-  (times.size - 1) * interval < deadline
-    and every i in 0..times.size { times[i] == min((i + 1) * interval, deadline) }
+// Whether these times come one interval apart, until the deadline cuts one short. The intervals
+// count from the real opening, which was `elapsed` seconds before the times' own start.
+pub spec fn keeps_interval(
+  times: [Int],
+  interval: PositiveSeconds,
+  deadline: Int,
+  elapsed: Seconds,
+) -> Bool {
+  gone = elapsed % interval
+  (times.size - 1) * interval - gone < deadline
+    and every i in 0..times.size { times[i] == min((i + 1) * interval - gone, deadline) }
 }
 
-fn moments(window: Window, interval: PositiveSeconds) -> List<PositiveSeconds> {
-  claim keeps_interval(result.map(at => Int(at)), interval, window.deadline())
+fn moments(
+  window: Window,
+  interval: PositiveSeconds,
+  elapsed: Seconds = 0,
+) -> List<PositiveSeconds> {
+  claim keeps_interval(result.map(at => Int(at)), interval, window.deadline(), elapsed)
   claim result.size > 0 and result[result.size - 1] + window.rollback == window.length
   claim every at in result { at + window.rollback <= window.length }
 
   var all = List<PositiveSeconds>()
-  for at in interval..window.deadline() by interval { all.push(at) }
+  for at in interval - elapsed % interval..window.deadline() by interval { all.push(at) }
   all.push(window.deadline())
   all
 }
@@ -164,6 +175,7 @@ pub fn schedule(
   plan: Plan,
   groups: [Group],
   interval: PositiveSeconds,
+  elapsed: Seconds = 0,
 ) -> List<Checkpoint> {
   spec cases = Record { scenario, plan, nights: nights_of(groups) }.cases()
   require groups.size > 0
@@ -173,12 +185,17 @@ pub fn schedule(
     and result[result.size - 1].at + scenario.window.rollback == scenario.window.length
   claim every each in result { each.at + scenario.window.rollback <= scenario.window.length }
   claim every each in result { each.is_true(cases) }
-  claim keeps_interval(result.map(each => Int(each.at)), interval, scenario.window.deadline())
+  claim keeps_interval(
+    result.map(each => Int(each.at)),
+    interval,
+    scenario.window.deadline(),
+    elapsed,
+  )
 
   // At the deadline, any job that hasn't finished is abandoned.
   claim result[result.size - 1].abandon_below == scenario.table_rows
 
-  times = moments(scenario.window, interval)
+  times = moments(scenario.window, interval, elapsed)
   long = Scenario { ..scenario, table_rows: max_table_rows }
   runs = parallel.map(groups, group => lanes.tallies_at(times, long, plan, group))
   var checkpoints = List<Checkpoint>()

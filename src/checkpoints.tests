@@ -13,6 +13,13 @@ test "checkpoints come at each interval, and once at the deadline" {
   expect moments(window, 3600) == [100]
 }
 
+test "later in the night they keep their times, apart from one that's now" {
+  rest = Window { opens: 0, length: 80, rollback: 20 }
+  expect moments(rest, 25, elapsed: 40) == [10, 35, 60]
+  expect moments(rest, 40, elapsed: 40) == [40, 60]
+  expect moments(rest, 3600, elapsed: 40) == [60]
+}
+
 test "checkpoints give the median night, the slowest, and what the fastest could make up" {
   // The job does 20 rows a second, or 10 while the primary is slow.
   nights = [

@@ -14,7 +14,7 @@ pub type PositiveTime = Span
   where 1s <= it.length <= 24h and is_whole_seconds(it), "must be whole seconds, from 1s to 24h"
 
 type BatchTime = Span where 1ms <= it.length <= 24h, "must be from 1ms to 24h"
-type ClockTime = time.TimeOfDay where it.ms == 0, "must be whole seconds"
+pub type ClockTime = time.TimeOfDay where it.ms == 0, "must be whole seconds"
 type Log = Amount where 0 <= it.bytes <= max_log_bytes, "must be at most 100GB"
 type PositiveLog = Amount where 1 <= it.bytes <= max_log_bytes, "must be from 1B to 100GB"
 type Space = Amount where it.bytes >= 1, "must be more than 0"
@@ -52,7 +52,7 @@ File is Json
 
 const usual_slowdowns = Slowdowns { gap: 3600, longest: 120, speed: 50 }
 
-fn second_of_day(at: time.TimeOfDay) -> SecondOfDay { at.ms_since_midnight() / 1000 }
+pub fn second_of_day(at: time.TimeOfDay) -> SecondOfDay { at.ms_since_midnight() / 1000 }
 
 fn slowdowns(given: SlowdownsEntry?) -> Slowdowns {
   entry = given else return usual_slowdowns

@@ -3,9 +3,12 @@
 import cli
 import io
 import system
-import ./input { PositiveTime }
+import ./input { ClockTime, PositiveTime, second_of_day }
+import ./outcome { Rows }
 import ./planner { NightCount, Request }
-import ./units { Span }
+import ./scenario { Scenario }
+import ./standing { Standing }
+import ./units { Span, seconds_per_day }
 import ./verdicts { Confidence }
 
 // Rehearses a large database rewrite, and recommends a batch size and a throttle.
@@ -15,9 +18,66 @@ data Options {
   confidence: Confidence = 99,                 // the percentage of nights that must go well
   every: PositiveTime = Span { length: 30m },  // the time between checkpoints
   seed: Int = 1,                               // chooses the random slowdowns
+  at: ClockTime?,                              // plan again from this time of night, with --done
+  done: Rows?,                                 // the rows that are finished by then
+} where (at is none) == (done is none), "--at and --done go together"
+
+Options is cli.Cli {
+  scenario as "SCENARIO", every as "--every TIME", at as "--at HH:MM"
 }
 
-Options is cli.Cli { scenario as "SCENARIO", every as "--every TIME" }
+// An option that doesn't suit the scenario.
+table Misfit | message: Str {
+  at         | "--at must be from the window's opening until before the deadline"
+  done       | "--done must be fewer than the table's rows"
+}
+
+// The seconds from the opening until the clock first shows this time.
+fn elapsed_at(at: ClockTime, scenario: Scenario) -> Int {
+  claim 0 <= result < seconds_per_day
+  claim (scenario.window.opens + result) % seconds_per_day == second_of_day(at)
+
+  (second_of_day(at) - scenario.window.opens).floor_mod(seconds_per_day)
+}
+
+fn Options.standing(self, scenario: Scenario) -> Standing? {
+  (some(at), some(done)) = (@at, @done) else return none
+  elapsed = elapsed_at(at, scenario)
+  if elapsed >= scenario.window.deadline() { fail Misfit.at }
+  if done >= scenario.table_rows { fail Misfit.done }
+  Standing { elapsed, done }
+}
+
+// Whether the options suit the scenario.
+spec fn Options.suit(self, scenario: Scenario) -> Bool {
+  (if @at is some(at) { elapsed_at(at, scenario) < scenario.window.deadline() })
+    and (if @done is some(done) { done < scenario.table_rows })
+}
+
+// Whether a request is for just what the options say.
+spec fn Options.ask_for(self, request: Request, scenario: Scenario) -> Bool {
+  request.nights == @nights
+    and request.seed == @seed
+    and request.confidence == @confidence
+    and request.interval == @every.length.seconds()
+    and (request.standing is none) == (@at is none)
+    and if request.standing is some(standing) {
+      @at is some(at) and standing.elapsed == elapsed_at(at, scenario) and @done == standing.done
+    }
+}
+
+fn Options.request(self, scenario: Scenario) -> Request {
+  claim succeeds == @suit(scenario)
+  claim if succeeds { @ask_for(result, scenario) }
+
+  Request {
+    nights: @nights,
+    seed: @seed,
+    confidence: @confidence,
+    interval: @every.length.seconds(),
+    standing: @standing(scenario),
+  }
+}
 
 fn report_error(exit_code: u8, message: Str) -> u8 {
   io.report(exit_code, "backfill: {system.unquoted_line(message)}")
@@ -28,10 +88,7 @@ fn main() -> u8 {
   claim before planner.answer(scenario, request) {
     (last input.parse returned parsed and parsed == scenario)
       and any cli.read<Options>(_, _, _, _, _) returned options {
-        request.nights == options.nights
-          and request.seed == options.seed
-          and request.confidence == options.confidence
-          and request.interval == options.every.length.seconds()
+        options.ask_for(request, scenario)
       }
   }
 
@@ -44,8 +101,9 @@ fn main() -> u8 {
 
   claim never uses Stdout except [io.write_stdout, cli.read, cli.report]
 
-  // A scenario that could be read gets an answer. Any other exits with 2.
-  claim after input.parse(_) returned _ { planner.answer called and io.write_stdout called }
+  // A scenario that could be read gets an answer, if the options suit it. Any other exits with 2.
+  claim after input.parse(_) returned _ { Options.request called }
+  claim after Options.request(_, _) returned _ { planner.answer called and io.write_stdout called }
   claim not (cli.read returned _) or planner.answer called or result == 2
 
   // The exit code says whether the answer has a plan, and is 3 just when it couldn't be printed.
@@ -58,13 +116,8 @@ fn main() -> u8 {
     return report_error(2, "{e}")
   }
 
-  answer = planner.answer(scenario, Request {
-    nights: options.nights,
-    seed: options.seed,
-    confidence: options.confidence,
-    interval: options.every.length.seconds(),
-  })
-
+  request = options.request(scenario) catch e { return report_error(2, e.message) }
+  answer = planner.answer(scenario, request)
   io.write_stdout(answer.text) catch e { return report_error(3, "the output is incomplete: {e}") }
   if answer.has_plan { 0 } else { 1 }
 }

@@ -304,3 +304,104 @@ test "output that nobody reads exits with 3" with scenarios {
     expect process.wait_for_exit(1m) == 3
   })
 }
+
+const night: Str = embed "../test/night.json"
+
+test "the rest of a night is planned from where the job stands" with scenarios {
+  args = "- --nights 2 --every 1h --at 01:10 --done 400000123"
+  stdout = """
+    Rehearsed 98 plans on 2 nights, from seed 1.
+    From 01:10, 2h10m in, with 400,000,123 rows finished and 599,999,877 left.
+    Replicas are caught up.
+
+    Recommended settings
+      Batch size  20,000 rows
+      Sleep       none
+      Pause       while any replica is more than 2m behind
+
+    They went well on 2 of 2 nights. At worst:
+      Finish      03:26:05, for a deadline of 05:15
+      Lag         2m12s, for a limit of 5m
+      Log         4.2GB, in a space of 12.0GB
+
+    Checkpoints, in rows finished since 23:00
+     Time  Elapsed       Expected  Slowest night  Abandon below
+    02:00       3h    618,720,123    618,720,123              -
+    03:00       4h    885,440,123    885,440,123    415,840,000
+    04:00       5h  1,000,000,000  1,000,000,000    671,920,000
+    05:00       6h  1,000,000,000  1,000,000,000    938,640,000
+    05:15    6h15m  1,000,000,000  1,000,000,000  1,000,000,000
+
+    Abandon the job at 05:15, 6h15m in, if it hasn't finished.
+    That leaves 45m to roll back before the window closes at 06:00.
+
+    Each batch size at its best: counts of nights, and then the worst figures
+     Batch  Sleep  Pause  Good  Late  Behind  Disk full    Finish    Lag    Log
+    10,000    0ms     1m     2     0       0          0  03:30:52   1m8s  2.2GB
+    20,000    0ms     2m     2     0       0          0  03:26:05  2m12s  4.2GB
+
+    """
+
+  with_tool(() => {
+    expect run_command(args, input: night) == CommandResult { stdout }
+  })
+}
+
+// Each of these exits with 2, prints no report, and names the option.
+fn expect_refusals(option: Str, all_args: [Str]) {
+  with_tool(() => {
+    for args in all_args {
+      ran = run_command("- --nights 1 {args}", input: night)
+      expect (args, ran.exit_code, ran.stdout, ran.stderr.contains(option)) == (args, 2, "", true)
+    }
+  })
+}
+
+test "a time outside the job's hours, or rows outside the table, are refused" with scenarios {
+  expect_refusals("--at", [
+    "--at 05:15 --done 900000000",
+    "--at 22:59:59 --done 0",
+    "--at 01:00:00.5 --done 0",
+    "--at 2h --done 0",
+    "--done 5",
+  ])
+  expect_refusals("--done", ["--at 01:00 --done 1000000000", "--at 01:00 --done -1", "--at 01:00"])
+}
+
+test "it can be asked from the opening until the last second, with any rows left" with scenarios {
+  with_tool(() => {
+    usual = run_command("steady.json --nights 2").stdout
+    position = "From 23:59, 0s in, with 0 rows finished and 1,000 left.\nReplicas are caught up.\n"
+    expect run_command("steady.json --nights 2 --at 23:59 --done 0").stdout
+      == usual.replace("seed 1.\n", "seed 1.\n{position}")
+
+    last = run_command("steady.json --nights 2 --at 23:59:59 --done 999")
+    expect last.exit_code == 0 and last.stdout.contains("00:00, for a deadline of 00:00\n")
+    expect last.stdout.contains("00:00       1m     1,000          1,000          1,000\n")
+  })
+}
+
+test "the rest of a night meets the slowdowns of a window that opens then" with scenarios {
+  input = steady.replace(": 100 }", ": 30 }")
+  later = input
+    .replace(`"opens": "23:59", "length": "2m"`, `"opens": "23:59:13", "length": "107s"`)
+    .replace(`"table_rows": 1000`, `"table_rows": 700`)
+  with_tool(() => {
+    resumed = run_command("- --nights 20 --seed 5 --at 23:59:13 --done 300", input: input).stdout
+    afresh = run_command("- --nights 20 --seed 5", input: later).stdout
+    expect resumed.lines()[3..13] == afresh.lines()[1..11]
+    expect resumed.lines().last_items(3) == afresh.lines().last_items(3)
+  })
+}
+
+test "the 24 hours of watching count from the real opening" with scenarios {
+  set_time_limit(120s)
+
+  // A byte a second piles up for the 86,360 seconds that are left, on top of the job's 210. The
+  // last second's 161 take up space before any of them are applied.
+  input = at_dawn(10, "86731", "15m", [("00:00", 161)])
+  with_tool(() => {
+    expect run_command("- --nights 1 --at 05:59:40 --done 0", input: input).exit_code == 0
+    expect run_command("- --nights 1 --at 05:59:39 --done 0", input: input).exit_code == 1
+  })
+}

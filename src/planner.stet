@@ -13,6 +13,7 @@ import ./plans { Plan }
 import ./report
 import ./scenario { PositiveSeconds, Scenario }
 import ./search { Search }
+import ./standing { Standing }
 import ./verdicts { Confidence, Floors, Record, Verdict }
 
 part proofs/planner
@@ -24,7 +25,10 @@ pub data Request {
   seed: Int,
   confidence: Confidence,
   interval: PositiveSeconds,
+  standing: Standing? = none,  // if it's made during the night
 }
+
+fn Request.start(self) -> Standing { @standing else Standing {} }
 
 pub data Answer { text: Text, has_plan: Bool }
 
@@ -53,6 +57,7 @@ fn confirm(scenario: Scenario, plan: Plan, group: Group, seed: Int, numbers: [u3
   if replayed != rehearsal { panic("the lanes and the plain run disagree") }
 }
 
+// The scenario is the rest of the night, so the findings' times and rows count from its start.
 pub fn decide(scenario: Scenario, request: Request) -> Findings {
   spec trials = request.trials(scenario)
   spec candidates = plans.candidates(scenario)
@@ -89,7 +94,12 @@ pub fn decide(scenario: Scenario, request: Request) -> Findings {
   // The checkpoints come as often as was asked.
   claim if result.search.recommended is not none {
     times = result.schedule.map(checkpoint => Int(checkpoint.at))
-    checkpoints.keeps_interval(times, request.interval, scenario.window.deadline())
+    checkpoints.keeps_interval(
+      times,
+      request.interval,
+      scenario.window.deadline(),
+      request.start().elapsed,
+    )
   }
 
   // Nobody is turned away who could just run a measured batch flat out, up to the lag limit.
@@ -119,7 +129,8 @@ pub fn decide(scenario: Scenario, request: Request) -> Findings {
   var schedule = List<Checkpoint>()
   if found.recommended is some(best) {
     confirm(scenario, best.plan, nights[0], request.seed, numbers)
-    schedule = checkpoints.schedule(scenario, best.plan, nights, request.interval)
+    schedule =
+      checkpoints.schedule(scenario, best.plan, nights, request.interval, request.start().elapsed)
     proof schedule_in_any_order(schedule, scenario, best.plan, nights_of(nights), trials)
     proof does_no_harm(schedule, scenario, best.plan, request)
   }
@@ -127,30 +138,59 @@ pub fn decide(scenario: Scenario, request: Request) -> Findings {
   Findings { plans: all.size, search: found, schedule }
 }
 
-fn Findings.text(self, scenario: Scenario, request: Request) -> Text {
-  heading = report.heading(@plans, request.nights, request.seed)
+// The checkpoints as they're printed, which count from the real opening.
+fn Findings.timetable(self, request: Request) -> List<Checkpoint> {
+  @schedule.map(checkpoint => request.start().since_opening(checkpoint))
+}
+
+fn Findings.heading(self, scenario: Scenario, request: Request) -> Text {
+  position = if request.standing is some(standing) {
+    report.position(scenario, standing)
+  } else {
+    ""
+  }
+
+  report.heading(@plans, request.nights, request.seed) + position
+}
+
+fn Findings.text(self, scenario: Scenario, rest: Scenario, request: Request) -> Text {
   advice = match @search.recommended {
-    some(best) => "{report.recommendation(scenario, best)}\n{report.timetable(scenario, @schedule)}"
+    some(best) =>
+      "{report.recommendation(rest, best)}\n{report.timetable(scenario, @timetable(request))}"
     none => report.refusal(request.confidence)
   }
 
-  "{heading}\n{advice}\n{report.comparison(scenario, @search.finalists)}"
+  "{@heading(scenario, request)}\n{advice}\n{report.comparison(rest, @search.finalists)}"
 }
 
 pub fn answer(scenario: Scenario, request: Request) -> Answer {
-  spec findings = decide(scenario, request)
-  spec heading = report.heading(findings.plans, request.nights, request.seed)
-  spec comparison = report.comparison(scenario, findings.search.finalists)
+  spec remainder = request.start().rest_of(scenario)
+  spec findings = decide(remainder, request)
+  spec heading = findings.heading(scenario, request)
+  spec timetable = findings.timetable(request)
+  spec comparison = report.comparison(remainder, findings.search.finalists)
 
   // The report is of what was decided, and has nothing else.
   claim result.has_plan == (findings.search.recommended is not none)
   claim match findings.search.recommended {
     some(best) => result.text
-      == "{heading}\n{report.recommendation(scenario, best)}\n"
-        + "{report.timetable(scenario, findings.schedule)}\n{comparison}"
+      == "{heading}\n{report.recommendation(remainder, best)}\n"
+        + "{report.timetable(scenario, timetable)}\n{comparison}"
     none => result.text == "{heading}\n{report.refusal(request.confidence)}\n{comparison}"
   }
 
-  decided = decide(scenario, request)
-  Answer { text: decided.text(scenario, request), has_plan: decided.search.recommended is not none }
+  // Whenever it's asked, the last checkpoint is the real deadline, and is for the whole table.
+  claim if result.has_plan {
+    timetable.last() is some(last)
+      and last.abandon_below == scenario.table_rows
+      and last.at + scenario.window.rollback == scenario.window.length
+      and every checkpoint in timetable { request.start().elapsed < checkpoint.at <= last.at }
+  }
+
+  rest = request.start().rest_of(scenario)
+  decided = decide(rest, request)
+  Answer {
+    text: decided.text(scenario, rest, request),
+    has_plan: decided.search.recommended is not none,
+  }
 }

@@ -2,6 +2,7 @@
 import unicode
 import ./checkpoints { Checkpoint }
 import ./scenario { Scenario, Second }
+import ./standing { Standing }
 import ./units { bytes_text, clock_text, seconds_text }
 import ./verdicts { Confidence, Verdict }
 
@@ -20,6 +21,23 @@ fn right_aligned(rows: [List<Text>]) -> Text {
 pub fn heading(plans: Size, nights: Size, seed: Int) -> Text {
   trials = "{plans.with_noun("plan", "plans")} on {nights.with_noun("night", "nights")}"
   "Rehearsed {trials}, from seed {seed}.\n"
+}
+
+pub fn position(scenario: Scenario, standing: Standing) -> Text {
+  time = "{clock_at(scenario, standing.elapsed)}, {seconds_text(standing.elapsed)} in"
+  left = (scenario.table_rows - standing.done).with_commas()
+  backlog = standing.backlog
+  replicas = if backlog.lag == 0 {
+    "caught up"
+  } else {
+    "{seconds_text(backlog.lag)} behind, with {bytes_text(backlog.bytes)} waiting"
+  }
+
+  """
+    From {time}, with {standing.done.with_noun("row", "rows")} finished and {left} left.
+    Replicas are {replicas}.
+
+    """
 }
 
 pub fn recommendation(scenario: Scenario, best: Verdict) -> Text {
