@@ -6,9 +6,9 @@ import system
 import ./input { ClockTime, PositiveTime, second_of_day }
 import ./outcome { Rows }
 import ./planner { NightCount, Request }
-import ./scenario { Scenario }
+import ./scenario { Backlog, Scenario, max_log_bytes }
 import ./standing { Standing }
-import ./units { Span, seconds_per_day }
+import ./units { Amount, Span, seconds_per_day }
 import ./verdicts { Confidence }
 
 // Rehearses a large database rewrite, and recommends a batch size and a throttle.
@@ -20,16 +20,24 @@ data Options {
   seed: Int = 1,                               // chooses the random slowdowns
   at: ClockTime?,                              // plan again from this time of night, with --done
   done: Rows?,                                 // the rows that are finished by then
-} where (at is none) == (done is none), "--at and --done go together"
+  lag: PositiveTime?,                          // the worst replica's lag by then, with --waiting
+  waiting: Amount?,                            // the log that it has yet to apply
+}
+  where (at is none) == (done is none), "--at and --done go together",
+    (lag is none) == (waiting is none), "--lag and --waiting go together",
+    lag is none or at is not none, "--lag and --waiting need --at"
 
 Options is cli.Cli {
   scenario as "SCENARIO", every as "--every TIME", at as "--at HH:MM"
+  lag as "--lag TIME"
+  waiting as "--waiting SIZE"
 }
 
-// An option that doesn't suit the scenario.
+// An option that doesn't suit the scenario, or another option.
 table Misfit | message: Str {
   at         | "--at must be from the window's opening until before the deadline"
   done       | "--done must be fewer than the table's rows"
+  waiting    | "--waiting must be from 1B to 100GB for each second of lag"
 }
 
 // The seconds from the opening until the clock first shows this time.
@@ -40,18 +48,28 @@ fn elapsed_at(at: ClockTime, scenario: Scenario) -> Int {
   (second_of_day(at) - scenario.window.opens).floor_mod(seconds_per_day)
 }
 
+fn Options.backlog(self) -> Backlog {
+  (some(time), some(waiting)) = (@lag, @waiting) else return Backlog {}
+  lag = time.length.seconds()
+  if not (1 <= waiting.bytes <= lag * max_log_bytes) { fail Misfit.waiting }
+  Backlog { lag, bytes: waiting.bytes }
+}
+
 fn Options.standing(self, scenario: Scenario) -> Standing? {
   (some(at), some(done)) = (@at, @done) else return none
   elapsed = elapsed_at(at, scenario)
   if elapsed >= scenario.window.deadline() { fail Misfit.at }
   if done >= scenario.table_rows { fail Misfit.done }
-  Standing { elapsed, done }
+  Standing { elapsed, done, backlog: @backlog() }
 }
 
 // Whether the options suit the scenario.
 spec fn Options.suit(self, scenario: Scenario) -> Bool {
   (if @at is some(at) { elapsed_at(at, scenario) < scenario.window.deadline() })
     and (if @done is some(done) { done < scenario.table_rows })
+    and (if @lag is some(lag) and @waiting is some(waiting) {
+      1 <= waiting.bytes <= lag.length.seconds() * 100_000_000_000
+    })
 }
 
 // Whether a request is for just what the options say.
@@ -62,7 +80,11 @@ spec fn Options.ask_for(self, request: Request, scenario: Scenario) -> Bool {
     and request.interval == @every.length.seconds()
     and (request.standing is none) == (@at is none)
     and if request.standing is some(standing) {
-      @at is some(at) and standing.elapsed == elapsed_at(at, scenario) and @done == standing.done
+      @at is some(at)
+        and standing.elapsed == elapsed_at(at, scenario)
+        and @done == standing.done
+        and standing.backlog.lag == (@lag?.length.seconds() else 0)
+        and standing.backlog.bytes == (@waiting?.bytes else 0)
     }
 }
 

@@ -405,3 +405,63 @@ test "the 24 hours of watching count from the real opening" with scenarios {
     expect run_command("- --nights 1 --at 05:59:39 --done 0", input: input).exit_code == 1
   })
 }
+
+test "log that's already waiting counts toward a full disk" with scenarios {
+  input = night
+    .replace(`"max_lag": "5m"`, `"max_lag": "15m"`)
+    .replace(
+      `{ "from": "05:30"`,
+      `{ "from": "03:00", "log_per_second": "40MB" }, { "from": "03:10", "log_per_second": "3MB" },`
+        + `{ "from": "05:30"`,
+    )
+  args = "- --nights 2 --every 1h --at 03:00 --done 800000000 --lag 4m --waiting 8GB"
+  stdout = """
+    Rehearsed 144 plans on 2 nights, from seed 1.
+    From 03:00, 4h in, with 800,000,000 rows finished and 200,000,000 left.
+    Replicas are 4m behind, with 8.0GB waiting.
+
+    No plan is recommended. Each one filled the log disk on some night, or finished in time
+    with no replica too far behind on fewer than 99% of nights.
+
+    Each batch size at its best: counts of nights, and then the worst figures
+     Batch  Sleep  Pause  Good  Late  Behind  Disk full    Finish    Lag     Log
+    10,000    0ms     2m     2     0       0          2  04:03:21  6m40s  12.8GB
+    20,000    0ms     2m     2     0       0          2  04:01:02  6m40s  12.8GB
+
+    """
+
+  with_tool(() => {
+    expect run_command(args, input: input) == CommandResult { exit_code: 1, stdout }
+  })
+}
+
+test "a lag or its log is refused if it's out of range, or lacks what goes with it" with scenarios {
+  now = "--at 01:00 --done 5"
+  expect_refusals("--lag", [
+    "--lag 40s --waiting 1GB",
+    "{now} --waiting 1GB",
+    "{now} --lag 0s --waiting 1B",
+    "{now} --lag 1.5s --waiting 1B",
+    "{now} --lag 24h1s --waiting 1B",
+  ])
+  expect_refusals("--waiting", [
+    "{now} --lag 40s",
+    "{now} --lag 40s --waiting 0",
+    "{now} --lag 40s --waiting 80Mb",
+    "{now} --lag 40s --waiting lots",
+    "{now} --lag 2s --waiting 200000000001",
+  ])
+}
+
+test "the log that's waiting may be a byte, or 100GB for each second of lag" with scenarios {
+  input = steady.replace(`"applies_per_second": "1kB"`, `"applies_per_second": "100GB"`)
+  with_tool(() => {
+    for (lag, waiting, shown) in [("1s", "1B", "1B"), ("2s", "200GB", "200.0GB")] {
+      ran = run_command(
+        "- --nights 1 --at 23:59 --done 0 --lag {lag} --waiting {waiting}",
+        input: input,
+      )
+      expect ran.stdout.contains("Replicas are {lag} behind, with {shown} waiting.\n")
+    }
+  })
+}
