@@ -6,10 +6,15 @@ import system
 import ./input { ClockTime, PositiveTime, second_of_day }
 import ./outcome { Rows }
 import ./planner { NightCount, Request }
+import ./plans { Plan }
 import ./scenario { Backlog, Scenario, max_log_bytes }
 import ./standing { Standing }
 import ./units { Amount, Span, seconds_per_day }
 import ./verdicts { Confidence }
+
+type SleepTime = Span
+  where 0s <= it.length <= 24h and it.length.micros() % 1000 == 0,
+    "must be whole milliseconds, from 0ms to 24h"
 
 // Rehearses a large database rewrite, and recommends a batch size and a throttle.
 data Options {
@@ -22,15 +27,22 @@ data Options {
   done: Rows?,                                 // the rows that are finished by then
   lag: PositiveTime?,                          // the worst replica's lag by then, with --waiting
   waiting: Amount?,                            // the log that it has yet to apply
+  batch: Int?,                                 // try your own batch size, with --sleep and --pause
+  sleep: SleepTime?,                           // your sleep before each batch
+  pause: PositiveTime?,                        // the lag above which you pause
 }
   where (at is none) == (done is none), "--at and --done go together",
     (lag is none) == (waiting is none), "--lag and --waiting go together",
-    lag is none or at is not none, "--lag and --waiting need --at"
+    lag is none or at is not none, "--lag and --waiting need --at",
+    (batch is none) == (sleep is none) and (batch is none) == (pause is none),
+    "--batch, --sleep and --pause go together"
 
 Options is cli.Cli {
   scenario as "SCENARIO", every as "--every TIME", at as "--at HH:MM"
   lag as "--lag TIME"
   waiting as "--waiting SIZE"
+  sleep as "--sleep TIME"
+  pause as "--pause TIME"
 }
 
 // An option that doesn't suit the scenario, or another option.
@@ -38,6 +50,7 @@ table Misfit | message: Str {
   at         | "--at must be from the window's opening until before the deadline"
   done       | "--done must be fewer than the table's rows"
   waiting    | "--waiting must be from 1B to 100GB for each second of lag"
+  batch      | "--batch must be within the range of sizes that were measured"
 }
 
 // The seconds from the opening until the clock first shows this time.
@@ -63,6 +76,12 @@ fn Options.standing(self, scenario: Scenario) -> Standing? {
   Standing { elapsed, done, backlog: @backlog() }
 }
 
+fn Options.own_plan(self, scenario: Scenario) -> Plan? {
+  (some(rows), some(sleep), some(pause)) = (@batch, @sleep, @pause) else return none
+  batch = plans.batch_of(scenario.measured, rows) else fail Misfit.batch
+  Plan { batch, sleep_ms: sleep.length.ms(), pause_above: pause.length.seconds() }
+}
+
 // Whether the options suit the scenario.
 spec fn Options.suit(self, scenario: Scenario) -> Bool {
   (if @at is some(at) { elapsed_at(at, scenario) < scenario.window.deadline() })
@@ -70,6 +89,7 @@ spec fn Options.suit(self, scenario: Scenario) -> Bool {
     and (if @lag is some(lag) and @waiting is some(waiting) {
       1 <= waiting.bytes <= lag.length.seconds() * 100_000_000_000
     })
+    and (if @batch is some(rows) { plans.batch_of(scenario.measured, rows) is not none })
 }
 
 // Whether a request is for just what the options say.
@@ -78,6 +98,9 @@ spec fn Options.ask_for(self, request: Request, scenario: Scenario) -> Bool {
     and request.seed == @seed
     and request.confidence == @confidence
     and request.interval == @every.length.seconds()
+    and request.own?.batch.rows == @batch
+    and request.own?.sleep_ms == @sleep?.length.ms()
+    and request.own?.pause_above == @pause?.length.seconds()
     and (request.standing is none) == (@at is none)
     and if request.standing is some(standing) {
       @at is some(at)
@@ -90,7 +113,9 @@ spec fn Options.ask_for(self, request: Request, scenario: Scenario) -> Bool {
 
 fn Options.request(self, scenario: Scenario) -> Request {
   claim succeeds == @suit(scenario)
-  claim if succeeds { @ask_for(result, scenario) }
+  claim if succeeds {
+    @ask_for(result, scenario) and result.is_costed_from(scenario)
+  }
 
   Request {
     nights: @nights,
@@ -98,6 +123,7 @@ fn Options.request(self, scenario: Scenario) -> Request {
     confidence: @confidence,
     interval: @every.length.seconds(),
     standing: @standing(scenario),
+    own: @own_plan(scenario),
   }
 }
 

@@ -26,6 +26,12 @@ pub data Request {
   confidence: Confidence,
   interval: PositiveSeconds,
   standing: Standing? = none,  // if it's made during the night
+  own: Plan? = none,           // the administrator's own settings
+}
+
+// Whether any settings of her own are costed from the scenario's measurements.
+pub spec fn Request.is_costed_from(self, scenario: Scenario) -> Bool {
+  if @own is some(plan) { plans.is_backed_by(plan.batch, scenario.measured) }
 }
 
 fn Request.start(self) -> Standing { @standing else Standing {} }
@@ -33,7 +39,13 @@ fn Request.start(self) -> Standing { @standing else Standing {} }
 pub data Answer { text: Text, has_plan: Bool }
 
 // All that the report says. There are no checkpoints unless a plan is recommended.
-pub data Findings { plans: Size, search: Search, schedule: List<Checkpoint> }
+pub data Findings {
+  plans: Size,
+  search: Search,
+  own: Verdict?,
+  recommended: Verdict?,
+  schedule: List<Checkpoint>,
+}
 
 // The nights that a request stands for: those that its seed gives the numbers from 0.
 pub spec fn Request.trials(self, scenario: Scenario) -> [Night] {
@@ -61,10 +73,11 @@ fn confirm(scenario: Scenario, plan: Plan, group: Group, seed: Int, numbers: [u3
 pub fn decide(scenario: Scenario, request: Request) -> Findings {
   spec trials = request.trials(scenario)
   spec candidates = plans.candidates(scenario)
+  proved require request.is_costed_from(scenario)
 
   // On no night does the recommended plan fill the disk, or a checkpoint abandon a job that
   // finishes.
-  claim if result.search.recommended is some(best) {
+  claim if result.recommended is some(best) {
     every number in 0..request.nights {
       case = Case { scenario, plan: best.plan, night: drawn(scenario, request.seed, number) }
       not case.fills_disk() and every checkpoint in result.schedule { checkpoint.spares(case) }
@@ -72,19 +85,19 @@ pub fn decide(scenario: Scenario, request: Request) -> Findings {
   }
 
   // The disk has room in the window, and afterwards for as long as the backlog is still clearing.
-  claim if result.search.recommended is some(best) {
+  claim if result.recommended is some(best) {
     every number in 0..request.nights {
       Case { scenario, plan: best.plan, night: drawn(scenario, request.seed, number) }.spares_disk()
     }
   }
 
   // Nor does it only seem safe because its batches were taken to be cheaper than they are.
-  claim if result.search.recommended is some(best) {
+  claim if result.recommended is some(best) {
     plans.is_backed_by(best.plan.batch, scenario.measured)
   }
 
   // The last checkpoint abandons any job that hasn't finished, and leaves the rollback time.
-  claim if result.search.recommended is not none {
+  claim if result.recommended is not none {
     result.schedule.last() is some(last)
       and last.abandon_below == scenario.table_rows
       and last.at + scenario.window.rollback == scenario.window.length
@@ -92,7 +105,7 @@ pub fn decide(scenario: Scenario, request: Request) -> Findings {
   }
 
   // The checkpoints come as often as was asked.
-  claim if result.search.recommended is not none {
+  claim if result.recommended is not none {
     times = result.schedule.map(checkpoint => Int(checkpoint.at))
     checkpoints.keeps_interval(
       times,
@@ -106,15 +119,26 @@ pub fn decide(scenario: Scenario, request: Request) -> Findings {
   claim every batch in scenario.measured {
     plan = Plan { batch, sleep_ms: 0, pause_above: scenario.max_lag }
     if Record { scenario, plan, nights: trials }.is_safe(request.confidence) {
-      result.search.recommended is not none
+      result.recommended is not none
     }
   }
+
+  // Her own settings are kept if they're safe, and otherwise have no effect on what's recommended.
+  claim result.own?.plan == request.own
+  claim if result.own is some(own) { own.sums_up(scenario, trials, Floors {}) }
+  claim result.recommended
+    == if request.own is some(plan)
+        and Record { scenario, plan, nights: trials }.is_safe(request.confidence) {
+          result.own
+        } else {
+          result.search.recommended
+        }
 
   // Every figure is the model's, with each night counted once, and a safe plan is found if any is.
   claim result.plans == candidates.size
   claim result.search.has_finalists(scenario, candidates, trials)
   claim result.search.has_recommendation(scenario, candidates, trials, request.confidence)
-  claim if result.search.recommended is some(best) {
+  claim if result.recommended is some(best) {
     cases = Record { scenario, plan: best.plan, nights: trials }.cases()
     every checkpoint in result.schedule { checkpoint.is_true(cases) }
   }
@@ -126,8 +150,12 @@ pub fn decide(scenario: Scenario, request: Request) -> Findings {
   proof has_every_trial(scenario, request, numbers)
   proof search_in_any_order(found, scenario, all, nights_of(nights), trials, request.confidence)
 
+  own = request.own.map(plan => search.verdict_on(scenario, plan, nights))
+  is_kept = own is some(verdict) and verdict.qualifies(request.confidence)
+  recommended = if is_kept { own } else { found.recommended }
+
   var schedule = List<Checkpoint>()
-  if found.recommended is some(best) {
+  if recommended is some(best) {
     confirm(scenario, best.plan, nights[0], request.seed, numbers)
     schedule =
       checkpoints.schedule(scenario, best.plan, nights, request.interval, request.start().elapsed)
@@ -135,7 +163,7 @@ pub fn decide(scenario: Scenario, request: Request) -> Findings {
     proof does_no_harm(schedule, scenario, best.plan, request)
   }
 
-  Findings { plans: all.size, search: found, schedule }
+  Findings { plans: all.size, search: found, own, recommended, schedule }
 }
 
 // The checkpoints as they're printed, which count from the real opening.
@@ -143,36 +171,39 @@ fn Findings.timetable(self, request: Request) -> List<Checkpoint> {
   @schedule.map(checkpoint => request.start().since_opening(checkpoint))
 }
 
-fn Findings.heading(self, scenario: Scenario, request: Request) -> Text {
+// All that comes before the advice.
+fn Findings.heading(self, scenario: Scenario, rest: Scenario, request: Request) -> Text {
   position = if request.standing is some(standing) {
     report.position(scenario, standing)
   } else {
     ""
   }
 
-  report.heading(@plans, request.nights, request.seed) + position
+  opinion = if @own is some(own) { "\n{report.opinion(rest, own, request.confidence)}" } else { "" }
+  report.heading(@plans, request.nights, request.seed) + position + opinion
 }
 
 fn Findings.text(self, scenario: Scenario, rest: Scenario, request: Request) -> Text {
-  advice = match @search.recommended {
+  advice = match @recommended {
     some(best) =>
       "{report.recommendation(rest, best)}\n{report.timetable(scenario, @timetable(request))}"
     none => report.refusal(request.confidence)
   }
 
-  "{@heading(scenario, request)}\n{advice}\n{report.comparison(rest, @search.finalists)}"
+  "{@heading(scenario, rest, request)}\n{advice}\n{report.comparison(rest, @search.finalists)}"
 }
 
 pub fn answer(scenario: Scenario, request: Request) -> Answer {
+  proved require request.is_costed_from(scenario)
   spec remainder = request.start().rest_of(scenario)
   spec findings = decide(remainder, request)
-  spec heading = findings.heading(scenario, request)
+  spec heading = findings.heading(scenario, remainder, request)
   spec timetable = findings.timetable(request)
   spec comparison = report.comparison(remainder, findings.search.finalists)
 
   // The report is of what was decided, and has nothing else.
-  claim result.has_plan == (findings.search.recommended is not none)
-  claim match findings.search.recommended {
+  claim result.has_plan == (findings.recommended is not none)
+  claim match findings.recommended {
     some(best) => result.text
       == "{heading}\n{report.recommendation(remainder, best)}\n"
         + "{report.timetable(scenario, timetable)}\n{comparison}"
@@ -189,8 +220,5 @@ pub fn answer(scenario: Scenario, request: Request) -> Answer {
 
   rest = request.start().rest_of(scenario)
   decided = decide(rest, request)
-  Answer {
-    text: decided.text(scenario, rest, request),
-    has_plan: decided.search.recommended is not none,
-  }
+  Answer { text: decided.text(scenario, rest, request), has_plan: decided.recommended is not none }
 }

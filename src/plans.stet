@@ -68,6 +68,30 @@ pub spec fn is_backed_by(batch: Batch, measured: [Batch]) -> Bool {
     or any i in 1..measured.size { is_between(batch, measured[i - 1], measured[i]) }
 }
 
+fn between(below: Batch, above: Batch, rows: BatchRows) -> Batch {
+  claim result.rows == rows
+  claim if below.rows < rows < above.rows { is_between(result, below, above) }
+
+  Batch {
+    rows,
+    micros: interpolate(below, above, rows, batch => batch.micros),
+    log: interpolate(below, above, rows, batch => batch.log),
+  }
+}
+
+// A batch of any size, with its costs, or none if the size is outside the measured range.
+pub fn batch_of(measured: [Batch], rows: Int) -> Batch? {
+  claim if result is some(batch) { batch.rows == rows and is_backed_by(batch, measured) }
+  claim if measured.size > 0 and measured[0].rows <= rows <= measured[measured.size - 1].rows {
+    result is not none
+  }
+
+  index = try measured.find_where(batch => batch.rows >= rows)
+  if measured[index].rows == rows { return measured[index] }
+  if index == 0 { return none }
+  between(measured[index - 1], measured[index], rows)
+}
+
 // The measured sizes, and the round ones between them. Nothing is guessed outside their range.
 fn batches(measured: [Batch]) -> List<Batch> {
   claim every batch in measured { result.has(batch) }
@@ -78,11 +102,7 @@ fn batches(measured: [Batch]) -> List<Batch> {
     below = measured[index - 1]
     above = measured[index]
     for rows in round_sizes.filter(size => below.rows < size < above.rows) {
-      all.push(Batch {
-        rows,
-        micros: interpolate(below, above, rows, batch => batch.micros),
-        log: interpolate(below, above, rows, batch => batch.log),
-      })
+      all.push(between(below, above, rows))
     }
 
     all.push(above)

@@ -25,6 +25,10 @@ test "round sizes are costed from the measurements on each side" {
     Batch { rows: 500, micros: 3000, log: 700 },
     measured[2],
   ]
+
+  expect batches(measured).all(batch => batch_of(measured, batch.rows) == batch)
+  expect batch_of(measured, 401) == Batch { rows: 401, micros: 2010, log: 601 }
+  expect batch_of(measured, each(99, 1001)) is none
 }
 
 test "the widest range of sizes and the highest costs don't overflow" {

@@ -96,26 +96,37 @@ pub fn timetable(scenario: Scenario, checkpoints: [Checkpoint]) -> Text {
     """
 }
 
-// Shows what each batch size can do at best, and so which limit stands in its way.
-pub fn comparison(scenario: Scenario, finalists: [Verdict]) -> Text {
+fn figures(scenario: Scenario, verdicts: [Verdict]) -> Text {
   var rows: List<List<Text>> = [
     ["Batch", "Sleep", "Pause", "Good", "Late", "Behind", "Disk full", "Finish", "Lag", "Log"],
   ]
 
-  for best in finalists {
+  for verdict in verdicts {
     rows.push([
-      best.plan.batch.rows.with_commas(),
-      "{best.plan.sleep_ms}ms",
-      seconds_text(best.plan.pause_above),
-      best.good.with_commas(),
-      best.late.with_commas(),
-      best.too_far_behind.with_commas(),
-      best.filled.with_commas(),
-      latest_finish(scenario, best),
-      seconds_text(best.peak_lag),
-      bytes_text(best.peak_log),
+      verdict.plan.batch.rows.with_commas(),
+      "{verdict.plan.sleep_ms}ms",
+      seconds_text(verdict.plan.pause_above),
+      verdict.good.with_commas(),
+      verdict.late.with_commas(),
+      verdict.too_far_behind.with_commas(),
+      verdict.filled.with_commas(),
+      latest_finish(scenario, verdict),
+      seconds_text(verdict.peak_lag),
+      bytes_text(verdict.peak_log),
     ])
   }
 
-  "Each batch size at its best: counts of nights, and then the worst figures\n{right_aligned(rows)}"
+  right_aligned(rows)
+}
+
+// What's said of the administrator's own settings.
+pub fn opinion(scenario: Scenario, own: Verdict, confidence: Confidence) -> Text {
+  if own.qualifies(confidence) { return "Your settings are safe, so keep them.\n" }
+  "Your settings aren't safe:\n{figures(scenario, [own])}"
+}
+
+// Shows what each batch size can do at best, and so which limit stands in its way.
+pub fn comparison(scenario: Scenario, finalists: [Verdict]) -> Text {
+  "Each batch size at its best: counts of nights, and then the worst figures\n"
+    + figures(scenario, finalists)
 }

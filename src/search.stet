@@ -215,6 +215,14 @@ fn best_of(scenario: Scenario, plans: [Plan], groups: [Group]) -> Verdict {
   }
 }
 
+// One plan's verdict on all of the nights.
+pub fn verdict_on(scenario: Scenario, plan: Plan, groups: [Group]) -> Verdict {
+  require groups.size > 0
+  claim result.plan == plan and result.sums_up(scenario, nights_of(groups), Floors {})
+
+  best_of(scenario, [plan], groups)
+}
+
 pub fn race(scenario: Scenario, plans: [Plan], groups: [Group], confidence: Confidence) -> Search {
   spec nights = nights_of(groups)
   require groups.size > 0
