@@ -10,7 +10,7 @@ import ./nights { Night, drawn }
 import ./outcome { Rehearsal }
 import ./plain
 import ./plans { Plan }
-import ./report
+import ./report { Order }
 import ./scenario { PositiveSeconds, Scenario }
 import ./search { Search }
 import ./standing { Standing }
@@ -45,6 +45,7 @@ pub data Findings {
   own: Verdict?,
   recommended: Verdict?,
   schedule: List<Checkpoint>,
+  order: Order?,
 }
 
 // The nights that a request stands for: those that its seed gives the numbers from 0.
@@ -67,6 +68,22 @@ fn confirm(scenario: Scenario, plan: Plan, group: Group, seed: Int, numbers: [u3
   }
 
   if replayed != rehearsal { panic("the lanes and the plain run disagree") }
+}
+
+fn order_for(scenario: Scenario, listed: [Plan], own: Plan?, nights: [Group]) -> Order? {
+  claim (result == :abandon) == is_hopeless(scenario, listed, own, nights_of(nights))
+  claim (result == :pause) == (result != :abandon and scenario.backlog.lag > scenario.max_lag)
+
+  has_hope = (own is some(plan) and search.ever_finishes(scenario, plan, nights))
+    or listed.any(plan => search.ever_finishes(scenario, plan, nights))
+  if not has_hope { return :abandon }
+  if scenario.backlog.lag > scenario.max_lag { :pause } else { none }
+}
+
+// No plan finishes on any of the nights, and nor do the administrator's own settings.
+spec fn is_hopeless(scenario: Scenario, listed: [Plan], own: Plan?, nights: [Night]) -> Bool {
+  (every plan in listed { Record { scenario, plan, nights }.is_always_late() })
+    and if own is some(plan) { Record { scenario, plan, nights }.is_always_late() }
 }
 
 // The scenario is the rest of the night, so the findings' times and rows count from its start.
@@ -134,6 +151,28 @@ pub fn decide(scenario: Scenario, request: Request) -> Findings {
           result.search.recommended
         }
 
+  // Nobody is told to abandon a job that any plan finished on any night.
+  claim if result.order == :abandon {
+    every plan: Plan {
+      if candidates.has(plan) or request.own == plan {
+        every number in 0..request.nights {
+          Case { scenario, plan, night: drawn(scenario, request.seed, number) }.is_late()
+        }
+      }
+    }
+  }
+
+  // During the night, with nothing to recommend, the order is the first of these that applies.
+  claim (result.order == :abandon)
+    == (request.standing is not none
+      and result.recommended is none
+      and is_hopeless(scenario, candidates, request.own, trials))
+  claim (result.order == :pause)
+    == (request.standing is not none
+      and result.recommended is none
+      and result.order != :abandon
+      and scenario.backlog.lag > scenario.max_lag)
+
   // Every figure is the model's, with each night counted once, and a safe plan is found if any is.
   claim result.plans == candidates.size
   claim result.search.has_finalists(scenario, candidates, trials)
@@ -163,7 +202,9 @@ pub fn decide(scenario: Scenario, request: Request) -> Findings {
     proof does_no_harm(schedule, scenario, best.plan, request)
   }
 
-  Findings { plans: all.size, search: found, own, recommended, schedule }
+  needs_order = request.standing is not none and recommended is none
+  order = if needs_order { order_for(scenario, all, request.own, nights) } else { none }
+  Findings { plans: all.size, search: found, own, recommended, schedule, order }
 }
 
 // The checkpoints as they're printed, which count from the real opening.
@@ -187,7 +228,7 @@ fn Findings.text(self, scenario: Scenario, rest: Scenario, request: Request) -> 
   advice = match @recommended {
     some(best) =>
       "{report.recommendation(rest, best)}\n{report.timetable(scenario, @timetable(request))}"
-    none => report.refusal(request.confidence)
+    none => report.refusal(scenario, @order, request.confidence)
   }
 
   "{@heading(scenario, rest, request)}\n{advice}\n{report.comparison(rest, @search.finalists)}"
@@ -207,7 +248,8 @@ pub fn answer(scenario: Scenario, request: Request) -> Answer {
     some(best) => result.text
       == "{heading}\n{report.recommendation(remainder, best)}\n"
         + "{report.timetable(scenario, timetable)}\n{comparison}"
-    none => result.text == "{heading}\n{report.refusal(request.confidence)}\n{comparison}"
+    none => result.text
+      == "{heading}\n{report.refusal(scenario, findings.order, request.confidence)}\n{comparison}"
   }
 
   // Whenever it's asked, the last checkpoint is the real deadline, and is for the whole table.

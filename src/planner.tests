@@ -94,3 +94,47 @@ test "there's a report with each number at either end of its range" (
   answered = answer(scenario, Request { nights: 2, seed, confidence: 50, interval: 60 })
   expect answered.text.contains("Recommended settings") == answered.has_plan
 }
+
+test "by the plain run, the advice during a night is the ticket's" {
+  set_time_limit(120s)
+  var seen = Map<Text, Int>()
+  for seed in 0..60 {
+    whole = samples.contested(seed)
+    standing = Standing {
+      elapsed: whole.window.deadline() * (seed % 4) / 4,
+      done: whole.table_rows / 3,
+      backlog: samples.behind(whole, seed).backlog,
+    }
+
+    rest = standing.rest_of(whole)
+    own = Plan { batch: whole.measured[0], sleep_ms: seed % 3 * 40, pause_above: 1 + seed % 40 }
+    found = decide(rest, Request { nights: 3, seed, confidence: 60, interval: 7, standing, own })
+    nights = weather.draw(rest, seed, 3)
+    all = ([own] + plans.candidates(rest)).map(plan => {
+      verdicts.judge(rest, plan, plain.rehearse(rest, plan, nights))
+    })
+
+    expect found.own == all[0]
+    (advice, order): (Str, Order?) = if all[0].qualifies(60) {
+      expect found.recommended == all[0]
+      ("keep", none)
+    } else if all.any(verdict => verdict.qualifies(60)) {
+      expect found.recommended is some(best) and all.has(best) and best.qualifies(60)
+      ("change", none)
+    } else {
+      expect found.recommended is none
+      if all.all(verdict => verdict.late == 3) {
+        ("abandon", :abandon)
+      } else if standing.backlog.lag > whole.max_lag {
+        ("pause", :pause)
+      } else {
+        ("nothing", none)
+      }
+    }
+
+    expect found.order == order
+    seen.increment(advice)
+  }
+
+  expect seen.size == 5
+}

@@ -64,12 +64,21 @@ pub fn recommendation(scenario: Scenario, best: Verdict) -> Text {
     """
 }
 
-pub fn refusal(confidence: Confidence) -> Text {
-  """
-    No plan is recommended. Each one filled the log disk on some night, or finished in time
-    with no replica too far behind on fewer than {confidence}% of nights.
+// What to do during the night, when there's nothing to recommend.
+pub type Order = abandon | pause
 
-    """
+pub fn refusal(scenario: Scenario, order: Order?, confidence: Confidence) -> Text {
+  deadline = clock_at(scenario, scenario.window.deadline())
+  match order {
+    some(:abandon) => "Abandon the job now. No plan finished by {deadline} on any night.\n"
+    some(:pause) =>
+      "Pause the job, and ask again once the lag is within {seconds_text(scenario.max_lag)}.\n"
+    none => """
+      No plan is recommended. Each one filled the log disk on some night, or finished in time
+      with no replica too far behind on fewer than {confidence}% of nights.
+
+      """
+  }
 }
 
 pub fn timetable(scenario: Scenario, checkpoints: [Checkpoint]) -> Text {

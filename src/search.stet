@@ -2,6 +2,7 @@
 import parallel
 import ./groups { Group, nights_of }
 import ./lanes { Known }
+import ./model { Case }
 import ./nights { Night }
 import ./outcome { Outcome }
 import ./plans { Plan }
@@ -242,4 +243,19 @@ pub fn race(scenario: Scenario, plans: [Plan], groups: [Group], confidence: Conf
 
   proof found.follows_from_finalists(scenario, plans, nights, confidence)
   found
+}
+
+fn finishes_in(scenario: Scenario, plan: Plan, group: Group) -> Bool {
+  claim result == not Record { scenario, plan, nights: group.nights() }.is_always_late()
+
+  tally = lanes.tallies_at([scenario.window.deadline()], scenario, plan, group)[0]
+  tally.any(batches => Int(batches) * plan.batch.rows >= scenario.table_rows)
+}
+
+// Whether it finishes by the deadline on any night, whatever its lag or log. The race can't say,
+// since the plans that it drops may be just the ones that finish.
+pub fn ever_finishes(scenario: Scenario, plan: Plan, groups: [Group]) -> Bool {
+  claim result == not Record { scenario, plan, nights: nights_of(groups) }.is_always_late()
+
+  parallel.map(groups, group => finishes_in(scenario, plan, group)).has(true)
 }

@@ -131,3 +131,14 @@ test "a plan that leads until the last night can still lose" {
   expect search(scenario, [gentle, flat_out], nights, 1).finalists[0].plan == flat_out
   expect search(scenario, [gentle, flat_out], nights + [stall], 1).finalists[0].plan == gentle
 }
+
+test "one night that finishes is found, wherever it comes" {
+  stuck = Night { changes: [Change { at: 0, server: :primary, is_slow: true }] }
+  scenario = Scenario { ..samples.small(), table_rows: 2000 }
+  var nights = List.filled(35, stuck)
+  expect not ever_finishes(scenario, flat_out, of_nights(scenario, nights))
+
+  // This one finishes in the last second.
+  nights[each(0, 15, 16, 34)] = calm
+  expect ever_finishes(scenario, flat_out, of_nights(scenario, nights))
+}

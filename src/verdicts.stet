@@ -41,6 +41,10 @@ pub spec fn Record.is_safe(self, confidence: Int) -> Bool {
   }) and 100 * @good() >= confidence * @nights.size
 }
 
+pub spec fn Record.is_always_late(self) -> Bool {
+  every night in @nights { Case { scenario: @scenario, plan: @plan, night }.is_late() }
+}
+
 // Figures that a verdict may have in place of any lower ones.
 pub spec data Floors { finish: Int = 0, lag: Int = 0, log: Int = 0 }
 
