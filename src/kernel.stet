@@ -69,11 +69,14 @@ pub data Lanes<W: Word> {
 }
 
 // A history of at least `needed` seconds, which ends as the window opens.
-fn opening_history<W: Word>(backlog: Backlog, needed: Size) -> List<Row<W>> {
-  size = ring_size(needed)
-  List.filled_by(size, slot => {
-    [W.from_int(backlog.written_by(if slot == 0 { 0 } else { slot - size })); width]
-  })
+simd fn opening_history<W: Word>(backlog: Backlog, needed: Size) -> List<Row<W>> {
+  simd512.enable()
+  var history = List.filled(ring_size(needed), zeros<W>())
+  for second in 1 - min(backlog.lag, history.size)..1 {
+    history[second & (history.size - 1)] = [W.from_int(backlog.written_by(second)); width]
+  }
+
+  history
 }
 
 // The lanes as the window opens, with a history of at least `needed` seconds.

@@ -18,9 +18,15 @@ test "the command's search finds what rehearsing every plan on every night does"
   seed: Int,
   nights: Count,
   confidence: Confidence,
+  is_behind: Bool,
 ) {
   set_time_limit(120s)
-  scenario = with_two_sizes(seed)
+  scenario = if is_behind {
+    samples.behind(with_two_sizes(seed), seed)
+  } else {
+    with_two_sizes(seed)
+  }
+
   all = weather.draw(scenario, seed, nights)
   expect decide(scenario, Request { nights, seed, confidence, interval: 7 }).search
     == search.plain_search(scenario, plans.candidates(scenario), all, confidence)

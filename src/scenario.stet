@@ -51,14 +51,17 @@ pub data Backlog { lag: Seconds = 0, bytes: Int = 0 }
   where min(lag, 1) <= bytes <= lag * max_log_bytes
 
 // The part of it that had been written by `t`, which is negative before the window opens.
-pub fn Backlog.written_by(self, t: Int) -> Int {
+pub inline fn Backlog.written_by(self, t: Int) -> Int {
   // The first k seconds of the lag hold k/lag of it, rounded up to a byte.
   claim if -@lag < t <= 0 { (result - 1) * @lag < (@lag + t) * @bytes <= result * @lag }
   claim result == @share(t)
 
   if t <= -@lag { return 0 }
   if t >= 0 { return @bytes }
-  @bytes.mul_div(@lag + t, @lag, :up) else panic("it's less than the whole")
+
+  // The whole bytes of each second go apart, so that no product overflows.
+  seconds = @lag + t
+  seconds * (@bytes / @lag) + (seconds * (@bytes % @lag)).ceil_div(@lag)
 }
 
 pub spec fn Backlog.share(self, t: Int) -> Int {
@@ -93,6 +96,15 @@ pub fn Scenario.horizon(self) -> Second {
   claim result >= @window.length and result - (@window.length - @window.rollback) > @max_lag
 
   max(@window.length, @window.deadline() + @max_lag + 1)
+}
+
+// The backlog fills the disk, whatever the plan.
+pub fn Scenario.starts_full(self) -> Bool { @backlog.bytes >= @log_space }
+
+// Whatever the plan, a replica is too far behind already, or can't apply the backlog before it is.
+pub fn Scenario.starts_too_far_behind(self) -> Bool {
+  @backlog.lag > @max_lag
+    or @replicas.any(replica => replica.applies_per_second * @max_lag < @backlog.bytes)
 }
 
 // The seconds since an entry's time of day last came round, at this many seconds after a midnight.

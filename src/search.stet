@@ -75,6 +75,17 @@ fn rank(verdict: Verdict, scenario: Scenario) -> Rank {
   (verdict.filled, verdict.nights - verdict.good, strains(verdict, scenario))
 }
 
+// A rank without the counts that are sure to end up the same for every plan. Those would rise with
+// each night, so that the plan with the fewest nights led, and none was ever dropped.
+fn rank_so_far(verdict: Verdict, scenario: Scenario) -> Rank {
+  (filled, bad, rest) = rank(verdict, scenario)
+  (
+    if scenario.starts_full() { 0 } else { filled },
+    if scenario.starts_too_far_behind() { 0 } else { bad },
+    rest,
+  )
+}
+
 // The place of the first of the best ranks.
 fn first_best(ranks: [Rank]) -> Size {
   require ranks.size > 0
@@ -191,7 +202,7 @@ fn best_of(scenario: Scenario, plans: [Plan], groups: [Group]) -> Verdict {
   claim every plan in plans { result.beats(Record { scenario, plan, nights }) }
 
   var contenders = plans.map(plan => Contender { verdict: untried(scenario, plan), groups_done: 0 })
-  var ranks = contenders.map(contender => rank(contender.verdict, scenario))
+  var ranks = contenders.map(contender => rank_so_far(contender.verdict, scenario))
   loop {
     invariant contenders.size == plans.size and ranks.size == plans.size
     invariant every i in 0..plans.size {
@@ -212,7 +223,7 @@ fn best_of(scenario: Scenario, plans: [Plan], groups: [Group]) -> Verdict {
     }
 
     contenders[at].go_on(scenario, groups)
-    ranks[at] = rank(contenders[at].verdict, scenario)
+    ranks[at] = rank_so_far(contenders[at].verdict, scenario)
   }
 }
 

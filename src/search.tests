@@ -4,7 +4,7 @@ import ./nights { Change }
 import ./plain
 import ./plans as settings
 import ./samples
-import ./scenario { Batch, Replica, Slowdowns }
+import ./scenario { Backlog, Batch, Replica, Slowdowns }
 
 const flat_out = Plan { batch: samples.small().measured[0], sleep_ms: 0, pause_above: 15 }
 const calm = Night { changes: [] }
@@ -141,4 +141,13 @@ test "one night that finishes is found, wherever it comes" {
   // This one finishes in the last second.
   nights[each(0, 15, 16, 34)] = calm
   expect ever_finishes(scenario, flat_out, of_nights(scenario, nights))
+}
+
+test "the best plans are still found when the backlog spoils every night" {
+  // The replica applies 3,150 bytes within the lag limit.
+  backlog = Backlog { lag: each(15, 16), bytes: each(3150, 3151, 4000) }
+  scenario = Scenario { ..samples.small(), log_space: 4000, backlog }
+  plans = settings.candidates(scenario).first_items(6)
+  nights = weather.draw(scenario, 1, 40)
+  expect search(scenario, plans, nights, 1) == plain_search(scenario, plans, nights, 1)
 }
