@@ -1,7 +1,9 @@
-// Guesses which nights will be the hardest, from their slowdowns alone. Rehearsing those first
+// Guesses which nights will be the hardest, mostly from their slowdowns. Rehearsing those first
 // rules poor plans out early. A wrong guess costs time, and never changes an answer.
 import parallel
-import ./nights { each_slowdown }
+import ./nights { draw_one, each_slowdown }
+import ./plain
+import ./plans { Plan }
 import ./scenario { Scenario }
 
 part proofs/hardness
@@ -48,7 +50,7 @@ fn hardness(scenario: Scenario, seed: Int, number: NightNumber) -> Hardness {
 }
 
 // The bits of a float that isn't negative are in the order of its size.
-fn ranking(all: [Hardness], measure: fn(Hardness) -> F32) -> List<NightNumber> {
+fn ranking<T>(all: [T], measure: fn(T) -> F32) -> List<NightNumber> {
   claim result.size == all.size
   claim every number in 0..all.size {
     any listed in result { listed == number }
@@ -59,6 +61,18 @@ fn ranking(all: [Hardness], measure: fn(Hardness) -> F32) -> List<NightNumber> {
   numbers
 }
 
+// What a night adds to the backlog at worst, under one plan.
+data Growth { lag: F32, log: F32 }
+
+fn growth(scenario: Scenario, seed: Int, number: Int) -> Growth {
+  plan = Plan { batch: scenario.measured[0], sleep_ms: 0, pause_above: 1 }
+  run = plain.rehearse(scenario, plan, [draw_one(scenario, seed, number)])
+  Growth {
+    lag: F32(run.peak_lag - scenario.backlog.lag),
+    log: F32(run.outcomes[0].peak_log - scenario.backlog.bytes),
+  }
+}
+
 // Which measure matters depends on the plan, so they take turns to pick the next night.
 pub fn hardest_first(scenario: Scenario, seed: Int, count: Size) -> List<NightNumber> {
   // Every night is listed once.
@@ -66,12 +80,20 @@ pub fn hardest_first(scenario: Scenario, seed: Int, count: Size) -> List<NightNu
     and is_permutation(result.map(number => Int(number)), range_list(0, count))
 
   all = parallel.filled_by(count, number => hardness(scenario, seed, u32(number)))
-  rankings = parallel.filled_by(4, kind => ranking(all, night => match kind {
+  var rankings = parallel.filled_by(4, kind => ranking(all, night => match kind {
     0 => night.primary_loss + night.replica_loss
     1 => night.backlog
     2 => night.replica_loss
     else => night.primary_loss
   }))
+
+  // Such a backlog gives most plans the same peaks, so none is dropped until it has met the very
+  // night with the worst. Long lags are slow to rehearse, so it pays to find that night first.
+  if scenario.starts_too_far_behind() {
+    growths = parallel.filled_by(count, number => growth(scenario, seed, number))
+    rankings.push(ranking(growths, night => night.lag))
+    rankings.push(ranking(growths, night => night.log))
+  }
 
   take_turns(rankings, count)
 }

@@ -2,11 +2,21 @@ import ./nights as weather
 import ./plain
 import ./plans { Plan }
 import ./samples
-import ./scenario { Window }
+import ./scenario { Backlog, Window }
 
 test "every night is listed once" (seed: Int, count: u8) {
   order = hardest_first(samples.contested(seed), seed, count)
   expect order.sorted() == List.filled_by(count, number => u32(number))
+}
+
+test "with a backlog that's too old, the first few nights include the one with the most log" {
+  scenario = Scenario { ..samples.small(), backlog: Backlog { lag: 16, bytes: 500 } }
+  plan = Plan { batch: scenario.measured[0], sleep_ms: 0, pause_above: 1 }
+  outcomes = plain.rehearse(scenario, plan, weather.draw(scenario, 1, 60)).outcomes
+  peaks = outcomes.map(outcome => outcome.peak_log)
+  order = hardest_first(scenario, 1, 60)
+  expect order.sorted() == List.filled_by(60, number => u32(number))
+  expect order[..6].map(number => peaks[number]).max() == peaks.max()
 }
 
 test "the first few nights include the one that finishes last" {

@@ -98,8 +98,8 @@ pub fn Scenario.horizon(self) -> Second {
   max(@window.length, @window.deadline() + @max_lag + 1)
 }
 
-// The backlog fills the disk, whatever the plan.
-pub fn Scenario.starts_full(self) -> Bool { @backlog.bytes >= @log_space }
+// The backlog and the first second's traffic fill the disk, whatever the plan.
+pub fn Scenario.starts_full(self) -> Bool { @backlog.bytes + @traffic_at(0) >= @log_space }
 
 // Whatever the plan, a replica is too far behind already, or can't apply the backlog before it is.
 pub fn Scenario.starts_too_far_behind(self) -> Bool {

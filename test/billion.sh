@@ -41,3 +41,10 @@ expect_text 'They went well on 500 of 500 nights.'
 sed 's/"5m"/"8h"/; s/"12GB"/"1TB"/; s/"32MB"/"18MB"/' "$example" > slow-replica.json
 expect_exit 0 "$PROGRAM" slow-replica.json --nights 32
 expect_text 'They went well on 32 of 32 nights.'
+
+# During the night, with a third replica that turns out to be slower.
+sed 's/"32MB"/"24MB"/' "$example" > slower.json
+expect_exit 0 "$PROGRAM" "$example" --at 01:00 --done 380000000 --lag 40s --waiting 1.2GB
+expect_text '05:15    6h15m  1,000,000,000  1,000,000,000  1,000,000,000'
+expect_exit 1 "$PROGRAM" slower.json --at 01:00 --done 100000000 --lag 40s --waiting 1.2GB
+expect_text 'Abandon the job now. No plan finished by 05:15 on any night.'

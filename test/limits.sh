@@ -11,7 +11,7 @@ expect_text() {
 
 expect_refusal() {
   code=0
-  "$PROGRAM" - --nights 17 > out || code=$?
+  "$PROGRAM" - --nights 17 "$@" > out || code=$?
   [ "$code" = 1 ] || { echo "expected exit code 1, but got $code"; exit 1; }
 }
 
@@ -23,6 +23,10 @@ expect_text '0ms    24h     0     0      17          0  22:13:19  48h1s  8.0EB'
 # With a lag limit of an hour, the job pauses an hour in, and traffic goes on for 25 hours.
 sed 's/"max_lag": "24h"/"max_lag": "1h"/' "$limits" | expect_refusal
 expect_text '0ms     1h     0    17      17          0    late  25h1s  369.1PB'
+
+# A day behind already, the job has one second before it pauses for good.
+expect_refusal --at 23:59:59 --done 0 --lag 24h --waiting 8640TB < "$limits"
+expect_text '0ms    24h     0    17      17          0    late  72h1s  26.0PB'
 
 # With a byte to a batch and a replica that keeps up, it takes 80,000 seconds.
 sed 's/"100GB"/"1B"/; s/"applies_per_second": "1"/"applies_per_second": "100GB"/' "$limits" \
