@@ -70,10 +70,19 @@ pub data Lanes<W: Word> {
 
 // A history of at least `needed` seconds, which ends as the window opens.
 simd fn opening_history<W: Word>(backlog: Backlog, needed: Size) -> List<Row<W>> {
+  proved require needed >= 1
+  claim result.size >= needed and is_filled_until(backlog, result, 1)
+
   simd512.enable()
   var history = List.filled(ring_size(needed), zeros<W>())
+  spec size = history.size
+
   for second in 1 - min(backlog.lag, history.size)..1 {
-    history[second & (history.size - 1)] = [W.from_int(backlog.written_by(second)); width]
+    invariant history.size == size and is_filled_until(backlog, history, second)
+
+    row = [W.from_int(backlog.written_by(second)); width]
+    proof writes_slot(history, second, row)
+    history[second & (history.size - 1)] = row
   }
 
   history
@@ -87,22 +96,25 @@ pub fn at_rest<W: Word>(
   needed: Size,
   setting: ProofOnly<Setting>,
 ) -> Lanes<W> {
-  proved require rules.suit(setting) and backlog == setting.scenario.backlog
-  proved require peak_lag == max(setting.known_lag, if rules.watches_lag { backlog.lag } else { 0 })
+  proved require rules.suit(setting) and backlog == setting.scenario.backlog and needed >= 1
+  proved require peak_lag
+    == if rules.watches_lag { max(setting.known_lag, backlog.lag) } else { setting.known_lag }
   claim result.is_true(rules) and result.setting == setting and result.now == 0
   claim result.peak_lag == peak_lag and result.history.size >= needed
 
   proof setting.group.starts(Cursor())
-  prove every k in 0..width { setting.lane(k).is_at_rest() }
+  prove every k in 0..width { setting.lane(k).is_at_rest() } by { setting.lane(k).opens_at_rest() }
   nothing = zeros<W>()
   overdue = [W.from_int(Int(backlog.lag > rules.max_lag)); width]
   counted = Peaks { log: nothing, overdue, lag: peak_lag }
   proof if rules.watches_lag { setting.counts_all(0, counted) }
+  history = opening_history<W>(backlog, needed)
+  proof View { setting, origin: 0 }.opens_with(history)
   Lanes {
     cursor: Cursor(),
     speeds: rules.speeds.map(speed => [speed[0]; width]),
     applied: List.filled(rules.speeds.size - first_replica, nothing),
-    history: opening_history<W>(backlog, needed),
+    history,
     written: [W.from_int(backlog.bytes); width],
     phase: nothing,
     allowance: nothing,

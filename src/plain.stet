@@ -31,6 +31,7 @@ pub type Run {
 pub fn Run.new(scenario: Scenario, plan: Plan, night: Night) -> Run {
   claim result.case() == Case { scenario, plan, night } and result.now == 0 and result.is_true()
 
+  proof Case { scenario, plan, night }.opens_at_rest()
   backlog = scenario.backlog
   Run {
     scenario,

@@ -190,6 +190,10 @@ pub fn decide(scenario: Scenario, request: Request) -> Findings {
   proof search_in_any_order(found, scenario, all, nights_of(nights), trials, request.confidence)
 
   own = request.own.map(plan => search.verdict_on(scenario, plan, nights))
+  proof if own is some(verdict) {
+    own_in_any_order(verdict, scenario, nights_of(nights), trials, request.confidence)
+  }
+
   is_kept = own is some(verdict) and verdict.qualifies(request.confidence)
   recommended = if is_kept { own } else { found.recommended }
 
@@ -204,6 +208,7 @@ pub fn decide(scenario: Scenario, request: Request) -> Findings {
 
   needs_order = request.standing is not none and recommended is none
   order = if needs_order { order_for(scenario, all, request.own, nights) } else { none }
+  proof hopeless_in_any_order(scenario, all, request, nights_of(nights))
   Findings { plans: all.size, search: found, own, recommended, schedule, order }
 }
 

@@ -1,7 +1,7 @@
 // Finds the best plan for each batch size, and chooses the one to recommend.
 import parallel
-import ./groups { Group, nights_of }
-import ./lanes { Known }
+import ./groups { Group, nights_of, width }
+import ./lanes { Known, Tally, is_tally }
 import ./model { Case }
 import ./nights { Night }
 import ./outcome { Outcome }
@@ -78,6 +78,8 @@ fn rank(verdict: Verdict, scenario: Scenario) -> Rank {
 // A rank without the counts that are sure to end up the same for every plan. Those would rise with
 // each night, so that the plan with the fewest nights led, and none was ever dropped.
 fn rank_so_far(verdict: Verdict, scenario: Scenario) -> Rank {
+  claim is_rank_so_far(result, verdict, scenario)
+
   (filled, bad, rest) = rank(verdict, scenario)
   (
     if scenario.starts_full() { 0 } else { filled },
@@ -207,7 +209,7 @@ fn best_of(scenario: Scenario, plans: [Plan], groups: [Group]) -> Verdict {
     invariant contenders.size == plans.size and ranks.size == plans.size
     invariant every i in 0..plans.size {
       contenders[i].is_true(scenario, plans[i], groups)
-        and is_rank_of(ranks[i], contenders[i].verdict)
+        and is_rank_so_far(ranks[i], contenders[i].verdict, scenario)
     }
 
     at = first_best(ranks)
@@ -215,7 +217,7 @@ fn best_of(scenario: Scenario, plans: [Plan], groups: [Group]) -> Verdict {
       prove every i in 0..plans.size {
         contenders[at].verdict.beats(Record { scenario, plan: plans[i], nights })
       } by {
-        leader_beats(contenders[at], contenders[i], scenario, groups)
+        leader_beats(contenders[at], contenders[i], ranks[at], ranks[i], scenario, groups)
       }
 
       proof contenders[at].verdict.forgets_floor(scenario, nights)
@@ -260,6 +262,7 @@ fn finishes_in(scenario: Scenario, plan: Plan, group: Group) -> Bool {
   claim result == not Record { scenario, plan, nights: group.nights() }.is_always_late()
 
   tally = lanes.tallies_at([scenario.window.deadline()], scenario, plan, group)[0]
+  proof reads_finishes(tally, scenario, plan, group)
   tally.any(batches => Int(batches) * plan.batch.rows >= scenario.table_rows)
 }
 
@@ -268,5 +271,6 @@ fn finishes_in(scenario: Scenario, plan: Plan, group: Group) -> Bool {
 pub fn ever_finishes(scenario: Scenario, plan: Plan, groups: [Group]) -> Bool {
   claim result == not Record { scenario, plan, nights: nights_of(groups) }.is_always_late()
 
+  proof late_in_every_group(scenario, plan, groups)
   parallel.map(groups, group => finishes_in(scenario, plan, group)).has(true)
 }

@@ -206,6 +206,32 @@ pub spec fn Lanes.has_history(self, t: Int) -> Bool {
   @view().has_history(t, @history, @zeroed_until)
 }
 
+// The rows before `next` are the backlog's, and the rest are zeros.
+spec fn is_filled_until<W: Word>(backlog: Backlog, history: [Row<W>], next: Int) -> Bool {
+  is_ring_size(history.size) and every second in 1 - history.size..1 {
+    every k in 0..width {
+      row_at(history, second)[k].as_int() == if second < next { backlog.share(second) } else { 0 }
+    }
+  }
+}
+
+proof fn View.opens_with<W: Word>(self, history: [Row<W>]) {
+  backlog = @setting.scenario.backlog
+
+  require @origin == 0, is_filled_until(backlog, history, 1)
+
+  claim @has_history(0, history, -backlog.lag)
+
+  prove every second in 1 - history.size..1 {
+    every k in 0..width {
+      @setting.lane(k).written(second) == backlog.share(second) and @base(k) == 0
+    }
+  } by {
+    @setting.lane(k).starts(second)
+    @setting.lane(k).starts(0)
+  }
+}
+
 // Comparing `reach` with the row from some seconds ago says whether the lag is more than that.
 proof fn reads_lag<W: Word>(
   view: View,

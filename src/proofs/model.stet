@@ -19,7 +19,6 @@ pub spec fn Case.phase(self, t: Int) -> Int {
 
 pub proof fn Case.starts(self, t: Int) {
   require t <= 0
-  claim @is_at_rest()
   claim @turned(t) == 0 and @batches(t) == 0 and @job_log(t) == 0
   claim @written(t) == @scenario.backlog.share(t) and @applied(t) == 0 and @peak_log(t) == 0
 }
@@ -44,6 +43,7 @@ proof fn Case.turns_forward(self, from: Int, to: Int) {
   claim @traffic_log(from) <= @traffic_log(to)
 
   if from < to { @turns_forward(from, to - 1) }
+  @scenario.backlog.grows(to)
 }
 
 pub proof fn Case.writes_forward(self, from: Int, to: Int) {
@@ -77,28 +77,44 @@ pub proof fn Case.applies_forward(self, from: Int, to: Int) {
 }
 
 proof fn Case.caught_up_is_latest(self, t: Int, latest: Int, moment: Int) {
-  require 0 <= latest, moment <= latest
-  decreases latest
-  claim 0 <= @caught_up_to(t, latest) <= latest
+  first = -@scenario.backlog.lag
+
+  require first <= latest, moment <= latest
+  decreases latest + @scenario.backlog.lag
+
+  claim first <= @caught_up_to(t, latest) <= latest
   claim (moment <= @caught_up_to(t, latest)) == (@written(moment) <= @applied(t))
 
   @writes_forward(moment, latest)
-  if latest > 0 { @caught_up_is_latest(t, latest - 1, min(moment, latest - 1)) }
+  @starts(first)
+  if latest > first { @caught_up_is_latest(t, latest - 1, min(moment, latest - 1)) }
 }
 
 // The lag is over some seconds just when log that old is still waiting.
 pub proof fn Case.lag_is_over(self, t: Int, seconds: Int) {
   require t >= 0, seconds >= 0
-  claim 0 <= @lag(t) <= t
+  claim 0 <= @lag(t) <= t + @scenario.backlog.lag
   claim (@lag(t) > seconds) == (@applied(t) < @written(t - seconds))
 
   @caught_up_is_latest(t, t, t - seconds)
+}
+
+pub proof fn Case.opens_at_rest(self) {
+  claim @is_at_rest()
+
+  lag = @scenario.backlog.lag
+  @starts(0)
+  @starts(-lag)
+  @starts(min(1 - lag, 0))
+  @lag_is_over(0, max(lag - 1, 0))
 }
 
 pub proof fn Case.lag_grows_slowly(self, t: Int) {
   require t >= 0
   claim 0 <= @lag(t + 1) <= @lag(t) + 1 and 0 <= @lag(t) <= @peak_lag(t)
 
+  @opens_at_rest()
+  @lag_is_over(t, @lag(t))
   @lag_is_over(t + 1, @lag(t) + 1)
   @applies_forward(t, t + 1)
 }
@@ -254,6 +270,43 @@ pub proof fn Case.watch_spares_disk(self) {
   claim @spares_disk()
 
   @peak_log_is_true(@end())
+}
+
+// ---- A backlog that no plan can make up for
+
+pub proof fn Case.counts_backlog(self, t: Int) {
+  require t >= 1, @unit == 1
+  decreases t
+  claim @peak_log(t) >= @scenario.backlog.bytes + @scenario.traffic_at(0)
+  claim @peak_lag(t) >= @scenario.backlog.lag
+
+  @starts(0)
+  if t > 1 { @counts_backlog(t - 1) }
+}
+
+proof fn Case.applies_at_most(self, replica: Int, t: Int) {
+  require t >= 0, 0 <= replica < @replicas(), @unit == 1
+  decreases t
+  claim @applied_by(replica, t) <= t * @scenario.replicas[replica].applies_per_second
+
+  if t > 0 { @applies_at_most(replica, t - 1) }
+}
+
+pub proof fn Case.is_spoiled(self) {
+  require @unit == 1
+  claim if @scenario.starts_full() { @fills_disk() }
+  claim if @scenario.starts_too_far_behind() { @is_too_far_behind() }
+
+  limit = @scenario.max_lag
+  @counts_backlog(@end())
+  @starts(0)
+  @peak_lag_is_true(@end(), limit)
+  prove every r in 0..@replicas() {
+    @applied(limit) <= @scenario.replicas[r].applies_per_second * limit
+  } by {
+    @applies_at_most(r, limit)
+    @applied_is_least(limit)
+  }
 }
 
 // ---- Counting in a larger unit changes nothing

@@ -113,3 +113,59 @@ proof fn does_no_harm(schedule: [Checkpoint], scenario: Scenario, plan: Plan, re
     Case { scenario, plan, night: record.nights[number] }.watch_spares_disk()
   }
 }
+
+proof fn own_in_any_order(
+  verdict: Verdict,
+  scenario: Scenario,
+  nights: [Night],
+  others: [Night],
+  confidence: Confidence,
+) {
+  require is_permutation(nights, others), verdict.sums_up(scenario, nights, Floors {})
+
+  record = Record { scenario, plan: verdict.plan, nights: others }
+  claim verdict.sums_up(scenario, others, Floors {})
+  claim verdict.qualifies(confidence) == record.is_safe(confidence)
+
+  verdict_in_any_order(verdict, scenario, nights, others)
+  record.safe_by_counts(confidence)
+}
+
+proof fn late_in_any_order(scenario: Scenario, plan: Plan, nights: [Night], others: [Night]) {
+  require is_permutation(nights, others)
+  claim Record { scenario, plan, nights }.is_always_late()
+    == Record { scenario, plan, nights: others }.is_always_late()
+}
+
+proof fn hopeless_in_any_order(
+  scenario: Scenario,
+  listed: [Plan],
+  request: Request,
+  nights: [Night],
+) {
+  trials = request.trials(scenario)
+
+  require is_permutation(nights, trials)
+
+  claim is_hopeless(scenario, listed, request.own, nights)
+    == is_hopeless(scenario, listed, request.own, trials)
+  claim every plan: Plan {
+    if is_hopeless(scenario, listed, request.own, trials)
+        and (listed.has(plan) or request.own == plan) {
+      every number in 0..request.nights {
+        Case { scenario, plan, night: drawn(scenario, request.seed, number) }.is_late()
+      }
+    }
+  } by {
+    prove every number in 0..request.nights {
+      trials[number] == drawn(scenario, request.seed, number)
+    }
+  }
+
+  prove every plan: Plan {
+    Record { scenario, plan, nights }.is_always_late()
+      == Record { scenario, plan, nights: trials }.is_always_late()
+  } by {
+    late_in_any_order(scenario, plan, nights, trials)
+  }
+}

@@ -11,6 +11,11 @@ spec fn is_rank_of(rank: Rank, verdict: Verdict) -> Bool {
   rank.0 == verdict.filled and rank.1 == verdict.nights - verdict.good
 }
 
+spec fn is_rank_so_far(rank: Rank, verdict: Verdict, scenario: Scenario) -> Bool {
+  rank.0 == (if scenario.starts_full() { 0 } else { verdict.filled })
+    and rank.1 == if scenario.starts_too_far_behind() { 0 } else { verdict.nights - verdict.good }
+}
+
 spec fn is_no_worse(rank: Rank, other: Rank) -> Bool {
   rank.0 < other.0 or (rank.0 == other.0 and rank.1 <= other.1)
 }
@@ -23,12 +28,30 @@ proof fn groups_split(groups: [Group], at: Int) {
   if at < groups.size { groups_split(groups[..groups.size - 1], at) }
 }
 
-proof fn leader_beats(best: Contender, other: Contender, scenario: Scenario, groups: [Group]) {
+proof fn backlog_spoils(record: Record) {
+  claim if record.scenario.starts_full() { record.filled() == record.nights.size }
+  claim if record.scenario.starts_too_far_behind() { record.good() == 0 }
+
+  prove every case in record.cases() {
+    (if record.scenario.starts_full() { case.fills_disk() })
+      and if record.scenario.starts_too_far_behind() { not case.goes_well() }
+  } by {
+    case.is_spoiled()
+  }
+}
+
+proof fn leader_beats(
+  best: Contender,
+  other: Contender,
+  ours: Rank,
+  theirs: Rank,
+  scenario: Scenario,
+  groups: [Group],
+) {
   require other.is_true(scenario, other.verdict.plan, groups)
-
-  (ours, theirs) = (best.verdict, other.verdict)
-
-  require (ours.filled, ours.nights - ours.good) <= (theirs.filled, theirs.nights - theirs.good)
+  require is_rank_so_far(ours, best.verdict, scenario),
+    is_rank_so_far(theirs, other.verdict, scenario)
+  require is_no_worse(ours, theirs)
   require best.is_true(scenario, best.verdict.plan, groups), best.groups_done == groups.size
 
   claim best.verdict.beats(Record { scenario, plan: other.verdict.plan, nights: nights_of(groups) })
@@ -36,6 +59,8 @@ proof fn leader_beats(best: Contender, other: Contender, scenario: Scenario, gro
   groups_split(groups, other.groups_done)
   (done, rest) = (nights_of(groups[..other.groups_done]), nights_of(groups[other.groups_done..]))
   more_nights_only_hurt(scenario, other.verdict.plan, done, rest)
+  backlog_spoils(Record { scenario, plan: best.verdict.plan, nights: nights_of(groups) })
+  backlog_spoils(Record { scenario, plan: other.verdict.plan, nights: nights_of(groups) })
 }
 
 proof fn sizes_cover(plans: [Plan]) {
@@ -70,5 +95,34 @@ proof fn Search.follows_from_finalists(
 
   if @recommended is some(best) {
     Record { scenario, plan: best.plan, nights }.safe_by_counts(confidence)
+  }
+}
+
+// A night is late just when its tally at the deadline falls short.
+proof fn reads_finishes(tally: Tally, scenario: Scenario, plan: Plan, group: Group) {
+  require is_tally(tally, scenario, plan, group, scenario.window.deadline())
+  claim (every lane in 0..width { tally[lane] * plan.batch.rows < scenario.table_rows })
+    == Record { scenario, plan, nights: group.nights() }.is_always_late()
+
+  prove every lane in 0..width {
+    Case { scenario, plan, night: group.night(lane) }.is_late()
+      == (tally[lane] * plan.batch.rows < scenario.table_rows)
+  } by {
+    case = Case { scenario, plan, night: group.night(lane) }
+    case.stops_at_deadline(case.end())
+  }
+
+  prove every i in 0..group.size { group.nights()[i] == group.night(i) }
+}
+
+proof fn late_in_every_group(scenario: Scenario, plan: Plan, groups: [Group]) {
+  decreases groups.size
+  claim Record { scenario, plan, nights: nights_of(groups) }.is_always_late()
+    == every group in groups {
+      Record { scenario, plan, nights: group.nights() }.is_always_late()
+    }
+
+  if groups.size > 0 {
+    late_in_every_group(scenario, plan, groups[..groups.size - 1])
   }
 }
