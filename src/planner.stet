@@ -108,7 +108,12 @@ pub fn decide(scenario: Scenario, request: Request) -> Findings {
     }
   }
 
-  // Nor does it only seem safe because its batches were taken to be cheaper than they are.
+  // Nobody is told to carry on with a disk that's full already, or a replica that's too far behind.
+  claim if result.recommended is not none {
+    scenario.backlog.bytes < scenario.log_space and scenario.backlog.lag <= scenario.max_lag
+  }
+
+  // Nor does a plan only seem safe because its batches were taken to be cheaper than they are.
   claim if result.recommended is some(best) {
     plans.is_backed_by(best.plan.batch, scenario.measured)
   }
@@ -204,6 +209,7 @@ pub fn decide(scenario: Scenario, request: Request) -> Findings {
       checkpoints.schedule(scenario, best.plan, nights, request.interval, request.start().elapsed)
     proof schedule_in_any_order(schedule, scenario, best.plan, nights_of(nights), trials)
     proof does_no_harm(schedule, scenario, best.plan, request)
+    proof search.backlog_spoils(Record { scenario, plan: best.plan, nights: trials })
   }
 
   needs_order = request.standing is not none and recommended is none

@@ -28,7 +28,7 @@ proof fn groups_split(groups: [Group], at: Int) {
   if at < groups.size { groups_split(groups[..groups.size - 1], at) }
 }
 
-proof fn backlog_spoils(record: Record) {
+pub proof fn backlog_spoils(record: Record) {
   claim if record.scenario.starts_full() { record.filled() == record.nights.size }
   claim if record.scenario.starts_too_far_behind() { record.good() == 0 }
 
