@@ -340,7 +340,6 @@ pub proof fn Case.peak_lag_is_true(self, end: Int, limit: Int) {
   decreases end
   claim (@peak_lag(end) > limit) == any t in 0..=end { @applied(t) < @written(t - limit) }
 
-  @opens_at_rest()
   @lag_is_over(end, limit)
   if end > 0 { @peak_lag_is_true(end - 1, limit) }
 }

@@ -31,7 +31,6 @@ pub type Run {
 pub fn Run.new(scenario: Scenario, plan: Plan, night: Night) -> Run {
   claim result.case() == Case { scenario, plan, night } and result.now == 0 and result.is_true()
 
-  proof Case { scenario, plan, night }.opens_at_rest()
   backlog = scenario.backlog
   Run {
     scenario,
@@ -203,6 +202,7 @@ pub fn rehearse(scenario: Scenario, plan: Plan, nights: [Night]) -> Rehearsal {
 
   var outcomes = List<Outcome>(), peak_lag: Lag = 0
   for done, night in nights {
+    // The figures so far are the model's, for the nights so far.
     invariant is_rehearsal(Rehearsal { outcomes, peak_lag }, scenario, plan, nights[..done], 0, 0)
 
     var run = Run.new(scenario, plan, night)

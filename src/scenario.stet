@@ -73,8 +73,6 @@ pub spec fn Backlog.share(self, t: Int) -> Int {
   if t <= -@lag { 0 } else if t >= 0 { @bytes } else { ((@lag + t) * @bytes).ceil_div(@lag) }
 }
 
-pub proof fn Backlog.grows(self, t: Int) { claim @share(t - 1) <= @share(t) }
-
 pub data Scenario {
   table_rows: TableRows,
   window: Window,

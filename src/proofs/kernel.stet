@@ -226,9 +226,6 @@ proof fn View.opens_with<W: Word>(self, history: [Row<W>]) {
     every k in 0..width {
       @setting.lane(k).written(second) == backlog.share(second) and @base(k) == 0
     }
-  } by {
-    @setting.lane(k).starts(second)
-    @setting.lane(k).starts(0)
   }
 }
 

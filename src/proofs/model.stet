@@ -43,7 +43,6 @@ proof fn Case.turns_forward(self, from: Int, to: Int) {
   claim @traffic_log(from) <= @traffic_log(to)
 
   if from < to { @turns_forward(from, to - 1) }
-  @scenario.backlog.grows(to)
 }
 
 pub proof fn Case.writes_forward(self, from: Int, to: Int) {
@@ -86,7 +85,6 @@ proof fn Case.caught_up_is_latest(self, t: Int, latest: Int, moment: Int) {
   claim (moment <= @caught_up_to(t, latest)) == (@written(moment) <= @applied(t))
 
   @writes_forward(moment, latest)
-  @starts(first)
   if latest > first { @caught_up_is_latest(t, latest - 1, min(moment, latest - 1)) }
 }
 
@@ -103,9 +101,6 @@ pub proof fn Case.opens_at_rest(self) {
   claim @is_at_rest()
 
   lag = @scenario.backlog.lag
-  @starts(0)
-  @starts(-lag)
-  @starts(min(1 - lag, 0))
   @lag_is_over(0, max(lag - 1, 0))
 }
 
@@ -113,9 +108,7 @@ pub proof fn Case.lag_grows_slowly(self, t: Int) {
   require t >= 0
   claim 0 <= @lag(t + 1) <= @lag(t) + 1 and 0 <= @lag(t) <= @peak_lag(t)
 
-  @opens_at_rest()
   @lag_is_over(t, @lag(t))
-  @lag_is_over(t + 1, @lag(t) + 1)
   @applies_forward(t, t + 1)
 }
 
@@ -280,7 +273,6 @@ pub proof fn Case.counts_backlog(self, t: Int) {
   claim @peak_log(t) >= @scenario.backlog.bytes + @scenario.traffic_at(0)
   claim @peak_lag(t) >= @scenario.backlog.lag
 
-  @starts(0)
   if t > 1 { @counts_backlog(t - 1) }
 }
 
@@ -299,7 +291,6 @@ pub proof fn Case.is_spoiled(self) {
 
   limit = @scenario.max_lag
   @counts_backlog(@end())
-  @starts(0)
   @peak_lag_is_true(@end(), limit)
   prove every r in 0..@replicas() {
     @applied(limit) <= @scenario.replicas[r].applies_per_second * limit
@@ -426,7 +417,6 @@ pub proof fn Case.figures_scale(self, t: Int) {
   if t > 0 {
     @figures_scale(t - 1)
     @lag_scales(t)
-    @inputs_scale(0, t)
     prove @in_bytes().is_clear(@clearing_until(t - 1)) == @is_clear(@clearing_until(t - 1))
   }
 }

@@ -131,12 +131,6 @@ proof fn own_in_any_order(
   record.safe_by_counts(confidence)
 }
 
-proof fn late_in_any_order(scenario: Scenario, plan: Plan, nights: [Night], others: [Night]) {
-  require is_permutation(nights, others)
-  claim Record { scenario, plan, nights }.is_always_late()
-    == Record { scenario, plan, nights: others }.is_always_late()
-}
-
 proof fn hopeless_in_any_order(
   scenario: Scenario,
   listed: [Plan],
@@ -156,16 +150,5 @@ proof fn hopeless_in_any_order(
         Case { scenario, plan, night: drawn(scenario, request.seed, number) }.is_late()
       }
     }
-  } by {
-    prove every number in 0..request.nights {
-      trials[number] == drawn(scenario, request.seed, number)
-    }
-  }
-
-  prove every plan: Plan {
-    Record { scenario, plan, nights }.is_always_late()
-      == Record { scenario, plan, nights: trials }.is_always_late()
-  } by {
-    late_in_any_order(scenario, plan, nights, trials)
   }
 }

@@ -59,7 +59,6 @@ proof fn leader_beats(
   groups_split(groups, other.groups_done)
   (done, rest) = (nights_of(groups[..other.groups_done]), nights_of(groups[other.groups_done..]))
   more_nights_only_hurt(scenario, other.verdict.plan, done, rest)
-  backlog_spoils(Record { scenario, plan: best.verdict.plan, nights: nights_of(groups) })
   backlog_spoils(Record { scenario, plan: other.verdict.plan, nights: nights_of(groups) })
 }
 
@@ -107,12 +106,7 @@ proof fn reads_finishes(tally: Tally, scenario: Scenario, plan: Plan, group: Gro
   prove every lane in 0..width {
     Case { scenario, plan, night: group.night(lane) }.is_late()
       == (tally[lane] * plan.batch.rows < scenario.table_rows)
-  } by {
-    case = Case { scenario, plan, night: group.night(lane) }
-    case.stops_at_deadline(case.end())
   }
-
-  prove every i in 0..group.size { group.nights()[i] == group.night(i) }
 }
 
 proof fn late_in_every_group(scenario: Scenario, plan: Plan, groups: [Group]) {
