@@ -38,7 +38,9 @@ data Options {
     "--batch, --sleep and --pause go together"
 
 Options is cli.Cli {
-  scenario as "SCENARIO", every as "--every TIME", at as "--at HH:MM"
+  scenario as "SCENARIO"
+  every as "--every TIME"
+  at as "--at HH:MM"
   lag as "--lag TIME"
   waiting as "--waiting SIZE"
   sleep as "--sleep TIME"
