@@ -39,9 +39,52 @@ fewer than "Abandon below", no rehearsed night's pace from then on would meet th
 | `--confidence N` | 99 | The percentage of nights that must go well |
 | `--every TIME` | 30m | The time between checkpoints. Each takes 4 bytes for every night. |
 | `--seed N` | 1 | Chooses the slowdowns. The same seed gives the same report. |
+| `--at HH:MM --done N` | | The time now, before the deadline, and the rows that are finished |
+| `--lag TIME --waiting SIZE` | caught up | With `--at`, the worst replica's lag and its unapplied log |
+| `--batch N --sleep TIME --pause TIME` | | Your own settings, with or without `--at` |
+
+Each of the last three groups comes whole or not at all. A lag or a pause is whole seconds from 1s
+to 24h, and a sleep is whole milliseconds up to 24h. The waiting log is from 1B to 100GB for each
+second of lag, and the batch is within the sizes that you measured.
 
 It exits with 0 if it recommends a plan, 1 if none that it tried is safe, 2 for bad input and 3 if
 output was lost. A panic exits with 101, and running out of memory with 102.
+
+## Asking again during the night
+**Correct the file first.** Its speeds are believed, however far behind you say the job is. Here
+the example's third replica turns out to manage only 24MB a second:
+
+    sed 's/"32MB"/"24MB"/' examples/billion.json > tonight.json
+    tmp/backfill tonight.json --at 01:00 --done 380000000 --lag 40s --waiting 1.2GB \
+      --batch 20000 --sleep 3ms --pause 30s
+
+The report begins:
+
+    Rehearsed 273 plans on 500 nights, from seed 1.
+    From 01:00, 2h in, with 380,000,000 rows finished and 620,000,000 left.
+    Replicas are 40s behind, with 1.2GB waiting.
+
+    Your settings are safe, so keep them.
+
+    Recommended settings
+      Batch size  20,000 rows
+      Sleep       3ms before each batch
+      Pause       while any replica is more than 30s behind
+
+    They went well on 500 of 500 nights. At worst:
+      Finish      04:55:02, for a deadline of 05:15
+      Lag         3m33s, for a limit of 5m
+      Log         1.9GB, in a space of 12.0GB
+
+The rest of the night is planned like a window that opens at `--at`, with the same deadline. Every
+replica is taken to be as far behind as the worst. Checkpoints still count from the real opening.
+
+Your settings are kept if they're safe, even if another plan is better. If they aren't, you see
+their figures and then the usual answer. With `--at` and nothing to recommend, it exits with 1. It
+says "Abandon the job now" if no plan finished on any night, yours included, whatever its lag or
+log. Otherwise it says "Pause the job" if the lag that you gave is already over your limit.
+
+The example answers in about a second or less, or in up to 5s with hours of lag or terabytes waiting.
 
 ## The scenario
 Copy [examples/billion.json](examples/billion.json), and name your file, or `-` for standard input.
@@ -73,8 +116,8 @@ one with the most good nights, and then the most room under its tightest limit o
 
 Every night is watched until the window closes, or the lag limit has passed since the deadline if
 that's later. If the replicas haven't all caught up at some moment since the job stopped, the night
-is watched on until they have, but not beyond 24 hours after the window opened. Lag and log in that
-time count like any other, even where the morning's traffic caused them.
+is watched on until they have, but not beyond 24 hours after the window opened, even with `--at`.
+Lag and log in that time count like any other, even where the morning's traffic caused them.
 
 ## How it's fast
 [examples/hourly.json](examples/hourly.json) has 371 plans and five replicas. With `--nights 5000
@@ -100,31 +143,39 @@ The main claims are on `decide` in [src/planner.stet](src/planner.stet), and the
 src/proofs/.
 
 Proved of the command itself, for every scenario and every option:
-- The recommended plan fills the log disk on none of the nights, and goes well on as many as you
-  asked for. The disk has room in every second of the window, and in every later one until the
-  backlog has cleared or the 24 hours are up.
+- The recommended plan, which may be your own, fills the log disk on none of the nights, and goes
+  well on as many as you asked for. The disk has room in every second of the window that's left, and
+  in every later one until the backlog has cleared or the 24 hours are up. Log that was already
+  waiting counts, and nothing is recommended if it fills the disk or its lag is over your limit.
+- Your own settings are the recommendation if they're safe, and otherwise don't change it.
 - Its batch size is one that you measured, with your costs, or lies between two of yours and is
   given no less time and log than the line between them.
 - If any of the plans that it lists is safe, one is recommended, and no safe plan goes well more
-  often. The list has every measured batch size with no sleep, at a threshold within a factor of
-  three of any that you could choose. So you get a plan if a measured size is safe when it's run
-  flat out, pausing only beyond the lag limit.
+  often, unless yours was kept. The list has every measured batch size with no sleep, at a threshold
+  within a factor of three of any up to the lag limit. So you get a plan if a measured size is safe
+  when it's run flat out, pausing only beyond the lag limit.
+- With `--at`, the advice is to abandon the job now just when no listed plan, nor yours, finished on
+  any night. It's to pause just when one did, none is safe, and the lag is already over the limit.
+- Asking again moves neither the deadline nor the end of the 24 hours. The rows that you've finished
+  and those that are rehearsed add up to the table's size.
 - Each of the seed's nights counts once, whatever order they're rehearsed in.
 - The counts and the worst finish, lag and log that go into the report are those of the plan that
-  they're given for, over all of the nights. No plan fills the disk less often than its batch size's
-  line in the table, or as often with more good nights.
+  they're given for, over all of the nights. No listed plan fills the disk less often than its batch
+  size's line in the table, or as often with more good nights.
 - "Expected" and "Slowest night" are the median and the least of the nights' rows.
 - "Abandon below" stops no night that went on to finish, and stops every job that no night's pace
   could finish.
-- Checkpoints come as often as you asked. The last leaves exactly the rollback time, none is later,
-  and it abandons any job that hasn't finished.
+- Checkpoints come as often as you asked, counting from the real opening. The last leaves exactly
+  the rollback time, none is later, and it abandons any job that hasn't finished.
 - What's printed is the report of those findings. The exit code says whether it recommends a plan,
-  and is 3 only if the report was lost. A scenario that can't be read exits with 2.
+  and is 3 only if the report was lost. A scenario that can't be read exits with 2, and so does an
+  option that doesn't suit it.
 
 Proved of a rehearsal:
 - The SIMD lanes and the plain run (src/plain.stet) give the same rows finished, rows remaining,
   finish, lag and log, which are the model's. That covers the 32-bit sums, the skipped tests, the
-  peaks that are known from other nights, ending a night early, and drawing it in stages.
+  peaks that are known from other nights, ending a night early, drawing it in stages, and starting
+  with log already waiting.
 - Both watch each night for just as long as "How it chooses" says, whatever other nights need.
 - Rows finished plus rows remaining equal the table's size.
 - No row is rewritten after the deadline, and the job writes no log then.
@@ -145,7 +196,10 @@ Only tested:
 - Which plan wins among those that went well as often. The command's search is compared with one
   that rehearses every plan on every night.
 - Reading the file, choosing the sleeps and in-between sizes to list, and drawing the slowdowns from
-  the seed, in the window and after it.
-- The report's wording: that each figure has the right label, and is rounded as it should be.
+  the seed, in the window and after it. That the rest of a night meets the slowdowns of a window
+  that opens then.
+- Reading the options, and naming the one that's refused.
+- The report's wording: that each figure has the right label, and is rounded as it should be, and
+  that each piece of advice is given in the right words.
 
 A rehearsal is only as good as its measurements. [NOTES.md](NOTES.md) says what it assumes.
