@@ -84,7 +84,8 @@ their figures and then the usual answer. With `--at` and nothing to recommend, i
 says "Abandon the job now" if no plan finished on any night, yours included, whatever its lag or
 log. Otherwise it says "Pause the job" if the lag that you gave is already over your limit.
 
-The example answers in about a second or less, or in up to 5s with hours of lag or terabytes waiting.
+The example answers in about a second or less, or up to about 5s with hours of lag or terabytes
+waiting.
 
 ## The scenario
 Copy [examples/billion.json](examples/billion.json), and name your file, or `-` for standard input.
