@@ -1,7 +1,12 @@
 # Notes
 
 ## Open questions
-None.
+- Should an unmarked replica's lag count while a night is watched only for a marked one's backlog?
+  For now it does, as all lag in the watch did before. So if the reporting replica is still catching
+  up at noon, and noon's traffic alone puts another replica past the limit, the night is "Behind".
+- Whose log is `--waiting`, when a marked replica is much further behind than the others? There's
+  one figure for all of them. README.md says to give the largest, so that the disk isn't taken to
+  have more room than it has. That overstates what the unmarked replicas have to apply.
 
 ## Rules that must always hold
 1. Rows finished plus rows remaining always equal my table's size, also when I ask during the night.
@@ -9,16 +14,19 @@ None.
    however long each night is watched.
 3. I'm never told to keep, or to change to, settings that filled the log disk in any trial, whether
    in the window or while the backlog was still clearing afterwards. Log that was already waiting
-   when I asked counts.
+   when I asked counts, and so does log that only a marked replica has yet to apply.
 4. The deadline for abandoning the job always leaves my stated rollback time. Asking again never
    moves it.
-5. A recommended plan finished by that deadline, with no replica too far behind, on as many nights
-   as I asked for. If any plan that was considered is like that, and never filled the disk, I'm
-   given one. That includes any measured batch size, run flat out up to my lag limit.
+5. A recommended plan finished by that deadline, with no unmarked replica too far behind, on as many
+   nights as I asked for. If any plan that was considered is like that, and never filled the disk,
+   I'm given one. That includes any measured batch size, run flat out up to my lag limit.
 6. No checkpoint tells me to abandon a night that, in rehearsal, went on to finish.
 7. The figures beside a plan are that plan's, over every night that I asked for, each counted once.
 8. The log that I'm shown is the most that was ever waiting, and no work is done after the deadline.
 9. I'm told to abandon the job now only if no plan, mine included, finished on any night.
+10. The job never pauses for a replica that's marked `ignore_lag`, and its lag is in no "Lag" figure
+    or "Behind" count. Every unmarked replica is held to my lag limit, and there's at least one.
+11. A mark changes no server's slowdowns. With no mark, a scenario's report and speed are as ever.
 
 ## Other rules
 - A night is simulated a second at a time. The job starts as the window opens, or at `--at`, with no
@@ -40,13 +48,13 @@ None.
 - The table's last batch may be short, but it takes the time and the log of a whole one.
 - A second's log takes up space before any of it is applied, and a replica can apply it in that same
   second. A disk with no byte left is full.
-- Log is freed once the slowest replica has applied it. Space that a server holds for archiving or
-  checkpoints has to be left out of the input.
+- Log is freed once the slowest replica has applied it, marked or not. Space that a server holds for
+  archiving or checkpoints has to be left out of the input.
 - The rollback is a stated time, however many rows were finished, and isn't rehearsed.
 - By default, 99% of nights must go well.
 - The job stops when it finishes, or at the deadline if it hasn't. Its backlog has cleared at the
-  end of the first second, from then on, that leaves no log waiting for any replica. The second in
-  which it stops counts, and a backlog that has cleared once isn't waited for again.
+  end of the first second, from then on, that leaves no log waiting for any replica, marked or not.
+  The second in which it stops counts, and a backlog that has cleared once isn't waited for again.
 - Each plan on each night has its own watch. Once that has ended, later traffic doesn't count
   against it, however long another night is watched.
 - Time spent waiting for a backlog is rehearsed like the rest: traffic follows the clock, slowdowns
