@@ -42,6 +42,8 @@ pub data Rules<W: Word> {
   max_lag: Size,
   watches_lag: Bool,
   speeds: List<[W; 2]>,  // each server's, usually and when it's slow. The primary's are 0 and 1.
+  marks: List<Bool>,     // whether each replica's lag is ignored
+  has_marks: Bool,
 }
 
 // The peaks that count. A lane runs on after its watch has ended if another's hasn't, and then it
@@ -236,8 +238,8 @@ inline fn Lanes.rebase_history(edit self, base: Row<W>) {
   }
 }
 
-// The seconds that the history had dropped become zeros, which is as good, since every replica has
-// applied them.
+// The seconds that the history had dropped become zeros, which is as good, since every unmarked
+// replica has applied them.
 pub fn Lanes.lengthen_history(edit self, needed: Size) {
   proved require @has_history(@now) and 0 <= @origin <= @now and @history.size < needed
   proved require @has_lag(@now) and @peak_lag < @history.size
@@ -413,7 +415,8 @@ inline fn gaits<W: Word>(is_slow: Row<W>, usual: Gait<W>, slowed: Gait<W>) -> Ga
 data Job<W: Word> { gait: Gaits<W>, batch_log: W, pause_above: Size }
 
 // Turns each lane's cycles for a second, and returns `total` with their log added. A lane pauses
-// unless its replicas `reach` what they must have. It then ends its cycle and starts no other.
+// unless its unmarked replicas `reach` what they must have. It then ends its cycle and starts no
+// other.
 inline fn Lanes.work(
   self,
   edit phase: Row<W>,
@@ -500,6 +503,27 @@ data Flow<W: Word, held> {
   // What every replica would have applied, had there been enough log. A pause is about log from
   // before the last second, so it can go by this, and needn't wait for that second's total.
   reach: Row<W>,
+}
+
+// The reach of the unmarked replicas, which lag goes by.
+inline fn Lanes.unmarked_reach<W, held>(
+  self,
+  flow: Flow<W, held>,
+  marks: [Bool],
+  has_marks: Bool,
+) -> Row<W> {
+  if not has_marks { return flow.reach }
+
+  var lowest = copy flow.written
+  for r in 0..held {
+    if not marks[r] { lowest = least(lowest, flow.applied[r]) }
+  }
+
+  for r in held..@applied.size {
+    if not marks[r] { lowest = least(lowest, @applied[r]) }
+  }
+
+  lowest
 }
 
 // The peaks of log, once a second has brought `written` up to `total`.
@@ -662,6 +686,8 @@ inline fn Lanes.run_quickly<W, held>(
   edit phase: Row<W>,
   spell: Spell<W, held>,
   stretch: Stretch<W>,
+  marks: [Bool],
+  has_marks: Bool,
   can_linger: Bool,
 ) {
   proved require @can_run(spell, stretch, can_linger) and not stretch.may_stop
@@ -672,8 +698,8 @@ inline fn Lanes.run_quickly<W, held>(
   for second in spell.from..spell.until {
     invariant @has_flow(second, flow) and @setting.has_phase(second, phase)
 
-    total =
-      @write_freely(edit phase, flow.written, flow.reach, spell.job, stretch, second, can_linger)
+    reach = @unmarked_reach(flow, marks, has_marks)
+    total = @write_freely(edit phase, flow.written, reach, spell.job, stretch, second, can_linger)
     @replicate(edit flow, spell.speeds, total, second)
   }
 }
@@ -693,17 +719,19 @@ inline fn Lanes.run_carefully<W, held>(
   claim @has_job(spell.until, stretch) and @watches(spell.until, stretch, rules)
   claim @history.size == old @history.size
 
-  (max_lag, watches_lag) = (rules.max_lag, rules.watches_lag)
+  (max_lag, watches_lag, has_marks) = (rules.max_lag, rules.watches_lag, rules.has_marks)
+  var reach = @unmarked_reach(flow, rules.marks, has_marks)
   for second in spell.from..spell.until {
     invariant @has_flow(second, flow) and @setting.has_phase(second, phase)
 
     proof stretch.tells_stopping(@view(), second, @allowance)
     if watches_lag { @note_clearing(flow.written, flow.reach, second) }
-    total = @write_carefully(edit phase, flow.written, flow.reach, spell.job, stretch, second)
+    total = @write_carefully(edit phase, flow.written, reach, spell.job, stretch, second)
     @replicate(edit flow, spell.speeds, total, second)
+    reach = @unmarked_reach(flow, rules.marks, has_marks)
     if watches_lag {
-      @note_lag(flow.reach, second + 1, max_lag)
-      if stretch.is_overtime { @count_overtime(flow.peak_log, flow.reach, second + 1) }
+      @note_lag(reach, second + 1, max_lag)
+      if stretch.is_overtime { @count_overtime(flow.peak_log, reach, second + 1) }
     }
   }
 }
@@ -764,16 +792,21 @@ simd fn Lanes.run<W, held>(edit self, rules: Rules<W>, group: Group, stretch: St
 
     proof holds_steady(@setting, rules, @speeds, cursor, spell.job, now, spell.until)
     proof stretch.starts_later(@view(), @now, now)
+    reach = @unmarked_reach(flow, rules.marks, rules.has_marks)
     if stretch.may_stop
-        or (rules.watches_lag and @lag_may_matter(flow.reach, now, spell.until, max_lag)) {
+        or (rules.watches_lag and @lag_may_matter(reach, now, spell.until, max_lag)) {
       @run_carefully(edit flow, edit phase, spell, stretch, rules)
     } else {
       proof stretch.keeps_job(@view(), now, spell.until, @allowance, @worked_until)
       proof stretch.keeps_clearings(@view(), now, spell.until, @cleared_at)
-      if rules.slowed.lingers != 0 {
-        @run_quickly(edit flow, edit phase, spell, stretch, true)
+
+      // Each call is compiled for its own constants, so the last two loops never look for a mark.
+      if rules.has_marks {
+        @run_quickly(edit flow, edit phase, spell, stretch, rules.marks, true, true)
+      } else if rules.slowed.lingers != 0 {
+        @run_quickly(edit flow, edit phase, spell, stretch, rules.marks, false, true)
       } else {
-        @run_quickly(edit flow, edit phase, spell, stretch, false)
+        @run_quickly(edit flow, edit phase, spell, stretch, rules.marks, false, false)
       }
     }
 

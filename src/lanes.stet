@@ -130,6 +130,8 @@ fn start<W: Word>(scenario: Scenario, plan: Plan, group: Group, known: Known?) -
     max_lag: scenario.max_lag,
     watches_lag: known is not none,
     speeds: server_speeds<W>(scenario, unit),
+    marks: scenario.replicas.map(replica => replica.ignore_lag),
+    has_marks: scenario.has_marks(),
   }
 
   // No night does more than 1,000 batches a second, so this many are as good as any more.

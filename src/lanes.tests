@@ -264,3 +264,51 @@ test "they match when a backlog isn't a multiple of the other amounts, or is ver
   nights = weather.draw(scenario, 1, 2)
   expect rehearse(scenario, plan, nights) == plain.rehearse(scenario, plan, nights)
 }
+
+test "they match when some replicas are marked, in either size of word" (
+  seed: Int,
+  choice: u8,
+  is_long: Bool,
+  is_behind: Bool,
+) {
+  set_time_limit(120s)
+  night = if is_long { samples.leisurely(seed) } else { samples.contested(seed) }
+  caught_up = samples.magnified(samples.with_marks(night, seed), 1 << (choice % 24))
+  scenario = if is_behind { samples.behind(caught_up, seed) } else { caught_up }
+  plans = settings.candidates(scenario)
+  plan = plans[choice % plans.size]
+  nights = weather.draw(scenario, seed, 2)
+  expect rehearse(scenario, plan, nights) == plain.rehearse(scenario, plan, nights)
+}
+
+test "they match wherever the only marked replica comes, or the only unmarked one" {
+  (odd_one, is_marked) = (each(0, 5, 6, 7), each(true, false))
+  replicas = List.filled_by(8, index => Replica {
+    applies_per_second: if (index == odd_one) == is_marked { 100 } else { 180 + index },
+    slowdowns: samples.halving,
+    ignore_lag: (index == odd_one) == is_marked,
+  })
+
+  scenario = Scenario { ..samples.small(), replicas }
+  plan = Plan { batch: scenario.measured[0], sleep_ms: 0, pause_above: 5 }
+  nights = weather.draw(scenario, 1, 2)
+  expect rehearse(scenario, plan, nights) == plain.rehearse(scenario, plan, nights)
+}
+
+test "they match as the history grows, while a marked replica is further behind than it reaches" {
+  stalling = Slowdowns { gap: 300, longest: 900, speed: 0 }
+  scenario = Scenario {
+    ..samples.small(),
+    table_rows: 20_000,
+    window: Window { opens: 0, length: 2500, rollback: 0 },
+    replicas: [
+      Replica { applies_per_second: 400, slowdowns: stalling },
+      Replica { applies_per_second: 1, slowdowns: stalling, ignore_lag: true },
+    ],
+  }
+
+  plan = Plan { batch: scenario.measured[0], sleep_ms: 0, pause_above: each(5, 300) }
+  nights = weather.draw(scenario, 1, 3)
+  rehearsal = rehearse(scenario, plan, nights)
+  expect rehearsal == plain.rehearse(scenario, plan, nights) and 512 < rehearsal.peak_lag < 2000
+}

@@ -16,6 +16,11 @@ pub spec data Case { scenario: Scenario, plan: Plan, night: Night, unit: Unit = 
 
 pub spec fn Case.replicas(self) -> Int { @scenario.replicas.size }
 
+// Whether a replica's lag counts.
+pub spec fn Case.is_unmarked(self, replica: Int) -> Bool {
+  0 <= replica < @replicas() and not @scenario.replicas[replica].ignore_lag
+}
+
 pub spec fn Case.deadline(self) -> Int { @scenario.window.length - @scenario.window.rollback }
 
 pub spec fn Case.batches_needed(self) -> Int {
@@ -61,11 +66,11 @@ pub spec fn Case.pace(self, t: Int) -> Int {
   )
 }
 
-// Whether some replica lacks log that's older than the plan allows.
+// Whether some unmarked replica lacks log that's older than the plan allows.
 pub spec fn Case.must_pause(self, t: Int) -> Bool {
   decreases (max(t, 0), 7, 0)
 
-  @applied(t) < @written(t - @plan.pause_above)
+  @applied_unmarked(t) < @written(t - @plan.pause_above)
 }
 
 // The cycles that a job with no end would have turned, in fixed point. A pause lets the cycle
@@ -154,17 +159,39 @@ pub spec fn Case.applied(self, t: Int) -> Int {
   @applied_by_first(@replicas(), t)
 }
 
-// The latest moment, up to `latest`, whose log every replica has applied by `t`.
+// The log that all the unmarked ones among the first `count` replicas have applied.
+pub spec fn Case.applied_unmarked_first(self, count: Int, t: Int) -> Int {
+  opaque
+
+  decreases (max(t, 0), 5, max(count, 0))
+  claim 0 <= result <= @written(t)
+
+  if count <= 0 { return @written(t) }
+  others = @applied_unmarked_first(count - 1, t)
+  if @is_unmarked(count - 1) { min(others, @applied_by(count - 1, t)) } else { others }
+}
+
+// The log that every unmarked replica has applied. Lag goes by this, and the disk by `applied`.
+pub spec fn Case.applied_unmarked(self, t: Int) -> Int {
+  opaque
+
+  decreases (max(t, 0), 6, 0)
+  claim 0 <= result <= @written(t)
+
+  @applied_unmarked_first(@replicas(), t)
+}
+
+// The latest moment, up to `latest`, whose log every unmarked replica has applied by `t`.
 pub spec fn Case.caught_up_to(self, t: Int, latest: Int) -> Int {
   opaque
 
   decreases max(latest + @scenario.backlog.lag, 0)
 
-  if latest <= -@scenario.backlog.lag or @written(latest) <= @applied(t) { return latest }
+  if latest <= -@scenario.backlog.lag or @written(latest) <= @applied_unmarked(t) { return latest }
   @caught_up_to(t, latest - 1)
 }
 
-// The age of the oldest change that some replica lacks.
+// The age of the oldest change that some unmarked replica lacks.
 pub spec fn Case.lag(self, t: Int) -> Int {
   opaque
   t - @caught_up_to(t, t)

@@ -91,3 +91,9 @@ test "a shorter watch leaves a night's slowdowns as they were" (seed: Int, watch
 
   expect changes[0] == changes[1]
 }
+
+test "a mark changes no server's slowdowns" (seed: Int) {
+  marked = samples.with_marks(samples.contested(seed), seed)
+  replicas = marked.replicas.map(replica => Replica { ..replica, ignore_lag: false })
+  expect draw(marked, seed, 2) == draw(Scenario { ..marked, replicas }, seed, 2)
+}

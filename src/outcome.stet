@@ -30,5 +30,5 @@ pub data Outcome {
   watched_until: Second,
 }
 
-// Many nights under one plan. `peak_lag` is the furthest that any replica fell behind in them.
+// Many nights under one plan. `peak_lag` is the furthest that any unmarked replica fell behind.
 pub data Rehearsal { outcomes: List<Outcome>, peak_lag: Lag }

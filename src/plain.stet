@@ -117,11 +117,20 @@ fn Run.applied_everywhere(self) -> Int {
   @followers.min_by(follower => follower.applied)?.applied else panic("there's always a replica")
 }
 
+fn Run.applied_unmarked(self) -> Int {
+  var least = @written[@written.size - 1]
+  for index, replica in @scenario.replicas {
+    if not replica.ignore_lag { least = min(least, @followers[index].applied) }
+  }
+
+  least
+}
+
 // The age of the oldest change that isn't `applied`, which is known to be at most `most`.
 fn lag_within(most: Lag, written: [Int], applied: Int, case: ProofOnly<Case>) -> Lag {
   spec end = written.size - 1 - case.scenario.backlog.lag
   proved require end >= 0 and has_written(case, written)
-  proved require applied == case.applied(end) and case.lag(end) <= most < written.size
+  proved require applied == case.applied_unmarked(end) and case.lag(end) <= most < written.size
   claim result == case.lag(end)
 
   var lag = most
@@ -163,7 +172,7 @@ fn Run.tick(edit self) {
 
   proof case.lag_grows_slowly(t)
   proof case.lag_is_over(t, 0)
-  @lag = lag_within(@lag + 1, @written, @applied_everywhere(), proof_only(case))
+  @lag = lag_within(@lag + 1, @written, @applied_unmarked(), proof_only(case))
   @peak_lag = max(@peak_lag, @lag)
 
   proof case.done_means_every_row(t + 1)

@@ -147,6 +147,57 @@ test "the lag that's given counts, even if it's gone in a second" {
   expect rows_by_second(scenario, flat_out, calm, 2) == [0, 20]
 }
 
+// The small night, with a marked replica that applies 100 of the 210 bytes that a second writes.
+fn with_reporting() -> Scenario {
+  reporting = Replica { applies_per_second: 100, slowdowns: stalling, ignore_lag: true }
+  replicas: List<Replica> = [reporting, Replica { applies_per_second: 9000, slowdowns: stalling }]
+  Scenario { ..samples.small(), replicas }
+}
+
+test "a marked replica causes no pause and no lag, but keeps the log and is waited for" {
+  // It's 5,500 bytes behind as the job ends. A stall adds 1,000, and then it gains 90 a second.
+  rehearsal =
+    rehearse(with_reporting(), Plan { ..flat_out, pause_above: 1 }, [slowed(:replica(0), 50, 150)])
+  expect rehearsal.peak_lag == 0
+  expect rehearsal.outcomes[0] is Outcome {
+    finished_at: some(50),
+    was_too_far_behind: false,
+    peak_log: 6510,
+    watched_until: 223,
+    ..,
+  }
+}
+
+test "an unmarked replica is held to the limit for as long as a marked one is waited for" {
+  night = Night {
+    changes: slowed(:replica(0), 50, 150).changes + slowed(:replica(1), 200, 216).changes,
+  }
+
+  expect outcome_of(with_reporting(), flat_out, night).was_too_far_behind
+  expect not outcome_of(
+    with_reporting(),
+    flat_out,
+    slowed(:replica(1), 200, 216),
+  ).was_too_far_behind
+}
+
+test "until the horizon, a marked replica changes neither the job nor the lag" (
+  seed: Int,
+  choice: u8,
+) {
+  without = Scenario { ..samples.contested(seed), longest_watch: 0 }
+  stuck = Replica { applies_per_second: 1, slowdowns: stalling, ignore_lag: true }
+  plans = settings.candidates(without)
+  plan = plans[choice % plans.size]
+  nights = weather.draw(without, seed, 1)
+  usual = rehearse(without, plan, nights)
+  marked = rehearse(Scenario { ..without, replicas: without.replicas + [stuck] }, plan, nights)
+  expect marked == Rehearsal {
+    outcomes: [Outcome { ..usual.outcomes[0], peak_log: marked.outcomes[0].peak_log }],
+    peak_lag: usual.peak_lag,
+  }
+}
+
 // Log that a replica has yet to apply, from the second that starts at `at`.
 type Waiting { at: Int, bytes: Int }
 
@@ -205,6 +256,7 @@ fn acted_out(scenario: Scenario, plan: Plan, night: Night, cycle_micros: Int) ->
       if log > 0 { queue.push_back(Waiting { at: now, bytes: log }) }
       peak_log = max(peak_log, queue.map(waiting => waiting.bytes).sum())
       apply_oldest(edit queue, scenario.replicas[r].speed(is_slowed[r]))
+      if scenario.replicas[r].ignore_lag { continue }
       if queue.first() is some(oldest) { lag = max(lag, now + 1 - oldest.at) }
     }
 
@@ -226,8 +278,10 @@ test "the plain run is what comes of acting the job out" (
   choice: u8,
   is_primary_slow: Bool,
   is_behind: Bool,
+  has_marks: Bool,
 ) {
-  caught_up = Scenario { ..samples.contested(seed), primary_slowdowns: samples.halving }
+  unmarked = Scenario { ..samples.contested(seed), primary_slowdowns: samples.halving }
+  caught_up = if has_marks { samples.with_marks(unmarked, seed) } else { unmarked }
   scenario = if is_behind { samples.behind(caught_up, seed) } else { caught_up }
   plans = settings.candidates(scenario)
   listed = plans[choice % plans.size]

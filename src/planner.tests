@@ -19,14 +19,12 @@ test "the command's search finds what rehearsing every plan on every night does"
   nights: Count,
   confidence: Confidence,
   is_behind: Bool,
+  has_marks: Bool,
 ) {
   set_time_limit(120s)
-  scenario = if is_behind {
-    samples.behind(with_two_sizes(seed), seed)
-  } else {
-    with_two_sizes(seed)
-  }
-
+  unmarked = with_two_sizes(seed)
+  caught_up = if has_marks { samples.with_marks(unmarked, seed) } else { unmarked }
+  scenario = if is_behind { samples.behind(caught_up, seed) } else { caught_up }
   all = weather.draw(scenario, seed, nights)
   expect decide(scenario, Request { nights, seed, confidence, interval: 7 }).search
     == search.plain_search(scenario, plans.candidates(scenario), all, confidence)

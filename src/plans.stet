@@ -4,8 +4,8 @@ import ./units { seconds_per_day }
 
 pub type SleepMs = Int where 0 <= it <= seconds_per_day * 1000
 
-// The job repeats one cycle: wait while any replica is more than `pause_above` behind, sleep, and
-// then rewrite a batch and commit it.
+// The job repeats one cycle: wait while any unmarked replica is more than `pause_above` behind,
+// sleep, and then rewrite a batch and commit it.
 pub data Plan { batch: Batch, sleep_ms: SleepMs, pause_above: PositiveSeconds }
 
 // Cycles are counted in fixed point, since a second may hold many of them or a part of one.

@@ -107,3 +107,22 @@ pub fn behind(scenario: Scenario, seed: Int) -> Scenario {
   rate = [1, scenario.replicas[0].applies_per_second][min(rng.below(4), 1)]
   Scenario { ..scenario, backlog: Backlog { lag, bytes: rng.between(1, lag * rate) } }
 }
+
+// The same night with the lag of some replicas ignored. A reporting replica joins them, which is
+// often the slowest, and may never catch up.
+pub fn with_marks(scenario: Scenario, seed: Int) -> Scenario {
+  var rng = random.stream(seed, 2), replicas = copy scenario.replicas
+  unmarked = rng.below(replicas.size)
+  for index, edit replica in replicas {
+    replica.ignore_lag = index != unmarked and rng.below(2) == 0
+  }
+
+  reporting = Replica {
+    applies_per_second: replicas[unmarked].applies_per_second * rng.between(10, 120) / 100,
+    slowdowns: replicas[unmarked].slowdowns,
+    ignore_lag: true,
+  }
+
+  replicas.insert(rng.below(replicas.size + 1), reporting)
+  Scenario { ..scenario, replicas }
+}

@@ -44,7 +44,8 @@ pub data Traffic { from: SecondOfDay, log_per_second: LogBytes }
 // How a server slows down at random. `gap` is the average time between slowdowns.
 pub data Slowdowns { gap: PositiveSeconds, longest: PositiveSeconds, speed: Percent }
 
-pub data Replica { applies_per_second: LogBytes, slowdowns: Slowdowns }
+// One that's marked `ignore_lag` may fall any distance behind. Its log still takes up space.
+pub data Replica { applies_per_second: LogBytes, slowdowns: Slowdowns, ignore_lag: Bool = false }
 
 // The log that no replica has applied as the window opens. It was written evenly, over `lag`.
 pub data Backlog { lag: Seconds = 0, bytes: Int = 0 }
@@ -86,7 +87,10 @@ pub data Scenario {
   backlog: Backlog = Backlog {},
 }
   where measured.size > 0 and traffic.size > 0 and replicas.size > 0,
+    replicas.any(replica => not replica.ignore_lag),
     every i in 1..traffic.size { traffic[i - 1].from < traffic[i].from }
+
+pub fn Scenario.has_marks(self) -> Bool { @replicas.any(replica => replica.ignore_lag) }
 
 // Every night is watched until this moment, and one whose backlog hasn't cleared goes on into
 // overtime. It may be after the window closes, since the last batch can put a replica too far
@@ -101,10 +105,12 @@ pub fn Scenario.horizon(self) -> Second {
 // The backlog and the first second's traffic fill the disk, whatever the plan.
 pub fn Scenario.starts_full(self) -> Bool { @backlog.bytes + @traffic_at(0) >= @log_space }
 
-// Whatever the plan, a replica is too far behind already, or can't apply the backlog before it is.
+// Whatever the plan, an unmarked replica is too far behind already, or can't apply the backlog
+// before it is.
 pub fn Scenario.starts_too_far_behind(self) -> Bool {
-  @backlog.lag > @max_lag
-    or @replicas.any(replica => replica.applies_per_second * @max_lag < @backlog.bytes)
+  @backlog.lag > @max_lag or @replicas.any(replica => {
+    not replica.ignore_lag and replica.applies_per_second * @max_lag < @backlog.bytes
+  })
 }
 
 // The seconds since an entry's time of day last came round, at this many seconds after a midnight.

@@ -38,3 +38,15 @@ test "a backlog was written evenly, with each total rounded up to a byte" {
   expect Backlog { lag: 86_400, bytes: 86_400 * max_log_bytes }.written_by(-1)
     == 86_399 * max_log_bytes
 }
+
+test "a backlog that only a marked replica is too slow for doesn't spoil the night" {
+  ignore_lag = each(true, false)
+  slow = Replica { applies_per_second: 1, slowdowns: samples.halving, ignore_lag }
+  scenario = Scenario {
+    ..samples.small(),
+    replicas: samples.small().replicas + [slow],
+    backlog: Backlog { lag: 5, bytes: 500 },
+  }
+
+  expect scenario.starts_too_far_behind() == not ignore_lag
+}
