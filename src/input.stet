@@ -25,7 +25,12 @@ data WindowEntry { opens: ClockTime, length: PositiveTime, rollback: Time }
 data BatchEntry { rows: BatchRows, time: BatchTime, log: PositiveLog }
 data TrafficEntry { from: ClockTime, log_per_second: Log }
 data SlowdownsEntry { gap: PositiveTime, longest: PositiveTime, speed_percent: Percent }
-data ReplicaEntry { applies_per_second: PositiveLog, slowdowns: SlowdownsEntry? }
+
+data ReplicaEntry {
+  applies_per_second: PositiveLog,
+  slowdowns: SlowdownsEntry?,
+  ignore_lag: Bool = false,
+}
 
 type Batches = List<BatchEntry>
   where it.size > 0, "must not be empty",
@@ -35,7 +40,9 @@ type TrafficEntries = List<TrafficEntry>
   where it.size > 0, "must not be empty",
     Set.of(it.map(entry => second_of_day(entry.from))).size == it.size, "must not repeat a time"
 
-type Replicas = List<ReplicaEntry> where it.size > 0, "must not be empty"
+type Replicas = List<ReplicaEntry>
+  where it.size > 0, "must not be empty",
+    it.any(replica => not replica.ignore_lag), "must not all have ignore_lag"
 
 data File {
   table_rows: TableRows,
@@ -95,6 +102,7 @@ pub fn parse(source: [u8]) -> Scenario {
     replicas: file.replicas.map(entry => Replica {
       applies_per_second: entry.applies_per_second.bytes,
       slowdowns: slowdowns(entry.slowdowns),
+      ignore_lag: entry.ignore_lag,
     }),
     longest_watch: seconds_per_day,
   }

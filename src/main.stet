@@ -25,8 +25,8 @@ data Options {
   seed: Int = 1,                               // chooses the random slowdowns
   at: ClockTime?,                              // plan again from this time of night, with --done
   done: Rows?,                                 // the rows that are finished by then
-  lag: PositiveTime?,                          // the worst replica's lag by then, with --waiting
-  waiting: Amount?,                            // the log that it has yet to apply
+  lag: PositiveTime?,                          // the worst lag that isn't ignored, with --waiting
+  waiting: Amount?,                            // the most log that a replica has yet to apply
   batch: Int?,                                 // try your own batch size, with --sleep and --pause
   sleep: SleepTime?,                           // your sleep before each batch
   pause: PositiveTime?,                        // the lag above which you pause

@@ -697,3 +697,227 @@ test "I'm not told to abandon a job that only my own settings finish" with scena
     expect ran.exit_code == 1 and ran.stdout.contains("Pause the job,")
   })
 }
+
+// Ten minutes from 01:00, whose only traffic is 96MB in the second from 01:07. Each replica is its
+// speed, and the JSON of its `ignore_lag` if it has one.
+fn with_replicas(replicas: [(Str, Str?)]) -> Text {
+  never_slower = `{ "gap": "1h", "longest": "1m", "speed_percent": 100 }`
+  entries = replicas.map(((speed, given)) => {
+    mark = if given is some(value) { ", \"ignore_lag\": {value}" } else { "" }
+    "\{ \"applies_per_second\": \"{speed}\", \"slowdowns\": {never_slower}{mark} }"
+  })
+
+  """
+    \{
+      "table_rows": 600000,
+      "window": \{ "opens": "01:00", "length": "10m", "rollback": "2m" },
+      "batches": [
+        \{ "rows": 10000, "time": "1s", "log": "2MB" },
+        \{ "rows": 20000, "time": "2s", "log": "3600kB" }
+      ],
+      "traffic": [
+        \{ "from": "01:07", "log_per_second": "96MB" },
+        \{ "from": "01:07:01", "log_per_second": "0" }
+      ],
+      "log_space": "50GB",
+      "max_lag": "15s",
+      "primary_slowdowns": {never_slower},
+      "replicas": [{entries.join(", ")}]
+    }
+    """
+}
+
+test "the job doesn't pause for a marked replica, and its lag isn't counted" with scenarios {
+  input = with_replicas([("40MB", none), ("1MB", "true")])
+  stdout = """
+    Rehearsed 60 plans on 2 nights, from seed 1.
+    Lag is ignored on replica 2.
+
+    Recommended settings
+      Batch size  10,000 rows
+      Sleep       none
+      Pause       while any other replica is more than 1s behind
+
+    They went well on 2 of 2 nights. At worst:
+      Finish      01:01, for a deadline of 01:08
+      Lag         2s, for a limit of 15s
+      Log         96.0MB, in a space of 50.0GB
+
+    Checkpoints, in rows finished since 01:00
+     Time  Elapsed  Expected  Slowest night  Abandon below
+    01:02       2m   600,000        600,000              -
+    01:04       4m   600,000        600,000              -
+    01:06       6m   600,000        600,000              -
+    01:08       8m   600,000        600,000        600,000
+
+    Abandon the job at 01:08, 8m in, if it hasn't finished.
+    That leaves 2m to roll back before the window closes at 01:10.
+
+    Each batch size at its best: counts of nights, and then the worst figures
+     Batch  Sleep  Pause  Good  Late  Behind  Disk full  Finish  Lag     Log
+    10,000    0ms     1s     2     0       0          0   01:01   2s  96.0MB
+    20,000    0ms     1s     2     0       0          0   01:01   2s  96.0MB
+
+    """
+
+  with_tool(() => {
+    expect run_command("- --nights 2 --every 2m", input: input) == CommandResult { stdout }
+  })
+}
+
+test "a replica whose mark is false is held to the limit" with scenarios {
+  input = with_replicas([("40MB", none), ("1MB", "false")])
+  stdout = """
+    Rehearsed 60 plans on 2 nights, from seed 1.
+
+    No plan is recommended. Each one filled the log disk on some night, or finished in time
+    with no replica too far behind on fewer than 99% of nights.
+
+    Each batch size at its best: counts of nights, and then the worst figures
+     Batch  Sleep  Pause  Good  Late  Behind  Disk full    Finish    Lag     Log
+    10,000    0ms    15s     0     0       2          0  01:01:31  1m35s  96.0MB
+    20,000    0ms    15s     0     0       2          0  01:01:30  1m35s  96.0MB
+
+    """
+
+  with_tool(() => {
+    expect run_command("- --nights 2 --every 2m", input: input)
+      == CommandResult { exit_code: 1, stdout }
+  })
+}
+
+test "the job still pauses for an unmarked replica, between two marked ones" with scenarios {
+  input = with_replicas([("40MB", "true"), ("1200kB", none), ("60MB", "true")])
+    .replace("600000", "3000000")
+    .replace("96MB", "0")
+  stdout = """
+    Rehearsed 36 plans on 2 nights, from seed 1.
+    Lag is ignored on replicas 1 and 3.
+
+    Recommended settings
+      Batch size  20,000 rows
+      Sleep       720ms before each batch
+      Pause       while any other replica is more than 5s behind
+
+    They went well on 2 of 2 nights. At worst:
+      Finish      01:07:26, for a deadline of 01:08
+      Lag         6s, for a limit of 15s
+      Log         8.4MB, in a space of 50.0GB
+
+    Checkpoints, in rows finished since 01:00
+     Time  Elapsed   Expected  Slowest night  Abandon below
+    01:03       3m  1,220,000      1,220,000      1,000,000
+    01:06       6m  2,420,000      2,420,000      2,200,000
+    01:08       8m  3,000,000      3,000,000      3,000,000
+
+    Abandon the job at 01:08, 8m in, if it hasn't finished.
+    That leaves 2m to roll back before the window closes at 01:10.
+
+    Each batch size at its best: counts of nights, and then the worst figures
+     Batch  Sleep  Pause  Good  Late  Behind  Disk full    Finish  Lag    Log
+    10,000  440ms     5s     0     2       0          0      late   7s  8.8MB
+    20,000  720ms     5s     2     0       0          0  01:07:26   6s  8.4MB
+
+    """
+
+  with_tool(() => {
+    expect run_command("- --nights 2 --every 3m", input: input) == CommandResult { stdout }
+  })
+}
+
+test "the one unmarked replica can still rule out every plan" with scenarios {
+  input = with_replicas([("1MB", "true"), ("4MB", none), ("2MB", "true"), ("1500kB", "true")])
+  stdout = """
+    Rehearsed 60 plans on 2 nights, from seed 1.
+    Lag is ignored on replicas 1, 3 and 4.
+
+    No plan is recommended. Each one filled the log disk on some night, or finished in time
+    with no replica too far behind on fewer than 99% of nights.
+
+    Each batch size at its best: counts of nights, and then the worst figures
+     Batch  Sleep  Pause  Good  Late  Behind  Disk full  Finish  Lag     Log
+    10,000    0ms     1s     0     0       2          0   01:01  23s  96.0MB
+    20,000    0ms     1s     0     0       2          0   01:01  23s  96.0MB
+
+    """
+
+  with_tool(() => {
+    expect run_command("- --nights 2 --every 2m", input: input)
+      == CommandResult { exit_code: 1, stdout }
+  })
+}
+
+test "a mark goes for my own settings too, during the night" with scenarios {
+  input = with_replicas([("40MB", none), ("1MB", "true")])
+  args = "- --nights 2 --every 2m --at 01:03 --done 200000 --lag 10s --waiting 30MB"
+    + " --batch 10000 --sleep 1000ms --pause 5s"
+  stdout = """
+    Rehearsed 60 plans on 2 nights, from seed 1.
+    From 01:03, 3m in, with 200,000 rows finished and 400,000 left.
+    Replicas are 10s behind, with 30.0MB waiting.
+    Lag is ignored on replica 2.
+
+    Your settings are safe, so keep them.
+
+    Recommended settings
+      Batch size  10,000 rows
+      Sleep       1000ms before each batch
+      Pause       while any other replica is more than 5s behind
+
+    They went well on 2 of 2 nights. At worst:
+      Finish      01:04:21, for a deadline of 01:08
+      Lag         10s, for a limit of 15s
+      Log         96.0MB, in a space of 50.0GB
+
+    Checkpoints, in rows finished since 01:00
+     Time  Elapsed  Expected  Slowest night  Abandon below
+    01:04       4m   490,000        490,000              -
+    01:06       6m   600,000        600,000              -
+    01:08       8m   600,000        600,000        600,000
+
+    Abandon the job at 01:08, 8m in, if it hasn't finished.
+    That leaves 2m to roll back before the window closes at 01:10.
+
+    Each batch size at its best: counts of nights, and then the worst figures
+     Batch  Sleep  Pause  Good  Late  Behind  Disk full    Finish  Lag     Log
+    10,000    0ms    15s     2     0       0          0  01:03:40  10s  96.0MB
+    20,000    0ms    15s     2     0       0          0  01:03:40  10s  96.0MB
+
+    """
+
+  with_tool(() => {
+    expect run_command(args, input: input) == CommandResult { stdout }
+  })
+}
+
+test "a marked replica's log can fill the disk, even after the window has closed" with scenarios {
+  // At 100kB a second, it has 48MB of my settings' log and the burst's 96MB left as the window
+  // closes. Five minutes later it has 114MB, and then a second brings 100MB more.
+  input = with_replicas([("40MB", none), ("100kB", "true")])
+    .replace(`"traffic": [`, `"traffic": [{ "from": "01:15", "log_per_second": "100MB" },`)
+    .replace(`"traffic": [`, `"traffic": [{ "from": "01:15:01", "log_per_second": "0" },`)
+  args = "- --nights 1 --batch 20000 --sleep 0ms --pause 1s"
+  with_tool(() => {
+    full = run_command(args, input: input.replace("50GB", "200MB"))
+    expect full.exit_code == 1 and full.stdout.contains("No plan is recommended.")
+    expect full.stdout.lines()[5]
+      == "20,000    0ms     1s     1     0       0          1   01:01   2s  214.1MB"
+    expect run_command(args, input: input.replace("50GB", "215MB")).stdout.contains("keep them.")
+  })
+}
+
+test "marking every replica, or mistyping a mark, is refused by name" with scenarios {
+  with_tool(() => {
+    for input in [
+      with_replicas([("40MB", "true"), ("1MB", "true")]),
+      with_replicas([("40MB", "true")]),
+      with_replicas([("40MB", none), ("1MB", `"yes"`)]),
+      with_replicas([("40MB", none), ("1MB", `"true"`)]),
+      with_replicas([("40MB", none), ("1MB", "1")]),
+      with_replicas([("40MB", none), ("1MB", "null")]),
+    ] {
+      ran = run_command("-", input: input)
+      expect ran.exit_code == 2 and ran.stdout == "" and ran.stderr.contains("ignore_lag")
+    }
+  })
+}

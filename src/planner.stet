@@ -232,7 +232,7 @@ fn Findings.heading(self, scenario: Scenario, rest: Scenario, request: Request) 
   }
 
   opinion = if @own is some(own) { "\n{report.opinion(rest, own, request.confidence)}" } else { "" }
-  report.heading(@plans, request.nights, request.seed) + position + opinion
+  report.heading(@plans, request.nights, request.seed) + position + report.marks(scenario) + opinion
 }
 
 fn Findings.text(self, scenario: Scenario, rest: Scenario, request: Request) -> Text {

@@ -40,10 +40,23 @@ pub fn position(scenario: Scenario, standing: Standing) -> Text {
     """
 }
 
+// The line that names the marked replicas, if there are any.
+pub fn marks(scenario: Scenario) -> Text {
+  var numbers = List<Text>()
+  for index, replica in scenario.replicas {
+    if replica.ignore_lag { numbers.push("{index + 1}") }
+  }
+
+  last = numbers.pop() else return ""
+  if numbers.is_empty() { return "Lag is ignored on replica {last}.\n" }
+  "Lag is ignored on replicas {numbers.join(", ")} and {last}.\n"
+}
+
 pub fn recommendation(scenario: Scenario, best: Verdict) -> Text {
   plan = best.plan
   nights = best.nights.with_noun("night", "nights")
   sleep = if plan.sleep_ms == 0 { "none" } else { "{plan.sleep_ms}ms before each batch" }
+  replica = if scenario.has_marks() { "other replica" } else { "replica" }
   finish = if best.late == 0 {
     latest_finish(scenario, best)
   } else {
@@ -54,7 +67,7 @@ pub fn recommendation(scenario: Scenario, best: Verdict) -> Text {
     Recommended settings
       Batch size  {plan.batch.rows.with_noun("row", "rows")}
       Sleep       {sleep}
-      Pause       while any replica is more than {seconds_text(plan.pause_above)} behind
+      Pause       while any {replica} is more than {seconds_text(plan.pause_above)} behind
 
     They went well on {best.good.with_commas()} of {nights}. At worst:
       Finish      {finish}, for a deadline of {clock_at(scenario, scenario.window.deadline())}
