@@ -281,7 +281,7 @@ fn ring_size(needed: Size) -> Size {
 // Notes the lag at `now`, which is a second after it was last noted.
 inline fn Lanes.note_lag(edit self, reach: Row<W>, now: Size, max_lag: Size) {
   proved require @has_history(now)
-    and @view().has_reach(now, reach)
+    and @view().has_unmarked_reach(now, reach)
     and @peak_lag < @history.size - 1
   proved require now >= 1 and @has_lag(now - 1) and max_lag == @setting.scenario.max_lag
   claim @has_lag(now) and old @peak_lag <= @peak_lag <= old @peak_lag + 1
@@ -349,7 +349,7 @@ inline fn Lanes.where_uncleared(self, row: Row<W>, others: Row<W>) -> Row<W> {
 inline fn Lanes.count_overtime(edit self, peak_log: Row<W>, reach: Row<W>, now: Size) {
   proved require now > @setting.scenario.horizon() and @setting.has_counted(now - 1, @counted)
   proved require @setting.has_peak_log(now, peak_log) and @setting.has_clearings(now, @cleared_at)
-  proved require @has_history(now) and @view().has_reach(now, reach) and @has_lag(now)
+  proved require @has_history(now) and @view().has_unmarked_reach(now, reach) and @has_lag(now)
   proved require @counted.lag <= @peak_lag < @history.size
   claim @setting.has_counted(now, @counted) and @counted.lag <= @peak_lag
 
@@ -427,7 +427,7 @@ inline fn Lanes.work(
   can_linger: Bool,
 ) -> Row<W> {
   proved require @setting.has_phase(second, phase) and job.suits(@setting, second, can_linger)
-  proved require @has_history(second) and @view().has_reach(second, reach)
+  proved require @has_history(second) and @view().has_unmarked_reach(second, reach)
   proved require job.pause_above < @history.size
   proved require every k in 0..width {
     0 <= total[k].as_int() and total[k].as_int() + @setting.lane(k).cycle_log(second) <= W.most
@@ -511,15 +511,31 @@ inline fn Lanes.unmarked_reach<W, held>(
   flow: Flow<W, held>,
   marks: [Bool],
   has_marks: Bool,
+  now: Size,
 ) -> Row<W> {
-  if not has_marks { return flow.reach }
+  proved require @has_flow(now, flow) and @setting.has_marks(marks, has_marks)
+  claim @view().has_unmarked_reach(now, result)
+
+  if not has_marks {
+    prove every k in 0..width {
+      @setting.lane(k).applied_unmarked(now) == @setting.lane(k).applied(now)
+    } by {
+      @setting.lane(k).counts_every_replica(now)
+    }
+
+    return flow.reach
+  }
 
   var lowest = copy flow.written
   for r in 0..held {
+    invariant @view().has_first_unmarked(r, now, lowest)
+
     if not marks[r] { lowest = least(lowest, flow.applied[r]) }
   }
 
   for r in held..@applied.size {
+    invariant @view().has_first_unmarked(r, now, lowest)
+
     if not marks[r] { lowest = least(lowest, @applied[r]) }
   }
 
@@ -691,6 +707,7 @@ inline fn Lanes.run_quickly<W, held>(
   can_linger: Bool,
 ) {
   proved require @can_run(spell, stretch, can_linger) and not stretch.may_stop
+  proved require @setting.has_marks(marks, has_marks)
   proved require @has_flow(spell.from, flow) and @setting.has_phase(spell.from, phase)
   claim @has_flow(spell.until, flow) and @setting.has_phase(spell.until, phase)
   claim @history.size == old @history.size
@@ -698,7 +715,7 @@ inline fn Lanes.run_quickly<W, held>(
   for second in spell.from..spell.until {
     invariant @has_flow(second, flow) and @setting.has_phase(second, phase)
 
-    reach = @unmarked_reach(flow, marks, has_marks)
+    reach = @unmarked_reach(flow, marks, has_marks, second)
     total = @write_freely(edit phase, flow.written, reach, spell.job, stretch, second, can_linger)
     @replicate(edit flow, spell.speeds, total, second)
   }
@@ -713,6 +730,7 @@ inline fn Lanes.run_carefully<W, held>(
   rules: Rules<W>,
 ) {
   proved require @can_run(spell, stretch, true) and rules.max_lag == @setting.scenario.max_lag
+  proved require @setting.has_marks(rules.marks, rules.has_marks)
   proved require @has_flow(spell.from, flow) and @setting.has_phase(spell.from, phase)
   proved require @has_job(spell.from, stretch) and @watches(spell.from, stretch, rules)
   claim @has_flow(spell.until, flow) and @setting.has_phase(spell.until, phase)
@@ -720,15 +738,16 @@ inline fn Lanes.run_carefully<W, held>(
   claim @history.size == old @history.size
 
   (max_lag, watches_lag, has_marks) = (rules.max_lag, rules.watches_lag, rules.has_marks)
-  var reach = @unmarked_reach(flow, rules.marks, has_marks)
+  var reach = @unmarked_reach(flow, rules.marks, has_marks, spell.from)
   for second in spell.from..spell.until {
     invariant @has_flow(second, flow) and @setting.has_phase(second, phase)
+    invariant @view().has_unmarked_reach(second, reach)
 
     proof stretch.tells_stopping(@view(), second, @allowance)
     if watches_lag { @note_clearing(flow.written, flow.reach, second) }
     total = @write_carefully(edit phase, flow.written, reach, spell.job, stretch, second)
     @replicate(edit flow, spell.speeds, total, second)
-    reach = @unmarked_reach(flow, rules.marks, has_marks)
+    reach = @unmarked_reach(flow, rules.marks, has_marks, second + 1)
     if watches_lag {
       @note_lag(reach, second + 1, max_lag)
       if stretch.is_overtime { @count_overtime(flow.peak_log, reach, second + 1) }
@@ -739,7 +758,7 @@ inline fn Lanes.run_carefully<W, held>(
 // Lag only matters if it's over the limit or sets a record. It can't do either by `until`, if the
 // log that would be that old by then is applied already.
 inline fn Lanes.lag_may_matter(self, reach: Row<W>, now: Size, until: Size, max_lag: Size) -> Bool {
-  proved require @has_history(now) and @view().has_reach(now, reach) and @has_lag(now)
+  proved require @has_history(now) and @view().has_unmarked_reach(now, reach) and @has_lag(now)
   proved require @peak_lag < @history.size and now <= until and max_lag == @setting.scenario.max_lag
   claim result or @has_lag(until)
 
@@ -792,7 +811,7 @@ simd fn Lanes.run<W, held>(edit self, rules: Rules<W>, group: Group, stretch: St
 
     proof holds_steady(@setting, rules, @speeds, cursor, spell.job, now, spell.until)
     proof stretch.starts_later(@view(), @now, now)
-    reach = @unmarked_reach(flow, rules.marks, rules.has_marks)
+    reach = @unmarked_reach(flow, rules.marks, rules.has_marks, now)
     if stretch.may_stop
         or (rules.watches_lag and @lag_may_matter(reach, now, spell.until, max_lag)) {
       @run_carefully(edit flow, edit phase, spell, stretch, rules)

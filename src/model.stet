@@ -361,12 +361,40 @@ pub proof fn Case.peak_log_is_true(self, end: Int) {
   if end > 1 { @peak_log_is_true(end - 1) }
 }
 
-// The peak of lag passes a limit just when some replica ever lacked log that was that old.
+// Whether a replica lacks log at `t` that's more than `age` old.
+pub spec fn Case.is_behind(self, replica: Int, t: Int, age: Int) -> Bool {
+  @applied_by(replica, t) < @written(t - age)
+}
+
+// The job pauses just when an unmarked replica is further behind than the plan allows.
+pub proof fn Case.pauses_for_unmarked(self, t: Int) {
+  claim @must_pause(t) == any r in 0..@replicas() {
+    not @scenario.replicas[r].ignore_lag and @is_behind(r, t, @plan.pause_above)
+  }
+
+  @unmarked_is_least(t)
+}
+
+// The peak of lag passes a limit just when an unmarked replica ever lacked log that was that old.
 pub proof fn Case.peak_lag_is_true(self, end: Int, limit: Int) {
   require end >= 0, limit >= 0
   decreases end
-  claim (@peak_lag(end) > limit) == any t in 0..=end { @applied(t) < @written(t - limit) }
+  claim (@peak_lag(end) > limit) == any t in 0..=end {
+    any r in 0..@replicas() {
+      not @scenario.replicas[r].ignore_lag and @is_behind(r, t, limit)
+    }
+  }
 
+  @unmarked_is_least(end)
   @lag_is_over(end, limit)
   if end > 0 { @peak_lag_is_true(end - 1, limit) }
+}
+
+// With no mark, lag goes by the slowest of all the replicas.
+pub proof fn Case.counts_every_replica(self, t: Int) {
+  require every replica in @scenario.replicas { not replica.ignore_lag }
+  claim @applied_unmarked(t) == @applied(t)
+
+  @applied_is_least(t)
+  @unmarked_is_least(t)
 }

@@ -31,6 +31,7 @@ pub type Run {
 pub fn Run.new(scenario: Scenario, plan: Plan, night: Night) -> Run {
   claim result.case() == Case { scenario, plan, night } and result.now == 0 and result.is_true()
 
+  proof Case { scenario, plan, night }.opens_at_rest()
   backlog = scenario.backlog
   Run {
     scenario,
@@ -118,8 +119,15 @@ fn Run.applied_everywhere(self) -> Int {
 }
 
 fn Run.applied_unmarked(self) -> Int {
+  spec case = @case()
+  proved require @followers.size == case.replicas() and @written.last() == case.written(@now)
+  proved require every r in 0..@followers.size { @followers[r].applied == case.applied_by(r, @now) }
+  claim result == case.applied_unmarked(@now)
+
   var least = @written[@written.size - 1]
   for index, replica in @scenario.replicas {
+    invariant least == case.applied_unmarked_first(index, @now)
+
     if not replica.ignore_lag { least = min(least, @followers[index].applied) }
   }
 

@@ -251,7 +251,7 @@ proof fn stays_harmless(case: Case, from: Int, traffic: Int, backlog: Int, lag: 
       waits_no_longer(case, replica, traffic, from, to - 1, 0)
     }
 
-    case.applied_is_least(to)
+    case.unmarked_is_least(to)
     case.applied_is_least(to - 1)
     case.lag_is_over(to, lag)
     case.job_is_over(from, to - 1)

@@ -60,6 +60,26 @@ spec fn View.has_reach<W: Word>(self, t: Int, row: Row<W>) -> Bool {
   }
 }
 
+spec fn View.has_unmarked_reach<W: Word>(self, t: Int, row: Row<W>) -> Bool {
+  every k in 0..width {
+    case = @setting.lane(k)
+    min(row[k].as_int() + @base(k), case.written(t)) == case.applied_unmarked(t)
+  }
+}
+
+spec fn View.has_first_unmarked<W: Word>(self, count: Int, t: Int, row: Row<W>) -> Bool {
+  every k in 0..width {
+    row[k].as_int() + @base(k) == @setting.lane(k).applied_unmarked_first(count, t)
+  }
+}
+
+// These are the scenario's marks, and it has none unless `has_marks`.
+pub spec fn Setting.has_marks(self, marks: [Bool], has_marks: Bool) -> Bool {
+  marks.size == @scenario.replicas.size and every r in 0..marks.size {
+    marks[r] == @scenario.replicas[r].ignore_lag and (has_marks or not marks[r])
+  }
+}
+
 // The log at `t` fits in a word, even with a replica's speed on top.
 pub spec fn View.has_room<W: Word>(self, t: Int) -> Bool {
   @setting.headroom >= 0 and every k in 0..width {
@@ -105,8 +125,10 @@ proof fn View.moves_forward(self, t: Int) {
   require @origin <= t
   claim every k in 0..width {
     case = @setting.lane(k)
-    @base(k) <= case.applied(t) and case.written(t) <= case.written(t + 1)
+    @base(k) <= case.applied(t) <= case.applied_unmarked(t)
+      and case.written(t) <= case.written(t + 1)
   } by {
+    @setting.lane(k).unmarked_is_least(t)
     @setting.lane(k).applies_forward(@origin, t)
     @setting.lane(k).writes_forward(t, t + 1)
   }
@@ -176,11 +198,12 @@ pub proof fn writes_slot<W: Word>(history: [Row<W>], second: Int, row: Row<W>) {
   }
 }
 
-// A row gives what was written by `second`, as far as that's not applied everywhere by `t`.
+// A row gives what was written by `second`, as far as an unmarked replica still lacks that at `t`.
 pub spec fn View.recalls<W: Word>(self, t: Int, second: Int, row: Row<W>) -> Bool {
   every k in 0..width {
     case = @setting.lane(k)
-    max(row[k].as_int() + @base(k), case.applied(t)) == max(case.written(second), case.applied(t))
+    applied = case.applied_unmarked(t)
+    max(row[k].as_int() + @base(k), applied) == max(case.written(second), applied)
   }
 }
 
@@ -238,14 +261,14 @@ proof fn reads_lag<W: Word>(
   reach: Row<W>,
   seconds: Int,
 ) {
-  require view.has_history(t, history, zeroed_until), view.has_reach(t, reach)
+  require view.has_history(t, history, zeroed_until), view.has_unmarked_reach(t, reach)
   require 0 <= seconds < history.size
 
   slot = (t - seconds) & (history.size - 1)
   claim 0 <= slot < history.size
   claim every k in 0..width {
     case = view.setting.lane(k)
-    (reach[k] < history[slot][k]) == (case.applied(t) < case.written(t - seconds))
+    (reach[k] < history[slot][k]) == (case.applied_unmarked(t) < case.written(t - seconds))
       and (reach[k] < history[slot][k]) == (case.lag(t) > seconds)
   } by {
     view.setting.lane(k).lag_is_over(t, seconds)
@@ -267,9 +290,9 @@ proof fn records_second<W: Word>(
 
   writes_slot(history, t + 1, total)
   prove every k in 0..width {
-    view.setting.lane(k).applied(t) <= view.setting.lane(k).applied(t + 1)
+    view.setting.lane(k).applied_unmarked(t) <= view.setting.lane(k).applied_unmarked(t + 1)
   } by {
-    view.setting.lane(k).applies_forward(t, t + 1)
+    view.setting.lane(k).unmarked_go_forward(t, t + 1)
   }
 }
 
@@ -318,6 +341,11 @@ proof fn rebases_second<W: Word>(
   claim is_rebased_until(view, t, history.with_item_at(slot, row), zeroed_after, second + 1)
 
   writes_slot(history, second, row)
+  prove every k in 0..width {
+    view.setting.lane(k).applied(t) <= view.setting.lane(k).applied_unmarked(t)
+  } by {
+    view.setting.lane(k).unmarked_is_least(t)
+  }
 }
 
 // ---- Lag
@@ -334,14 +362,14 @@ proof fn Setting.lag_goes_on(self, t: Int) {
 }
 
 proof fn lag_stays_low(case: Case, from: Int, to: Int, limit: Int) {
-  require 0 <= from <= to, limit >= 0, case.applied(from) >= case.written(to - limit)
+  require 0 <= from <= to, limit >= 0, case.applied_unmarked(from) >= case.written(to - limit)
   decreases to - from
   claim case.peak_lag(from) <= case.peak_lag(to) <= max(case.peak_lag(from), limit)
 
   if from < to {
     case.writes_forward(to - 1 - limit, to - limit)
     lag_stays_low(case, from, to - 1, limit)
-    case.applies_forward(from, to)
+    case.unmarked_go_forward(from, to)
     case.lag_is_over(to, limit)
   }
 }
@@ -487,6 +515,7 @@ pub spec fn Rules.suit(self, setting: Setting) -> Bool {
       and @pause_above == setting.plan.pause_above
       and @max_lag == setting.scenario.max_lag
       and @speeds.size == first_replica + setting.scenario.replicas.size
+      and setting.has_marks(@marks, @has_marks)
       and setting.fits<W>()
   }
 
@@ -500,6 +529,7 @@ pub spec fn Rules.suit(self, setting: Setting) -> Bool {
     and @pause_above == setting.plan.pause_above
     and @max_lag == setting.scenario.max_lag
     and @has_speeds(setting)
+    and setting.has_marks(@marks, @has_marks)
     and setting.fits<W>()
 }
 
@@ -769,7 +799,7 @@ spec fn Lanes.can_write(
     and t < stretch.to
     and @setting.has_phase(t, phase)
     and @view().has_written(t, written)
-    and @view().has_reach(t, reach)
+    and @view().has_unmarked_reach(t, reach)
     and @has_history(t)
     and job.suits(@setting, t, can_linger)
     and job.pause_above < @history.size
@@ -821,16 +851,16 @@ pub spec fn Lanes.is_ready(self, rules: Rules<W>, group: Group, stretch: Stretch
     and @watches(@now, stretch, rules)
 }
 
-// A row of zeros will do for a second that every replica has applied.
+// A row of zeros will do for a second that every unmarked replica has applied.
 proof fn recalls_old_second<W: Word>(view: View, t: Int, size: Int, second: Int) {
   require 0 <= view.origin <= t, 0 <= size, second <= t - size
   require every k in 0..width { view.setting.lane(k).peak_lag(t) <= size }
   claim every k in 0..width {
     case = view.setting.lane(k)
-    view.base(k) <= case.applied(t) and case.written(second) <= case.applied(t)
+    view.base(k) <= case.applied_unmarked(t) and case.written(second) <= case.applied_unmarked(t)
   } by {
     case = view.setting.lane(k)
-    case.applies_forward(view.origin, t)
+    case.unmarked_go_forward(view.origin, t)
     case.lag_is_over(t, t - second)
   }
 }

@@ -21,6 +21,9 @@ pub proof fn Case.starts(self, t: Int) {
   require t <= 0
   claim @turned(t) == 0 and @batches(t) == 0 and @job_log(t) == 0
   claim @written(t) == @scenario.backlog.share(t) and @applied(t) == 0 and @peak_log(t) == 0
+  claim @applied_unmarked(t) == 0
+
+  @unmarked_is_least(t)
 }
 
 proof fn Case.first_are_least(self, count: Int, t: Int) {
@@ -34,6 +37,26 @@ pub proof fn Case.applied_is_least(self, t: Int) {
   claim any replica in 0..@replicas() { @applied(t) == @applied_by(replica, t) }
 
   @first_are_least(@replicas(), t)
+}
+
+proof fn Case.first_unmarked_are_least(self, count: Int, t: Int) {
+  decreases max(count, 0)
+
+  least = @applied_unmarked_first(count, t)
+  claim every r in 0..count { not @is_unmarked(r) or least <= @applied_by(r, t) }
+  claim least == @written(t) or any r in 0..count { @is_unmarked(r) and least == @applied_by(r, t) }
+
+  if count > 0 { @first_unmarked_are_least(count - 1, t) }
+}
+
+pub proof fn Case.unmarked_is_least(self, t: Int) {
+  least = @applied_unmarked(t)
+  claim every r in 0..@replicas() { not @is_unmarked(r) or least <= @applied_by(r, t) }
+  claim any r in 0..@replicas() { @is_unmarked(r) and least == @applied_by(r, t) }
+  claim @applied(t) <= least
+
+  @first_unmarked_are_least(@replicas(), t)
+  @applied_is_least(t)
 }
 
 proof fn Case.turns_forward(self, from: Int, to: Int) {
@@ -75,6 +98,17 @@ pub proof fn Case.applies_forward(self, from: Int, to: Int) {
   }
 }
 
+pub proof fn Case.unmarked_go_forward(self, from: Int, to: Int) {
+  require from <= to
+  claim @applied(from) <= @applied_unmarked(from) <= @applied_unmarked(to)
+
+  @unmarked_is_least(from)
+  @unmarked_is_least(to)
+  prove every r in 0..@replicas() { @applied_by(r, from) <= @applied_by(r, to) } by {
+    @replica_goes_forward(r, from, to)
+  }
+}
+
 proof fn Case.caught_up_is_latest(self, t: Int, latest: Int, moment: Int) {
   first = -@scenario.backlog.lag
 
@@ -82,17 +116,17 @@ proof fn Case.caught_up_is_latest(self, t: Int, latest: Int, moment: Int) {
   decreases latest + @scenario.backlog.lag
 
   claim first <= @caught_up_to(t, latest) <= latest
-  claim (moment <= @caught_up_to(t, latest)) == (@written(moment) <= @applied(t))
+  claim (moment <= @caught_up_to(t, latest)) == (@written(moment) <= @applied_unmarked(t))
 
   @writes_forward(moment, latest)
   if latest > first { @caught_up_is_latest(t, latest - 1, min(moment, latest - 1)) }
 }
 
-// The lag is over some seconds just when log that old is still waiting.
+// The lag is over some seconds just when log that old is still waiting for an unmarked replica.
 pub proof fn Case.lag_is_over(self, t: Int, seconds: Int) {
   require t >= 0, seconds >= 0
   claim 0 <= @lag(t) <= t + @scenario.backlog.lag
-  claim (@lag(t) > seconds) == (@applied(t) < @written(t - seconds))
+  claim (@lag(t) > seconds) == (@applied_unmarked(t) < @written(t - seconds))
 
   @caught_up_is_latest(t, t, t - seconds)
 }
@@ -101,6 +135,7 @@ pub proof fn Case.opens_at_rest(self) {
   claim @is_at_rest()
 
   lag = @scenario.backlog.lag
+  @starts(0)
   @lag_is_over(0, max(lag - 1, 0))
 }
 
@@ -109,7 +144,7 @@ pub proof fn Case.lag_grows_slowly(self, t: Int) {
   claim 0 <= @lag(t + 1) <= @lag(t) + 1 and 0 <= @lag(t) <= @peak_lag(t)
 
   @lag_is_over(t, @lag(t))
-  @applies_forward(t, t + 1)
+  @unmarked_go_forward(t, t + 1)
 }
 
 pub proof fn Case.done_means_every_row(self, t: Int) {
@@ -293,10 +328,9 @@ pub proof fn Case.is_spoiled(self) {
   @counts_backlog(@end())
   @peak_lag_is_true(@end(), limit)
   prove every r in 0..@replicas() {
-    @applied(limit) <= @scenario.replicas[r].applies_per_second * limit
+    @applied_by(r, limit) <= @scenario.replicas[r].applies_per_second * limit
   } by {
     @applies_at_most(r, limit)
-    @applied_is_least(limit)
   }
 }
 
@@ -349,6 +383,7 @@ proof fn Case.least_scales(self, count: Int, t: Int) {
   require 0 <= count <= @replicas(), @writing_scales(t), @replicas_scale(t)
   decreases count
   claim @in_bytes().applied_by_first(count, t) == @applied_by_first(count, t) * @unit
+  claim @in_bytes().applied_unmarked_first(count, t) == @applied_unmarked_first(count, t) * @unit
 
   if count > 0 { @least_scales(count - 1, t) }
 }
@@ -359,14 +394,16 @@ proof fn Case.state_scales(self, t: Int) {
 
   bytes = @in_bytes()
   claim @writing_scales(t) and @replicas_scale(t) and bytes.applied(t) == @applied(t) * @unit
+  claim bytes.applied_unmarked(t) == @applied_unmarked(t) * @unit
 
   if t <= 0 {
     @starts(t)
+    bytes.starts(t)
   } else {
     @state_scales(t - 1)
     @state_scales(t - 1 - @plan.pause_above)
     @inputs_scale(0, t - 1)
-    scaling_keeps_order(@applied(t - 1), @written(t - 1 - @plan.pause_above), @unit)
+    scaling_keeps_order(@applied_unmarked(t - 1), @written(t - 1 - @plan.pause_above), @unit)
     prove bytes.must_pause(t - 1) == @must_pause(t - 1)
     if t > @deadline() { @state_scales(@deadline()) }
     prove bytes.batches(t) == @batches(t)
