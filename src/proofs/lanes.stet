@@ -146,7 +146,6 @@ proof fn Trial.prepares(self, stretch: Stretch<W>, safe: Int) {
   }
 
   scaling_keeps_order(seconds, safe, @job_rate)
-  scaling_keeps_order(0, seconds, traffic)
   prove every k in 0..width {
     case = @lane(k)
     job = case.job_log(stretch.to) - case.job_log(now)

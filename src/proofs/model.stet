@@ -134,9 +134,7 @@ pub proof fn Case.lag_is_over(self, t: Int, seconds: Int) {
 pub proof fn Case.opens_at_rest(self) {
   claim @is_at_rest()
 
-  lag = @scenario.backlog.lag
   @starts(0)
-  @lag_is_over(0, max(lag - 1, 0))
 }
 
 pub proof fn Case.lag_grows_slowly(self, t: Int) {
@@ -408,7 +406,6 @@ proof fn Case.state_scales(self, t: Int) {
     if t > @deadline() { @state_scales(@deadline()) }
     prove bytes.batches(t) == @batches(t)
     prove bytes.traffic_log(t) == @traffic_log(t) * @unit
-    prove bytes.job_log(t) == @job_log(t) * @unit
     prove every replica in 0..@replicas() {
       bytes.applied_by(replica, t) == @applied_by(replica, t) * @unit
     } by {
