@@ -48,3 +48,11 @@ expect_exit 0 "$PROGRAM" "$example" --at 01:00 --done 380000000 --lag 40s --wait
 expect_text '05:15    6h15m  1,000,000,000  1,000,000,000  1,000,000,000'
 expect_exit 1 "$PROGRAM" slower.json --at 01:00 --done 100000000 --lag 40s --waiting 1.2GB
 expect_text 'Abandon the job now. No plan finished by 05:15 on any night.'
+
+# No plan keeps a third replica this slow within five minutes. Marked, only its log counts.
+sed 's/"32MB"/"18MB", "ignore_lag": true/' "$example" > reporting.json
+sed 's/"12GB"/"1TB"/' reporting.json > roomy-reporting.json
+expect_exit 0 "$PROGRAM" roomy-reporting.json
+expect_text 'Lag is ignored on replica 3.'
+expect_text 'They went well on 500 of 500 nights.'
+expect_exit 1 "$PROGRAM" reporting.json --nights 16 --confidence 1

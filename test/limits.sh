@@ -28,6 +28,14 @@ expect_text '0ms     1h     0    17      17          0    late  25h1s  369.1PB'
 expect_refusal --at 23:59:59 --done 0 --lag 24h --waiting 8640TB < "$limits"
 expect_text '0ms    24h     0    17      17          0    late  72h1s  26.0PB'
 
+# Once that replica is marked, it still keeps all of the log. The lag is that of another, which
+# applies 100GB a second, and so gets through 172 of the job's seconds in two days.
+never_slower='{ "gap": "24h", "longest": "1s", "speed_percent": 100 }'
+other="{ \"applies_per_second\": \"100GB\", \"slowdowns\": $never_slower }"
+sed "s/{ \"applies_per_second\": \"1\",/$other, & \"ignore_lag\": true,/" "$limits" | expect_refusal
+expect_text 'Lag is ignored on replica 2.'
+expect_text '0ms    24h     0     0      17          0  22:13:19  47h57m9s  8.0EB'
+
 # With a byte to a batch and a replica that keeps up, it takes 80,000 seconds.
 sed 's/"100GB"/"1B"/; s/"applies_per_second": "1"/"applies_per_second": "100GB"/' "$limits" \
   | "$PROGRAM" - --nights 17 --every 12h > out
