@@ -40,7 +40,7 @@ fewer than "Abandon below", no rehearsed night's pace from then on would meet th
 | `--every TIME` | 30m | The time between checkpoints. Each takes 4 bytes for every night. |
 | `--seed N` | 1 | Chooses the slowdowns. The same seed gives the same report. |
 | `--at HH:MM --done N` | | The time now, before the deadline, and the rows that are finished |
-| `--lag TIME --waiting SIZE` | caught up | With `--at`, the worst replica's lag and its unapplied log |
+| `--lag TIME --waiting SIZE` | caught up | With `--at`, the worst unmarked replica's lag, and the unapplied log |
 | `--batch N --sleep TIME --pause TIME` | | Your own settings, with or without `--at` |
 
 Each of the last three groups comes whole or not at all. A lag or a pause is whole seconds from 1s
@@ -77,7 +77,9 @@ The report begins:
       Log         1.9GB, in a space of 12.0GB
 
 The rest of the night is planned like a window that opens at `--at`, with the same deadline. Every
-replica is taken to be as far behind as the worst. Checkpoints still count from the real opening.
+replica is taken to be `--lag` behind, with all of `--waiting` unapplied. So give the most that any
+replica has yet to apply, even one that's marked `ignore_lag`, since that's what the disk holds.
+Checkpoints still count from the real opening.
 
 Your settings are kept if they're safe, even if another plan is better. If they aren't, you see
 their figures and then the usual answer. With `--at` and nothing to recommend, it exits with 1. It
@@ -97,9 +99,16 @@ Copy [examples/billion.json](examples/billion.json), and name your file, or `-` 
 | `batches` | For each size that you measured under normal traffic: its `rows`, `time` and `log` |
 | `traffic` | The `log_per_second` of normal traffic, `from` a time of day until the next entry's |
 | `log_space` | The room for log that the slowest replica has yet to apply |
-| `max_lag` | How old the oldest change that a replica lacks may be |
-| `replicas` | The log that each one `applies_per_second`, and optionally its `slowdowns` |
+| `max_lag` | How old the oldest change that an unmarked replica lacks may be |
+| `replicas` | The log that each one `applies_per_second`, and optionally its `slowdowns` and `ignore_lag` |
+| `ignore_lag` | Optional, in a replica. `true` marks one whose lag doesn't matter. At least one must be unmarked. |
 | `primary_slowdowns` | Optional. Like `slowdowns`, it has the average `gap` between them, the `longest` one, and the `speed_percent` that's left. Both default to 1h, 2m and 50. |
+
+The job doesn't pause for a marked replica, with your own settings or any others. `max_lag` doesn't
+apply to it, and its lag is in no "Lag" figure or "Behind" count. The report names the marked
+replicas, numbered from 1. **A marked replica's log still takes up `log_space`,** and the night is
+watched until it has caught up too. With no pause to protect it, it may need far more room: mark the
+example's third replica, and none of the plans that are tried is safe within its 12GB.
 
 Times are at most 24h, and whole seconds, except that a batch's may be as short as 1ms. MB is a
 power of 1,000 and MiB a power of 1,024. Sizes are in bytes, so one that ends in a small b, such as
@@ -111,9 +120,10 @@ It tries the measured batch sizes and the round ones between them, whose costs i
 gets up to ten sleeps, which spread the job over up to 95% of the time before the deadline, and
 pause thresholds from 1s up to the lag limit itself. Settings between those aren't tried.
 
-A night *goes well* if the job finishes by the deadline and no replica passes the lag limit. A plan
-is *safe* if it never fills the log disk and enough nights go well. Of the safe plans, it takes the
-one with the most good nights, and then the most room under its tightest limit of time, lag or log.
+A night *goes well* if the job finishes by the deadline and no unmarked replica passes the lag
+limit. A plan is *safe* if it never fills the log disk and enough nights go well. Of the safe plans,
+it takes the one with the most good nights, and then the most room under its tightest limit of time,
+lag or log.
 
 Every night is watched until the window closes, or the lag limit has passed since the deadline if
 that's later. If the replicas haven't all caught up at some moment since the job stopped, the night
@@ -135,7 +145,8 @@ Lag and log in that time count like any other, even where the morning's traffic 
 
 None of this changes the report. It gains least when many plans fail on about as many nights, or a
 replica falls hours behind. A backlog that never clears means a whole day for every night, which
-takes seconds, or longer if slowdowns come every few seconds.
+takes seconds, or longer if slowdowns come every few seconds. With a marked replica that's hours
+behind, the example takes under a second, or about 4s if every plan fills the disk.
 
 ## What's proved and what's tested
 [src/model.stet](src/model.stet) says in formulas what a night means: the rows, the log and the lag
@@ -180,8 +191,11 @@ Proved of a rehearsal:
 - Both watch each night for just as long as "How it chooses" says, whatever other nights need.
 - Rows finished plus rows remaining equal the table's size.
 - No row is rewritten after the deadline, and the job writes no log then.
-- The peak of log is the most that was ever written and not yet applied by the slowest replica. A
-  night is too far behind just when a replica lacked log that was older than the limit.
+- The peak of log is the most that was ever written and not yet applied by the slowest replica,
+  marked or not.
+- The job pauses just when an unmarked replica lacks log that's older than the plan's threshold. A
+  night is too far behind just when an unmarked replica lacked log that was older than the limit,
+  and its "Lag" is the oldest that one lacked. With no mark, these go by every replica.
 
 The proofs are about runs that reach their report. They don't rule out a panic or running out of
 memory, and they take the compiler and the processor on trust.
@@ -196,9 +210,9 @@ Only tested:
   worked out by hand, and with a job that's acted out a batch at a time on a steady primary.
 - Which plan wins among those that went well as often. The command's search is compared with one
   that rehearses every plan on every night.
-- Reading the file, choosing the sleeps and in-between sizes to list, and drawing the slowdowns from
-  the seed, in the window and after it. That the rest of a night meets the slowdowns of a window
-  that opens then.
+- Reading the file and its marks, choosing the sleeps and in-between sizes to list, and drawing the
+  slowdowns from the seed, in the window and after it. That the rest of a night meets the slowdowns
+  of a window that opens then. That a mark changes no slowdowns.
 - Reading the options, and naming the one that's refused.
 - The report's wording: that each figure has the right label, and is rounded as it should be, and
   that each piece of advice is given in the right words.
