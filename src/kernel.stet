@@ -728,16 +728,17 @@ inline fn Lanes.run_carefully<W, held>(
   spell: Spell<W, held>,
   stretch: Stretch<W>,
   rules: Rules<W>,
+  has_marks: Bool,
 ) {
   proved require @can_run(spell, stretch, true) and rules.max_lag == @setting.scenario.max_lag
-  proved require @setting.has_marks(rules.marks, rules.has_marks)
+  proved require @setting.has_marks(rules.marks, has_marks)
   proved require @has_flow(spell.from, flow) and @setting.has_phase(spell.from, phase)
   proved require @has_job(spell.from, stretch) and @watches(spell.from, stretch, rules)
   claim @has_flow(spell.until, flow) and @setting.has_phase(spell.until, phase)
   claim @has_job(spell.until, stretch) and @watches(spell.until, stretch, rules)
   claim @history.size == old @history.size
 
-  (max_lag, watches_lag, has_marks) = (rules.max_lag, rules.watches_lag, rules.has_marks)
+  (max_lag, watches_lag) = (rules.max_lag, rules.watches_lag)
   var reach = @unmarked_reach(flow, rules.marks, has_marks, spell.from)
   for second in spell.from..spell.until {
     invariant @has_flow(second, flow) and @setting.has_phase(second, phase)
@@ -777,15 +778,24 @@ inline fn Lanes.lag_may_matter(self, reach: Row<W>, now: Size, until: Size, max_
   any_is_below(reach, @written_at(due_by_then))
 }
 
-simd fn Lanes.run<W, held>(edit self, rules: Rules<W>, group: Group, stretch: Stretch<W>) {
+// `any_marked` is 1 if any replica is, and otherwise 0. So a scenario with no mark has loops of its
+// own, which never look for one.
+simd fn Lanes.run<W, held, any_marked>(
+  edit self,
+  rules: Rules<W>,
+  group: Group,
+  stretch: Stretch<W>,
+) {
   proved require @is_true(rules)
     and @is_ready(rules, group, stretch)
     and can_hold(held, @applied.size)
+    and any_marked == Int(rules.has_marks)
   claim @is_true(rules) and @now == stretch.to and @history.size == old @history.size
   claim not rules.watches_lag or @peak_lag < @history.size
 
   simd512.enable()
   (batch_log, pause_above, max_lag) = (rules.batch_log, rules.pause_above, rules.max_lag)
+  has_marks = any_marked == 1
   var now = @now, cursor = copy @cursor, phase = copy @phase
   var flow = Flow {
     written: @written,
@@ -811,21 +821,17 @@ simd fn Lanes.run<W, held>(edit self, rules: Rules<W>, group: Group, stretch: St
 
     proof holds_steady(@setting, rules, @speeds, cursor, spell.job, now, spell.until)
     proof stretch.starts_later(@view(), @now, now)
-    reach = @unmarked_reach(flow, rules.marks, rules.has_marks, now)
+    reach = @unmarked_reach(flow, rules.marks, has_marks, now)
     if stretch.may_stop
         or (rules.watches_lag and @lag_may_matter(reach, now, spell.until, max_lag)) {
-      @run_carefully(edit flow, edit phase, spell, stretch, rules)
+      @run_carefully(edit flow, edit phase, spell, stretch, rules, has_marks)
     } else {
       proof stretch.keeps_job(@view(), now, spell.until, @allowance, @worked_until)
       proof stretch.keeps_clearings(@view(), now, spell.until, @cleared_at)
-
-      // Each call is compiled for its own constants, so the last two loops never look for a mark.
-      if rules.has_marks {
-        @run_quickly(edit flow, edit phase, spell, stretch, rules.marks, true, true)
-      } else if rules.slowed.lingers != 0 {
-        @run_quickly(edit flow, edit phase, spell, stretch, rules.marks, false, true)
+      if rules.slowed.lingers != 0 {
+        @run_quickly(edit flow, edit phase, spell, stretch, rules.marks, has_marks, true)
       } else {
-        @run_quickly(edit flow, edit phase, spell, stretch, rules.marks, false, false)
+        @run_quickly(edit flow, edit phase, spell, stretch, rules.marks, has_marks, false)
       }
     }
 
@@ -854,17 +860,30 @@ inline fn first_rows<W: Word, held>(rows: [Row<W>], from: Size) -> [Row<W>; held
   first
 }
 
+fn Lanes.run_holding<W, any_marked>(edit self, rules: Rules<W>, group: Group, stretch: Stretch<W>) {
+  proved require @is_true(rules) and @is_ready(rules, group, stretch)
+  proved require any_marked == Int(rules.has_marks)
+  claim @is_true(rules) and @now == stretch.to and @history.size == old @history.size
+  claim not rules.watches_lag or @peak_lag < @history.size
+
+  match @applied.size {
+    1 => @run<1, any_marked>(rules, group, stretch)
+    2 => @run<2, any_marked>(rules, group, stretch)
+    3 => @run<3, any_marked>(rules, group, stretch)
+    4 => @run<4, any_marked>(rules, group, stretch)
+    5 => @run<5, any_marked>(rules, group, stretch)
+    else => @run<most_held, any_marked>(rules, group, stretch)
+  }
+}
+
 pub fn Lanes.advance(edit self, rules: Rules<W>, group: Group, stretch: Stretch<W>) {
   proved require @is_true(rules) and @is_ready(rules, group, stretch)
   claim @is_true(rules) and @now == stretch.to and @history.size == old @history.size
   claim not rules.watches_lag or @peak_lag < @history.size
 
-  match @applied.size {
-    1 => @run<1>(rules, group, stretch)
-    2 => @run<2>(rules, group, stretch)
-    3 => @run<3>(rules, group, stretch)
-    4 => @run<4>(rules, group, stretch)
-    5 => @run<5>(rules, group, stretch)
-    else => @run<most_held>(rules, group, stretch)
+  if rules.has_marks {
+    @run_holding<1>(rules, group, stretch)
+  } else {
+    @run_holding<0>(rules, group, stretch)
   }
 }
