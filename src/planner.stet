@@ -190,6 +190,12 @@ pub fn decide(scenario: Scenario, request: Request) -> Findings {
   numbers = hardest_first(scenario, request.seed, request.nights)
   nights = groups.draw(scenario, request.seed, numbers)
   all = plans.candidates(scenario)
+
+  // Every measured batch is tried flat out, up to the lag limit.
+  prove every batch in scenario.measured {
+    all.has(Plan { batch, sleep_ms: 0, pause_above: scenario.max_lag })
+  }
+
   found = search.race(scenario, all, nights, request.confidence)
   proof has_every_trial(scenario, request, numbers)
   proof search_in_any_order(found, scenario, all, nights_of(nights), trials, request.confidence)
