@@ -149,72 +149,72 @@ takes seconds, or longer if slowdowns come every few seconds. With a marked repl
 behind, the example takes under a second, or about 4s if every plan fills the disk.
 
 ## What's proved and what's tested
-[src/model.stet](src/model.stet) says in formulas what a night means: the rows, the log and the lag
-at each second. "On a night" below means by those formulas, for as long as the night is watched.
-The main claims are on `decide` in [src/planner.stet](src/planner.stet), and the reasoning is in
-src/proofs/.
+The proofs are about the rehearsed nights, as the formulas in [src/model.stet](src/model.stet)
+describe them. The main claims are on `decide` in [src/planner.stet](src/planner.stet), and the
+reasoning is in src/proofs/. They hold for every scenario and option, within these bounds:
+- A backlog is followed for up to 24 hours from the window's opening. One that's still growing then
+  can fill the disk later, and the report doesn't warn you. A rollback's own log isn't counted.
+- With `--waiting`, every replica starts with all of that log to apply. So a marked replica's backlog
+  is charged to the others too, and can bring "Abandon the job now" for a job that would finish.
+- A *tried* plan is one of those in "How it chooses". Other settings may be safe when none of them is.
 
-Proved of the command itself, for every scenario and every option:
-- The recommended plan, which may be your own, fills the log disk on none of the nights, and goes
-  well on as many as you asked for. The disk has room in every second of the window that's left, and
-  in every later one until the backlog has cleared or the 24 hours are up. Log that was already
-  waiting counts, and nothing is recommended if it fills the disk or its lag is over your limit.
-- Your own settings are the recommendation if they're safe, and otherwise don't change it.
-- Its batch size is one that you measured, with your costs, or lies between two of yours and is
-  given no less time and log than the line between them.
-- If any of the plans that it lists is safe, one is recommended, and no safe plan goes well more
-  often, unless yours was kept. The list has every measured batch size with no sleep, at a threshold
-  within a factor of three of any up to the lag limit. So you get a plan if a measured size is safe
-  when it's run flat out, pausing only beyond the lag limit.
-- With `--at`, the advice is to abandon the job now just when no listed plan, nor yours, finished on
+Proved of the advice:
+- The recommended plan, which may be your own, goes well on as many nights as you asked for.
+- It fills the log disk on no night, either in the window or while its backlog clears afterwards.
+  Log that was already waiting counts.
+- Nothing is recommended if the disk is already full, or the lag is already over your limit.
+- Your own settings are recommended if they're safe. Otherwise, if any tried plan is safe, you get
+  one, and no safe plan that was tried goes well more often.
+- Every batch size that you measured is tried flat out: with no sleep, and pausing only beyond the
+  lag limit.
+- The recommended batch size is one that you measured, with your costs, or lies between two of yours
+  and is given no less time and log than the straight line between them.
+- With `--at`, the advice is to abandon the job now just when no tried plan, nor yours, finished on
   any night. It's to pause just when one did, none is safe, and the lag is already over the limit.
-- Asking again moves neither the deadline nor the end of the 24 hours. The rows that you've finished
-  and those that are rehearsed add up to the table's size.
-- Each of the seed's nights counts once, whatever order they're rehearsed in.
-- The counts and the worst finish, lag and log that go into the report are those of the plan that
-  they're given for, over all of the nights. No listed plan fills the disk less often than its batch
-  size's line in the table, or as often with more good nights.
+- Asking again moves neither the deadline nor the end of the 24 hours.
+- Once the options are read, it exits with 0 if it recommends a plan and 1 if it doesn't. It exits
+  with 2 if it refuses the scenario or an option, and with 3 only if the report was lost.
+
+Proved of the figures:
+- A plan's counts, and its worst finish, lag and log, cover all of the nights, each counted once.
+- The last table has each batch size's best tried plan: the one that fills the disk least often, and
+  then has the most good nights.
 - "Expected" and "Slowest night" are the median and the least of the nights' rows.
 - "Abandon below" stops no night that went on to finish, and stops every job that no night's pace
-  could finish.
+  could finish. That's the pace of the recommended settings. Others might still finish, so ask again
+  with `--at` before you abandon the job early.
 - Checkpoints come as often as you asked, counting from the real opening. The last leaves exactly
   the rollback time, none is later, and it abandons any job that hasn't finished.
-- What's printed is the report of those findings. The exit code says whether it recommends a plan,
-  and is 3 only if the report was lost. A scenario that can't be read exits with 2, and so does an
-  option that doesn't suit it.
 
-Proved of a rehearsal:
-- The SIMD lanes and the plain run (src/plain.stet) give the same rows finished, rows remaining,
-  finish, lag and log, which are the model's. That covers the 32-bit sums, the skipped tests, the
-  peaks that are known from other nights, ending a night early, drawing it in stages, and starting
-  with log already waiting.
-- Both watch each night for just as long as "How it chooses" says, whatever other nights need.
-- Rows finished plus rows remaining equal the table's size.
+Proved of each night:
+- The fast rehearsal, in SIMD lanes, gives the same rows, finish, lag and log as a plain run of one
+  night at a time (src/plain.stet). Both give the model's answers.
+- It's watched for at least as long as "How it chooses" says, whatever other nights need.
+- Rows finished plus rows remaining equal the table's size, also with `--done`.
 - No row is rewritten after the deadline, and the job writes no log then.
-- The peak of log is the most that was ever written and not yet applied by the slowest replica,
-  marked or not.
-- The job pauses just when an unmarked replica lacks log that's older than the plan's threshold. A
-  night is too far behind just when an unmarked replica lacked log that was older than the limit,
-  and its "Lag" is the oldest that one lacked. With no mark, these go by every replica.
+- "Log" is the most that was ever written and not yet applied by the slowest replica, marked or not.
+- The job pauses just when an unmarked replica lacks log that's older than the plan's threshold.
+- "Lag" is the age of the oldest log that an unmarked replica ever lacked. A night is too far behind
+  just when that's over your limit.
 
-The proofs are about runs that reach their report. They don't rule out a panic or running out of
-memory, and they take the compiler and the processor on trust.
+The proofs are about runs that reach their report. They don't rule out a panic, a long wait or
+running out of memory, and they take the compiler and the processor on trust.
 
 Checked on every run that recommends a plan: it's run again on the 16 nights that look hardest, by
 the lanes and by the plain run, and the command stops without a report if they differ. That's a
 check on the build and the machine, since the proofs cover every night.
 
 Only tested:
-- That there is a report, even with numbers at the ends of their ranges.
-- That the model is a fair account of a night. The plain run is compared with nights that were
-  worked out by hand, and with a job that's acted out a batch at a time on a steady primary.
+- Reading the file, its marks and the options, and naming what's refused.
+- Writing the report. It's proved to be given the advice and the figures above. That it prints each
+  one correctly is only tested, including the settings, the clock times and the time to abandon.
+- Choosing the sleeps and the in-between batch sizes to try.
 - Which plan wins among those that went well as often. The command's search is compared with one
   that rehearses every plan on every night.
-- Reading the file and its marks, choosing the sleeps and in-between sizes to list, and drawing the
-  slowdowns from the seed, in the window and after it. That the rest of a night meets the slowdowns
-  of a window that opens then. That a mark changes no slowdowns.
-- Reading the options, and naming the one that's refused.
-- The report's wording: that each figure has the right label, and is rounded as it should be, and
-  that each piece of advice is given in the right words.
+- Drawing the slowdowns from the seed. That includes that a mark doesn't change them, and that with
+  `--at` they're those of a window that opens then.
+- That the model is a fair account of a night. The plain run is compared with nights that were
+  worked out by hand, and with a job that's acted out a batch at a time on a steady primary.
+- That there is a report, even with numbers at the ends of their ranges.
 
 A rehearsal is only as good as its measurements. [NOTES.md](NOTES.md) says what it assumes.
