@@ -921,3 +921,97 @@ test "marking every replica, or mistyping a mark, is refused by name" with scena
     }
   })
 }
+
+// A billion rows from 23:00, with no server ever slower. Each entry of `traffic` is a time of day
+// and the log of each second from then on, and each replica is its speed and its mark.
+fn billion(log_space: Str, traffic: [(Str, Str)], replicas: [(Str, Bool)]) -> Text {
+  never_slower = `{ "gap": "1h", "longest": "1m", "speed_percent": 100 }`
+  entries = traffic.map(((from, log)) => "\{ \"from\": \"{from}\", \"log_per_second\": \"{log}\" }")
+  followers = replicas.map(((speed, mark)) => {
+    "\{ \"applies_per_second\": \"{speed}\", \"slowdowns\": {never_slower}, \"ignore_lag\": {mark} }"
+  })
+
+  """
+    \{
+      "table_rows": 1000000000,
+      "window": \{ "opens": "23:00", "length": "7h", "rollback": "45m" },
+      "batches": [\{ "rows": 10000, "time": "125ms", "log": "4.1MB" }],
+      "traffic": [{entries.join(", ")}],
+      "log_space": "{log_space}",
+      "max_lag": "5m",
+      "primary_slowdowns": {never_slower},
+      "replicas": [{followers.join(", ")}]
+    }
+    """
+}
+
+fn with_slow_reporting() -> Text {
+  traffic = [("03:00", "9MB"), ("03:45", "3MB")]
+  billion("500GB", traffic, [("60MB", false), ("45MB", false), ("10MB", true)])
+}
+
+test "a marked replica's backlog doesn't abandon a job that's on schedule" with scenarios {
+  input = with_slow_reporting()
+  args = "- --nights 2 --every 1h --at 03:00 --done 920000000 --lag 5s --waiting 100MB"
+    + " --marked-waiting 315GB"
+  stdout = """
+    Rehearsed 70 plans on 2 nights, from seed 1.
+    From 03:00, 4h in, with 920,000,000 rows finished and 80,000,000 left.
+    Unmarked replicas are 5s behind, with 100.0MB waiting.
+    Lag is ignored on replica 3, with 315.0GB waiting.
+
+    Recommended settings
+      Batch size  10,000 rows
+      Sleep       482ms before each batch
+      Pause       while any other replica is more than 1s behind
+
+    They went well on 2 of 2 nights. At worst:
+      Finish      04:20:59, for a deadline of 05:15
+      Lag         5s, for a limit of 5m
+      Log         330.5GB, in a space of 500.0GB
+
+    Checkpoints, in rows finished since 23:00
+     Time  Elapsed       Expected  Slowest night  Abandon below
+    04:00       5h    979,250,000    979,250,000    925,860,000
+    05:00       6h  1,000,000,000  1,000,000,000    985,170,000
+    05:15    6h15m  1,000,000,000  1,000,000,000  1,000,000,000
+
+    Abandon the job at 05:15, 6h15m in, if it hasn't finished.
+    That leaves 45m to roll back before the window closes at 06:00.
+
+    Each batch size at its best: counts of nights, and then the worst figures
+     Batch  Sleep  Pause  Good  Late  Behind  Disk full    Finish  Lag      Log
+    10,000  482ms     1s     2     0       0          0  04:20:59   5s  330.5GB
+
+    """
+
+  with_tool(() => {
+    expect run_command(args, input: input) == CommandResult { stdout }
+  })
+}
+
+test "a marked replica's backlog can fill the disk while the others are caught up" with scenarios {
+  input = with_slow_reporting()
+  args = "- --nights 2 --at 03:00 --done 920000000 --marked-waiting 499GB"
+  stdout = """
+    Rehearsed 70 plans on 2 nights, from seed 1.
+    From 03:00, 4h in, with 920,000,000 rows finished and 80,000,000 left.
+    Unmarked replicas are caught up.
+    Lag is ignored on replica 3, with 499.0GB waiting.
+
+    No plan is recommended. Each one filled the log disk on some night, or finished in time
+    with no replica too far behind on fewer than 99% of nights.
+
+    Abandon the job at 05:15, 6h15m in, if it hasn't finished.
+    That leaves 45m to roll back before the window closes at 06:00.
+
+    Each batch size at its best: counts of nights, and then the worst figures
+     Batch  Sleep  Pause  Good  Late  Behind  Disk full    Finish  Lag      Log
+    10,000  836ms     1s     2     0       0          2  05:08:08   0s  507.8GB
+
+    """
+
+  with_tool(() => {
+    expect run_command(args, input: input) == CommandResult { exit_code: 1, stdout }
+  })
+}
