@@ -1,5 +1,6 @@
 // These tests run the real main on a simulated machine.
 import server/scenarios { CommandResult, run_command, start_command }
+import ./units { bytes_text }
 
 // Slowdowns keep the full speed here, so that every night is the same and can be followed by hand:
 // 100 batches of half a second, which a replica keeps up with.
@@ -1013,5 +1014,31 @@ test "a marked replica's backlog can fill the disk while the others are caught u
 
   with_tool(() => {
     expect run_command(args, input: input) == CommandResult { exit_code: 1, stdout }
+  })
+}
+
+type FewBytes = Int where 0 <= it <= 700
+
+test "each replica starts with its own backlog, and the disk with the largest" (
+  waiting: FewBytes,
+  marked: FewBytes,
+) with scenarios {
+  // Both replicas gain on the 210 bytes that each second writes, so the first has the most log.
+  // The disk is too small for any settings, so that mine are shown.
+  reporting = `{ "applies_per_second": "9kB", "ignore_lag": true }`
+  alone = steady
+    .replace(`"log_space": "1kB"`, `"log_space": "1"`)
+    .replace(`"applies_per_second": "1kB"`, `"applies_per_second": "220"`)
+  both = alone.replace(`"replicas": [`, "\"replicas\": [{reporting},")
+  backlog = if waiting == 0 { "" } else { " --lag 1s --waiting {waiting}" }
+  args = "- --nights 1 --at 23:59:30 --done 500 --batch 10 --sleep 0ms --pause 1s{backlog}"
+  with_tool(() => {
+    usual = run_command(args, input: alone).stdout
+    ran = run_command("{args} --marked-waiting {marked}", input: both)
+    expect ran.exit_code == 1
+
+    figures = ran.stdout.lines()[7].words().list()
+    expect figures[..9] == usual.lines()[6].words().list()[..9]
+    expect figures[9] == bytes_text(max(waiting, marked) + 210)
   })
 }
