@@ -4,9 +4,6 @@
 - Should an unmarked replica's lag count while a night is watched only for a marked one's backlog?
   For now it does, as all lag in the watch did before. So if the reporting replica is still catching
   up at noon, and noon's traffic alone puts another replica past the limit, the night is "Behind".
-- Whose log is `--waiting`, when a marked replica is much further behind than the others? There's
-  one figure for all of them. README.md says to give the largest, so that the disk isn't taken to
-  have more room than it has. That overstates what the unmarked replicas have to apply.
 
 ## Rules that must always hold
 1. Rows finished plus rows remaining always equal my table's size, also when I ask during the night.
@@ -30,10 +27,10 @@
 
 ## Other rules
 - A night is simulated a second at a time. The job starts as the window opens, or at `--at`, with no
-  cycle under way, and sees the lag once a second. Every replica starts caught up, unless I give a lag.
+  cycle under way, and sees the lag once a second. A replica starts caught up, unless I give a backlog.
 - The rest of a night has the plans, the choice and the seed's slowdowns of a window that opens at
   `--at` and closes when mine does. So no slowdown is under way at `--at`.
-- The log that's waiting was written evenly: the first k seconds of the lag hold k/lag of it, rounded
+- The log in `--waiting` was written evenly: the first k seconds of the lag hold k/lag of it, rounded
   up to a byte. The job sees that lag in its first second, and both count in every figure.
 - `--at` is the first time that the clock shows it, from the opening on. It may have whole seconds.
 - Checkpoints keep their usual times, without those at or before `--at`. Their rows and elapsed times

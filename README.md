@@ -40,11 +40,12 @@ fewer than "Abandon below", no rehearsed night's pace from then on would meet th
 | `--every TIME` | 30m | The time between checkpoints. Each takes 4 bytes for every night. |
 | `--seed N` | 1 | Chooses the slowdowns. The same seed gives the same report. |
 | `--at HH:MM --done N` | | The time now, before the deadline, and the rows that are finished |
-| `--lag TIME --waiting SIZE` | caught up | With `--at`, the worst unmarked replica's lag, and the unapplied log |
+| `--lag TIME --waiting SIZE` | caught up | With `--at`, the worst unmarked replica's lag, and the log that it has yet to apply |
+| `--marked-waiting SIZE` | as `--waiting` | With `--at` and a marked replica, the log that every marked one has yet to apply, from 0B to 1000TB |
 | `--batch N --sleep TIME --pause TIME` | | Your own settings, with or without `--at` |
 
-Each of the last three groups comes whole or not at all. A lag or a pause is whole seconds from 1s
-to 24h, and a sleep is whole milliseconds up to 24h. The waiting log is from 1B to 100GB for each
+Options that share a row come together or not at all. A lag or a pause is whole seconds from 1s
+to 24h, and a sleep is whole milliseconds up to 24h. `--waiting` is from 1B to 100GB for each
 second of lag, and the batch is within the sizes that you measured.
 
 It exits with 0 if it recommends a plan, 1 if none that it tried is safe, 2 for bad input and 3 if
@@ -76,10 +77,16 @@ The report begins:
       Lag         3m33s, for a limit of 5m
       Log         1.9GB, in a space of 12.0GB
 
-The rest of the night is planned like a window that opens at `--at`, with the same deadline. Every
-replica is taken to be `--lag` behind, with all of `--waiting` unapplied. So give the most that any
-replica has yet to apply, even one that's marked `ignore_lag`, since that's what the disk holds.
-Checkpoints still count from the real opening.
+The rest of the night is planned like a window that opens at `--at`, with the same deadline.
+Checkpoints still count from the real opening. Give the replicas' figures like this:
+- **`--lag` and `--waiting` are those of the unmarked replica that's furthest behind.** Every
+  unmarked one starts there. Leave both out if they've all caught up.
+- **`--marked-waiting` is the most that a replica marked `ignore_lag` has yet to apply.** Every
+  marked one starts with that, which may be more or less than `--waiting`. If you leave it out, they
+  start with `--waiting`.
+
+The disk starts with the larger of the two amounts. So with a reporting replica that's far behind,
+you might give `--lag 5s --waiting 100MB --marked-waiting 315GB`.
 
 Your settings are kept if they're safe, even if another plan is better. If they aren't, you see
 their figures and then the usual answer. With `--at` and nothing to recommend, it exits with 1. It
@@ -154,8 +161,6 @@ describe them. The main claims are on `decide` in [src/planner.stet](src/planner
 reasoning is in src/proofs/. They hold for every scenario and option, within these bounds:
 - A backlog is followed for up to 24 hours from the window's opening. One that's still growing then
   can fill the disk later, and the report doesn't warn you. A rollback's own log isn't counted.
-- With `--waiting`, every replica starts with all of that log to apply. So a marked replica's backlog
-  is charged to the others too, and can bring "Abandon the job now" for a job that would finish.
 - A *tried* plan is one of those in "How it chooses". Other settings may be safe when none of them is.
 
 Proved of the advice:

@@ -69,7 +69,7 @@ fn growth(scenario: Scenario, seed: Int, number: Int) -> Growth {
   run = plain.rehearse(scenario, plan, [draw_one(scenario, seed, number)])
   Growth {
     lag: F32(run.peak_lag - scenario.backlog.lag),
-    log: F32(run.outcomes[0].peak_log - scenario.backlog.bytes),
+    log: F32(run.outcomes[0].peak_log - scenario.backlog.on_disk()),
   }
 }
 

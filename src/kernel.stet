@@ -115,9 +115,9 @@ pub fn at_rest<W: Word>(
   Lanes {
     cursor: Cursor(),
     speeds: rules.speeds.map(speed => [speed[0]; width]),
-    applied: List.filled(rules.speeds.size - first_replica, nothing),
+    applied: rules.marks.map(is_marked => [W.from_int(backlog.applied(is_marked)); width]),
     history,
-    written: [W.from_int(backlog.bytes); width],
+    written: [W.from_int(backlog.on_disk()); width],
     phase: nothing,
     allowance: nothing,
     worked_until: nothing,

@@ -32,7 +32,7 @@ fn common_unit(scenario: Scenario, plan: Plan) -> Unit {
   claim is_common_unit(result, scenario, plan)
 
   // Each second's part of a backlog is rounded to a byte.
-  if scenario.backlog.bytes > 0 { return 1 }
+  if scenario.backlog.on_disk() > 0 { return 1 }
 
   var unit: Unit = plan.batch.log
   for entry in scenario.traffic {
@@ -120,7 +120,7 @@ fn start<W: Word>(scenario: Scenario, plan: Plan, group: Group, known: Known?) -
   job_rate = plan.pace(100).mul_div(batch_log, one_cycle, :up) else panic("it's 100TB at most")
   headroom = top_speed(scenario, unit)
   ceiling = W.most - batch_log - headroom
-  if max(job_rate, scenario.backlog.bytes) > ceiling { fail TooLarge {} }
+  if max(job_rate, scenario.backlog.on_disk()) > ceiling { fail TooLarge {} }
 
   rules = Rules {
     batch_log: W.from_int(batch_log),

@@ -7,7 +7,7 @@ import ./input { ClockTime, PositiveTime, second_of_day }
 import ./outcome { Rows }
 import ./planner { NightCount, Request }
 import ./plans { Plan }
-import ./scenario { Backlog, Scenario, max_log_bytes }
+import ./scenario { Backlog, MarkedBacklog, Scenario, max_log_bytes }
 import ./standing { Standing }
 import ./units { Amount, Span, seconds_per_day }
 import ./verdicts { Confidence }
@@ -26,12 +26,14 @@ data Options {
   at: ClockTime?,                              // plan again from this time of night, with --done
   done: Rows?,                                 // the rows that are finished by then
   lag: PositiveTime?,                          // the worst lag that isn't ignored, with --waiting
-  waiting: Amount?,                            // the most log that a replica has yet to apply
+  waiting: Amount?,                            // the most log that an unmarked replica lacks
+  marked_waiting: Amount?,                     // the most log that an ignore_lag replica lacks
   batch: Int?,                                 // try your own batch size, with --sleep and --pause
   sleep: SleepTime?,                           // your sleep before each batch
   pause: PositiveTime?,                        // the lag above which you pause
 }
-  where (at is none) == (done is none), "--at and --done go together",
+  where marked_waiting is none or at is not none, "--marked-waiting needs --at",
+    (at is none) == (done is none), "--at and --done go together",
     (lag is none) == (waiting is none), "--lag and --waiting go together",
     lag is none or at is not none, "--lag and --waiting need --at",
     (batch is none) == (sleep is none) and (batch is none) == (pause is none),
@@ -43,16 +45,19 @@ Options is cli.Cli {
   at as "--at HH:MM"
   lag as "--lag TIME"
   waiting as "--waiting SIZE"
+  marked_waiting as "--marked-waiting SIZE"
   sleep as "--sleep TIME"
   pause as "--pause TIME"
 }
 
 // An option that doesn't suit the scenario, or another option.
-table Misfit | message: Str {
-  at         | "--at must be from the window's opening until before the deadline"
-  done       | "--done must be fewer than the table's rows"
-  waiting    | "--waiting must be from 1B to 100GB for each second of lag"
-  batch      | "--batch must be within the range of sizes that were measured"
+table Misfit     | message: Str {
+  at             | "--at must be from the window's opening until before the deadline"
+  done           | "--done must be fewer than the table's rows"
+  waiting        | "--waiting must be from 1B to 100GB for each second of lag"
+  marked_waiting | "--marked-waiting must be from 0B to 1000TB"
+  no_marks       | "--marked-waiting needs a replica that's marked ignore_lag"
+  batch          | "--batch must be within the range of sizes that were measured"
 }
 
 // The seconds from the opening until the clock first shows this time.
@@ -63,11 +68,18 @@ fn elapsed_at(at: ClockTime, scenario: Scenario) -> Int {
   (second_of_day(at) - scenario.window.opens).floor_mod(seconds_per_day)
 }
 
-fn Options.backlog(self) -> Backlog {
-  (some(time), some(waiting)) = (@lag, @waiting) else return Backlog {}
+fn Options.marked_backlog(self, scenario: Scenario) -> MarkedBacklog? {
+  waiting = try @marked_waiting
+  if not scenario.has_marks() { fail Misfit.no_marks }
+  MarkedBacklog.of(waiting.bytes) else fail Misfit.marked_waiting
+}
+
+fn Options.backlog(self, scenario: Scenario) -> Backlog {
+  marked = @marked_backlog(scenario)
+  (some(time), some(waiting)) = (@lag, @waiting) else return Backlog { marked }
   lag = time.length.seconds()
   if not (1 <= waiting.bytes <= lag * max_log_bytes) { fail Misfit.waiting }
-  Backlog { lag, bytes: waiting.bytes }
+  Backlog { lag, bytes: waiting.bytes, marked }
 }
 
 fn Options.standing(self, scenario: Scenario) -> Standing? {
@@ -75,7 +87,7 @@ fn Options.standing(self, scenario: Scenario) -> Standing? {
   elapsed = elapsed_at(at, scenario)
   if elapsed >= scenario.window.deadline() { fail Misfit.at }
   if done >= scenario.table_rows { fail Misfit.done }
-  Standing { elapsed, done, backlog: @backlog() }
+  Standing { elapsed, done, backlog: @backlog(scenario) }
 }
 
 fn Options.own_plan(self, scenario: Scenario) -> Plan? {
@@ -90,6 +102,9 @@ spec fn Options.suit(self, scenario: Scenario) -> Bool {
     and (if @done is some(done) { done < scenario.table_rows })
     and (if @lag is some(lag) and @waiting is some(waiting) {
       1 <= waiting.bytes <= lag.length.seconds() * 100_000_000_000
+    })
+    and (if @marked_waiting is some(waiting) {
+      scenario.has_marks() and 0 <= waiting.bytes <= 1_000_000_000_000_000
     })
     and (if @batch is some(rows) { plans.batch_of(scenario.measured, rows) is not none })
 }
@@ -110,6 +125,7 @@ spec fn Options.ask_for(self, request: Request, scenario: Scenario) -> Bool {
         and @done == standing.done
         and standing.backlog.lag == (@lag?.length.seconds() else 0)
         and standing.backlog.bytes == (@waiting?.bytes else 0)
+        and standing.backlog.marked == @marked_waiting?.bytes
     }
 }
 

@@ -1042,3 +1042,24 @@ test "each replica starts with its own backlog, and the disk with the largest" (
     expect figures[9] == bytes_text(max(waiting, marked) + 210)
   })
 }
+
+test "a marked backlog is refused if it's out of range, or lacks --at or a mark" with scenarios {
+  now = "--at 03:00 --done 920000000"
+  marked = with_slow_reporting()
+  unmarked = billion("200GB", [("00:30", "3MB"), ("05:30", "12MB")], [("32MB", false)])
+  with_tool(() => {
+    for (args, input) in [
+      ("{now} --marked-waiting 1GB", unmarked),
+      ("{now} --marked-waiting 0B", unmarked),
+      ("--marked-waiting 1GB", marked),
+      ("--lag 5s --waiting 1MB --marked-waiting 1GB", marked),
+      ("{now} --marked-waiting 1000000000000001", marked),
+      ("{now} --marked-waiting=-1B", marked),
+      ("{now} --marked-waiting 80Mb", marked),
+    ] {
+      ran = run_command("- {args}", input: input)
+      is_named = ran.stderr.contains("--marked-waiting")
+      expect (args, ran.exit_code, ran.stdout, is_named) == (args, 2, "", true)
+    }
+  })
+}

@@ -104,7 +104,11 @@ pub spec fn Case.traffic_log(self, t: Int) -> Int {
 
   claim result >= 0
 
-  if t <= 0 { @scenario.backlog.share(t) } else { @traffic_log(t - 1) + @traffic(t - 1) }
+  if t <= 0 {
+    return @scenario.backlog.applied(false) + @scenario.backlog.share(t)
+  }
+
+  @traffic_log(t - 1) + @traffic(t - 1)
 }
 
 pub spec fn Case.job_log(self, t: Int) -> Int {
@@ -132,7 +136,7 @@ pub spec fn Case.applied_by(self, replica: Int, t: Int) -> Int {
   claim 0 <= result <= @written(t)
 
   if t <= 0 {
-    0
+    min(@scenario.backlog.applied(not @is_unmarked(replica)), @written(t))
   } else {
     min(@applied_by(replica, t - 1) + @speed(replica, t - 1), @written(t))
   }
@@ -319,6 +323,21 @@ pub spec fn highest<T: Exact>(items: [T], measure: fn(T) -> Int) -> Int {
 
   last = items.last() else return 0
   max(highest(items[..items.size - 1], measure), measure(last))
+}
+
+// Each replica starts with just the log that was given for its kind.
+pub proof fn Case.starts_with_own_backlog(self, replica: Int) {
+  require 0 <= replica < @replicas()
+
+  backlog = @scenario.backlog
+  claim @written(0) - @applied_by(replica, 0)
+    == if @scenario.replicas[replica].ignore_lag and backlog.marked is some(marked) {
+      marked
+    } else {
+      backlog.bytes
+    }
+
+  @starts(0)
 }
 
 // No row is rewritten after the deadline, and the job writes no log then. A night that's said to

@@ -7,7 +7,7 @@ import ./scenario { Lag, Scenario, Second, max_second }
 
 part proofs/plain
 
-type Follower { applied: Int = 0, is_slow: Bool = false }
+type Follower { applied: Int, is_slow: Bool = false }
 
 pub type Run {
   scenario: read Scenario,
@@ -38,7 +38,9 @@ pub fn Run.new(scenario: Scenario, plan: Plan, night: Night) -> Run {
     plan,
     night,
     progress: Progress.new(scenario.table_rows),
-    followers: List.filled(scenario.replicas.size, Follower {}),
+    followers: scenario.replicas.map(replica => Follower {
+      applied: backlog.applied(replica.ignore_lag),
+    }),
     written: List.filled_by(backlog.lag + 1, at => backlog.written_by(at - backlog.lag)),
     lag: backlog.lag,
     peak_lag: backlog.lag,

@@ -213,8 +213,13 @@ fn apply_oldest(edit queue: Deque<Waiting>, bytes: Int) {
 }
 
 // The first k seconds of the lag hold k/lag of the log, rounded up to a byte.
-fn already_waiting(backlog: Backlog) -> Deque<Waiting> {
+fn already_waiting(backlog: Backlog, replica: Replica) -> Deque<Waiting> {
   var queue = Deque<Waiting>(), so_far = 0
+  if replica.ignore_lag and backlog.marked is some(bytes) {
+    if bytes > 0 { queue.push_back(Waiting { at: -1, bytes }) }
+    return queue
+  }
+
   for k in 1..=backlog.lag {
     held = (k * backlog.bytes).ceil_div(backlog.lag)
     if held > so_far {
@@ -231,7 +236,7 @@ fn already_waiting(backlog: Backlog) -> Deque<Waiting> {
 // cycle ends at its own microsecond, and each replica has a queue. The primary keeps one speed.
 fn acted_out(scenario: Scenario, plan: Plan, night: Night, cycle_micros: Int) -> Rehearsal {
   var progress = Progress.new(scenario.table_rows), finished_at: Second? = none
-  var queues = scenario.replicas.map(_ => already_waiting(scenario.backlog))
+  var queues = scenario.replicas.map(replica => already_waiting(scenario.backlog, replica))
   var is_slowed = scenario.replicas.map(_ => false)
   var commit_at: Int? = none, lag: Int = scenario.backlog.lag, peak_lag = lag, peak_log = 0
   var now = 0, has_cleared = false

@@ -110,7 +110,9 @@ pub fn decide(scenario: Scenario, request: Request) -> Findings {
 
   // Nobody is told to carry on with a disk that's full already, or a replica that's too far behind.
   claim if result.recommended is not none {
-    scenario.backlog.bytes < scenario.log_space and scenario.backlog.lag <= scenario.max_lag
+    scenario.backlog.bytes < scenario.log_space
+      and (scenario.backlog.marked else 0) < scenario.log_space
+      and scenario.backlog.lag <= scenario.max_lag
   }
 
   // Nor does a plan only seem safe because its batches were taken to be cheaper than they are.
@@ -238,7 +240,7 @@ fn Findings.heading(self, scenario: Scenario, rest: Scenario, request: Request) 
   }
 
   opinion = if @own is some(own) { "\n{report.opinion(rest, own, request.confidence)}" } else { "" }
-  report.heading(@plans, request.nights, request.seed) + position + report.marks(scenario) + opinion
+  report.heading(@plans, request.nights, request.seed) + position + report.marks(rest) + opinion
 }
 
 fn Findings.text(self, scenario: Scenario, rest: Scenario, request: Request) -> Text {

@@ -27,7 +27,8 @@ pub fn position(scenario: Scenario, standing: Standing) -> Text {
   time = "{clock_at(scenario, standing.elapsed)}, {seconds_text(standing.elapsed)} in"
   left = (scenario.table_rows - standing.done).with_commas()
   backlog = standing.backlog
-  replicas = if backlog.lag == 0 {
+  replicas = if backlog.marked is none { "Replicas" } else { "Unmarked replicas" }
+  state = if backlog.lag == 0 {
     "caught up"
   } else {
     "{seconds_text(backlog.lag)} behind, with {bytes_text(backlog.bytes)} waiting"
@@ -35,12 +36,12 @@ pub fn position(scenario: Scenario, standing: Standing) -> Text {
 
   """
     From {time}, with {standing.done.with_noun("row", "rows")} finished and {left} left.
-    Replicas are {replicas}.
+    {replicas} are {state}.
 
     """
 }
 
-// The line that names the marked replicas, if there are any.
+// The line that names the marked replicas, if there are any, with any backlog of their own.
 pub fn marks(scenario: Scenario) -> Text {
   var numbers = List<Text>()
   for index, replica in scenario.replicas {
@@ -48,8 +49,9 @@ pub fn marks(scenario: Scenario) -> Text {
   }
 
   last = numbers.pop() else return ""
-  if numbers.is_empty() { return "Lag is ignored on replica {last}.\n" }
-  "Lag is ignored on replicas {numbers.join(", ")} and {last}.\n"
+  waiting = scenario.backlog.marked.map(bytes => ", with {bytes_text(bytes)} waiting") else ""
+  if numbers.is_empty() { return "Lag is ignored on replica {last}{waiting}.\n" }
+  "Lag is ignored on replicas {numbers.join(", ")} and {last}{waiting}.\n"
 }
 
 pub fn recommendation(scenario: Scenario, best: Verdict) -> Text {

@@ -101,11 +101,17 @@ pub fn leisurely(seed: Int) -> Scenario {
 
 // The same night with replicas that start behind, by up to twice the lag limit. The log that's
 // waiting may be less than a byte for each second, or as much as a replica applies in that time.
+// Marked replicas often have more or less of their own, and then the others may be caught up.
 pub fn behind(scenario: Scenario, seed: Int) -> Scenario {
   var rng = random.stream(seed, 1)
   lag = rng.between(1, 2 * scenario.max_lag)
   rate = [1, scenario.replicas[0].applies_per_second][min(rng.below(4), 1)]
-  Scenario { ..scenario, backlog: Backlog { lag, bytes: rng.between(1, lag * rate) } }
+  alike = Backlog { lag, bytes: rng.between(1, lag * rate) }
+  if not scenario.has_marks() { return Scenario { ..scenario, backlog: alike } }
+
+  marked = rng.below(3 * alike.bytes)
+  backlogs = [alike, Backlog { ..alike, marked }, Backlog { marked }]
+  Scenario { ..scenario, backlog: backlogs[rng.below(3)] }
 }
 
 // The same night with the lag of some replicas ignored. A reporting replica joins them, which is

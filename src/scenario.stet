@@ -47,22 +47,39 @@ pub data Slowdowns { gap: PositiveSeconds, longest: PositiveSeconds, speed: Perc
 // One that's marked `ignore_lag` may fall any distance behind. Its log still takes up space.
 pub data Replica { applies_per_second: LogBytes, slowdowns: Slowdowns, ignore_lag: Bool = false }
 
-// The log that no replica has applied as the window opens. It was written evenly, over `lag`.
-pub data Backlog { lag: Seconds = 0, bytes: Int = 0 }
+pub type MarkedBacklog = Int where 0 <= it <= 1_000_000_000_000_000
+
+// The log that's waiting as the window opens. Each unmarked replica lacks the last `bytes`, which
+// were written evenly, over `lag`. Each marked one lacks the same, unless `marked` is given.
+pub data Backlog { lag: Seconds = 0, bytes: Int = 0, marked: MarkedBacklog? = none }
   where min(lag, 1) <= bytes <= lag * max_log_bytes
 
-// The part of it that had been written by `t`, which is negative before the window opens.
-pub inline fn Backlog.written_by(self, t: Int) -> Int {
-  // The first k seconds of the lag hold k/lag of it, rounded up to a byte.
-  claim if -@lag < t <= 0 { (result - 1) * @lag < (@lag + t) * @bytes <= result * @lag }
-  claim result == @share(t)
+// Every replica reads the same log, so the disk holds only what the furthest behind lacks.
+pub fn Backlog.on_disk(self) -> Int { max(@bytes, @marked else 0) }
 
-  if t <= -@lag { return 0 }
-  if t >= 0 { return @bytes }
+// The part of the disk's log that a replica has applied already.
+pub fn Backlog.applied(self, is_marked: Bool) -> Int {
+  @on_disk() - if is_marked and @marked is some(marked) { marked } else { @bytes }
+}
+
+// The part of the disk's log that had been written by `t`, which is negative before the window
+// opens. Any that only marked replicas lack came before the lag.
+pub inline fn Backlog.written_by(self, t: Int) -> Int {
+  // The first k seconds of the lag hold k/lag of `bytes`, rounded up to a byte.
+  claim if -@lag < t <= 0 {
+    held = result - @applied(false)
+    (held - 1) * @lag < (@lag + t) * @bytes <= held * @lag
+  }
+
+  claim result == @applied(false) + @share(t)
+
+  older = @applied(false)
+  if t <= -@lag { return older }
+  if t >= 0 { return older + @bytes }
 
   // The whole bytes of each second go apart, so that no product overflows.
   seconds = @lag + t
-  seconds * (@bytes / @lag) + (seconds * (@bytes % @lag)).ceil_div(@lag)
+  older + seconds * (@bytes / @lag) + (seconds * (@bytes % @lag)).ceil_div(@lag)
 }
 
 pub spec fn Backlog.share(self, t: Int) -> Int {
@@ -88,6 +105,7 @@ pub data Scenario {
 }
   where measured.size > 0 and traffic.size > 0 and replicas.size > 0,
     replicas.any(replica => not replica.ignore_lag),
+    backlog.marked is none or replicas.any(replica => replica.ignore_lag),
     every i in 1..traffic.size { traffic[i - 1].from < traffic[i].from }
 
 pub fn Scenario.has_marks(self) -> Bool { @replicas.any(replica => replica.ignore_lag) }
@@ -103,7 +121,7 @@ pub fn Scenario.horizon(self) -> Second {
 }
 
 // The backlog and the first second's traffic fill the disk, whatever the plan.
-pub fn Scenario.starts_full(self) -> Bool { @backlog.bytes + @traffic_at(0) >= @log_space }
+pub fn Scenario.starts_full(self) -> Bool { @backlog.on_disk() + @traffic_at(0) >= @log_space }
 
 // Whatever the plan, an unmarked replica is too far behind already, or can't apply the backlog
 // before it is.

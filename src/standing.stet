@@ -8,9 +8,11 @@ import ./units { seconds_per_day }
 // The default is the opening of the window.
 pub data Standing { elapsed: Seconds = 0, done: Rows = 0, backlog: Backlog = Backlog {} }
 
-// Whether some time and some rows are left.
+// Whether some time and some rows are left, and any marked backlog has a replica to belong to.
 pub fn Standing.fits(self, scenario: Scenario) -> Bool {
-  @elapsed < scenario.window.deadline() and @done < scenario.table_rows
+  @elapsed < scenario.window.deadline()
+    and @done < scenario.table_rows
+    and (@backlog.marked is none or scenario.has_marks())
 }
 
 // A window that opens now and closes with the real one, for the rows that are left.

@@ -32,8 +32,14 @@ expect_text '0ms    24h     0    17      17          0    late  72h1s  26.0PB'
 # applies 100GB a second, and so gets through 172 of the job's seconds in two days.
 never_slower='{ "gap": "24h", "longest": "1s", "speed_percent": 100 }'
 other="{ \"applies_per_second\": \"100GB\", \"slowdowns\": $never_slower }"
-sed "s/{ \"applies_per_second\": \"1\",/$other, & \"ignore_lag\": true,/" "$limits" | expect_refusal
+sed "s/{ \"applies_per_second\": \"1\",/$other, & \"ignore_lag\": true,/" "$limits" > marked.json
+expect_refusal < marked.json
 expect_text 'Lag is ignored on replica 2.'
+expect_text '0ms    24h     0     0      17          0  22:13:19  47h57m9s  8.0EB'
+
+# The most that it may have waiting changes no finish or lag, and is only a thousandth of an EB.
+expect_refusal --at 23:59:59 --done 0 --marked-waiting 1000TB < marked.json
+expect_text 'Lag is ignored on replica 2, with 1.0PB waiting.'
 expect_text '0ms    24h     0     0      17          0  22:13:19  47h57m9s  8.0EB'
 
 # With a byte to a batch and a replica that keeps up, it takes 80,000 seconds.
