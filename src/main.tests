@@ -424,6 +424,9 @@ test "log that's already waiting counts toward a full disk" with scenarios {
     No plan is recommended. Each one filled the log disk on some night, or finished in time
     with no replica too far behind on fewer than 99% of nights.
 
+    Abandon the job at 05:15, 6h15m in, if it hasn't finished.
+    That leaves 45m to roll back before the window closes at 06:00.
+
     Each batch size at its best: counts of nights, and then the worst figures
      Batch  Sleep  Pause  Good  Late  Behind  Disk full    Finish    Lag     Log
     10,000    0ms     2m     2     0       0          2  04:03:21  6m40s  12.8GB
@@ -661,6 +664,9 @@ test "I'm told to pause a job that's too far behind but could finish" with scena
 
     Pause the job, and ask again once the lag is within 5m.
 
+    Abandon the job at 05:15, 6h15m in, if it hasn't finished.
+    That leaves 45m to roll back before the window closes at 06:00.
+
     Each batch size at its best: counts of nights, and then the worst figures
      Batch  Sleep  Pause  Good  Late  Behind  Disk full    Finish  Lag    Log
     10,000    0ms     2m     0     0       2          0     03:30   6m  9.0GB
@@ -695,7 +701,7 @@ test "I'm not told to abandon a job that only my own settings finish" with scena
   with_tool(() => {
     expect run_command(args).stdout.contains("Abandon the job now.")
     ran = run_command("{args} --batch 10 --sleep 0ms --pause 1m")
-    expect ran.exit_code == 1 and ran.stdout.contains("Pause the job,")
+    expect ran.exit_code == 1 and ran.stdout.contains("No plan is recommended.")
   })
 }
 
@@ -1061,5 +1067,35 @@ test "a marked backlog is refused if it's out of range, or lacks --at or a mark"
       is_named = ran.stderr.contains("--marked-waiting")
       expect (args, ran.exit_code, ran.stdout, is_named) == (args, 2, "", true)
     }
+  })
+}
+
+test "I'm not told to pause when only a plan that doesn't pause can finish" with scenarios {
+  input = billion("200GB", [("00:30", "3MB"), ("05:30", "12MB")], [("32MB", false)])
+  args = "- --nights 2 --at 05:00 --done 990000000 --lag 50m --waiting 100GB --batch 10000"
+    + " --sleep 0ms --pause 1h"
+  stdout = """
+    Rehearsed 70 plans on 2 nights, from seed 1.
+    From 05:00, 6h in, with 990,000,000 rows finished and 10,000,000 left.
+    Replicas are 50m behind, with 100.0GB waiting.
+
+    Your settings aren't safe:
+     Batch  Sleep  Pause  Good  Late  Behind  Disk full    Finish     Lag      Log
+    10,000    0ms     1h     0     0       2          0  05:02:05  52m20s  100.5GB
+
+    No plan is recommended. Each one filled the log disk on some night, or finished in time
+    with no replica too far behind on fewer than 99% of nights.
+
+    Abandon the job at 05:15, 6h15m in, if it hasn't finished.
+    That leaves 45m to roll back before the window closes at 06:00.
+
+    Each batch size at its best: counts of nights, and then the worst figures
+     Batch  Sleep  Pause  Good  Late  Behind  Disk full  Finish    Lag      Log
+    10,000    0ms     1s     0     2       2          0    late  52m5s  100.0GB
+
+    """
+
+  with_tool(() => {
+    expect run_command(args, input: input) == CommandResult { exit_code: 1, stdout }
   })
 }
