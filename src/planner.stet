@@ -169,6 +169,15 @@ pub fn decide(scenario: Scenario, request: Request) -> Findings {
     }
   }
 
+  // Nobody is told to wait for the lag limit, unless a job that waits for it can still finish.
+  claim if result.order == :pause {
+    any plan: Plan {
+      plan.pause_above <= scenario.max_lag
+        and (candidates.has(plan) or request.own == plan)
+        and not Record { scenario, plan, nights: trials }.is_always_late()
+    }
+  }
+
   // During the night, with nothing to recommend, the order is the first of these that applies.
   claim (result.order == :abandon)
     == (request.standing is not none

@@ -1,5 +1,6 @@
 import ./samples
 import ./scenario { Batch, Replica, Slowdowns, Traffic, Window }
+import ./units { clock_text }
 
 // Up to four full groups and a part of a fifth, so that a leader is given more nights three times.
 type Count = Int where 1 <= it <= 70
@@ -141,4 +142,20 @@ test "by the plain run, the advice during a night is the ticket's" {
   }
 
   expect seen.size == 5
+}
+
+test "every report during a night shows the deadline" (seed: Int, quarter: u8, is_behind: Bool) {
+  set_time_limit(120s)
+  whole = samples.contested(seed)
+  window = whole.window
+  standing = Standing {
+    elapsed: window.deadline() * (quarter % 4) / 4,
+    done: whole.table_rows / 3,
+    backlog: if is_behind { samples.behind(whole, seed).backlog } else { whole.backlog },
+  }
+
+  text = answer(whole, Request { nights: 1, seed, confidence: 60, interval: 7, standing }).text
+  deadline = clock_text(window.opens + window.length - window.rollback)
+  expect text.contains("\n\nAbandon the job at {deadline}, ")
+    != text.contains("\n\nAbandon the job now. No plan finished by {deadline} ")
 }
