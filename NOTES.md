@@ -13,14 +13,15 @@
    in the window or while the backlog was still clearing afterwards. Log that was already waiting
    when I asked counts, and so does log that only a marked replica has yet to apply.
 4. The deadline for abandoning the job always leaves my stated rollback time. Asking again never
-   moves it.
+   moves it, and every report with `--at` shows it.
 5. A recommended plan finished by that deadline, with no unmarked replica too far behind, on as many
    nights as I asked for. If any plan that was considered is like that, and never filled the disk,
    I'm given one. That includes any measured batch size, run flat out up to my lag limit.
 6. No checkpoint tells me to abandon a night that, in rehearsal, went on to finish.
 7. The figures beside a plan are that plan's, over every night that I asked for, each counted once.
 8. The log that I'm shown is the most that was ever waiting, and no work is done after the deadline.
-9. I'm told to abandon the job now only if no plan, mine included, finished on any night.
+9. I'm told to abandon the job now only if no plan, mine included, finished on any night. I'm told
+   to pause it only if one did finish whose pause is at most my lag limit.
 10. The job never pauses for a replica that's marked `ignore_lag`, and its lag is in no "Lag" figure
     or "Behind" count. Every unmarked replica is held to my lag limit, and there's at least one.
 11. A mark changes no server's slowdowns. With no mark, a scenario's report and speed are as ever.

@@ -91,7 +91,9 @@ you might give `--lag 5s --waiting 100MB --marked-waiting 315GB`.
 Your settings are kept if they're safe, even if another plan is better. If they aren't, you see
 their figures and then the usual answer. With `--at` and nothing to recommend, it exits with 1. It
 says "Abandon the job now" if no plan finished on any night, yours included, whatever its lag or
-log. Otherwise it says "Pause the job" if the lag that you gave is already over your limit.
+log. Otherwise it says "Pause the job" if the lag that you gave is already over your limit, and a
+plan whose pause is at most that limit finished on some night. That may be yours. Whatever it says,
+the report shows your deadline.
 
 The example answers in about a second or less, or up to about 5s with hours of lag or terabytes
 waiting.
@@ -175,7 +177,8 @@ Proved of the advice:
 - The recommended batch size is one that you measured, with your costs, or lies between two of yours
   and is given no less time and log than the straight line between them.
 - With `--at`, the advice is to abandon the job now just when no tried plan, nor yours, finished on
-  any night. It's to pause just when one did, none is safe, and the lag is already over the limit.
+  any night. It's to pause just when none is safe, the lag is already over the limit, and one whose
+  pause is at most the limit finished on some night.
 - Asking again moves neither the deadline nor the end of the 24 hours.
 - Once the options are read, it exits with 0 if it recommends a plan and 1 if it doesn't. It exits
   with 2 if it refuses the scenario or an option, and with 3 only if the report was lost.

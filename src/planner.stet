@@ -72,12 +72,20 @@ fn confirm(scenario: Scenario, plan: Plan, group: Group, seed: Int, numbers: [u3
 
 fn order_for(scenario: Scenario, listed: [Plan], own: Plan?, nights: [Group]) -> Order? {
   claim (result == :abandon) == is_hopeless(scenario, listed, own, nights_of(nights))
-  claim (result == :pause) == (result != :abandon and scenario.backlog.lag > scenario.max_lag)
+  claim (result == :pause)
+    == (scenario.backlog.lag > scenario.max_lag
+      and not is_hopeless(scenario, listed, within_limit(scenario, own), nights_of(nights)))
 
-  has_hope = (own is some(plan) and search.ever_finishes(scenario, plan, nights))
+  own_finishes = own is some(plan) and search.ever_finishes(scenario, plan, nights)
+  can_wait = (own_finishes and own is some(plan) and plan.pause_above <= scenario.max_lag)
     or listed.any(plan => search.ever_finishes(scenario, plan, nights))
-  if not has_hope { return :abandon }
-  if scenario.backlog.lag > scenario.max_lag { :pause } else { none }
+  if not (can_wait or own_finishes) { return :abandon }
+  if can_wait and scenario.backlog.lag > scenario.max_lag { :pause } else { none }
+}
+
+// Her own settings, if they pause at the lag limit or sooner, as every listed plan does.
+spec fn within_limit(scenario: Scenario, own: Plan?) -> Plan? {
+  if own is some(plan) and plan.pause_above <= scenario.max_lag { own } else { none }
 }
 
 // No plan finishes on any of the nights, and nor do the administrator's own settings.
@@ -178,7 +186,7 @@ pub fn decide(scenario: Scenario, request: Request) -> Findings {
     }
   }
 
-  // During the night, with nothing to recommend, the order is the first of these that applies.
+  // During the night, with nothing to recommend, there's an order just if one of these applies.
   claim (result.order == :abandon)
     == (request.standing is not none
       and result.recommended is none
@@ -186,8 +194,8 @@ pub fn decide(scenario: Scenario, request: Request) -> Findings {
   claim (result.order == :pause)
     == (request.standing is not none
       and result.recommended is none
-      and result.order != :abandon
-      and scenario.backlog.lag > scenario.max_lag)
+      and scenario.backlog.lag > scenario.max_lag
+      and not is_hopeless(scenario, candidates, within_limit(scenario, request.own), trials))
 
   // Every figure is the model's, with each night counted once, and a safe plan is found if any is.
   claim result.plans == candidates.size
@@ -256,7 +264,7 @@ fn Findings.text(self, scenario: Scenario, rest: Scenario, request: Request) -> 
   advice = match @recommended {
     some(best) =>
       "{report.recommendation(rest, best)}\n{report.timetable(scenario, @timetable(request))}"
-    none => report.refusal(scenario, @order, request.confidence)
+    none => report.refusal(scenario, @order, request.confidence, request.standing is not none)
   }
 
   "{@heading(scenario, rest, request)}\n{advice}\n{report.comparison(rest, @search.finalists)}"
@@ -268,6 +276,8 @@ pub fn answer(scenario: Scenario, request: Request) -> Answer {
   spec findings = decide(remainder, request)
   spec heading = findings.heading(scenario, remainder, request)
   spec timetable = findings.timetable(request)
+  spec refusal =
+    report.refusal(scenario, findings.order, request.confidence, request.standing is not none)
   spec comparison = report.comparison(remainder, findings.search.finalists)
 
   // The report is of what was decided, and has nothing else.
@@ -276,8 +286,7 @@ pub fn answer(scenario: Scenario, request: Request) -> Answer {
     some(best) => result.text
       == "{heading}\n{report.recommendation(remainder, best)}\n"
         + "{report.timetable(scenario, timetable)}\n{comparison}"
-    none => result.text
-      == "{heading}\n{report.refusal(scenario, findings.order, request.confidence)}\n{comparison}"
+    none => result.text == "{heading}\n{refusal}\n{comparison}"
   }
 
   // Whenever it's asked, the last checkpoint is the real deadline, and is for the whole table.

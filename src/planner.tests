@@ -130,7 +130,8 @@ test "by the plain run, the advice during a night is the ticket's" {
       expect found.recommended is none
       if all.all(verdict => verdict.late == 3) {
         ("abandon", :abandon)
-      } else if standing.backlog.lag > whole.max_lag {
+      } else if standing.backlog.lag > whole.max_lag
+          and all.any(verdict => verdict.late < 3 and verdict.plan.pause_above <= whole.max_lag) {
         ("pause", :pause)
       } else {
         ("nothing", none)

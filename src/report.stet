@@ -82,10 +82,26 @@ pub fn recommendation(scenario: Scenario, best: Verdict) -> Text {
 // What to do during the night, when there's nothing to recommend.
 pub type Order = abandon | pause
 
-pub fn refusal(scenario: Scenario, order: Order?, confidence: Confidence) -> Text {
+fn when_to_abandon(scenario: Scenario) -> Text {
+  window = scenario.window
+  deadline = "{clock_at(scenario, window.deadline())}, {seconds_text(window.deadline())} in"
+  closes = clock_at(scenario, window.length)
+  """
+    Abandon the job at {deadline}, if it hasn't finished.
+    That leaves {seconds_text(window.rollback)} to roll back before the window closes at {closes}.
+
+    """
+}
+
+pub fn refusal(
+  scenario: Scenario,
+  order: Order?,
+  confidence: Confidence,
+  is_under_way: Bool,
+) -> Text {
   deadline = clock_at(scenario, scenario.window.deadline())
-  match order {
-    some(:abandon) => "Abandon the job now. No plan finished by {deadline} on any night.\n"
+  advice = match order {
+    some(:abandon) => return "Abandon the job now. No plan finished by {deadline} on any night.\n"
     some(:pause) =>
       "Pause the job, and ask again once the lag is within {seconds_text(scenario.max_lag)}.\n"
     none => """
@@ -94,6 +110,8 @@ pub fn refusal(scenario: Scenario, order: Order?, confidence: Confidence) -> Tex
 
       """
   }
+
+  if is_under_way { "{advice}\n{when_to_abandon(scenario)}" } else { advice }
 }
 
 pub fn timetable(scenario: Scenario, checkpoints: [Checkpoint]) -> Text {
@@ -108,15 +126,10 @@ pub fn timetable(scenario: Scenario, checkpoints: [Checkpoint]) -> Text {
     ])
   }
 
-  window = scenario.window
-  deadline = "{clock_at(scenario, window.deadline())}, {seconds_text(window.deadline())} in"
-  closes = clock_at(scenario, window.length)
   """
     Checkpoints, in rows finished since {clock_at(scenario, 0)}
     {right_aligned(rows)}
-    Abandon the job at {deadline}, if it hasn't finished.
-    That leaves {seconds_text(window.rollback)} to roll back before the window closes at {closes}.
-
+    {when_to_abandon(scenario)}
     """
 }
 
