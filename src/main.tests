@@ -238,6 +238,8 @@ test "a backlog that never clears is watched until 24 hours after the window ope
       Lag         8m58s, for a limit of 15m
       Log         86.8kB, in a space of 1.0MB
 
+    Warning: the backlog never cleared on 1 night, so the log disk may fill later.
+
     Checkpoints, in rows finished since 05:59
         Time  Elapsed  Expected  Slowest night  Abandon below
     05:59:50      50s        10             10             10
@@ -1097,5 +1099,45 @@ test "I'm not told to pause when only a plan that doesn't pause can finish" with
 
   with_tool(() => {
     expect run_command(args, input: input) == CommandResult { exit_code: 1, stdout }
+  })
+}
+
+test "I'm warned if a marked replica's backlog never clears" with scenarios {
+  input = billion("1TB", [("00:30", "3MB"), ("05:30", "12MB")], [("45MB", false), ("4MB", true)])
+  args = "- --nights 2 --every 2h"
+  stdout = """
+    Rehearsed 49 plans on 2 nights, from seed 1.
+    Lag is ignored on replica 2.
+
+    Recommended settings
+      Batch size  10,000 rows
+      Sleep       none
+      Pause       while any other replica is more than 1s behind
+
+    They went well on 2 of 2 nights. At worst:
+      Finish      02:28:20, for a deadline of 05:15
+      Lag         0s, for a limit of 5m
+      Log         939.2GB, in a space of 1.0TB
+
+    Warning: the backlog never cleared on 2 nights, so the log disk may fill later.
+
+    Checkpoints, in rows finished since 23:00
+     Time  Elapsed       Expected  Slowest night  Abandon below
+    01:00       2h    576,000,000    576,000,000              -
+    03:00       4h  1,000,000,000  1,000,000,000    352,000,000
+    05:00       6h  1,000,000,000  1,000,000,000    928,000,000
+    05:15    6h15m  1,000,000,000  1,000,000,000  1,000,000,000
+
+    Abandon the job at 05:15, 6h15m in, if it hasn't finished.
+    That leaves 45m to roll back before the window closes at 06:00.
+
+    Each batch size at its best: counts of nights, and then the worst figures
+     Batch  Sleep  Pause  Good  Late  Behind  Disk full    Finish  Lag      Log
+    10,000    0ms     1s     2     0       0          0  02:28:20   0s  939.2GB
+
+    """
+
+  with_tool(() => {
+    expect run_command(args, input: input) == CommandResult { stdout }
   })
 }
