@@ -160,3 +160,36 @@ test "every report during a night shows the deadline" (seed: Int, quarter: u8, i
   expect text.contains("\n\nAbandon the job at {deadline}, ")
     != text.contains("\n\nAbandon the job now. No plan finished by {deadline} ")
 }
+
+// The nights that would be watched for longer, if the watch could go on for another second.
+fn cut_short(scenario: Scenario, plan: Plan, nights: [Night]) -> Int {
+  last = max(scenario.longest_watch, scenario.horizon())
+  longer = plain.rehearse(Scenario { ..scenario, longest_watch: last + 1 }, plan, nights)
+  longer.outcomes.count(outcome => outcome.watched_until > last)
+}
+
+test "the warning counts the nights whose watch was cut short" (
+  seed: Int,
+  longest_watch: u8,
+  has_marks: Bool,
+  has_own: Bool,
+) {
+  set_time_limit(120s)
+  roomy = Scenario { ..samples.contested(seed), log_space: 1_000_000, longest_watch }
+  scenario = if has_marks { samples.with_marks(roomy, seed) } else { roomy }
+  own = Plan { batch: scenario.measured[0], sleep_ms: 0, pause_above: 60 }
+  request = Request {
+    nights: 3,
+    seed,
+    confidence: 1,
+    interval: 7,
+    own: if has_own { own } else { none },
+  }
+
+  nights = weather.draw(scenario, seed, 3)
+  count =
+    decide(scenario, request).recommended.map(best => cut_short(scenario, best.plan, nights)) else 0
+  text = answer(scenario, request).text
+  expect text.contains("Warning") == (count > 0)
+  expect count == 0 or text.contains("Warning: the backlog never cleared on {count} night")
+}
