@@ -25,6 +25,7 @@
 10. The job never pauses for a replica that's marked `ignore_lag`, and its lag is in no "Lag" figure
     or "Behind" count. Every unmarked replica is held to my lag limit, and there's at least one.
 11. A mark changes no server's slowdowns. With no mark, a scenario's report and speed are as ever.
+12. No settings whose backlog never cleared on some night are recommended without the warning.
 
 ## Other rules
 - A night is simulated a second at a time. The job starts as the window opens, or at `--at`, with no

@@ -139,6 +139,9 @@ that's later. If the replicas haven't all caught up at some moment since the job
 is watched on until they have, but not beyond 24 hours after the window opened, even with `--at`.
 Lag and log in that time count like any other, even where the morning's traffic caused them.
 
+A plan can be recommended though its backlog hadn't cleared by the end of the watch. Its "Log" may
+then still be growing, so the report warns you before the checkpoints, with the number of such nights.
+
 ## How it's fast
 [examples/hourly.json](examples/hourly.json) has 371 plans and five replicas. With `--nights 5000
 --every 15m` it takes 0.10s to 0.16s and 6MB on those four cores, or twice as long with only AVX2.
@@ -162,13 +165,14 @@ The proofs are about the rehearsed nights, as the formulas in [src/model.stet](s
 describe them. The main claims are on `decide` in [src/planner.stet](src/planner.stet), and the
 reasoning is in src/proofs/. They hold for every scenario and option, within these bounds:
 - A backlog is followed for up to 24 hours from the window's opening. One that's still growing then
-  can fill the disk later, and the report doesn't warn you. A rollback's own log isn't counted.
+  can fill the disk later, as the report warns. A rollback's own log isn't counted.
 - A *tried* plan is one of those in "How it chooses". Other settings may be safe when none of them is.
 
 Proved of the advice:
 - The recommended plan, which may be your own, goes well on as many nights as you asked for.
 - It fills the log disk on no night, either in the window or while its backlog clears afterwards.
   Log that was already waiting counts.
+- It comes with the warning just when its backlog never cleared on some night, and with their count.
 - Nothing is recommended if the disk is already full, or the lag is already over your limit.
 - Your own settings are recommended if they're safe. Otherwise, if any tried plan is safe, you get
   one, and no safe plan that was tried goes well more often.

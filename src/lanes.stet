@@ -351,6 +351,16 @@ fn Trial.batches_done(self, lane: Lane) -> Int {
   (@job_log - @log_left[lane]) / @rules.batch_log.as_int()
 }
 
+// The kernel notes a clearing as the next second starts, so it hasn't seen one in the last second.
+fn Trial.is_clear(self, lane: Lane) -> Bool {
+  proved require @is_true()
+  claim result == @in_bytes(lane).is_clear(@lanes.now)
+
+  proof @reads_lane(lane)
+  has_stopped = @lanes.now >= @scenario.window.deadline() or @log_left[lane] == 0
+  has_stopped and @lanes.applied_everywhere()[lane] == @lanes.written[lane]
+}
+
 fn Trial.outcome(self, lane: Lane, known: Known) -> Outcome {
   proved require @is_true() and @rules.watches_lag and @is_settled(known.log)
   claim @in_bytes(lane).ends_in(result, known.log)
@@ -367,6 +377,7 @@ fn Trial.outcome(self, lane: Lane, known: Known) -> Outcome {
     peak_log: @peak_log(lane, known),
     was_too_far_behind: @lanes.counted.overdue[lane] != 0,
     watched_until: max(@scenario.horizon(), if cleared_at == 0 { @lanes.now } else { cleared_at }),
+    has_cleared: cleared_at != 0 or @is_clear(lane),
   }
 }
 

@@ -213,6 +213,23 @@ test "nothing counts against a night after its own watch, while another's goes o
   expect rehearsal.outcomes.map(outcome => outcome.peak_log) == [700, 970, 2720]
 }
 
+test "a backlog that clears in the last second of the watch is in time" {
+  // The horizon is at second 120. The replica catches up in the second after its stall.
+  stalling = Slowdowns { ..samples.halving, speed: 0 }
+  (longest_watch, last): (Second, Second) = each((0, 120), (300, 300))
+  scenario = Scenario {
+    ..samples.small(),
+    replicas: [Replica { applies_per_second: 9000, slowdowns: stalling }],
+    longest_watch,
+  }
+
+  nights = [stalls([(49, last - 1)]), stalls([(49, last)])]
+  plan = Plan { batch: scenario.measured[0], sleep_ms: 0, pause_above: 15 }
+  rehearsal = rehearse(scenario, plan, nights)
+  expect rehearsal == plain.rehearse(scenario, plan, nights)
+  expect rehearsal.outcomes.map(outcome => outcome.has_cleared) == [true, false]
+}
+
 // The replica has little to spare after the job, so each night clears at a time of its own.
 fn lingering(seed: Int, spare: Int) -> Scenario {
   scenario = samples.contested(seed)

@@ -280,6 +280,8 @@ pub spec fn Case.most_log(self) -> Int { @peak_log(@end()) }
 
 pub spec fn Case.fills_disk(self) -> Bool { @most_log() >= @scenario.log_space }
 
+pub spec fn Case.never_clears(self) -> Bool { not @has_cleared(@end()) }
+
 // Whether an outcome is this night's, with its peak of log raised to `known_log` if it was lower.
 pub spec fn Case.ends_in(self, outcome: Outcome, known_log: Int) -> Bool {
   outcome.progress.finished == @rows(@end())
@@ -289,6 +291,7 @@ pub spec fn Case.ends_in(self, outcome: Outcome, known_log: Int) -> Bool {
     and outcome.peak_log == max(@peak_log(@end()), known_log)
     and outcome.was_too_far_behind == @is_too_far_behind()
     and outcome.watched_until == @end()
+    and outcome.has_cleared == not @never_clears()
 }
 
 // Whether these are the nights' outcomes and their peak of lag, with no peak below a known one.
@@ -362,6 +365,18 @@ pub proof fn Case.end_is_true(self, t: Int) {
     == (t < @scenario.longest_watch and every earlier in 0..=t { not @is_clear(earlier) })
 
   prove every earlier in 0..@clearing_until(@scenario.longest_watch) { not @is_clear(earlier) }
+}
+
+// A backlog never clears just if some log is waiting at every moment from the job's stop to the end
+// of the watch, including both.
+pub proof fn Case.never_clears_is_true(self) {
+  claim @never_clears() == every t in 0..=@end() { not @is_clear(t) }
+
+  prove every t in 0..=@end() {
+    if @is_clear(t) { @has_cleared(@end()) }
+  } by {
+    @clears_once(t, @end())
+  }
 }
 
 // The peak is the most log that was ever written and not yet applied by some replica.

@@ -28,6 +28,7 @@ pub data Outcome {
   peak_log: Int,  // the most log that was waiting for the slowest replica
   was_too_far_behind: Bool,
   watched_until: Second,
+  has_cleared: Bool,  // whether the backlog had, by then
 }
 
 // Many nights under one plan. `peak_lag` is the furthest that any unmarked replica fell behind.

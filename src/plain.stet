@@ -233,6 +233,7 @@ pub fn rehearse(scenario: Scenario, plan: Plan, nights: [Night]) -> Rehearsal {
       peak_log: run.peak_log,
       was_too_far_behind: run.peak_lag > scenario.max_lag,
       watched_until: run.now,
+      has_cleared: run.has_cleared,
     })
   }
 

@@ -193,7 +193,13 @@ test "until the horizon, a marked replica changes neither the job nor the lag" (
   usual = rehearse(without, plan, nights)
   marked = rehearse(Scenario { ..without, replicas: without.replicas + [stuck] }, plan, nights)
   expect marked == Rehearsal {
-    outcomes: [Outcome { ..usual.outcomes[0], peak_log: marked.outcomes[0].peak_log }],
+    outcomes: [
+      Outcome {
+        ..usual.outcomes[0],
+        peak_log: marked.outcomes[0].peak_log,
+        has_cleared: marked.outcomes[0].has_cleared,
+      },
+    ],
     peak_lag: usual.peak_lag,
   }
 }
@@ -273,7 +279,16 @@ fn acted_out(scenario: Scenario, plan: Plan, night: Night, cycle_micros: Int) ->
 
   was_too_far_behind = peak_lag > scenario.max_lag
   Rehearsal {
-    outcomes: [Outcome { progress, finished_at, peak_log, was_too_far_behind, watched_until: now }],
+    outcomes: [
+      Outcome {
+        progress,
+        finished_at,
+        peak_log,
+        was_too_far_behind,
+        watched_until: now,
+        has_cleared,
+      },
+    ],
     peak_lag,
   }
 }

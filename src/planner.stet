@@ -116,6 +116,12 @@ pub fn decide(scenario: Scenario, request: Request) -> Findings {
     }
   }
 
+  // Every night on which it never cleared is counted, also for her own settings.
+  claim if result.recommended is some(best) {
+    cases = Record { scenario, plan: best.plan, nights: trials }.cases()
+    best.uncleared == cases.count(case => case.never_clears())
+  }
+
   // Nobody is told to carry on with a disk that's full already, or a replica that's too far behind.
   claim if result.recommended is not none {
     scenario.backlog.bytes < scenario.log_space
@@ -262,8 +268,11 @@ fn Findings.heading(self, scenario: Scenario, rest: Scenario, request: Request) 
 
 fn Findings.text(self, scenario: Scenario, rest: Scenario, request: Request) -> Text {
   advice = match @recommended {
-    some(best) =>
-      "{report.recommendation(rest, best)}\n{report.timetable(scenario, @timetable(request))}"
+    some(best) => {
+      warning = if best.uncleared > 0 { "{report.warning(best.uncleared)}\n" } else { "" }
+      timetable = report.timetable(scenario, @timetable(request))
+      "{report.recommendation(rest, best)}\n{warning}{timetable}"
+    }
     none => report.refusal(scenario, @order, request.confidence, request.standing is not none)
   }
 
@@ -285,6 +294,7 @@ pub fn answer(scenario: Scenario, request: Request) -> Answer {
   claim match findings.recommended {
     some(best) => result.text
       == "{heading}\n{report.recommendation(remainder, best)}\n"
+        + (if best.uncleared > 0 { "{report.warning(best.uncleared)}\n" } else { "" })
         + "{report.timetable(scenario, timetable)}\n{comparison}"
     none => result.text == "{heading}\n{refusal}\n{comparison}"
   }

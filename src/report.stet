@@ -79,6 +79,12 @@ pub fn recommendation(scenario: Scenario, best: Verdict) -> Text {
     """
 }
 
+// On these nights, the log that's shown may only be where the watch ended.
+pub fn warning(uncleared: Size) -> Text {
+  nights = uncleared.with_noun("night", "nights")
+  "Warning: the backlog never cleared on {nights}, so the log disk may fill later.\n"
+}
+
 // What to do during the night, when there's nothing to recommend.
 pub type Order = abandon | pause
 

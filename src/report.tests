@@ -9,6 +9,7 @@ const verdict = Verdict {
   late: 1,
   too_far_behind: 2,
   filled: 0,
+  uncleared: 0,
   fewest_rows: 900,
   latest_finish: none,
   peak_lag: 75,
@@ -34,6 +35,10 @@ test "one row and one night are singular" {
   plan = Plan { ..verdict.plan, batch: Batch { ..verdict.plan.batch, rows: 1 } }
   text = recommendation(samples.small(), Verdict { ..verdict, plan, nights: 1, good: 1 })
   expect text.contains("Batch size  1 row\n") and text.contains("on 1 of 1 night.")
+}
+
+test "the warning's count is written as usual" {
+  expect warning(1).contains(" on 1 night, ") and warning(1200).contains(" on 1,200 nights, ")
 }
 
 test "the timetable ends with the deadline and the rollback time" {

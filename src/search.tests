@@ -17,6 +17,7 @@ const sound = Verdict {
   late: 0,
   too_far_behind: 0,
   filled: 0,
+  uncleared: 0,
   fewest_rows: 1000,
   latest_finish: 60,
   peak_lag: 3,

@@ -18,6 +18,7 @@ pub data Verdict {
   late: Size,
   too_far_behind: Size,
   filled: Size,
+  uncleared: Size,  // nights whose backlog outlasted the watch
   fewest_rows: Rows,
   latest_finish: Second?,  // none if any night was late
   peak_lag: Lag,
@@ -55,6 +56,7 @@ pub spec fn Verdict.sums_up(self, scenario: Scenario, nights: [Night], floors: F
   @nights == nights.size
     and @good == record.good()
     and @filled == record.filled()
+    and @uncleared == cases.count(case => case.never_clears())
     and @late == cases.count(case => case.is_late())
     and @too_far_behind == cases.count(case => case.is_too_far_behind())
     and @fewest_rows == scenario.table_rows - highest(cases, case => case.rows_left())
@@ -94,6 +96,7 @@ pub fn judge(scenario: Scenario, plan: Plan, rehearsal: Rehearsal) -> Verdict {
     late,
     too_far_behind: outcomes.count(outcome => outcome.was_too_far_behind),
     filled: outcomes.count(outcome => outcome.peak_log >= scenario.log_space),
+    uncleared: outcomes.count(outcome => not outcome.has_cleared),
     fewest_rows,
     latest_finish: if late == 0 { latest_finish } else { none },
     peak_lag: rehearsal.peak_lag,
@@ -123,6 +126,7 @@ pub fn Verdict.add(edit self, other: Verdict) {
   @late += other.late
   @too_far_behind += other.too_far_behind
   @filled += other.filled
+  @uncleared += other.uncleared
   @fewest_rows = min(@fewest_rows, other.fewest_rows)
   @latest_finish = match (@latest_finish, other.latest_finish) {
     (some(ours), some(theirs)) => max(ours, theirs)

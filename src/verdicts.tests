@@ -8,7 +8,14 @@ const calm = Night { changes: [] }
 fn ended(rows: Rows, finished_at: Second?, peak_log: Int, was_too_far_behind: Bool) -> Outcome {
   var progress = Progress.new(1000)
   progress.rewrite(rows)
-  Outcome { progress, finished_at, peak_log, was_too_far_behind, watched_until: 120 }
+  Outcome {
+    progress,
+    finished_at,
+    peak_log,
+    was_too_far_behind,
+    watched_until: 120,
+    has_cleared: true,
+  }
 }
 
 test "a verdict counts each kind of trouble, and keeps the worst of each measure" {
@@ -16,7 +23,7 @@ test "a verdict counts each kind of trouble, and keeps the worst of each measure
     ended(1000, 70, 99_999, false),
     ended(1000, 60, 100_000, true),
     ended(900, none, 5, true),
-    ended(950, none, 5, false),
+    Outcome { ..ended(950, none, 5, false), has_cleared: false },
   ]
 
   expect judge(samples.small(), flat_out, Rehearsal { outcomes, peak_lag: 20 }) == Verdict {
@@ -26,6 +33,7 @@ test "a verdict counts each kind of trouble, and keeps the worst of each measure
     late: 2,
     too_far_behind: 2,
     filled: 1,
+    uncleared: 1,
     fewest_rows: 900,
     latest_finish: none,
     peak_lag: 20,

@@ -201,6 +201,7 @@ spec fn Trial.is_all_quiet(self) -> Bool {
 spec fn is_settled_at(case: Case, now: Int, lag: Int, known_log: Int) -> Bool {
   (seen, end) = (case.watched_until(now), case.end())
   end == max(case.scenario.horizon(), case.clearing_until(now))
+    and case.has_cleared(end) == case.has_cleared(now)
     and case.batches(end) == case.batches(now)
     and (not case.is_done(now) or case.busy_until(end) == case.busy_until(now))
     and case.peak_lag(seen) <= case.peak_lag(end) <= max(case.peak_lag(seen), lag)

@@ -7,6 +7,7 @@ pub spec fn Verdict.adds_up(self, scenario: Scenario, rehearsal: Rehearsal) -> B
   @nights == outcomes.size
     and @good == outcomes.count(outcome => went_well(outcome))
     and @filled == outcomes.count(outcome => outcome.peak_log >= scenario.log_space)
+    and @uncleared == outcomes.count(outcome => not outcome.has_cleared)
     and @late == outcomes.count(outcome => outcome.progress.remaining > 0)
     and @too_far_behind == outcomes.count(outcome => outcome.was_too_far_behind)
     and @fewest_rows
@@ -28,6 +29,8 @@ proof fn outcomes_add_up(scenario: Scenario, outcomes: [Outcome], cases: [Case],
   claim outcomes.count(outcome => went_well(outcome)) == cases.count(case => case.goes_well())
   claim outcomes.count(outcome => outcome.peak_log >= scenario.log_space)
     == cases.count(case => case.fills_disk())
+  claim outcomes.count(outcome => not outcome.has_cleared)
+    == cases.count(case => case.never_clears())
   claim outcomes.count(outcome => outcome.progress.remaining > 0)
     == cases.count(case => case.is_late())
   claim outcomes.count(outcome => outcome.was_too_far_behind)
@@ -74,6 +77,7 @@ pub spec fn Verdict.is_sum(self, first: Verdict, second: Verdict) -> Bool {
     and @late == first.late + second.late
     and @too_far_behind == first.too_far_behind + second.too_far_behind
     and @filled == first.filled + second.filled
+    and @uncleared == first.uncleared + second.uncleared
     and @fewest_rows == min(first.fewest_rows, second.fewest_rows)
     and (@latest_finish is none) == (first.latest_finish is none or second.latest_finish is none)
     and (if @latest_finish is some(at) {
