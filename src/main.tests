@@ -1141,3 +1141,79 @@ test "I'm warned if a marked replica's backlog never clears" with scenarios {
     expect run_command(args, input: input) == CommandResult { stdout }
   })
 }
+
+test "noon's lag doesn't count when only a marked replica is still catching up" with scenarios {
+  input = billion("500GB", [("12:00", "70MB"), ("12:15", "3MB")], [("40MB", false), ("10MB", true)])
+  args = "- --nights 2 --every 2h"
+  stdout = """
+    Rehearsed 49 plans on 2 nights, from seed 1.
+    Lag is ignored on replica 2.
+
+    Recommended settings
+      Batch size  10,000 rows
+      Sleep       10ms before each batch
+      Pause       while any other replica is more than 1s behind
+
+    They went well on 2 of 2 nights. At worst:
+      Finish      02:45, for a deadline of 05:15
+      Lag         0s, for a limit of 5m
+      Log         315.5GB, in a space of 500.0GB
+
+    Checkpoints, in rows finished since 23:00
+     Time  Elapsed       Expected  Slowest night  Abandon below
+    01:00       2h    533,330,000    533,330,000              -
+    03:00       4h  1,000,000,000  1,000,000,000    400,000,000
+    05:00       6h  1,000,000,000  1,000,000,000    933,340,000
+    05:15    6h15m  1,000,000,000  1,000,000,000  1,000,000,000
+
+    Abandon the job at 05:15, 6h15m in, if it hasn't finished.
+    That leaves 45m to roll back before the window closes at 06:00.
+
+    Each batch size at its best: counts of nights, and then the worst figures
+     Batch  Sleep  Pause  Good  Late  Behind  Disk full  Finish  Lag      Log
+    10,000   10ms     1s     2     0       0          0   02:45   0s  315.5GB
+
+    """
+
+  with_tool(() => {
+    expect run_command(args, input: input) == CommandResult { stdout }
+  })
+}
+
+test "lag stops counting for replicas that started further behind than the marked ones"
+    with scenarios {
+  traffic = [
+    ("00:00", 10),
+    ("05:59:40", 150),
+    ("06:01", 260),
+    ("06:01:42", 10),
+    ("06:05", 500),
+    ("06:06", 10),
+  ]
+  third = `{ "applies_per_second": "1kB", "ignore_lag": true,`
+    + ` "slowdowns": { "gap": "1h", "longest": "1m", "speed_percent": 100 } }`
+  input = at_dawn(300, "1MB", "30s", traffic)
+    .replace(`"1kB",`, `"40", "ignore_lag": true,`)
+    .replace("\n  ]", ", {third}]")
+  args = "- --nights 17 --at 05:59:05 --done 50 --lag 31s --waiting 800B --marked-waiting 0B"
+  stdout = """
+    Rehearsed 28 plans on 17 nights, from seed 1.
+    From 05:59:05, 5s in, with 50 rows finished and 250 left.
+    Unmarked replicas are 31s behind, with 800B waiting.
+    Lag is ignored on replicas 1 and 3, with 0B waiting.
+
+    Pause the job, and ask again once the lag is within 30s.
+
+    Abandon the job at 05:59:50, 50s in, if it hasn't finished.
+    That leaves 10s to roll back before the window closes at 06:00.
+
+    Each batch size at its best: counts of nights, and then the worst figures
+    Batch  Sleep  Pause  Good  Late  Behind  Disk full    Finish  Lag     Log
+       10    0ms    30s     0     0      17          0  05:59:31  31s  44.0kB
+
+    """
+
+  with_tool(() => {
+    expect run_command(args, input: input) == CommandResult { exit_code: 1, stdout }
+  })
+}
