@@ -3,7 +3,7 @@
 import ./nights { Night, Server, is_slow }
 import ./outcome { Outcome, Rehearsal }
 import ./plans { Plan, one_cycle }
-import ./scenario { Percent, Scenario, max_second }
+import ./scenario { Backlog, Percent, Scenario, max_second }
 
 part proofs/model
 
@@ -431,4 +431,24 @@ pub proof fn Case.counts_every_replica(self, t: Int) {
 
   @applied_is_least(t)
   @unmarked_is_least(t)
+}
+
+// Whether another night is this one, apart from the marked replicas' speeds and their backlog.
+pub spec fn Case.differs_only_in_marked(self, other: Case) -> Bool {
+  (ours, theirs) = (@scenario, other.scenario)
+  other == Case { ..self, scenario: theirs }
+    and theirs == Scenario { ..ours, replicas: theirs.replicas, backlog: theirs.backlog }
+    and theirs.backlog == Backlog { ..ours.backlog, marked: theirs.backlog.marked }
+    and theirs.replicas.size == ours.replicas.size
+    and every r in 0..ours.replicas.size {
+      theirs.replicas[r] == ours.replicas[r]
+        or (theirs.replicas[r].ignore_lag and ours.replicas[r].ignore_lag)
+    }
+}
+
+// A marked replica's speed and backlog never change a night's finish or lag, or if it goes well.
+pub proof fn Case.ignores_marked(self, other: Case) {
+  require @unit == 1, @differs_only_in_marked(other)
+  claim other.finish() == @finish() and other.goes_well() == @goes_well()
+  claim night_lag(other.scenario, @plan, @night) == night_lag(@scenario, @plan, @night)
 }

@@ -181,25 +181,29 @@ test "an unmarked replica is held to the limit for as long as a marked one is wa
   ).was_too_far_behind
 }
 
-test "until the horizon, a marked replica changes neither the job nor the lag" (
+test "a marked replica changes neither the job nor the lag, whatever its speed and backlog" (
   seed: Int,
   choice: u8,
+  speed: u8,
+  marked: u16,
+  is_behind: Bool,
 ) {
-  without = Scenario { ..samples.contested(seed), longest_watch: 0 }
-  stuck = Replica { applies_per_second: 1, slowdowns: stalling, ignore_lag: true }
+  caught_up = samples.contested(seed)
+  without = if is_behind { samples.behind(caught_up, seed) } else { caught_up }
+  reporting = Replica { applies_per_second: speed, slowdowns: stalling, ignore_lag: true }
+  joined = Scenario {
+    ..without,
+    replicas: without.replicas + [reporting],
+    backlog: Backlog { ..without.backlog, marked },
+  }
+
   plans = settings.candidates(without)
   plan = plans[choice % plans.size]
   nights = weather.draw(without, seed, 1)
-  usual = rehearse(without, plan, nights)
-  marked = rehearse(Scenario { ..without, replicas: without.replicas + [stuck] }, plan, nights)
-  expect marked == Rehearsal {
-    outcomes: [
-      Outcome {
-        ..usual.outcomes[0],
-        peak_log: marked.outcomes[0].peak_log,
-        has_cleared: marked.outcomes[0].has_cleared,
-      },
-    ],
+  (usual, found) = (rehearse(without, plan, nights), rehearse(joined, plan, nights))
+  Outcome { peak_log, watched_until, has_cleared, .. } = found.outcomes[0]
+  expect found == Rehearsal {
+    outcomes: [Outcome { ..usual.outcomes[0], peak_log, watched_until, has_cleared }],
     peak_lag: usual.peak_lag,
   }
 }
