@@ -1,9 +1,7 @@
 # Notes
 
 ## Open questions
-- Should an unmarked replica's lag count while a night is watched only for a marked one's backlog?
-  For now it does, as all lag in the watch did before. So if the reporting replica is still catching
-  up at noon, and noon's traffic alone puts another replica past the limit, the night is "Behind".
+None.
 
 ## Rules that must always hold
 1. Rows finished plus rows remaining always equal my table's size, also when I ask during the night.
@@ -26,6 +24,8 @@
     or "Behind" count. Every unmarked replica is held to my lag limit, and there's at least one.
 11. A mark changes no server's slowdowns. With no mark, a scenario's report and speed are as ever.
 12. No settings whose backlog never cleared on some night are recommended without the warning.
+13. A marked replica's speed and backlog never change a plan's finish, lag or good nights, and its
+    log always counts against the disk.
 
 ## Other rules
 - A night is simulated a second at a time. The job starts as the window opens, or at `--at`, with no
@@ -57,7 +57,8 @@
 - Each plan on each night has its own watch. Once that has ended, later traffic doesn't count
   against it, however long another night is watched.
 - Time spent waiting for a backlog is rehearsed like the rest: traffic follows the clock, slowdowns
-  under way run their length, and new ones begin as usual. Its lag and log count in every figure.
+  under way run their length, and new ones begin as usual. Its log counts in every figure, and so
+  does its lag, unless only marked replicas are being waited for.
   How long a night is watched doesn't change its slowdowns.
 - Lag exactly at the limit is allowed.
 - Lag or a full disk counts against a plan even if traffic alone caused it.

@@ -137,7 +137,8 @@ lag or log.
 Every night is watched until the window closes, or the lag limit has passed since the deadline if
 that's later. If the replicas haven't all caught up at some moment since the job stopped, the night
 is watched on until they have, but not beyond 24 hours after the window opened, even with `--at`.
-Lag and log in that time count like any other, even where the morning's traffic caused them.
+Log counts for the whole watch, even where the morning's traffic caused it. Lag counts only for as
+long as the night would be watched if the marked replicas weren't there.
 
 A plan can be recommended though its backlog hadn't cleared by the end of the watch. Its "Log" may
 then still be growing, so the report warns you before the checkpoints, with the number of such nights.

@@ -6,7 +6,7 @@
 // Sums of log have no guards here. It's proved that they fit, if the stretch `is_ready`.
 import cpu/simd512
 import ./groups { Cursor, Group, first_replica, night_in, primary, width }
-import ./model { Case, Unit }
+import ./model { Case, Unit, is_next_moment }
 import ./plans { Pace, Plan, cycle_bits, one_cycle }
 import ./scenario { Backlog, Scenario, max_second }
 import ./word { Word }
@@ -47,7 +47,7 @@ pub data Rules<W: Word> {
 }
 
 // The peaks that count. A lane runs on after its watch has ended if another's hasn't, and then it
-// adds nothing to these.
+// adds nothing to these. Its watch for lag ends sooner, if only marked replicas are waited for.
 pub data Peaks<W: Word> { log: Row<W>, overdue: Row<W>, lag: Size }
 
 pub data Lanes<W: Word> {
@@ -63,7 +63,8 @@ pub data Lanes<W: Word> {
   peak_log: Row<W>,
   overdue: Row<W>,  // 1 if any log was ever older than the lag limit, and not yet applied
   peak_lag: Size,
-  cleared_at: Row<W>,  // when the backlog cleared, if that was before now, and otherwise 0
+  cleared_at: Row<W>,    // when the backlog cleared, if that was before now, and otherwise 0
+  caught_up_at: Row<W>,  // the same for the unmarked replicas' backlog
   counted: Peaks<W>,
   zeroed_until: Int,  // the history is all zeros before this second
   setting: ProofOnly<Setting>,
@@ -125,6 +126,7 @@ pub fn at_rest<W: Word>(
     overdue,
     peak_lag,
     cleared_at: nothing,
+    caught_up_at: nothing,
     counted,
     zeroed_until: -backlog.lag,
     setting,
@@ -310,36 +312,63 @@ inline fn marked<W: Word>(marks: Row<W>, row: Row<W>, limits: Row<W>) -> Row<W> 
   all
 }
 
-// Notes the lanes that are clear as a second starts. A job that has stopped has no allowance.
-inline fn Lanes.note_clearing(edit self, written: Row<W>, reach: Row<W>, second: Size) {
+// Puts `second` in each lane that has no moment yet, if its job has stopped and `reach` covers all
+// that's written. A job that has stopped has no allowance.
+inline fn Lanes.stamped(
+  self,
+  moments: Row<W>,
+  written: Row<W>,
+  reach: Row<W>,
+  second: Size,
+) -> Row<W> {
+  claim every k in 0..width {
+    if moments[k] == 0 and @allowance[k] == 0 and reach[k] >= written[k] {
+      result[k].as_int() == second
+    } else {
+      result[k] == moments[k]
+    }
+  }
+
+  var stamped = zeros<W>()
+  moment = W.from_int(second)
+  for k in 0..width {
+    is_clear = (@allowance[k] == 0) & (reach[k] >= written[k])
+    stamped[k] = if is_clear & (moments[k] == 0) { moment } else { moments[k] }
+  }
+
+  stamped
+}
+
+// Notes the lanes that are clear as a second starts, and those whose unmarked replicas are.
+inline fn Lanes.note_clearing(
+  edit self,
+  written: Row<W>,
+  reach: Row<W>,
+  unmarked: Row<W>,
+  second: Size,
+) {
   proved require @view().has_written(second, written) and @view().has_reach(second, reach)
-  proved require @setting.has_clearings(second, @cleared_at)
+  proved require @view().has_unmarked_reach(second, unmarked) and @has_clearings(second)
   proved require every k in 0..width {
     (@allowance[k] == 0) == @setting.lane(k).has_stopped(second)
   }
 
-  claim @setting.has_clearings(second + 1, @cleared_at)
+  claim @has_clearings(second + 1)
 
-  var cleared_at = copy @cleared_at
-  moment = W.from_int(second)
-  for k in 0..width {
-    proof @setting.lane(k).clears_in_a_second(second)
-    is_clear = (@allowance[k] == 0) & (reach[k] >= written[k])
-    cleared_at[k] = if is_clear & (cleared_at[k] == 0) { moment } else { cleared_at[k] }
-  }
-
-  @cleared_at = cleared_at
+  proof @setting.clearing_goes_on(second)
+  @cleared_at = @stamped(@cleared_at, written, reach, second)
+  @caught_up_at = @stamped(@caught_up_at, written, unmarked, second)
 }
 
-// Takes `row` in the lanes whose backlog hasn't cleared, and `others` in the rest.
-inline fn Lanes.where_uncleared(self, row: Row<W>, others: Row<W>) -> Row<W> {
+// Takes `row` in the lanes that have no moment of clearing yet, and `others` in the rest.
+inline fn where_uncleared<W: Word>(moments: Row<W>, row: Row<W>, others: Row<W>) -> Row<W> {
   claim every k in 0..width {
-    result[k] == if @cleared_at[k] == 0 { row[k] } else { others[k] }
+    result[k] == if moments[k] == 0 { row[k] } else { others[k] }
   }
 
   var chosen = zeros<W>()
   for k in 0..width {
-    chosen[k] = if @cleared_at[k] == 0 { row[k] } else { others[k] }
+    chosen[k] = if moments[k] == 0 { row[k] } else { others[k] }
   }
 
   chosen
@@ -348,18 +377,19 @@ inline fn Lanes.where_uncleared(self, row: Row<W>, others: Row<W>) -> Row<W> {
 // Counts the second of overtime that ends at `now`, in the lanes that are still watched.
 inline fn Lanes.count_overtime(edit self, peak_log: Row<W>, reach: Row<W>, now: Size) {
   proved require now > @setting.scenario.horizon() and @setting.has_counted(now - 1, @counted)
-  proved require @setting.has_peak_log(now, peak_log) and @setting.has_clearings(now, @cleared_at)
+  proved require @setting.has_peak_log(now, peak_log) and @has_clearings(now)
   proved require @has_history(now) and @view().has_unmarked_reach(now, reach) and @has_lag(now)
   proved require @counted.lag <= @peak_lag < @history.size
   claim @setting.has_counted(now, @counted) and @counted.lag <= @peak_lag
 
   proof @setting.watch_goes_on(now - 1, @cleared_at)
+  proof @setting.lag_watch_goes_on(now - 1, @caught_up_at)
   proof @setting.lag_goes_on(now - 1)
   proof reads_lag(@view(), now, @history, @zeroed_until, reach, @counted.lag)
-  @counted.log = @where_uncleared(peak_log, @counted.log)
-  @counted.overdue = @where_uncleared(@overdue, @counted.overdue)
+  @counted.log = where_uncleared(@cleared_at, peak_log, @counted.log)
+  @counted.overdue = where_uncleared(@caught_up_at, @overdue, @counted.overdue)
   record = @written_at(now - @counted.lag)
-  if any_is_below(@where_uncleared(reach, record), record) { @counted.lag += 1 }
+  if any_is_below(where_uncleared(@caught_up_at, reach, record), record) { @counted.lag += 1 }
 }
 
 inline fn with_lane<W: Word>(row: Row<W>, lane: Int, value: W) -> Row<W> {
@@ -745,7 +775,7 @@ inline fn Lanes.run_carefully<W, held>(
     invariant @view().has_unmarked_reach(second, reach)
 
     proof stretch.tells_stopping(@view(), second, @allowance)
-    if watches_lag { @note_clearing(flow.written, flow.reach, second) }
+    if watches_lag { @note_clearing(flow.written, flow.reach, reach, second) }
     total = @write_carefully(edit phase, flow.written, reach, spell.job, stretch, second)
     @replicate(edit flow, spell.speeds, total, second)
     reach = @unmarked_reach(flow, rules.marks, has_marks, second + 1)

@@ -263,7 +263,28 @@ pub spec fn Case.end(self) -> Int {
   max(@scenario.horizon(), @clearing_until(@scenario.longest_watch))
 }
 
-pub spec fn Case.is_too_far_behind(self) -> Bool { @peak_lag(@end()) > @scenario.max_lag }
+// The job has stopped, and no log is waiting for any unmarked replica.
+pub spec fn Case.is_caught_up(self, t: Int) -> Bool {
+  @has_stopped(t) and @applied_unmarked(t) == @written(t)
+}
+
+// The first such moment, or `t` if there was none before then.
+pub spec fn Case.catching_up_until(self, t: Int) -> Int {
+  opaque
+
+  claim 0 <= result <= max(t, 0)
+
+  if t <= 0 { return 0 }
+  earlier = @catching_up_until(t - 1)
+  if @is_caught_up(earlier) { earlier } else { t }
+}
+
+// Lag counts until the moment at which the watch would end without the marked replicas.
+pub spec fn Case.lag_end(self) -> Int {
+  max(@scenario.horizon(), @catching_up_until(@scenario.longest_watch))
+}
+
+pub spec fn Case.is_too_far_behind(self) -> Bool { @peak_lag(@lag_end()) > @scenario.max_lag }
 
 pub spec fn Case.rows_left(self) -> Int { @scenario.table_rows - @rows(@end()) }
 
@@ -312,7 +333,7 @@ pub spec fn is_rehearsal(
 
 pub spec fn night_lag(scenario: Scenario, plan: Plan, night: Night) -> Int {
   case = Case { scenario, plan, night }
-  case.peak_lag(case.end())
+  case.peak_lag(case.lag_end())
 }
 
 pub spec fn worst_lag(scenario: Scenario, plan: Plan, nights: [Night]) -> Int {
@@ -365,6 +386,19 @@ pub proof fn Case.end_is_true(self, t: Int) {
     == (t < @scenario.longest_watch and every earlier in 0..=t { not @is_clear(earlier) })
 
   prove every earlier in 0..@clearing_until(@scenario.longest_watch) { not @is_clear(earlier) }
+}
+
+// The same goes for the seconds whose lag counts, by the unmarked replicas' backlog alone.
+pub proof fn Case.lag_end_is_true(self, t: Int) {
+  require t >= @scenario.horizon()
+  claim (t < @lag_end())
+    == (t < @scenario.longest_watch and every earlier in 0..=t { not @is_caught_up(earlier) })
+
+  last = @scenario.longest_watch
+  @catches_up_once(last, last)
+  prove every earlier in 0..@catching_up_until(last) { not @is_caught_up(earlier) } by {
+    @catches_up_once(earlier, last)
+  }
 }
 
 // A backlog never clears just if some log is waiting at every moment from the job's stop to the end

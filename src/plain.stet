@@ -24,7 +24,8 @@ pub type Run {
   peak_lag: Lag,
   peak_log: Int = 0,
   finished_at: Second? = none,
-  has_cleared: Bool = false,  // whether the backlog has, at any time since the job stopped
+  has_cleared: Bool = false,    // whether the backlog has, at any time since the job stopped
+  has_caught_up: Bool = false,  // the same for the unmarked replicas' backlog
 }
   claim @progress.finished + @progress.remaining == @scenario.table_rows
 
@@ -182,12 +183,14 @@ fn Run.tick(edit self) {
 
   proof case.lag_grows_slowly(t)
   proof case.lag_is_over(t, 0)
-  @lag = lag_within(@lag + 1, @written, @applied_unmarked(), proof_only(case))
-  @peak_lag = max(@peak_lag, @lag)
+  unmarked = @applied_unmarked()
+  @lag = lag_within(@lag + 1, @written, unmarked, proof_only(case))
+  if @now <= @scenario.horizon() or not @has_caught_up { @peak_lag = max(@peak_lag, @lag) }
 
   proof case.done_means_every_row(t + 1)
   has_stopped = @progress.remaining == 0 or @now >= @scenario.window.deadline()
   if has_stopped and @applied_everywhere() == total { @has_cleared = true }
+  if has_stopped and unmarked == total { @has_caught_up = true }
 }
 
 pub fn Run.advance_to(edit self, moment: Second) {

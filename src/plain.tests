@@ -168,12 +168,14 @@ test "a marked replica causes no pause and no lag, but keeps the log and is wait
   }
 }
 
-test "an unmarked replica is held to the limit for as long as a marked one is waited for" {
-  night = Night {
-    changes: slowed(:replica(0), 50, 150).changes + slowed(:replica(1), 200, 216).changes,
-  }
-
-  expect outcome_of(with_reporting(), flat_out, night).was_too_far_behind
+test "an unmarked replica is held to the limit while it's waited for, and not for a marked one" {
+  // The job stops at second 50, and the horizon is at 120. The marked one is waited for until 223.
+  (from, to, lag): (Second, Second, Int) = each((200, 216, 0), (105, 216, 15), (49, 216, 167))
+  changes = slowed(:replica(0), 50, 150).changes + slowed(:replica(1), from, to).changes
+  night = Night { changes: changes.sorted_by(change => change.at) }
+  rehearsal = rehearse(with_reporting(), flat_out, [night])
+  expect rehearsal.peak_lag == lag and rehearsal.outcomes[0].watched_until == 223
+  expect rehearsal.outcomes[0].was_too_far_behind == (lag > 15)
   expect not outcome_of(
     with_reporting(),
     flat_out,
@@ -249,7 +251,7 @@ fn acted_out(scenario: Scenario, plan: Plan, night: Night, cycle_micros: Int) ->
   var queues = scenario.replicas.map(replica => already_waiting(scenario.backlog, replica))
   var is_slowed = scenario.replicas.map(_ => false)
   var commit_at: Int? = none, lag: Int = scenario.backlog.lag, peak_lag = lag, peak_log = 0
-  var now = 0, has_cleared = false
+  var now = 0, has_cleared = false, has_caught_up = false
   while now < scenario.horizon() or (not has_cleared and now < scenario.longest_watch) {
     for change in night.changes {
       if change.at == now and change.server is :replica(r) { is_slowed[r] = change.is_slow }
@@ -275,10 +277,11 @@ fn acted_out(scenario: Scenario, plan: Plan, night: Night, cycle_micros: Int) ->
       if queue.first() is some(oldest) { lag = max(lag, now + 1 - oldest.at) }
     }
 
-    peak_lag = max(peak_lag, lag)
+    if now < scenario.horizon() or not has_caught_up { peak_lag = max(peak_lag, lag) }
     now += 1
     has_stopped = progress.remaining == 0 or now >= scenario.window.deadline()
     if has_stopped and queues.all(queue => queue.is_empty()) { has_cleared = true }
+    if has_stopped and lag == 0 { has_caught_up = true }
   }
 
   was_too_far_behind = peak_lag > scenario.max_lag

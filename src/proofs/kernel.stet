@@ -381,7 +381,7 @@ pub spec fn Lanes.watches(self, t: Int, stretch: Stretch<W>, rules: Rules<W>) ->
     and if rules.watches_lag {
       @has_lag(t)
         and @peak_lag + stretch.to - t < @history.size
-        and @setting.has_clearings(t, @cleared_at)
+        and @has_clearings(t)
         and if stretch.is_overtime {
           @setting.has_counted(t, @counted) and @counted.lag <= @peak_lag
         }
@@ -399,8 +399,35 @@ pub spec fn is_clearing(case: Case, t: Int, at: Int) -> Bool {
   if at == 0 { case.clearing_until(t) == t } else { case.clearing_until(t) == at and at < t }
 }
 
+pub spec fn Setting.has_catch_ups<W: Word>(self, t: Int, row: Row<W>) -> Bool {
+  every k in 0..width {
+    (at, until) = (row[k].as_int(), @lane(k).catching_up_until(t))
+    if at == 0 { until == t } else { until == at and at < t }
+  }
+}
+
+pub spec fn Lanes.has_clearings(self, t: Int) -> Bool {
+  @setting.has_clearings(t, @cleared_at) and @setting.has_catch_ups(t, @caught_up_at)
+}
+
+proof fn Setting.clearing_goes_on(self, t: Int) {
+  require t >= 0
+  claim every k in 0..width {
+    case = @lane(k)
+    is_next_moment(case.clearing_until(t), case.clearing_until(t + 1), t, case.is_clear(t))
+      and is_next_moment(
+        case.catching_up_until(t),
+        case.catching_up_until(t + 1),
+        t,
+        case.is_caught_up(t),
+      )
+  } by {
+    @lane(k).clears_in_a_second(t)
+  }
+}
+
 pub spec fn Setting.counted_lag(self, k: Int, t: Int) -> Int {
-  @lane(k).peak_lag(@lane(k).watched_until(t))
+  @lane(k).peak_lag(@lane(k).lag_watched_until(t))
 }
 
 pub spec fn Setting.has_counted<W: Word>(self, t: Int, peaks: Peaks<W>) -> Bool {
@@ -431,6 +458,18 @@ proof fn Setting.watch_goes_on<W: Word>(self, t: Int, cleared_at: Row<W>) {
       case.watched_until(t) == t and case.watched_until(t + 1) == t + 1
     } else {
       case.watched_until(t + 1) == case.watched_until(t)
+    }
+  }
+}
+
+proof fn Setting.lag_watch_goes_on<W: Word>(self, t: Int, caught_up_at: Row<W>) {
+  require t >= @scenario.horizon(), @has_catch_ups(t + 1, caught_up_at)
+  claim every k in 0..width {
+    case = @lane(k)
+    if caught_up_at[k] == 0 {
+      case.lag_watched_until(t) == t and case.lag_watched_until(t + 1) == t + 1
+    } else {
+      case.lag_watched_until(t + 1) == case.lag_watched_until(t)
     }
   }
 }
@@ -819,9 +858,7 @@ spec fn Lanes.can_run<W, held>(
 }
 
 pub spec fn Lanes.has_watch(self) -> Bool {
-  @setting.has_clearings(@now, @cleared_at)
-    and @setting.has_counted(@now, @counted)
-    and @counted.lag <= @peak_lag
+  @has_clearings(@now) and @setting.has_counted(@now, @counted) and @counted.lag <= @peak_lag
 }
 
 // Between stretches, everything in the lanes is as the model has it.

@@ -276,19 +276,46 @@ pub proof fn Case.clears_once(self, from: Int, to: Int) {
   if from < to { @clears_once(from, to - 1) } else if to > 0 { @clears_once(to - 1, to - 1) }
 }
 
+pub spec fn Case.has_caught_up(self, t: Int) -> Bool { @is_caught_up(@catching_up_until(t)) }
+
+pub spec fn Case.lag_watched_until(self, t: Int) -> Int {
+  max(min(t, @scenario.horizon()), @catching_up_until(t))
+}
+
+pub proof fn Case.catches_up_once(self, from: Int, to: Int) {
+  require 0 <= from <= to
+  decreases to
+  claim @catching_up_until(from) == min(@catching_up_until(to), from)
+  claim @catching_up_until(to) == to or @has_caught_up(to)
+  claim if @has_caught_up(from) { @catching_up_until(to) == @catching_up_until(from) }
+  claim if @is_caught_up(from) { @catching_up_until(to) <= from }
+
+  if from < to {
+    @catches_up_once(from, to - 1)
+  } else if to > 0 {
+    @catches_up_once(to - 1, to - 1)
+  }
+}
+
 // The backlog can't clear before the job stops.
 pub proof fn Case.is_still_working(self, t: Int) {
   require t >= 0, t <= @deadline(), not @is_done(t)
   claim @clearing_until(t) == t
 }
 
+// A moment of clearing stays once it has come, and until then keeps up with the time.
+pub spec fn is_next_moment(moment: Int, next: Int, t: Int, is_clear: Bool) -> Bool {
+  if moment < t or is_clear { next == moment and moment >= 1 } else { next == t + 1 }
+}
+
 pub proof fn Case.clears_in_a_second(self, t: Int) {
   require t >= 0
-  claim if @clearing_until(t) < t or @is_clear(t) {
-    @clearing_until(t + 1) == @clearing_until(t) and @clearing_until(t) >= 1
-  } else {
-    @clearing_until(t + 1) == t + 1
-  }
+  claim is_next_moment(@clearing_until(t), @clearing_until(t + 1), t, @is_clear(t))
+  claim is_next_moment(@catching_up_until(t), @catching_up_until(t + 1), t, @is_caught_up(t))
+
+  @clears_once(t, t)
+  @catches_up_once(t, t)
+  @starts(0)
 }
 
 pub proof fn Case.watch_spares_disk(self) {
