@@ -10,3 +10,21 @@ outpaced="$here/../test/outpaced.json"
 
 timeout 5 "$PROGRAM" "$outpaced" | cmp -s - "$here/outpaced.txt" \
   || { echo "expected outpaced.txt within 5 seconds"; exit 1; }
+
+# It's as quick whichever limit rules the plans out, and whether it takes the job's log to do so.
+failures=0
+for replica in '"6.5MB"' '"8.45MB"' '"6.5MB", "ignore_lag": true'; do
+  for space in 5GB 200GB 1TB; do
+    for lag in 5m 6h 12h; do
+      code=0
+      sed "s/\"6.5MB\"/$replica/; s/5GB/$space/; s/4h/$lag/" "$outpaced" \
+        | timeout 8 "$PROGRAM" - > /dev/null || code=$?
+      if [ "$code" -gt 1 ]; then
+        echo "$replica, $space, $lag: no answer within 8 seconds"
+        failures=$((failures + 1))
+      fi
+    done
+  done
+done
+
+[ "$failures" = 0 ]
