@@ -150,6 +150,8 @@ then still be growing, so the report warns you before the checkpoints, with the 
 - **Most plans are out after a few nights.** More nights can only make a plan's rank worse, so only
   the one that leads its batch size is given more (src/search.stet). The nights that look hardest
   go first (src/hardness.stet). Every plan in the report has been through every night.
+- **Losses that are sure to come are counted first.** A replica that's slower than the traffic spoils
+  nights for every plan, which takes no rehearsal of each to find out (src/overload.stet).
 - **One vector holds 16 nights.** Log is counted in 32 bits while the backlog fits, and otherwise
   in 64 (src/lanes.stet, src/kernel.stet).
 - **A night ends early** once normal traffic can't change its outcome (src/coasting.stet).

@@ -66,6 +66,14 @@ pub type Group {
 
 pub spec fn Group.nights(self) -> [Night] { @source.nights() }
 
+// Its nights, each drawn at least as far as `until`.
+pub fn Group.nights_until(self, until: Second) -> List<Night> {
+  claim result.size == @nights().size
+  claim every i in 0..result.size { result[i].agrees(@nights()[i], until) }
+
+  @source.nights_until(until)
+}
+
 // A place in a group's timeline. There's always another event before it ends.
 pub type Cursor { pub readonly due: Int = 0, next: Size = 0, next_far: Size = 0 }
 

@@ -1,6 +1,6 @@
 // The plain run: one night, one second at a time. It's src/model.stet in a form that runs.
 import ./model { Case, is_rehearsal }
-import ./nights { Change, Night, Server, is_slow }
+import ./nights { Change, Night, Server, is_slow, weather_is_settled }
 import ./outcome { Outcome, Progress, Rehearsal }
 import ./plans { Plan, one_cycle }
 import ./scenario { Lag, Scenario, Second, max_second }

@@ -21,9 +21,11 @@ test "the command's search finds what rehearsing every plan on every night does"
   confidence: Confidence,
   is_behind: Bool,
   has_marks: Bool,
+  is_outpaced: Bool,
 ) {
   set_time_limit(120s)
-  unmarked = with_two_sizes(seed)
+  usual = with_two_sizes(seed)
+  unmarked = if is_outpaced { samples.outpaced(usual, seed) } else { usual }
   caught_up = if has_marks { samples.with_marks(unmarked, seed) } else { unmarked }
   scenario = if is_behind { samples.behind(caught_up, seed) } else { caught_up }
   all = weather.draw(scenario, seed, nights)

@@ -132,3 +132,11 @@ pub fn with_marks(scenario: Scenario, seed: Int) -> Scenario {
   replicas.insert(rng.below(replicas.size + 1), reporting)
   Scenario { ..scenario, replicas }
 }
+
+// The same night with traffic that's about all that the first replica can apply, or more, for most
+// of the watch. The disk may have room for what piles up.
+pub fn outpaced(scenario: Scenario, seed: Int) -> Scenario {
+  var rng = random.stream(seed, 3), traffic = copy scenario.traffic
+  traffic[0].log_per_second = scenario.replicas[0].applies_per_second * rng.between(70, 130) / 100
+  Scenario { ..scenario, traffic, log_space: scenario.log_space * rng.between(1, 10) }
+}

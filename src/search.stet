@@ -5,6 +5,7 @@ import ./lanes { Known, Tally, is_tally }
 import ./model { Case }
 import ./nights { Night }
 import ./outcome { Outcome }
+import ./overload { Losses, Overload }
 import ./plans { Plan }
 import ./scenario { Scenario }
 import ./verdicts { Confidence, Floors, Record, Verdict, floors_of, judge, more_nights_only_hurt }
@@ -75,19 +76,6 @@ fn rank(verdict: Verdict, scenario: Scenario) -> Rank {
   (verdict.filled, verdict.nights - verdict.good, strains(verdict, scenario))
 }
 
-// A rank without the counts that are sure to end up the same for every plan. Those would rise with
-// each night, so that the plan with the fewest nights led, and none was ever dropped.
-fn rank_so_far(verdict: Verdict, scenario: Scenario) -> Rank {
-  claim is_rank_so_far(result, verdict, scenario)
-
-  (filled, bad, rest) = rank(verdict, scenario)
-  (
-    if scenario.starts_full() { 0 } else { filled },
-    if scenario.starts_too_far_behind() { 0 } else { bad },
-    rest,
-  )
-}
-
 // The place of the first of the best ranks.
 fn first_best(ranks: [Rank]) -> Size {
   require ranks.size > 0
@@ -154,7 +142,28 @@ pub fn plain_search(
 }
 
 // A plan, with its verdict on the first few groups of nights.
-type Contender { verdict: Verdict, groups_done: Size }
+type Contender {
+  verdict: Verdict,
+  groups_done: Size = 0,
+  sure: Losses,               // over all of the nights
+  has_run_job: Bool = false,  // whether that went into `sure`
+}
+
+// Its rank, with the losses that are sure to come. Losses that every plan has would otherwise rise
+// with each night, so that the plan with the fewest nights led, and none was ever dropped.
+fn Contender.rank(self, scenario: Scenario) -> Rank {
+  claim @has_rank(result)
+
+  (filled, bad, rest) = rank(@verdict, scenario)
+  (max(filled, @sure.filled), max(bad, @sure.bad), rest)
+}
+
+// Whether most of its nights so far had a kind of loss that's only known to come on a minority.
+fn Contender.loses_unexpectedly(self, nights: Size) -> Bool {
+  so_far = @verdict.nights
+  (2 * @verdict.filled > so_far and 2 * @sure.filled < nights)
+    or (2 * @verdict.good < so_far and 2 * @sure.bad < nights)
+}
 
 fn rehearse_part(scenario: Scenario, plan: Plan, group: Group, known: Known) -> Verdict {
   // A known peak mustn't make another night look as if it had filled the disk.
@@ -197,19 +206,28 @@ fn Contender.go_on(edit self, scenario: Scenario, groups: [Group]) {
 
 // Gives more nights only to the plan that ranks best so far. More nights can't improve the others,
 // so one that's still ahead after its last night is the best.
-fn best_of(scenario: Scenario, plans: [Plan], groups: [Group]) -> Verdict {
+fn best_of(scenario: Scenario, plans: [Plan], groups: [Group], limits: Overload?) -> Verdict {
   spec nights = nights_of(groups)
+  proved require if limits is some(known) { known.is_true(scenario, groups) }
   require plans.size > 0, groups.size > 0
   claim plans.has(result.plan) and result.sums_up(scenario, nights, Floors {})
   claim every plan in plans { result.beats(Record { scenario, plan, nights }) }
 
-  var contenders = plans.map(plan => Contender { verdict: untried(scenario, plan), groups_done: 0 })
-  var ranks = contenders.map(contender => rank_so_far(contender.verdict, scenario))
+  count = groups.sum(group => group.size)
+  var contenders = plans.map(plan => Contender {
+    verdict: untried(scenario, plan),
+    sure: if limits is some(known) {
+      known.losses(scenario, plan, groups, runs_job: false)
+    } else {
+      Losses {}
+    },
+  })
+
+  var ranks = contenders.map(contender => contender.rank(scenario))
   loop {
     invariant contenders.size == plans.size and ranks.size == plans.size
     invariant every i in 0..plans.size {
-      contenders[i].is_true(scenario, plans[i], groups)
-        and is_rank_so_far(ranks[i], contenders[i].verdict, scenario)
+      contenders[i].is_true(scenario, plans[i], groups) and contenders[i].has_rank(ranks[i])
     }
 
     at = first_best(ranks)
@@ -224,8 +242,15 @@ fn best_of(scenario: Scenario, plans: [Plan], groups: [Group]) -> Verdict {
       return contenders[at].verdict
     }
 
-    contenders[at].go_on(scenario, groups)
-    ranks[at] = rank_so_far(contenders[at].verdict, scenario)
+    edit leader = contenders[at]
+    if limits is some(known) and not leader.has_run_job and leader.loses_unexpectedly(count) {
+      leader.sure = known.losses(scenario, leader.verdict.plan, groups, runs_job: true)
+      leader.has_run_job = true
+    } else {
+      leader.go_on(scenario, groups)
+    }
+
+    ranks[at] = leader.rank(scenario)
   }
 }
 
@@ -234,7 +259,7 @@ pub fn verdict_on(scenario: Scenario, plan: Plan, groups: [Group]) -> Verdict {
   require groups.size > 0
   claim result.plan == plan and result.sums_up(scenario, nights_of(groups), Floors {})
 
-  best_of(scenario, [plan], groups)
+  best_of(scenario, [plan], groups, none)
 }
 
 pub fn race(scenario: Scenario, plans: [Plan], groups: [Group], confidence: Confidence) -> Search {
@@ -244,7 +269,8 @@ pub fn race(scenario: Scenario, plans: [Plan], groups: [Group], confidence: Conf
   claim result.has_recommendation(scenario, plans, nights, confidence)
 
   sizes = plans.chunks_by(plan => plan.batch.rows).list()
-  finalists = parallel.map(sizes, alike => best_of(scenario, alike, groups))
+  limits = overload.find(scenario, plans, groups)
+  finalists = parallel.map(sizes, alike => best_of(scenario, alike, groups, limits))
   found = Search { finalists, recommended: recommend(scenario, finalists, confidence) }
   proof sizes_cover(plans)
   prove every at in 0..sizes.size {

@@ -41,14 +41,6 @@ pub spec fn Run.is_true(self) -> Bool {
     and @has_caught_up == case.has_caught_up(@now)
 }
 
-proof fn weather_is_settled(night: Night, count: Int, t: Int) {
-  require 0 <= count <= night.changes.size, every i in 0..count { night.changes[i].at <= t }
-  require count == night.changes.size or night.changes[count].at > t
-  claim every server: Server {
-    is_slow(night.changes, server, t) == is_slow(night.changes[..count], server, max_second)
-  }
-}
-
 // What one second does to the job, in the terms that the plain run uses.
 proof fn job_goes_on(case: Case, t: Int) {
   require t >= 0, case.unit == 1

@@ -5,15 +5,16 @@ spec fn Contender.is_true(self, scenario: Scenario, plan: Plan, groups: [Group])
   @groups_done <= groups.size
     and @verdict.plan == plan
     and @verdict.sums_up(scenario, nights_of(groups[..@groups_done]), floors_of(scenario, plan))
+    and @sure.are_within(Record { scenario, plan, nights: nights_of(groups) })
 }
 
 spec fn is_rank_of(rank: Rank, verdict: Verdict) -> Bool {
   rank.0 == verdict.filled and rank.1 == verdict.nights - verdict.good
 }
 
-spec fn is_rank_so_far(rank: Rank, verdict: Verdict, scenario: Scenario) -> Bool {
-  rank.0 == (if scenario.starts_full() { 0 } else { verdict.filled })
-    and rank.1 == if scenario.starts_too_far_behind() { 0 } else { verdict.nights - verdict.good }
+spec fn Contender.has_rank(self, rank: Rank) -> Bool {
+  rank.0 == max(@verdict.filled, @sure.filled)
+    and rank.1 == max(@verdict.nights - @verdict.good, @sure.bad)
 }
 
 spec fn is_no_worse(rank: Rank, other: Rank) -> Bool {
@@ -49,8 +50,7 @@ proof fn leader_beats(
   groups: [Group],
 ) {
   require other.is_true(scenario, other.verdict.plan, groups)
-  require is_rank_so_far(ours, best.verdict, scenario),
-    is_rank_so_far(theirs, other.verdict, scenario)
+  require best.has_rank(ours), other.has_rank(theirs)
   require is_no_worse(ours, theirs)
   require best.is_true(scenario, best.verdict.plan, groups), best.groups_done == groups.size
 
@@ -59,7 +59,6 @@ proof fn leader_beats(
   groups_split(groups, other.groups_done)
   (done, rest) = (nights_of(groups[..other.groups_done]), nights_of(groups[other.groups_done..]))
   more_nights_only_hurt(scenario, other.verdict.plan, done, rest)
-  backlog_spoils(Record { scenario, plan: other.verdict.plan, nights: nights_of(groups) })
 }
 
 proof fn sizes_cover(plans: [Plan]) {
