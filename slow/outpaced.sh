@@ -27,4 +27,10 @@ for replica in '"6.5MB"' '"8.45MB"' '"6.5MB", "ignore_lag": true'; do
   done
 done
 
+# With the replica marked, every plan ties on log. These seeds' worst nights begin like any other.
+for seed in 2 4 5; do
+  sed 's/"6.5MB"/&, "ignore_lag": true/' "$outpaced" | timeout 8 "$PROGRAM" - --seed "$seed" \
+    | grep -qF 'No plan is recommended.' || { echo "seed $seed: no answer within 8 seconds"; exit 1; }
+done
+
 [ "$failures" = 0 ]

@@ -1,10 +1,12 @@
 // Guesses which nights will be the hardest, mostly from their slowdowns. Rehearsing those first
 // rules poor plans out early. A wrong guess costs time, and never changes an answer.
 import parallel
+import ./groups
+import ./lanes { Known }
 import ./nights { draw_one, each_slowdown }
 import ./plain
 import ./plans { Plan }
-import ./scenario { Scenario }
+import ./scenario { Replica, Scenario }
 
 part proofs/hardness
 
@@ -61,16 +63,37 @@ fn ranking<T>(all: [T], measure: fn(T) -> F32) -> List<NightNumber> {
   numbers
 }
 
+// The plan by which nights are compared, where a guess from their slowdowns won't do.
+fn yardstick(scenario: Scenario) -> Plan {
+  Plan { batch: scenario.measured[0], sleep_ms: 0, pause_above: 1 }
+}
+
 // What a night adds to the backlog at worst, under one plan.
 data Growth { lag: F32, log: F32 }
 
 fn growth(scenario: Scenario, seed: Int, number: Int) -> Growth {
-  plan = Plan { batch: scenario.measured[0], sleep_ms: 0, pause_above: 1 }
-  run = plain.rehearse(scenario, plan, [draw_one(scenario, seed, number)])
+  run = plain.rehearse(scenario, yardstick(scenario), [draw_one(scenario, seed, number)])
   Growth {
     lag: F32(run.peak_lag - scenario.backlog.lag),
     log: F32(run.outcomes[0].peak_log - scenario.backlog.on_disk()),
   }
+}
+
+// Whether traffic alone is ever more than it applies on average, slowdowns included.
+fn is_outpaced(replica: Replica, scenario: Scenario) -> Bool {
+  (usual, slow) = (2 * replica.slowdowns.gap, 1 + replica.slowdowns.longest)
+  average = (usual * replica.speed(false) + slow * replica.speed(true)) / (usual + slow)
+  scenario.traffic.any(entry => entry.log_per_second > average)
+}
+
+// Each night's most log, in the order of their numbers.
+fn peak_logs(scenario: Scenario, seed: Int, count: Size) -> List<Int> {
+  drawn = groups.draw(scenario, seed, List.filled_by(count, number => u32(number)))
+  rehearsals = parallel.map(drawn, group => {
+    lanes.rehearse_group(scenario, yardstick(scenario), group, Known { lag: 0, log: 0 })
+  })
+
+  rehearsals.flat_map(rehearsal => rehearsal.outcomes.map(outcome => outcome.peak_log))
 }
 
 // Which measure matters depends on the plan, so they take turns to pick the next night.
@@ -93,6 +116,10 @@ pub fn hardest_first(scenario: Scenario, seed: Int, count: Size) -> List<NightNu
     growths = parallel.filled_by(count, number => growth(scenario, seed, number))
     rankings.push(ranking(growths, night => night.lag))
     rankings.push(ranking(growths, night => night.log))
+  } else if scenario.replicas.any(replica => is_outpaced(replica, scenario)) {
+    // So does a backlog that traffic builds up, and slowdowns after the horizon add to that one.
+    peaks = peak_logs(scenario, seed, count)
+    rankings.push(ranking(peaks, peak => F32(peak - scenario.backlog.on_disk())))
   }
 
   take_turns(rankings, count)

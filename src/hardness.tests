@@ -2,7 +2,7 @@ import ./nights as weather
 import ./plain
 import ./plans { Plan }
 import ./samples
-import ./scenario { Backlog, Window }
+import ./scenario { Backlog, Traffic, Window }
 
 test "every night is listed once" (seed: Int, count: u8) {
   order = hardest_first(samples.contested(seed), seed, count)
@@ -29,4 +29,14 @@ test "the first few nights include the one that finishes last" {
   ).outcomes
   finishes = outcomes.map(outcome => outcome.finished_at else 121)
   expect hardest_first(scenario, 1, 60)[..8].map(number => finishes[number]).max() == finishes.max()
+}
+
+test "with traffic that outpaces a replica, the first few nights include the one with the most log" {
+  // The replica applies 210 bytes a second, or 194 on average.
+  traffic = [Traffic { from: 0, log_per_second: each(205, 300) }]
+  scenario = Scenario { ..samples.small(), traffic }
+  plan = Plan { batch: scenario.measured[0], sleep_ms: 0, pause_above: 1 }
+  outcomes = plain.rehearse(scenario, plan, weather.draw(scenario, 1, 60)).outcomes
+  peaks = outcomes.map(outcome => outcome.peak_log)
+  expect hardest_first(scenario, 1, 60)[..5].map(number => peaks[number]).max() == peaks.max()
 }
