@@ -857,7 +857,7 @@ simd fn Lanes.run<W, held, any_marked>(
       @run_carefully(edit flow, edit phase, spell, stretch, rules, has_marks)
     } else {
       proof stretch.keeps_job(@view(), now, spell.until, @allowance, @worked_until)
-      proof stretch.keeps_clearings(@view(), now, spell.until, @cleared_at)
+      proof stretch.keeps_clearings(@view(), now, spell.until, @cleared_at, @caught_up_at)
       if rules.slowed.lingers != 0 {
         @run_quickly(edit flow, edit phase, spell, stretch, rules.marks, has_marks, true)
       } else {

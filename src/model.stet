@@ -485,4 +485,13 @@ pub proof fn Case.ignores_marked(self, other: Case) {
   require @unit == 1, @differs_only_in_marked(other)
   claim other.finish() == @finish() and other.goes_well() == @goes_well()
   claim night_lag(other.scenario, @plan, @night) == night_lag(@scenario, @plan, @night)
+
+  @figures_ignore_marked(other, @scenario.longest_watch)
+  prove other.lag_end() == @lag_end()
+  @figures_ignore_marked(other, @lag_end())
+
+  // The two watches may end at different times, but the job is over by then.
+  @figures_ignore_marked(other, @deadline())
+  @job_is_over(@deadline(), @end())
+  other.job_is_over(@deadline(), other.end())
 }

@@ -151,7 +151,7 @@ fn Load.limits(self, group: Group, for_disk: Size?, for_lag: Size?) -> List<Limi
   for lane, night in group.nights_until(@traffic.size) {
     invariant are_limits(limits, @scenario, group.nights()[..lane])
 
-    spec whole = group.nights()[lane]
+    spec whole = group.night(lane)
     proof bounds_every_job(:full_disk, @scenario, whole)
     proof bounds_every_job(:too_far_behind, @scenario, whole)
     var limit = Limit { full_disk: Int.max_value(), too_far_behind: Int.max_value() }

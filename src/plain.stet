@@ -183,6 +183,8 @@ fn Run.tick(edit self) {
 
   proof case.lag_grows_slowly(t)
   proof case.lag_is_over(t, 0)
+  proof case.catches_up_once(t, t)
+  proof case.clears_in_a_second(t)
   unmarked = @applied_unmarked()
   @lag = lag_within(@lag + 1, @written, unmarked, proof_only(case))
   if @now <= @scenario.horizon() or not @has_caught_up { @peak_lag = max(@peak_lag, @lag) }
@@ -204,6 +206,7 @@ pub fn Run.advance_to(edit self, moment: Second) {
 fn Run.finish(edit self) {
   proved require @is_true() and @now == 0
   claim @is_true() and @case() == old @case() and @now == @case().end()
+  claim @peak_lag == @case().peak_lag(@case().lag_end())
 
   @advance_to(@scenario.horizon())
   while not @has_cleared and @now < @scenario.longest_watch {
@@ -212,6 +215,9 @@ fn Run.finish(edit self) {
   }
 
   proof @case().clears_once(min(@now, @scenario.longest_watch), @scenario.longest_watch)
+  proof @case().catches_up_first(@scenario.longest_watch)
+  proof @case()
+    .catches_up_once(min(@now, @scenario.longest_watch), max(@now, @scenario.longest_watch))
 }
 
 pub fn rehearse(scenario: Scenario, plan: Plan, nights: [Night]) -> Rehearsal {

@@ -229,11 +229,16 @@ pub spec fn Lanes.has_history(self, t: Int) -> Bool {
   @view().has_history(t, @history, @zeroed_until)
 }
 
-// The rows before `next` are the backlog's, and the rest are zeros.
+// The rows of the lag before `next` are the backlog's, and the rest are zeros.
 spec fn is_filled_until<W: Word>(backlog: Backlog, history: [Row<W>], next: Int) -> Bool {
   is_ring_size(history.size) and every second in 1 - history.size..1 {
     every k in 0..width {
-      row_at(history, second)[k].as_int() == if second < next { backlog.share(second) } else { 0 }
+      row_at(history, second)[k].as_int()
+        == if -backlog.lag < second < next {
+          backlog.applied(false) + backlog.share(second)
+        } else {
+          0
+        }
     }
   }
 }
@@ -247,8 +252,13 @@ proof fn View.opens_with<W: Word>(self, history: [Row<W>]) {
 
   prove every second in 1 - history.size..1 {
     every k in 0..width {
-      @setting.lane(k).written(second) == backlog.share(second) and @base(k) == 0
+      @setting.lane(k).written(second) == backlog.applied(false) + backlog.share(second)
+        and @setting.lane(k).applied_unmarked(0) == backlog.applied(false)
+        and @base(k) == 0
     }
+  } by {
+    @setting.lane(k).starts(second)
+    @setting.lane(k).starts(0)
   }
 }
 
@@ -776,20 +786,35 @@ proof fn Stretch.keeps_job(
 }
 
 // Nor can any lane's backlog clear.
-proof fn Stretch.keeps_clearings(self, view: View, from: Int, until: Int, cleared_at: Row<W>) {
+proof fn Stretch.keeps_clearings(
+  self,
+  view: View,
+  from: Int,
+  until: Int,
+  cleared_at: Row<W>,
+  caught_up_at: Row<W>,
+) {
   require @suits(view, from), from <= until <= @to, not @may_stop
   claim if view.setting.has_clearings(from, cleared_at) {
     view.setting.has_clearings(until, cleared_at)
   }
 
+  claim if view.setting.has_catch_ups(from, caught_up_at) {
+    view.setting.has_catch_ups(until, caught_up_at)
+  }
+
   prove every k in 0..width {
     case = view.setting.lane(k)
-    case.clearing_until(from) == from and case.clearing_until(until) == until
+    case.clearing_until(from) == from
+      and case.clearing_until(until) == until
+      and case.catching_up_until(from) == from
+      and case.catching_up_until(until) == until
   } by {
     case = view.setting.lane(k)
     case.writes_forward(until, @to)
     case.is_still_working(until)
     case.clears_once(from, until)
+    case.catches_up_once(from, until)
   }
 }
 

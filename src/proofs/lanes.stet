@@ -181,16 +181,19 @@ proof fn Trial.reads_watch(self, k: Int) {
   require @is_true(), @rules.watches_lag, 0 <= k < width
 
   case = @in_bytes(k)
-  seen = case.watched_until(@lanes.now)
+  (seen, lag_seen) = (case.watched_until(@lanes.now), case.lag_watched_until(@lanes.now))
   claim is_clearing(case, @lanes.now, @lanes.cleared_at[k].as_int())
   claim @lanes.counted.log[k].as_int() * @unit == case.peak_log(seen)
-  claim @lanes.setting.counted_lag(k, @lanes.now) == case.peak_lag(seen)
-  claim case.peak_lag(seen) <= @lanes.counted.lag
-  claim (@lanes.counted.overdue[k] != 0) == (case.peak_lag(seen) > @scenario.max_lag)
+  claim @lanes.setting.counted_lag(k, @lanes.now) == case.peak_lag(lag_seen)
+  claim case.peak_lag(lag_seen) <= @lanes.counted.lag
+  claim (@lanes.counted.overdue[k] != 0) == (case.peak_lag(lag_seen) > @scenario.max_lag)
 
   @reads_lane(k)
   prove @lane(k).watched_until(@lanes.now) == seen
   @lane(k).figures_scale(seen)
+  prove @lane(k).lag_watched_until(@lanes.now) == lag_seen
+  @lane(k).figures_scale(lag_seen)
+  unfold @lanes.setting.has_counted(@lanes.now, @lanes.counted)
 }
 
 spec fn Trial.is_all_quiet(self) -> Bool {
@@ -199,12 +202,14 @@ spec fn Trial.is_all_quiet(self) -> Bool {
 
 // Nothing after `now` would change what's reported, if it has this much lag and log anyway.
 spec fn is_settled_at(case: Case, now: Int, lag: Int, known_log: Int) -> Bool {
-  (seen, end) = (case.watched_until(now), case.end())
+  (seen, lag_seen, end) = (case.watched_until(now), case.lag_watched_until(now), case.end())
   end == max(case.scenario.horizon(), case.clearing_until(now))
     and case.has_cleared(end) == case.has_cleared(now)
     and case.batches(end) == case.batches(now)
     and (not case.is_done(now) or case.busy_until(end) == case.busy_until(now))
-    and case.peak_lag(seen) <= case.peak_lag(end) <= max(case.peak_lag(seen), lag)
+    and case.peak_lag(lag_seen)
+      <= case.peak_lag(case.lag_end())
+      <= max(case.peak_lag(lag_seen), lag)
     and max(case.peak_log(end), known_log) == max(case.peak_log(seen), known_log)
 }
 
@@ -228,6 +233,10 @@ proof fn Trial.ends_watch(self, known_log: Int) {
     @reads_watch(k)
     case.clears_once(min(now, @scenario.longest_watch), max(now, @scenario.longest_watch))
     case.job_is_over(case.end(), now)
+    case.clears_once(case.end(), now)
+    case.catches_up_first(now)
+    case.catches_up_once(min(now, @scenario.longest_watch), max(now, @scenario.longest_watch))
+    prove case.lag_end() == case.lag_watched_until(now)
   }
 }
 
@@ -239,12 +248,12 @@ proof fn Trial.has_worst_lag(self, known_log: Int) {
 
   prove every k in 0..width {
     case = @in_bytes(k)
-    @lanes.setting.counted_lag(k, @lanes.now) <= case.peak_lag(case.end()) <= @lanes.counted.lag
+    @lanes.setting.counted_lag(k, @lanes.now) <= case.peak_lag(case.lag_end()) <= @lanes.counted.lag
   } by {
     @reads_watch(k)
   }
 
-  prove every k in 0..width { @in_bytes(k).peak_lag(@in_bytes(k).end()) <= worst }
+  prove every k in 0..width { @in_bytes(k).peak_lag(@in_bytes(k).lag_end()) <= worst }
 
   prove every i in 0..@group.size {
     night_lag(@scenario, @plan, @group.nights()[i]) <= @lanes.counted.lag

@@ -3,12 +3,16 @@ part of model
 
 pub spec fn Case.is_at_rest(self) -> Bool {
   @phase(0) == 0
-    and @written(0) == @scenario.backlog.bytes
+    and @written(0) == @scenario.backlog.on_disk()
     and @job_log(0) == 0
     and @peak_log(0) == 0
     and @lag(0) == @scenario.backlog.lag
     and @peak_lag(0) == @scenario.backlog.lag
     and not @is_done(0)
+    and @applied(0) == 0
+    and every r in 0..@replicas() {
+      @applied_by(r, 0) == @scenario.backlog.applied(@scenario.replicas[r].ignore_lag)
+    }
 }
 
 pub spec fn Case.phase(self, t: Int) -> Int {
@@ -20,9 +24,16 @@ pub spec fn Case.phase(self, t: Int) -> Int {
 pub proof fn Case.starts(self, t: Int) {
   require t <= 0
   claim @turned(t) == 0 and @batches(t) == 0 and @job_log(t) == 0
-  claim @written(t) == @scenario.backlog.share(t) and @applied(t) == 0 and @peak_log(t) == 0
-  claim @applied_unmarked(t) == 0
+  claim @written(t) == @scenario.backlog.applied(false) + @scenario.backlog.share(t)
+  claim @applied(t) == 0 and @peak_log(t) == 0
+  claim @applied_unmarked(t) == @scenario.backlog.applied(false)
 
+  prove every r in 0..@replicas() {
+    @applied_by(r, t)
+      == min(@scenario.backlog.applied(@scenario.replicas[r].ignore_lag), @written(t))
+  }
+
+  @applied_is_least(t)
   @unmarked_is_least(t)
 }
 
@@ -112,13 +123,15 @@ pub proof fn Case.unmarked_go_forward(self, from: Int, to: Int) {
 proof fn Case.caught_up_is_latest(self, t: Int, latest: Int, moment: Int) {
   first = -@scenario.backlog.lag
 
-  require first <= latest, moment <= latest
+  require t >= 0, first <= latest, moment <= latest
   decreases latest + @scenario.backlog.lag
 
   claim first <= @caught_up_to(t, latest) <= latest
   claim (moment <= @caught_up_to(t, latest)) == (@written(moment) <= @applied_unmarked(t))
 
   @writes_forward(moment, latest)
+  @starts(first)
+  @unmarked_go_forward(first, t)
   if latest > first { @caught_up_is_latest(t, latest - 1, min(moment, latest - 1)) }
 }
 
@@ -297,10 +310,20 @@ pub proof fn Case.catches_up_once(self, from: Int, to: Int) {
   }
 }
 
+// The unmarked replicas have caught up by the time that all of them have.
+pub proof fn Case.catches_up_first(self, t: Int) {
+  require t >= 0
+  claim @catching_up_until(t) <= @clearing_until(t)
+
+  @clears_once(t, t)
+  @unmarked_is_least(@clearing_until(t))
+  @catches_up_once(@clearing_until(t), t)
+}
+
 // The backlog can't clear before the job stops.
 pub proof fn Case.is_still_working(self, t: Int) {
   require t >= 0, t <= @deadline(), not @is_done(t)
-  claim @clearing_until(t) == t
+  claim @clearing_until(t) == t and @catching_up_until(t) == t
 }
 
 // A moment of clearing stays once it has come, and until then keeps up with the time.
@@ -330,16 +353,17 @@ pub proof fn Case.watch_spares_disk(self) {
 pub proof fn Case.counts_backlog(self, t: Int) {
   require t >= 1, @unit == 1
   decreases t
-  claim @peak_log(t) >= @scenario.backlog.bytes + @scenario.traffic_at(0)
+  claim @peak_log(t) >= @scenario.backlog.on_disk() + @scenario.traffic_at(0)
   claim @peak_lag(t) >= @scenario.backlog.lag
 
-  if t > 1 { @counts_backlog(t - 1) }
+  if t > 1 { @counts_backlog(t - 1) } else { @starts(0) }
 }
 
 proof fn Case.applies_at_most(self, replica: Int, t: Int) {
   require t >= 0, 0 <= replica < @replicas(), @unit == 1
   decreases t
-  claim @applied_by(replica, t) <= t * @scenario.replicas[replica].applies_per_second
+  claim @applied_by(replica, t) - @applied_by(replica, 0)
+    <= t * @scenario.replicas[replica].applies_per_second
 
   if t > 0 { @applies_at_most(replica, t - 1) }
 }
@@ -351,11 +375,109 @@ pub proof fn Case.is_spoiled(self) {
 
   limit = @scenario.max_lag
   @counts_backlog(@end())
-  @peak_lag_is_true(@end(), limit)
+  @counts_backlog(@lag_end())
+  @opens_at_rest()
+  @peak_lag_is_true(@lag_end(), limit)
   prove every r in 0..@replicas() {
-    @applied_by(r, limit) <= @scenario.replicas[r].applies_per_second * limit
+    @applied_by(r, limit) - @applied_by(r, 0) <= @scenario.replicas[r].applies_per_second * limit
   } by {
     @applies_at_most(r, limit)
+  }
+}
+
+// ---- Marked replicas change nothing but the disk
+
+// What more the other night's disk starts with.
+spec fn Case.extra_log(self, other: Case) -> Int {
+  other.scenario.backlog.on_disk() - @scenario.backlog.on_disk()
+}
+
+proof fn Case.inputs_ignore_marked(self, other: Case, replica: Int, t: Int) {
+  require @differs_only_in_marked(other)
+  claim other.batch_log() == @batch_log() and other.batches_needed() == @batches_needed()
+  claim other.traffic(t) == @traffic(t) and other.pace(t) == @pace(t)
+  claim other.scenario.backlog.share(t) == @scenario.backlog.share(t)
+  claim other.is_unmarked(replica) == @is_unmarked(replica)
+  claim if @is_unmarked(replica) { other.speed(replica, t) == @speed(replica, t) }
+}
+
+spec fn Case.unmarked_keep_step(self, other: Case, t: Int) -> Bool {
+  other.written(t) == @written(t) + @extra_log(other) and every r in 0..@replicas() {
+    not @is_unmarked(r) or other.applied_by(r, t) == @applied_by(r, t) + @extra_log(other)
+  }
+}
+
+proof fn Case.least_ignores_marked(self, other: Case, count: Int, t: Int) {
+  require @differs_only_in_marked(other), 0 <= count <= @replicas(), @unmarked_keep_step(other, t)
+  decreases count
+  claim other.applied_unmarked_first(count, t)
+    == @applied_unmarked_first(count, t) + @extra_log(other)
+
+  if count > 0 {
+    @least_ignores_marked(other, count - 1, t)
+    @inputs_ignore_marked(other, count - 1, t)
+  }
+}
+
+proof fn Case.state_ignores_marked(self, other: Case, t: Int) {
+  require @differs_only_in_marked(other)
+  decreases max(t, 0)
+
+  extra = @extra_log(other)
+  claim other.turned(t) == @turned(t) and other.batches(t) == @batches(t)
+  claim other.traffic_log(t) == @traffic_log(t) + extra and @unmarked_keep_step(other, t)
+  claim other.applied_unmarked(t) == @applied_unmarked(t) + extra
+
+  if t <= 0 {
+    @inputs_ignore_marked(other, 0, t)
+    @starts(t)
+    other.starts(t)
+  } else {
+    @state_ignores_marked(other, t - 1)
+    @state_ignores_marked(other, t - 1 - @plan.pause_above)
+    @inputs_ignore_marked(other, 0, t - 1)
+    prove other.turned(t) == @turned(t)
+    if t > @deadline() { @state_ignores_marked(other, @deadline()) }
+    prove other.batches(t) == @batches(t)
+  }
+
+  prove other.traffic_log(t) == @traffic_log(t) + extra
+  prove other.written(t) == @written(t) + extra
+  prove every r in 0..@replicas() {
+    not @is_unmarked(r) or other.applied_by(r, t) == @applied_by(r, t) + extra
+  } by {
+    @inputs_ignore_marked(other, r, t - 1)
+  }
+
+  @least_ignores_marked(other, @replicas(), t)
+}
+
+proof fn Case.lag_ignores_marked(self, other: Case, t: Int) {
+  require @differs_only_in_marked(other), t >= 0
+  claim other.lag(t) == @lag(t)
+
+  @lag_is_over(t, 0)
+  other.lag_is_over(t, 0)
+  lower = min(@lag(t), other.lag(t))
+  @lag_is_over(t, lower)
+  other.lag_is_over(t, lower)
+  @state_ignores_marked(other, t)
+  @state_ignores_marked(other, t - lower)
+}
+
+proof fn Case.figures_ignore_marked(self, other: Case, t: Int) {
+  require @differs_only_in_marked(other), t >= 0
+  decreases t
+  claim other.rows(t) == @rows(t) and other.is_done(t) == @is_done(t)
+  claim other.busy_until(t) == @busy_until(t) and other.peak_lag(t) == @peak_lag(t)
+  claim other.catching_up_until(t) == @catching_up_until(t)
+
+  @inputs_ignore_marked(other, 0, t)
+  @state_ignores_marked(other, t)
+  if t > 0 {
+    @figures_ignore_marked(other, t - 1)
+    @lag_ignores_marked(other, t)
+    @state_ignores_marked(other, @catching_up_until(t - 1))
   }
 }
 
@@ -364,7 +486,7 @@ pub proof fn Case.is_spoiled(self) {
 // Every amount of log is a multiple of the unit.
 pub spec fn is_common_unit(unit: Int, scenario: Scenario, plan: Plan) -> Bool {
   unit >= 1
-    and (unit == 1 or scenario.backlog.bytes == 0)
+    and (unit == 1 or scenario.backlog.on_disk() == 0)
     and plan.batch.log % unit == 0
     and (every entry in scenario.traffic { entry.log_per_second % unit == 0 })
     and every replica in scenario.replicas {
@@ -467,6 +589,7 @@ pub spec fn Case.scales(self, t: Int) -> Bool {
     and bytes.peak_log(t) == @peak_log(t) * @unit
     and bytes.peak_lag(t) == @peak_lag(t)
     and bytes.clearing_until(t) == @clearing_until(t)
+    and bytes.catching_up_until(t) == @catching_up_until(t)
 }
 
 pub proof fn Case.figures_scale(self, t: Int) {
@@ -479,6 +602,11 @@ pub proof fn Case.figures_scale(self, t: Int) {
     @figures_scale(t - 1)
     @lag_scales(t)
     prove @in_bytes().is_clear(@clearing_until(t - 1)) == @is_clear(@clearing_until(t - 1))
+    earlier = @catching_up_until(t - 1)
+    prove @in_bytes().is_caught_up(earlier) == @is_caught_up(earlier) by {
+      @state_scales(earlier)
+      @inputs_scale(0, earlier)
+    }
   }
 }
 
