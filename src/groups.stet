@@ -66,12 +66,15 @@ pub type Group {
 
 pub spec fn Group.nights(self) -> [Night] { @source.nights() }
 
-// Its nights, each drawn at least as far as `until`.
-pub fn Group.nights_until(self, until: Second) -> List<Night> {
-  claim result.size == @nights().size
-  claim every i in 0..result.size { result[i].agrees(@nights()[i], until) }
+// A lane's night, drawn at least as far as `until`.
+pub fn Group.night_until(self, lane: Size, until: Second) -> Night {
+  require lane < @size
+  claim result.agrees(@night(lane), until)
 
-  @source.nights_until(until)
+  match @source {
+    :given(nights) => nights[lane]
+    :seeded(scenario, seed, numbers) => draw_one(scenario.value, seed, numbers[lane], until)
+  }
 }
 
 // A place in a group's timeline. There's always another event before it ends.

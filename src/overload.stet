@@ -64,15 +64,16 @@ inline fn Idle.tick(edit self, traffic: Int, speed: Int) {
 // A scenario, with the traffic of each second that's looked at.
 type Load { scenario: read Scenario, traffic: List<LogBytes> }
 
-// An amount of the job's log that's sure to do this harm, by way of this replica.
-fn Load.too_much(self, harm: Harm, replica: Size, night: Night, whole: ProofOnly<Night>) -> Int {
-  proved require @is_true() and night.agrees(whole, @traffic.size)
-  claim is_too_much(result, harm, @scenario, whole)
+// An amount of the job's log that's sure to do this harm on a lane's night, by way of this replica.
+fn Load.too_much(self, harm: Harm, replica: Size, group: Group, lane: Size) -> Int {
+  spec night = group.night(lane)
+  proved require @is_true()
+  claim is_too_much(result, harm, @scenario, night)
 
   (horizon, deadline) = (@scenario.horizon(), @scenario.window.deadline())
   is_marked = @scenario.replicas[replica].ignore_lag
   var least = Int.max_value()
-  proof bounds_every_job(harm, @scenario, whole)
+  proof bounds_every_job(harm, @scenario, night)
 
   // The harm comes this long after too much log is waiting.
   delay: Int = match harm {
@@ -83,13 +84,13 @@ fn Load.too_much(self, harm: Harm, replica: Size, night: Night, whole: ProofOnly
     :too_far_behind => @scenario.max_lag
   }
 
-  capacity = capacities(@scenario, night, replica, @traffic.size)
-  prove are_capacities(capacity, @scenario, whole, replica)
+  capacity = capacities(@scenario, group.night_until(lane, @traffic.size), replica, @traffic.size)
+  prove are_capacities(capacity, @scenario, night, replica)
   var idle = Idle { waiting: @scenario.backlog.on_disk() - @scenario.backlog.applied(is_marked) }
-  proof idle.starts(@scenario, whole, replica)
+  proof idle.starts(@scenario, night, replica)
   for t in 0..@traffic.size + 1 - delay {
-    invariant idle.is_true(@scenario, whole, replica, t)
-      and is_too_much(least, harm, @scenario, whole)
+    invariant idle.is_true(@scenario, night, replica, t)
+      and is_too_much(least, harm, @scenario, night)
 
     harmful = match harm {
       :full_disk => @scenario.log_space - @traffic[t]
@@ -108,13 +109,13 @@ fn Load.too_much(self, harm: Harm, replica: Size, night: Night, whole: ProofOnly
     }
 
     proof if least != before {
-      idle.does_harm(least, harm, @scenario, whole, replica, capacity, t)
+      idle.does_harm(least, harm, @scenario, night, replica, capacity, t)
     }
 
     if least == 0 { break }
     spec earlier = idle
     idle.tick(@traffic[t], capacity[t + 1] - capacity[t])
-    proof earlier.goes_on(idle, @scenario, whole, replica, capacity, t)
+    proof earlier.goes_on(idle, @scenario, night, replica, capacity, t)
   }
 
   least
@@ -127,14 +128,12 @@ fn finished_log(scenario: Scenario, plan: Plan) -> Int {
   batches * plan.batch.log
 }
 
-// The replica that does this harm most easily on one night, if `log` is enough for that.
-fn Load.culprit(self, harm: Harm, night: Night, log: Int) -> Size? {
+// The replica that does this harm most easily on a group's first night, if `log` is enough.
+fn Load.culprit(self, harm: Harm, group: Group, log: Int) -> Size? {
   proved require @is_true()
 
-  whole: ProofOnly<Night> = proof_only(night)
-  amounts = parallel.filled_by(@scenario.replicas.size, replica => {
-    @too_much(harm, replica, night, whole)
-  })
+  amounts =
+    parallel.filled_by(@scenario.replicas.size, replica => { @too_much(harm, replica, group, 0) })
 
   weakest = amounts.find_min_by(amount => amount) else panic("there's always a replica")
   if amounts[weakest] <= log { weakest } else { none }
@@ -148,19 +147,19 @@ fn Load.limits(self, group: Group, for_disk: Size?, for_lag: Size?) -> List<Limi
   claim are_limits(result, @scenario, group.nights())
 
   var limits = List<Limit>()
-  for lane, night in group.nights_until(@traffic.size) {
+  for lane in 0..group.size {
     invariant are_limits(limits, @scenario, group.nights()[..lane])
 
-    spec whole = group.night(lane)
-    proof bounds_every_job(:full_disk, @scenario, whole)
-    proof bounds_every_job(:too_far_behind, @scenario, whole)
+    spec night = group.night(lane)
+    proof bounds_every_job(:full_disk, @scenario, night)
+    proof bounds_every_job(:too_far_behind, @scenario, night)
     var limit = Limit { full_disk: Int.max_value(), too_far_behind: Int.max_value() }
     if for_disk is some(replica) {
-      limit.full_disk = @too_much(:full_disk, replica, night, proof_only(whole))
+      limit.full_disk = @too_much(:full_disk, replica, group, lane)
     }
 
     if for_lag is some(replica) {
-      limit.too_far_behind = @too_much(:too_far_behind, replica, night, proof_only(whole))
+      limit.too_far_behind = @too_much(:too_far_behind, replica, group, lane)
     }
 
     limits.push(limit)
@@ -185,9 +184,8 @@ pub fn find(scenario: Scenario, plans: [Plan], groups: [Group]) -> Overload? {
   until = probe.outcomes[0].watched_until
   load = Load { scenario, traffic: List.filled_by(until, t => scenario.traffic_at(t)) }
 
-  first = groups[0].nights_until(until)[0]
-  for_disk = load.culprit(:full_disk, first, finished_log(scenario, heaviest))
-  for_lag = load.culprit(:too_far_behind, first, finished_log(scenario, heaviest))
+  for_disk = load.culprit(:full_disk, groups[0], finished_log(scenario, heaviest))
+  for_lag = load.culprit(:too_far_behind, groups[0], finished_log(scenario, heaviest))
   if for_disk is none and for_lag is none { return none }
   Overload { limits: parallel.map(groups, group => load.limits(group, for_disk, for_lag)) }
 }
