@@ -22,7 +22,8 @@ None.
    to pause it only if one did finish whose pause is at most my lag limit.
 10. The job never pauses for a replica that's marked `ignore_lag`, and its lag is in no "Lag" figure
     or "Behind" count. Every unmarked replica is held to my lag limit, and there's at least one.
-11. A mark changes no server's slowdowns. With no mark, a scenario's report and speed are as ever.
+11. A mark changes no server's slowdowns, and marks have no effect on the report or the speed of a
+    scenario that has none.
 12. No settings whose backlog never cleared on some night are recommended without the warning.
 13. A marked replica's speed and backlog never change a plan's finish, lag or good nights, and its
     log always counts against the disk.
@@ -59,7 +60,8 @@ None.
 - Time spent waiting for a backlog is rehearsed like the rest: traffic follows the clock, slowdowns
   under way run their length, and new ones begin as usual. Its log counts in every figure, and so
   does its lag, unless only marked replicas are being waited for.
-  How long a night is watched doesn't change its slowdowns.
+  How long a backlog is waited for doesn't change a night's slowdowns. A `max_lag` that makes every
+  night's watch longer does, and so can adding or removing a replica, even a marked one.
 - Lag exactly at the limit is allowed.
 - Lag or a full disk counts against a plan even if traffic alone caused it.
 - A slowdown makes the primary's batches take longer, or a replica apply less. Traffic never slows.

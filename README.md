@@ -160,8 +160,9 @@ then still be growing, so the report warns you before the checkpoints, with the 
 
 None of this changes the report. It gains least when many plans fail on about as many nights, or a
 replica falls hours behind. A backlog that never clears means a whole day for every night, which
-takes seconds, or longer if slowdowns come every few seconds. With a marked replica that's hours
-behind, the example takes under a second, or about 4s if every plan fills the disk.
+takes seconds, or longer if slowdowns come every few seconds. [test/outpaced.json](test/outpaced.json)
+has such a replica and 1,536 plans. It takes about 1s, or up to 4s with other limits. With a marked
+replica that's hours behind, the example takes under a second.
 
 ## What's proved and what's tested
 The proofs are about the rehearsed nights, as the formulas in [src/model.stet](src/model.stet)
@@ -209,8 +210,11 @@ Proved of each night:
 - No row is rewritten after the deadline, and the job writes no log then.
 - "Log" is the most that was ever written and not yet applied by the slowest replica, marked or not.
 - The job pauses just when an unmarked replica lacks log that's older than the plan's threshold.
-- "Lag" is the age of the oldest log that an unmarked replica ever lacked. A night is too far behind
-  just when that's over your limit.
+- "Lag" is the age of the oldest log that an unmarked replica lacked, while the night would have been
+  watched without the marked ones. A night is too far behind just when that's over your limit.
+- Each replica starts with just the waiting log that you gave for its kind.
+- With the same slowdowns, a marked replica's speed and backlog change neither the finish, the lag
+  nor whether the night goes well.
 
 The proofs are about runs that reach their report. They don't rule out a panic, a long wait or
 running out of memory, and they take the compiler and the processor on trust.
@@ -223,13 +227,15 @@ Only tested:
 - Reading the file, its marks and the options, and naming what's refused.
 - Writing the report. It's proved to be given the advice and the figures above. That it prints each
   one correctly is only tested, including the settings, the clock times and the time to abandon.
+  So is that every report with `--at` shows the deadline.
 - Choosing the sleeps and the in-between batch sizes to try.
 - Which plan wins among those that went well as often. The command's search is compared with one
   that rehearses every plan on every night.
-- Drawing the slowdowns from the seed. That includes that a mark doesn't change them, and that with
-  `--at` they're those of a window that opens then.
+- Drawing the slowdowns from the seed. That includes that no mark, speed or backlog changes them,
+  and that with `--at` they're those of a window that opens then.
 - That the model is a fair account of a night. The plain run is compared with nights that were
   worked out by hand, and with a job that's acted out a batch at a time on a steady primary.
 - That there is a report, even with numbers at the ends of their ranges.
+- How long it takes, by the scripts in slow/, which are run by hand.
 
 A rehearsal is only as good as its measurements. [NOTES.md](NOTES.md) says what it assumes.

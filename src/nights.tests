@@ -97,3 +97,9 @@ test "a mark changes no server's slowdowns" (seed: Int) {
   replicas = marked.replicas.map(replica => Replica { ..replica, ignore_lag: false })
   expect draw(marked, seed, 2) == draw(Scenario { ..marked, replicas }, seed, 2)
 }
+
+test "the replicas' speeds and backlogs don't change a night" (seed: Int) {
+  scenario = samples.with_marks(samples.contested(seed), seed)
+  other = samples.behind(samples.magnified(scenario, 3), seed)
+  expect draw_one(other, seed, 0) == draw_one(scenario, seed, 0)
+}
