@@ -472,7 +472,6 @@ inline fn Lanes.work(
   proof reads_lag(@view(), second, @history, @zeroed_until, reach, job.pause_above)
   var sum = zeros<W>()
   for k in 0..width {
-    invariant every j in k..width { phase[j] == (old phase)[j] }
     invariant every j in 0..k {
       phase[j].as_int() == @setting.lane(j).phase(second + 1)
         and sum[j].as_int() == total[j].as_int() + @setting.lane(j).cycle_log(second)
@@ -772,7 +771,6 @@ inline fn Lanes.run_carefully<W, held>(
   var reach = @unmarked_reach(flow, rules.marks, has_marks, spell.from)
   for second in spell.from..spell.until {
     invariant @has_flow(second, flow) and @setting.has_phase(second, phase)
-    invariant @view().has_unmarked_reach(second, reach)
 
     proof stretch.tells_stopping(@view(), second, @allowance)
     if watches_lag { @note_clearing(flow.written, flow.reach, reach, second) }

@@ -142,7 +142,7 @@ fn start<W: Word>(scenario: Scenario, plan: Plan, group: Group, known: Known?) -
   spec setting = Setting { scenario, plan, group, unit, known_lag, headroom }
   proof slower_is_no_faster(plan, scenario.primary_slowdowns.speed)
   proof one_second_fits<W>(setting, job_log, job_rate, ceiling)
-  prove every k in 0..width { setting.lane(k).job_log(0) == 0 } by { setting.lane(k).starts(0) }
+  prove every k in 0..width { setting.lane(k).job_log(0) == 0 }
   peak_lag = if rules.watches_lag { max(known_lag, scenario.backlog.lag) } else { 0 }
   needed = history_needed(plan.pause_above, peak_lag)
   lanes = at_rest(rules, scenario.backlog, peak_lag, needed, proof_only(setting))

@@ -360,8 +360,6 @@ pub proof fn Case.starts_with_own_backlog(self, replica: Int) {
     } else {
       backlog.bytes
     }
-
-  @starts(0)
 }
 
 // No row is rewritten after the deadline, and the job writes no log then. A night that's said to
@@ -395,10 +393,7 @@ pub proof fn Case.lag_end_is_true(self, t: Int) {
     == (t < @scenario.longest_watch and every earlier in 0..=t { not @is_caught_up(earlier) })
 
   last = @scenario.longest_watch
-  @catches_up_once(last, last)
-  prove every earlier in 0..@catching_up_until(last) { not @is_caught_up(earlier) } by {
-    @catches_up_once(earlier, last)
-  }
+  prove every earlier in 0..@catching_up_until(last) { not @is_caught_up(earlier) }
 }
 
 // A backlog never clears just if some log is waiting at every moment from the job's stop to the end
@@ -487,7 +482,6 @@ pub proof fn Case.ignores_marked(self, other: Case) {
   claim night_lag(other.scenario, @plan, @night) == night_lag(@scenario, @plan, @night)
 
   @figures_ignore_marked(other, @scenario.longest_watch)
-  prove other.lag_end() == @lag_end()
   @figures_ignore_marked(other, @lag_end())
 
   // The two watches may end at different times, but the job is over by then.

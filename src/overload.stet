@@ -26,7 +26,6 @@ fn capacities(scenario: Scenario, night: Night, replica: Size, until: Second) ->
     invariant totals.size == t + 1
       and totals[t] == total
       and are_capacities(totals, scenario, night, replica)
-    invariant has_passed(night, next, t, replica, is_slowed)
 
     while night.changes.get(next) is some(change) and change.at <= t {
       invariant has_passed(night, next, t, replica, is_slowed)
@@ -85,12 +84,11 @@ fn Load.too_much(self, harm: Harm, replica: Size, group: Group, lane: Size) -> I
   }
 
   capacity = capacities(@scenario, group.night_until(lane, @traffic.size), replica, @traffic.size)
-  prove are_capacities(capacity, @scenario, night, replica)
   var idle = Idle { waiting: @scenario.backlog.on_disk() - @scenario.backlog.applied(is_marked) }
   proof idle.starts(@scenario, night, replica)
   for t in 0..@traffic.size + 1 - delay {
+    // Under every plan, the replica lacks at least as much as it would with no job.
     invariant idle.is_true(@scenario, night, replica, t)
-      and is_too_much(least, harm, @scenario, night)
 
     harmful = match harm {
       :full_disk => @scenario.log_space - @traffic[t]
@@ -133,14 +131,14 @@ fn Load.culprit(self, harm: Harm, group: Group, log: Int) -> Size? {
   proved require @is_true()
 
   amounts =
-    parallel.filled_by(@scenario.replicas.size, replica => { @too_much(harm, replica, group, 0) })
+    parallel.filled_by(@scenario.replicas.size, replica => @too_much(harm, replica, group, 0))
 
   weakest = amounts.find_min_by(amount => amount) else panic("there's always a replica")
   if amounts[weakest] <= log { weakest } else { none }
 }
 
 // A job that writes this much log on some night is sure to fill the disk, or to be too far behind.
-pub type Limit { full_disk: Int, too_far_behind: Int }
+type Limit { full_disk: Int, too_far_behind: Int }
 
 fn Load.limits(self, group: Group, for_disk: Size?, for_lag: Size?) -> List<Limit> {
   proved require @is_true()
@@ -148,8 +146,6 @@ fn Load.limits(self, group: Group, for_disk: Size?, for_lag: Size?) -> List<Limi
 
   var limits = List<Limit>()
   for lane in 0..group.size {
-    invariant are_limits(limits, @scenario, group.nights()[..lane])
-
     spec night = group.night(lane)
     proof bounds_every_job(:full_disk, @scenario, night)
     proof bounds_every_job(:too_far_behind, @scenario, night)
@@ -245,7 +241,6 @@ pub fn Overload.losses(
   for at, part in parts {
     invariant losses.are_within(Record { scenario, plan, nights: nights_of(groups[..at]) })
 
-    proof counts_add_up(scenario, plan, nights_of(groups[..at]), groups[at].nights())
     losses.filled += part.filled
     losses.bad += part.bad
   }

@@ -277,9 +277,7 @@ pub proof fn may_coast(case: Case, from: Int, traffic: Int, backlog: Int, lag: I
   claim case.lag_end() == case.end() and case.has_cleared(from) and case.has_cleared(case.end())
 
   case.catches_up_first(case.scenario.longest_watch)
-  case.clears_once(from, from)
   case.clears_once(from, case.end())
-  case.clears_once(from, max(from, case.scenario.longest_watch))
   stays_harmless(case, from, traffic, backlog, lag, case.end())
   case.job_is_over(from, case.end())
 }

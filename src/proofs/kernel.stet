@@ -431,8 +431,6 @@ proof fn Setting.clearing_goes_on(self, t: Int) {
         t,
         case.is_caught_up(t),
       )
-  } by {
-    @lane(k).clears_in_a_second(t)
   }
 }
 

@@ -191,7 +191,6 @@ proof fn Trial.reads_watch(self, k: Int) {
   @reads_lane(k)
   prove @lane(k).watched_until(@lanes.now) == seen
   @lane(k).figures_scale(seen)
-  prove @lane(k).lag_watched_until(@lanes.now) == lag_seen
   @lane(k).figures_scale(lag_seen)
   unfold @lanes.setting.has_counted(@lanes.now, @lanes.counted)
 }
@@ -236,7 +235,6 @@ proof fn Trial.ends_watch(self, known_log: Int) {
     case.clears_once(case.end(), now)
     case.catches_up_first(now)
     case.catches_up_once(min(now, @scenario.longest_watch), max(now, @scenario.longest_watch))
-    prove case.lag_end() == case.lag_watched_until(now)
   }
 }
 

@@ -28,11 +28,6 @@ pub proof fn Case.starts(self, t: Int) {
   claim @applied(t) == 0 and @peak_log(t) == 0
   claim @applied_unmarked(t) == @scenario.backlog.applied(false)
 
-  prove every r in 0..@replicas() {
-    @applied_by(r, t)
-      == min(@scenario.backlog.applied(@scenario.replicas[r].ignore_lag), @written(t))
-  }
-
   @applied_is_least(t)
   @unmarked_is_least(t)
 }
@@ -264,7 +259,6 @@ pub proof fn Case.job_is_over(self, from: Int, to: Int) {
   claim @batches(to) == @batches(from) and @job_log(to) == @job_log(from)
   claim if @is_done(from) { @busy_until(to) == @busy_until(from) }
 
-  @writes_forward(from, to)
   if from < to { @job_is_over(from, to - 1) }
 }
 
@@ -315,9 +309,7 @@ pub proof fn Case.catches_up_first(self, t: Int) {
   require t >= 0
   claim @catching_up_until(t) <= @clearing_until(t)
 
-  @clears_once(t, t)
   @unmarked_is_least(@clearing_until(t))
-  @catches_up_once(@clearing_until(t), t)
 }
 
 // The backlog can't clear before the job stops.
@@ -335,10 +327,6 @@ pub proof fn Case.clears_in_a_second(self, t: Int) {
   require t >= 0
   claim is_next_moment(@clearing_until(t), @clearing_until(t + 1), t, @is_clear(t))
   claim is_next_moment(@catching_up_until(t), @catching_up_until(t + 1), t, @is_caught_up(t))
-
-  @clears_once(t, t)
-  @catches_up_once(t, t)
-  @starts(0)
 }
 
 pub proof fn Case.watch_spares_disk(self) {
@@ -376,7 +364,6 @@ pub proof fn Case.is_spoiled(self) {
   limit = @scenario.max_lag
   @counts_backlog(@end())
   @counts_backlog(@lag_end())
-  @opens_at_rest()
   @peak_lag_is_true(@lag_end(), limit)
   prove every r in 0..@replicas() {
     @applied_by(r, limit) - @applied_by(r, 0) <= @scenario.replicas[r].applies_per_second * limit
@@ -413,10 +400,7 @@ proof fn Case.least_ignores_marked(self, other: Case, count: Int, t: Int) {
   claim other.applied_unmarked_first(count, t)
     == @applied_unmarked_first(count, t) + @extra_log(other)
 
-  if count > 0 {
-    @least_ignores_marked(other, count - 1, t)
-    @inputs_ignore_marked(other, count - 1, t)
-  }
+  if count > 0 { @least_ignores_marked(other, count - 1, t) }
 }
 
 proof fn Case.state_ignores_marked(self, other: Case, t: Int) {
@@ -429,25 +413,16 @@ proof fn Case.state_ignores_marked(self, other: Case, t: Int) {
   claim other.applied_unmarked(t) == @applied_unmarked(t) + extra
 
   if t <= 0 {
-    @inputs_ignore_marked(other, 0, t)
-    @starts(t)
     other.starts(t)
   } else {
     @state_ignores_marked(other, t - 1)
     @state_ignores_marked(other, t - 1 - @plan.pause_above)
     @inputs_ignore_marked(other, 0, t - 1)
-    prove other.turned(t) == @turned(t)
     if t > @deadline() { @state_ignores_marked(other, @deadline()) }
     prove other.batches(t) == @batches(t)
   }
 
   prove other.traffic_log(t) == @traffic_log(t) + extra
-  prove other.written(t) == @written(t) + extra
-  prove every r in 0..@replicas() {
-    not @is_unmarked(r) or other.applied_by(r, t) == @applied_by(r, t) + extra
-  } by {
-    @inputs_ignore_marked(other, r, t - 1)
-  }
 
   @least_ignores_marked(other, @replicas(), t)
 }
@@ -472,7 +447,6 @@ proof fn Case.figures_ignore_marked(self, other: Case, t: Int) {
   claim other.busy_until(t) == @busy_until(t) and other.peak_lag(t) == @peak_lag(t)
   claim other.catching_up_until(t) == @catching_up_until(t)
 
-  @inputs_ignore_marked(other, 0, t)
   @state_ignores_marked(other, t)
   if t > 0 {
     @figures_ignore_marked(other, t - 1)

@@ -98,8 +98,6 @@ proof fn Idle.starts(self, scenario: Scenario, night: Night, replica: Size) {
   prove every plan: Plan { @bounds(Case { scenario, plan, night }, replica, 0) } by {
     case = Case { scenario, plan, night }
     case.starts(0)
-    case.starts_with_own_backlog(replica)
-    case.clears_in_a_second(0)
   }
 }
 
@@ -110,15 +108,10 @@ proof fn Idle.bounds_next(self, next: Idle, case: Case, replica: Int, t: Int) {
   claim next.bounds(case, replica, t + 1)
 
   case.writes_a_second(t)
-  case.writes_forward(t, t + 1)
   prove lacks(case, replica, t + 1) >= next.waiting + max(case.job_log(t + 1) - next.spare, 0)
-  if case.has_stopped(t + 1) {
-    case.job_is_over(min(t + 1, case.deadline()), max(t + 1, case.deadline()))
-  }
 
   case.applied_is_least(t + 1)
   case.unmarked_is_least(t + 1)
-  case.clears_in_a_second(t + 1)
 }
 
 proof fn Idle.goes_on(
@@ -151,11 +144,9 @@ proof fn stays_behind(case: Case, replica: Size, capacity: [Int], from: Int, to:
   claim if case.catching_up_until(from + 1) == from + 1 { case.catching_up_until(to + 1) == to + 1 }
 
   if from < to {
-    prove case.speed(replica, to - 1) == capacity[to] - capacity[to - 1]
     stays_behind(case, replica, capacity, from, to - 1)
     case.writes_forward(from, to)
     case.unmarked_is_least(to)
-    case.clears_in_a_second(to)
   }
 }
 
@@ -205,19 +196,15 @@ proof fn Idle.harms_case(
   claim suffers(case, harm)
 
   at = comes_at(harm, scenario, t)
-  if t >= case.deadline() { case.job_is_over(case.deadline(), t) }
   if harm is :full_disk {
     if at > scenario.horizon() { case.clears_once(at, scenario.longest_watch) }
     case.writes_a_second(t)
-    case.writes_forward(t, at)
     prove at <= case.end()
       and case.written(at) - case.applied_by(replica, at - 1) >= scenario.log_space
     case.peak_log_is_true(case.end())
   } else {
     stays_behind(case, replica, capacity, t, at)
-    case.catches_up_once(at, at + 1)
     if at > scenario.horizon() { case.catches_up_once(at, scenario.longest_watch) }
-    prove at <= case.lag_end() and case.is_behind(replica, at, scenario.max_lag)
     case.peak_lag_is_true(case.lag_end(), scenario.max_lag)
   }
 }
@@ -274,17 +261,7 @@ proof fn Limit.judges(self, case: Case) {
   claim if batches * case.plan.batch.rows < case.scenario.table_rows { not case.goes_well() }
   claim if finished_log(case.scenario, case.plan) >= @too_far_behind { not case.goes_well() }
 
-  prove case == Case { scenario: case.scenario, plan: case.plan, night: case.night }
   prove all_log(case) == batches * case.plan.batch.log
-  case.job_is_over(case.deadline(), case.end())
-  case.done_means_every_row(case.deadline())
-  case.commits_at_most(case.deadline())
-}
-
-proof fn counts_add_up(scenario: Scenario, plan: Plan, first: [Night], rest: [Night]) {
-  (a, b) = (Record { scenario, plan, nights: first }, Record { scenario, plan, nights: rest })
-  whole = Record { scenario, plan, nights: first + rest }
-  claim whole.filled() == a.filled() + b.filled() and whole.good() == a.good() + b.good()
 }
 
 proof fn counts_a_night(scenario: Scenario, plan: Plan, nights: [Night], at: Int) {
@@ -295,6 +272,4 @@ proof fn counts_a_night(scenario: Scenario, plan: Plan, nights: [Night], at: Int
   case = Case { scenario, plan, night: nights[at] }
   claim after.filled() == before.filled() + Int(case.fills_disk())
   claim after.good() == before.good() + Int(case.goes_well())
-
-  prove after.cases() == before.cases() + [case]
 }

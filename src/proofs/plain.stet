@@ -56,5 +56,4 @@ proof fn job_goes_on(case: Case, t: Int) {
   claim case.rows(t + 1) == case.rows(t) + min(more * size, remaining)
   claim case.job_log(t + 1) == case.job_log(t) + more * case.plan.batch.log
   claim case.busy_until(t + 1) == if case.is_done(t) { case.busy_until(t) } else { t + 1 }
-  case.writes_forward(t, t + 1)
 }
