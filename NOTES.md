@@ -30,11 +30,11 @@ None.
 
 ## Other rules
 - A night is simulated a second at a time. The job starts as the window opens, or at `--at`, with no
-  cycle under way, and sees the lag once a second. A replica starts caught up, unless I give a backlog.
+  cycle under way, and sees the lag once a second. Replicas start caught up, unless I give a backlog.
 - The rest of a night has the plans, the choice and the seed's slowdowns of a window that opens at
   `--at` and closes when mine does. So no slowdown is under way at `--at`.
-- The log in `--waiting` was written evenly: the first k seconds of the lag hold k/lag of it, rounded
-  up to a byte. The job sees that lag in its first second, and both count in every figure.
+- The log in `--waiting` was written evenly: the first k seconds of the lag hold k/lag of it,
+  rounded up to a byte. The job sees that lag in its first second, and both count in every figure.
 - `--at` is the first time that the clock shows it, from the opening on. It may have whole seconds.
 - Checkpoints keep their usual times, without those at or before `--at`. Their rows and elapsed times
   count from the real opening, and "Abandon below" is "-" unless it's more than `--done`.

@@ -141,7 +141,7 @@ Log counts for the whole watch, even where the morning's traffic caused it. Lag 
 long as the night would be watched if the marked replicas weren't there.
 
 A plan can be recommended though its backlog hadn't cleared by the end of the watch. Its "Log" may
-then still be growing, so the report warns you before the checkpoints, with the number of such nights.
+then still be growing, so the report warns you before the checkpoints, and counts such nights.
 
 ## How it's fast
 [examples/hourly.json](examples/hourly.json) has 371 plans and five replicas. With `--nights 5000
@@ -150,8 +150,8 @@ then still be growing, so the report warns you before the checkpoints, with the 
 - **Most plans are out after a few nights.** More nights can only make a plan's rank worse, so only
   the one that leads its batch size is given more (src/search.stet). The nights that look hardest
   go first (src/hardness.stet). Every plan in the report has been through every night.
-- **Losses that are sure to come are counted first.** A replica that's slower than the traffic spoils
-  nights for every plan, which takes no rehearsal of each to find out (src/overload.stet).
+- **Losses that are sure to come are counted first.** A replica that's slower than the traffic
+  spoils nights for every plan, which takes no rehearsal of each to find out (src/overload.stet).
 - **One vector holds 16 nights.** Log is counted in 32 bits while the backlog fits, and otherwise
   in 64 (src/lanes.stet, src/kernel.stet).
 - **A night ends early** once normal traffic can't change its outcome (src/coasting.stet).
@@ -160,8 +160,8 @@ then still be growing, so the report warns you before the checkpoints, with the 
 
 None of this changes the report. It gains least when many plans fail on about as many nights, or a
 replica falls hours behind. A backlog that never clears means a whole day for every night, which
-takes seconds, or longer if slowdowns come every few seconds. [test/outpaced.json](test/outpaced.json)
-has such a replica and 1,536 plans. It takes about 1s, or up to 4s with other limits. With a marked
+takes seconds, or longer if slowdowns come every few seconds. test/outpaced.json
+has such a backlog and 1,536 plans. It takes about 1s, or up to 4s with other limits. With a marked
 replica that's hours behind, the example takes under a second.
 
 ## What's proved and what's tested
@@ -210,8 +210,8 @@ Proved of each night:
 - No row is rewritten after the deadline, and the job writes no log then.
 - "Log" is the most that was ever written and not yet applied by the slowest replica, marked or not.
 - The job pauses just when an unmarked replica lacks log that's older than the plan's threshold.
-- "Lag" is the age of the oldest log that an unmarked replica lacked, while the night would have been
-  watched without the marked ones. A night is too far behind just when that's over your limit.
+- "Lag" is the age of the oldest log that an unmarked replica lacked, while the night would have
+  been watched without the marked ones. A night is too far behind just when that's over your limit.
 - Each replica starts with just the waiting log that you gave for its kind.
 - With the same slowdowns, a marked replica's speed and backlog change neither the finish, the lag
   nor whether the night goes well.
