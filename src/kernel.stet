@@ -6,7 +6,7 @@
 // Sums of log have no guards here. It's proved that they fit, if the stretch `is_ready`.
 import cpu/simd512
 import ./groups { Cursor, Group, first_replica, night_in, primary, width }
-import ./model { Case, Unit, is_next_moment }
+import ./model { Case, Unit, Watch }
 import ./plans { Pace, Plan, cycle_bits, one_cycle }
 import ./scenario { Backlog, Scenario, max_second }
 import ./word { Word }
@@ -50,6 +50,9 @@ pub data Rules<W: Word> {
 // adds nothing to these. Its watch for lag ends sooner, if only marked replicas are waited for.
 pub data Peaks<W: Word> { log: Row<W>, overdue: Row<W>, lag: Size }
 
+// When each watch's backlog cleared, if that was before now, and otherwise 0.
+pub data Clearings<W: Word> { disk: Row<W>, lag: Row<W> }
+
 pub data Lanes<W: Word> {
   now: Size = 0,
   cursor: Cursor,
@@ -63,8 +66,7 @@ pub data Lanes<W: Word> {
   peak_log: Row<W>,
   overdue: Row<W>,  // 1 if any log was ever older than the lag limit, and not yet applied
   peak_lag: Size,
-  cleared_at: Row<W>,    // when the backlog cleared, if that was before now, and otherwise 0
-  caught_up_at: Row<W>,  // the same for the unmarked replicas' backlog
+  cleared_at: Clearings<W>,
   counted: Peaks<W>,
   zeroed_until: Int,  // the history is all zeros before this second
   setting: ProofOnly<Setting>,
@@ -125,8 +127,7 @@ pub fn at_rest<W: Word>(
     peak_log: nothing,
     overdue,
     peak_lag,
-    cleared_at: nothing,
-    caught_up_at: nothing,
+    cleared_at: Clearings { disk: nothing, lag: nothing },
     counted,
     zeroed_until: -backlog.lag,
     setting,
@@ -339,7 +340,7 @@ inline fn Lanes.stamped(
   stamped
 }
 
-// Notes the lanes that are clear as a second starts, and those whose unmarked replicas are.
+// Notes, for each watch, the lanes that are clear as a second starts.
 inline fn Lanes.note_clearing(
   edit self,
   written: Row<W>,
@@ -348,20 +349,22 @@ inline fn Lanes.note_clearing(
   second: Size,
 ) {
   proved require @view().has_written(second, written) and @view().has_reach(second, reach)
-  proved require @view().has_unmarked_reach(second, unmarked) and @has_clearings(second)
+  proved require @view().has_unmarked_reach(second, unmarked) and @has_both_clearings(second)
   proved require every k in 0..width {
     (@allowance[k] == 0) == @setting.lane(k).has_stopped(second)
   }
 
-  claim @has_clearings(second + 1)
+  claim @has_both_clearings(second + 1)
 
-  proof @setting.clearing_goes_on(second)
-  @cleared_at = @stamped(@cleared_at, written, reach, second)
-  @caught_up_at = @stamped(@caught_up_at, written, unmarked, second)
+  proof @setting.clearing_goes_on(:disk, second)
+  proof @setting.clearing_goes_on(:lag, second)
+  @cleared_at.disk = @stamped(@cleared_at.disk, written, reach, second)
+  @cleared_at.lag = @stamped(@cleared_at.lag, written, unmarked, second)
 }
 
-// Takes `row` in the lanes that have no moment of clearing yet, and `others` in the rest.
-inline fn where_uncleared<W: Word>(moments: Row<W>, row: Row<W>, others: Row<W>) -> Row<W> {
+// Takes `row` in the lanes where a watch goes on, since it has no moment of clearing yet, and
+// `others` in the rest.
+inline fn where_watched<W: Word>(moments: Row<W>, row: Row<W>, others: Row<W>) -> Row<W> {
   claim every k in 0..width {
     result[k] == if moments[k] == 0 { row[k] } else { others[k] }
   }
@@ -377,19 +380,19 @@ inline fn where_uncleared<W: Word>(moments: Row<W>, row: Row<W>, others: Row<W>)
 // Counts the second of overtime that ends at `now`, in the lanes that are still watched.
 inline fn Lanes.count_overtime(edit self, peak_log: Row<W>, reach: Row<W>, now: Size) {
   proved require now > @setting.scenario.horizon() and @setting.has_counted(now - 1, @counted)
-  proved require @setting.has_peak_log(now, peak_log) and @has_clearings(now)
+  proved require @setting.has_peak_log(now, peak_log) and @has_both_clearings(now)
   proved require @has_history(now) and @view().has_unmarked_reach(now, reach) and @has_lag(now)
   proved require @counted.lag <= @peak_lag < @history.size
   claim @setting.has_counted(now, @counted) and @counted.lag <= @peak_lag
 
-  proof @setting.watch_goes_on(now - 1, @cleared_at)
-  proof @setting.lag_watch_goes_on(now - 1, @caught_up_at)
+  proof @setting.watch_goes_on(:disk, now - 1, @cleared_at.disk)
+  proof @setting.watch_goes_on(:lag, now - 1, @cleared_at.lag)
   proof @setting.lag_goes_on(now - 1)
   proof reads_lag(@view(), now, @history, @zeroed_until, reach, @counted.lag)
-  @counted.log = where_uncleared(@cleared_at, peak_log, @counted.log)
-  @counted.overdue = where_uncleared(@caught_up_at, @overdue, @counted.overdue)
+  @counted.log = where_watched(@cleared_at.disk, peak_log, @counted.log)
+  @counted.overdue = where_watched(@cleared_at.lag, @overdue, @counted.overdue)
   record = @written_at(now - @counted.lag)
-  if any_is_below(where_uncleared(@caught_up_at, reach, record), record) { @counted.lag += 1 }
+  if any_is_below(where_watched(@cleared_at.lag, reach, record), record) { @counted.lag += 1 }
 }
 
 inline fn with_lane<W: Word>(row: Row<W>, lane: Int, value: W) -> Row<W> {
@@ -855,7 +858,8 @@ simd fn Lanes.run<W, held, any_marked>(
       @run_carefully(edit flow, edit phase, spell, stretch, rules, has_marks)
     } else {
       proof stretch.keeps_job(@view(), now, spell.until, @allowance, @worked_until)
-      proof stretch.keeps_clearings(@view(), now, spell.until, @cleared_at, @caught_up_at)
+      proof stretch.keeps_clearings(@view(), :disk, now, spell.until, @cleared_at.disk)
+      proof stretch.keeps_clearings(@view(), :lag, now, spell.until, @cleared_at.lag)
       if rules.slowed.lingers != 0 {
         @run_quickly(edit flow, edit phase, spell, stretch, rules.marks, has_marks, true)
       } else {

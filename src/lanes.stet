@@ -265,7 +265,7 @@ fn Trial.advance_to(edit self, moment: Second) {
 fn Trial.peak_log(self, lane: Lane, known: Known) -> Int {
   spec case = @in_bytes(lane)
   proved require @is_true() and @rules.watches_lag
-  claim result == max(case.peak_log(case.watched_until(@lanes.now)), known.log)
+  claim result == max(case.peak_log(case.watched_until(:disk, @lanes.now)), known.log)
 
   proof @reads_watch(lane)
   max(@lanes.counted.log[lane].as_int() * @unit, known.log)
@@ -334,7 +334,7 @@ fn Trial.finish(edit self, known: Known) -> Bool {
     }
   }
 
-  while @lanes.now < @scenario.longest_watch and @lanes.cleared_at.any(at => at == 0) {
+  while @lanes.now < @scenario.longest_watch and @lanes.cleared_at.disk.any(at => at == 0) {
     if @lanes.now >= @group.until { return false }
     @run_stretch(min(@scenario.longest_watch, @group.until))
   }
@@ -354,7 +354,7 @@ fn Trial.batches_done(self, lane: Lane) -> Int {
 // The kernel notes a clearing as the next second starts, so it hasn't seen one in the last second.
 fn Trial.is_clear(self, lane: Lane) -> Bool {
   proved require @is_true()
-  claim result == @in_bytes(lane).is_clear(@lanes.now)
+  claim result == @in_bytes(lane).is_clear(:disk, @lanes.now)
 
   proof @reads_lane(lane)
   has_stopped = @lanes.now >= @scenario.window.deadline() or @log_left[lane] == 0
@@ -370,7 +370,7 @@ fn Trial.outcome(self, lane: Lane, known: Known) -> Outcome {
   proof @in_bytes(lane).done_means_every_row(@lanes.now)
   var progress = Progress.new(@scenario.table_rows)
   progress.rewrite(@batches_done(lane) * @plan.batch.rows)
-  cleared_at = @lanes.cleared_at[lane].as_int()
+  cleared_at = @lanes.cleared_at.disk[lane].as_int()
   Outcome {
     progress,
     finished_at: if progress.remaining == 0 { @lanes.worked_until[lane].as_int() } else { none },

@@ -186,19 +186,19 @@ pub spec fn Case.applied_unmarked(self, t: Int) -> Int {
 }
 
 // The latest moment, up to `latest`, whose log every unmarked replica has applied by `t`.
-pub spec fn Case.caught_up_to(self, t: Int, latest: Int) -> Int {
+pub spec fn Case.applied_up_to(self, t: Int, latest: Int) -> Int {
   opaque
 
   decreases max(latest + @scenario.backlog.lag, 0)
 
   if latest <= -@scenario.backlog.lag or @written(latest) <= @applied_unmarked(t) { return latest }
-  @caught_up_to(t, latest - 1)
+  @applied_up_to(t, latest - 1)
 }
 
 // The age of the oldest change that some unmarked replica lacks.
 pub spec fn Case.lag(self, t: Int) -> Int {
   opaque
-  t - @caught_up_to(t, t)
+  t - @applied_up_to(t, t)
 }
 
 pub spec fn Case.peak_lag(self, t: Int) -> Int {
@@ -232,14 +232,28 @@ pub spec fn Case.busy_until(self, t: Int) -> Int {
 
 pub spec fn Case.has_stopped(self, t: Int) -> Bool { t >= @deadline() or @is_done(t) }
 
-// The job has stopped, and no log is waiting for any replica.
-pub spec fn Case.is_clear(self, t: Int) -> Bool { @has_stopped(t) and @applied(t) == @written(t) }
+// A night has two watches. Each goes on until the backlog of its own replicas has cleared: every
+// replica for the disk, and only the unmarked ones for lag.
+pub spec type Watch = disk | lag
+
+// The log that all of a watch's replicas have applied.
+pub spec fn Case.applied_for(self, watch: Watch, t: Int) -> Int {
+  match watch {
+    :disk => @applied(t)
+    :lag => @applied_unmarked(t)
+  }
+}
+
+// The job has stopped, and no log is waiting for any of the watch's replicas.
+pub spec fn Case.is_clear(self, watch: Watch, t: Int) -> Bool {
+  @has_stopped(t) and @applied_for(watch, t) == @written(t)
+}
 
 // The disk has room in every second of the window, and in each later one until the backlog has
 // cleared. This doesn't go by `end`, so that it can't be met by ending a night too soon.
 pub spec fn Case.spares_disk(self) -> Bool {
   every t in 0..max(@scenario.window.length, @scenario.longest_watch) {
-    if t < @scenario.window.length or every earlier in 0..=t { not @is_clear(earlier) } {
+    if t < @scenario.window.length or every earlier in 0..=t { not @is_clear(:disk, earlier) } {
       every replica in 0..@replicas() {
         @written(t + 1) - @applied_by(replica, t) < @scenario.log_space
       }
@@ -247,44 +261,31 @@ pub spec fn Case.spares_disk(self) -> Bool {
   }
 }
 
-// The moment at which the backlog first cleared, or `t` if it hadn't before then.
-pub spec fn Case.clearing_until(self, t: Int) -> Int {
+// The moment at which the watch's backlog first cleared, or `t` if it hadn't before then.
+pub spec fn Case.clearing_until(self, watch: Watch, t: Int) -> Int {
   opaque
 
   claim 0 <= result <= max(t, 0)
 
   if t <= 0 { return 0 }
-  earlier = @clearing_until(t - 1)
-  if @is_clear(earlier) { earlier } else { t }
+  earlier = @clearing_until(watch, t - 1)
+  if @is_clear(watch, earlier) { earlier } else { t }
 }
 
-// The moment until which a night is watched.
-pub spec fn Case.end(self) -> Int {
-  max(@scenario.horizon(), @clearing_until(@scenario.longest_watch))
+// Whether it has cleared at any moment up to `t`.
+pub spec fn Case.has_cleared(self, watch: Watch, t: Int) -> Bool {
+  @is_clear(watch, @clearing_until(watch, t))
 }
 
-// The job has stopped, and no log is waiting for any unmarked replica.
-pub spec fn Case.is_caught_up(self, t: Int) -> Bool {
-  @has_stopped(t) and @applied_unmarked(t) == @written(t)
+// The moment until which a watch goes on.
+pub spec fn Case.watch_end(self, watch: Watch) -> Int {
+  max(@scenario.horizon(), @clearing_until(watch, @scenario.longest_watch))
 }
 
-// The first such moment, or `t` if there was none before then.
-pub spec fn Case.catching_up_until(self, t: Int) -> Int {
-  opaque
+// A night ends with its watch on the disk, which is never the shorter of the two.
+pub spec fn Case.end(self) -> Int { @watch_end(:disk) }
 
-  claim 0 <= result <= max(t, 0)
-
-  if t <= 0 { return 0 }
-  earlier = @catching_up_until(t - 1)
-  if @is_caught_up(earlier) { earlier } else { t }
-}
-
-// Lag counts until the moment at which the watch would end without the marked replicas.
-pub spec fn Case.lag_end(self) -> Int {
-  max(@scenario.horizon(), @catching_up_until(@scenario.longest_watch))
-}
-
-pub spec fn Case.is_too_far_behind(self) -> Bool { @peak_lag(@lag_end()) > @scenario.max_lag }
+pub spec fn Case.is_too_far_behind(self) -> Bool { @peak_lag(@watch_end(:lag)) > @scenario.max_lag }
 
 pub spec fn Case.rows_left(self) -> Int { @scenario.table_rows - @rows(@end()) }
 
@@ -301,7 +302,7 @@ pub spec fn Case.most_log(self) -> Int { @peak_log(@end()) }
 
 pub spec fn Case.fills_disk(self) -> Bool { @most_log() >= @scenario.log_space }
 
-pub spec fn Case.never_clears(self) -> Bool { not @has_cleared(@end()) }
+pub spec fn Case.never_clears(self) -> Bool { not @has_cleared(:disk, @end()) }
 
 // Whether an outcome is this night's, with its peak of log raised to `known_log` if it was lower.
 pub spec fn Case.ends_in(self, outcome: Outcome, known_log: Int) -> Bool {
@@ -333,7 +334,7 @@ pub spec fn is_rehearsal(
 
 pub spec fn night_lag(scenario: Scenario, plan: Plan, night: Night) -> Int {
   case = Case { scenario, plan, night }
-  case.peak_lag(case.lag_end())
+  case.peak_lag(case.watch_end(:lag))
 }
 
 pub spec fn worst_lag(scenario: Scenario, plan: Plan, nights: [Night]) -> Int {
@@ -376,35 +377,26 @@ pub proof fn Case.stops_at_deadline(self, t: Int) {
   @finishes_once(t)
 }
 
-// A second after the horizon is watched just if the backlog had never cleared when it began, and
-// the longest watch hadn't run out.
-pub proof fn Case.end_is_true(self, t: Int) {
+// A second after the horizon is watched just if the watch's backlog had never cleared when it
+// began, and the longest watch hadn't run out.
+pub proof fn Case.watch_end_is_true(self, watch: Watch, t: Int) {
   require t >= @scenario.horizon()
-  claim (t < @end())
-    == (t < @scenario.longest_watch and every earlier in 0..=t { not @is_clear(earlier) })
-
-  prove every earlier in 0..@clearing_until(@scenario.longest_watch) { not @is_clear(earlier) }
-}
-
-// The same goes for the seconds whose lag counts, by the unmarked replicas' backlog alone.
-pub proof fn Case.lag_end_is_true(self, t: Int) {
-  require t >= @scenario.horizon()
-  claim (t < @lag_end())
-    == (t < @scenario.longest_watch and every earlier in 0..=t { not @is_caught_up(earlier) })
+  claim (t < @watch_end(watch))
+    == (t < @scenario.longest_watch and every earlier in 0..=t { not @is_clear(watch, earlier) })
 
   last = @scenario.longest_watch
-  prove every earlier in 0..@catching_up_until(last) { not @is_caught_up(earlier) }
+  prove every earlier in 0..@clearing_until(watch, last) { not @is_clear(watch, earlier) }
 }
 
 // A backlog never clears just if some log is waiting at every moment from the job's stop to the end
 // of the watch, including both.
 pub proof fn Case.never_clears_is_true(self) {
-  claim @never_clears() == every t in 0..=@end() { not @is_clear(t) }
+  claim @never_clears() == every t in 0..=@end() { not @is_clear(:disk, t) }
 
   prove every t in 0..=@end() {
-    if @is_clear(t) { @has_cleared(@end()) }
+    if @is_clear(:disk, t) { @has_cleared(:disk, @end()) }
   } by {
-    @clears_once(t, @end())
+    @clears_once(:disk, t, @end())
   }
 }
 
@@ -482,7 +474,7 @@ pub proof fn Case.ignores_marked(self, other: Case) {
   claim night_lag(other.scenario, @plan, @night) == night_lag(@scenario, @plan, @night)
 
   @figures_ignore_marked(other, @scenario.longest_watch)
-  @figures_ignore_marked(other, @lag_end())
+  @figures_ignore_marked(other, @watch_end(:lag))
 
   // The two watches may end at different times, but the job is over by then.
   @figures_ignore_marked(other, @deadline())

@@ -24,8 +24,10 @@ pub type Run {
   peak_lag: Lag,
   peak_log: Int = 0,
   finished_at: Second? = none,
-  has_cleared: Bool = false,    // whether the backlog has, at any time since the job stopped
-  has_caught_up: Bool = false,  // the same for the unmarked replicas' backlog
+
+  // Whether each watch's backlog has cleared, at any time since the job stopped.
+  has_disk_cleared: Bool = false,
+  has_lag_cleared: Bool = false,
 }
   claim @progress.finished + @progress.remaining == @scenario.table_rows
 
@@ -183,16 +185,17 @@ fn Run.tick(edit self) {
 
   proof case.lag_grows_slowly(t)
   proof case.lag_is_over(t, 0)
-  proof case.catches_up_once(t, t)
-  proof case.clears_in_a_second(t)
+  proof case.clears_once(:lag, t, t)
+  proof case.clears_in_a_second(:disk, t)
+  proof case.clears_in_a_second(:lag, t)
   unmarked = @applied_unmarked()
   @lag = lag_within(@lag + 1, @written, unmarked, proof_only(case))
-  if @now <= @scenario.horizon() or not @has_caught_up { @peak_lag = max(@peak_lag, @lag) }
+  if @now <= @scenario.horizon() or not @has_lag_cleared { @peak_lag = max(@peak_lag, @lag) }
 
   proof case.done_means_every_row(t + 1)
   has_stopped = @progress.remaining == 0 or @now >= @scenario.window.deadline()
-  if has_stopped and @applied_everywhere() == total { @has_cleared = true }
-  if has_stopped and unmarked == total { @has_caught_up = true }
+  if has_stopped and @applied_everywhere() == total { @has_disk_cleared = true }
+  if has_stopped and unmarked == total { @has_lag_cleared = true }
 }
 
 pub fn Run.advance_to(edit self, moment: Second) {
@@ -206,18 +209,18 @@ pub fn Run.advance_to(edit self, moment: Second) {
 fn Run.finish(edit self) {
   proved require @is_true() and @now == 0
   claim @is_true() and @case() == old @case() and @now == @case().end()
-  claim @peak_lag == @case().peak_lag(@case().lag_end())
+  claim @peak_lag == @case().peak_lag(@case().watch_end(:lag))
 
   @advance_to(@scenario.horizon())
-  while not @has_cleared and @now < @scenario.longest_watch {
-    proof @case().clears_once(@now, @scenario.longest_watch)
+  while not @has_disk_cleared and @now < @scenario.longest_watch {
+    proof @case().clears_once(:disk, @now, @scenario.longest_watch)
     @tick()
   }
 
-  proof @case().clears_once(min(@now, @scenario.longest_watch), @scenario.longest_watch)
-  proof @case().catches_up_first(@scenario.longest_watch)
+  proof @case().clears_once(:disk, min(@now, @scenario.longest_watch), @scenario.longest_watch)
+  proof @case().lag_clears_first(@scenario.longest_watch)
   proof @case()
-    .catches_up_once(min(@now, @scenario.longest_watch), max(@now, @scenario.longest_watch))
+    .clears_once(:lag, min(@now, @scenario.longest_watch), max(@now, @scenario.longest_watch))
 }
 
 pub fn rehearse(scenario: Scenario, plan: Plan, nights: [Night]) -> Rehearsal {
@@ -242,7 +245,7 @@ pub fn rehearse(scenario: Scenario, plan: Plan, nights: [Night]) -> Rehearsal {
       peak_log: run.peak_log,
       was_too_far_behind: run.peak_lag > scenario.max_lag,
       watched_until: run.now,
-      has_cleared: run.has_cleared,
+      has_cleared: run.has_disk_cleared,
     })
   }
 

@@ -216,7 +216,7 @@ proof fn Forecast.ends(self, backlog: [Int; width]) {
   }
 }
 
-pub spec fn is_quiet_at(case: Case, t: Int) -> Bool { t >= 0 and case.is_clear(t) }
+pub spec fn is_quiet_at(case: Case, t: Int) -> Bool { t >= 0 and case.is_clear(:disk, t) }
 
 // Lighter traffic leaves no more log waiting, and none that's older.
 proof fn waits_no_longer(case: Case, replica: Int, traffic: Int, from: Int, t: Int, age: Int) {
@@ -274,10 +274,12 @@ pub proof fn may_coast(case: Case, from: Int, traffic: Int, backlog: Int, lag: I
     from <= case.scenario.horizon()
   require lag >= 0, backlog <= traffic * lag, backlog + traffic <= log
   claim coasts(case, from, lag, log) and case.end() == case.scenario.horizon()
-  claim case.lag_end() == case.end() and case.has_cleared(from) and case.has_cleared(case.end())
+  claim case.watch_end(:lag) == case.end()
+    and case.has_cleared(:disk, from)
+    and case.has_cleared(:disk, case.end())
 
-  case.catches_up_first(case.scenario.longest_watch)
-  case.clears_once(from, case.end())
+  case.lag_clears_first(case.scenario.longest_watch)
+  case.clears_once(:disk, from, case.end())
   stays_harmless(case, from, traffic, backlog, lag, case.end())
   case.job_is_over(from, case.end())
 }

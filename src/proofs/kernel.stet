@@ -391,7 +391,7 @@ pub spec fn Lanes.watches(self, t: Int, stretch: Stretch<W>, rules: Rules<W>) ->
     and if rules.watches_lag {
       @has_lag(t)
         and @peak_lag + stretch.to - t < @history.size
-        and @has_clearings(t)
+        and @has_both_clearings(t)
         and if stretch.is_overtime {
           @setting.has_counted(t, @counted) and @counted.lag <= @peak_lag
         }
@@ -400,42 +400,28 @@ pub spec fn Lanes.watches(self, t: Int, stretch: Stretch<W>, rules: Rules<W>) ->
 
 // ---- The end of each lane's watch
 
-pub spec fn Setting.has_clearings<W: Word>(self, t: Int, row: Row<W>) -> Bool {
-  every k in 0..width { is_clearing(@lane(k), t, row[k].as_int()) }
+pub spec fn Setting.has_clearings<W: Word>(self, watch: Watch, t: Int, row: Row<W>) -> Bool {
+  every k in 0..width { is_clearing(@lane(k), watch, t, row[k].as_int()) }
 }
 
-// Whether `at` is when the backlog cleared, or is 0 because it hadn't before `t`.
-pub spec fn is_clearing(case: Case, t: Int, at: Int) -> Bool {
-  if at == 0 { case.clearing_until(t) == t } else { case.clearing_until(t) == at and at < t }
+// Whether `at` is when the watch's backlog cleared, or is 0 because it hadn't before `t`.
+pub spec fn is_clearing(case: Case, watch: Watch, t: Int, at: Int) -> Bool {
+  until = case.clearing_until(watch, t)
+  if at == 0 { until == t } else { until == at and at < t }
 }
 
-pub spec fn Setting.has_catch_ups<W: Word>(self, t: Int, row: Row<W>) -> Bool {
-  every k in 0..width {
-    (at, until) = (row[k].as_int(), @lane(k).catching_up_until(t))
-    if at == 0 { until == t } else { until == at and at < t }
-  }
+pub spec fn Lanes.has_both_clearings(self, t: Int) -> Bool {
+  @setting.has_clearings(:disk, t, @cleared_at.disk)
+    and @setting.has_clearings(:lag, t, @cleared_at.lag)
 }
 
-pub spec fn Lanes.has_clearings(self, t: Int) -> Bool {
-  @setting.has_clearings(t, @cleared_at) and @setting.has_catch_ups(t, @caught_up_at)
-}
-
-proof fn Setting.clearing_goes_on(self, t: Int) {
+proof fn Setting.clearing_goes_on(self, watch: Watch, t: Int) {
   require t >= 0
-  claim every k in 0..width {
-    case = @lane(k)
-    is_next_moment(case.clearing_until(t), case.clearing_until(t + 1), t, case.is_clear(t))
-      and is_next_moment(
-        case.catching_up_until(t),
-        case.catching_up_until(t + 1),
-        t,
-        case.is_caught_up(t),
-      )
-  }
+  claim every k in 0..width { @lane(k).has_next_clearing(watch, t) }
 }
 
 pub spec fn Setting.counted_lag(self, k: Int, t: Int) -> Int {
-  @lane(k).peak_lag(@lane(k).lag_watched_until(t))
+  @lane(k).peak_lag(@lane(k).watched_until(:lag, t))
 }
 
 pub spec fn Setting.has_counted<W: Word>(self, t: Int, peaks: Peaks<W>) -> Bool {
@@ -443,7 +429,7 @@ pub spec fn Setting.has_counted<W: Word>(self, t: Int, peaks: Peaks<W>) -> Bool 
 
   peaks.lag >= @known_lag
     and (every k in 0..width {
-      peaks.log[k].as_int() == @lane(k).peak_log(@lane(k).watched_until(t))
+      peaks.log[k].as_int() == @lane(k).peak_log(@lane(k).watched_until(:disk, t))
         and (peaks.overdue[k] != 0) == (@counted_lag(k, t) > @scenario.max_lag)
         and @counted_lag(k, t) <= peaks.lag
     })
@@ -458,26 +444,14 @@ proof fn Setting.counts_all<W: Word>(self, t: Int, peaks: Peaks<W>) {
 }
 
 // A second of overtime is watched in the lanes that hadn't cleared when it began.
-proof fn Setting.watch_goes_on<W: Word>(self, t: Int, cleared_at: Row<W>) {
-  require t >= @scenario.horizon(), @has_clearings(t + 1, cleared_at)
+proof fn Setting.watch_goes_on<W: Word>(self, watch: Watch, t: Int, cleared_at: Row<W>) {
+  require t >= @scenario.horizon(), @has_clearings(watch, t + 1, cleared_at)
   claim every k in 0..width {
     case = @lane(k)
     if cleared_at[k] == 0 {
-      case.watched_until(t) == t and case.watched_until(t + 1) == t + 1
+      case.watched_until(watch, t) == t and case.watched_until(watch, t + 1) == t + 1
     } else {
-      case.watched_until(t + 1) == case.watched_until(t)
-    }
-  }
-}
-
-proof fn Setting.lag_watch_goes_on<W: Word>(self, t: Int, caught_up_at: Row<W>) {
-  require t >= @scenario.horizon(), @has_catch_ups(t + 1, caught_up_at)
-  claim every k in 0..width {
-    case = @lane(k)
-    if caught_up_at[k] == 0 {
-      case.lag_watched_until(t) == t and case.lag_watched_until(t + 1) == t + 1
-    } else {
-      case.lag_watched_until(t + 1) == case.lag_watched_until(t)
+      case.watched_until(watch, t + 1) == case.watched_until(watch, t)
     }
   }
 }
@@ -787,32 +761,24 @@ proof fn Stretch.keeps_job(
 proof fn Stretch.keeps_clearings(
   self,
   view: View,
+  watch: Watch,
   from: Int,
   until: Int,
   cleared_at: Row<W>,
-  caught_up_at: Row<W>,
 ) {
   require @suits(view, from), from <= until <= @to, not @may_stop
-  claim if view.setting.has_clearings(from, cleared_at) {
-    view.setting.has_clearings(until, cleared_at)
-  }
-
-  claim if view.setting.has_catch_ups(from, caught_up_at) {
-    view.setting.has_catch_ups(until, caught_up_at)
+  claim if view.setting.has_clearings(watch, from, cleared_at) {
+    view.setting.has_clearings(watch, until, cleared_at)
   }
 
   prove every k in 0..width {
     case = view.setting.lane(k)
-    case.clearing_until(from) == from
-      and case.clearing_until(until) == until
-      and case.catching_up_until(from) == from
-      and case.catching_up_until(until) == until
+    case.clearing_until(watch, from) == from and case.clearing_until(watch, until) == until
   } by {
     case = view.setting.lane(k)
     case.writes_forward(until, @to)
-    case.is_still_working(until)
-    case.clears_once(from, until)
-    case.catches_up_once(from, until)
+    case.is_still_working(watch, until)
+    case.clears_once(watch, from, until)
   }
 }
 
@@ -881,7 +847,7 @@ spec fn Lanes.can_run<W, held>(
 }
 
 pub spec fn Lanes.has_watch(self) -> Bool {
-  @has_clearings(@now) and @setting.has_counted(@now, @counted) and @counted.lag <= @peak_lag
+  @has_both_clearings(@now) and @setting.has_counted(@now, @counted) and @counted.lag <= @peak_lag
 }
 
 // Between stretches, everything in the lanes is as the model has it.

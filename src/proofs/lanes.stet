@@ -181,15 +181,15 @@ proof fn Trial.reads_watch(self, k: Int) {
   require @is_true(), @rules.watches_lag, 0 <= k < width
 
   case = @in_bytes(k)
-  (seen, lag_seen) = (case.watched_until(@lanes.now), case.lag_watched_until(@lanes.now))
-  claim is_clearing(case, @lanes.now, @lanes.cleared_at[k].as_int())
+  (seen, lag_seen) = (case.watched_until(:disk, @lanes.now), case.watched_until(:lag, @lanes.now))
+  claim is_clearing(case, :disk, @lanes.now, @lanes.cleared_at.disk[k].as_int())
   claim @lanes.counted.log[k].as_int() * @unit == case.peak_log(seen)
   claim @lanes.setting.counted_lag(k, @lanes.now) == case.peak_lag(lag_seen)
   claim case.peak_lag(lag_seen) <= @lanes.counted.lag
   claim (@lanes.counted.overdue[k] != 0) == (case.peak_lag(lag_seen) > @scenario.max_lag)
 
   @reads_lane(k)
-  prove @lane(k).watched_until(@lanes.now) == seen
+  prove @lane(k).watched_until(:disk, @lanes.now) == seen
   @lane(k).figures_scale(seen)
   @lane(k).figures_scale(lag_seen)
   unfold @lanes.setting.has_counted(@lanes.now, @lanes.counted)
@@ -201,13 +201,14 @@ spec fn Trial.is_all_quiet(self) -> Bool {
 
 // Nothing after `now` would change what's reported, if it has this much lag and log anyway.
 spec fn is_settled_at(case: Case, now: Int, lag: Int, known_log: Int) -> Bool {
-  (seen, lag_seen, end) = (case.watched_until(now), case.lag_watched_until(now), case.end())
-  end == max(case.scenario.horizon(), case.clearing_until(now))
-    and case.has_cleared(end) == case.has_cleared(now)
+  (seen, lag_seen, end) =
+    (case.watched_until(:disk, now), case.watched_until(:lag, now), case.end())
+  end == max(case.scenario.horizon(), case.clearing_until(:disk, now))
+    and case.has_cleared(:disk, end) == case.has_cleared(:disk, now)
     and case.batches(end) == case.batches(now)
     and (not case.is_done(now) or case.busy_until(end) == case.busy_until(now))
     and case.peak_lag(lag_seen)
-      <= case.peak_lag(case.lag_end())
+      <= case.peak_lag(case.watch_end(:lag))
       <= max(case.peak_lag(lag_seen), lag)
     and max(case.peak_log(end), known_log) == max(case.peak_log(seen), known_log)
 }
@@ -223,18 +224,18 @@ proof fn Trial.ends_watch(self, known_log: Int) {
   (now, horizon) = (@lanes.now, @scenario.horizon())
 
   require @is_true(), @rules.watches_lag, horizon <= now <= max(horizon, @scenario.longest_watch)
-  require now >= @scenario.longest_watch or every k in 0..width { @lanes.cleared_at[k] != 0 }
+  require now >= @scenario.longest_watch or every k in 0..width { @lanes.cleared_at.disk[k] != 0 }
 
   claim every k in 0..width {
     is_settled_at(@in_bytes(k), now, min(@lanes.counted.lag, @scenario.max_lag), known_log)
   } by {
     case = @in_bytes(k)
     @reads_watch(k)
-    case.clears_once(min(now, @scenario.longest_watch), max(now, @scenario.longest_watch))
+    case.clears_once(:disk, min(now, @scenario.longest_watch), max(now, @scenario.longest_watch))
     case.job_is_over(case.end(), now)
-    case.clears_once(case.end(), now)
-    case.catches_up_first(now)
-    case.catches_up_once(min(now, @scenario.longest_watch), max(now, @scenario.longest_watch))
+    case.clears_once(:disk, case.end(), now)
+    case.lag_clears_first(now)
+    case.clears_once(:lag, min(now, @scenario.longest_watch), max(now, @scenario.longest_watch))
   }
 }
 
@@ -246,12 +247,14 @@ proof fn Trial.has_worst_lag(self, known_log: Int) {
 
   prove every k in 0..width {
     case = @in_bytes(k)
-    @lanes.setting.counted_lag(k, @lanes.now) <= case.peak_lag(case.lag_end()) <= @lanes.counted.lag
+    @lanes.setting.counted_lag(k, @lanes.now)
+      <= case.peak_lag(case.watch_end(:lag))
+      <= @lanes.counted.lag
   } by {
     @reads_watch(k)
   }
 
-  prove every k in 0..width { @in_bytes(k).peak_lag(@in_bytes(k).lag_end()) <= worst }
+  prove every k in 0..width { @in_bytes(k).peak_lag(@in_bytes(k).watch_end(:lag)) <= worst }
 
   prove every i in 0..@group.size {
     night_lag(@scenario, @plan, @group.nights()[i]) <= @lanes.counted.lag

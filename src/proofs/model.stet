@@ -115,19 +115,21 @@ pub proof fn Case.unmarked_go_forward(self, from: Int, to: Int) {
   }
 }
 
-proof fn Case.caught_up_is_latest(self, t: Int, latest: Int, moment: Int) {
+proof fn Case.applied_up_to_is_latest(self, t: Int, latest: Int, moment: Int) {
   first = -@scenario.backlog.lag
 
   require t >= 0, first <= latest, moment <= latest
   decreases latest + @scenario.backlog.lag
 
-  claim first <= @caught_up_to(t, latest) <= latest
-  claim (moment <= @caught_up_to(t, latest)) == (@written(moment) <= @applied_unmarked(t))
+  claim first <= @applied_up_to(t, latest) <= latest
+  claim (moment <= @applied_up_to(t, latest)) == (@written(moment) <= @applied_unmarked(t))
 
   @writes_forward(moment, latest)
   @starts(first)
   @unmarked_go_forward(first, t)
-  if latest > first { @caught_up_is_latest(t, latest - 1, min(moment, latest - 1)) }
+  if latest > first {
+    @applied_up_to_is_latest(t, latest - 1, min(moment, latest - 1))
+  }
 }
 
 // The lag is over some seconds just when log that old is still waiting for an unmarked replica.
@@ -136,7 +138,7 @@ pub proof fn Case.lag_is_over(self, t: Int, seconds: Int) {
   claim 0 <= @lag(t) <= t + @scenario.backlog.lag
   claim (@lag(t) > seconds) == (@applied_unmarked(t) < @written(t - seconds))
 
-  @caught_up_is_latest(t, t, t - seconds)
+  @applied_up_to_is_latest(t, t, t - seconds)
 }
 
 pub proof fn Case.opens_at_rest(self) {
@@ -264,69 +266,50 @@ pub proof fn Case.job_is_over(self, from: Int, to: Int) {
 
 // ---- When a night ends
 
-pub spec fn Case.has_cleared(self, t: Int) -> Bool { @is_clear(@clearing_until(t)) }
-
 // The part of the time up to `t` that's watched, if `t` isn't past the longest watch.
-pub spec fn Case.watched_until(self, t: Int) -> Int {
-  max(min(t, @scenario.horizon()), @clearing_until(t))
+pub spec fn Case.watched_until(self, watch: Watch, t: Int) -> Int {
+  max(min(t, @scenario.horizon()), @clearing_until(watch, t))
 }
 
-pub proof fn Case.clears_once(self, from: Int, to: Int) {
+pub proof fn Case.clears_once(self, watch: Watch, from: Int, to: Int) {
   require 0 <= from <= to
   decreases to
-  claim @clearing_until(from) == min(@clearing_until(to), from)
-  claim @clearing_until(to) == to or @has_cleared(to)
-  claim if @has_cleared(from) { @clearing_until(to) == @clearing_until(from) }
-  claim if @is_clear(from) { @clearing_until(to) <= from }
-  claim if from < @clearing_until(to) { not @is_clear(from) }
-
-  if from < to { @clears_once(from, to - 1) } else if to > 0 { @clears_once(to - 1, to - 1) }
-}
-
-pub spec fn Case.has_caught_up(self, t: Int) -> Bool { @is_caught_up(@catching_up_until(t)) }
-
-pub spec fn Case.lag_watched_until(self, t: Int) -> Int {
-  max(min(t, @scenario.horizon()), @catching_up_until(t))
-}
-
-pub proof fn Case.catches_up_once(self, from: Int, to: Int) {
-  require 0 <= from <= to
-  decreases to
-  claim @catching_up_until(from) == min(@catching_up_until(to), from)
-  claim @catching_up_until(to) == to or @has_caught_up(to)
-  claim if @has_caught_up(from) { @catching_up_until(to) == @catching_up_until(from) }
-  claim if @is_caught_up(from) { @catching_up_until(to) <= from }
+  claim @clearing_until(watch, from) == min(@clearing_until(watch, to), from)
+  claim @clearing_until(watch, to) == to or @has_cleared(watch, to)
+  claim if @has_cleared(watch, from) { @clearing_until(watch, to) == @clearing_until(watch, from) }
+  claim if @is_clear(watch, from) { @clearing_until(watch, to) <= from }
+  claim if from < @clearing_until(watch, to) { not @is_clear(watch, from) }
 
   if from < to {
-    @catches_up_once(from, to - 1)
+    @clears_once(watch, from, to - 1)
   } else if to > 0 {
-    @catches_up_once(to - 1, to - 1)
+    @clears_once(watch, to - 1, to - 1)
   }
 }
 
-// The unmarked replicas have caught up by the time that all of them have.
-pub proof fn Case.catches_up_first(self, t: Int) {
+// The unmarked replicas' backlog has cleared by the time that every replica's has.
+pub proof fn Case.lag_clears_first(self, t: Int) {
   require t >= 0
-  claim @catching_up_until(t) <= @clearing_until(t)
+  claim @clearing_until(:lag, t) <= @clearing_until(:disk, t)
 
-  @unmarked_is_least(@clearing_until(t))
+  @unmarked_is_least(@clearing_until(:disk, t))
 }
 
-// The backlog can't clear before the job stops.
-pub proof fn Case.is_still_working(self, t: Int) {
+// A backlog can't clear before the job stops.
+pub proof fn Case.is_still_working(self, watch: Watch, t: Int) {
   require t >= 0, t <= @deadline(), not @is_done(t)
-  claim @clearing_until(t) == t and @catching_up_until(t) == t
+  claim @clearing_until(watch, t) == t
 }
 
 // A moment of clearing stays once it has come, and until then keeps up with the time.
-pub spec fn is_next_moment(moment: Int, next: Int, t: Int, is_clear: Bool) -> Bool {
-  if moment < t or is_clear { next == moment and moment >= 1 } else { next == t + 1 }
+pub spec fn Case.has_next_clearing(self, watch: Watch, t: Int) -> Bool {
+  (moment, next) = (@clearing_until(watch, t), @clearing_until(watch, t + 1))
+  if moment < t or @is_clear(watch, t) { next == moment and moment >= 1 } else { next == t + 1 }
 }
 
-pub proof fn Case.clears_in_a_second(self, t: Int) {
+pub proof fn Case.clears_in_a_second(self, watch: Watch, t: Int) {
   require t >= 0
-  claim is_next_moment(@clearing_until(t), @clearing_until(t + 1), t, @is_clear(t))
-  claim is_next_moment(@catching_up_until(t), @catching_up_until(t + 1), t, @is_caught_up(t))
+  claim @has_next_clearing(watch, t)
 }
 
 pub proof fn Case.watch_spares_disk(self) {
@@ -363,8 +346,8 @@ pub proof fn Case.is_spoiled(self) {
 
   limit = @scenario.max_lag
   @counts_backlog(@end())
-  @counts_backlog(@lag_end())
-  @peak_lag_is_true(@lag_end(), limit)
+  @counts_backlog(@watch_end(:lag))
+  @peak_lag_is_true(@watch_end(:lag), limit)
   prove every r in 0..@replicas() {
     @applied_by(r, limit) - @applied_by(r, 0) <= @scenario.replicas[r].applies_per_second * limit
   } by {
@@ -445,13 +428,13 @@ proof fn Case.figures_ignore_marked(self, other: Case, t: Int) {
   decreases t
   claim other.rows(t) == @rows(t) and other.is_done(t) == @is_done(t)
   claim other.busy_until(t) == @busy_until(t) and other.peak_lag(t) == @peak_lag(t)
-  claim other.catching_up_until(t) == @catching_up_until(t)
+  claim other.clearing_until(:lag, t) == @clearing_until(:lag, t)
 
   @state_ignores_marked(other, t)
   if t > 0 {
     @figures_ignore_marked(other, t - 1)
     @lag_ignores_marked(other, t)
-    @state_ignores_marked(other, @catching_up_until(t - 1))
+    @state_ignores_marked(other, @clearing_until(:lag, t - 1))
   }
 }
 
@@ -552,6 +535,21 @@ proof fn Case.lag_scales(self, t: Int) {
   @state_scales(t - lower)
 }
 
+proof fn Case.clearing_scales(self, watch: Watch, t: Int) {
+  require @is_exact(), t >= 0
+  decreases t
+  claim @in_bytes().clearing_until(watch, t) == @clearing_until(watch, t)
+
+  if t > 0 {
+    @clearing_scales(watch, t - 1)
+    earlier = @clearing_until(watch, t - 1)
+    prove @in_bytes().is_clear(watch, earlier) == @is_clear(watch, earlier) by {
+      @state_scales(earlier)
+      @inputs_scale(0, earlier)
+    }
+  }
+}
+
 // The same night, counted in bytes, has the same figures at `t`.
 pub spec fn Case.scales(self, t: Int) -> Bool {
   bytes = @in_bytes()
@@ -562,8 +560,8 @@ pub spec fn Case.scales(self, t: Int) -> Bool {
     and bytes.applied(t) == @applied(t) * @unit
     and bytes.peak_log(t) == @peak_log(t) * @unit
     and bytes.peak_lag(t) == @peak_lag(t)
-    and bytes.clearing_until(t) == @clearing_until(t)
-    and bytes.catching_up_until(t) == @catching_up_until(t)
+    and bytes.clearing_until(:disk, t) == @clearing_until(:disk, t)
+    and bytes.clearing_until(:lag, t) == @clearing_until(:lag, t)
 }
 
 pub proof fn Case.figures_scale(self, t: Int) {
@@ -575,12 +573,8 @@ pub proof fn Case.figures_scale(self, t: Int) {
   if t > 0 {
     @figures_scale(t - 1)
     @lag_scales(t)
-    prove @in_bytes().is_clear(@clearing_until(t - 1)) == @is_clear(@clearing_until(t - 1))
-    earlier = @catching_up_until(t - 1)
-    prove @in_bytes().is_caught_up(earlier) == @is_caught_up(earlier) by {
-      @state_scales(earlier)
-      @inputs_scale(0, earlier)
-    }
+    @clearing_scales(:disk, t)
+    @clearing_scales(:lag, t)
   }
 }
 

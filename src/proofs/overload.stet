@@ -73,8 +73,8 @@ spec fn Idle.follows(self, before: Idle, traffic: Int, speed: Int) -> Bool {
 spec fn Idle.bounds(self, case: Case, replica: Int, t: Int) -> Bool {
   lacks(case, replica, t) >= @waiting + max(case.job_log(t) - @spare, 0)
     and if all_log(case) >= @lasting {
-      case.clearing_until(t + 1) == t + 1
-        and (not case.is_unmarked(replica) or case.catching_up_until(t + 1) == t + 1)
+      case.clearing_until(:disk, t + 1) == t + 1
+        and (not case.is_unmarked(replica) or case.clearing_until(:lag, t + 1) == t + 1)
     }
 }
 
@@ -141,7 +141,9 @@ proof fn stays_behind(case: Case, replica: Size, capacity: [Int], from: Int, to:
   decreases to - from
   claim case.applied_by(replica, to)
     <= case.applied_by(replica, from) + capacity[to] - capacity[from]
-  claim if case.catching_up_until(from + 1) == from + 1 { case.catching_up_until(to + 1) == to + 1 }
+  claim if case.clearing_until(:lag, from + 1) == from + 1 {
+    case.clearing_until(:lag, to + 1) == to + 1
+  }
 
   if from < to {
     stays_behind(case, replica, capacity, from, to - 1)
@@ -197,15 +199,15 @@ proof fn Idle.harms_case(
 
   at = comes_at(harm, scenario, t)
   if harm is :full_disk {
-    if at > scenario.horizon() { case.clears_once(at, scenario.longest_watch) }
+    if at > scenario.horizon() { case.clears_once(:disk, at, scenario.longest_watch) }
     case.writes_a_second(t)
     prove at <= case.end()
       and case.written(at) - case.applied_by(replica, at - 1) >= scenario.log_space
     case.peak_log_is_true(case.end())
   } else {
     stays_behind(case, replica, capacity, t, at)
-    if at > scenario.horizon() { case.catches_up_once(at, scenario.longest_watch) }
-    case.peak_lag_is_true(case.lag_end(), scenario.max_lag)
+    if at > scenario.horizon() { case.clears_once(:lag, at, scenario.longest_watch) }
+    case.peak_lag_is_true(case.watch_end(:lag), scenario.max_lag)
   }
 }
 

@@ -35,10 +35,10 @@ pub spec fn Run.is_true(self) -> Bool {
     and @written.size == @scenario.backlog.lag + @now + 1
     and has_written(case, @written)
     and @lag == case.lag(@now)
-    and @peak_lag == case.peak_lag(case.lag_watched_until(@now))
+    and @peak_lag == case.peak_lag(case.watched_until(:lag, @now))
     and @peak_log == case.peak_log(@now)
-    and @has_cleared == case.has_cleared(@now)
-    and @has_caught_up == case.has_caught_up(@now)
+    and @has_disk_cleared == case.has_cleared(:disk, @now)
+    and @has_lag_cleared == case.has_cleared(:lag, @now)
 }
 
 // What one second does to the job, in the terms that the plain run uses.
