@@ -1,10 +1,7 @@
 import ./nights as weather
 import ./nights { Change, Night }
 import ./plain { Run }
-import ./plans as settings
-import ./samples
-
-const flat_out = Plan { batch: samples.small().measured[0], sleep_ms: 0, pause_above: 15 }
+import ./samples { calm, flat_out }
 
 test "checkpoints come at each interval, and once at the deadline" {
   window = samples.small().window
@@ -23,7 +20,7 @@ test "later in the night they keep their times, apart from one that's now" {
 test "checkpoints give the median night, the slowest, and what the fastest could make up" {
   // The job does 20 rows a second, or 10 while the primary is slow.
   nights = [
-    Night { changes: [] },
+    calm,
     Night { changes: [Change { at: 0, server: :primary, is_slow: true }] },
     Night { changes: [Change { at: 20, server: :primary, is_slow: true }] },
   ]
@@ -41,8 +38,7 @@ test "a real night that finishes passes every checkpoint, and a late one is stop
   choice: u8,
 ) {
   scenario = samples.contested(seed)
-  plans = settings.candidates(scenario)
-  plan = plans[choice % plans.size]
+  plan = samples.some_plan(scenario, choice)
   nights = weather.draw(scenario, seed, 5)
   checkpoints = schedule(scenario, plan, groups.of_nights(scenario, nights), 7)
   for night in nights {
@@ -84,9 +80,8 @@ fn plain_schedule(
 
 test "the lanes give the plain run's checkpoints" (seed: Int, choice: u8, is_behind: Bool) {
   caught_up = samples.magnified(samples.contested(seed), 1 << (choice % 25))
-  scenario = if is_behind { samples.behind(caught_up, seed) } else { caught_up }
-  plans = settings.candidates(scenario)
-  plan = plans[choice % plans.size]
+  scenario = samples.varied(caught_up, seed, has_marks: false, is_behind: is_behind)
+  plan = samples.some_plan(scenario, choice)
   nights = weather.draw(scenario, seed, 18)
   interval = 1 + choice % 20
   expect schedule(scenario, plan, groups.of_nights(scenario, nights), interval)

@@ -21,7 +21,7 @@ test "the outlook takes the heaviest traffic that's still to come" {
     changes: changes.map(((at, is_slow)) => Change { at, server: :replica(0), is_slow }),
   })
 
-  plan = Plan { batch: scenario.measured[0], sleep_ms: 0, pause_above: 1 }
+  plan = Plan { ..samples.flat_out, pause_above: 1 }
   group = of_nights(scenario, nights)[0]
   ahead = outlook(scenario, group, Cursor(), 10, [210; width], proof_only(plan))
   expect ahead.traffic == 200

@@ -1,7 +1,7 @@
 import ./nights as weather
 import ./plain
 import ./plans { Plan }
-import ./samples
+import ./samples { flat_out }
 import ./scenario { Backlog, Traffic, Window }
 
 test "every night is listed once" (seed: Int, count: u8) {
@@ -11,7 +11,7 @@ test "every night is listed once" (seed: Int, count: u8) {
 
 test "with a backlog that's too old, the first few nights include the one with the most log" {
   scenario = Scenario { ..samples.small(), backlog: Backlog { lag: 16, bytes: 500 } }
-  plan = Plan { batch: scenario.measured[0], sleep_ms: 0, pause_above: 1 }
+  plan = Plan { ..flat_out, pause_above: 1 }
   outcomes = plain.rehearse(scenario, plan, weather.draw(scenario, 1, 60)).outcomes
   peaks = outcomes.map(outcome => outcome.peak_log)
   order = hardest_first(scenario, 1, 60)
@@ -21,7 +21,7 @@ test "with a backlog that's too old, the first few nights include the one with t
 
 test "the first few nights include the one that finishes last" {
   scenario = samples.small()
-  plan = Plan { batch: scenario.measured[0], sleep_ms: 400, pause_above: 15 }
+  plan = Plan { ..flat_out, sleep_ms: 400 }
   outcomes = plain.rehearse(
     Scenario { ..scenario, window: Window { opens: 0, length: 120, rollback: 0 } },
     plan,
@@ -35,7 +35,7 @@ test "with traffic that outpaces a replica, the first few nights include the one
   // The replica applies 210 bytes a second, or 194 on average.
   traffic = [Traffic { from: 0, log_per_second: each(205, 300) }]
   scenario = Scenario { ..samples.small(), traffic }
-  plan = Plan { batch: scenario.measured[0], sleep_ms: 0, pause_above: 1 }
+  plan = Plan { ..flat_out, pause_above: 1 }
   outcomes = plain.rehearse(scenario, plan, weather.draw(scenario, 1, 60)).outcomes
   peaks = outcomes.map(outcome => outcome.peak_log)
   expect hardest_first(scenario, 1, 60)[..5].map(number => peaks[number]).max() == peaks.max()

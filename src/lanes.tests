@@ -1,8 +1,6 @@
 import ./groups
 import ./nights as weather
-import ./nights { Change }
-import ./plans as settings
-import ./samples
+import ./samples { calm, flat_out, slowed }
 import ./scenario { Backlog, Batch, Replica, Slowdowns, Traffic, Window }
 
 // Up to two full groups and a part of a third.
@@ -20,8 +18,7 @@ pub fn rehearse_any(scenario: Scenario, plan: Plan, nights: [Night]) -> Rehearsa
 
 test "the lanes match the plain run" (seed: Int, count: NightCount, choice: u8) {
   scenario = samples.contested(seed)
-  plans = settings.candidates(scenario)
-  plan = plans[choice % plans.size]
+  plan = samples.some_plan(scenario, choice)
   nights = weather.draw(scenario, seed, count)
   expect rehearse(scenario, plan, nights) == plain.rehearse(scenario, plan, nights)
 }
@@ -30,8 +27,7 @@ test "they match on nights that finish, run late, lag, fill the disk and go into
   var finished = 0, late = 0, behind = 0, filled = 0, cleared_later = 0, never_cleared = 0
   for seed in 0..30 {
     scenario = samples.contested(seed)
-    plans = settings.candidates(scenario)
-    plan = plans[seed * 7 % plans.size]
+    plan = samples.some_plan(scenario, seed * 7)
     nights = weather.draw(scenario, seed, 17)
     rehearsal = rehearse(scenario, plan, nights)
     expect rehearsal == plain.rehearse(scenario, plan, nights)
@@ -70,14 +66,14 @@ test "nothing wraps with every number at its limit" {
   }
 
   plan = Plan { batch: scenario.measured[0], sleep_ms: 0, pause_above: 86_400 }
-  rehearsal = rehearse(scenario, plan, [Night { changes: [] }])
+  rehearsal = rehearse(scenario, plan, [calm])
   expect rehearsal.peak_lag == 172_801
   expect rehearsal.outcomes[0].peak_log == (86_400_000 + 172_801) * most - 172_800
   expect rehearsal.outcomes[0].progress.finished == 86_400_000_000_000_000
 
   // A day behind already, the job has one second before it pauses for good.
   behind = Scenario { ..scenario, backlog: Backlog { lag: 86_400, bytes: 86_400 * most } }
-  worst = rehearse(behind, plan, [Night { changes: [] }])
+  worst = rehearse(behind, plan, [calm])
   expect worst.peak_lag == 86_400 + 172_801
   expect worst.outcomes[0].peak_log == (86_400 + 1000 + 172_801) * most - 172_800
 }
@@ -90,7 +86,7 @@ test "they match with any number of replicas" {
   })
 
   scenario = Scenario { ..samples.small(), replicas }
-  plan = Plan { batch: scenario.measured[0], sleep_ms: 0, pause_above: 5 }
+  plan = Plan { ..flat_out, pause_above: 5 }
   nights = weather.draw(scenario, 1, 2)
   expect rehearse(scenario, plan, nights) == plain.rehearse(scenario, plan, nights)
 }
@@ -109,7 +105,7 @@ test "they match as the lag outgrows its history, and then falls again" {
     ],
   }
 
-  plan = Plan { batch: scenario.measured[0], sleep_ms: 0, pause_above: each(5, 300) }
+  plan = Plan { ..flat_out, pause_above: each(5, 300) }
   nights = weather.draw(scenario, 1, 3)
   rehearsal = rehearse(scenario, plan, nights)
   expect rehearsal == plain.rehearse(scenario, plan, nights) and rehearsal.peak_lag > 512
@@ -123,8 +119,7 @@ test "they match when the log comes near the end of a narrow word, or passes it"
   choice: u8,
 ) {
   scenario = samples.magnified(samples.contested(seed), (1 << bits) + choice)
-  plans = settings.candidates(scenario)
-  plan = plans[choice % plans.size]
+  plan = samples.some_plan(scenario, choice)
   nights = weather.draw(scenario, seed, 3)
   expect rehearse(scenario, plan, nights) == plain.rehearse(scenario, plan, nights)
 }
@@ -153,80 +148,49 @@ test "they match on long nights, where most seconds skip the tests for lag and t
 ) {
   set_time_limit(120s)
   scenario = samples.magnified(samples.leisurely(seed), 1 << (choice % 20))
-  plans = settings.candidates(scenario)
-  plan = plans[choice % plans.size]
+  plan = samples.some_plan(scenario, choice)
   nights = weather.draw(scenario, seed, 2)
   expect rehearse(scenario, plan, nights) == plain.rehearse(scenario, plan, nights)
 }
 
 test "traffic alone can still raise a peak, or pass the lag limit, long after the job" {
   // The job is over by second 50. Then a stall leaves its length in lag, and 10 bytes a second.
-  stalling = Slowdowns { ..samples.halving, speed: 0 }
-  scenario = Scenario {
-    ..samples.small(),
-    window: Window { opens: 0, length: 900, rollback: 0 },
-    replicas: [Replica { applies_per_second: 9000, slowdowns: stalling }],
-  }
-
+  window = Window { opens: 0, length: 900, rollback: 0 }
+  scenario = Scenario { ..samples.small_with_stalls(), window }
   seconds = each(15, 16, 20, 21)
   known = Known { lag: each(14, 15, 30), log: 0 }
-  night = Night {
-    changes: [
-      Change { at: 800, server: :replica(0), is_slow: true },
-      Change { at: 800 + seconds, server: :replica(0), is_slow: false },
-    ],
-  }
-
-  plan = Plan { batch: scenario.measured[0], sleep_ms: 0, pause_above: 15 }
-  rehearsal = rehearse_group(scenario, plan, Group.of(scenario, [night]), known)
+  night = slowed(:replica(0), [(800, 800 + seconds)])
+  rehearsal = rehearse_group(scenario, flat_out, Group.of(scenario, [night]), known)
   expect rehearsal.peak_lag == max(seconds, known.lag)
   expect rehearsal.outcomes[0].peak_log == max(210, 10 * (seconds + 1))
   expect rehearsal.outcomes[0].was_too_far_behind == (seconds > 15)
 }
 
-fn stalls(spans: [(Second, Second)]) -> Night {
-  Night {
-    changes: spans.flat_map(((from, to)) => [
-      Change { at: from, server: :replica(0), is_slow: true },
-      Change { at: to, server: :replica(0), is_slow: false },
-    ]),
-  }
-}
-
 test "nothing counts against a night after its own watch, while another's goes on" {
   // The job stops at second 50, and the horizon is at 120. The replica catches up in one second.
-  scenario = Scenario {
-    ..samples.small(),
-    max_lag: 19,
-    replicas: [
-      Replica { applies_per_second: 9000, slowdowns: Slowdowns { ..samples.halving, speed: 0 } },
-    ],
-  }
+  scenario = Scenario { ..samples.small_with_stalls(), max_lag: 19 }
 
   // The first clears in its last second of work, and the others at 126 and 301. Each is then
   // stalled for longer than it was before, or than any night is while it's watched.
-  nights = [stalls([(50, 600)]), stalls([(49, 125), (126, 600)]), stalls([(49, 300), (301, 600)])]
-  plan = Plan { batch: scenario.measured[0], sleep_ms: 0, pause_above: 15 }
-  rehearsal = rehearse(scenario, plan, nights)
-  expect rehearsal == plain.rehearse(scenario, plan, nights) and rehearsal.peak_lag == 251
+  nights = [
+    slowed(:replica(0), [(50, 600)]),
+    slowed(:replica(0), [(49, 125), (126, 600)]),
+    slowed(:replica(0), [(49, 300), (301, 600)]),
+  ]
+
+  rehearsal = rehearse(scenario, flat_out, nights)
+  expect rehearsal == plain.rehearse(scenario, flat_out, nights) and rehearsal.peak_lag == 251
   expect rehearsal.outcomes.map(outcome => Int(outcome.watched_until)) == [120, 126, 301]
   expect rehearsal.outcomes.map(outcome => outcome.peak_log) == [700, 970, 2720]
 }
 
 test "a backlog that clears in the last second of the watch is in time" {
   // The horizon is at second 120. The replica catches up in the second after its stall.
-  stalling = Slowdowns { ..samples.halving, speed: 0 }
   (longest_watch, last): (Second, Second) = each((0, 120), (300, 300))
-  scenario = Scenario {
-    ..samples.small(),
-    replicas: [Replica { applies_per_second: 9000, slowdowns: stalling }],
-    longest_watch,
-  }
-
-  nights = [stalls([(49, last - 1)]), stalls([(49, last)])]
-  plan = Plan { batch: scenario.measured[0], sleep_ms: 0, pause_above: 15 }
-  rehearsal = rehearse(scenario, plan, nights)
-  expect rehearsal == plain.rehearse(scenario, plan, nights)
+  scenario = Scenario { ..samples.small_with_stalls(), longest_watch }
+  nights = [slowed(:replica(0), [(49, last - 1)]), slowed(:replica(0), [(49, last)])]
+  rehearsal = rehearse(scenario, flat_out, nights)
+  expect rehearsal == plain.rehearse(scenario, flat_out, nights)
   expect rehearsal.outcomes.map(outcome => outcome.has_cleared) == [true, false]
 }
 
@@ -253,8 +217,7 @@ test "they match when the nights of a group end at different times" (
 ) {
   set_time_limit(120s)
   scenario = samples.magnified(lingering(seed, spare), 1 << (choice % 24))
-  plans = settings.candidates(scenario)
-  plan = plans[choice % plans.size]
+  plan = samples.some_plan(scenario, choice)
   drawn = groups.draw(scenario, seed, [0, 1, 2, 3, 4])[0]
   expect rehearse_group(scenario, plan, drawn, Known { lag: 0, log: 0 })
     == plain.rehearse(scenario, plan, weather.draw(scenario, seed, 5))
@@ -268,8 +231,7 @@ test "they match when the replicas start behind, in either size of word" (
   set_time_limit(120s)
   night = if is_long { samples.leisurely(seed) } else { samples.contested(seed) }
   scenario = samples.behind(samples.magnified(night, 1 << (choice % 24)), seed)
-  plans = settings.candidates(scenario)
-  plan = plans[choice % plans.size]
+  plan = samples.some_plan(scenario, choice)
   nights = weather.draw(scenario, seed, 2)
   expect rehearse(scenario, plan, nights) == plain.rehearse(scenario, plan, nights)
 }
@@ -277,7 +239,7 @@ test "they match when the replicas start behind, in either size of word" (
 test "they match when a backlog isn't a multiple of the other amounts, or is very old" {
   backlog = Backlog { lag: each(7, 15, 16, 55, 56, 3000), bytes: each(1, 1050, 9001) }
   scenario = Scenario { ..samples.small(), backlog }
-  plan = Plan { batch: scenario.measured[0], sleep_ms: 0, pause_above: each(5, 2999) }
+  plan = Plan { ..flat_out, pause_above: each(5, 2999) }
   nights = weather.draw(scenario, 1, 2)
   expect rehearse(scenario, plan, nights) == plain.rehearse(scenario, plan, nights)
 }
@@ -291,9 +253,8 @@ test "they match when some replicas are marked, in either size of word" (
   set_time_limit(120s)
   night = if is_long { samples.leisurely(seed) } else { samples.contested(seed) }
   caught_up = samples.magnified(samples.with_marks(night, seed), 1 << (choice % 24))
-  scenario = if is_behind { samples.behind(caught_up, seed) } else { caught_up }
-  plans = settings.candidates(scenario)
-  plan = plans[choice % plans.size]
+  scenario = samples.varied(caught_up, seed, has_marks: false, is_behind: is_behind)
+  plan = samples.some_plan(scenario, choice)
   nights = weather.draw(scenario, seed, 2)
   expect rehearse(scenario, plan, nights) == plain.rehearse(scenario, plan, nights)
 }
@@ -307,7 +268,7 @@ test "they match wherever the only marked replica comes, or the only unmarked on
   })
 
   scenario = Scenario { ..samples.small(), replicas }
-  plan = Plan { batch: scenario.measured[0], sleep_ms: 0, pause_above: 5 }
+  plan = Plan { ..flat_out, pause_above: 5 }
   nights = weather.draw(scenario, 1, 2)
   expect rehearse(scenario, plan, nights) == plain.rehearse(scenario, plan, nights)
 }
@@ -324,7 +285,7 @@ test "they match as the history grows, while a marked replica is further behind 
     ],
   }
 
-  plan = Plan { batch: scenario.measured[0], sleep_ms: 0, pause_above: each(5, 300) }
+  plan = Plan { ..flat_out, pause_above: each(5, 300) }
   nights = weather.draw(scenario, 1, 3)
   rehearsal = rehearse(scenario, plan, nights)
   expect rehearsal == plain.rehearse(scenario, plan, nights) and 512 < rehearsal.peak_lag < 2000

@@ -1,11 +1,11 @@
 import ./groups { of_nights }
 import ./nights as weather
 import ./plain
-import ./plans as settings
-import ./samples
+import ./samples { calm, flat_out }
 import ./scenario { Replica, Traffic }
 
-const flat_out = Plan { batch: samples.small().measured[0], sleep_ms: 0, pause_above: 900 }
+// Its threshold is longer than the watch.
+const never_pausing = Plan { ..flat_out, pause_above: 900 }
 
 fn true_losses(scenario: Scenario, plan: Plan, nights: [Night]) -> Losses {
   verdict = verdicts.judge(scenario, plan, plain.rehearse(scenario, plan, nights))
@@ -21,10 +21,8 @@ fn sure_losses(scenario: Scenario, plan: Plan, nights: [Night], runs_job: Bool) 
 test "a loss that's sure does come" (seed: Int, choice: u8, has_marks: Bool, is_behind: Bool) {
   set_time_limit(120s)
   unmarked = samples.outpaced(samples.contested(seed), seed)
-  caught_up = if has_marks { samples.with_marks(unmarked, seed) } else { unmarked }
-  scenario = if is_behind { samples.behind(caught_up, seed) } else { caught_up }
-  plans = settings.candidates(scenario)
-  plan = plans[choice % plans.size]
+  scenario = samples.varied(unmarked, seed, has_marks, is_behind)
+  plan = samples.some_plan(scenario, choice)
   nights = weather.draw(scenario, seed, 17)
   sure = sure_losses(scenario, plan, nights, runs_job: choice % 3 > 0)
   actual = true_losses(scenario, plan, nights)
@@ -45,15 +43,16 @@ fn falling_behind(ignore_lag: Bool) -> Scenario {
   }
 }
 
-const calm = List.filled(17, Night { changes: [] })
+// Losses are only foreseen with more than one group of nights.
+const calm_nights = List.filled(17, calm)
 
 test "a full disk is foreseen to the byte, from traffic alone or with the job's 10,000" {
   (runs_job, peak) = each((false, 599 * 20 + 100), (true, 10_000 + 599 * 20 + 100))
   scenario = falling_behind(ignore_lag: each(true, false))
-  expect sure_losses(Scenario { ..scenario, log_space: peak }, flat_out, calm, runs_job).filled
-    == 17
-  expect sure_losses(Scenario { ..scenario, log_space: peak + 1 }, flat_out, calm, runs_job).filled
-    == 0
+  (tight, roomy) =
+    (Scenario { ..scenario, log_space: peak }, Scenario { ..scenario, log_space: peak + 1 })
+  expect sure_losses(tight, never_pausing, calm_nights, runs_job).filled == 17
+  expect sure_losses(roomy, never_pausing, calm_nights, runs_job).filled == 0
 }
 
 test "lag is foreseen to the second, unless the replica is marked" {
@@ -61,16 +60,16 @@ test "lag is foreseen to the second, unless the replica is marked" {
   (max_lag, ignore_lag) = (each(219, 220), each(true, false))
   scenario = Scenario { ..falling_behind(ignore_lag), max_lag }
   bad = if max_lag == 219 and not ignore_lag { 17 } else { 0 }
-  expect sure_losses(scenario, flat_out, calm, runs_job: false) == Losses { bad }
-  expect true_losses(scenario, flat_out, calm) == Losses { bad }
+  expect sure_losses(scenario, never_pausing, calm_nights, runs_job: false) == Losses { bad }
+  expect true_losses(scenario, never_pausing, calm_nights) == Losses { bad }
 }
 
 test "each night is foreseen with its own slowdowns" {
   scenario = Scenario { ..falling_behind(ignore_lag: true), log_space: 25_800 }
   nights = weather.draw(scenario, 1, 20).sorted_by(night => {
-    -plain.rehearse(scenario, flat_out, [night]).outcomes[0].peak_log
+    -plain.rehearse(scenario, never_pausing, [night]).outcomes[0].peak_log
   })
 
-  sure = sure_losses(scenario, flat_out, nights, runs_job: true)
-  expect sure == true_losses(scenario, flat_out, nights) and 0 < sure.filled < 20
+  sure = sure_losses(scenario, never_pausing, nights, runs_job: true)
+  expect sure == true_losses(scenario, never_pausing, nights) and 0 < sure.filled < 20
 }

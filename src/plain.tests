@@ -1,21 +1,7 @@
 // The plain run against nights worked out by hand, and then against a job that's acted out.
 import ./nights as weather
-import ./plans as settings
-import ./samples
-import ./scenario { Backlog, Batch, Replica, Slowdowns, Traffic, Window }
-
-const flat_out = Plan { batch: samples.small().measured[0], sleep_ms: 0, pause_above: 15 }
-const calm = Night { changes: [] }
-const stalling = Slowdowns { ..samples.halving, speed: 0 }
-
-fn slowed(server: Server, from: Second, to: Second) -> Night {
-  Night {
-    changes: [
-      Change { at: from, server, is_slow: true },
-      Change { at: to, server, is_slow: false },
-    ],
-  }
-}
+import ./samples { calm, flat_out, slowed, stalling, stalling_replica }
+import ./scenario { Backlog, Batch, Replica, Traffic, Window }
 
 fn outcome_of(scenario: Scenario, plan: Plan, night: Night) -> Outcome {
   rehearse(scenario, plan, [night]).outcomes[0]
@@ -57,33 +43,23 @@ test "the job may finish at the deadline, and does no work after it" {
 }
 
 test "twenty seconds of a primary at half speed cost ten" {
-  expect outcome_of(samples.small(), flat_out, slowed(:primary, 10, 30)).finished_at == 60
+  expect outcome_of(samples.small(), flat_out, slowed(:primary, [(10, 30)])).finished_at == 60
 }
 
 test "a stalled replica keeps the log, and falls behind by the time that it's stalled" {
-  scenario = Scenario {
-    ..samples.small(),
-    replicas: [
-      Replica { applies_per_second: 9000, slowdowns: stalling },
-      Replica { applies_per_second: 9000, slowdowns: stalling },
-    ],
-  }
-
-  at_limit = rehearse(scenario, flat_out, [slowed(:replica(1), 10, 25)])
+  scenario = Scenario { ..samples.small(), replicas: [stalling_replica, stalling_replica] }
+  at_limit = rehearse(scenario, flat_out, [slowed(:replica(1), [(10, 25)])])
   expect at_limit.peak_lag == 15
   expect at_limit.outcomes[0].peak_log == 16 * 210 and not at_limit.outcomes[0].was_too_far_behind
-  expect outcome_of(scenario, flat_out, slowed(:replica(0), 10, 26)).was_too_far_behind
+  expect outcome_of(scenario, flat_out, slowed(:replica(0), [(10, 26)])).was_too_far_behind
 }
 
 test "a pause lets the cycle under way end, and lasts until the replica catches up" {
-  scenario = Scenario {
-    ..samples.small(),
-    replicas: [Replica { applies_per_second: 9000, slowdowns: stalling }],
-  }
+  scenario = samples.small_with_stalls()
 
   // Cycles take 0.8s. The lag passes 2s at second 3, while the fourth is under way.
   plan = Plan { ..flat_out, sleep_ms: 300, pause_above: 2 }
-  expect rows_by_second(scenario, plan, slowed(:replica(0), 0, 6), 9)
+  expect rows_by_second(scenario, plan, slowed(:replica(0), [(0, 6)]), 9)
     == [10, 20, 30, 40, 40, 40, 40, 50, 60]
 }
 
@@ -113,21 +89,16 @@ test "a backlog clears in the first second that leaves none, from the one in whi
   }
 
   expect outcome_of(scenario, flat_out, calm).watched_until == 120
-  expect outcome_of(scenario, flat_out, slowed(:replica(0), 49, 50)).watched_until == 600
+  expect outcome_of(scenario, flat_out, slowed(:replica(0), [(49, 50)])).watched_until == 600
 }
 
 test "a job that doesn't finish stops at the deadline" {
   // It's never behind before the deadline, at second 100. A stall from then on leaves 10 bytes a
   // second waiting, and one that starts a second sooner has to be waited for.
-  scenario = Scenario {
-    ..samples.small(),
-    table_rows: 9000,
-    replicas: [Replica { applies_per_second: 9000, slowdowns: stalling }],
-  }
-
-  expect outcome_of(scenario, flat_out, slowed(:replica(0), 100, 200))
+  scenario = Scenario { ..samples.small_with_stalls(), table_rows: 9000 }
+  expect outcome_of(scenario, flat_out, slowed(:replica(0), [(100, 200)]))
     is Outcome { watched_until: 120, peak_log: 210, .. }
-  expect outcome_of(scenario, flat_out, slowed(:replica(0), 99, 200))
+  expect outcome_of(scenario, flat_out, slowed(:replica(0), [(99, 200)]))
     is Outcome { watched_until: 201, peak_log: 1220, .. }
 }
 
@@ -150,14 +121,13 @@ test "the lag that's given counts, even if it's gone in a second" {
 // The small night, with a marked replica that applies 100 of the 210 bytes that a second writes.
 fn with_reporting() -> Scenario {
   reporting = Replica { applies_per_second: 100, slowdowns: stalling, ignore_lag: true }
-  replicas: List<Replica> = [reporting, Replica { applies_per_second: 9000, slowdowns: stalling }]
-  Scenario { ..samples.small(), replicas }
+  Scenario { ..samples.small(), replicas: [reporting, stalling_replica] }
 }
 
 test "a marked replica causes no pause and no lag, but keeps the log and is waited for" {
   // It's 5,500 bytes behind as the job ends. A stall adds 1,000, and then it gains 90 a second.
-  rehearsal =
-    rehearse(with_reporting(), Plan { ..flat_out, pause_above: 1 }, [slowed(:replica(0), 50, 150)])
+  night = slowed(:replica(0), [(50, 150)])
+  rehearsal = rehearse(with_reporting(), Plan { ..flat_out, pause_above: 1 }, [night])
   expect rehearsal.peak_lag == 0
   expect rehearsal.outcomes[0] is Outcome {
     finished_at: some(50),
@@ -171,16 +141,14 @@ test "a marked replica causes no pause and no lag, but keeps the log and is wait
 test "an unmarked replica is held to the limit while it's waited for, and not for a marked one" {
   // The job stops at second 50, and the horizon is at 120. The marked one is waited for until 223.
   (from, to, lag): (Second, Second, Int) = each((200, 216, 0), (105, 216, 15), (49, 216, 167))
-  changes = slowed(:replica(0), 50, 150).changes + slowed(:replica(1), from, to).changes
+  changes = slowed(:replica(0), [(50, 150)]).changes + slowed(:replica(1), [(from, to)]).changes
   night = Night { changes: changes.sorted_by(change => change.at) }
   rehearsal = rehearse(with_reporting(), flat_out, [night])
   expect rehearsal.peak_lag == lag and rehearsal.outcomes[0].watched_until == 223
   expect rehearsal.outcomes[0].was_too_far_behind == (lag > 15)
-  expect not outcome_of(
-    with_reporting(),
-    flat_out,
-    slowed(:replica(1), 200, 216),
-  ).was_too_far_behind
+
+  late_stall = slowed(:replica(1), [(200, 216)])
+  expect not outcome_of(with_reporting(), flat_out, late_stall).was_too_far_behind
 }
 
 test "a marked replica changes neither the job nor the lag, whatever its speed and backlog" (
@@ -190,8 +158,7 @@ test "a marked replica changes neither the job nor the lag, whatever its speed a
   marked: u16,
   is_behind: Bool,
 ) {
-  caught_up = samples.contested(seed)
-  without = if is_behind { samples.behind(caught_up, seed) } else { caught_up }
+  without = samples.varied(samples.contested(seed), seed, has_marks: false, is_behind: is_behind)
   reporting = Replica { applies_per_second: speed, slowdowns: stalling, ignore_lag: true }
   joined = Scenario {
     ..without,
@@ -199,8 +166,7 @@ test "a marked replica changes neither the job nor the lag, whatever its speed a
     backlog: Backlog { ..without.backlog, marked },
   }
 
-  plans = settings.candidates(without)
-  plan = plans[choice % plans.size]
+  plan = samples.some_plan(without, choice)
   nights = weather.draw(without, seed, 1)
   (usual, found) = (rehearse(without, plan, nights), rehearse(joined, plan, nights))
   Outcome { peak_log, watched_until, has_cleared, .. } = found.outcomes[0]
@@ -308,10 +274,8 @@ test "the plain run is what comes of acting the job out" (
   has_marks: Bool,
 ) {
   unmarked = Scenario { ..samples.contested(seed), primary_slowdowns: samples.halving }
-  caught_up = if has_marks { samples.with_marks(unmarked, seed) } else { unmarked }
-  scenario = if is_behind { samples.behind(caught_up, seed) } else { caught_up }
-  plans = settings.candidates(scenario)
-  listed = plans[choice % plans.size]
+  scenario = samples.varied(unmarked, seed, has_marks, is_behind)
+  listed = samples.some_plan(scenario, choice)
 
   // With these odd microseconds, no cycle ends exactly on a second. NOTES.md lets one that does go
   // either way.

@@ -26,8 +26,7 @@ test "the command's search finds what rehearsing every plan on every night does"
   set_time_limit(120s)
   usual = with_two_sizes(seed)
   unmarked = if is_outpaced { samples.outpaced(usual, seed) } else { usual }
-  caught_up = if has_marks { samples.with_marks(unmarked, seed) } else { unmarked }
-  scenario = if is_behind { samples.behind(caught_up, seed) } else { caught_up }
+  scenario = samples.varied(unmarked, seed, has_marks, is_behind)
   all = weather.draw(scenario, seed, nights)
   expect decide(scenario, Request { nights, seed, confidence, interval: 7 }).search
     == search.plain_search(scenario, plans.candidates(scenario), all, confidence)
@@ -178,7 +177,7 @@ test "the warning counts the nights whose watch was cut short" (
 ) {
   set_time_limit(120s)
   roomy = Scenario { ..samples.contested(seed), log_space: 1_000_000, longest_watch }
-  scenario = if has_marks { samples.with_marks(roomy, seed) } else { roomy }
+  scenario = samples.varied(roomy, seed, has_marks, is_behind: false)
   own = Plan { batch: scenario.measured[0], sleep_ms: 0, pause_above: 60 }
   request = Request {
     nights: 3,

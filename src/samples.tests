@@ -1,9 +1,12 @@
-// Scenarios that the tests share. To keep them quick, a backlog is waited for a few minutes, and
-// not for a day.
+// Scenarios, plans and nights that the tests share. To keep them quick, a backlog is waited for a
+// few minutes, and not for a day.
 import random
-import ./scenario { Backlog, Batch, Replica, Scenario, Slowdowns, Traffic, Window }
+import ./nights { Change, Night, Server }
+import ./plans { Plan }
+import ./scenario { Backlog, Batch, Replica, Scenario, Second, Slowdowns, Traffic, Window }
 
 pub const halving = Slowdowns { gap: 30, longest: 10, speed: 50 }
+pub const stalling = Slowdowns { ..halving, speed: 0 }
 
 // Small enough to follow by hand: 100 seconds to rewrite 1,000 rows, in batches of 10 that take
 // half a second and write 100 bytes. The replica has just enough speed for that and the traffic.
@@ -18,6 +21,26 @@ pub fn small() -> Scenario {
     primary_slowdowns: halving,
     replicas: [Replica { applies_per_second: 210, slowdowns: halving }],
     longest_watch: 600,
+  }
+}
+
+// The small scenario's batch, with no sleep, and no pause until the lag limit.
+pub const flat_out = Plan { batch: small().measured[0], sleep_ms: 0, pause_above: 15 }
+
+// It stops while it's slow, and then is quick enough to catch up in a second.
+pub const stalling_replica = Replica { applies_per_second: 9000, slowdowns: stalling }
+
+pub fn small_with_stalls() -> Scenario { Scenario { ..small(), replicas: [stalling_replica] } }
+
+pub const calm = Night { changes: [] }
+
+// A night on which one server is slow from the start of each span until its end.
+pub fn slowed(server: Server, spans: [(Second, Second)]) -> Night {
+  Night {
+    changes: spans.flat_map(((from, to)) => [
+      Change { at: from, server, is_slow: true },
+      Change { at: to, server, is_slow: false },
+    ]),
   }
 }
 
@@ -139,4 +162,16 @@ pub fn outpaced(scenario: Scenario, seed: Int) -> Scenario {
   var rng = random.stream(seed, 3), traffic = copy scenario.traffic
   traffic[0].log_per_second = scenario.replicas[0].applies_per_second * rng.between(70, 130) / 100
   Scenario { ..scenario, traffic, log_space: scenario.log_space * rng.between(1, 10) }
+}
+
+// The same night with marks, with replicas that start behind, with both or with neither.
+pub fn varied(scenario: Scenario, seed: Int, has_marks: Bool, is_behind: Bool) -> Scenario {
+  caught_up = if has_marks { with_marks(scenario, seed) } else { scenario }
+  if is_behind { behind(caught_up, seed) } else { caught_up }
+}
+
+// One of the plans that the command would try.
+pub fn some_plan(scenario: Scenario, choice: Size) -> Plan {
+  tried = plans.candidates(scenario)
+  tried[choice % tried.size]
 }

@@ -3,11 +3,8 @@ import ./nights as weather
 import ./nights { Change }
 import ./plain
 import ./plans as settings
-import ./samples
-import ./scenario { Backlog, Batch, Replica, Slowdowns }
-
-const flat_out = Plan { batch: samples.small().measured[0], sleep_ms: 0, pause_above: 15 }
-const calm = Night { changes: [] }
+import ./samples { calm, flat_out, slowed }
+import ./scenario { Backlog, Batch }
 
 // It used 60% of the time, 20% of the lag limit and 10% of the log space.
 const sound = Verdict {
@@ -57,20 +54,8 @@ test "a tie goes to the plan that's listed first" {
 
 test "one full disk in a hundred nights rules a plan out, at any confidence" {
   // A stall of 10 seconds leaves 11 seconds of log waiting, at 210 bytes each.
-  stall = Night {
-    changes: [
-      Change { at: 10, server: :replica(0), is_slow: true },
-      Change { at: 20, server: :replica(0), is_slow: false },
-    ],
-  }
-
-  nights = List.filled(99, calm) + [stall]
-  slowdowns = Slowdowns { ..samples.halving, speed: 0 }
-  scenario = Scenario {
-    ..samples.small(),
-    replicas: [Replica { applies_per_second: 9000, slowdowns }],
-  }
-
+  nights = List.filled(99, calm) + [slowed(:replica(0), [(10, 20)])]
+  scenario = samples.small_with_stalls()
   expect search(Scenario { ..scenario, log_space: 2310 }, [flat_out], nights, 1).recommended is none
   expect search(Scenario { ..scenario, log_space: 2311 }, [flat_out], nights, 100).recommended
     is not none
@@ -114,20 +99,8 @@ test "dropping plans early finds what rehearsing them all does" (seed: Int, coun
 test "a plan that leads until the last night can still lose" {
   // Only the quicker plan writes enough during the stall to fill the disk.
   gentle = Plan { ..flat_out, sleep_ms: 400 }
-  stall = Night {
-    changes: [
-      Change { at: 10, server: :replica(0), is_slow: true },
-      Change { at: 20, server: :replica(0), is_slow: false },
-    ],
-  }
-
-  slowdowns = Slowdowns { ..samples.halving, speed: 0 }
-  scenario = Scenario {
-    ..samples.small(),
-    log_space: 2310,
-    replicas: [Replica { applies_per_second: 9000, slowdowns }],
-  }
-
+  stall = slowed(:replica(0), [(10, 20)])
+  scenario = Scenario { ..samples.small_with_stalls(), log_space: 2310 }
   nights = List.filled(40, calm)
   expect search(scenario, [gentle, flat_out], nights, 1).finalists[0].plan == flat_out
   expect search(scenario, [gentle, flat_out], nights + [stall], 1).finalists[0].plan == gentle

@@ -1,9 +1,6 @@
 import ./outcome { Progress }
 import ./plain
-import ./samples
-
-const flat_out = Plan { batch: samples.small().measured[0], sleep_ms: 0, pause_above: 15 }
-const calm = Night { changes: [] }
+import ./samples { calm, flat_out }
 
 fn ended(rows: Rows, finished_at: Second?, peak_log: Int, was_too_far_behind: Bool) -> Outcome {
   var progress = Progress.new(1000)
