@@ -50,9 +50,9 @@ pub fn File.slowing_to(self, speed_percent: Int) -> File {
   }
 }
 
-pub const steady_json: Str = embed "../test/steady.json"
-const morning_json: Str = embed "../test/morning.json"
-const night_json: Str = embed "../test/night.json"
+pub const steady_json: Str = embed "../../test/steady.json"
+const morning_json: Str = embed "../../test/morning.json"
+const night_json: Str = embed "../../test/night.json"
 
 // A minute from 23:59 for 100 batches of half a second, which the replica keeps up with. No server
 // is ever slower.
