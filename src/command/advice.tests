@@ -1,7 +1,7 @@
 // What I'm told during the night when there's nothing to recommend.
 import server/scenarios { CommandResult }
 import ../main { run }
-import ./files { File, billion, night, replica, steady }
+import ./files { File, billion, night, quiet, replica, steady }
 
 test "I'm told to abandon a job that no plan can finish" with scenarios {
   args = "--nights 2 --every 1h --at 03:00 --done 250000000 --batch 20000 --sleep 0ms --pause 30s"
@@ -54,6 +54,34 @@ test "I'm told to pause a job that's too far behind but could finish" with scena
     """
 
   expect run(night(), args) == CommandResult { exit_code: 1, stdout }
+}
+
+test "I'm told to pause if only my settings finish, and they pause at the limit" with scenarios {
+  file = quiet([(10_000, "3s", "2MB"), (20_000, "5s", "4MB")])
+  args = "--nights 2 --at 01:07:55 --done 585000 --lag 16s --waiting 1MB"
+    + " --batch 15000 --sleep 0ms --pause 15s"
+  stdout = """
+    Rehearsed 6 plans on 2 nights, from seed 1.
+    From 01:07:55, 7m55s in, with 585,000 rows finished and 15,000 left.
+    Replicas are 16s behind, with 1.0MB waiting.
+
+    Your settings aren't safe:
+     Batch  Sleep  Pause  Good  Late  Behind  Disk full  Finish  Lag    Log
+    15,000    0ms    15s     0     0       2          0   01:08  16s  3.0MB
+
+    Pause the job, and ask again once the lag is within 15s.
+
+    Abandon the job at 01:08, 8m in, if it hasn't finished.
+    That leaves 2m to roll back before the window closes at 01:10.
+
+    Each batch size at its best: counts of nights, and then the worst figures
+     Batch  Sleep  Pause  Good  Late  Behind  Disk full  Finish  Lag    Log
+    10,000    0ms     1s     0     2       2          0    late  16s  2.0MB
+    20,000    0ms     1s     0     2       2          0    late  16s  1.0MB
+
+    """
+
+  expect run(file, args) == CommandResult { exit_code: 1, stdout }
 }
 
 test "I'm not told to pause when only a plan that doesn't pause can finish" with scenarios {

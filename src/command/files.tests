@@ -34,6 +34,10 @@ pub fn traffic(entries: [(Str, Str)]) -> List<Traffic> {
   entries.map(((from, log)) => Traffic { from, log_per_second: log })
 }
 
+pub fn Replica.slowing(self, gap: Str, longest: Str, speed_percent: Int) -> Replica {
+  Replica { ..self, slowdowns: Slowdowns { gap, longest, speed_percent } }
+}
+
 pub fn File.with_rollback(self, rollback: Str) -> File {
   File { ..self, window: Window { ..@window, rollback } }
 }
@@ -98,5 +102,16 @@ pub fn ten_minutes(replicas: [Replica]) -> File {
     max_lag: "15s",
     primary_slowdowns: never_slower,
     replicas,
+  }
+}
+
+// The same ten minutes with no traffic, one quick replica and a small disk. Each batch is its rows,
+// its time and its log.
+pub fn quiet(batches: [(Int, Str, Str)]) -> File {
+  File {
+    ..ten_minutes([replica("40MB")]),
+    batches: batches.map(((rows, time, log)) => Batch { rows, time, log }),
+    traffic: traffic([("00:00", "0")]),
+    log_space: "1GB",
   }
 }

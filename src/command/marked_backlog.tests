@@ -2,7 +2,7 @@
 import server/scenarios { CommandResult }
 import ../main { expect_refusals, run }
 import ../units { bytes_text }
-import ./files { File, Replica, billion, marked, replica, steady, traffic }
+import ./files { File, Replica, billion, marked, quiet, replica, steady, traffic }
 
 fn with_slow_reporting() -> File {
   File {
@@ -71,6 +71,46 @@ test "a marked replica's backlog can fill the disk while the others are caught u
     """
 
   expect run(file, args) == CommandResult { exit_code: 1, stdout }
+}
+
+test "a marked replica may have less waiting than the others, in the last second" with scenarios {
+  file = File {
+    ..quiet([(10_000, "1s", "2MB"), (20_000, "2s", "4MB")]),
+    replicas: [replica("40MB"), marked("1MB")],
+  }
+
+  args = "--nights 2 --at 01:07:59 --done 599999 --lag 1s --waiting 30MB --marked-waiting 5MB"
+  stdout = """
+    Rehearsed 6 plans on 2 nights, from seed 1.
+    From 01:07:59, 7m59s in, with 599,999 rows finished and 1 left.
+    Unmarked replicas are 1s behind, with 30.0MB waiting.
+    Lag is ignored on replica 2, with 5.0MB waiting.
+
+    Recommended settings
+      Batch size  10,000 rows
+      Sleep       none
+      Pause       while any other replica is more than 1s behind
+
+    They went well on 2 of 2 nights. At worst:
+      Finish      01:08, for a deadline of 01:08
+      Lag         1s, for a limit of 15s
+      Log         32.0MB, in a space of 1.0GB
+
+    Checkpoints, in rows finished since 01:00
+     Time  Elapsed  Expected  Slowest night  Abandon below
+    01:08       8m   600,000        600,000        600,000
+
+    Abandon the job at 01:08, 8m in, if it hasn't finished.
+    That leaves 2m to roll back before the window closes at 01:10.
+
+    Each batch size at its best: counts of nights, and then the worst figures
+     Batch  Sleep  Pause  Good  Late  Behind  Disk full  Finish  Lag     Log
+    10,000    0ms     1s     2     0       0          0   01:08   1s  32.0MB
+    20,000    0ms     1s     0     2       0          0    late   1s  30.0MB
+
+    """
+
+  expect run(file, args) == CommandResult { stdout }
 }
 
 type FewBytes = Int where 0 <= it <= 700

@@ -2,7 +2,7 @@
 import json
 import server/scenarios { CommandResult }
 import ../main { run, run_on_text }
-import ./files { File, marked, replica, ten_minutes, traffic }
+import ./files { File, marked, quiet, replica, ten_minutes, traffic }
 
 test "the job doesn't pause for a marked replica, and its lag isn't counted" with scenarios {
   file = ten_minutes([replica("40MB"), marked("1MB")])
@@ -169,6 +169,31 @@ test "a marked replica's log can fill the disk, even after the window has closed
   expect full.stdout.lines()[5]
     == "20,000    0ms     1s     1     0       0          1   01:01   2s  214.1MB"
   expect run(File { ..file, log_space: "215MB" }, args).stdout.contains("keep them.")
+}
+
+test "a marked replica that fills the disk on a few nights rules out every plan" with scenarios {
+  file = File {
+    ..quiet([(10_000, "1s", "2MB")]),
+    traffic: traffic([("01:00", "1MB"), ("01:30", "0")]),
+    log_space: "830MB",
+    max_lag: "5s",
+    replicas: [replica("40MB"), marked("700kB").slowing("5m", "2m", 50)],
+  }
+
+  stdout = """
+    Rehearsed 20 plans on 40 nights, from seed 1.
+    Lag is ignored on replica 2.
+
+    No plan is recommended. Each one filled the log disk on some night, or finished in time
+    with no replica too far behind on fewer than 99% of nights.
+
+    Each batch size at its best: counts of nights, and then the worst figures
+     Batch  Sleep  Pause  Good  Late  Behind  Disk full  Finish  Lag      Log
+    10,000    0ms     1s    40     0       0          3   01:01   0s  891.7MB
+
+    """
+
+  expect run(file, "--nights 40") == CommandResult { exit_code: 1, stdout }
 }
 
 test "marking every replica, or mistyping a mark, is refused by name" with scenarios {

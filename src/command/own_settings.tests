@@ -1,7 +1,7 @@
 // Trying my own settings, with --batch, --sleep and --pause.
 import server/scenarios { CommandResult }
 import ../main { expect_refusals, run }
-import ./files { File, night, steady }
+import ./files { File, night, quiet, steady }
 
 test "my own settings are kept if they're safe, though another plan is better" with scenarios {
   args = "--nights 2 --every 2h --at 01:00 --done 380000000 --lag 40s --waiting 1.2GB"
@@ -150,4 +150,9 @@ test "settings of my own are refused if one is out of range, or missing" with sc
     "--batch 10000 --sleep 0ms --pause 24h1s",
     "--batch 10000 --sleep 0ms",
   ])
+}
+
+test "a batch that's one row larger than any that I measured is refused" with scenarios {
+  file = quiet([(10_000, "1s", "2MB"), (20_000, "2s", "4MB")])
+  expect_refusals(file, "--batch", ["--batch 20001 --sleep 0ms --pause 5s"])
 }

@@ -1,7 +1,7 @@
 // How long a night is watched, for the disk and for lag.
 import server/scenarios { CommandResult }
 import ../main { run }
-import ./files { File, at_dawn, billion, marked, morning, replica, traffic }
+import ./files { File, at_dawn, billion, marked, morning, quiet, replica, traffic }
 
 test "no plan is recommended if its backlog and the morning's rush fill the disk" with scenarios {
   stdout = """
@@ -186,6 +186,52 @@ test "I'm warned if a marked replica's backlog never clears" with scenarios {
     Each batch size at its best: counts of nights, and then the worst figures
      Batch  Sleep  Pause  Good  Late  Behind  Disk full    Finish  Lag      Log
     10,000    0ms     1s     2     0       0          0  02:28:20   0s  939.2GB
+
+    """
+
+  expect run(file, args) == CommandResult { stdout }
+}
+
+test "the warning counts just the nights that never cleared, for my own settings too"
+    with scenarios {
+  file = File {
+    ..quiet([(10_000, "1s", "2MB")]),
+    traffic: traffic([("00:00", "1MB")]),
+    log_space: "50GB",
+    max_lag: "1s",
+    replicas: [replica("40MB"), marked("1004kB").slowing("3h", "4m", 50)],
+  }
+
+  args = "--nights 5 --every 4m --batch 10000 --sleep 500ms --pause 10s"
+  stdout = """
+    Rehearsed 10 plans on 5 nights, from seed 1.
+    Lag is ignored on replica 2.
+
+    Your settings are safe, so keep them.
+
+    Recommended settings
+      Batch size  10,000 rows
+      Sleep       500ms before each batch
+      Pause       while any other replica is more than 10s behind
+
+    They went well on 5 of 5 nights. At worst:
+      Finish      01:01:30, for a deadline of 01:08
+      Lag         0s, for a limit of 1s
+      Log         344.1MB, in a space of 50.0GB
+
+    Warning: the backlog never cleared on 3 nights, so the log disk may fill later.
+
+    Checkpoints, in rows finished since 01:00
+     Time  Elapsed  Expected  Slowest night  Abandon below
+    01:04       4m   600,000        600,000              -
+    01:08       8m   600,000        600,000        600,000
+
+    Abandon the job at 01:08, 8m in, if it hasn't finished.
+    That leaves 2m to roll back before the window closes at 01:10.
+
+    Each batch size at its best: counts of nights, and then the worst figures
+     Batch  Sleep  Pause  Good  Late  Behind  Disk full  Finish  Lag      Log
+    10,000    0ms     1s     5     0       0          0   01:01   0s  344.1MB
 
     """
 
