@@ -1,5 +1,6 @@
 // The whole job, from a scenario to its report.
 import parallel
+import ./advice { Advice, is_hopeless, refusal_under_way, within_limit }
 import ./checkpoints { Checkpoint }
 import ./groups { Group, nights_of }
 import ./hardness { hardest_first }
@@ -10,7 +11,7 @@ import ./nights { Night, drawn }
 import ./outcome { Rehearsal }
 import ./plain
 import ./plans { Plan }
-import ./report { Order }
+import ./report
 import ./scenario { PositiveSeconds, Scenario }
 import ./search { Search }
 import ./standing { Standing }
@@ -38,15 +39,8 @@ fn Request.start(self) -> Standing { @standing else Standing {} }
 
 pub data Answer { text: Text, has_plan: Bool }
 
-// All that the report says. There are no checkpoints unless a plan is recommended.
-pub data Findings {
-  plans: Size,
-  search: Search,
-  own: Verdict?,
-  recommended: Verdict?,
-  schedule: List<Checkpoint>,
-  order: Order?,
-}
+// All that the report says.
+pub data Findings { plans: Size, search: Search, own: Verdict?, advice: Advice }
 
 // The nights that a request stands for: those that its seed gives the numbers from 0.
 pub spec fn Request.trials(self, scenario: Scenario) -> [Night] {
@@ -70,30 +64,6 @@ fn confirm(scenario: Scenario, plan: Plan, group: Group, seed: Int, numbers: [u3
   if replayed != rehearsal { panic("the lanes and the plain run disagree") }
 }
 
-fn order_for(scenario: Scenario, listed: [Plan], own: Plan?, nights: [Group]) -> Order? {
-  claim (result == :abandon) == is_hopeless(scenario, listed, own, nights_of(nights))
-  claim (result == :pause)
-    == (scenario.backlog.lag > scenario.max_lag
-      and not is_hopeless(scenario, listed, within_limit(scenario, own), nights_of(nights)))
-
-  own_finishes = own is some(plan) and search.ever_finishes(scenario, plan, nights)
-  can_wait = (own_finishes and own is some(plan) and plan.pause_above <= scenario.max_lag)
-    or listed.any(plan => search.ever_finishes(scenario, plan, nights))
-  if not (can_wait or own_finishes) { return :abandon }
-  if can_wait and scenario.backlog.lag > scenario.max_lag { :pause } else { none }
-}
-
-// Her own settings, if they pause at the lag limit or sooner, as every listed plan does.
-spec fn within_limit(scenario: Scenario, own: Plan?) -> Plan? {
-  if own is some(plan) and plan.pause_above <= scenario.max_lag { own } else { none }
-}
-
-// No plan finishes on any of the nights, and nor do the administrator's own settings.
-spec fn is_hopeless(scenario: Scenario, listed: [Plan], own: Plan?, nights: [Night]) -> Bool {
-  (every plan in listed { Record { scenario, plan, nights }.is_always_late() })
-    and if own is some(plan) { Record { scenario, plan, nights }.is_always_late() }
-}
-
 // The scenario is the rest of the night, so the findings' times and rows count from its start.
 pub fn decide(scenario: Scenario, request: Request) -> Findings {
   spec trials = request.trials(scenario)
@@ -102,49 +72,49 @@ pub fn decide(scenario: Scenario, request: Request) -> Findings {
 
   // On no night does the recommended plan fill the disk, or a checkpoint abandon a job that
   // finishes.
-  claim if result.recommended is some(best) {
+  claim if result.advice is :recommend(best, schedule) {
     every number in 0..request.nights {
       case = Case { scenario, plan: best.plan, night: drawn(scenario, request.seed, number) }
-      not case.fills_disk() and every checkpoint in result.schedule { checkpoint.spares(case) }
+      not case.fills_disk() and every checkpoint in schedule { checkpoint.spares(case) }
     }
   }
 
   // The disk has room in the window, and afterwards for as long as the backlog is still clearing.
-  claim if result.recommended is some(best) {
+  claim if result.advice.recommended() is some(best) {
     every number in 0..request.nights {
       Case { scenario, plan: best.plan, night: drawn(scenario, request.seed, number) }.spares_disk()
     }
   }
 
   // Every night on which it never cleared is counted, also for her own settings.
-  claim if result.recommended is some(best) {
+  claim if result.advice.recommended() is some(best) {
     cases = Record { scenario, plan: best.plan, nights: trials }.cases()
     best.uncleared == cases.count(case => case.never_clears())
   }
 
   // Nobody is told to carry on with a disk that's full already, or a replica that's too far behind.
-  claim if result.recommended is not none {
+  claim if result.advice.recommended() is not none {
     scenario.backlog.bytes < scenario.log_space
       and (scenario.backlog.marked else 0) < scenario.log_space
       and scenario.backlog.lag <= scenario.max_lag
   }
 
   // Nor does a plan only seem safe because its batches were taken to be cheaper than they are.
-  claim if result.recommended is some(best) {
+  claim if result.advice.recommended() is some(best) {
     plans.is_backed_by(best.plan.batch, scenario.measured)
   }
 
   // The last checkpoint abandons any job that hasn't finished, and leaves the rollback time.
-  claim if result.recommended is not none {
-    result.schedule.last() is some(last)
+  claim if result.advice is :recommend(_, schedule) {
+    schedule.last() is some(last)
       and last.abandon_below == scenario.table_rows
       and last.at + scenario.window.rollback == scenario.window.length
-      and every checkpoint in result.schedule { checkpoint.at <= last.at }
+      and every checkpoint in schedule { checkpoint.at <= last.at }
   }
 
   // The checkpoints come as often as was asked.
-  claim if result.recommended is not none {
-    times = result.schedule.map(checkpoint => Int(checkpoint.at))
+  claim if result.advice is :recommend(_, schedule) {
+    times = schedule.map(checkpoint => Int(checkpoint.at))
     checkpoints.keeps_interval(
       times,
       request.interval,
@@ -157,23 +127,23 @@ pub fn decide(scenario: Scenario, request: Request) -> Findings {
   claim every batch in scenario.measured {
     plan = Plan { batch, sleep_ms: 0, pause_above: scenario.max_lag }
     if Record { scenario, plan, nights: trials }.is_safe(request.confidence) {
-      result.recommended is not none
+      result.advice.recommended() is not none
     }
   }
 
   // Her own settings are kept if they're safe, and otherwise have no effect on what's recommended.
   claim result.own?.plan == request.own
   claim if result.own is some(own) { own.sums_up(scenario, trials, Floors {}) }
-  claim result.recommended
+  claim result.advice.recommended()
     == if request.own is some(plan)
         and Record { scenario, plan, nights: trials }.is_safe(request.confidence) {
           result.own
         } else {
-          result.search.recommended
+          result.search.best_safe
         }
 
   // Nobody is told to abandon a job that any plan finished on any night.
-  claim if result.order == :abandon {
+  claim if result.advice is :refuse(:abandon) {
     every plan: Plan {
       if candidates.has(plan) or request.own == plan {
         every number in 0..request.nights {
@@ -184,7 +154,7 @@ pub fn decide(scenario: Scenario, request: Request) -> Findings {
   }
 
   // Nobody is told to wait for the lag limit, unless a job that waits for it can still finish.
-  claim if result.order == :pause {
+  claim if result.advice is :refuse(:pause) {
     any plan: Plan {
       plan.pause_above <= scenario.max_lag
         and (candidates.has(plan) or request.own == plan)
@@ -192,24 +162,26 @@ pub fn decide(scenario: Scenario, request: Request) -> Findings {
     }
   }
 
-  // During the night, with nothing to recommend, there's an order just if one of these applies.
-  claim (result.order == :abandon)
+  // With nothing to recommend, each refusal comes just when it applies.
+  claim (result.advice is :refuse(:no_plan_beforehand))
+    == (request.standing is none and result.advice.recommended() is none)
+  claim (result.advice is :refuse(:abandon))
     == (request.standing is not none
-      and result.recommended is none
+      and result.advice.recommended() is none
       and is_hopeless(scenario, candidates, request.own, trials))
-  claim (result.order == :pause)
+  claim (result.advice is :refuse(:pause))
     == (request.standing is not none
-      and result.recommended is none
+      and result.advice.recommended() is none
       and scenario.backlog.lag > scenario.max_lag
       and not is_hopeless(scenario, candidates, within_limit(scenario, request.own), trials))
 
   // Every figure is the model's, with each night counted once, and a safe plan is found if any is.
   claim result.plans == candidates.size
   claim result.search.has_finalists(scenario, candidates, trials)
-  claim result.search.has_recommendation(scenario, candidates, trials, request.confidence)
-  claim if result.recommended is some(best) {
+  claim result.search.has_best_safe(scenario, candidates, trials, request.confidence)
+  claim if result.advice is :recommend(best, schedule) {
     cases = Record { scenario, plan: best.plan, nights: trials }.cases()
-    every checkpoint in result.schedule { checkpoint.is_true(cases) }
+    every checkpoint in schedule { checkpoint.is_true(cases) }
   }
 
   numbers = hardest_first(scenario, request.seed, request.nights)
@@ -231,27 +203,28 @@ pub fn decide(scenario: Scenario, request: Request) -> Findings {
   }
 
   is_kept = own is some(verdict) and verdict.qualifies(request.confidence)
-  recommended = if is_kept { own } else { found.recommended }
-
-  var schedule = List<Checkpoint>()
-  if recommended is some(best) {
-    confirm(scenario, best.plan, nights[0], request.seed, numbers)
-    schedule =
-      checkpoints.schedule(scenario, best.plan, nights, request.interval, request.start().elapsed)
-    proof schedule_in_any_order(schedule, scenario, best.plan, nights_of(nights), trials)
-    proof does_no_harm(schedule, scenario, best.plan, request)
-    proof search.backlog_spoils(Record { scenario, plan: best.plan, nights: trials })
+  chosen = if is_kept { own } else { found.best_safe }
+  proof hopeless_in_any_order(scenario, all, request, nights_of(nights))
+  advice: Advice = match chosen {
+    some(best) => {
+      confirm(scenario, best.plan, nights[0], request.seed, numbers)
+      schedule =
+        checkpoints.schedule(scenario, best.plan, nights, request.interval, request.start().elapsed)
+      proof schedule_in_any_order(schedule, scenario, best.plan, nights_of(nights), trials)
+      proof does_no_harm(schedule, scenario, best.plan, request)
+      proof search.backlog_spoils(Record { scenario, plan: best.plan, nights: trials })
+      :recommend(best, schedule)
+    }
+    none if request.standing is none => :refuse(:no_plan_beforehand)
+    none => :refuse(refusal_under_way(scenario, all, request.own, nights))
   }
 
-  needs_order = request.standing is not none and recommended is none
-  order = if needs_order { order_for(scenario, all, request.own, nights) } else { none }
-  proof hopeless_in_any_order(scenario, all, request, nights_of(nights))
-  Findings { plans: all.size, search: found, own, recommended, schedule, order }
+  Findings { plans: all.size, search: found, own, advice }
 }
 
 // The checkpoints as they're printed, which count from the real opening.
-fn Findings.timetable(self, request: Request) -> List<Checkpoint> {
-  @schedule.map(checkpoint => request.start().since_opening(checkpoint))
+fn Request.timetable(self, schedule: [Checkpoint]) -> List<Checkpoint> {
+  schedule.map(checkpoint => @start().since_opening(checkpoint))
 }
 
 // All that comes before the advice.
@@ -267,13 +240,13 @@ fn Findings.heading(self, scenario: Scenario, rest: Scenario, request: Request) 
 }
 
 fn Findings.text(self, scenario: Scenario, rest: Scenario, request: Request) -> Text {
-  advice = match @recommended {
-    some(best) => {
+  advice = match @advice {
+    :recommend(best, schedule) => {
       warning = if best.uncleared > 0 { "{report.warning(best.uncleared)}\n" } else { "" }
-      timetable = report.timetable(scenario, @timetable(request))
+      timetable = report.timetable(scenario, request.timetable(schedule))
       "{report.recommendation(rest, best)}\n{warning}{timetable}"
     }
-    none => report.refusal(scenario, @order, request.confidence, request.standing is not none)
+    :refuse(refusal) => report.refusal(scenario, refusal, request.confidence)
   }
 
   "{@heading(scenario, rest, request)}\n{advice}\n{report.comparison(rest, @search.finalists)}"
@@ -284,23 +257,22 @@ pub fn answer(scenario: Scenario, request: Request) -> Answer {
   spec remainder = request.start().rest_of(scenario)
   spec findings = decide(remainder, request)
   spec heading = findings.heading(scenario, remainder, request)
-  spec timetable = findings.timetable(request)
-  spec refusal =
-    report.refusal(scenario, findings.order, request.confidence, request.standing is not none)
   spec comparison = report.comparison(remainder, findings.search.finalists)
 
   // The report is of what was decided, and has nothing else.
-  claim result.has_plan == (findings.recommended is not none)
-  claim match findings.recommended {
-    some(best) => result.text
+  claim result.has_plan == (findings.advice is :recommend(_, _))
+  claim match findings.advice {
+    :recommend(best, schedule) => result.text
       == "{heading}\n{report.recommendation(remainder, best)}\n"
         + (if best.uncleared > 0 { "{report.warning(best.uncleared)}\n" } else { "" })
-        + "{report.timetable(scenario, timetable)}\n{comparison}"
-    none => result.text == "{heading}\n{refusal}\n{comparison}"
+        + "{report.timetable(scenario, request.timetable(schedule))}\n{comparison}"
+    :refuse(refusal) => result.text
+      == "{heading}\n{report.refusal(scenario, refusal, request.confidence)}\n{comparison}"
   }
 
   // Whenever it's asked, the last checkpoint is the real deadline, and is for the whole table.
-  claim if result.has_plan {
+  claim if findings.advice is :recommend(_, schedule) {
+    timetable = request.timetable(schedule)
     timetable.last() is some(last)
       and last.abandon_below == scenario.table_rows
       and last.at + scenario.window.rollback == scenario.window.length
@@ -309,5 +281,8 @@ pub fn answer(scenario: Scenario, request: Request) -> Answer {
 
   rest = request.start().rest_of(scenario)
   decided = decide(rest, request)
-  Answer { text: decided.text(scenario, rest, request), has_plan: decided.recommended is not none }
+  Answer {
+    text: decided.text(scenario, rest, request),
+    has_plan: decided.advice.recommended() is not none,
+  }
 }

@@ -1,3 +1,4 @@
+import ./advice { Refusal }
 import ./samples
 import ./scenario { Batch, Replica, Slowdowns, Traffic, Window }
 import ./units { clock_text }
@@ -42,7 +43,7 @@ test "the recommended plan's figures are the plain run's, over every night" {
       seed,
       confidence: 50,
       interval: 7,
-    }).search.recommended else continue
+    }).search.best_safe else continue
 
     replay = plain.rehearse(scenario, best.plan, weather.draw(scenario, seed, 40))
     expect best == verdicts.judge(scenario, best.plan, replay)
@@ -101,7 +102,7 @@ test "there's a report with each number at either end of its range" (
   expect answered.text.contains("Recommended settings") == answered.has_plan
 }
 
-test "by the plain run, the advice during a night is the ticket's" {
+test "by the plain run, the advice to keep, change, pause or abandon comes just when it should" {
   set_time_limit(120s)
   var seen = Map<Text, Int>()
   for seed in 0..60 {
@@ -121,26 +122,25 @@ test "by the plain run, the advice during a night is the ticket's" {
     })
 
     expect found.own == all[0]
-    (advice, order): (Str, Order?) = if all[0].qualifies(60) {
-      expect found.recommended == all[0]
-      ("keep", none)
+    if all[0].qualifies(60) {
+      expect found.advice.recommended() == all[0]
+      seen.increment("keep")
     } else if all.any(verdict => verdict.qualifies(60)) {
-      expect found.recommended is some(best) and all.has(best) and best.qualifies(60)
-      ("change", none)
+      expect found.advice is :recommend(best, _) and all.has(best) and best.qualifies(60)
+      seen.increment("change")
     } else {
-      expect found.recommended is none
-      if all.all(verdict => verdict.late == 3) {
-        ("abandon", :abandon)
+      refusal: Refusal = if all.all(verdict => verdict.late == 3) {
+        :abandon
       } else if standing.backlog.lag > whole.max_lag
           and all.any(verdict => verdict.late < 3 and verdict.plan.pause_above <= whole.max_lag) {
-        ("pause", :pause)
+        :pause
       } else {
-        ("nothing", none)
+        :no_plan_under_way
       }
-    }
 
-    expect found.order == order
-    seen.increment(advice)
+      expect found.advice == :refuse(refusal)
+      seen.increment(refusal.name)
+    }
   }
 
   expect seen.size == 5
@@ -188,8 +188,8 @@ test "the warning counts the nights whose watch was cut short" (
   }
 
   nights = weather.draw(scenario, seed, 3)
-  count =
-    decide(scenario, request).recommended.map(best => cut_short(scenario, best.plan, nights)) else 0
+  recommended = decide(scenario, request).advice.recommended()
+  count = recommended.map(best => cut_short(scenario, best.plan, nights)) else 0
   text = answer(scenario, request).text
   expect text.contains("Warning") == (count > 0)
   expect count == 0 or text.contains("Warning: the backlog never cleared on {count} night")

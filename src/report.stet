@@ -1,5 +1,6 @@
 // The text that the administrator takes into the night.
 import unicode
+import ./advice { Refusal }
 import ./checkpoints { Checkpoint }
 import ./scenario { Scenario, Second }
 import ./standing { Standing }
@@ -85,9 +86,6 @@ pub fn warning(uncleared: Size) -> Text {
   "Warning: the backlog never cleared on {nights}, so the log disk may fill later.\n"
 }
 
-// What to do during the night, when there's nothing to recommend.
-pub type Order = abandon | pause
-
 fn when_to_abandon(scenario: Scenario) -> Text {
   window = scenario.window
   deadline = "{clock_at(scenario, window.deadline())}, {seconds_text(window.deadline())} in"
@@ -99,25 +97,25 @@ fn when_to_abandon(scenario: Scenario) -> Text {
     """
 }
 
-pub fn refusal(
-  scenario: Scenario,
-  order: Order?,
-  confidence: Confidence,
-  is_under_way: Bool,
-) -> Text {
+fn no_plan(confidence: Confidence) -> Text {
+  """
+    No plan is recommended. Each one filled the log disk on some night, or finished in time
+    with no replica too far behind on fewer than {confidence}% of nights.
+
+    """
+}
+
+// Each one for a job that's under way shows the deadline.
+pub fn refusal(scenario: Scenario, kind: Refusal, confidence: Confidence) -> Text {
+  limit = seconds_text(scenario.max_lag)
   deadline = clock_at(scenario, scenario.window.deadline())
-  advice = match order {
-    some(:abandon) => return "Abandon the job now. No plan finished by {deadline} on any night.\n"
-    some(:pause) =>
-      "Pause the job, and ask again once the lag is within {seconds_text(scenario.max_lag)}.\n"
-    none => """
-      No plan is recommended. Each one filled the log disk on some night, or finished in time
-      with no replica too far behind on fewer than {confidence}% of nights.
-
-      """
+  match kind {
+    :no_plan_beforehand => no_plan(confidence)
+    :no_plan_under_way => "{no_plan(confidence)}\n{when_to_abandon(scenario)}"
+    :pause =>
+      "Pause the job, and ask again once the lag is within {limit}.\n\n{when_to_abandon(scenario)}"
+    :abandon => "Abandon the job now. No plan finished by {deadline} on any night.\n"
   }
-
-  if is_under_way { "{advice}\n{when_to_abandon(scenario)}" } else { advice }
 }
 
 pub fn timetable(scenario: Scenario, checkpoints: [Checkpoint]) -> Text {

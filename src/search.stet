@@ -1,4 +1,4 @@
-// Finds the best plan for each batch size, and chooses the one to recommend.
+// Finds the best plan for each batch size, and the best of those that are safe.
 import parallel
 import ./groups { Group, nights_of, width }
 import ./lanes { Known, Tally, is_tally }
@@ -15,7 +15,7 @@ part proofs/search
 
 pub data Search {
   finalists: List<Verdict>,  // the best plan for each batch size
-  recommended: Verdict?,
+  best_safe: Verdict?,       // the administrator's own settings aren't among these
 }
 
 // Each finalist has its plan's figures on all the nights, and no plan of its batch size did better.
@@ -31,23 +31,23 @@ pub spec fn Search.has_finalists(self, scenario: Scenario, plans: [Plan], nights
     }
 }
 
-// A recommended plan is safe, and has its true figures. If any plan is safe, one is recommended
-// that went well on at least as many nights.
-pub spec fn Search.has_recommendation(
+// The best safe plan is safe, and has its true figures. If any plan is safe, there is one, and it
+// went well on at least as many nights.
+pub spec fn Search.has_best_safe(
   self,
   scenario: Scenario,
   plans: [Plan],
   nights: [Night],
   confidence: Int,
 ) -> Bool {
-  (if @recommended is some(best) {
+  (if @best_safe is some(best) {
     plans.has(best.plan)
       and best.sums_up(scenario, nights, Floors {})
       and Record { scenario, plan: best.plan, nights }.is_safe(confidence)
   })
     and every plan in plans {
       record = Record { scenario, plan, nights }
-      if record.is_safe(confidence) { @recommended is some(best) and best.good >= record.good() }
+      if record.is_safe(confidence) { @best_safe is some(best) and best.good >= record.good() }
     }
 }
 
@@ -99,7 +99,7 @@ spec fn is_choice(choice: Verdict?, verdicts: [Verdict], confidence: Confidence)
     }
 }
 
-fn recommend(scenario: Scenario, verdicts: [Verdict], confidence: Confidence) -> Verdict? {
+fn best_safe_of(scenario: Scenario, verdicts: [Verdict], confidence: Confidence) -> Verdict? {
   claim is_choice(result, verdicts, confidence)
 
   safe = verdicts.filter(verdict => verdict.qualifies(confidence))
@@ -120,12 +120,12 @@ pub fn plain_search(
   confidence: Confidence,
 ) -> Search {
   require nights.size > 0, nights.all(night => night.fits(scenario))
-  claim if result.recommended is some(best) {
+  claim if result.best_safe is some(best) {
     outcomes = lanes.rehearse(scenario, best.plan, nights).outcomes
     never_fills(outcomes, scenario.log_space) and goes_well_enough(outcomes, confidence)
   }
 
-  claim if result.recommended is none {
+  claim if result.best_safe is none {
     every plan in plans {
       outcomes = lanes.rehearse(scenario, plan, nights).outcomes
       not (never_fills(outcomes, scenario.log_space) and goes_well_enough(outcomes, confidence))
@@ -138,7 +138,7 @@ pub fn plain_search(
     alike.min_by(verdict => rank(verdict, scenario)) else panic("a chunk is never empty")
   })
 
-  Search { finalists, recommended: recommend(scenario, verdicts, confidence) }
+  Search { finalists, best_safe: best_safe_of(scenario, verdicts, confidence) }
 }
 
 // A plan, with its verdict on the first few groups of nights.
@@ -266,12 +266,12 @@ pub fn race(scenario: Scenario, plans: [Plan], groups: [Group], confidence: Conf
   spec nights = nights_of(groups)
   require groups.size > 0
   claim result.has_finalists(scenario, plans, nights)
-  claim result.has_recommendation(scenario, plans, nights, confidence)
+  claim result.has_best_safe(scenario, plans, nights, confidence)
 
   sizes = plans.chunks_by(plan => plan.batch.rows).list()
   limits = overload.find(scenario, plans, groups)
   finalists = parallel.map(sizes, alike => best_of(scenario, alike, groups, limits))
-  found = Search { finalists, recommended: recommend(scenario, finalists, confidence) }
+  found = Search { finalists, best_safe: best_safe_of(scenario, finalists, confidence) }
   proof sizes_cover(plans)
   prove every at in 0..sizes.size {
     every plan in sizes[at] {

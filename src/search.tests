@@ -40,28 +40,28 @@ test "the best plan goes well most often, and then has the most room" {
   quick_but_tight = Verdict { ..sound, latest_finish: 30, peak_lag: 12 }
   roomy_but_risky = Verdict { ..sound, good: 99, latest_finish: 10 }
   gentler = Verdict { ..sound, peak_lag: 2 }
-  expect recommend(scenario, [quick_but_tight, roomy_but_risky, sound], 99) == sound
-  expect recommend(scenario, [sound, gentler], 99) == gentler
-  expect recommend(scenario, [roomy_but_risky], 99) == roomy_but_risky
-  expect recommend(scenario, [roomy_but_risky], 100) is none
-  expect recommend(scenario, [], 99) is none
+  expect best_safe_of(scenario, [quick_but_tight, roomy_but_risky, sound], 99) == sound
+  expect best_safe_of(scenario, [sound, gentler], 99) == gentler
+  expect best_safe_of(scenario, [roomy_but_risky], 99) == roomy_but_risky
+  expect best_safe_of(scenario, [roomy_but_risky], 100) is none
+  expect best_safe_of(scenario, [], 99) is none
 }
 
 test "a tie goes to the plan that's listed first" {
   twin = Verdict { ..sound, plan: Plan { ..flat_out, pause_above: 5 } }
-  expect recommend(samples.small(), [twin, sound], 99) == twin
+  expect best_safe_of(samples.small(), [twin, sound], 99) == twin
 }
 
 test "one full disk in a hundred nights rules a plan out, at any confidence" {
   // A stall of 10 seconds leaves 11 seconds of log waiting, at 210 bytes each.
   nights = List.filled(99, calm) + [slowed(:replica(0), [(10, 20)])]
   scenario = samples.small_with_stalls()
-  expect search(Scenario { ..scenario, log_space: 2310 }, [flat_out], nights, 1).recommended is none
-  expect search(Scenario { ..scenario, log_space: 2311 }, [flat_out], nights, 100).recommended
+  expect search(Scenario { ..scenario, log_space: 2310 }, [flat_out], nights, 1).best_safe is none
+  expect search(Scenario { ..scenario, log_space: 2311 }, [flat_out], nights, 100).best_safe
     is not none
 }
 
-test "by the plain run, a plan is recommended just when one is safe" (seed: Int) {
+test "by the plain run, a safe plan is found just when there is one" (seed: Int) {
   scenario = samples.contested(seed)
   plans = settings.candidates(scenario).first_items(8)
   nights = weather.draw(scenario, seed, 4)
@@ -71,7 +71,7 @@ test "by the plain run, a plan is recommended just when one is safe" (seed: Int)
       and outcomes.count(outcome => outcome.finished_at is none or outcome.was_too_far_behind) <= 1
   })
 
-  match search(scenario, plans, nights, 75).recommended {
+  match search(scenario, plans, nights, 75).best_safe {
     some(best) => expect safe.has(best.plan)
     none => expect safe.is_empty()
   }

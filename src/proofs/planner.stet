@@ -63,9 +63,9 @@ proof fn search_in_any_order(
   confidence: Int,
 ) {
   require is_permutation(nights, others), found.has_finalists(scenario, plans, nights)
-  require found.has_recommendation(scenario, plans, nights, confidence)
+  require found.has_best_safe(scenario, plans, nights, confidence)
   claim found.has_finalists(scenario, plans, others)
-  claim found.has_recommendation(scenario, plans, others, confidence)
+  claim found.has_best_safe(scenario, plans, others, confidence)
 
   prove every plan in plans {
     counts_alike(

@@ -81,18 +81,18 @@ proof fn Search.follows_from_finalists(
   confidence: Confidence,
 ) {
   require @has_finalists(scenario, plans, nights)
-  require is_choice(@recommended, @finalists, confidence)
-  claim @has_recommendation(scenario, plans, nights, confidence)
+  require is_choice(@best_safe, @finalists, confidence)
+  claim @has_best_safe(scenario, plans, nights, confidence)
 
   prove every plan in plans {
     record = Record { scenario, plan, nights }
-    if record.is_safe(confidence) { @recommended is some(best) and best.good >= record.good() }
+    if record.is_safe(confidence) { @best_safe is some(best) and best.good >= record.good() }
   } by {
     record = Record { scenario, plan, nights }
     record.safe_by_counts(confidence)
   }
 
-  if @recommended is some(best) {
+  if @best_safe is some(best) {
     Record { scenario, plan: best.plan, nights }.safe_by_counts(confidence)
   }
 }
