@@ -17,7 +17,7 @@ import ./search { Search }
 import ./standing { Standing }
 import ./verdicts { Confidence, Floors, Record, Verdict }
 
-part proofs/planner
+part promises, proofs/planner
 
 pub type NightCount = Int where 1 <= it <= 1_000_000, "must be 1 to 1,000,000"
 
@@ -70,119 +70,13 @@ pub fn decide(scenario: Scenario, request: Request) -> Findings {
   spec candidates = plans.candidates(scenario)
   proved require request.is_costed_from(scenario)
 
-  // On no night does the recommended plan fill the disk, or a checkpoint abandon a job that
-  // finishes.
-  claim if result.advice is :recommend(best, schedule) {
-    every number in 0..request.nights {
-      case = Case { scenario, plan: best.plan, night: drawn(scenario, request.seed, number) }
-      not case.fills_disk() and every checkpoint in schedule { checkpoint.spares(case) }
-    }
-  }
-
-  // The disk has room in the window, and afterwards for as long as the backlog is still clearing.
-  claim if result.advice.recommended() is some(best) {
-    every number in 0..request.nights {
-      Case { scenario, plan: best.plan, night: drawn(scenario, request.seed, number) }.spares_disk()
-    }
-  }
-
-  // Every night on which it never cleared is counted, also for her own settings.
-  claim if result.advice.recommended() is some(best) {
-    cases = Record { scenario, plan: best.plan, nights: trials }.cases()
-    best.uncleared == cases.count(case => case.never_clears())
-  }
-
-  // Nobody is told to carry on with a disk that's full already, or a replica that's too far behind.
-  claim if result.advice.recommended() is not none {
-    scenario.backlog.bytes < scenario.log_space
-      and (scenario.backlog.marked else 0) < scenario.log_space
-      and scenario.backlog.lag <= scenario.max_lag
-  }
-
-  // Nor does a plan only seem safe because its batches were taken to be cheaper than they are.
-  claim if result.advice.recommended() is some(best) {
-    plans.is_backed_by(best.plan.batch, scenario.measured)
-  }
-
-  // The last checkpoint abandons any job that hasn't finished, and leaves the rollback time.
-  claim if result.advice is :recommend(_, schedule) {
-    schedule.last() is some(last)
-      and last.abandon_below == scenario.table_rows
-      and last.at + scenario.window.rollback == scenario.window.length
-      and every checkpoint in schedule { checkpoint.at <= last.at }
-  }
-
-  // The checkpoints come as often as was asked.
-  claim if result.advice is :recommend(_, schedule) {
-    times = schedule.map(checkpoint => Int(checkpoint.at))
-    checkpoints.keeps_interval(
-      times,
-      request.interval,
-      scenario.window.deadline(),
-      request.start().elapsed,
-    )
-  }
-
-  // Nobody is turned away who could just run a measured batch flat out, up to the lag limit.
-  claim every batch in scenario.measured {
-    plan = Plan { batch, sleep_ms: 0, pause_above: scenario.max_lag }
-    if Record { scenario, plan, nights: trials }.is_safe(request.confidence) {
-      result.advice.recommended() is not none
-    }
-  }
-
-  // Her own settings are kept if they're safe, and otherwise have no effect on what's recommended.
-  claim result.own?.plan == request.own
-  claim if result.own is some(own) { own.sums_up(scenario, trials, Floors {}) }
-  claim result.advice.recommended()
-    == if request.own is some(plan)
-        and Record { scenario, plan, nights: trials }.is_safe(request.confidence) {
-          result.own
-        } else {
-          result.search.best_safe
-        }
-
-  // Nobody is told to abandon a job that any plan finished on any night.
-  claim if result.advice is :refuse(:abandon) {
-    every plan: Plan {
-      if candidates.has(plan) or request.own == plan {
-        every number in 0..request.nights {
-          Case { scenario, plan, night: drawn(scenario, request.seed, number) }.is_late()
-        }
-      }
-    }
-  }
-
-  // Nobody is told to wait for the lag limit, unless a job that waits for it can still finish.
-  claim if result.advice is :refuse(:pause) {
-    any plan: Plan {
-      plan.pause_above <= scenario.max_lag
-        and (candidates.has(plan) or request.own == plan)
-        and not Record { scenario, plan, nights: trials }.is_always_late()
-    }
-  }
-
-  // With nothing to recommend, each refusal comes just when it applies.
-  claim (result.advice is :refuse(:no_plan_beforehand))
-    == (request.standing is none and result.advice.recommended() is none)
-  claim (result.advice is :refuse(:abandon))
-    == (request.standing is not none
-      and result.advice.recommended() is none
-      and is_hopeless(scenario, candidates, request.own, trials))
-  claim (result.advice is :refuse(:pause))
-    == (request.standing is not none
-      and result.advice.recommended() is none
-      and scenario.backlog.lag > scenario.max_lag
-      and not is_hopeless(scenario, candidates, within_limit(scenario, request.own), trials))
-
-  // Every figure is the model's, with each night counted once, and a safe plan is found if any is.
-  claim result.plans == candidates.size
-  claim result.search.has_finalists(scenario, candidates, trials)
-  claim result.search.has_best_safe(scenario, candidates, trials, request.confidence)
-  claim if result.advice is :recommend(best, schedule) {
-    cases = Record { scenario, plan: best.plan, nights: trials }.cases()
-    every checkpoint in schedule { checkpoint.is_true(cases) }
-  }
+  // src/promises.stet spells these out.
+  claim result.spare_disk(scenario, request)
+  claim result.choose_well(scenario, request, candidates)
+  claim result.respect_own_settings(scenario, request)
+  claim result.have_sound_checkpoints(scenario, request)
+  claim result.refuse_rightly(scenario, request, candidates)
+  claim result.refuse_safely(scenario, request, candidates)
 
   numbers = hardest_first(scenario, request.seed, request.nights)
   nights = groups.draw(scenario, request.seed, numbers)
@@ -212,7 +106,7 @@ pub fn decide(scenario: Scenario, request: Request) -> Findings {
         checkpoints.schedule(scenario, best.plan, nights, request.interval, request.start().elapsed)
       proof schedule_in_any_order(schedule, scenario, best.plan, nights_of(nights), trials)
       proof does_no_harm(schedule, scenario, best.plan, request)
-      proof search.backlog_spoils(Record { scenario, plan: best.plan, nights: trials })
+      proof starts_within_limits(scenario, best.plan, request)
       :recommend(best, schedule)
     }
     none if request.standing is none => :refuse(:no_plan_beforehand)

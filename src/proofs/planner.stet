@@ -114,6 +114,19 @@ proof fn does_no_harm(schedule: [Checkpoint], scenario: Scenario, plan: Plan, re
   }
 }
 
+proof fn starts_within_limits(scenario: Scenario, plan: Plan, request: Request) {
+  record = Record { scenario, plan, nights: request.trials(scenario) }
+
+  require record.is_safe(request.confidence)
+
+  claim scenario.backlog.bytes < scenario.log_space
+  claim (scenario.backlog.marked else 0) < scenario.log_space
+  claim scenario.backlog.lag <= scenario.max_lag
+
+  search.backlog_spoils(record)
+  record.safe_by_counts(request.confidence)
+}
+
 proof fn own_in_any_order(
   verdict: Verdict,
   scenario: Scenario,
