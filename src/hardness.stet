@@ -2,7 +2,7 @@
 // rules poor plans out early. A wrong guess costs time, and never changes an answer.
 import parallel
 import ./groups
-import ./lanes { Known }
+import ./lanes { no_known_peaks }
 import ./nights { draw_one, each_slowdown }
 import ./plain
 import ./plans { Plan }
@@ -90,7 +90,7 @@ fn is_outpaced(replica: Replica, scenario: Scenario) -> Bool {
 fn peak_logs(scenario: Scenario, seed: Int, count: Size) -> List<Int> {
   drawn = groups.draw(scenario, seed, List.filled_by(count, number => u32(number)))
   rehearsals = parallel.map(drawn, group => {
-    lanes.rehearse_group(scenario, yardstick(scenario), group, Known { lag: 0, log: 0 })
+    lanes.rehearse_group(scenario, yardstick(scenario), group, no_known_peaks)
   })
 
   rehearsals.flat_map(rehearsal => rehearsal.outcomes.map(outcome => outcome.peak_log))

@@ -27,6 +27,9 @@ type TooLarge {}
 // which is quicker than finding out what those are.
 pub data Known { lag: Lag, log: Int }
 
+// No peak is lower than these, so a rehearsal that's given them reports its own.
+pub const no_known_peaks = Known { lag: 0, log: 0 }
+
 // The most bytes that every amount of log is a multiple of. Counting in these keeps numbers small.
 fn common_unit(scenario: Scenario, plan: Plan) -> Unit {
   claim is_common_unit(result, scenario, plan)
@@ -105,7 +108,7 @@ fn history_needed(pause_above: Size, peak_lag: Size) -> Size {
   max(pause_above, peak_lag + 2 * careful_stretch) + 1
 }
 
-// With nothing `known`, the trial doesn't measure lag at all.
+// If `known` is none, the trial doesn't measure lag at all.
 fn start<W: Word>(scenario: Scenario, plan: Plan, group: Group, known: Known?) -> Trial<W> {
   claim if succeeds {
     result.is_true()
@@ -486,7 +489,7 @@ pub fn rehearse(scenario: Scenario, plan: Plan, nights: [Night]) -> Rehearsal {
   while outcomes.size < nights.size {
     part = nights[outcomes.size..].first_items(width)
     group = Group.of(scenario, part)
-    rehearsal = rehearse_group(scenario, plan, group, Known { lag: peak_lag, log: 0 })
+    rehearsal = rehearse_group(scenario, plan, group, Known { ..no_known_peaks, lag: peak_lag })
     outcomes.extend(rehearsal.outcomes)
     peak_lag = rehearsal.peak_lag
   }

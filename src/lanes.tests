@@ -136,9 +136,9 @@ test "narrow words last through any amount of log, until too much of it is waiti
   plan = Plan { batch: scenario.measured[0], sleep_ms: 0, pause_above: 60 }
   nights = weather.draw(scenario, 1, 2)
   group = Group.of(scenario, nights)
-  expect rehearse_in<u32>(scenario, plan, group, Known { lag: 0, log: 0 })
+  expect rehearse_in<u32>(scenario, plan, group, no_known_peaks)
     == plain.rehearse(scenario, plan, nights)
-  expect rehearse_in<u32>(stopped, plan, group, Known { lag: 0, log: 0 }) fails TooLarge {}
+  expect rehearse_in<u32>(stopped, plan, group, no_known_peaks) fails TooLarge {}
   expect rehearse(stopped, plan, nights) == plain.rehearse(stopped, plan, nights)
 }
 
@@ -219,7 +219,7 @@ test "they match when the nights of a group end at different times" (
   scenario = samples.magnified(lingering(seed, spare), 1 << (choice % 24))
   plan = samples.some_plan(scenario, choice)
   drawn = groups.draw(scenario, seed, [0, 1, 2, 3, 4])[0]
-  expect rehearse_group(scenario, plan, drawn, Known { lag: 0, log: 0 })
+  expect rehearse_group(scenario, plan, drawn, no_known_peaks)
     == plain.rehearse(scenario, plan, weather.draw(scenario, seed, 5))
 }
 

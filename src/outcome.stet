@@ -31,5 +31,7 @@ pub data Outcome {
   has_cleared: Bool,  // whether the backlog had, by then
 }
 
-// Many nights under one plan. `peak_lag` is the furthest that any unmarked replica fell behind.
+// Many nights under one plan. `peak_lag` is the furthest that any unmarked replica fell behind
+// while lag counted. That stops before a night's `watched_until` if by then only marked replicas
+// are being waited for.
 pub data Rehearsal { outcomes: List<Outcome>, peak_lag: Lag }

@@ -3,7 +3,7 @@
 // that's slower than the traffic, that may be none at all.
 import parallel
 import ./groups { Group, nights_of }
-import ./lanes { Known, Tally, is_tally }
+import ./lanes { Tally, is_tally, no_known_peaks }
 import ./model { Case }
 import ./nights { Night, is_slow, weather_is_settled }
 import ./plans { Plan }
@@ -176,7 +176,7 @@ pub fn find(scenario: Scenario, plans: [Plan], groups: [Group]) -> Overload? {
   if groups.size < 2 { return none }
   heaviest =
     try plans.max_by(plan => (finished_log(scenario, plan), -plan.sleep_ms, plan.pause_above))
-  probe = lanes.rehearse_group(scenario, heaviest, groups[0], Known { lag: 0, log: 0 })
+  probe = lanes.rehearse_group(scenario, heaviest, groups[0], no_known_peaks)
   until = probe.outcomes[0].watched_until
   load = Load { scenario, traffic: List.filled_by(until, t => scenario.traffic_at(t)) }
 

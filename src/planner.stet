@@ -4,7 +4,7 @@ import ./advice { Advice, is_hopeless, refusal_under_way, within_limit }
 import ./checkpoints { Checkpoint }
 import ./groups { Group, nights_of }
 import ./hardness { hardest_first }
-import ./lanes { Known }
+import ./lanes { no_known_peaks }
 import ./model { Case, highest, night_lag }
 import ./nights as weather
 import ./nights { Night, drawn }
@@ -50,7 +50,7 @@ pub spec fn Request.trials(self, scenario: Scenario) -> [Night] {
 // The proofs take the compiler and the processor on trust. So a plan's hardest nights are also run
 // both ways, on the vector instructions that this machine has, before anyone relies on it.
 fn confirm(scenario: Scenario, plan: Plan, group: Group, seed: Int, numbers: [u32]) {
-  rehearsal = lanes.rehearse_group(scenario, plan, group, Known { lag: 0, log: 0 })
+  rehearsal = lanes.rehearse_group(scenario, plan, group, no_known_peaks)
   replays = parallel.filled_by(group.size, at => {
     night = weather.draw_one(scenario, seed, numbers[at], rehearsal.outcomes[at].watched_until)
     plain.rehearse(scenario, plan, [night])

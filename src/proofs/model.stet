@@ -194,11 +194,6 @@ pub proof fn Case.writes_a_second(self, t: Int) {
   claim job == if t < @deadline() { min(@cycle_log(t), @whole_job() - @job_log(t)) } else { 0 }
 }
 
-pub proof fn Case.done_means_all_log(self, t: Int) {
-  require @batch_log() >= 1
-  claim @job_log(t) <= @whole_job() and @is_done(t) == (@job_log(t) == @whole_job())
-}
-
 // ---- How fast the job can go
 
 pub proof fn slower_is_no_faster(plan: Plan, speed: Percent) {
