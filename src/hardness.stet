@@ -1,10 +1,10 @@
 // Guesses which nights will be the hardest, mostly from their slowdowns. Rehearsing those first
 // rules poor plans out early. A wrong guess costs time, and never changes an answer.
 import parallel
-import ./groups
+import ./groups { width }
 import ./lanes { no_known_peaks }
-import ./nights { draw_one, each_slowdown }
-import ./plain
+import ./nights { each_slowdown }
+import ./outcome { Rehearsal }
 import ./plans { Plan }
 import ./scenario { Replica, Scenario }
 
@@ -20,7 +20,18 @@ data Hardness {
   backlog: F32 = 0.0,  // the most that any replica builds up under a steady load
 }
 
-// That load, as a share of the slowest replica's usual speed.
+type Measure = total_loss | backlog | replica_loss | primary_loss
+
+fn Hardness.measured(self, measure: Measure) -> F32 {
+  match measure {
+    :total_loss => @primary_loss + @replica_loss
+    :backlog => @backlog
+    :replica_loss => @replica_loss
+    :primary_loss => @primary_loss
+  }
+}
+
+// The steady load, as a share of the slowest replica's usual speed.
 const load = 0.75
 
 fn hardness(scenario: Scenario, seed: Int, number: NightNumber) -> Hardness {
@@ -63,22 +74,6 @@ fn ranking<T>(all: [T], measure: fn(T) -> F32) -> List<NightNumber> {
   numbers
 }
 
-// The plan by which nights are compared, where a guess from their slowdowns won't do.
-fn yardstick(scenario: Scenario) -> Plan {
-  Plan { batch: scenario.measured[0], sleep_ms: 0, pause_above: 1 }
-}
-
-// What a night adds to the backlog at worst, under one plan.
-data Growth { lag: F32, log: F32 }
-
-fn growth(scenario: Scenario, seed: Int, number: Int) -> Growth {
-  run = plain.rehearse(scenario, yardstick(scenario), [draw_one(scenario, seed, number)])
-  Growth {
-    lag: F32(run.peak_lag - scenario.backlog.lag),
-    log: F32(run.outcomes[0].peak_log - scenario.backlog.on_disk()),
-  }
-}
-
 // Whether traffic alone is ever more than it applies on average, slowdowns included.
 fn is_outpaced(replica: Replica, scenario: Scenario) -> Bool {
   (usual, slow) = (2 * replica.slowdowns.gap, 1 + replica.slowdowns.longest)
@@ -86,14 +81,38 @@ fn is_outpaced(replica: Replica, scenario: Scenario) -> Bool {
   scenario.traffic.any(entry => entry.log_per_second > average)
 }
 
-// Each night's most log, in the order of their numbers.
-fn peak_logs(scenario: Scenario, seed: Int, count: Size) -> List<Int> {
-  drawn = groups.draw(scenario, seed, List.filled_by(count, number => u32(number)))
-  rehearsals = parallel.map(drawn, group => {
-    lanes.rehearse_group(scenario, yardstick(scenario), group, no_known_peaks)
-  })
+// A backlog that's too old already, or that traffic builds up, gives most plans the same peaks. So
+// none is dropped until it has met the very night with the worst, which a guess would often miss.
+// Such nights are slow to rehearse, so it pays to find that one first.
+fn needs_rehearsal(scenario: Scenario) -> Bool {
+  scenario.starts_too_far_behind()
+    or scenario.replicas.any(replica => is_outpaced(replica, scenario))
+}
 
-  rehearsals.flat_map(rehearsal => rehearsal.outcomes.map(outcome => outcome.peak_log))
+// Rehearses one group of nights, under the plan by which they're all compared.
+fn rehearse(scenario: Scenario, seed: Int, numbers: [NightNumber]) -> Rehearsal {
+  yardstick = Plan { batch: scenario.measured[0], sleep_ms: 0, pause_above: 1 }
+  lanes.rehearse_group(scenario, yardstick, groups.draw(scenario, seed, numbers)[0], no_known_peaks)
+}
+
+// Ranks the nights by the peaks that they really reach.
+fn rehearsed_rankings(scenario: Scenario, seed: Int, count: Size) -> List<List<NightNumber>> {
+  numbers = List.filled_by(count, number => u32(number))
+  rehearsals = parallel.map(numbers.chunks(width).list(), group => rehearse(scenario, seed, group))
+  logs = rehearsals.flat_map(rehearsal => rehearsal.outcomes.map(outcome => outcome.peak_log))
+  by_log = ranking(logs, peak => F32(peak - scenario.backlog.on_disk()))
+  if not scenario.starts_too_far_behind() { return [by_log] }
+
+  // The lanes give one peak of lag for a whole group, so the worst group's nights are run again,
+  // each by itself. That only pays if the lag is too high from the start.
+  worst = rehearsals.find_max_by(rehearsal => rehearsal.peak_lag) else panic("there's a group")
+  suspects = numbers[worst * width..].first_items(width)
+  var lags = List.filled(count, 0)
+  for at, alone in parallel.map(suspects, number => rehearse(scenario, seed, [number])) {
+    lags[suspects[at]] = alone.peak_lag
+  }
+
+  [ranking(lags, lag => F32(lag)), by_log]
 }
 
 // Which measure matters depends on the plan, so they take turns to pick the next night.
@@ -103,23 +122,12 @@ pub fn hardest_first(scenario: Scenario, seed: Int, count: Size) -> List<NightNu
     and is_permutation(result.map(number => Int(number)), range_list(0, count))
 
   all = parallel.filled_by(count, number => hardness(scenario, seed, u32(number)))
-  var rankings = parallel.filled_by(4, kind => ranking(all, night => match kind {
-    0 => night.primary_loss + night.replica_loss
-    1 => night.backlog
-    2 => night.replica_loss
-    else => night.primary_loss
-  }))
+  var rankings =
+    parallel.map(Measure.all, measure => ranking(all, night => night.measured(measure)))
 
-  // Such a backlog gives most plans the same peaks, so none is dropped until it has met the very
-  // night with the worst. Long lags are slow to rehearse, so it pays to find that night first.
-  if scenario.starts_too_far_behind() {
-    growths = parallel.filled_by(count, number => growth(scenario, seed, number))
-    rankings.push(ranking(growths, night => night.lag))
-    rankings.push(ranking(growths, night => night.log))
-  } else if scenario.replicas.any(replica => is_outpaced(replica, scenario)) {
-    // So does a backlog that traffic builds up, and slowdowns after the horizon add to that one.
-    peaks = peak_logs(scenario, seed, count)
-    rankings.push(ranking(peaks, peak => F32(peak - scenario.backlog.on_disk())))
+  // The nights of one group are rehearsed together, so their order makes no difference.
+  if count > width and needs_rehearsal(scenario) {
+    rankings.append(rehearsed_rankings(scenario, seed, count))
   }
 
   take_turns(rankings, count)

@@ -2,7 +2,7 @@ import ./nights as weather
 import ./plain
 import ./plans { Plan }
 import ./samples { flat_out }
-import ./scenario { Backlog, Traffic, Window }
+import ./scenario { Backlog, Replica, Traffic, Window }
 
 test "every night is listed once" (seed: Int, count: u8) {
   order = hardest_first(samples.contested(seed), seed, count)
@@ -17,6 +17,19 @@ test "with a backlog that's too old, the first few nights include the one with t
   order = hardest_first(scenario, 1, 60)
   expect order.sorted() == List.filled_by(60, number => u32(number))
   expect order[..6].map(number => peaks[number]).max() == peaks.max()
+}
+
+test "with a backlog that's too old, the first few nights include the one with the most lag" (
+  seed: Int,
+) {
+  // A marked replica has the most log, so that's no guide to the lag.
+  reporting = Replica { applies_per_second: 50, slowdowns: samples.halving, ignore_lag: true }
+  replicas = samples.small().replicas + [reporting]
+  scenario = Scenario { ..samples.small(), replicas, backlog: Backlog { lag: 16, bytes: 4000 } }
+  plan = Plan { ..flat_out, pause_above: 1 }
+  nights = weather.draw(scenario, seed, 40)
+  lags = nights.map(night => plain.rehearse(scenario, plan, [night]).peak_lag)
+  expect hardest_first(scenario, seed, 40)[..5].map(number => lags[number]).max() == lags.max()
 }
 
 test "the first few nights include the one that finishes last" {
