@@ -137,10 +137,7 @@ fn start<W: Word>(scenario: Scenario, plan: Plan, group: Group, known: Known?) -
     has_marks: scenario.has_marks(),
   }
 
-  // No night does more than 1,000 batches a second, so this many are as good as any more.
-  batches =
-    min(scenario.table_rows.ceil_div(plan.batch.rows), 1000 * scenario.window.deadline() + 1)
-  job_log = batches * batch_log
+  job_log = plan.capped_batches(scenario) * batch_log
   known_lag = known?.lag else 0
   spec setting = Setting { scenario, plan, group, unit, known_lag, headroom }
   proof slower_is_no_faster(plan, scenario.primary_slowdowns.speed)

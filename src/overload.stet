@@ -1,18 +1,34 @@
-// A replica can apply only so much log in a night, and traffic takes its share first. So there's an
-// amount of the job's log that's sure to spoil the night, however the job is paced. With a replica
-// that's slower than the traffic, that may be none at all.
+// A replica can apply only so much log in a night, and traffic takes its share first. So a night
+// has a breaking point: an amount of the job's log that's sure to spoil it, however the job is
+// paced. With a replica that's slower than the traffic, that may be 0.
 import parallel
 import ./groups { Group, nights_of }
 import ./lanes { Tally, is_tally, no_known_peaks }
 import ./model { Case }
 import ./nights { Night, is_slow, weather_is_settled }
 import ./plans { Plan }
-import ./scenario { LogBytes, Scenario, Second, max_second }
+import ./scenario { LogBytes, PositiveSeconds, Scenario, Second, max_second }
 import ./verdicts { Record }
 
 part proofs/overload
 
 type Harm = full_disk | too_far_behind
+
+// Whether the log that's waiting at the start does this harm, whatever the job does.
+fn Harm.is_unavoidable(self, scenario: Scenario) -> Bool {
+  match self {
+    :full_disk => scenario.starts_full()
+    :too_far_behind => scenario.starts_too_far_behind()
+  }
+}
+
+// It comes this many seconds after too much log is waiting.
+fn Harm.delay(self, scenario: Scenario) -> PositiveSeconds {
+  match self {
+    :full_disk => 1
+    :too_far_behind => scenario.max_lag
+  }
+}
 
 // The most log that a replica could have applied by each moment up to `until`.
 fn capacities(scenario: Scenario, night: Night, replica: Size, until: Second) -> List<Int> {
@@ -60,29 +76,28 @@ inline fn Idle.tick(edit self, traffic: Int, speed: Int) {
   }
 }
 
-// A scenario, with the traffic of each second that's looked at.
-type Load { scenario: read Scenario, traffic: List<LogBytes> }
+// A scenario with no job: just its traffic, in each second that's looked at.
+type Baseline { scenario: read Scenario, traffic: List<LogBytes> }
+
+fn reaches(log: Int, breaking_point: Int?) -> Bool {
+  breaking_point is some(point) and log >= point
+}
 
 // An amount of the job's log that's sure to do this harm on a lane's night, by way of this replica.
-fn Load.too_much(self, harm: Harm, replica: Size, group: Group, lane: Size) -> Int {
+// Returns none if no amount is sure to.
+fn Baseline.breaking_point(self, harm: Harm, replica: Size, group: Group, lane: Size) -> Int? {
   spec night = group.night(lane)
   proved require @is_true()
-  claim is_too_much(result, harm, @scenario, night)
+  claim is_breaking_point(result, harm, @scenario, night)
+
+  proof start_spoils_every_job(@scenario, night)
+  if harm.is_unavoidable(@scenario) { return 0 }
+  is_marked = @scenario.replicas[replica].ignore_lag
+  if harm is :too_far_behind and is_marked { return none }
 
   (horizon, deadline) = (@scenario.horizon(), @scenario.window.deadline())
-  is_marked = @scenario.replicas[replica].ignore_lag
-  var least = Int.max_value()
-  proof bounds_every_job(harm, @scenario, night)
-
-  // The harm comes this long after too much log is waiting.
-  delay: Int = match harm {
-    :full_disk if @scenario.starts_full() => return 0
-    :full_disk => 1
-    :too_far_behind if @scenario.starts_too_far_behind() => return 0
-    :too_far_behind if is_marked => return least
-    :too_far_behind => @scenario.max_lag
-  }
-
+  delay = harm.delay(@scenario)
+  var least: Int? = none
   capacity = capacities(@scenario, group.night_until(lane, @traffic.size), replica, @traffic.size)
   var idle = Idle { waiting: @scenario.backlog.on_disk() - @scenario.backlog.applied(is_marked) }
   proof idle.starts(@scenario, night, replica)
@@ -97,20 +112,21 @@ fn Load.too_much(self, harm: Harm, replica: Size, group: Group, lane: Size) -> I
 
     // Only a backlog that hasn't cleared is watched after the horizon. And a job's log is only sure
     // to have been written by the deadline.
-    watched = if t + delay <= horizon { 0 } else { idle.lasting }
     missing = harmful - idle.waiting
-    spec before = least
-    if missing <= 0 {
-      least = min(least, watched)
-    } else if t >= deadline and missing < least - idle.spare {
-      least = idle.spare + missing
+    enough: Int? = if missing <= 0 {
+      if t + delay <= horizon { 0 } else { idle.lasting }
+    } else if t >= deadline {
+      idle.spare.checked_add(missing)  // No job writes more than an Int holds.
+    } else {
+      none
     }
 
-    proof if least != before {
-      idle.does_harm(least, harm, @scenario, night, replica, capacity, t)
+    if enough is some(log) and not reaches(log, least) {
+      proof idle.does_harm(log, harm, @scenario, night, replica, capacity, t)
+      least = log
+      if log == 0 { break }
     }
 
-    if least == 0 { break }
     spec earlier = idle
     idle.tick(@traffic[t], capacity[t + 1] - capacity[t])
     proof earlier.goes_on(idle, @scenario, night, replica, capacity, t)
@@ -119,58 +135,60 @@ fn Load.too_much(self, harm: Harm, replica: Size, group: Group, lane: Size) -> I
   least
 }
 
-// The log of a job that finishes. No night does more than 1,000 batches a second, so that many are
-// as good as any more.
+// The log of a job that finishes.
 fn finished_log(scenario: Scenario, plan: Plan) -> Int {
-  batches = min(scenario.table_rows.ceil_div(plan.batch.rows), 1000 * scenario.window.deadline())
-  batches * plan.batch.log
+  plan.capped_batches(scenario) * plan.batch.log
 }
 
 // The replica that does this harm most easily on a group's first night, if `log` is enough.
-fn Load.culprit(self, harm: Harm, group: Group, log: Int) -> Size? {
+fn Baseline.culprit(self, harm: Harm, group: Group, log: Int) -> Size? {
   proved require @is_true()
 
-  amounts =
-    parallel.filled_by(@scenario.replicas.size, replica => @too_much(harm, replica, group, 0))
+  suspects = parallel.filled_by(@scenario.replicas.size, replica => {
+    @breaking_point(harm, replica, group, 0).map(point => (point, replica))
+  })
 
-  weakest = amounts.find_min_by(amount => amount) else panic("there's always a replica")
-  if amounts[weakest] <= log { weakest } else { none }
+  (lowest, weakest) = try suspects.filter_map(suspect => suspect).min()
+  if lowest <= log { weakest } else { none }
 }
 
-// A job that writes this much log on some night is sure to fill the disk, or to be too far behind.
-type Limit { full_disk: Int, too_far_behind: Int }
+// One night's breaking point for each harm, if it has one.
+type BreakingPoints { full_disk: Int? = none, too_far_behind: Int? = none }
 
-fn Load.limits(self, group: Group, for_disk: Size?, for_lag: Size?) -> List<Limit> {
+// Those of each night in a group, by way of the replica that's given for each harm.
+fn Baseline.breaking_points(
+  self,
+  group: Group,
+  for_disk: Size?,
+  for_lag: Size?,
+) -> List<BreakingPoints> {
   proved require @is_true()
-  claim are_limits(result, @scenario, group.nights())
+  claim are_breaking_points(result, @scenario, group.nights())
 
-  var limits = List<Limit>()
+  var all = List<BreakingPoints>()
   for lane in 0..group.size {
-    spec night = group.night(lane)
-    proof bounds_every_job(:full_disk, @scenario, night)
-    proof bounds_every_job(:too_far_behind, @scenario, night)
-    var limit = Limit { full_disk: Int.max_value(), too_far_behind: Int.max_value() }
+    var points = BreakingPoints {}
     if for_disk is some(replica) {
-      limit.full_disk = @too_much(:full_disk, replica, group, lane)
+      points.full_disk = @breaking_point(:full_disk, replica, group, lane)
     }
 
     if for_lag is some(replica) {
-      limit.too_far_behind = @too_much(:too_far_behind, replica, group, lane)
+      points.too_far_behind = @breaking_point(:too_far_behind, replica, group, lane)
     }
 
-    limits.push(limit)
+    all.push(points)
   }
 
-  limits
+  all
 }
 
-// The limits of each group's nights.
-pub type Overload { limits: List<List<Limit>> }
+// Tells which losses a plan is sure to have, from the breaking points of each group's nights.
+pub type LossForecast { by_group: List<List<BreakingPoints>> }
 
-// Returns none if the plans seem to be within the limits. That guess, like the choice of replicas
+// Returns none if no plan seems to reach a breaking point. That guess, like the choice of replicas
 // and of how far to look, goes by the first nights. A wrong one only costs time.
-pub fn find(scenario: Scenario, plans: [Plan], groups: [Group]) -> Overload? {
-  claim if result is some(overload) { overload.is_true(scenario, groups) }
+pub fn forecast(scenario: Scenario, plans: [Plan], groups: [Group]) -> LossForecast? {
+  claim if result is some(found) { found.is_true(scenario, groups) }
 
   // With one group, there are no later nights to save.
   if groups.size < 2 { return none }
@@ -178,12 +196,13 @@ pub fn find(scenario: Scenario, plans: [Plan], groups: [Group]) -> Overload? {
     try plans.max_by(plan => (finished_log(scenario, plan), -plan.sleep_ms, plan.pause_above))
   probe = lanes.rehearse_group(scenario, heaviest, groups[0], no_known_peaks)
   until = probe.outcomes[0].watched_until
-  load = Load { scenario, traffic: List.filled_by(until, t => scenario.traffic_at(t)) }
+  baseline = Baseline { scenario, traffic: List.filled_by(until, t => scenario.traffic_at(t)) }
 
-  for_disk = load.culprit(:full_disk, groups[0], finished_log(scenario, heaviest))
-  for_lag = load.culprit(:too_far_behind, groups[0], finished_log(scenario, heaviest))
+  for_disk = baseline.culprit(:full_disk, groups[0], finished_log(scenario, heaviest))
+  for_lag = baseline.culprit(:too_far_behind, groups[0], finished_log(scenario, heaviest))
   if for_disk is none and for_lag is none { return none }
-  Overload { limits: parallel.map(groups, group => load.limits(group, for_disk, for_lag)) }
+  by_group = parallel.map(groups, group => baseline.breaking_points(group, for_disk, for_lag))
+  LossForecast { by_group }
 }
 
 // Nights on which a plan is sure to fill the disk, and nights that are sure not to go well.
@@ -193,10 +212,10 @@ fn group_losses(
   scenario: Scenario,
   plan: Plan,
   group: Group,
-  limits: [Limit],
+  by_night: [BreakingPoints],
   runs_job: Bool,
 ) -> Losses {
-  proved require are_limits(limits, scenario, group.nights())
+  proved require are_breaking_points(by_night, scenario, group.nights())
   claim result.are_within(Record { scenario, plan, nights: group.nights() })
 
   (deadline, whole_log) = (scenario.window.deadline(), finished_log(scenario, plan))
@@ -206,14 +225,14 @@ fn group_losses(
   }
 
   var losses = Losses {}
-  for lane, limit in limits {
+  for lane, points in by_night {
     invariant losses.are_within(Record { scenario, plan, nights: group.nights()[..lane] })
 
     done = batches.map(tally => Int(tally[lane]))
-    fills = (done else 0) * plan.batch.log >= limit.full_disk
+    fills = reaches((done else 0) * plan.batch.log, points.full_disk)
     is_late = done is some(count) and count * plan.batch.rows < scenario.table_rows
-    is_bad = is_late or whole_log >= limit.too_far_behind
-    proof limit.judges(Case { scenario, plan, night: group.nights()[lane] })
+    is_bad = is_late or reaches(whole_log, points.too_far_behind)
+    proof points.judge(Case { scenario, plan, night: group.nights()[lane] })
     proof counts_a_night(scenario, plan, group.nights(), lane)
     losses.filled += Int(fills)
     losses.bad += Int(is_bad)
@@ -223,7 +242,7 @@ fn group_losses(
 }
 
 // More are found if it `runs_job`, which is quick, since that needs no watch on the lag or the log.
-pub fn Overload.losses(
+pub fn LossForecast.losses(
   self,
   scenario: Scenario,
   plan: Plan,
@@ -234,7 +253,7 @@ pub fn Overload.losses(
   claim result.are_within(Record { scenario, plan, nights: nights_of(groups) })
 
   parts = parallel.filled_by(groups.size, at => {
-    group_losses(scenario, plan, groups[at], @limits[at], runs_job)
+    group_losses(scenario, plan, groups[at], @by_group[at], runs_job)
   })
 
   var losses = Losses {}

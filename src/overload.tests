@@ -14,7 +14,7 @@ fn true_losses(scenario: Scenario, plan: Plan, nights: [Night]) -> Losses {
 
 fn sure_losses(scenario: Scenario, plan: Plan, nights: [Night], runs_job: Bool) -> Losses {
   all = of_nights(scenario, nights)
-  found = find(scenario, [plan], all) else return Losses {}
+  found = forecast(scenario, [plan], all) else return Losses {}
   found.losses(scenario, plan, all, runs_job)
 }
 

@@ -25,6 +25,13 @@ pub fn Plan.pace(self, speed: Percent) -> Pace {
   (one_cycle * 1_000_000 * speed).ceil_div(@batch.micros * 100 + @sleep_ms * 1000 * speed)
 }
 
+// The batches that it takes to finish, with a cap so that their log fits in 64 bits. No night does
+// more than 1,000 a second, and the cap is one more, so that a job which can't finish never seems
+// to.
+pub fn Plan.capped_batches(self, scenario: Scenario) -> Int {
+  min(scenario.table_rows.ceil_div(@batch.rows), 1000 * scenario.window.deadline() + 1)
+}
+
 // Each sleep is chosen so that a job that's never slowed or paused would take one of these
 // percentages of the time before the deadline. 0 stands for no sleep at all.
 const stretches: List<Percent> = [0, 20, 35, 50, 60, 70, 80, 85, 90, 95]

@@ -5,7 +5,7 @@ import ./lanes { Known, Tally, is_tally }
 import ./model { Case }
 import ./nights { Night }
 import ./outcome { Outcome }
-import ./overload { Losses, Overload }
+import ./overload { Losses, LossForecast }
 import ./plans { Plan }
 import ./scenario { Scenario }
 import ./verdicts { Confidence, Floors, Record, Verdict, floors_of, judge, more_nights_only_hurt }
@@ -206,9 +206,9 @@ fn Contender.go_on(edit self, scenario: Scenario, groups: [Group]) {
 
 // Gives more nights only to the plan that ranks best so far. More nights can't improve the others,
 // so one that's still ahead after its last night is the best.
-fn best_of(scenario: Scenario, plans: [Plan], groups: [Group], limits: Overload?) -> Verdict {
+fn best_of(scenario: Scenario, plans: [Plan], groups: [Group], forecast: LossForecast?) -> Verdict {
   spec nights = nights_of(groups)
-  proved require if limits is some(known) { known.is_true(scenario, groups) }
+  proved require if forecast is some(foreseen) { foreseen.is_true(scenario, groups) }
   require plans.size > 0, groups.size > 0
   claim plans.has(result.plan) and result.sums_up(scenario, nights, Floors {})
   claim every plan in plans { result.beats(Record { scenario, plan, nights }) }
@@ -216,8 +216,8 @@ fn best_of(scenario: Scenario, plans: [Plan], groups: [Group], limits: Overload?
   count = groups.sum(group => group.size)
   var contenders = plans.map(plan => Contender {
     verdict: untried(scenario, plan),
-    sure: if limits is some(known) {
-      known.losses(scenario, plan, groups, runs_job: false)
+    sure: if forecast is some(foreseen) {
+      foreseen.losses(scenario, plan, groups, runs_job: false)
     } else {
       Losses {}
     },
@@ -243,8 +243,8 @@ fn best_of(scenario: Scenario, plans: [Plan], groups: [Group], limits: Overload?
     }
 
     edit leader = contenders[at]
-    if limits is some(known) and not leader.has_run_job and leader.loses_unexpectedly(count) {
-      leader.sure = known.losses(scenario, leader.verdict.plan, groups, runs_job: true)
+    if forecast is some(foreseen) and not leader.has_run_job and leader.loses_unexpectedly(count) {
+      leader.sure = foreseen.losses(scenario, leader.verdict.plan, groups, runs_job: true)
       leader.has_run_job = true
     } else {
       leader.go_on(scenario, groups)
@@ -269,8 +269,8 @@ pub fn race(scenario: Scenario, plans: [Plan], groups: [Group], confidence: Conf
   claim result.has_best_safe(scenario, plans, nights, confidence)
 
   sizes = plans.chunks_by(plan => plan.batch.rows).list()
-  limits = overload.find(scenario, plans, groups)
-  finalists = parallel.map(sizes, alike => best_of(scenario, alike, groups, limits))
+  forecast = overload.forecast(scenario, plans, groups)
+  finalists = parallel.map(sizes, alike => best_of(scenario, alike, groups, forecast))
   found = Search { finalists, best_safe: best_safe_of(scenario, finalists, confidence) }
   proof sizes_cover(plans)
   prove every at in 0..sizes.size {

@@ -19,20 +19,20 @@ spec fn is_too_much(log: Int, harm: Harm, scenario: Scenario, night: Night) -> B
   }
 }
 
-proof fn bounds_every_job(harm: Harm, scenario: Scenario, night: Night) {
-  claim is_too_much(Int.max_value(), harm, scenario, night)
+spec fn is_breaking_point(point: Int?, harm: Harm, scenario: Scenario, night: Night) -> Bool {
+  if point is some(log) { is_too_much(log, harm, scenario, night) }
+}
+
+proof fn start_spoils_every_job(scenario: Scenario, night: Night) {
   claim if scenario.starts_full() { is_too_much(0, :full_disk, scenario, night) }
   claim if scenario.starts_too_far_behind() { is_too_much(0, :too_far_behind, scenario, night) }
 
   prove every plan: Plan {
     case = Case { scenario, plan, night }
-    all_log(case) < Int.max_value()
-      and (if scenario.starts_full() { case.fills_disk() })
+    (if scenario.starts_full() { case.fills_disk() })
       and if scenario.starts_too_far_behind() { case.is_too_far_behind() }
   } by {
-    case = Case { scenario, plan, night }
-    case.commits_at_most(case.deadline())
-    case.is_spoiled()
+    Case { scenario, plan, night }.is_spoiled()
   }
 }
 
@@ -50,7 +50,7 @@ spec fn has_passed(night: Night, next: Int, t: Int, replica: Size, is_slowed: Bo
     and is_slowed == is_slow(night.changes[..next], :replica(replica), max_second)
 }
 
-spec fn Load.is_true(self) -> Bool {
+spec fn Baseline.is_true(self) -> Bool {
   @traffic.size <= max(@scenario.horizon(), @scenario.longest_watch)
     and every t in 0..@traffic.size { @traffic[t] == @scenario.traffic_at(t) }
 }
@@ -236,32 +236,42 @@ proof fn Idle.does_harm(
 
 // ---- Counting the nights
 
-spec fn Limit.is_true(self, scenario: Scenario, night: Night) -> Bool {
-  is_too_much(@full_disk, :full_disk, scenario, night)
-    and is_too_much(@too_far_behind, :too_far_behind, scenario, night)
+spec fn BreakingPoints.is_true(self, scenario: Scenario, night: Night) -> Bool {
+  is_breaking_point(@full_disk, :full_disk, scenario, night)
+    and is_breaking_point(@too_far_behind, :too_far_behind, scenario, night)
 }
 
-spec fn are_limits(limits: [Limit], scenario: Scenario, nights: [Night]) -> Bool {
-  limits.size == nights.size
-    and every i in 0..nights.size { limits[i].is_true(scenario, nights[i]) }
+spec fn are_breaking_points(
+  by_night: [BreakingPoints],
+  scenario: Scenario,
+  nights: [Night],
+) -> Bool {
+  by_night.size == nights.size
+    and every i in 0..nights.size { by_night[i].is_true(scenario, nights[i]) }
 }
 
-pub spec fn Overload.is_true(self, scenario: Scenario, groups: [Group]) -> Bool {
-  @limits.size == groups.size
-    and every at in 0..groups.size { are_limits(@limits[at], scenario, groups[at].nights()) }
+pub spec fn LossForecast.is_true(self, scenario: Scenario, groups: [Group]) -> Bool {
+  @by_group.size == groups.size and every at in 0..groups.size {
+    are_breaking_points(@by_group[at], scenario, groups[at].nights())
+  }
 }
 
 pub spec fn Losses.are_within(self, record: Record) -> Bool {
   @filled <= record.filled() and @bad <= record.nights.size - record.good()
 }
 
-proof fn Limit.judges(self, case: Case) {
+proof fn BreakingPoints.judge(self, case: Case) {
   require case.unit == 1, @is_true(case.scenario, case.night)
 
   batches = case.batches(case.deadline())
-  claim if batches * case.plan.batch.log >= @full_disk { case.fills_disk() }
+  claim if @full_disk is some(point) and batches * case.plan.batch.log >= point {
+    case.fills_disk()
+  }
+
   claim if batches * case.plan.batch.rows < case.scenario.table_rows { not case.goes_well() }
-  claim if finished_log(case.scenario, case.plan) >= @too_far_behind { not case.goes_well() }
+  claim if @too_far_behind is some(point) and finished_log(case.scenario, case.plan) >= point {
+    not case.goes_well()
+  }
 
   prove all_log(case) == batches * case.plan.batch.log
 }
