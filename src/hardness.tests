@@ -10,7 +10,7 @@ test "every night is listed once" (seed: Int, count: u8) {
 }
 
 test "with a backlog that's too old, the first few nights include the one with the most log" {
-  scenario = Scenario { ..samples.small(), backlog: Backlog { lag: 16, bytes: 500 } }
+  scenario = Scenario { ..samples.small(), backlog: Backlog { lag: 16, unmarked_bytes: 500 } }
   plan = Plan { ..flat_out, pause_above: 1 }
   outcomes = plain.rehearse(scenario, plan, weather.draw(scenario, 1, 60)).outcomes
   peaks = outcomes.map(outcome => outcome.peak_log)
@@ -25,7 +25,8 @@ test "with a backlog that's too old, the first few nights include the one with t
   // A marked replica has the most log, so that's no guide to the lag.
   reporting = Replica { applies_per_second: 50, slowdowns: samples.halving, ignore_lag: true }
   replicas = samples.small().replicas + [reporting]
-  scenario = Scenario { ..samples.small(), replicas, backlog: Backlog { lag: 16, bytes: 4000 } }
+  backlog = Backlog { lag: 16, unmarked_bytes: 4000 }
+  scenario = Scenario { ..samples.small(), replicas, backlog }
   plan = Plan { ..flat_out, pause_above: 1 }
   nights = weather.draw(scenario, seed, 40)
   lags = nights.map(night => plain.rehearse(scenario, plan, [night]).peak_lag)

@@ -118,7 +118,7 @@ pub fn at_rest<W: Word>(
   Lanes {
     cursor: Cursor(),
     speeds: rules.speeds.map(speed => [speed[0]; width]),
-    applied: rules.marks.map(is_marked => [W.from_int(backlog.applied(is_marked)); width]),
+    applied: rules.marks.map(is_marked => [W.from_int(backlog.applied_by(is_marked)); width]),
     history,
     written: [W.from_int(backlog.on_disk()); width],
     phase: nothing,
@@ -298,19 +298,19 @@ inline fn Lanes.note_lag(edit self, reach: Row<W>, now: Size, max_lag: Size) {
   if any_is_below(reach, @written_at(now - @peak_lag)) { @peak_lag += 1 }
   prove @setting.has_peak_lag(now, @peak_lag)
   if @peak_lag <= max_lag { return }
-  @overdue = marked(@overdue, reach, @written_at(now - max_lag))
+  @overdue = flag_overdue(@overdue, reach, @written_at(now - max_lag))
 }
 
-// Adds a mark for each lane that's below its limit.
-inline fn marked<W: Word>(marks: Row<W>, row: Row<W>, limits: Row<W>) -> Row<W> {
-  claim every k in 0..width { (result[k] != 0) == (marks[k] != 0 or row[k] < limits[k]) }
+// Adds a flag for each lane whose replicas don't `reach` the log that's `due`.
+inline fn flag_overdue<W: Word>(overdue: Row<W>, reach: Row<W>, due: Row<W>) -> Row<W> {
+  claim every k in 0..width { (result[k] != 0) == (overdue[k] != 0 or reach[k] < due[k]) }
 
-  var all = zeros<W>()
+  var flags = zeros<W>()
   for k in 0..width {
-    all[k] = if row[k] < limits[k] { W.from_int(1) } else { marks[k] }
+    flags[k] = if reach[k] < due[k] { W.from_int(1) } else { overdue[k] }
   }
 
-  all
+  flags
 }
 
 // Puts `second` in each lane that has no moment yet, if its job has stopped and `reach` covers all

@@ -72,7 +72,7 @@ test "nothing wraps with every number at its limit" {
   expect rehearsal.outcomes[0].progress.finished == 86_400_000_000_000_000
 
   // A day behind already, the job has one second before it pauses for good.
-  behind = Scenario { ..scenario, backlog: Backlog { lag: 86_400, bytes: 86_400 * most } }
+  behind = Scenario { ..scenario, backlog: Backlog { lag: 86_400, unmarked_bytes: 86_400 * most } }
   worst = rehearse(behind, plan, [calm])
   expect worst.peak_lag == 86_400 + 172_801
   expect worst.outcomes[0].peak_log == (86_400 + 1000 + 172_801) * most - 172_800
@@ -237,7 +237,7 @@ test "they match when the replicas start behind, in either size of word" (
 }
 
 test "they match when a backlog isn't a multiple of the other amounts, or is very old" {
-  backlog = Backlog { lag: each(7, 15, 16, 55, 56, 3000), bytes: each(1, 1050, 9001) }
+  backlog = Backlog { lag: each(7, 15, 16, 55, 56, 3000), unmarked_bytes: each(1, 1050, 9001) }
   scenario = Scenario { ..samples.small(), backlog }
   plan = Plan { ..flat_out, pause_above: each(5, 2999) }
   nights = weather.draw(scenario, 1, 2)

@@ -7,7 +7,7 @@ import ./input { ClockTime, PositiveTime, second_of_day }
 import ./outcome { Rows }
 import ./planner { NightCount, Request }
 import ./plans { Plan }
-import ./scenario { Backlog, MarkedBacklog, Scenario, max_log_bytes }
+import ./scenario { Backlog, MarkedBytes, Scenario, max_log_bytes }
 import ./standing { Standing }
 import ./units { Amount, Span, seconds_per_day }
 import ./verdicts { Confidence }
@@ -68,18 +68,18 @@ fn elapsed_at(at: ClockTime, scenario: Scenario) -> Int {
   (second_of_day(at) - scenario.window.opens).floor_mod(seconds_per_day)
 }
 
-fn Options.marked_backlog(self, scenario: Scenario) -> MarkedBacklog? {
+fn Options.marked_bytes(self, scenario: Scenario) -> MarkedBytes? {
   waiting = try @marked_waiting
   if not scenario.has_marks() { fail Misfit.no_marks }
-  MarkedBacklog.of(waiting.bytes) else fail Misfit.marked_waiting
+  MarkedBytes.of(waiting.bytes) else fail Misfit.marked_waiting
 }
 
 fn Options.backlog(self, scenario: Scenario) -> Backlog {
-  marked = @marked_backlog(scenario)
-  (some(time), some(waiting)) = (@lag, @waiting) else return Backlog { marked }
+  marked_bytes = @marked_bytes(scenario)
+  (some(time), some(waiting)) = (@lag, @waiting) else return Backlog { marked_bytes }
   lag = time.length.seconds()
   if not (1 <= waiting.bytes <= lag * max_log_bytes) { fail Misfit.waiting }
-  Backlog { lag, bytes: waiting.bytes, marked }
+  Backlog { lag, unmarked_bytes: waiting.bytes, marked_bytes }
 }
 
 fn Options.standing(self, scenario: Scenario) -> Standing? {
@@ -124,8 +124,8 @@ spec fn Options.ask_for(self, request: Request, scenario: Scenario) -> Bool {
         and standing.elapsed == elapsed_at(at, scenario)
         and @done == standing.done
         and standing.backlog.lag == (@lag?.length.seconds() else 0)
-        and standing.backlog.bytes == (@waiting?.bytes else 0)
-        and standing.backlog.marked == @marked_waiting?.bytes
+        and standing.backlog.unmarked_bytes == (@waiting?.bytes else 0)
+        and standing.backlog.marked_bytes == @marked_waiting?.bytes
     }
 }
 

@@ -105,7 +105,7 @@ pub spec fn Case.traffic_log(self, t: Int) -> Int {
   claim result >= 0
 
   if t <= 0 {
-    return @scenario.backlog.applied(false) + @scenario.backlog.share(t)
+    return @scenario.backlog.lacked_only_by_marked() + @scenario.backlog.unmarked_share(t)
   }
 
   @traffic_log(t - 1) + @traffic(t - 1)
@@ -136,7 +136,7 @@ pub spec fn Case.applied_by(self, replica: Int, t: Int) -> Int {
   claim 0 <= result <= @written(t)
 
   if t <= 0 {
-    min(@scenario.backlog.applied(not @is_unmarked(replica)), @written(t))
+    min(@scenario.backlog.applied_by(not @is_unmarked(replica)), @written(t))
   } else {
     min(@applied_by(replica, t - 1) + @speed(replica, t - 1), @written(t))
   }
@@ -356,10 +356,10 @@ pub proof fn Case.starts_with_own_backlog(self, replica: Int) {
 
   backlog = @scenario.backlog
   claim @written(0) - @applied_by(replica, 0)
-    == if @scenario.replicas[replica].ignore_lag and backlog.marked is some(marked) {
+    == if @scenario.replicas[replica].ignore_lag and backlog.marked_bytes is some(marked) {
       marked
     } else {
-      backlog.bytes
+      backlog.unmarked_bytes
     }
 }
 
@@ -459,7 +459,7 @@ pub spec fn Case.differs_only_in_marked(self, other: Case) -> Bool {
   (ours, theirs) = (@scenario, other.scenario)
   other == Case { ..self, scenario: theirs }
     and theirs == Scenario { ..ours, replicas: theirs.replicas, backlog: theirs.backlog }
-    and theirs.backlog == Backlog { ..ours.backlog, marked: theirs.backlog.marked }
+    and theirs.backlog == Backlog { ..ours.backlog, marked_bytes: theirs.backlog.marked_bytes }
     and theirs.replicas.size == ours.replicas.size
     and every r in 0..ours.replicas.size {
       theirs.replicas[r] == ours.replicas[r]

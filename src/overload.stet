@@ -99,7 +99,7 @@ fn Baseline.breaking_point(self, harm: Harm, replica: Size, group: Group, lane: 
   delay = harm.delay(@scenario)
   var least: Int? = none
   capacity = capacities(@scenario, group.night_until(lane, @traffic.size), replica, @traffic.size)
-  var idle = Idle { waiting: @scenario.backlog.on_disk() - @scenario.backlog.applied(is_marked) }
+  var idle = Idle { waiting: @scenario.backlog.lacked_by(is_marked) }
   proof idle.starts(@scenario, night, replica)
   for t in 0..@traffic.size + 1 - delay {
     // Under every plan, the replica lacks at least as much as it would with no job.

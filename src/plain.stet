@@ -42,7 +42,7 @@ pub fn Run.new(scenario: Scenario, plan: Plan, night: Night) -> Run {
     night,
     progress: Progress.new(scenario.table_rows),
     followers: scenario.replicas.map(replica => Follower {
-      applied: backlog.applied(replica.ignore_lag),
+      applied: backlog.applied_by(replica.ignore_lag),
     }),
     written: List.filled_by(backlog.lag + 1, at => backlog.written_by(at - backlog.lag)),
     lag: backlog.lag,

@@ -104,7 +104,7 @@ test "a job that doesn't finish stops at the deadline" {
 
 test "log that was already waiting pauses the job at once, and counts in the peaks" {
   // The replica applies a second of it each second, so it stays 16s behind until second 17.
-  scenario = Scenario { ..samples.small(), backlog: Backlog { lag: 16, bytes: 16 * 210 } }
+  scenario = Scenario { ..samples.small(), backlog: Backlog { lag: 16, unmarked_bytes: 16 * 210 } }
   rehearsal = rehearse(scenario, flat_out, [calm])
   expect rehearsal.peak_lag == 16
   expect rehearsal.outcomes[0] is Outcome { peak_log: 3370, was_too_far_behind: true, .. }
@@ -113,7 +113,7 @@ test "log that was already waiting pauses the job at once, and counts in the pea
 }
 
 test "the lag that's given counts, even if it's gone in a second" {
-  scenario = Scenario { ..samples.small(), backlog: Backlog { lag: 900, bytes: 1 } }
+  scenario = Scenario { ..samples.small(), backlog: Backlog { lag: 900, unmarked_bytes: 1 } }
   expect rehearse(scenario, flat_out, [calm]).peak_lag == 900
   expect rows_by_second(scenario, flat_out, calm, 2) == [0, 20]
 }
@@ -163,7 +163,7 @@ test "a marked replica changes neither the job nor the lag, whatever its speed a
   joined = Scenario {
     ..without,
     replicas: without.replicas + [reporting],
-    backlog: Backlog { ..without.backlog, marked },
+    backlog: Backlog { ..without.backlog, marked_bytes: marked },
   }
 
   plan = samples.some_plan(without, choice)
@@ -193,13 +193,13 @@ fn apply_oldest(edit queue: Deque<Waiting>, bytes: Int) {
 // The first k seconds of the lag hold k/lag of the log, rounded up to a byte.
 fn already_waiting(backlog: Backlog, replica: Replica) -> Deque<Waiting> {
   var queue = Deque<Waiting>(), so_far = 0
-  if replica.ignore_lag and backlog.marked is some(bytes) {
+  if replica.ignore_lag and backlog.marked_bytes is some(bytes) {
     if bytes > 0 { queue.push_back(Waiting { at: -1, bytes }) }
     return queue
   }
 
   for k in 1..=backlog.lag {
-    held = (k * backlog.bytes).ceil_div(backlog.lag)
+    held = (k * backlog.unmarked_bytes).ceil_div(backlog.lag)
     if held > so_far {
       queue.push_back(Waiting { at: k - 1 - backlog.lag, bytes: held - so_far })
     }

@@ -18,8 +18,8 @@ spec fn Findings.spare_disk(self, scenario: Scenario, request: Request) -> Bool 
   counts_uncleared = best.uncleared == cases.count(case => case.never_clears())
 
   // Nobody is told to carry on with a disk that's full already.
-  starts_with_room = scenario.backlog.bytes < scenario.log_space
-    and (scenario.backlog.marked else 0) < scenario.log_space
+  starts_with_room = scenario.backlog.unmarked_bytes < scenario.log_space
+    and (scenario.backlog.marked_bytes else 0) < scenario.log_space
 
   has_room and counts_uncleared and starts_with_room
 }

@@ -28,11 +28,11 @@ pub fn position(scenario: Scenario, standing: Standing) -> Text {
   time = "{clock_at(scenario, standing.elapsed)}, {seconds_text(standing.elapsed)} in"
   left = (scenario.table_rows - standing.done).with_commas()
   backlog = standing.backlog
-  replicas = if backlog.marked is none { "Replicas" } else { "Unmarked replicas" }
+  replicas = if backlog.marked_bytes is none { "Replicas" } else { "Unmarked replicas" }
   state = if backlog.lag == 0 {
     "caught up"
   } else {
-    "{seconds_text(backlog.lag)} behind, with {bytes_text(backlog.bytes)} waiting"
+    "{seconds_text(backlog.lag)} behind, with {bytes_text(backlog.unmarked_bytes)} waiting"
   }
 
   """
@@ -50,7 +50,7 @@ pub fn marks(scenario: Scenario) -> Text {
   }
 
   last = numbers.pop() else return ""
-  waiting = scenario.backlog.marked.map(bytes => ", with {bytes_text(bytes)} waiting") else ""
+  waiting = scenario.backlog.marked_bytes.map(bytes => ", with {bytes_text(bytes)} waiting") else ""
   if numbers.is_empty() { return "Lag is ignored on replica {last}{waiting}.\n" }
   "Lag is ignored on replicas {numbers.join(", ")} and {last}{waiting}.\n"
 }

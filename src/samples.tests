@@ -129,11 +129,11 @@ pub fn behind(scenario: Scenario, seed: Int) -> Scenario {
   var rng = random.stream(seed, 1)
   lag = rng.between(1, 2 * scenario.max_lag)
   rate = [1, scenario.replicas[0].applies_per_second][min(rng.below(4), 1)]
-  alike = Backlog { lag, bytes: rng.between(1, lag * rate) }
+  alike = Backlog { lag, unmarked_bytes: rng.between(1, lag * rate) }
   if not scenario.has_marks() { return Scenario { ..scenario, backlog: alike } }
 
-  marked = rng.below(3 * alike.bytes)
-  backlogs = [alike, Backlog { ..alike, marked }, Backlog { marked }]
+  marked = rng.below(3 * alike.unmarked_bytes)
+  backlogs = [alike, Backlog { ..alike, marked_bytes: marked }, Backlog { marked_bytes: marked }]
   Scenario { ..scenario, backlog: backlogs[rng.below(3)] }
 }
 

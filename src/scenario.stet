@@ -47,48 +47,63 @@ pub data Slowdowns { gap: PositiveSeconds, longest: PositiveSeconds, speed: Perc
 // One that's marked `ignore_lag` may fall any distance behind. Its log still takes up space.
 pub data Replica { applies_per_second: LogBytes, slowdowns: Slowdowns, ignore_lag: Bool = false }
 
-pub type MarkedBacklog = Int where 0 <= it <= 1_000_000_000_000_000
+pub type MarkedBytes = Int where 0 <= it <= 1_000_000_000_000_000
 
-// The log that's waiting as the window opens. Each unmarked replica lacks the last `bytes`, which
-// were written evenly, over `lag`. Each marked one lacks the same, unless `marked` is given.
-pub data Backlog { lag: Seconds = 0, bytes: Int = 0, marked: MarkedBacklog? = none }
-  where min(lag, 1) <= bytes <= lag * max_log_bytes
+// The log that's waiting as the window opens.
+pub data Backlog {
+  lag: Seconds = 0,                   // how far behind each unmarked replica is
+  unmarked_bytes: Int = 0,            // what each of those lacks, written evenly over `lag`
+  marked_bytes: MarkedBytes? = none,  // what each marked one lacks, or none if it's the same
+} where min(lag, 1) <= unmarked_bytes <= lag * max_log_bytes
 
-// Every replica reads the same log, so the disk holds only what the furthest behind lacks.
-pub fn Backlog.on_disk(self) -> Int { max(@bytes, @marked else 0) }
-
-// The part of the disk's log that a replica has applied already.
-pub fn Backlog.applied(self, is_marked: Bool) -> Int {
-  @on_disk() - if is_marked and @marked is some(marked) { marked } else { @bytes }
+// What one replica has yet to apply.
+pub fn Backlog.lacked_by(self, is_marked: Bool) -> Int {
+  if is_marked and @marked_bytes is some(bytes) { bytes } else { @unmarked_bytes }
 }
 
+// Every replica reads the same log, so the disk holds only what the furthest behind lacks.
+pub fn Backlog.on_disk(self) -> Int { max(@unmarked_bytes, @marked_bytes else 0) }
+
+// The part of the disk's log that a replica has applied already.
+pub fn Backlog.applied_by(self, is_marked: Bool) -> Int { @on_disk() - @lacked_by(is_marked) }
+
+// The oldest part of the disk's log, which came before the unmarked replicas' lag.
+pub fn Backlog.lacked_only_by_marked(self) -> Int { @on_disk() - @unmarked_bytes }
+
 // The part of the disk's log that had been written by `t`, which is negative before the window
-// opens. Any that only marked replicas lack came before the lag.
+// opens.
 pub inline fn Backlog.written_by(self, t: Int) -> Int {
-  // The first k seconds of the lag hold k/lag of `bytes`, rounded up to a byte.
+  // The first k seconds of the lag hold k/lag of `unmarked_bytes`, rounded up to a byte.
   claim if -@lag < t <= 0 {
-    held = result - @applied(false)
-    (held - 1) * @lag < (@lag + t) * @bytes <= held * @lag
+    held = result - @lacked_only_by_marked()
+    (held - 1) * @lag < (@lag + t) * @unmarked_bytes <= held * @lag
   }
 
-  claim result == @applied(false) + @share(t)
+  claim result == @lacked_only_by_marked() + @unmarked_share(t)
 
-  older = @applied(false)
+  older = @lacked_only_by_marked()
   if t <= -@lag { return older }
-  if t >= 0 { return older + @bytes }
+  if t >= 0 { return older + @unmarked_bytes }
 
   // The whole bytes of each second go apart, so that no product overflows.
   seconds = @lag + t
-  older + seconds * (@bytes / @lag) + (seconds * (@bytes % @lag)).ceil_div(@lag)
+  older + seconds * (@unmarked_bytes / @lag) + (seconds * (@unmarked_bytes % @lag)).ceil_div(@lag)
 }
 
-pub spec fn Backlog.share(self, t: Int) -> Int {
+// The part of `unmarked_bytes` that had been written by `t`.
+pub spec fn Backlog.unmarked_share(self, t: Int) -> Int {
   opaque
 
-  claim 0 <= result <= @bytes and (result == 0) == (t <= -@lag or @lag == 0)
-  claim t < 0 or result == @bytes
+  claim 0 <= result <= @unmarked_bytes and (result == 0) == (t <= -@lag or @lag == 0)
+  claim t < 0 or result == @unmarked_bytes
 
-  if t <= -@lag { 0 } else if t >= 0 { @bytes } else { ((@lag + t) * @bytes).ceil_div(@lag) }
+  if t <= -@lag {
+    0
+  } else if t >= 0 {
+    @unmarked_bytes
+  } else {
+    ((@lag + t) * @unmarked_bytes).ceil_div(@lag)
+  }
 }
 
 pub data Scenario {
@@ -105,7 +120,7 @@ pub data Scenario {
 }
   where measured.size > 0 and traffic.size > 0 and replicas.size > 0,
     replicas.any(replica => not replica.ignore_lag),
-    backlog.marked is none or replicas.any(replica => replica.ignore_lag),
+    backlog.marked_bytes is none or replicas.any(replica => replica.ignore_lag),
     every i in 1..traffic.size { traffic[i - 1].from < traffic[i].from }
 
 pub fn Scenario.has_marks(self) -> Bool { @replicas.any(replica => replica.ignore_lag) }
@@ -127,7 +142,7 @@ pub fn Scenario.starts_full(self) -> Bool { @backlog.on_disk() + @traffic_at(0) 
 // before it is.
 pub fn Scenario.starts_too_far_behind(self) -> Bool {
   @backlog.lag > @max_lag or @replicas.any(replica => {
-    not replica.ignore_lag and replica.applies_per_second * @max_lag < @backlog.bytes
+    not replica.ignore_lag and replica.applies_per_second * @max_lag < @backlog.unmarked_bytes
   })
 }
 

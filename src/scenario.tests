@@ -32,10 +32,10 @@ test "a slowed replica keeps its share of its speed" {
 }
 
 test "a backlog was written evenly, with each total rounded up to a byte" {
-  backlog = Backlog { lag: 3, bytes: 10 }
+  backlog = Backlog { lag: 3, unmarked_bytes: 10 }
   expect [-4, -3, -2, -1, 0].map(t => backlog.written_by(t)) == [0, 0, 4, 7, 10]
-  expect Backlog { lag: 86_400, bytes: 1 }.written_by(-86_399) == 1
-  expect Backlog { lag: 86_400, bytes: 86_400 * max_log_bytes }.written_by(-1)
+  expect Backlog { lag: 86_400, unmarked_bytes: 1 }.written_by(-86_399) == 1
+  expect Backlog { lag: 86_400, unmarked_bytes: 86_400 * max_log_bytes }.written_by(-1)
     == 86_399 * max_log_bytes
 }
 
@@ -45,7 +45,7 @@ test "a backlog that only a marked replica is too slow for doesn't spoil the nig
   scenario = Scenario {
     ..samples.small(),
     replicas: samples.small().replicas + [slow],
-    backlog: Backlog { lag: 5, bytes: 500 },
+    backlog: Backlog { lag: 5, unmarked_bytes: 500 },
   }
 
   expect scenario.starts_too_far_behind() == not ignore_lag

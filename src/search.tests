@@ -119,7 +119,7 @@ test "one night that finishes is found, wherever it comes" {
 
 test "the best plans are still found when the backlog spoils every night" {
   // The replica applies 3,150 bytes within the lag limit.
-  backlog = Backlog { lag: each(15, 16), bytes: each(3150, 3151, 3989, 3990, 4000) }
+  backlog = Backlog { lag: each(15, 16), unmarked_bytes: each(3150, 3151, 3989, 3990, 4000) }
   scenario = Scenario { ..samples.small(), log_space: 4000, backlog }
   plans = settings.candidates(scenario).first_items(6)
   nights = weather.draw(scenario, 1, 40)

@@ -12,7 +12,7 @@ pub data Standing { elapsed: Seconds = 0, done: Rows = 0, backlog: Backlog = Bac
 pub fn Standing.fits(self, scenario: Scenario) -> Bool {
   @elapsed < scenario.window.deadline()
     and @done < scenario.table_rows
-    and (@backlog.marked is none or scenario.has_marks())
+    and (@backlog.marked_bytes is none or scenario.has_marks())
 }
 
 // A window that opens now and closes with the real one, for the rows that are left.

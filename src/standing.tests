@@ -1,6 +1,6 @@
 import ./samples
 
-const halfway = Standing { elapsed: 50, done: 400, backlog: Backlog { lag: 3, bytes: 70 } }
+const halfway = Standing { elapsed: 50, done: 400, backlog: Backlog { lag: 3, unmarked_bytes: 70 } }
 
 test "the rest of a night opens now, and ends when the whole night does" {
   scenario = Scenario {

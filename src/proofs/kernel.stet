@@ -235,7 +235,7 @@ spec fn is_filled_until<W: Word>(backlog: Backlog, history: [Row<W>], next: Int)
     every k in 0..width {
       row_at(history, second)[k].as_int()
         == if -backlog.lag < second < next {
-          backlog.applied(false) + backlog.share(second)
+          backlog.lacked_only_by_marked() + backlog.unmarked_share(second)
         } else {
           0
         }
@@ -252,8 +252,9 @@ proof fn View.opens_with<W: Word>(self, history: [Row<W>]) {
 
   prove every second in 1 - history.size..1 {
     every k in 0..width {
-      @setting.lane(k).written(second) == backlog.applied(false) + backlog.share(second)
-        and @setting.lane(k).applied_unmarked(0) == backlog.applied(false)
+      @setting.lane(k).written(second)
+          == backlog.lacked_only_by_marked() + backlog.unmarked_share(second)
+        and @setting.lane(k).applied_unmarked(0) == backlog.lacked_only_by_marked()
         and @base(k) == 0
     }
   } by {

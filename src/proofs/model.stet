@@ -11,7 +11,7 @@ pub spec fn Case.is_at_rest(self) -> Bool {
     and not @is_done(0)
     and @applied(0) == 0
     and every r in 0..@replicas() {
-      @applied_by(r, 0) == @scenario.backlog.applied(@scenario.replicas[r].ignore_lag)
+      @applied_by(r, 0) == @scenario.backlog.applied_by(@scenario.replicas[r].ignore_lag)
     }
 }
 
@@ -24,9 +24,10 @@ pub spec fn Case.phase(self, t: Int) -> Int {
 pub proof fn Case.starts(self, t: Int) {
   require t <= 0
   claim @turned(t) == 0 and @batches(t) == 0 and @job_log(t) == 0
-  claim @written(t) == @scenario.backlog.applied(false) + @scenario.backlog.share(t)
+  claim @written(t)
+    == @scenario.backlog.lacked_only_by_marked() + @scenario.backlog.unmarked_share(t)
   claim @applied(t) == 0 and @peak_log(t) == 0
-  claim @applied_unmarked(t) == @scenario.backlog.applied(false)
+  claim @applied_unmarked(t) == @scenario.backlog.lacked_only_by_marked()
 
   @applied_is_least(t)
   @unmarked_is_least(t)
@@ -361,7 +362,7 @@ proof fn Case.inputs_ignore_marked(self, other: Case, replica: Int, t: Int) {
   require @differs_only_in_marked(other)
   claim other.batch_log() == @batch_log() and other.batches_needed() == @batches_needed()
   claim other.traffic(t) == @traffic(t) and other.pace(t) == @pace(t)
-  claim other.scenario.backlog.share(t) == @scenario.backlog.share(t)
+  claim other.scenario.backlog.unmarked_share(t) == @scenario.backlog.unmarked_share(t)
   claim other.is_unmarked(replica) == @is_unmarked(replica)
   claim if @is_unmarked(replica) { other.speed(replica, t) == @speed(replica, t) }
 }

@@ -91,8 +91,7 @@ spec fn Idle.is_true(self, scenario: Scenario, night: Night, replica: Int, t: In
 
 proof fn Idle.starts(self, scenario: Scenario, night: Night, replica: Size) {
   require replica < scenario.replicas.size, @spare == 0, @lasting == 0
-  require @waiting
-    == scenario.backlog.on_disk() - scenario.backlog.applied(scenario.replicas[replica].ignore_lag)
+  require @waiting == scenario.backlog.lacked_by(scenario.replicas[replica].ignore_lag)
   claim @is_true(scenario, night, replica, 0)
 
   prove every plan: Plan { @bounds(Case { scenario, plan, night }, replica, 0) } by {

@@ -119,8 +119,8 @@ proof fn starts_within_limits(scenario: Scenario, plan: Plan, request: Request) 
 
   require record.is_safe(request.confidence)
 
-  claim scenario.backlog.bytes < scenario.log_space
-  claim (scenario.backlog.marked else 0) < scenario.log_space
+  claim scenario.backlog.unmarked_bytes < scenario.log_space
+  claim (scenario.backlog.marked_bytes else 0) < scenario.log_space
   claim scenario.backlog.lag <= scenario.max_lag
 
   search.backlog_spoils(record)
