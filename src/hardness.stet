@@ -3,8 +3,8 @@
 import parallel
 import ./groups { width }
 import ./lanes { no_known_peaks }
-import ./nights { each_slowdown }
-import ./outcome { Rehearsal }
+import ./nights { draw_one, each_slowdown }
+import ./plain
 import ./plans { Plan }
 import ./scenario { Replica, Scenario }
 
@@ -89,28 +89,28 @@ fn needs_rehearsal(scenario: Scenario) -> Bool {
     or scenario.replicas.any(replica => is_outpaced(replica, scenario))
 }
 
-// Rehearses one group of nights, under the plan by which they're all compared.
-fn rehearse(scenario: Scenario, seed: Int, numbers: [NightNumber]) -> Rehearsal {
-  yardstick = Plan { batch: scenario.measured[0], sleep_ms: 0, pause_above: 1 }
-  lanes.rehearse_group(scenario, yardstick, groups.draw(scenario, seed, numbers)[0], no_known_peaks)
-}
-
-// Ranks the nights by the peaks that they really reach.
+// Ranks the nights by the peaks that they really reach, all under the same plan.
 fn rehearsed_rankings(scenario: Scenario, seed: Int, count: Size) -> List<List<NightNumber>> {
+  plan = Plan { batch: scenario.measured[0], sleep_ms: 0, pause_above: 1 }
   numbers = List.filled_by(count, number => u32(number))
-  rehearsals = parallel.map(numbers.chunks(width).list(), group => rehearse(scenario, seed, group))
+  rehearsals = parallel.map(groups.draw(scenario, seed, numbers), group => {
+    lanes.rehearse_group(scenario, plan, group, no_known_peaks)
+  })
+
   logs = rehearsals.flat_map(rehearsal => rehearsal.outcomes.map(outcome => outcome.peak_log))
   by_log = ranking(logs, peak => F32(peak - scenario.backlog.on_disk()))
   if not scenario.starts_too_far_behind() { return [by_log] }
 
-  // The lanes give one peak of lag for a whole group, so the worst group's nights are run again,
-  // each by itself. That only pays if the lag is too high from the start.
+  // The lanes give one peak of lag for a whole group, so the plain run tells the worst group's
+  // nights apart. That only pays if the lag is too high from the start.
   worst = rehearsals.find_max_by(rehearsal => rehearsal.peak_lag) else panic("there's a group")
   suspects = numbers[worst * width..].first_items(width)
+  runs = parallel.map(suspects, number => {
+    plain.rehearse(scenario, plan, [draw_one(scenario, seed, number)])
+  })
+
   var lags = List.filled(count, 0)
-  for at, alone in parallel.map(suspects, number => rehearse(scenario, seed, [number])) {
-    lags[suspects[at]] = alone.peak_lag
-  }
+  for at, run in runs { lags[suspects[at]] = run.peak_lag }
 
   [ranking(lags, lag => F32(lag)), by_log]
 }
