@@ -392,6 +392,7 @@ proof fn Case.state_ignores_marked(self, other: Case, t: Int) {
   claim other.applied_unmarked(t) == @applied_unmarked(t) + extra
 
   if t <= 0 {
+    // At the start, the state is just the backlog that was given.
     other.starts(t)
   } else {
     @state_ignores_marked(other, t - 1)
@@ -541,7 +542,6 @@ proof fn Case.clearing_scales(self, watch: Watch, t: Int) {
     earlier = @clearing_until(watch, t - 1)
     prove @in_bytes().is_clear(watch, earlier) == @is_clear(watch, earlier) by {
       @state_scales(earlier)
-      @inputs_scale(0, earlier)
     }
   }
 }

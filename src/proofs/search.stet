@@ -56,9 +56,10 @@ proof fn leader_beats(
 
   claim best.verdict.beats(Record { scenario, plan: other.verdict.plan, nights: nights_of(groups) })
 
-  // The nights that the other plan hasn't had could only add to its losses.
   groups_split(groups, other.groups_done)
   (done, rest) = (nights_of(groups[..other.groups_done]), nights_of(groups[other.groups_done..]))
+
+  // The nights that the other plan hasn't had could only add to its losses.
   more_nights_only_hurt(scenario, other.verdict.plan, done, rest)
 }
 
